@@ -1,0 +1,83 @@
+// Amounts of money, and their conversion to and from the group's currency.
+must only panic explicitly
+
+import decimal
+import messages
+
+// A count of a currency's smallest unit, such as cents. The bound is the largest power of ten at
+// which a few of them can be added in an Int.
+pub type Units = Int where -max_units <= it <= max_units
+pub const max_units = 1_000_000_000_000_000_000
+
+// An amount or a total didn't fit in Units.
+pub data TooLarge {}
+
+pub TooLarge is Shown {
+  fn text(self) -> Text { "an amount, a total or a margin is too large to work with" }
+}
+
+pub fn fit(amount: i128) -> Units {
+  claim fails == not (-max_units <= amount <= max_units)
+  claim if succeeds { result == amount }
+
+  Units.of(amount) else fail TooLarge {}
+}
+
+// A code of ISO 4217, such as EUR.
+pub type Currency = Text where is_code(it), "must be three capital letters, such as EUR"
+
+fn is_code(text: Str) -> Bool {
+  text.size == 3 and text.bytes.all(letter => letter is 'A'..='Z')
+}
+
+type Places = Int where 0 <= it <= 4
+
+// How many digits the currency has after the point.
+fn places(currency: Currency) -> Places {
+  digits = messages.decimal_places(currency)
+  if digits > 4 {
+    panic("no currency of ISO 4217 has more than four decimal places")
+  }
+
+  digits
+}
+
+// As text, this is a number, a space and a currency, as in "1200.50 EUR".
+pub data Money { units: Units, currency: Currency }
+
+pub fn Money.number(self) -> Text { decimal.text(@units, places(@currency)) }
+
+pub Money is Shown, FromText {
+  misfit = `must be an amount such as "1200.50 EUR", of at most 10^18 whole cents or the like`
+
+  fn text(self) -> Text { "{@number()} {@currency}" }
+
+  fn read(text: Str) -> Money? {
+    (number, code) = text.cut(' ')
+    currency = try Currency.of(Text(try code))
+    Money { units: try Units.of(try decimal.read(number, places(currency))), currency }
+  }
+}
+
+type TwelvePlaces = Decimal(12)
+
+// What one of a currency is worth in the group's currency.
+pub type Rate = TwelvePlaces where it > 0, "must be above 0"
+
+// Converts to the group's currency, to the nearest unit.
+pub fn to_group(amount: Money, rate: Rate, group_currency: Currency) -> Units {
+  scale = rate_scale(amount.currency, group_currency)
+  fit(amount.units.mul_div(rate.units, scale, :half_even) else fail TooLarge {})
+}
+
+// Converts from the group's currency to `currency`, to the nearest unit.
+pub fn from_group(amount: Money, rate: Rate, currency: Currency) -> Money {
+  scale = rate_scale(currency, amount.currency)
+  units = amount.units.mul_div(scale, rate.units, :half_even) else fail TooLarge {}
+  Money { units: fit(units), currency }
+}
+
+// A unit of `currency` is worth `rate.units / rate_scale(…)` units of the group's currency.
+fn rate_scale(currency: Currency, group_currency: Currency) -> Int {
+  10.checked_pow(12 + places(currency) - places(group_currency)) else panic("10^16 fits in an Int")
+}
