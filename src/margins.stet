@@ -1,0 +1,108 @@
+// One company's margin, and how far it is from its agreed range.
+must only panic explicitly
+
+import ./money { TooLarge, Units }
+
+// A company's year, in the group's currency. Sales and costs include internal invoices, and
+// `passed_through` is the part of the costs that must earn no markup.
+pub data Books { sales: Units = 0, costs: Units = 0, passed_through: Units = 0 }
+
+pub fn Books.profit(self) -> Int { @sales - @costs }
+
+// What a margin is a percentage of.
+pub type Basis = costs | sales
+
+pub fn Books.base(self, basis: Basis) -> Int {
+  match basis {
+    :costs => @costs - @passed_through
+    :sales => @sales - @passed_through
+  }
+}
+
+pub type Percent = Decimal(4)
+
+// 100%, in a Percent's units.
+const whole = 1_000_000
+
+// Returns the margin to the nearest 0.0001%, or none if there's no base to earn it on.
+pub fn Books.margin(self, basis: Basis) -> Percent? {
+  if @base(basis) <= 0 { return none }
+  Percent.units(@profit().mul_div(whole, @base(basis), :half_even) else fail TooLarge {})
+}
+
+pub data Range { on: Basis, low: Percent, high: Percent }
+  where low <= high, "low must not be above high",
+    low > -100, "low must be above -100",
+    on == :costs or high < 100, "a margin on sales must be below 100"
+
+// The rule that claims go by, in exact arithmetic. A company with no base has to break even. If the
+// range is too narrow to hold a whole cent, the first cent above it counts as within it.
+pub spec fn is_within(range: Range, sales: Int, costs: Int, passed_through: Int) -> Bool {
+  gross = if range.on == :costs { costs } else { sales }
+  base = max(gross - passed_through, 0)
+  profit = sales - costs
+  is_first_cent = (profit - 1) * 1_000_000 < range.low.units * base
+  profit * 1_000_000 >= range.low.units * base
+    and (profit * 1_000_000 <= range.high.units * base or is_first_cent)
+}
+
+pub spec fn Range.holds(self, books: Books) -> Bool {
+  is_within(self, books.sales, books.costs, books.passed_through)
+}
+
+// Returns the change in profit that reaches the nearest edge of the range, if the base stays as it
+// is. It's negative for a company that earns too much.
+pub fn Range.gap(self, books: Books) -> i128 {
+  claim (result == 0) == @holds(books)
+  claim match @on {
+    :costs => is_within(self, books.sales + result, books.costs, books.passed_through)
+    :sales => is_within(self, books.sales, books.costs - result, books.passed_through)
+  }
+
+  base = max(books.base(@on), 0)
+  distance(
+    books.profit(),
+    ceiling(i128(base) * @low.units, whole),
+    (i128(base) * @high.units).floor_div(whole),
+  )
+}
+
+// Returns the change in sales that reaches the nearest edge of the range.
+pub fn Range.price_gap(self, books: Books) -> i128 {
+  // A company that's within its range is left alone.
+  claim if @holds(books) { result == 0 }
+
+  // The exception is a loss on sales, where no whole cent of sales may meet a narrow range.
+  claim if @on == :costs or @low >= 0 {
+    is_within(self, books.sales + result, books.costs, books.passed_through)
+  }
+
+  gap = @gap(books)
+  if gap == 0 or @on == :costs { return gap }
+
+  // Sales are the base here, and they move. A margin of r on them is a markup of r / (1 - r).
+  costs = i128(max(books.base(:costs), 0))
+  least = ceiling(costs * @low.units, whole - @low.units)
+  most = (costs * @high.units).floor_div(whole - @high.units)
+  distance(books.profit(), least, most)
+}
+
+fn distance(profit: Int, least: i128, most: i128) -> i128 {
+  max(min(i128(profit), most), least) - profit
+}
+
+fn ceiling(numerator: i128, denominator: Int) -> i128 {
+  require denominator > 0
+
+  numerator.div_round(denominator, :ceiling) else panic("the denominator is positive")
+}
+
+// A passed-through cost adds exactly its own amount to what a company has to bill.
+pub proof fn passed_through_costs_earn_nothing(range: Range, without: Books, with_cost: Books) {
+  spec cost = with_cost.passed_through - without.passed_through
+
+  require with_cost.costs == without.costs + cost, with_cost.sales == without.sales + cost
+
+  claim range.gap(with_cost) == range.gap(without)
+  claim range.price_gap(with_cost) == range.price_gap(without)
+}
