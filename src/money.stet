@@ -59,7 +59,7 @@ pub Money is Shown, FromText {
   }
 }
 
-type TwelvePlaces = Decimal(12)
+pub type TwelvePlaces = Decimal(12)
 
 // What one of a currency is worth in the group's currency.
 pub type Rate = TwelvePlaces where it > 0, "must be above 0"

@@ -1,0 +1,49 @@
+// Short ways to write a year in a test. The group's currency is EUR, and its parent is Parent.
+import ./margins { Percent, Range }
+import ./money { Money }
+import ./year { Company, Cost, Invoice, Year }
+
+// Reads an amount such as "12.50 USD". With no currency, it's in euros.
+pub fn amount(text: Str) -> Money {
+  Money.read(if text.has(' ') { "{text}" } else { "{text} EUR" }) else panic("not an amount")
+}
+
+pub fn on_costs(low: Percent, high: Percent) -> Range { Range { on: :costs, low, high } }
+
+pub fn on_sales(low: Percent, high: Percent) -> Range { Range { on: :sales, low, high } }
+
+pub fn company(
+  name: Str,
+  range: Range?,
+  costs: Str = "0",
+  sales: Str = "0",
+  passed: Str = "0",
+) -> Company {
+  Company {
+    name,
+    range,
+    sales: [amount(sales)],
+    costs: [Cost { amount: amount(costs) }, Cost { amount: amount(passed), passed_through: true }],
+  }
+}
+
+// Each invoice is a seller, a buyer and an amount, and they're numbered from 1. A parent with no
+// sales or costs is added, unless there is one.
+pub fn year_of(companies: [Company], invoices: [(Str, Str, Str)]) -> Year {
+  var year = Year {
+    currency: "EUR",
+    parent: "Parent",
+    rates: Map.of_pairs([("USD", 0.8), ("JPY", 0.006)]),
+    companies,
+  }
+
+  if not companies.any(each => each.name == "Parent") {
+    year.companies.push(company("Parent", none))
+  }
+
+  for at, (seller, buyer, billed) in invoices {
+    year.invoices.push(Invoice { id: "{at + 1}", seller, buyer, amount: amount(billed) })
+  }
+
+  year
+}

@@ -1,0 +1,60 @@
+// What the finance team supplies, and what can be wrong with it.
+import ./margins { Range }
+import ./money { Currency, Money, Rate }
+
+pub data Year {
+  currency: Currency,  // The group's own.
+  parent: Text,
+  rates: Map<Text, Rate> = Map(),  // One for each other currency that's used.
+  companies: List<Company>,
+  invoices: List<Invoice> = [],
+}
+
+pub data Company {
+  name: Text,
+  currency: Currency? = none,  // The group's, if this is none.
+  range: Range? = none,        // Every company has one, apart from the parent.
+  sales: List<Money> = [],     // To customers outside the group.
+  costs: List<Cost> = [],      // From suppliers outside the group.
+}
+
+pub data Cost { amount: Money, passed_through: Bool = false }
+
+// An invoice between two of the group's companies. A credit note has a negative amount.
+pub data Invoice { id: Text, seller: Text, buyer: Text, amount: Money }
+
+pub type Problem =
+  | repeated_company(Text)
+  | unknown_company(Text)
+  | missing_range(Text)
+  | parent_has_range(Text)
+  | missing_rate(Currency)
+  | group_rate_is_not_one(Currency)
+  | repeated_invoice(seller: Text, id: Text)
+  | invoice_to_self(seller: Text, id: Text)
+
+pub Problem is Shown {
+  fn text(self) -> Text {
+    match self {
+      :repeated_company(name) => "two companies are named {name}"
+      :unknown_company(name) => "{name} isn't one of the companies"
+      :missing_range(name) => "{name} has no range"
+      :parent_has_range(name) =>
+        "{name} is the parent and takes the remainder, so it can't have a range"
+      :missing_rate(currency) => "there's no exchange rate for {currency}"
+      :group_rate_is_not_one(currency) =>
+        "{currency} is the group's currency, so its rate must be 1"
+      :repeated_invoice(seller, id) => "{seller} has two invoices numbered {id}"
+      :invoice_to_self(seller, id) => "{seller} bills itself in invoice {id}"
+    }
+  }
+}
+
+pub fn Year.rate(self, currency: Currency) -> Rate {
+  if currency == @currency { return 1 }
+  @rates.get(currency) else fail Problem.missing_rate(currency)
+}
+
+pub fn Year.in_group_currency(self, amount: Money) -> money.Units {
+  money.to_group(amount, @rate(amount.currency), @currency)
+}
