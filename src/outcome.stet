@@ -1,0 +1,48 @@
+// What the library returns.
+import ./ledger { Reason }
+import ./margins { Basis, Books, Percent, Range }
+import ./money { Currency, Money, fit }
+
+pub data Outcome {
+  currency: Currency,             // The group's.
+  companies: List<Standing>,      // In order of their names.
+  corrections: List<Correction>,  // Price changes, suppliers first, and then balancing invoices.
+}
+
+pub data Standing {
+  name: Text,
+  range: Range?,        // The parent has none, and its margins are on sales.
+  before: Figures,      // As billed during the year.
+  before_own: Figures,  // With the corrections that were made for other companies.
+  after: Figures,
+}
+
+// In the group's currency. There's no margin where its base is 0 or less.
+pub data Figures {
+  sales: Money,
+  costs: Money,
+  passed_through: Money,
+  profit: Money,
+  margin: Percent?,
+}
+
+pub fn Figures.of(books: Books, basis: Basis, currency: Currency) -> Figures {
+  Figures {
+    sales: Money { units: books.sales, currency },
+    costs: Money { units: books.costs, currency },
+    passed_through: Money { units: books.passed_through, currency },
+    profit: Money { units: fit(books.profit()), currency },
+    margin: books.margin(basis),
+  }
+}
+
+// A correcting invoice, or a credit note if its amount is negative.
+pub data Correction {
+  seller: Text,
+  buyer: Text,
+  reason: Reason,
+  adjusted: Text,        // The company that it brings within its range.
+  amount: Money,         // In the currency to bill it in.
+  group_amount: Money,   // The seller's income and the buyer's expense.
+  corrects: List<Text>,  // The seller's invoices whose prices it changes.
+}
