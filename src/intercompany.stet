@@ -3,7 +3,7 @@ import ./group { Customer, Group }
 import ./ledger { Account, Entry }
 import ./margins
 import ./money { Currency, Money }
-import ./outcome { Correction, Figures, Outcome, Standing }
+import ./outcome { Circle, Correction, Figures, Outcome, Standing }
 import ./prices
 import ./year { Problem, Year }
 
@@ -38,6 +38,10 @@ pub fn true_up(year: Year) -> Outcome fails Problem | money.TooLarge {
     currency: year.currency,
     companies,
     corrections: corrections(year, group, closed.entries),
+    circles: plan.circles.map(circle => Circle {
+      companies: circle.members.map(member => group.members[member].name),
+      is_solved: circle.is_solved,
+    }),
   }
 }
 

@@ -93,3 +93,84 @@ test "an adjustment that overflows is refused" {
   year = year_of([company("A", cost_plus, costs: "1e16")], [("A", "Parent", "1")])
   expect true_up(year) fails money.TooLarge {}
 }
+
+test "companies that bill each other are solved together" {
+  // Their sales have to be a = 1.1 (1000 + b / 5) and b = 1.1 (2000 + a / 2), so a = 1584 / 0.879
+  // = 1802.048 and b = 3191.126. In whole cents their costs are 1638.23 and 2901.03, and 10% on top
+  // of those is rounded up, so as not to fall short of the range.
+  exact = on_costs(10, 10)
+  year = year_of(
+    [company("A", exact, costs: "1000"), company("B", exact, costs: "2000")],
+    [("A", "B", "500"), ("A", "Parent", "500"), ("B", "A", "400"), ("B", "Parent", "1600")],
+  )
+  outcome = true_up(year)
+  expect outcome.circles == [Circle { companies: ["A", "B"], is_solved: true }]
+  expect outcome.corrections.all(each => each.reason == :price)
+  expect outcome.companies.map(each => each.after.sales.number()) == ["1802.06", "3191.14", "0.00"]
+}
+
+test "a circle waits for its suppliers, and its customers wait for it" {
+  year = year_of(["A", "B", "C", "D"].map(name => company(name, cost_plus, costs: "100")), [
+    ("D", "C", "100"),
+    ("C", "B", "100"),
+    ("B", "C", "10"),
+    ("B", "A", "100"),
+    ("A", "Parent", "100"),
+  ])
+  expect true_up(year).corrections.map(each => each.seller) == ["D", "B", "B", "C", "A"]
+}
+
+test "a company that the rest of its circle brings within range isn't adjusted" {
+  // B earns 12.5% until A's correction reaches it.
+  year = year_of(
+    [company("A", cost_plus, costs: "900"), company("B", cost_plus, costs: "1100")],
+    [("A", "B", "500"), ("A", "Parent", "400"), ("B", "A", "100"), ("B", "Parent", "1700")],
+  )
+  expect corrections_of(year) == ["price A>B 83.33 EUR", "price A>Parent 66.67 EUR"]
+}
+
+// Two companies that have no internal customers but each other, and costs of 2000 in all each.
+fn closed_circle(range: margins.Range, a_sales: Str, b_sales: Str) -> Year {
+  year_of(
+    [
+      company("A", range, costs: "1000", sales: a_sales),
+      company("B", range, costs: "1000", sales: b_sales),
+    ],
+    [("A", "B", "1000"), ("B", "A", "1000")],
+  )
+}
+
+test "in a closed circle, a company with room absorbs the other's correction" {
+  expect corrections_of(closed_circle(cost_plus, "1050", "1190")) == ["price A>B 50.00 EUR"]
+}
+
+test "if prices in a circle would rise or fall without end, the parent balances it instead" {
+  (range, sales, balance) = each(
+    (cost_plus, "1000", "100.00"),
+    (cost_plus, "1210", "-10.00"),
+    (on_costs(0, 0), "999.99", "0.01"),
+    (on_costs(0, 0), "1000.01", "-0.01"),
+  )
+  year = closed_circle(range, sales, sales)
+  expect true_up(year).circles == [Circle { companies: ["A", "B"], is_solved: false }]
+  expect corrections_of(year)
+    == ["balance A>Parent {balance} EUR", "balance B>Parent {balance} EUR"]
+}
+
+test "a circle is still solved if one member's own excess uses up its invoices" {
+  year = year_of(
+    [company("A", cost_plus, costs: "900", sales: "1500"), company("B", cost_plus, costs: "1000")],
+    [("A", "B", "50"), ("B", "A", "100"), ("B", "Parent", "980")],
+  )
+  expect corrections_of(year) == ["price A>B -50.00 EUR", "balance A>Parent -400.00 EUR"]
+}
+
+test "a circle that returns 99.5% of each change is solved, even for huge amounts" {
+  at_cost = on_costs(0, 0)
+  year = year_of(
+    [company("A", at_cost, costs: "1e13"), company("B", at_cost)],
+    [("A", "B", "1000"), ("B", "A", "995"), ("B", "Parent", "5")],
+  )
+  expect true_up(year).circles[0].is_solved
+  expect profits_of(year) == ["A 0.00", "B 0.00", "Parent -10000000000000.00"]
+}

@@ -81,10 +81,17 @@ pub fn Range.price_gap(self, books: Books) -> i128 {
   if gap == 0 or @on == :costs { return gap }
 
   // Sales are the base here, and they move. A margin of r on them is a markup of r / (1 - r).
-  costs = i128(max(books.base(:costs), 0))
-  least = ceiling(costs * @low.units, whole - @low.units)
-  most = (costs * @high.units).floor_div(whole - @high.units)
-  distance(books.profit(), least, most)
+  costs = max(books.base(:costs), 0)
+  least = ceiling(i128(costs) * @low.units, whole - @low.units)
+  distance(books.profit(), least, @most_profit_on(costs))
+}
+
+// Returns the most that a company may earn on these costs, if its sales follow them.
+pub fn Range.most_profit_on(self, costs: Int) -> i128 {
+  match @on {
+    :costs => (i128(costs) * @high.units).floor_div(whole)
+    :sales => (i128(costs) * @high.units).floor_div(whole - @high.units)
+  }
 }
 
 fn distance(profit: Int, least: i128, most: i128) -> i128 {

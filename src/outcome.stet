@@ -7,7 +7,12 @@ pub data Outcome {
   currency: Currency,             // The group's.
   companies: List<Standing>,      // In order of their names.
   corrections: List<Correction>,  // Price changes, suppliers first, and then balancing invoices.
+  circles: List<Circle>,
 }
+
+// Companies that bill each other. If a change in price would keep growing as it went round them,
+// they aren't solved: they keep their prices, and the parent balances each of them.
+pub data Circle { companies: List<Text>, is_solved: Bool }
 
 pub data Standing {
   name: Text,

@@ -5,7 +5,10 @@ import ./ledger { Entry }
 import ./margins { Books }
 import ./money { Units, fit }
 
-pub data Plan { opening: List<Books>, changes: List<Entry> = [] }
+pub data Plan { opening: List<Books>, changes: List<Entry> = [], circles: List<Circle> = [] }
+
+// Two or more members that bill each other. If they aren't solved, they keep their prices.
+pub data Circle { members: List<Size>, is_solved: Bool }
 
 pub fn plan(group: Group) -> Plan {
   var plan = Plan { opening: group.members.map(member => member.books) }
@@ -13,18 +16,52 @@ pub fn plan(group: Group) -> Plan {
   // What each member's suppliers have added to its costs so far.
   var charged = List.filled(group.members.size, i128(0))
   for circle in circles.suppliers_first(group) {
-    [seller] = circle else continue  // Companies that bill each other keep their prices.
-    member = group.members[seller]
-    amount = price_change(member, plan.opening[seller], charged[seller])
-    for at, share in member.share_out(amount) {
-      if share == 0 { continue }
-      buyer = member.customers[at].buyer
-      charged[buyer] += share
-      plan.changes.push(Entry { seller, buyer, amount: share, reason: :price, adjusted: seller })
+    solution = solve_prices(group, circle, plan.opening, charged)
+    if circle.size > 1 {
+      plan.circles.push(Circle { members: circle, is_solved: solution is not none })
+    }
+
+    amounts = solution else continue
+    for at, seller in circle {
+      member = group.members[seller]
+      for index, share in member.share_out(amounts[at]) {
+        if share == 0 { continue }
+        buyer = member.customers[index].buyer
+        charged[buyer] += share
+        plan.changes.push(Entry { seller, buyer, amount: share, reason: :price, adjusted: seller })
+      }
     }
   }
 
   plan
+}
+
+// Returns what each member of the circle adds to its invoices, or none if no prices will do.
+fn solve_prices(group: Group, circle: [Size], opening: [Books], charged: [i128]) -> List<Units>? {
+  amounts = try circles.solve(group, circle, (member, from_circle) => {
+    price_change(group.members[member], opening[member], charged[member] + from_circle)
+  })
+
+  // Credits that feed on each other only stop when there's nothing left to credit. That would wipe
+  // out a year's invoices for the sake of a small excess.
+  var has_run_out = false
+  for at, member in circle {
+    if amounts[at] == -group.members[member].billed { has_run_out = true }
+  }
+
+  if has_run_out and circle.size > 1 and amplifies(group, circle) { return none }
+  amounts
+}
+
+// Whether a change in price can keep growing as it goes round the circle and is marked up.
+fn amplifies(group: Group, circle: [Size]) -> Bool {
+  trial_change = 1_000_000  // This is large enough that rounding can't hide its markup.
+  solution = circles.solve(group, circle, (member, from_circle) => {
+    range = group.members[member].range else return 0
+    fit(trial_change + from_circle + range.most_profit_on(fit(from_circle)))
+  })
+
+  solution is none
 }
 
 // Returns what a member has to add to its invoices, once its costs have risen by `charged`.
