@@ -174,3 +174,54 @@ test "a circle that returns 99.5% of each change is solved, even for huge amount
   expect true_up(year).circles[0].is_solved
   expect profits_of(year) == ["A 0.00", "B 0.00", "Parent -10000000000000.00"]
 }
+
+test "a passed-through cost earns no markup down the chain, even if it's over budget" {
+  (passed, parent) = each(("4000", "-6152.50"), ("4500", "-6652.50"), ("3000", "-5152.50"))
+  year = year_of(
+    [
+      company("A", on_costs(5, 5), costs: "1000", passed: passed),
+      company("B", on_costs(5, 5), costs: "1000"),
+    ],
+    [("A", "B", "5000"), ("B", "Parent", "6000")],
+  )
+  expect profits_of(year) == ["A 50.00", "B 102.50", "Parent {parent}"]
+}
+
+test "passed-through costs are spread over outside sales too" {
+  year = year_of(
+    [company("A", cost_plus, sales: "300", passed: "200"), company("B", cost_plus)],
+    [("A", "B", "100")],
+  )
+  expect true_up(year).companies[1].after.passed_through == amount("50")
+
+  // B still pays for its part, though A has too much profit.
+  expect corrections_of(year)[0] == "price A>B -50.00 EUR"
+}
+
+test "the parent's passed-through costs are followed, up to what it billed" {
+  (passed, reached) = each(("60", "60"), ("500", "100"))
+  year = year_of(
+    [company("A", cost_plus), company("Parent", none, passed: passed)],
+    [("Parent", "A", "100"), ("A", "Parent", "100")],
+  )
+  expect true_up(year).companies[0].after.passed_through == amount(reached)
+}
+
+test "a passed-through cost earns nothing as it goes round a circle" {
+  year = year_of(
+    [company("A", cost_plus, passed: "900"), company("B", cost_plus)],
+    [("A", "B", "100"), ("A", "Parent", "100"), ("B", "A", "25"), ("B", "Parent", "25")],
+  )
+  expect profits_of(year) == ["A 0.00", "B 0.00", "Parent -900.00"]
+  expect true_up(year).companies.map(each => each.after.passed_through.number())
+    == ["1200.00", "600.00", "0.00"]
+}
+
+test "nor does it in a circle that it can never leave" {
+  year = year_of(
+    [company("A", cost_plus, passed: "900"), company("B", cost_plus)],
+    [("A", "B", "1000"), ("B", "A", "1000")],
+  )
+  expect corrections_of(year) == ["balance A>Parent 900.00 EUR"]
+  expect profits_of(year) == ["A 0.00", "B 0.00", "Parent -900.00"]
+}

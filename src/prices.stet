@@ -4,6 +4,7 @@ import ./group { Group, Member }
 import ./ledger { Entry }
 import ./margins { Books }
 import ./money { Units, fit }
+import ./pass_through { Followed }
 
 pub data Plan { opening: List<Books>, changes: List<Entry> = [], circles: List<Circle> = [] }
 
@@ -11,12 +12,14 @@ pub data Plan { opening: List<Books>, changes: List<Entry> = [], circles: List<C
 pub data Circle { members: List<Size>, is_solved: Bool }
 
 pub fn plan(group: Group) -> Plan {
-  var plan = Plan { opening: group.members.map(member => member.books) }
+  order = circles.suppliers_first(group)
+  followed = pass_through.follow(group, order)
+  var plan = Plan { opening: followed.books }
 
   // What each member's suppliers have added to its costs so far.
   var charged = List.filled(group.members.size, i128(0))
-  for circle in circles.suppliers_first(group) {
-    solution = solve_prices(group, circle, plan.opening, charged)
+  for circle in order {
+    solution = solve_prices(group, circle, followed, charged)
     if circle.size > 1 {
       plan.circles.push(Circle { members: circle, is_solved: solution is not none })
     }
@@ -37,16 +40,19 @@ pub fn plan(group: Group) -> Plan {
 }
 
 // Returns what each member of the circle adds to its invoices, or none if no prices will do.
-fn solve_prices(group: Group, circle: [Size], opening: [Books], charged: [i128]) -> List<Units>? {
+fn solve_prices(group: Group, circle: [Size], followed: Followed, charged: [i128]) -> List<Units>? {
   amounts = try circles.solve(group, circle, (member, from_circle) => {
-    price_change(group.members[member], opening[member], charged[member] + from_circle)
+    opening = followed.books[member]
+    books = Books { ..opening, costs: fit(opening.costs + charged[member] + from_circle) }
+    price_change(group.members[member], books, followed.carried[member])
   })
 
   // Credits that feed on each other only stop when there's nothing left to credit. That would wipe
   // out a year's invoices for the sake of a small excess.
   var has_run_out = false
   for at, member in circle {
-    if amounts[at] == -group.members[member].billed { has_run_out = true }
+    limit = largest_credit(group.members[member], followed.carried[member])
+    if limit > 0 and amounts[at] == -limit { has_run_out = true }
   }
 
   if has_run_out and circle.size > 1 and amplifies(group, circle) { return none }
@@ -64,12 +70,15 @@ fn amplifies(group: Group, circle: [Size]) -> Bool {
   solution is none
 }
 
-// Returns what a member has to add to its invoices, once its costs have risen by `charged`.
-fn price_change(member: Member, opening: Books, charged: i128) -> Units {
-  claim if succeeds { result >= -max(member.billed, 0) }
+// Returns what a member with these books has to add to its invoices.
+fn price_change(member: Member, books: Books, carried: Units) -> Units {
+  // A member that's within its range keeps its prices.
+  claim if succeeds and member.range is some(range) and range.holds(books) { result == 0 }
 
   range = member.range else return 0
   if member.customers.is_empty() { return 0 }
-  gap = range.price_gap(Books { ..opening, costs: fit(opening.costs + charged) })
-  fit(max(gap, -member.billed))
+  fit(max(range.price_gap(books), -largest_credit(member, carried)))
 }
+
+// A credit stops short of the passed-through costs in the invoices, which the customers still owe.
+fn largest_credit(member: Member, carried: Units) -> Int { max(member.billed - carried, 0) }

@@ -1,0 +1,50 @@
+// Follows passed-through costs to the companies that are billed for them, so that those don't mark
+// them up either.
+import ./circles
+import ./group { Group, Member }
+import ./margins { Books }
+import ./money { Units, fit }
+import ./shares
+
+pub data Followed {
+  books: List<Books>,    // With the passed-through costs that reach each member marked as well.
+  carried: List<Units>,  // How much of each member's internal sales is passed-through cost.
+}
+
+// `order` has the circles, with suppliers first.
+pub fn follow(group: Group, order: [List<Size>]) -> Followed {
+  var books = group.members.map(member => member.books)
+  var carried = List.filled(group.members.size, Units(0))
+  for circle in order {
+    solution = circles.solve(group, circle, (member, from_circle) => {
+      internal_part(group.members[member], fit(books[member].passed_through + from_circle))
+    })
+
+    // Costs that go round without end come to fill the circle's invoices.
+    amounts = solution else circle.map(member => group.members[member].billed)
+    for at, seller in circle {
+      carried[seller] = amounts[at]
+      member = group.members[seller]
+      for index, share in member.share_out(amounts[at]) {
+        buyer = member.customers[index].buyer
+        if buyer != group.parent {
+          books[buyer].passed_through = fit(books[buyer].passed_through + share)
+        }
+      }
+    }
+  }
+
+  Followed { books, carried }
+}
+
+// Returns the part of a member's passed-through costs that its internal customers pay for. They're
+// spread evenly over all its sales, as billed during the year.
+fn internal_part(member: Member, passed_through: Units) -> Units {
+  claim 0 <= result <= max(passed_through, 0)
+
+  if passed_through <= 0 or member.billed <= 0 { return 0 }
+  part = shares.portion(passed_through, member.billed, member.billed + max(member.outside_sales, 0))
+
+  // The parent's invoices are never raised to cover what they fall short by.
+  if member.range is none { min(part, member.billed) } else { part }
+}
