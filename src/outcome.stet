@@ -1,4 +1,5 @@
 // What the library returns.
+import json { Json }
 import ./ledger { Reason }
 import ./margins { Basis, Books, Percent, Range }
 import ./money { Currency, Money, fit }
@@ -9,6 +10,8 @@ pub data Outcome {
   corrections: List<Correction>,  // Price changes, suppliers first, and then balancing invoices.
   circles: List<Circle>,
 }
+
+pub Outcome is Json
 
 // Companies that bill each other. If a change in price would keep growing as it went round them,
 // they aren't solved: they keep their prices, and the parent balances each of them.

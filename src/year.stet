@@ -1,4 +1,5 @@
 // What the finance team supplies, and what can be wrong with it.
+import json { Json }
 import ./margins { Range }
 import ./money { Currency, Money, Rate }
 
@@ -9,6 +10,8 @@ pub data Year {
   companies: List<Company>,
   invoices: List<Invoice> = [],
 }
+
+pub Year is Json
 
 pub data Company {
   name: Text,

@@ -1,0 +1,81 @@
+// An outcome as tables for people to read.
+import printf
+import unicode
+import ./margins { Percent, Range }
+import ./money { Money }
+import ./outcome { Correction, Outcome }
+
+pub fn text(outcome: Outcome) -> Text {
+  sections = [corrections_table(outcome), margins_table(outcome)] + circle_notes(outcome)
+  sections.join("\n")
+}
+
+fn corrections_table(outcome: Outcome) -> Text {
+  if outcome.corrections.is_empty() { return "Every company is within its range.\n" }
+
+  var rows: List<List<Text>> = [["Seller", "Buyer", "Correction", "In {outcome.currency}", "For"]]
+  for correction in outcome.corrections {
+    rows.push([
+      correction.seller,
+      correction.buyer,
+      "{number(correction.amount)} {correction.amount.currency}",
+      number(correction.group_amount),
+      purpose(correction),
+    ])
+  }
+
+  unicode.format_table(rows, [:left, :left, :right, :right])
+}
+
+fn purpose(correction: Correction) -> Text {
+  match correction.reason {
+    :balance => "balancing {correction.adjusted}"
+    :price => if correction.corrects is [only] {
+      "invoice {only}"
+    } else {
+      "{correction.corrects.size} invoices"
+    }
+  }
+}
+
+fn margins_table(outcome: Outcome) -> Text {
+  var rows: List<List<Text>> = [
+    ["Company", "Range", "Profit before", "Margin", "After others", "Profit after", "Margin"],
+  ]
+  for company in outcome.companies {
+    rows.push([
+      company.name,
+      range_text(company.range),
+      number(company.before.profit),
+      margin_text(company.before.margin),
+      margin_text(company.before_own.margin),
+      number(company.after.profit),
+      margin_text(company.after.margin),
+    ])
+  }
+
+  unicode.format_table(rows, [:left, :left, :right, :right, :right, :right, :right])
+}
+
+fn circle_notes(outcome: Outcome) -> List<Text> {
+  outcome.circles.map(circle => {
+    names = printf.replace_control_chars(circle.companies.join(", "))
+    if circle.is_solved {
+      "Solved together: {names}\n"
+    } else {
+      "Prices kept, since a change would keep growing as it went round: {names}\n"
+    }
+  })
+}
+
+fn number(amount: Money) -> Text { amount.number().with_commas() }
+
+fn range_text(agreed: Range?) -> Text {
+  range = agreed else return "parent"
+  low = range.low.text().without_trailing_zeros()
+  "{low}% to {range.high.text().without_trailing_zeros()}% on {range.on}"
+}
+
+fn margin_text(margin: Percent?) -> Text {
+  if margin is some(percent) { "{percent}%" } else { "-" }
+}
