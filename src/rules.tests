@@ -1,0 +1,230 @@
+// The rules in NOTES.md, and a plain model, on random groups.
+import random
+import ./intercompany { true_up }
+import ./margins { Percent, Range }
+import ./money { Money }
+import ./outcome { Correction, Outcome }
+import ./samples { year_of }
+import ./year { Company, Cost, Invoice, Year }
+
+const names: List<Text> = ["A", "B", "C", "D", "E", "Parent"]  // In the outcome's order.
+const parent = 5
+
+fn euros(cents: Int) -> Money { Money { units: cents, currency: "EUR" } }
+
+// Has closed circles, credit notes, refunds, losses, ranges of no width and amounts of a few cents.
+fn wild_year(seed: u64) -> Year {
+  var rng = random.new(seed), year = year_of([], [])
+  scale = [10, 1000, 100_000_000][rng.below(3)]
+  year.companies = names.map(name => {
+    low = (rng.below(40) - 10) * 10_000
+    high = low + rng.below(3) * 25_000
+    range = Range {
+      on: if rng.below(2) == 0 { :costs } else { :sales },
+      low: Percent.units(low),
+      high: Percent.units(high),
+    }
+
+    Company {
+      name,
+      range: if name == "Parent" { none } else { range },
+      sales: [euros(rng.below(2) * (rng.below(3 * scale) - scale / 10))],
+      costs: [
+        Cost { amount: euros(rng.below(scale) - scale / 10) },
+        Cost {
+          amount: euros(rng.below(2) * (rng.below(scale) - scale / 10)),
+          passed_through: true,
+        },
+      ],
+    }
+  })
+
+  for id in 0..rng.below(16) {
+    seller = rng.below(6)
+    buyer = (seller + 1 + rng.below(5)) % 6
+    amount = euros(rng.below(scale) - scale / 10)
+    year.invoices.push(Invoice { id: "{id}", seller: names[seller], buyer: names[buyer], amount })
+  }
+
+  year
+}
+
+// Every company bills the parent at least as much as all its sisters, so each circle has a
+// solution.
+fn tame_year(seed: u64) -> Year {
+  var year = wild_year(seed)
+  for edit invoice in year.invoices { invoice.amount = euros(invoice.amount.units.abs() + 1) }
+  for name in names[..parent] {
+    amount =
+      euros(year.invoices.filter(each => each.seller == name).sum(each => each.amount.units) + 1)
+    year.invoices.push(Invoice { id: "to parent", seller: name, buyer: "Parent", amount })
+  }
+
+  year
+}
+
+fn billed(year: Year, seller: Str, buyer: Str) -> Int {
+  year.invoices
+    .filter(each => each.seller == seller and each.buyer == buyer)
+    .sum(each => each.amount.units)
+}
+
+// Returns a company's sales and costs with these corrections, straight from the year's input.
+fn sales_and_costs(year: Year, company: Company, corrections: [Correction]) -> (Int, Int) {
+  sales = company.sales.sum(sale => sale.units)
+    + names.sum(buyer => billed(year, company.name, buyer))
+    + corrections.filter(each => each.seller == company.name).sum(each => each.group_amount.units)
+  costs = company.costs.sum(cost => cost.amount.units)
+    + names.sum(seller => billed(year, seller, company.name))
+    + corrections.filter(each => each.buyer == company.name).sum(each => each.group_amount.units)
+  (sales, costs)
+}
+
+fn is_in_range(range: Range, totals: (Int, Int), passed_through: Money) -> Bool {
+  (sales, costs) = totals
+  base = max((if range.on == :costs { costs } else { sales }) - passed_through.units, 0)
+  least = (base * range.low.units).ceil_div(1_000_000)
+  least <= sales - costs <= max(least, (base * range.high.units).floor_div(1_000_000))
+}
+
+test "the corrections explain the figures, and total profit is what the outside world left" (
+  seed: u64,
+) {
+  year = wild_year(seed)
+  outcome = true_up(year)
+  for at, company in year.companies {
+    standing = outcome.companies[at]
+    expect standing.name == company.name
+    expect (standing.before.sales.units, standing.before.costs.units)
+      == sales_and_costs(year, company, [])
+    expect (standing.after.sales.units, standing.after.costs.units)
+      == sales_and_costs(year, company, outcome.corrections)
+  }
+
+  expect outcome.companies.sum(each => each.after.profit.units)
+    == year.companies.sum(each => each.sales[0].units - each.costs.sum(cost => cost.amount.units))
+}
+
+test "every company ends in its range, and is adjusted only if it wouldn't have" (seed: u64) {
+  year = wild_year(seed)
+  outcome = true_up(year)
+  for at, company in year.companies {
+    others = outcome.corrections.filter(each => each.adjusted != company.name)
+    is_left_alone = others.size == outcome.corrections.size
+    range = company.range else {
+      expect is_left_alone
+      continue
+    }
+
+    passed_through = outcome.companies[at].after.passed_through
+    expect is_in_range(range, sales_and_costs(year, company, outcome.corrections), passed_through)
+    expect is_left_alone
+      == is_in_range(range, sales_and_costs(year, company, others), passed_through)
+  }
+}
+
+test "no price is corrected to below nothing" (seed: u64) {
+  year = wild_year(seed)
+  for correction in true_up(year).corrections {
+    if correction.reason == :price {
+      expect correction.group_amount.units >= -billed(year, correction.seller, correction.buyer)
+    } else {
+      expect "Parent" == correction.seller or "Parent" == correction.buyer
+    }
+  }
+}
+
+test "the order of the input changes nothing" (seed: u64) {
+  year = wild_year(seed)
+  var shuffled = copy year, rng = random.new(seed)
+  rng.shuffle(edit shuffled.companies)
+  rng.shuffle(edit shuffled.invoices)
+  expect with_sorted_invoices(true_up(shuffled)) == with_sorted_invoices(true_up(year))
+}
+
+fn with_sorted_invoices(take outcome: Outcome) -> Outcome {
+  for edit correction in outcome.corrections { correction.corrects.sort() }
+  outcome
+}
+
+test "nobody gains from a passed-through cost, and the parent bears it" (
+  seed: u64,
+  bearer: u8,
+  cost: u32,
+) {
+  // With an exact margin and no outside sales, any markup on the cost would show as profit.
+  var year = tame_year(seed)
+  for edit company in year.companies[..parent] {
+    company.sales = []
+    company.costs =
+      company.costs.map(each => Cost { ..each, amount: euros(each.amount.units.abs()) })
+    if edit company.range is some(range) { range = Range { ..range, high: range.low } }
+  }
+
+  without = true_up(year)
+  year.companies[bearer % parent].costs.push(Cost { amount: euros(cost), passed_through: true })
+  for at, standing in true_up(year).companies[..parent] {
+    // Each share is rounded, and the same cents needn't fall the same way twice.
+    expect (standing.after.profit.units - without.companies[at].after.profit.units).abs() <= 3
+  }
+}
+
+// The model works in floats on all the companies at once, and knows nothing of order or circles. It
+// returns each one's passed-through costs, price change and profit.
+fn model(year: Year) -> List<(F64, F64, F64)> {
+  internal = names.map(seller => F64(names.sum(buyer => billed(year, seller, buyer))))
+  share = names.map(seller => names.map(buyer => F64(billed(year, seller, buyer))))
+  opening = year.companies.map(company => sales_and_costs(year, company, []))
+  var passed = [0.0; 6], carried = [0.0; 6], change = [0.0; 6], profit = [0.0; 6]
+  for _ in 0..200 {
+    for at, company in year.companies {
+      var costs = F64(opening[at].1)
+      passed[at] = F64(company.costs[1].amount.units)
+      for seller in 0..6 {
+        if at == parent or internal[seller] == 0.0 { continue }
+        passed[at] += carried[seller] * share[seller][at] / internal[seller]
+        costs += change[seller] * share[seller][at] / internal[seller]
+      }
+
+      if internal[at] == 0.0 { continue }
+      outside = max(F64(company.sales[0].units), 0.0)
+      carried[at] = max(passed[at], 0.0) * internal[at] / (internal[at] + outside)
+      range = company.range else {
+        carried[at] = min(carried[at], internal[at])
+        continue
+      }
+
+      low = F64(range.low) / 100.0
+      high = F64(range.high) / 100.0
+      own_costs = max(costs - passed[at], 0.0)
+      unadjusted = F64(opening[at].0) - costs
+      wanted = match range.on {
+        :costs => unadjusted.clamp(own_costs * low, own_costs * high)
+        :sales => unadjusted.clamp(own_costs * low / (1.0 - low), own_costs * high / (1.0 - high))
+      }
+
+      change[at] = max(wanted - unadjusted, min(carried[at] - internal[at], 0.0))
+      base = match range.on {
+        :costs => own_costs
+        :sales => max(F64(opening[at].0) + change[at] - passed[at], 0.0)
+      }
+
+      profit[at] = (unadjusted + change[at]).clamp(base * low, base * high)
+    }
+  }
+
+  List.filled_by(parent, at => (passed[at], change[at], profit[at]))
+}
+
+test "agrees with the model to within a few cents" (seed: u64) {
+  year = tame_year(seed)
+  outcome = true_up(year)
+  expect outcome.circles.all(circle => circle.is_solved)
+  for at, (passed, change, profit) in model(year) {
+    after = outcome.companies[at].after
+    own = outcome.corrections.filter(each => each.seller == names[at] and each.reason == :price)
+    expect (F64(after.passed_through.units) - passed).abs() <= 10.0
+    expect (F64(own.sum(each => each.group_amount.units)) - change).abs() <= 10.0
+    expect (F64(after.profit.units) - profit).abs() <= 10.0
+  }
+}
