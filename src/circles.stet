@@ -4,9 +4,8 @@ import graph
 import ./group { Group }
 import ./money { TooLarge, Units }
 
-// A circle in which 99.5% of a change comes back each time still rests within this many rounds, for
-// any amount. One that returns more would multiply a shortfall by hundreds, and isn't worth
-// solving.
+// A simple ring in which 99.5% of a change comes back each time still rests within this many
+// rounds. One that returns more would multiply a shortfall by hundreds, and isn't worth solving.
 const max_rounds = 10_000
 
 // Returns all the members, suppliers before their customers. Those that bill each other, directly
@@ -20,8 +19,10 @@ pub fn suppliers_first(group: Group) -> List<List<Size>> {
     }
   }
 
+  // A circle is found from customers back to suppliers. Reversed, one round of `solve` takes a
+  // change all the way round it.
   members = List.filled_by(group.members.size, position => Size(position))
-  graph.strongly_connected_components(members, purchases).map(circle => circle.sorted())
+  graph.strongly_connected_components(members, purchases).map(circle => circle.reversed())
 }
 
 // Finds an amount for each member of the circle to share out among its customers, so that each is

@@ -225,3 +225,16 @@ test "nor does it in a circle that it can never leave" {
   expect corrections_of(year) == ["balance A>Parent 900.00 EUR"]
   expect profits_of(year) == ["A 0.00", "B 0.00", "Parent -900.00"]
 }
+
+test "a long ring is solved, whichever way its names run" {
+  step = each(1, 199)
+  names = List.filled_by(200, at => "C{(at * step % 200).zero_pad(3)}")
+  var invoices = List<(Str, Str, Str)>()
+  for at, name in names { invoices.push((name, names[(at + 1) % 200], "1000")) }
+  invoices.push((names[0], "Parent", "100"))
+
+  outcome =
+    true_up(year_of(names.map(name => company(name, on_costs(0, 0), costs: "10")), invoices))
+  expect outcome.circles.map(circle => circle.is_solved) == [true]
+  expect outcome.corrections.all(each => each.reason == :price)
+}

@@ -21,13 +21,14 @@ pub fn plan(group: Group) -> Plan {
   for circle in order {
     solution = solve_prices(group, circle, followed, charged)
     if circle.size > 1 {
-      plan.circles.push(Circle { members: circle, is_solved: solution is not none })
+      plan.circles.push(Circle { members: circle.sorted(), is_solved: solution is not none })
     }
 
     amounts = solution else continue
-    for at, seller in circle {
+    by_name = List.filled_by(circle.size, at => (circle[at], amounts[at])).sorted()
+    for (seller, amount) in by_name {
       member = group.members[seller]
-      for index, share in member.share_out(amounts[at]) {
+      for index, share in member.share_out(amount) {
         if share == 0 { continue }
         buyer = member.customers[index].buyer
         charged[buyer] += share
