@@ -1,0 +1,52 @@
+#!/bin/sh
+# Runs large years through the built program, $PROGRAM. It runs in an empty folder.
+set -eu
+
+# Prints a year in which each of $1 companies has costs of $2 and aims at a markup of exactly $3%.
+# Its invoices are read as lines of "seller buyer amount", where the parent is company 0.
+year() {
+  awk -v companies="$1" -v costs="$2" -v markup="$3" 'BEGIN {
+    printf "{\"currency\": \"EUR\", \"parent\": \"C0\", \"companies\": [{\"name\": \"C0\"}"
+    for (at = 1; at <= companies; at++) {
+      printf ",\n{\"name\": \"C%d\", \"costs\": [{\"amount\": \"%d EUR\"}],", at, costs
+      printf " \"range\": {\"on\": \"costs\", \"low\": %d, \"high\": %d}}", markup, markup
+    }
+    printf "],\n\"invoices\": ["
+  }
+  {
+    if (NR > 1) printf ",\n"
+    printf "{\"id\": \"%d\", \"seller\": \"C%d\", \"buyer\": \"C%d\", \"amount\": \"%d EUR\"}", NR, $1, $2, $3
+  }
+  END { print "]}" }'
+}
+
+expect_lines() {
+  count=$(grep -c -- "$2" out || true)
+  [ "$count" = "$1" ] || { echo "expected $1 lines with '$2', but got $count"; exit 1; }
+}
+
+# 2,000 companies in one circle, with 500,000 invoices. All of them get there by their prices.
+awk 'BEGIN {
+  for (seller = 1; seller <= 2000; seller++) {
+    for (step = 1; step <= 150; step++) print seller, (seller + step * 7) % 2000 + 1, 100 + seller
+    for (step = 1; step <= 100; step++) print seller, 0, 1000
+  }
+}' | year 2000 900000 5 | "$PROGRAM" > out
+expect_lines 2000 ' on costs .* 5\.0000%$'
+expect_lines 1 '^Solved together'
+expect_lines 0 balancing
+
+# A chain of 100,000 companies, whose last bills the parent for the costs of them all.
+awk 'BEGIN { for (seller = 1; seller <= 100000; seller++) print seller, (seller + 1) % 100001, 1 }' \
+  | year 100000 10 0 | "$PROGRAM" > out
+expect_lines 100000 ' on costs .* 0\.0000%$'
+expect_lines 1 '^C100000  *C0  *999,999\.00 EUR'
+
+# The slowest kind of year: 100 companies that bill only each other, so that no prices will do.
+awk 'BEGIN {
+  for (seller = 1; seller <= 100; seller++) {
+    for (step = 0; step < 20; step++) print seller, (seller + step) % 100 + 1, 100
+  }
+}' | year 100 1000 0 | "$PROGRAM" > out
+expect_lines 1 '^Prices kept'
+expect_lines 100 ' 1,000\.00  balancing'
