@@ -4,12 +4,19 @@
 Each has been decided as it says here, and the owner may want another answer.
 
 - **Where in its range should a company end?** At the nearest edge, which is the smallest
-  correction. The spec gives no target inside the range. A range whose ends are equal is one.
-- **A margin on what?** Each range says: a markup on costs, or a margin on sales.
+  correction. The spec gives no target inside the range. To set one, give a range with equal ends.
+- **A margin on what?** Each range says: a markup on costs, or a margin on sales. Passed-through
+  costs are left out of either base.
 - **Who pays when a company's invoices can't carry its adjustment?** The parent, by a balancing
   invoice.
+- **Should a company that sells mostly outside the group reprice its few internal invoices?** It
+  does: its sisters bear its whole adjustment, however little they bought.
 - **Is a passed-through cost still passed through at the sister that's billed for it?** Yes, since
   the spec says "never".
+- **Which customer is a passed-through cost for?** The input doesn't say, so it's spread over all
+  the company's sales, inside and outside the group, in proportion to what was billed.
+- **What if no prices can bring a circle within range?** Its companies keep their prices, the parent
+  balances each of them, and the outcome names the circle as not solved.
 - **Which exchange rate applies?** One for each currency, for the whole year.
 
 ## Rules that must always hold
@@ -19,5 +26,37 @@ Each has been decided as it says here, and the owner may want another answer.
 3. A company that's within its range, once its suppliers' corrections have reached it, gets no
    adjustment of its own.
 4. Costs marked as passed through never earn a markup, however many companies they pass through.
-5. No customer is credited more than it was billed.
+5. No price correction credits a customer more than it was billed.
 6. The order in which companies and invoices are listed doesn't change any amount.
+
+## Other rules
+Ranges
+- The ends of a range are within it. If it's too narrow to hold a whole cent, the first cent above
+  it counts as within it.
+- A company whose base is 0 or less has to break even, and has no margin to show.
+- A range may allow a loss, but its low end is above -100%, and a margin on sales is below 100%.
+- The parent has no range, and its prices are never changed. Its margin is shown on sales.
+
+Corrections
+- Customers share an adjustment by what each was billed, net of credit notes, in one correction for
+  each seller and buyer. A buyer that was credited all that it was billed has no share.
+- A credit stops short of the passed-through costs in the invoices, and the parent balances the rest.
+- A company with a markup on costs bills or credits the parent for its balance. One with a margin on
+  sales is billed or credited by the parent. A balance isn't limited by what was billed.
+- A price correction is in the currency of the invoices that it corrects, or in the seller's if they
+  differ. A balancing invoice is in the currency of the company that it balances.
+- The amount in the group's currency is what's booked. The amount to bill is rounded from it.
+- A circle isn't solved if its prices haven't come to rest in 10,000 rounds, or if credits that feed
+  on each other would use up a company's invoices. A circle never runs through the parent.
+
+Passed-through costs
+- Only outside costs can be marked. They're followed as far as the parent, and no further.
+- The parent's own are followed to its customers, up to what it billed them.
+- In a circle that they can never leave, all of the circle's invoices count as passed through.
+
+Input
+- Each amount is converted by itself, to the nearest cent, and half a cent goes to the even one.
+- An amount with more decimal places than its currency has is refused, as is a field that's unknown.
+- A rate has up to 12 decimal places, and a percentage up to 4.
+- A year is refused if an amount or a total is over 10^18 cents, or a margin is too large to state.
+- A seller can't use an invoice number twice, or bill itself.
