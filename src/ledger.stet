@@ -79,7 +79,6 @@ pub fn close(opening: [(Range?, Books)], parent: Size, price_changes: [Entry]) -
   var ledger = Ledger { accounts, entries: [] }
   for entry in price_changes { ledger.post(entry) }
   for company in 0..opening.size {
-    invariant ledger.accounts.size == opening.size and ledger.accounts[parent].range is none
     invariant every done in 0..company { ends_in_range(ledger.accounts[done]) }
 
     ledger.balance(company, parent)

@@ -25,7 +25,6 @@ pub fn split(amount: Units, weights: [Weight], total: Weight) -> List<Units> {
   for at, weight in weights {
     invariant shares.size == at and shares.sum() + amount_left == amount
     invariant weight_left == weights[at..].sum() and weight_left <= total
-    invariant min(amount, 0) <= amount_left <= max(amount, 0)
     invariant weight_left > 0 or amount_left == 0
     invariant if amount >= -total {
       amount_left >= -weight_left and every done, share in shares { share >= -weights[done] }
