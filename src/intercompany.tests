@@ -238,3 +238,46 @@ test "a long ring is solved, whichever way its names run" {
   expect outcome.circles.map(circle => circle.is_solved) == [true]
   expect outcome.corrections.all(each => each.reason == :price)
 }
+
+const hosting_range = on_costs(5, 8)
+const platform_range = on_costs(10, 14)
+
+fn year_with_passed_through(passed: Str) -> Year {
+  year_of(
+    [
+      company("Hosting", hosting_range, costs: "1000", sales: "2525", passed: passed),
+      company("Platform", platform_range, costs: "1000"),
+    ],
+    [("Hosting", "Platform", "2525"), ("Platform", "Parent", "3677.50")],
+  )
+}
+
+test "a passed-through cost earns no markup when its supplier also sells outside" {
+  expect corrections_of(year_with_passed_through("4000")) == []
+  expect profits_of(year_with_passed_through("4000"))
+    == ["Hosting 50.00", "Parent -3677.50", "Platform 152.50"]
+
+  year = year_with_passed_through("5000")
+  expect profits_of(year) == ["Hosting 50.00", "Parent -4677.50", "Platform 152.50"]
+  expect corrections_of(year) == [
+    "price Hosting>Platform 500.00 EUR",
+    "price Platform>Parent 500.00 EUR",
+    "balance Hosting>Parent 500.00 EUR",
+  ]
+}
+
+test "nobody earns anything if the only cost is passed through" {
+  year = year_of(
+    [
+      company("Hosting", hosting_range, sales: "500", passed: "1200"),
+      company("Platform", platform_range),
+    ],
+    [("Hosting", "Platform", "500"), ("Platform", "Parent", "500")],
+  )
+  expect profits_of(year) == ["Hosting 0.00", "Parent -700.00", "Platform 0.00"]
+  expect corrections_of(year) == [
+    "price Hosting>Platform 100.00 EUR",
+    "price Platform>Parent 100.00 EUR",
+    "balance Hosting>Parent 100.00 EUR",
+  ]
+}
