@@ -39,7 +39,7 @@ pub fn follow(group: Group, order: [List<Size>]) -> Followed {
 
 // Returns the part of a member's passed-through costs that its internal customers pay for. They're
 // spread evenly over all its sales, as billed during the year.
-fn internal_part(member: Member, passed_through: Units) -> Units {
+pub fn internal_part(member: Member, passed_through: Units) -> Units {
   claim 0 <= result <= max(passed_through, 0)
 
   if passed_through <= 0 or member.billed <= 0 { return 0 }

@@ -83,3 +83,24 @@ fn price_change(member: Member, books: Books, carried: Units) -> Units {
 
 // A credit stops short of the passed-through costs in the invoices, which the customers still owe.
 fn largest_credit(member: Member, carried: Units) -> Int { max(member.billed - carried, 0) }
+
+// If a passed-through cost leaves a member out of its range, its customers are billed no more for
+// that cost than is marked as passed through for them, so they get nothing to mark up. The odd cent
+// is from rounding the two amounts separately.
+pub proof fn customers_get_nothing_to_mark_up(member: Member, without: Books, with_cost: Books) {
+  spec cost = with_cost.passed_through - without.passed_through
+
+  require cost >= 0, without.passed_through >= 0
+  require with_cost.costs == without.costs + cost, with_cost.sales == without.sales
+  require member.billed > 0, member.range is some(range) and not range.holds(with_cost)
+
+  claim if customers_base(member, with_cost) succeeds and customers_base(member, without) succeeds {
+    customers_base(member, with_cost) <= customers_base(member, without) + 1
+  }
+}
+
+// What a member's customers end up paying it, less what's marked as passed through for them.
+spec fn customers_base(member: Member, books: Books) -> Int fails money.TooLarge {
+  carried = pass_through.internal_part(member, books.passed_through)
+  member.billed + price_change(member, books, carried) - carried
+}

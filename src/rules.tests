@@ -3,7 +3,7 @@ import random
 import ./intercompany { true_up }
 import ./margins { Percent, Range }
 import ./money { Money }
-import ./outcome { Correction, Outcome }
+import ./outcome { Correction, Outcome, Standing }
 import ./samples { year_of }
 import ./year { Company, Cost, Invoice, Year }
 
@@ -166,6 +166,44 @@ test "nobody gains from a passed-through cost, and the parent bears it" (
   for at, standing in true_up(year).companies[..parent] {
     // Each share is rounded, and the same cents needn't fall the same way twice.
     expect (standing.after.profit.units - without.companies[at].after.profit.units).abs() <= 3
+  }
+}
+
+// What a company's margin is earned on, at the end of the year.
+fn base_of(standing: Standing) -> Int {
+  after = standing.after
+  gross = if standing.range?.on == :costs { after.costs } else { after.sales }
+  gross.units - after.passed_through.units
+}
+
+test "a passed-through cost adds to nobody's base, whoever sells outside" (
+  seed: u64,
+  bearer: u8,
+  cost: u32,
+  is_exact: Bool,
+) {
+  var year = tame_year(seed)
+  for edit company in year.companies[..parent] {
+    // A refund isn't followed to customers, so a cost that cancels one would change their base.
+    company.costs[1].amount = euros(company.costs[1].amount.units.abs())
+    if is_exact {
+      company.costs[0].amount = euros(company.costs[0].amount.units.abs())
+      if edit company.range is some(range) { range = Range { ..range, high: range.low } }
+    }
+  }
+
+  without = true_up(year)
+  year.companies[bearer % parent].costs.push(Cost { amount: euros(cost), passed_through: true })
+  for at, standing in true_up(year).companies[..parent] {
+    // The allowance is for the rounding of each supplier's shares.
+    growth = base_of(standing) - base_of(without.companies[at])
+    expect growth <= 10
+
+    // A base can shrink where a supplier has room to absorb the cost, or where it's on sales that
+    // no correction reaches. Anywhere else it stays the same.
+    if is_exact and (standing.range?.on == :costs or year.companies[at].sales[0].units <= 0) {
+      expect growth >= -10
+    }
   }
 }
 
