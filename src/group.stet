@@ -116,6 +116,23 @@ fn Member.of(year: Year, company: Company, trades: Map<Size, Trade>, purchases: 
   }
 }
 
+// Returns the part of `amount` that falls on the member's internal customers, if it's spread evenly
+// over all its sales, as billed during the year.
+pub fn Member.customers_part(self, amount: i128) -> i128 {
+  claim min(amount, 0) <= result <= max(amount, 0)
+  claim if @billed > 0 and @outside_sales <= 0 { result == amount }
+  claim if @billed > 0 { result == shares.nearest(amount, @billed, @all_sales()) }
+
+  if @billed <= 0 { return 0 }
+  part = amount.mul_div(@billed, @all_sales(), :half_up)
+    else panic("a part is no larger than the amount")
+  proof shares.only_one_is_nearest(part, amount, @billed, @all_sales())
+  part
+}
+
+// Outside sales that add up to nothing or less count as none.
+pub fn Member.all_sales(self) -> Int { @billed + max(@outside_sales, 0) }
+
 // Returns each customer's share of `amount`, in proportion to what it was billed.
 pub fn Member.share_out(self, amount: Units) -> List<Units> {
   require not @customers.is_empty() or amount == 0

@@ -63,14 +63,16 @@ test "a reseller with no internal customers is balanced by the parent, in its ow
 }
 
 test "a customer is credited no more than it was billed, and the parent takes the rest" {
+  // A refund leaves A with more profit than sales.
+  (sales, balance) = each(("0", "-400.00"), ("1500", "-1900.00"))
   year = year_of(
     [
-      company("A", cost_plus, costs: "1000", sales: "1500"),
+      company("A", cost_plus, costs: "-400", sales: sales),
       company("B", on_sales(0, 99), costs: "50", sales: "200"),
     ],
     [("A", "B", "100")],
   )
-  expect corrections_of(year) == ["price A>B -100.00 EUR", "balance A>Parent -400.00 EUR"]
+  expect corrections_of(year) == ["price A>B -100.00 EUR", "balance A>Parent {balance} EUR"]
 }
 
 test "the parent's own prices stay as they are" {
@@ -129,40 +131,63 @@ test "a company that the rest of its circle brings within range isn't adjusted" 
   expect corrections_of(year) == ["price A>B 83.33 EUR", "price A>Parent 66.67 EUR"]
 }
 
-// Two companies that have no internal customers but each other, and costs of 2000 in all each.
-fn closed_circle(range: margins.Range, a_sales: Str, b_sales: Str) -> Year {
+// Two companies that have no internal customers but each other, and bill each other 1000.
+fn closed_circle(range: margins.Range, a_costs: Str, b_costs: Str, sales: Str = "0") -> Year {
   year_of(
     [
-      company("A", range, costs: "1000", sales: a_sales),
-      company("B", range, costs: "1000", sales: b_sales),
+      company("A", range, costs: a_costs, sales: sales),
+      company("B", range, costs: b_costs, sales: sales),
     ],
     [("A", "B", "1000"), ("B", "A", "1000")],
   )
 }
 
 test "in a closed circle, a company with room absorbs the other's correction" {
-  expect corrections_of(closed_circle(cost_plus, "1050", "1190")) == ["price A>B 50.00 EUR"]
+  expect corrections_of(closed_circle(cost_plus, "-20", "-90")) == ["price A>B 29.00 EUR"]
 }
 
 test "if prices in a circle would rise or fall without end, the parent balances it instead" {
-  (range, sales, balance) = each(
-    (cost_plus, "1000", "100.00"),
-    (cost_plus, "1210", "-10.00"),
-    (on_costs(0, 0), "999.99", "0.01"),
-    (on_costs(0, 0), "1000.01", "-0.01"),
+  (range, costs, sales, balance) = each(
+    (cost_plus, "0", "0", "50.00"),
+    (cost_plus, "-100", "0", "-10.00"),
+    (on_costs(0, 0), "0.01", "0", "0.01"),
+    (on_costs(0, 0), "-0.01", "0", "-0.01"),
+    // Too little is sold outside to make up for the markup.
+    (cost_plus, "0", "10", "40.00"),
+    (cost_plus, "-100", "10", "-20.00"),
   )
-  year = closed_circle(range, sales, sales)
+  year = closed_circle(range, costs, costs, sales)
   expect true_up(year).circles == [Circle { companies: ["A", "B"], is_solved: false }]
   expect corrections_of(year)
     == ["balance A>Parent {balance} EUR", "balance B>Parent {balance} EUR"]
 }
 
+test "a closed circle is solved if enough of each change falls on outside sales" {
+  // Each bears half of its gap of 100 + 1.05 x, so x = 50 / 0.475.
+  expect corrections_of(closed_circle(cost_plus, "1000", "1000", sales: "1000")) == [
+    "price A>B 105.27 EUR",
+    "price B>A 105.27 EUR",
+    "balance A>Parent 105.27 EUR",
+    "balance B>Parent 105.27 EUR",
+  ]
+}
+
 test "a circle is still solved if one member's own excess uses up its invoices" {
   year = year_of(
-    [company("A", cost_plus, costs: "900", sales: "1500"), company("B", cost_plus, costs: "1000")],
+    [company("A", cost_plus, costs: "-500"), company("B", cost_plus, costs: "1000")],
     [("A", "B", "50"), ("B", "A", "100"), ("B", "Parent", "980")],
   )
   expect corrections_of(year) == ["price A>B -50.00 EUR", "balance A>Parent -400.00 EUR"]
+}
+
+test "so is a closed one, if outside sales keep its credits from feeding on each other" {
+  // With A's invoice credited in full, B's costs are 1000, so it's 900 over its range.
+  expect corrections_of(closed_circle(cost_plus, "-2000", "1000", sales: "1000")) == [
+    "price A>B -1000.00 EUR",
+    "price B>A -450.00 EUR",
+    "balance A>Parent -2450.00 EUR",
+    "balance B>Parent -450.00 EUR",
+  ]
 }
 
 test "a circle that returns 99.5% of each change is solved, even for huge amounts" {
@@ -241,6 +266,7 @@ test "a long ring is solved, whichever way its names run" {
 
 const hosting_range = on_costs(5, 8)
 const platform_range = on_costs(10, 14)
+const shop_range = on_sales(2, 4)
 
 fn year_with_passed_through(passed: Str) -> Year {
   year_of(
@@ -280,4 +306,75 @@ test "nobody earns anything if the only cost is passed through" {
     "price Platform>Parent 100.00 EUR",
     "balance Hosting>Parent 100.00 EUR",
   ]
+}
+
+// Hosting has costs of 1000 and bills Platform, which has costs of 1000 and bills the parent.
+fn hosting_chain(outside_sales: Str, to_platform: Str, to_parent: Str) -> Year {
+  year_of(
+    [
+      company("Hosting", hosting_range, costs: "1000", sales: outside_sales),
+      company("Platform", platform_range, costs: "1000"),
+    ],
+    [("Hosting", "Platform", to_platform), ("Platform", "Parent", to_parent)],
+  )
+}
+
+test "internal customers get only their part of a credit" {
+  year = hosting_chain("900", "300", "1430")
+  expect corrections_of(year)
+    == ["price Hosting>Platform -30.00 EUR", "balance Hosting>Parent -90.00 EUR"]
+  expect profits_of(year) == ["Hosting 80.00", "Parent -1340.00", "Platform 160.00"]
+}
+
+test "their part is to the nearest cent, and the parent takes what's left" {
+  // Hosting is a cent short, and Platform's part of that is just under or just over half.
+  expect corrections_of(hosting_chain("525", "524.99", "1700"))
+    == ["balance Hosting>Parent 0.01 EUR"]
+  expect corrections_of(hosting_chain("524.99", "525", "1700"))
+    == ["price Hosting>Platform 0.01 EUR"]
+}
+
+test "outside sales that add up to less than nothing count as none" {
+  expect corrections_of(hosting_chain("-100", "1000", "2200"))
+    == ["price Hosting>Platform 150.00 EUR", "price Platform>Parent 165.00 EUR"]
+}
+
+test "with a margin on sales, their part is of the whole price change" {
+  year = year_of(
+    [
+      company("Shop", shop_range, costs: "9800", sales: "8550"),
+      company("Platform", platform_range, costs: "1000"),
+    ],
+    [("Shop", "Platform", "950"), ("Platform", "Parent", "2220")],
+  )
+  expect corrections_of(year)
+    == ["price Shop>Platform 50.00 EUR", "balance Parent>Shop -441.00 EUR"]
+  expect profits_of(year) == ["Parent -2661.00", "Platform 220.00", "Shop 191.00"]
+}
+
+test "a circle through a company that sells mostly outside is solved" {
+  year = year_of(
+    [
+      company("Hosting", hosting_range, costs: "1000000"),
+      company("Shop", shop_range, costs: "1000000", sales: "2000000"),
+    ],
+    [("Hosting", "Shop", "950000"), ("Shop", "Hosting", "1000")],
+  )
+  outcome = true_up(year)
+  expect outcome.circles == [Circle { companies: ["Hosting", "Shop"], is_solved: true }]
+  expect corrections_of(year) == [
+    "price Hosting>Shop 101098.26 EUR",
+    "price Shop>Hosting 45.96 EUR",
+    "balance Parent>Shop -90073.22 EUR",
+  ]
+  expect (outcome.companies[0].after.margin, outcome.companies[2].after.margin) == (5, 2)
+}
+
+test "a whole price change may be too large to book, if the customers' part isn't" {
+  // A's sales would have to reach 10^17, and the parent's part of that is a thousandth.
+  year = year_of(
+    [company("A", on_sales(99, 99), costs: "1e15", sales: "999e12")],
+    [("A", "Parent", "1e12")],
+  )
+  expect corrections_of(year)[0] == "price A>Parent 99000000000000.00 EUR"
 }

@@ -113,3 +113,14 @@ pub proof fn passed_through_costs_earn_nothing(range: Range, without: Books, wit
   claim range.gap(with_cost) == range.gap(without)
   claim range.price_gap(with_cost) == range.price_gap(without)
 }
+
+// If a passed-through cost that wasn't billed leaves a company out of its range, it adds no more
+// than its own amount to the price change.
+pub proof fn unbilled_costs_earn_nothing(range: Range, without: Books, with_cost: Books) {
+  spec cost = with_cost.passed_through - without.passed_through
+
+  require cost >= 0, with_cost.costs == without.costs + cost, with_cost.sales == without.sales
+  require not range.holds(with_cost)
+
+  claim range.price_gap(with_cost) <= range.price_gap(without) + cost
+}

@@ -4,7 +4,6 @@ import ./circles
 import ./group { Group, Member }
 import ./margins { Books }
 import ./money { Units, fit }
-import ./shares
 
 pub data Followed {
   books: List<Books>,    // With the passed-through costs that reach each member marked as well.
@@ -37,13 +36,12 @@ pub fn follow(group: Group, order: [List<Size>]) -> Followed {
   Followed { books, carried }
 }
 
-// Returns the part of a member's passed-through costs that its internal customers pay for. They're
-// spread evenly over all its sales, as billed during the year.
+// Returns the part of a member's passed-through costs that its internal customers pay for.
 pub fn internal_part(member: Member, passed_through: Units) -> Units {
   claim 0 <= result <= max(passed_through, 0)
 
   if passed_through <= 0 or member.billed <= 0 { return 0 }
-  part = shares.portion(passed_through, member.billed, member.billed + max(member.outside_sales, 0))
+  part = Units(member.customers_part(passed_through))
 
   // The parent's invoices are never raised to cover what they fall short by.
   if member.range is none { min(part, member.billed) } else { part }

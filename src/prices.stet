@@ -5,6 +5,7 @@ import ./ledger { Entry }
 import ./margins { Books }
 import ./money { Units, fit }
 import ./pass_through { Followed }
+import ./shares
 
 pub data Plan { opening: List<Books>, changes: List<Entry> = [], circles: List<Circle> = [] }
 
@@ -65,20 +66,23 @@ fn amplifies(group: Group, circle: [Size]) -> Bool {
   trial_change = 1_000_000  // This is large enough that rounding can't hide its markup.
   solution = circles.solve(group, circle, (member, from_circle) => {
     range = group.members[member].range else return 0
-    fit(trial_change + from_circle + range.most_profit_on(fit(from_circle)))
+    marked_up = from_circle + range.most_profit_on(fit(from_circle))
+    fit(trial_change + group.members[member].customers_part(marked_up))
   })
 
   solution is none
 }
 
-// Returns what a member with these books has to add to its invoices.
+// Returns what a member with these books has to add to its invoices. Its customers bear the same
+// part of its adjustment as of its passed-through costs, and the ledger leaves the rest with the
+// parent.
 fn price_change(member: Member, books: Books, carried: Units) -> Units {
   // A member that's within its range keeps its prices.
   claim if succeeds and member.range is some(range) and range.holds(books) { result == 0 }
 
   range = member.range else return 0
   if member.customers.is_empty() { return 0 }
-  fit(max(range.price_gap(books), -largest_credit(member, carried)))
+  fit(max(member.customers_part(range.price_gap(books)), -largest_credit(member, carried)))
 }
 
 // A credit stops short of the passed-through costs in the invoices, which the customers still owe.
@@ -97,6 +101,15 @@ pub proof fn customers_get_nothing_to_mark_up(member: Member, without: Books, wi
   claim if customers_base(member, with_cost) succeeds and customers_base(member, without) succeeds {
     customers_base(member, with_cost) <= customers_base(member, without) + 1
   }
+
+  range = member.range else return
+  margins.unbilled_costs_earn_nothing(range, without, with_cost)
+  shares.parts_keep_pace(
+    (range.price_gap(without), range.price_gap(with_cost)),
+    (without.passed_through, with_cost.passed_through),
+    member.billed,
+    member.all_sales(),
+  )
 }
 
 // What a member's customers end up paying it, less what's marked as passed through for them.

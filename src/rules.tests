@@ -241,7 +241,8 @@ fn model(year: Year) -> List<(F64, F64, F64)> {
         :sales => unadjusted.clamp(own_costs * low / (1.0 - low), own_costs * high / (1.0 - high))
       }
 
-      change[at] = max(wanted - unadjusted, min(carried[at] - internal[at], 0.0))
+      part = (wanted - unadjusted) * internal[at] / (internal[at] + outside)
+      change[at] = max(part, min(carried[at] - internal[at], 0.0))
       base = match range.on {
         :costs => own_costs
         :sales => max(F64(opening[at].0) + change[at] - passed[at], 0.0)

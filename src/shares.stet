@@ -49,3 +49,38 @@ pub fn portion(amount: Units, part: Int, whole: Int) -> Units {
 
   amount.mul_div(part, whole, :half_up) else panic("a portion is no larger than the amount")
 }
+
+// `amount * part / whole` in exact arithmetic, to the nearest unit, with a half going away from 0.
+pub spec fn nearest(amount: Int, part: Int, whole: Int) -> Int {
+  if whole <= 0 { return 0 }
+  if amount >= 0 {
+    (2 * amount * part + whole) / (2 * whole)
+  } else {
+    -((whole - 2 * amount * part) / (2 * whole))
+  }
+}
+
+// A share that's within half a unit of the exact one is the nearest.
+pub proof fn only_one_is_nearest(share: Int, amount: Int, part: Int, whole: Int) {
+  spec excess = 2 * (share * whole - amount * part)
+
+  require 0 < part <= whole
+  require if amount >= 0 { -whole < excess <= whole } else { -whole <= excess < whole }
+
+  claim share == nearest(amount, part, whole)
+}
+
+// If an amount rises by no more than a cost does, so does its part, to within a unit.
+pub proof fn parts_keep_pace(amounts: (Int, Int), costs: (Int, Int), part: Int, whole: Int) {
+  require 0 < part <= whole, 0 <= costs.0 <= costs.1, amounts.1 - amounts.0 <= costs.1 - costs.0
+
+  spec rise = nearest(amounts.1, part, whole) - nearest(amounts.0, part, whole)
+  spec cost_rise = nearest(costs.1, part, whole) - nearest(costs.0, part, whole)
+
+  claim cost_rise >= 0 and rise <= cost_rise + 1
+
+  prove rise * whole <= (amounts.1 - amounts.0) * part + whole
+  prove cost_rise * whole > (costs.1 - costs.0) * part - whole
+  prove (amounts.1 - amounts.0) * part <= (costs.1 - costs.0) * part
+  prove rise * whole < (cost_rise + 2) * whole
+}
