@@ -3,21 +3,12 @@
 ## Open questions about the spec
 Each has been decided as it says here, and the owner may want another answer.
 
-- **Where in its range should a company end?** At the nearest edge, which is the smallest
-  correction. The spec gives no target inside the range. To set one, give a range with equal ends.
-- **A margin on what?** Each range says: a markup on costs, or a margin on sales. Passed-through
-  costs are left out of either base.
-- **Who pays when a company's invoices can't carry its adjustment?** The parent, by a balancing
-  invoice.
-- **Should a company that sells mostly outside the group reprice its few internal invoices?** It
-  does: its sisters bear its whole adjustment, however little they bought.
-- **Is a passed-through cost still passed through at the sister that's billed for it?** Yes, since
-  the spec says "never".
-- **Which customer is a passed-through cost for?** The input doesn't say, so it's spread over all
-  the company's sales, inside and outside the group, in proportion to what was billed.
-- **What if no prices can bring a circle within range?** Its companies keep their prices, the parent
-  balances each of them, and the outcome names the circle as not solved.
-- **Which exchange rate applies?** One for each currency, for the whole year.
+- **Is a credit limited before or after the internal customers' part is taken?** After: their part
+  is of the whole change that would reach the range, and then stops short of the passed-through
+  costs in their invoices. Otherwise what they mark up would depend on those costs.
+- **Is a refund of passed-through costs followed to customers?** Not if it leaves a company's
+  passed-through costs below nothing in all. The credit then lowers its customers' base, as any
+  other credit would, and so a cost that cancels such a refund restores their base.
 
 ## Rules that must always hold
 1. Every correction is one company's income and another's expense, of the same amount in the
@@ -25,11 +16,23 @@ Each has been decided as it says here, and the owner may want another answer.
 2. Every company but the parent ends the year within its range.
 3. A company that's within its range, once its suppliers' corrections have reached it, gets no
    adjustment of its own.
-4. Costs marked as passed through never earn a markup, however many companies they pass through.
+4. Costs marked as passed through never earn a markup at any company that they reach, whether or not
+   a company on the way sells outside the group.
 5. No price correction credits a customer more than it was billed.
 6. The order in which companies and invoices are listed doesn't change any amount.
 
 ## Other rules
+Settled by the owner
+- A company ends at the nearest edge of its range. To set a target, give a range with equal ends.
+- Each range is a markup on costs or a margin on sales, with passed-through costs left out of either.
+- The parent pays what a company's invoices don't carry, by a balancing invoice.
+- A passed-through cost is still passed through at the sister that's billed for it.
+- If no prices can bring a circle within range, its companies keep their prices, the parent balances
+  each of them, and the outcome names the circle as not solved.
+- There's one exchange rate for each currency, for the whole year.
+- README.md gives the rule for a company that sells outside the group, which also spreads its
+  passed-through costs.
+
 Ranges
 - The ends of a range are within it. If it's too narrow to hold a whole cent, the first cent above
   it counts as within it.
@@ -40,6 +43,7 @@ Ranges
 Corrections
 - Customers share an adjustment by what each was billed, net of credit notes, in one correction for
   each seller and buyer. A buyer that was credited all that it was billed has no share.
+- Half a cent in the internal customers' part goes away from zero.
 - A credit stops short of the passed-through costs in the invoices, and the parent balances the rest.
 - A company with a markup on costs bills or credits the parent for its balance. One with a margin on
   sales is billed or credited by the parent. A balance isn't limited by what was billed.

@@ -5,6 +5,21 @@ agreed profit range. This library, and the command that drives it, works out the
 that get them there. It adjusts suppliers before their customers, solves together any companies that
 bill each other, and leaves the remainder with the parent. NOTES.md has the rules in detail.
 
+## A company that also sells outside the group
+
+Its internal customers bear only their part of its adjustment. Take the price change that would bring
+it within its range if they bore it all. Their part is in the proportion of what they were billed to
+all its sales, inside and outside, to the nearest cent. Its passed-through costs are spread in the
+same proportion. The parent balances whatever then keeps it from the nearest edge of its range.
+
+So if Hosting billed Platform 300, sold 900 outside and earns 120 too much, it credits Platform 30 and
+the parent 90. The rule goes for charges and credits, for both kinds of range, and for companies that
+bill each other. Outside sales that add up to nothing or less count as none, and then the internal
+customers bear it all.
+
+**The program can't tell which customers a cost was really for,** since the input doesn't say. A cost
+that was all for one customer, inside the group or outside it, is still spread over all of them.
+
 ## The command
 
     stet build
@@ -71,7 +86,11 @@ fn invoices_to_issue(year: Year) -> List<Text> {
 - The customers' shares of an adjustment add up to it exactly.
 - No price change is asked of a company whose books are within its range.
 - For one company, a cost that's marked as passed through adds exactly its own amount to what it has
-  to bill. Following that cost to the sisters that are billed for it is only tested.
+  to bill.
+- If such a cost leaves a supplier out of its range, it adds at most a cent to what its internal
+  customers together pay beyond their passed-through part, whether or not it sells outside. This
+  leaves out a supplier whose passed-through costs add up to a refund. Sharing those amounts among
+  the customers, and following them down a chain or round a circle, is only tested.
 
 **Checked on every call:** a company is adjusted only if it would otherwise end out of its range. The
 program stops rather than return such a correction.
@@ -80,6 +99,7 @@ program stops rather than return such a correction.
 - reading a year, refusing only a faulty one, converting currencies and adding up the opening figures;
 - turning the ledger into named invoices, ranges and margins, and printing them;
 - that suppliers go first, circles are solved, and a company stops at the nearest edge of its range;
+- that internal customers bear just their part of an adjustment, and the parent the rest;
 - that no price correction credits a customer more than it was billed;
 - that the order of the input changes no amount.
 
