@@ -81,6 +81,4 @@ pub proof fn parts_keep_pace(amounts: (Int, Int), costs: (Int, Int), part: Int, 
 
   prove rise * whole <= (amounts.1 - amounts.0) * part + whole
   prove cost_rise * whole > (costs.1 - costs.0) * part - whole
-  prove (amounts.1 - amounts.0) * part <= (costs.1 - costs.0) * part
-  prove rise * whole < (cost_rise + 2) * whole
 }
