@@ -40,7 +40,7 @@ pub fn split(amount: Units, weights: [Weight], total: Weight) -> List<Units> {
 }
 
 // Returns `amount * part / whole`, to the nearest unit.
-pub fn portion(amount: Units, part: Int, whole: Int) -> Units {
+fn portion(amount: Units, part: Int, whole: Int) -> Units {
   require 0 <= part <= whole, whole > 0
 
   claim min(amount, 0) <= result <= max(amount, 0)
