@@ -1,84 +1,14 @@
 // The rules in NOTES.md, and a plain model, on random groups.
 import random
 import ./intercompany { true_up }
-import ./margins { Percent, Range }
+import ./margins { Range }
 import ./money { Money }
-import ./outcome { Correction, Outcome, Standing }
-import ./samples { year_of }
-import ./year { Company, Cost, Invoice, Year }
-
-const names: List<Text> = ["A", "B", "C", "D", "E", "Parent"]  // In the outcome's order.
-const parent = 5
-
-fn euros(cents: Int) -> Money { Money { units: cents, currency: "EUR" } }
-
-// Has closed circles, credit notes, refunds, losses, ranges of no width and amounts of a few cents.
-fn wild_year(seed: u64) -> Year {
-  var rng = random.new(seed), year = year_of([], [])
-  scale = [10, 1000, 100_000_000][rng.below(3)]
-  year.companies = names.map(name => {
-    low = (rng.below(40) - 10) * 10_000
-    high = low + rng.below(3) * 25_000
-    range = Range {
-      on: if rng.below(2) == 0 { :costs } else { :sales },
-      low: Percent.units(low),
-      high: Percent.units(high),
-    }
-
-    Company {
-      name,
-      range: if name == "Parent" { none } else { range },
-      sales: [euros(rng.below(2) * (rng.below(3 * scale) - scale / 10))],
-      costs: [
-        Cost { amount: euros(rng.below(scale) - scale / 10) },
-        Cost {
-          amount: euros(rng.below(2) * (rng.below(scale) - scale / 10)),
-          passed_through: true,
-        },
-      ],
-    }
-  })
-
-  for id in 0..rng.below(16) {
-    seller = rng.below(6)
-    buyer = (seller + 1 + rng.below(5)) % 6
-    amount = euros(rng.below(scale) - scale / 10)
-    year.invoices.push(Invoice { id: "{id}", seller: names[seller], buyer: names[buyer], amount })
-  }
-
-  year
+import ./outcome { Outcome, Standing }
+import ./random_years {
+  billed, group_money, in_currency, invoices_between, marked_costs, names, outside_costs,
+  outside_sales, parent, sales_and_costs, tame_year, wild_year,
 }
-
-// Every company bills the parent at least as much as all its sisters, so each circle has a
-// solution.
-fn tame_year(seed: u64) -> Year {
-  var year = wild_year(seed)
-  for edit invoice in year.invoices { invoice.amount = euros(invoice.amount.units.abs() + 1) }
-  for name in names[..parent] {
-    amount =
-      euros(year.invoices.filter(each => each.seller == name).sum(each => each.amount.units) + 1)
-    year.invoices.push(Invoice { id: "to parent", seller: name, buyer: "Parent", amount })
-  }
-
-  year
-}
-
-fn billed(year: Year, seller: Str, buyer: Str) -> Int {
-  year.invoices
-    .filter(each => each.seller == seller and each.buyer == buyer)
-    .sum(each => each.amount.units)
-}
-
-// Returns a company's sales and costs with these corrections, straight from the year's input.
-fn sales_and_costs(year: Year, company: Company, corrections: [Correction]) -> (Int, Int) {
-  sales = company.sales.sum(sale => sale.units)
-    + names.sum(buyer => billed(year, company.name, buyer))
-    + corrections.filter(each => each.seller == company.name).sum(each => each.group_amount.units)
-  costs = company.costs.sum(cost => cost.amount.units)
-    + names.sum(seller => billed(year, seller, company.name))
-    + corrections.filter(each => each.buyer == company.name).sum(each => each.group_amount.units)
-  (sales, costs)
-}
+import ./year { Cost, Invoice, Year }
 
 fn is_in_range(range: Range, totals: (Int, Int), passed_through: Money) -> Bool {
   (sales, costs) = totals
@@ -102,7 +32,7 @@ test "the corrections explain the figures, and total profit is what the outside 
   }
 
   expect outcome.companies.sum(each => each.after.profit.units)
-    == year.companies.sum(each => each.sales[0].units - each.costs.sum(cost => cost.amount.units))
+    == year.companies.sum(each => outside_sales(year, each) - outside_costs(year, each))
 }
 
 test "every company ends in its range, and is adjusted only if it wouldn't have" (seed: u64) {
@@ -134,6 +64,26 @@ test "no price is corrected to below nothing" (seed: u64) {
   }
 }
 
+test "a correction names its invoices, and is billed in their currency or its company's" (
+  seed: u64,
+) {
+  year = wild_year(seed)
+  for correction in true_up(year).corrections {
+    company = year.companies.first_where(each => each.name == correction.adjusted)
+    var currency = company?.currency else year.currency
+    var invoices = List<Invoice>()
+    if correction.reason == :price {
+      invoices = invoices_between(year, correction.seller, correction.buyer)
+      first = invoices[0].amount.currency
+      if invoices.all(each => each.amount.currency == first) { currency = first }
+    }
+
+    expect correction.corrects == invoices.map(each => each.id)
+    expect correction.group_amount.currency == year.currency
+    expect correction.amount == in_currency(year, correction.group_amount.units, currency)
+  }
+}
+
 test "the order of the input changes nothing" (seed: u64) {
   year = wild_year(seed)
   var shuffled = copy year, rng = random.new(seed)
@@ -147,6 +97,11 @@ fn with_sorted_invoices(take outcome: Outcome) -> Outcome {
   outcome
 }
 
+fn add_passed_through(edit year: Year, bearer: Int, cost: Int) {
+  amount = group_money(year, cost)
+  year.companies[bearer].costs.push(Cost { amount, passed_through: true })
+}
+
 test "nobody gains from a passed-through cost, and the parent bears it" (
   seed: u64,
   bearer: u8,
@@ -156,13 +111,12 @@ test "nobody gains from a passed-through cost, and the parent bears it" (
   var year = tame_year(seed)
   for edit company in year.companies[..parent] {
     company.sales = []
-    company.costs =
-      company.costs.map(each => Cost { ..each, amount: euros(each.amount.units.abs()) })
+    for edit each in company.costs { each.amount.units = each.amount.units.abs() }
     if edit company.range is some(range) { range = Range { ..range, high: range.low } }
   }
 
   without = true_up(year)
-  year.companies[bearer % parent].costs.push(Cost { amount: euros(cost), passed_through: true })
+  add_passed_through(edit year, bearer % parent, cost)
   for at, standing in true_up(year).companies[..parent] {
     // Each share is rounded, and the same cents needn't fall the same way twice.
     expect (standing.after.profit.units - without.companies[at].after.profit.units).abs() <= 3
@@ -185,15 +139,15 @@ test "a passed-through cost adds to nobody's base, whoever sells outside" (
   var year = tame_year(seed)
   for edit company in year.companies[..parent] {
     // A refund isn't followed to customers, so a cost that cancels one would change their base.
-    company.costs[1].amount = euros(company.costs[1].amount.units.abs())
+    company.costs[1].amount.units = company.costs[1].amount.units.abs()
     if is_exact {
-      company.costs[0].amount = euros(company.costs[0].amount.units.abs())
+      company.costs[0].amount.units = company.costs[0].amount.units.abs()
       if edit company.range is some(range) { range = Range { ..range, high: range.low } }
     }
   }
 
   without = true_up(year)
-  year.companies[bearer % parent].costs.push(Cost { amount: euros(cost), passed_through: true })
+  add_passed_through(edit year, bearer % parent, cost)
   for at, standing in true_up(year).companies[..parent] {
     // The allowance is for the rounding of each supplier's shares.
     growth = base_of(standing) - base_of(without.companies[at])
@@ -201,7 +155,7 @@ test "a passed-through cost adds to nobody's base, whoever sells outside" (
 
     // A base can shrink where a supplier has room to absorb the cost, or where it's on sales that
     // no correction reaches. Anywhere else it stays the same.
-    if is_exact and (standing.range?.on == :costs or year.companies[at].sales[0].units <= 0) {
+    if is_exact and (standing.range?.on == :costs or outside_sales(year, year.companies[at]) <= 0) {
       expect growth >= -10
     }
   }
@@ -217,7 +171,7 @@ fn model(year: Year) -> List<(F64, F64, F64)> {
   for _ in 0..200 {
     for at, company in year.companies {
       var costs = F64(opening[at].1)
-      passed[at] = F64(company.costs[1].amount.units)
+      passed[at] = F64(marked_costs(year, company))
       for seller in 0..6 {
         if at == parent or internal[seller] == 0.0 { continue }
         passed[at] += carried[seller] * share[seller][at] / internal[seller]
@@ -225,7 +179,7 @@ fn model(year: Year) -> List<(F64, F64, F64)> {
       }
 
       if internal[at] == 0.0 { continue }
-      outside = max(F64(company.sales[0].units), 0.0)
+      outside = max(F64(outside_sales(year, company)), 0.0)
       carried[at] = max(passed[at], 0.0) * internal[at] / (internal[at] + outside)
       range = company.range else {
         carried[at] = min(carried[at], internal[at])

@@ -1,0 +1,143 @@
+// Random years, and plain ways to add them up that share no code with the program.
+import random
+import ./margins { Percent, Range }
+import ./money { Currency, Money, TwelvePlaces }
+import ./outcome { Correction }
+import ./samples { year_of }
+import ./year { Company, Cost, Invoice, Year }
+
+pub const names: List<Text> = ["A", "B", "C", "D", "E", "Parent"]  // In the outcome's order.
+pub const parent = 5
+
+const currencies: List<Text> = ["EUR", "JPY", "KWD", "USD"]
+
+table units_in_one(currency: Str) -> Int {
+  "JPY" => 1
+  "KWD" => 1000
+  else  => 100
+}
+
+// Has closed circles, credit notes, refunds, losses, ranges of no width and amounts of a few cents.
+// It's in one, two or three currencies, and a unit of one is worth up to three of another's.
+pub fn wild_year(seed: u64) -> Year {
+  var rng = random.new(seed), year = year_of([], [])
+  var used = copy currencies
+  rng.shuffle(edit used)
+  used.truncate(1 + rng.below(3))
+  year.currency = used[0]
+  year.rates = Map()
+  for currency in used[1..] {
+    unit_for_unit = 1_000_000_000_000 * units_in_one(currency) / units_in_one(year.currency)
+    year.rates[currency] = TwelvePlaces.units(unit_for_unit / 10 + rng.below(unit_for_unit * 3))
+  }
+
+  scale = [10, 1000, 100_000_000][rng.below(3)]
+  year.companies = names.map(name => {
+    low = (rng.below(40) - 10) * 10_000
+    high = low + rng.below(3) * 25_000
+    range = Range {
+      on: if rng.below(2) == 0 { :costs } else { :sales },
+      low: Percent.units(low),
+      high: Percent.units(high),
+    }
+
+    sales = rng.below(2) * (rng.below(3 * scale) - scale / 10)
+    costs = rng.below(scale) - scale / 10
+    passed_through = rng.below(2) * (rng.below(scale) - scale / 10)
+    Company {
+      name,
+      currency: if rng.below(2) == 0 { none } else { one_of(used, edit rng) },
+      range: if name == "Parent" { none } else { range },
+      sales: [Money { units: sales, currency: one_of(used, edit rng) }],
+      costs: [
+        Cost { amount: Money { units: costs, currency: one_of(used, edit rng) } },
+        Cost {
+          amount: Money { units: passed_through, currency: one_of(used, edit rng) },
+          passed_through: true,
+        },
+      ],
+    }
+  })
+
+  for id in 0..rng.below(16) {
+    seller = rng.below(6)
+    buyer = (seller + 1 + rng.below(5)) % 6
+    amount = Money { units: rng.below(scale) - scale / 10, currency: one_of(used, edit rng) }
+    year.invoices.push(Invoice { id: "{id}", seller: names[seller], buyer: names[buyer], amount })
+  }
+
+  year
+}
+
+fn one_of(used: [Text], edit rng: random.Rng) -> Currency { used[rng.below(used.size)] }
+
+// Every company bills the parent at least as much as all its sisters, so each circle has a
+// solution.
+pub fn tame_year(seed: u64) -> Year {
+  var year = wild_year(seed)
+  for edit invoice in year.invoices { invoice.amount.units = invoice.amount.units.abs() + 1 }
+  for name in names[..parent] {
+    amount = group_money(year, names.sum(buyer => billed(year, name, buyer)) + 1)
+    year.invoices.push(Invoice { id: "to parent", seller: name, buyer: "Parent", amount })
+  }
+
+  year
+}
+
+pub fn group_money(year: Year, units: Int) -> Money { Money { units, currency: year.currency } }
+
+// A unit of the currency is worth this fraction of a unit of the group's.
+fn unit_worth(year: Year, currency: Str) -> (i128, i128) {
+  rate = year.rates.get(currency) else return (1, 1)
+  (i128(rate.units) * units_in_one(year.currency), 1_000_000_000_000 * units_in_one(currency))
+}
+
+fn half_to_even(numerator: i128, denominator: i128) -> Int {
+  below = numerator.floor_div(denominator)
+  twice_rest = 2 * (numerator - below * denominator)
+  goes_up = twice_rest > denominator or (twice_rest == denominator and below % 2 != 0)
+  Int(if goes_up { below + 1 } else { below })
+}
+
+// What an amount is worth, in units of the group's currency.
+pub fn worth(year: Year, amount: Money) -> Int {
+  (numerator, denominator) = unit_worth(year, amount.currency)
+  half_to_even(numerator * amount.units, denominator)
+}
+
+// Converts units of the group's currency to another.
+pub fn in_currency(year: Year, units: Int, currency: Currency) -> Money {
+  (numerator, denominator) = unit_worth(year, currency)
+  Money { units: half_to_even(denominator * units, numerator), currency }
+}
+
+pub fn invoices_between(year: Year, seller: Str, buyer: Str) -> List<Invoice> {
+  year.invoices.filter(each => each.seller == seller and each.buyer == buyer)
+}
+
+pub fn billed(year: Year, seller: Str, buyer: Str) -> Int {
+  invoices_between(year, seller, buyer).sum(each => worth(year, each.amount))
+}
+
+pub fn outside_sales(year: Year, company: Company) -> Int {
+  company.sales.sum(sale => worth(year, sale))
+}
+
+pub fn outside_costs(year: Year, company: Company) -> Int {
+  company.costs.sum(cost => worth(year, cost.amount))
+}
+
+pub fn marked_costs(year: Year, company: Company) -> Int {
+  company.costs.filter(cost => cost.passed_through).sum(cost => worth(year, cost.amount))
+}
+
+// Returns a company's sales and costs with these corrections, straight from the year's input.
+pub fn sales_and_costs(year: Year, company: Company, corrections: [Correction]) -> (Int, Int) {
+  sales = outside_sales(year, company)
+    + names.sum(buyer => billed(year, company.name, buyer))
+    + corrections.filter(each => each.seller == company.name).sum(each => each.group_amount.units)
+  costs = outside_costs(year, company)
+    + names.sum(seller => billed(year, seller, company.name))
+    + corrections.filter(each => each.buyer == company.name).sum(each => each.group_amount.units)
+  (sales, costs)
+}
