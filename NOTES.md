@@ -9,6 +9,9 @@ Each has been decided as it says here, and the owner may want another answer.
 - **Is a refund of passed-through costs followed to customers?** Not if it leaves a company's
   passed-through costs below nothing in all. The credit then lowers its customers' base, as any
   other credit would, and so a cost that cancels such a refund restores their base.
+- **May rounding take a credit past what was billed, in the invoices' own currency?** No: rule 5
+  comes before the rounding. Such a credit stops at the invoices' total as written, and its amount
+  in the group's currency stays as it is.
 
 ## Rules that must always hold
 1. Every correction is one company's income and another's expense, of the same amount in the
@@ -49,7 +52,8 @@ Corrections
   sales is billed or credited by the parent. A balance isn't limited by what was billed.
 - A price correction is in the currency of the invoices that it corrects, or in the seller's if they
   differ. A balancing invoice is in the currency of the company that it balances.
-- The amount in the group's currency is what's booked. The amount to bill is rounded from it.
+- The amount in the group's currency is what's booked. The amount to bill is rounded from it, but
+  where the invoices share a currency, a credit is never more than they add up to in it.
 - A circle isn't solved if its prices haven't come to rest in 10,000 rounds, or if credits that feed
   on each other would use up a company's invoices. A circle never runs through the parent.
 

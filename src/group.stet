@@ -1,6 +1,6 @@
 // A year that has been checked, converted to the group's currency and added up by company.
 import ./margins { Books, Range }
-import ./money { Currency, Units, fit }
+import ./money { Currency, Money, Units, fit }
 import ./shares { Weight }
 import ./year { Company, Invoice, Problem, Year }
 
@@ -19,10 +19,16 @@ pub data Member {
 }
 
 // A member that another has billed, by more than it has credited.
-pub data Customer { buyer: Size, billed: Weight, currency: Currency, invoices: List<Text> }
+pub data Customer {
+  buyer: Size,
+  billed: Weight,
+  currency: Currency,  // The one that corrections are billed in.
+  as_written: i128?,   // The total before conversion, if every invoice is in that currency.
+  invoices: List<Text>,
+}
 
 // All that one member has billed another. The currency is none if the invoices differ in it.
-data Trade { total: i128 = 0, currency: Currency?, invoices: List<Text> = [] }
+data Trade { total: i128 = 0, as_written: i128 = 0, currency: Currency?, invoices: List<Text> = [] }
 
 pub fn Group.of(year: Year) -> Group {
   if year.rates.get(year.currency) is some(rate) and rate != 1 {
@@ -68,6 +74,7 @@ fn add_up_trades(year: Year, positions: Map<Text, Size>) -> List<Map<Size, Trade
 
     edit trade = trades[seller].get_or_insert(buyer, Trade { currency: invoice.amount.currency })
     trade.total += year.in_group_currency(invoice.amount)
+    trade.as_written += invoice.amount.units
     trade.invoices.push(invoice.id)
     if trade.currency != invoice.amount.currency { trade.currency = none }
   }
@@ -100,6 +107,7 @@ fn Member.of(year: Year, company: Company, trades: Map<Size, Trade>, purchases: 
       buyer,
       billed: fit(trade.total),
       currency: trade.currency else currency,
+      as_written: if trade.currency is none { none } else { trade.as_written },
       invoices: trade.invoices,
     })
   }
@@ -114,6 +122,14 @@ fn Member.of(year: Year, company: Company, trades: Map<Size, Trade>, purchases: 
     customers,
     billed: fit(customers.sum(customer => i128(customer.billed))),
   }
+}
+
+// Converts a price correction for the customer. Its invoices were rounded one way and this is
+// rounded back, so a credit of them all could otherwise come to more than they do.
+pub fn Customer.amount_to_bill(self, year: Year, amount: Units) -> Money {
+  converted = year.from_group_currency(amount, @currency)
+  total = @as_written else return converted
+  Money { ..converted, units: Units(max(i128(converted.units), -max(total, 0))) }
 }
 
 // Returns the part of `amount` that falls on the member's internal customers, if it's spread evenly

@@ -23,8 +23,8 @@ test "invoices and credit notes are netted for each customer, and the largest co
     Group.of(two_sisters([("A", "B", "50 USD"), ("A", "Parent", "100 USD"), ("A", "B", "-10")]))
   expect group.members[0].billed == 11_000
   expect group.members[0].customers == [
-    Customer { buyer: 2, billed: 8000, currency: "USD", invoices: ["2"] },
-    Customer { buyer: 1, billed: 3000, currency: "EUR", invoices: ["1", "3"] },
+    Customer { buyer: 2, billed: 8000, currency: "USD", as_written: 10_000, invoices: ["2"] },
+    Customer { buyer: 1, billed: 3000, currency: "EUR", as_written: none, invoices: ["1", "3"] },
   ]
 }
 

@@ -70,23 +70,25 @@ fn corrections(year: Year, group: Group, entries: [Entry]) -> List<Correction> {
   }
 
   entries.map(entry => {
-    (currency, corrects) = match entry.reason {
-      :balance => (group.members[entry.adjusted].currency, List<Text>())
+    (amount, corrects) = match entry.reason {
+      :balance => {
+        currency = group.members[entry.adjusted].currency
+        (year.from_group_currency(entry.amount, currency), List<Text>())
+      }
       :price => {
         customer =
           customers.get((entry.seller, entry.buyer)) else panic("prices change for customers")
-        (customer.currency, customer.invoices)
+        (customer.amount_to_bill(year, entry.amount), customer.invoices)
       }
     }
 
-    group_amount = Money { units: entry.amount, currency: year.currency }
     Correction {
       seller: group.members[entry.seller].name,
       buyer: group.members[entry.buyer].name,
       reason: entry.reason,
       adjusted: group.members[entry.adjusted].name,
-      amount: money.from_group(group_amount, year.rate(currency), currency),
-      group_amount,
+      amount,
+      group_amount: Money { units: entry.amount, currency: year.currency },
       corrects,
     }
   })

@@ -75,6 +75,17 @@ test "a customer is credited no more than it was billed, and the parent takes th
   expect corrections_of(year) == ["price A>B -100.00 EUR", "balance A>Parent {balance} EUR"]
 }
 
+test "nor does rounding credit it more in its invoices' currency" {
+  // These are worth 74.08, 0.03 and 0.01 EUR, which convert back to 12347, 5 and 2 JPY.
+  (invoices, credit) = each(
+    (["12346 JPY", "0 JPY", "0 JPY"], "-12346"),
+    (["1 JPY", "1 JPY", "1 JPY"], "-3"),
+    (["1 JPY", "1 JPY", "-2 JPY"], "0"),
+  )
+  year = year_of([company("A", cost_plus)], invoices.map(yen => ("A", "Parent", yen)))
+  expect corrections_of(year) == ["price A>Parent {credit} JPY"]
+}
+
 test "the parent's own prices stay as they are" {
   year = year_of(
     [company("A", cost_plus, costs: "900")],

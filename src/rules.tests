@@ -64,6 +64,21 @@ test "no price is corrected to below nothing" (seed: u64) {
   }
 }
 
+test "nor is it in the currency of its invoices, even when they're credited in full" (seed: u64) {
+  var year = wild_year(seed)
+  if each(false, true) {
+    for edit company in year.companies { company.costs = [] }
+  }
+
+  for correction in true_up(year).corrections {
+    invoices = invoices_between(year, correction.seller, correction.buyer)
+    if correction.reason == :price
+        and invoices.all(each => each.amount.currency == correction.amount.currency) {
+      expect correction.amount.units >= -max(invoices.sum(each => each.amount.units), 0)
+    }
+  }
+}
+
 test "a correction names its invoices, and is billed in their currency or its company's" (
   seed: u64,
 ) {
@@ -71,16 +86,20 @@ test "a correction names its invoices, and is billed in their currency or its co
   for correction in true_up(year).corrections {
     company = year.companies.first_where(each => each.name == correction.adjusted)
     var currency = company?.currency else year.currency
-    var invoices = List<Invoice>()
+    var invoices = List<Invoice>(), lowest = Int.min_value()
     if correction.reason == :price {
       invoices = invoices_between(year, correction.seller, correction.buyer)
       first = invoices[0].amount.currency
-      if invoices.all(each => each.amount.currency == first) { currency = first }
+      if invoices.all(each => each.amount.currency == first) {
+        currency = first
+        lowest = -max(invoices.sum(each => each.amount.units), 0)
+      }
     }
 
     expect correction.corrects == invoices.map(each => each.id)
     expect correction.group_amount.currency == year.currency
-    expect correction.amount == in_currency(year, correction.group_amount.units, currency)
+    converted = in_currency(year, correction.group_amount.units, currency)
+    expect correction.amount == Money { units: max(converted.units, lowest), currency }
   }
 }
 

@@ -61,3 +61,7 @@ pub fn Year.rate(self, currency: Currency) -> Rate {
 pub fn Year.in_group_currency(self, amount: Money) -> money.Units {
   money.to_group(amount, @rate(amount.currency), @currency)
 }
+
+pub fn Year.from_group_currency(self, units: money.Units, currency: Currency) -> Money {
+  money.from_group(Money { units, currency: @currency }, @rate(currency), currency)
+}
