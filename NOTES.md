@@ -12,6 +12,9 @@ Each has been decided as it says here, and the owner may want another answer.
 - **May rounding take a credit past what was billed, in the invoices' own currency?** No: rule 5
   comes before the rounding. Such a credit stops at the invoices' total as written, and its amount
   in the group's currency stays as it is.
+- **May a circle change its prices if its passed-through costs never come to rest?** No, even where
+  a range that allows a loss would let the prices rest, since the change would carry those costs to
+  be marked up, against rule 4. The circle is named as not solved, and the parent balances it.
 
 ## Rules that must always hold
 1. Every correction is one company's income and another's expense, of the same amount in the
@@ -60,7 +63,9 @@ Corrections
 Passed-through costs
 - Only outside costs can be marked. They're followed as far as the parent, and no further.
 - The parent's own are followed to its customers, up to what it billed them.
-- In a circle that they can never leave, all of the circle's invoices count as passed through.
+- If they haven't come to rest after 10,000 rounds of a circle, as when they can never leave it or
+  hardly can, all that its companies bill inside the group counts as passed through, and they keep
+  their prices.
 
 Input
 - Each amount is converted by itself, to the nearest cent, and half a cent goes to the even one.

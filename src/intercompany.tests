@@ -262,6 +262,26 @@ test "nor does it in a circle that it can never leave" {
   expect profits_of(year) == ["A 0.00", "B 0.00", "Parent -900.00"]
 }
 
+test "even if a range that allows a loss would let that circle's prices come to rest" {
+  // B's markup would otherwise be earned on the 7,500 that A charged it to recover the 900.
+  year = year_of(
+    [company("A", on_costs(-20, 0), passed: "900"), company("B", on_costs(10, 10))],
+    [("A", "B", "1000"), ("B", "A", "1000")],
+  )
+  expect true_up(year).circles == [Circle { companies: ["A", "B"], is_solved: false }]
+  expect corrections_of(year) == ["balance A>Parent 900.00 EUR"]
+  expect profits_of(year) == ["A 0.00", "B 0.00", "Parent -900.00"]
+}
+
+test "such a circle still counts as solved if none of its prices has to change" {
+  year = year_of(
+    [company("A", cost_plus, costs: "-900", passed: "900"), company("B", cost_plus)],
+    [("A", "B", "1000"), ("B", "A", "1000")],
+  )
+  expect true_up(year).circles == [Circle { companies: ["A", "B"], is_solved: true }]
+  expect corrections_of(year) == []
+}
+
 test "a long ring is solved, whichever way its names run" {
   step = each(1, 199)
   names = List.filled_by(200, at => "C{(at * step % 200).zero_pad(3)}")

@@ -6,14 +6,16 @@ import ./margins { Books }
 import ./money { Units, fit }
 
 pub data Followed {
-  books: List<Books>,    // With the passed-through costs that reach each member marked as well.
-  carried: List<Units>,  // How much of each member's internal sales is passed-through cost.
+  books: List<Books>,      // With the passed-through costs that reach each member marked as well.
+  carried: List<Units>,    // How much of each member's internal sales is passed-through cost.
+  is_endless: List<Bool>,  // Whether they go round each member's circle without coming to rest.
 }
 
 // `order` has the circles, with suppliers first.
 pub fn follow(group: Group, order: [List<Size>]) -> Followed {
   var books = group.members.map(member => member.books)
   var carried = List.filled(group.members.size, Units(0))
+  var is_endless = List.filled(group.members.size, false)
   for circle in order {
     solution = circles.solve(group, circle, (member, from_circle) => {
       internal_part(group.members[member], fit(books[member].passed_through + from_circle))
@@ -23,6 +25,7 @@ pub fn follow(group: Group, order: [List<Size>]) -> Followed {
     amounts = solution else circle.map(member => group.members[member].billed)
     for at, seller in circle {
       carried[seller] = amounts[at]
+      is_endless[seller] = solution is none
       member = group.members[seller]
       for index, share in member.share_out(amounts[at]) {
         buyer = member.customers[index].buyer
@@ -33,7 +36,7 @@ pub fn follow(group: Group, order: [List<Size>]) -> Followed {
     }
   }
 
-  Followed { books, carried }
+  Followed { books, carried, is_endless }
 }
 
 // Returns the part of a member's passed-through costs that its internal customers pay for.

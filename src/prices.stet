@@ -49,6 +49,12 @@ fn solve_prices(group: Group, circle: [Size], followed: Followed, charged: [i128
     price_change(group.members[member], books, followed.carried[member])
   })
 
+  // Where passed-through costs go round without end, there's no telling how much of a price change
+  // would be for them, and its customers would mark all of it up.
+  for at, member in circle {
+    if followed.is_endless[member] and amounts[at] != 0 { return none }
+  }
+
   // Credits that feed on each other only stop when there's nothing left to credit. That would wipe
   // out a year's invoices for the sake of a small excess.
   var has_run_out = false
