@@ -84,6 +84,33 @@ pub fn tame_year(seed: u64) -> Year {
   year
 }
 
+// Most companies bill each other, and little or nothing leaves them, so many of its circles have
+// no solution or only just have one.
+fn circular_year(seed: u64) -> Year {
+  var year = wild_year(seed), rng = random.new(seed)
+  leak = [Int.max_value(), 1000, 20][rng.below(3)]
+  size = 2 + rng.below(4)
+  scale = year.companies[0].costs[0].amount.units.abs() + 1
+  for edit company in year.companies[..size] { company.sales[0].units /= leak }
+  for edit invoice in year.invoices {
+    if names[..size].has(invoice.seller) and not names[..size].has(invoice.buyer) {
+      invoice.amount.units /= leak
+    }
+  }
+
+  for at, seller in names[..size] {
+    amount = group_money(year, 1 + rng.below(3 * scale))
+    year.invoices.push(Invoice { id: "round", seller, buyer: names[(at + 1) % size], amount })
+  }
+
+  year
+}
+
+// A test that calls this runs on both kinds.
+pub fn any_year(seed: u64) -> Year {
+  if each(false, true) { circular_year(seed) } else { wild_year(seed) }
+}
+
 pub fn group_money(year: Year, units: Int) -> Money { Money { units, currency: year.currency } }
 
 // A unit of the currency is worth this fraction of a unit of the group's.

@@ -6,7 +6,7 @@ import ./money { Money }
 import ./outcome { Outcome, Standing }
 import ./random_years {
   billed, group_money, in_currency, invoices_between, marked_costs, names, outside_costs,
-  outside_sales, parent, sales_and_costs, tame_year, wild_year,
+  outside_sales, parent, sales_and_costs, tame_year, any_year,
 }
 import ./year { Cost, Invoice, Year }
 
@@ -20,7 +20,7 @@ fn is_in_range(range: Range, totals: (Int, Int), passed_through: Money) -> Bool 
 test "the corrections explain the figures, and total profit is what the outside world left" (
   seed: u64,
 ) {
-  year = wild_year(seed)
+  year = any_year(seed)
   outcome = true_up(year)
   for at, company in year.companies {
     standing = outcome.companies[at]
@@ -36,7 +36,7 @@ test "the corrections explain the figures, and total profit is what the outside 
 }
 
 test "every company ends in its range, and is adjusted only if it wouldn't have" (seed: u64) {
-  year = wild_year(seed)
+  year = any_year(seed)
   outcome = true_up(year)
   for at, company in year.companies {
     others = outcome.corrections.filter(each => each.adjusted != company.name)
@@ -54,7 +54,7 @@ test "every company ends in its range, and is adjusted only if it wouldn't have"
 }
 
 test "no price is corrected to below nothing" (seed: u64) {
-  year = wild_year(seed)
+  year = any_year(seed)
   for correction in true_up(year).corrections {
     if correction.reason == :price {
       expect correction.group_amount.units >= -billed(year, correction.seller, correction.buyer)
@@ -65,7 +65,7 @@ test "no price is corrected to below nothing" (seed: u64) {
 }
 
 test "nor is it in the currency of its invoices, even when they're credited in full" (seed: u64) {
-  var year = wild_year(seed)
+  var year = any_year(seed)
   if each(false, true) {
     for edit company in year.companies { company.costs = [] }
   }
@@ -82,7 +82,7 @@ test "nor is it in the currency of its invoices, even when they're credited in f
 test "a correction names its invoices, and is billed in their currency or its company's" (
   seed: u64,
 ) {
-  year = wild_year(seed)
+  year = any_year(seed)
   for correction in true_up(year).corrections {
     company = year.companies.first_where(each => each.name == correction.adjusted)
     var currency = company?.currency else year.currency
@@ -104,7 +104,7 @@ test "a correction names its invoices, and is billed in their currency or its co
 }
 
 test "the order of the input changes nothing" (seed: u64) {
-  year = wild_year(seed)
+  year = any_year(seed)
   var shuffled = copy year, rng = random.new(seed)
   rng.shuffle(edit shuffled.companies)
   rng.shuffle(edit shuffled.invoices)

@@ -1,0 +1,241 @@
+// NOTES.md and README.md written out plainly, in whole cents, for any of the random years. Unlike
+// the model in rules.tests, it knows about rounding, and about circles that can't be solved.
+import ./intercompany { true_up }
+import ./margins { Range }
+import ./outcome { Circle, Outcome }
+import ./random_years {
+  any_year, billed, marked_costs, names, outside_sales, parent, sales_and_costs,
+}
+import ./year { Year }
+
+pub data Model {
+  owed: List<List<Int>>,       // What each seller billed each buyer, or 0 if it credited more.
+  customers: List<List<Int>>,  // Each seller's, largest first.
+  outside: List<Int>,
+  ranges: List<Range?>,
+  sales: List<Int>,
+  costs: List<Int>,
+  passed: List<Int>,
+  corrections: List<Text> = [],
+  circles: List<Circle> = [],
+  rounds: Int = 0,  // How many it took, in all, for the circles to come to rest.
+}
+
+// The program goes round a circle one company at a time, which takes fewer rounds than the model's
+// way, though not a fifth as many. So a circle that rests in the first of these has to be solved,
+// and one that doesn't rest in the second mustn't be. Between them, either verdict is right.
+const few_rounds = 1000
+const many_rounds = 50_000
+
+// The outcome is only asked for its verdict on a circle that takes more than a few rounds.
+pub fn model_of(year: Year, outcome: Outcome) -> Model {
+  owed = names.map(seller => names.map(buyer => max(billed(year, seller, buyer), 0)))
+  var model = Model {
+    owed,
+    customers: owed.map(row => everyone().filter(at => row[at] > 0).sorted_by(at => -row[at])),
+    outside: year.companies.map(company => max(outside_sales(year, company), 0)),
+    ranges: year.companies.map(company => company.range),
+    sales: year.companies.map(company => sales_and_costs(year, company, []).0),
+    costs: year.companies.map(company => sales_and_costs(year, company, []).1),
+    passed: year.companies.map(company => marked_costs(year, company)),
+  }
+
+  for circle in model.circles_in_order() {
+    (carried, is_endless) = model.follow_costs(circle, outcome)
+    companies = circle.map(at => names[at])
+    is_said_solved = outcome.circles.has(Circle { companies, is_solved: true })
+    rounds = if is_said_solved { many_rounds } else { few_rounds }
+    is_solved = model.change_prices(circle, carried, is_endless, rounds)
+    if circle.size > 1 { model.circles.push(Circle { companies, is_solved }) }
+  }
+
+  for at in 0..parent { model.balance(at) }
+  model
+}
+
+fn everyone() -> List<Int> { List.filled_by(names.size, at => at) }
+
+fn Model.circles_in_order(self) -> List<List<Int>> {
+  var reaches = everyone()
+    .map(from => everyone().map(to => { from == to or (to != parent and @owed[from][to] > 0) }))
+  for through in 0..names.size {
+    for from in 0..names.size {
+      for to in 0..names.size {
+        if reaches[from][through] and reaches[through][to] { reaches[from][to] = true }
+      }
+    }
+  }
+
+  var circles = List<List<Int>>()
+  for at in everyone().sorted_by(at => reaches.count(row => row[at])) {
+    circles.push_unique(everyone().filter(other => reaches[at][other] and reaches[other][at]))
+  }
+
+  circles
+}
+
+fn nearest(amount: i128, part: Int, whole: Int) -> i128 {
+  if part == 0 { return 0 }
+  size = (2 * amount.abs() * part + whole) / (2 * whole)
+  if amount < 0 { -size } else { size }
+}
+
+fn Model.internal_part(self, at: Int, amount: i128) -> i128 {
+  nearest(amount, @owed[at].sum(), @owed[at].sum() + @outside[at])
+}
+
+fn Model.shares(self, seller: Int, amount: Int) -> [Int; 6] {
+  var shares = [0; 6], left = amount, owed_left = @owed[seller].sum()
+  for buyer in @customers[seller] {
+    shares[buyer] = Int(nearest(left, @owed[seller][buyer], owed_left))
+    left -= shares[buyer]
+    owed_left -= @owed[seller][buyer]
+  }
+
+  shares
+}
+
+fn Model.received(self, amounts: [Int; 6]) -> [Int; 6] {
+  var received = [0; 6]
+  for seller, amount in amounts {
+    if amount == 0 { continue }
+    for buyer, share in @shares(seller, amount) { received[buyer] += share }
+  }
+
+  received
+}
+
+// Moves all of the circle's amounts at once, down until they rest and then up. Returns them, and
+// the rounds that it took.
+fn Model.rest(self, circle: [Int], limit: Int, wanted: fn(Int, Int) -> i128) -> ([Int; 6], Int)? {
+  var amounts = [0; 6], is_falling = true
+  for round in 0..limit {
+    received = @received(amounts)
+    var next = amounts
+    for at in circle {
+      amount = wanted(at, received[at])
+      if amount.abs() > 1_000_000_000_000_000_000 { return none }
+      next[at] = if is_falling { min(Int(amount), amounts[at]) } else { Int(amount) }
+    }
+
+    if next == amounts and not is_falling { return (amounts, round) }
+    if next == amounts { is_falling = false }
+    amounts = next
+  }
+
+  none
+}
+
+// Returns how much of each member's invoices is passed-through cost, and whether it never rests.
+fn Model.follow_costs(edit self, circle: [Int], outcome: Outcome) -> ([Int; 6], Bool) {
+  var filled = [0; 6]
+  for at in circle { filled[at] = @owed[at].sum() }
+  is_said_filled = circle.all(at => {
+    outcome.companies[at].after.passed_through.units == @passed[at] + @received(filled)[at]
+  })
+
+  rested = @rest(circle, if is_said_filled { few_rounds } else { many_rounds }, (at, received) => {
+    part = @internal_part(at, max(@passed[at] + received, 0))
+    if at == parent { min(part, filled[at]) } else { part }
+  })
+
+  (carried, rounds) = rested else (filled, 0)
+  if circle.size > 1 { @rounds += rounds }
+  received = @received(carried)
+  for at in 0..parent { @passed[at] += received[at] }
+  (carried, rested is none)
+}
+
+// The profit that's nearest to this one, on a base that's `whole` parts in a million.
+fn nearest_allowed(range: Range, profit: Int, base: Int, whole: (Int, Int)) -> i128 {
+  least = -(i128(max(base, 0)) * -range.low.units).floor_div(whole.0)
+  most = (i128(max(base, 0)) * range.high.units).floor_div(whole.1)
+  i128(profit).clamp(least, max(least, most))
+}
+
+fn shortfall(range: Range, sales: Int, costs: Int, passed: Int) -> i128 {
+  base = (if range.on == :costs { costs } else { sales }) - passed
+  nearest_allowed(range, sales - costs, base, (1_000_000, 1_000_000)) - (sales - costs)
+}
+
+// What 100% of costs is, in parts in a million of the base, at the low end and the high end.
+fn costs_in_base(range: Range) -> (Int, Int) {
+  if range.on == :costs { return (1_000_000, 1_000_000) }
+  (1_000_000 - range.low.units, 1_000_000 - range.high.units)
+}
+
+// Returns whether the circle is solved.
+fn Model.change_prices(
+  edit self,
+  circle: [Int],
+  carried: [Int; 6],
+  is_endless: Bool,
+  limit: Int,
+) -> Bool {
+  most_credit = everyone().map(at => max(@owed[at].sum() - carried[at], 0))
+  (changes, rounds) = @rest(circle, limit, (at, received) => {
+    range = @ranges[at] else return 0
+    costs = @costs[at] + received
+    if shortfall(range, @sales[at], costs, @passed[at]) == 0 { return 0 }
+    profit = @sales[at] - costs
+    target = nearest_allowed(range, profit, costs - @passed[at], costs_in_base(range))
+    max(@internal_part(at, target - profit), -most_credit[at])
+  }) else return false
+
+  if is_endless and changes != [0; 6] { return false }
+  is_used_up = circle.any(at => changes[at] < 0 and changes[at] == -most_credit[at])
+  if is_used_up and @keeps_growing(circle, limit) { return false }
+
+  if circle.size > 1 { @rounds += rounds }
+  for seller in circle {
+    for buyer, share in @shares(seller, changes[seller]) { @book("price", seller, buyer, share) }
+  }
+
+  true
+}
+
+fn Model.keeps_growing(self, circle: [Int], limit: Int) -> Bool {
+  @rest(circle, limit, (at, received) => {
+    range = @ranges[at] else return 0
+    markup = (i128(received) * range.high.units).floor_div(costs_in_base(range).1)
+    1_000_000 + @internal_part(at, received + markup)
+  }) is none
+}
+
+fn Model.balance(edit self, at: Int) {
+  range = @ranges[at] else return
+  amount = Int(shortfall(range, @sales[at], @costs[at], @passed[at]))
+  match range.on {
+    :costs => @book("balance", at, parent, amount)
+    :sales => @book("balance", parent, at, -amount)
+  }
+}
+
+fn Model.book(edit self, reason: Str, seller: Int, buyer: Int, amount: Int) {
+  if amount == 0 { return }
+  @sales[seller] += amount
+  @costs[buyer] += amount
+  @corrections.push("{reason} {names[seller]}>{names[buyer]} {amount}")
+}
+
+test "agrees with the exact model to the cent, whether or not its circles can be solved" (
+  seed: u64,
+) {
+  year = any_year(seed)
+  outcome = true_up(year)
+  model = model_of(year, outcome)
+  for company, passed in model.passed {
+    standing = outcome.companies[company]
+    for figures in [standing.before, standing.before_own, standing.after] {
+      expect figures.passed_through.units == passed
+    }
+  }
+
+  expect outcome.circles.sorted_by(each => each.companies[0][..])
+    == model.circles.sorted_by(each => each.companies[0][..])
+  corrections = outcome.corrections.map(each => {
+    "{each.reason} {each.seller}>{each.buyer} {each.group_amount.units}"
+  })
+
+  expect corrections.sorted() == model.corrections.sorted()
+}
