@@ -1,5 +1,6 @@
 // The rules in NOTES.md, and a plain model, on random groups.
 import random
+import ./exact_model
 import ./intercompany { true_up }
 import ./margins { Range }
 import ./money { Money }
@@ -103,6 +104,21 @@ test "a correction names its invoices, and is billed in their currency or its co
   }
 }
 
+test "suppliers' corrections come before their customers', and balances come last" (seed: u64) {
+  outcome = true_up(any_year(seed))
+  for at, later in outcome.corrections {
+    if later.reason == :balance { continue }
+    is_in_circle = outcome.circles.any(circle => {
+      circle.companies.has(later.seller) and circle.companies.has(later.buyer)
+    })
+
+    for earlier in outcome.corrections[..at] {
+      expect earlier.reason == :price
+      expect earlier.seller != later.buyer or is_in_circle
+    }
+  }
+}
+
 test "the order of the input changes nothing" (seed: u64) {
   year = any_year(seed)
   var shuffled = copy year, rng = random.new(seed)
@@ -177,6 +193,28 @@ test "a passed-through cost adds to nobody's base, whoever sells outside" (
     if is_exact and (standing.range?.on == :costs or outside_sales(year, year.companies[at]) <= 0) {
       expect growth >= -10
     }
+  }
+}
+
+test "nor does it where circles are closed, or nearly so" (seed: u64, bearer: u8, cost: u32) {
+  var year = any_year(seed)
+  for edit company in year.companies {
+    company.costs[1].amount.units = company.costs[1].amount.units.abs()
+  }
+
+  without = true_up(year)
+  rounds_without = exact_model.model_of(year, without).rounds
+  add_passed_through(edit year, bearer % names.size, cost)
+  outcome = true_up(year)
+
+  // Shares are rounded again each time that they go round a circle.
+  allowance = 10 * (1 + rounds_without + exact_model.model_of(year, outcome).rounds)
+  for at, standing in outcome.companies[..parent] {
+    growth = max(base_of(standing), 0) - max(base_of(without.companies[at]), 0)
+
+    // If the cost decides whether a circle is solved, one of the years keeps that circle's budgeted
+    // prices, and bases that come from those can be larger or smaller. See NOTES.md.
+    if outcome.circles == without.circles { expect growth <= allowance }
   }
 }
 
