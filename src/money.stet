@@ -66,18 +66,69 @@ pub type Rate = TwelvePlaces where it > 0, "must be above 0"
 
 // Converts to the group's currency, to the nearest unit.
 pub fn to_group(amount: Money, rate: Rate, group_currency: Currency) -> Units {
-  scale = rate_scale(amount.currency, group_currency)
-  fit(amount.units.mul_div(rate.units, scale, :half_even) else fail TooLarge {})
+  claim if succeeds { result == exact_to_group(amount, rate.units, group_currency) }
+
+  scaled(amount.units, rate.units, rate_scale(amount.currency, group_currency))
 }
 
 // Converts from the group's currency to `currency`, to the nearest unit.
 pub fn from_group(amount: Money, rate: Rate, currency: Currency) -> Money {
-  scale = rate_scale(currency, amount.currency)
-  units = amount.units.mul_div(scale, rate.units, :half_even) else fail TooLarge {}
-  Money { units: fit(units), currency }
+  claim if succeeds {
+    result.currency == currency and result.units == exact_from_group(amount, rate.units, currency)
+  }
+
+  Money { units: scaled(amount.units, rate_scale(currency, amount.currency), rate.units), currency }
+}
+
+fn scaled(units: Units, multiplier: Int, divisor: Int) -> Units {
+  require divisor > 0
+
+  claim if succeeds { result == half_to_even(units * multiplier, divisor) }
+
+  rounded = units.mul_div(multiplier, divisor, :half_even) else fail TooLarge {}
+  proof only_one_is_nearest(rounded, units * multiplier, divisor)
+  fit(rounded)
 }
 
 // A unit of `currency` is worth `rate.units / rate_scale(…)` units of the group's currency.
 fn rate_scale(currency: Currency, group_currency: Currency) -> Int {
+  claim result == exact_scale(currency, group_currency) and result > 0
+
   10.checked_pow(12 + places(currency) - places(group_currency)) else panic("10^16 fits in an Int")
+}
+
+// The conversions that claims go by, in exact arithmetic. A rate is in units of 10^-12.
+pub spec fn exact_to_group(amount: Money, rate: Int, group_currency: Currency) -> Int {
+  opaque
+  half_to_even(amount.units * rate, exact_scale(amount.currency, group_currency))
+}
+
+pub spec fn exact_from_group(amount: Money, rate: Int, currency: Currency) -> Int {
+  opaque
+  half_to_even(amount.units * exact_scale(currency, amount.currency), rate)
+}
+
+spec fn exact_scale(currency: Currency, group_currency: Currency) -> Int {
+  exponent = 12 + messages.decimal_places(currency) - messages.decimal_places(group_currency)
+  10.power(max(exponent, 0))
+}
+
+spec fn half_to_even(numerator: Int, denominator: Int) -> Int {
+  opaque
+  if denominator <= 0 { return 0 }
+  below = numerator.floor_div(denominator)
+  twice_rest = 2 * (numerator - below * denominator)
+  goes_up = twice_rest > denominator or (twice_rest == denominator and below.floor_mod(2) == 1)
+  if goes_up { below + 1 } else { below }
+}
+
+proof fn only_one_is_nearest(rounded: Int, numerator: Int, denominator: Int) {
+  spec excess = 2 * (rounded * denominator - numerator)
+
+  require denominator > 0, -denominator <= excess <= denominator
+  require -denominator < excess < denominator or rounded.floor_mod(2) == 0
+
+  claim rounded == half_to_even(numerator, denominator)
+
+  prove numerator.floor_div(denominator) == if excess > 0 { rounded - 1 } else { rounded }
 }

@@ -54,14 +54,39 @@ pub Problem is Shown {
 }
 
 pub fn Year.rate(self, currency: Currency) -> Rate {
+  claim if succeeds { result.units == @exact_rate(currency) }
+
   if currency == @currency { return 1 }
   @rates.get(currency) else fail Problem.missing_rate(currency)
 }
 
 pub fn Year.in_group_currency(self, amount: Money) -> money.Units {
+  claim if succeeds { result == @worth(amount) }
+
   money.to_group(amount, @rate(amount.currency), @currency)
 }
 
 pub fn Year.from_group_currency(self, units: money.Units, currency: Currency) -> Money {
+  claim if succeeds {
+    result.currency == currency and result.units == @worth_in(currency, units)
+  }
+
   money.from_group(Money { units, currency: @currency }, @rate(currency), currency)
+}
+
+// What claims go by, in exact arithmetic. A year that lacks a rate is refused before it matters.
+spec fn Year.exact_rate(self, currency: Currency) -> Int {
+  if currency == @currency { 1_000_000_000_000 } else { @rates.get(currency)?.units else 0 }
+}
+
+// An amount, in units of the group's currency.
+pub spec fn Year.worth(self, amount: Money) -> Int {
+  opaque
+  money.exact_to_group(amount, @exact_rate(amount.currency), @currency)
+}
+
+// Units of the group's currency, in units of another.
+pub spec fn Year.worth_in(self, currency: Currency, units: money.Units) -> Int {
+  opaque
+  money.exact_from_group(Money { units, currency: @currency }, @exact_rate(currency), currency)
 }
