@@ -6,7 +6,10 @@ import ./year { Company, Invoice, Problem, Year }
 
 // Members are known by their positions. They're sorted by name, so that no result can depend on the
 // order of the input.
-pub data Group { members: List<Member>, parent: Size }
+pub type Group { pub readonly members: List<Member>, pub readonly parent: Size }
+  claim @parent < @members.size
+  claim every at, member in @members { (member.range is none) == (at == @parent) }
+  claim @members.all_distinct(member => member.name)
 
 pub data Member {
   name: Text,
@@ -30,41 +33,89 @@ pub data Customer {
 // All that one member has billed another. The currency is none if the invoices differ in it.
 data Trade { total: i128 = 0, as_written: i128 = 0, currency: Currency?, invoices: List<Text> = [] }
 
+// One member's invoices: those that it sent, by buyer, and the total of those that it received.
+data Dealings { trades: Map<Size, Trade> = Map(), purchases: i128 = 0 }
+
 pub fn Group.of(year: Year) -> Group {
+  claim if succeeds { result.is_of(year) }
+
   if year.rates.get(year.currency) is some(rate) and rate != 1 {
     fail Problem.group_rate_is_not_one(year.currency)
   }
 
   companies = year.companies.sorted_by(company => company.name[..])
+  positions = positions_of(companies)
+  parent = position_of(positions, year.parent)
+  dealings = add_up_invoices(year, companies, positions)
+
+  var members = List<Member>()
+  for position, company in companies {
+    invariant members.size == position
+    invariant every at, member in members { member.is_of(year, companies[at]) }
+
+    members.push(Member.of(year, company, dealings[position]))
+  }
+
+  Group { members, parent }
+}
+
+// The members are the year's companies, each with its own range and totals.
+pub spec fn Group.is_of(self, year: Year) -> Bool {
+  @members.size == year.companies.size
+    and @members[@parent].name == year.parent
+    and every company in year.companies {
+      any member in @members { member.is_of(year, company) }
+    }
+}
+
+pub spec fn Member.is_of(self, year: Year, company: Company) -> Bool {
+  @name == company.name
+    and @range == company.range
+    and (@range is none) == (@name == year.parent)
+    and @outside_sales == year.outside_sales_of(company)
+    and @books.sales == year.sales_of(company)
+    and @books.costs == year.costs_of(company)
+    and @books.passed_through == year.marked_costs_of(company)
+}
+
+fn positions_of(companies: [Company]) -> Map<Text, Size> {
+  claim if succeeds { finds_each(result, companies) }
+
   var positions = Map<Text, Size>()
   for position, company in companies {
+    invariant finds_each(positions, companies[..position])
+
     if positions.has(company.name) { fail Problem.repeated_company(company.name) }
     positions[company.name] = position
   }
 
-  parent = position_of(positions, year.parent)
-  trades = add_up_trades(year, positions)
-  var purchases = List.filled(companies.size, i128(0))
-  for by_buyer in trades {
-    for buyer, trade in by_buyer { purchases[buyer] += trade.total }
-  }
+  positions
+}
 
-  var members = List<Member>()
-  for position, company in companies {
-    members.push(Member.of(year, company, trades[position], purchases[position]))
-  }
-
-  Group { members, parent }
+spec fn finds_each(positions: Map<Text, Size>, companies: [Company]) -> Bool {
+  (every at, company in companies { positions.get(company.name) == at })
+    and every name, at in positions { at < companies.size and companies[at].name == name }
 }
 
 fn position_of(positions: Map<Text, Size>, name: Str) -> Size {
   positions.get(name) else fail Problem.unknown_company(name)
 }
 
-// Returns each seller's trades, by buyer.
-fn add_up_trades(year: Year, positions: Map<Text, Size>) -> List<Map<Size, Trade>> {
-  var trades = List.filled(positions.size, Map<Size, Trade>()), seen = Set<(Size, Text)>()
-  for invoice in year.invoices {
+fn add_up_invoices(year: Year, companies: [Company], positions: Map<Text, Size>) -> List<Dealings> {
+  proved require finds_each(positions, companies)
+
+  claim if succeeds {
+    result.size == companies.size
+      and every at, dealings in result { dealings.add_up(year, year.invoices, companies[at].name) }
+  }
+
+  var all = List.filled(companies.size, Dealings {}), seen = Set<(Size, Text)>()
+  for done, invoice in year.invoices {
+    invariant all.size == companies.size
+    invariant every at, dealings in all {
+      dealings.add_up(year, year.invoices[..done], companies[at].name)
+    }
+
     seller = position_of(positions, invoice.seller)
     buyer = position_of(positions, invoice.buyer)
     if seller == buyer { fail Problem.invoice_to_self(invoice.seller, invoice.id) }
@@ -72,17 +123,35 @@ fn add_up_trades(year: Year, positions: Map<Text, Size>) -> List<Map<Size, Trade
       fail Problem.repeated_invoice(invoice.seller, invoice.id)
     }
 
-    edit trade = trades[seller].get_or_insert(buyer, Trade { currency: invoice.amount.currency })
-    trade.total += year.in_group_currency(invoice.amount)
-    trade.as_written += invoice.amount.units
-    trade.invoices.push(invoice.id)
-    if trade.currency != invoice.amount.currency { trade.currency = none }
+    worth = year.in_group_currency(invoice.amount)
+    all[seller].add_sale(buyer, invoice, worth)
+    all[buyer].purchases += worth
   }
 
-  trades
+  all
 }
 
-fn Member.of(year: Year, company: Company, trades: Map<Size, Trade>, purchases: i128) -> Member {
+spec fn Dealings.add_up(self, year: Year, invoices: [Invoice], name: Str) -> Bool {
+  @sales() == year.sold(invoices, name) and @purchases == year.bought(invoices, name)
+}
+
+spec fn Dealings.sales(self) -> Int { @trades.entry_list().sum(entry => entry.value.total) }
+
+fn Dealings.add_sale(edit self, buyer: Size, invoice: Invoice, worth: Units) {
+  claim @sales() == (old self).sales() + worth and @purchases == old @purchases
+
+  edit trade = @trades.get_or_insert(buyer, Trade { currency: invoice.amount.currency })
+  trade.total += worth
+  trade.as_written += invoice.amount.units
+  trade.invoices.push(invoice.id)
+  if trade.currency != invoice.amount.currency { trade.currency = none }
+}
+
+fn Member.of(year: Year, company: Company, dealings: Dealings) -> Member {
+  proved require dealings.add_up(year, year.invoices, company.name)
+
+  claim if succeeds { result.is_of(year, company) }
+
   is_parent = company.name == year.parent
   if is_parent and company.range is not none { fail Problem.parent_has_range(company.name) }
   if not is_parent and company.range is none { fail Problem.missing_range(company.name) }
@@ -91,7 +160,7 @@ fn Member.of(year: Year, company: Company, trades: Map<Size, Trade>, purchases: 
   currency = company.currency else year.currency
   _ = year.rate(currency)
 
-  var outside_sales: i128 = 0, costs = purchases, passed_through: i128 = 0
+  var outside_sales: i128 = 0, costs = dealings.purchases, passed_through: i128 = 0
   for sale in company.sales { outside_sales += year.in_group_currency(sale) }
   for cost in company.costs {
     amount = year.in_group_currency(cost.amount)
@@ -99,20 +168,15 @@ fn Member.of(year: Year, company: Company, trades: Map<Size, Trade>, purchases: 
     if cost.passed_through { passed_through += amount }
   }
 
-  var sales = outside_sales, customers = List<Customer>()
-  for buyer, trade in trades {
+  var sales = outside_sales
+  for _, trade in dealings.trades {
+    invariant sales + _rest.entry_list().sum(entry => entry.value.total)
+      == outside_sales + dealings.sales()
+
     sales += trade.total
-    if trade.total <= 0 { continue }
-    customers.push(Customer {
-      buyer,
-      billed: fit(trade.total),
-      currency: trade.currency else currency,
-      as_written: if trade.currency is none { none } else { trade.as_written },
-      invoices: trade.invoices,
-    })
   }
 
-  customers.sort_by(customer => (-customer.billed, customer.buyer))
+  customers = dealings.customers(currency)
   Member {
     name: company.name,
     currency,
@@ -122,6 +186,23 @@ fn Member.of(year: Year, company: Company, trades: Map<Size, Trade>, purchases: 
     customers,
     billed: fit(customers.sum(customer => i128(customer.billed))),
   }
+}
+
+fn Dealings.customers(self, own_currency: Currency) -> List<Customer> {
+  var customers = List<Customer>()
+  for buyer, trade in @trades {
+    if trade.total <= 0 { continue }
+    customers.push(Customer {
+      buyer,
+      billed: fit(trade.total),
+      currency: trade.currency else own_currency,
+      as_written: if trade.currency is none { none } else { trade.as_written },
+      invoices: trade.invoices,
+    })
+  }
+
+  customers.sort_by(customer => (-customer.billed, customer.buyer))
+  customers
 }
 
 // Converts a price correction for the customer. Its invoices were rounded one way and this is

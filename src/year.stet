@@ -90,3 +90,27 @@ pub spec fn Year.worth_in(self, currency: Currency, units: money.Units) -> Int {
   opaque
   money.exact_from_group(Money { units, currency: @currency }, @exact_rate(currency), currency)
 }
+
+pub spec fn Year.outside_sales_of(self, company: Company) -> Int {
+  company.sales.sum(sale => @worth(sale))
+}
+
+pub spec fn Year.marked_costs_of(self, company: Company) -> Int {
+  company.costs.sum(cost => if cost.passed_through { @worth(cost.amount) } else { 0 })
+}
+
+pub spec fn Year.sales_of(self, company: Company) -> Int {
+  @outside_sales_of(company) + @sold(@invoices, company.name)
+}
+
+pub spec fn Year.costs_of(self, company: Company) -> Int {
+  company.costs.sum(cost => @worth(cost.amount)) + @bought(@invoices, company.name)
+}
+
+pub spec fn Year.sold(self, invoices: [Invoice], seller: Str) -> Int {
+  invoices.sum(invoice => if invoice.seller == seller { @worth(invoice.amount) } else { 0 })
+}
+
+pub spec fn Year.bought(self, invoices: [Invoice], buyer: Str) -> Int {
+  invoices.sum(invoice => if invoice.buyer == buyer { @worth(invoice.amount) } else { 0 })
+}
