@@ -63,6 +63,7 @@ pub fn Group.of(year: Year) -> Group {
 pub spec fn Group.is_of(self, year: Year) -> Bool {
   @members.size == year.companies.size
     and @members[@parent].name == year.parent
+    and year.companies.all_distinct(company => company.name)
     and every company in year.companies {
       any member in @members { member.is_of(year, company) }
     }
@@ -76,6 +77,13 @@ pub spec fn Member.is_of(self, year: Year, company: Company) -> Bool {
     and @books.sales == year.sales_of(company)
     and @books.costs == year.costs_of(company)
     and @books.passed_through == year.marked_costs_of(company)
+}
+
+// These books have the members' own sales and costs.
+pub spec fn Group.opens_with(self, books: [Books]) -> Bool {
+  books.size == @members.size and every at, member in @members {
+    books[at].sales == member.books.sales and books[at].costs == member.books.costs
+  }
 }
 
 fn positions_of(companies: [Company]) -> Map<Text, Size> {

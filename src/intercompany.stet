@@ -1,58 +1,78 @@
 // Adjusts a year's invoices between sister companies until each is within its agreed range.
+part proofs/intercompany
+
 import ./group { Customer, Group }
-import ./ledger { Account, Entry }
-import ./margins
+import ./guarantees
+import ./ledger { Account, Entry, Ledger }
 import ./money { Currency, Money }
 import ./outcome { Circle, Correction, Figures, Outcome, Standing }
 import ./prices
 import ./year { Problem, Year }
 
 pub fn true_up(year: Year) -> Outcome fails Problem | money.TooLarge {
-  // The group's total profit is unchanged.
+  claim if succeeds { guarantees.shows_the_year(year, result) }
+  claim if succeeds {
+    every company in result.companies { guarantees.figures_agree(company, year.currency) }
+  }
+
+  // Every correction is equal income and expense, so the group's total profit is unchanged.
+  claim if succeeds {
+    every correction in result.corrections { guarantees.is_within_the_group(correction, result) }
+  }
+
+  claim if succeeds {
+    every company in result.companies { guarantees.is_explained_by(result.corrections, company) }
+  }
+
   claim if succeeds {
     result.companies.sum(company => company.after.profit.units)
       == result.companies.sum(company => company.before.profit.units)
   }
 
-  // Every company that has a range ends within it.
+  // Every company but the parent ends within its range.
   claim if succeeds {
-    every company in result.companies { ends_in_range(company) }
+    every company in result.companies { guarantees.ends_in_range(year, company) }
   }
 
   group = Group.of(year)
   plan = prices.plan(group)
   opening = List.filled_by(group.members.size, at => (group.members[at].range, plan.opening[at]))
   closed = ledger.close(opening, group.parent, plan.changes)
-
-  var companies = List<Standing>()
-  for at, account in closed.accounts {
-    invariant companies.sum(company => company.after.profit.units)
-      == closed.accounts[..at].sum(done => done.closing.profit())
-    invariant companies.sum(company => company.before.profit.units)
-      == closed.accounts[..at].sum(done => done.opening.profit())
-
-    companies.push(standing(group.members[at].name, account, year.currency))
-  }
-
-  Outcome {
+  outcome = Outcome {
     currency: year.currency,
-    companies,
+    companies: standings(group, closed.accounts, year.currency),
     corrections: corrections(year, group, closed.entries),
     circles: plan.circles.map(circle => Circle {
       companies: circle.members.map(member => group.members[member].name),
       is_solved: circle.is_solved,
     }),
   }
+
+  proof companies_are_the_years(year, group, closed, outcome)
+  proof corrections_explain_figures(year, group, closed, outcome)
+  outcome
 }
 
-spec fn ends_in_range(company: Standing) -> Bool {
-  range = company.range else return true
-  after = company.after
-  after.profit.units == after.sales.units - after.costs.units
-    and margins.is_within(range, after.sales.units, after.costs.units, after.passed_through.units)
+fn standings(group: Group, accounts: [Account], currency: Currency) -> List<Standing> {
+  require accounts.size == group.members.size
+
+  claim if succeeds { are_standings_of(result, group, accounts, currency) }
+
+  var companies = List<Standing>()
+  for at, account in accounts {
+    invariant companies.size == at and every done, company in companies {
+      is_standing_of(company, group.members[done].name, accounts[done], currency)
+    }
+
+    companies.push(standing(group.members[at].name, account, currency))
+  }
+
+  companies
 }
 
 fn standing(name: Str, account: Account, currency: Currency) -> Standing {
+  claim if succeeds { is_standing_of(result, name, account, currency) }
+
   basis = account.range?.on else :sales
   Standing {
     name,
@@ -64,32 +84,50 @@ fn standing(name: Str, account: Account, currency: Currency) -> Standing {
 }
 
 fn corrections(year: Year, group: Group, entries: [Entry]) -> List<Correction> {
+  claim if succeeds { are_corrections_of(result, year, group, entries) }
+
   var customers = Map<(Size, Size), Customer>()
   for seller, member in group.members {
     for customer in member.customers { customers[(seller, customer.buyer)] = customer }
   }
 
-  entries.map(entry => {
-    (amount, corrects) = match entry.reason {
-      :balance => {
-        currency = group.members[entry.adjusted].currency
-        (year.from_group_currency(entry.amount, currency), List<Text>())
-      }
-      :price => {
-        customer =
-          customers.get((entry.seller, entry.buyer)) else panic("prices change for customers")
-        (customer.amount_to_bill(year, entry.amount), customer.invoices)
-      }
-    }
+  var corrections = List<Correction>()
+  for at, entry in entries {
+    invariant are_corrections_of(corrections, year, group, entries[..at])
 
-    Correction {
-      seller: group.members[entry.seller].name,
-      buyer: group.members[entry.buyer].name,
-      reason: entry.reason,
-      adjusted: group.members[entry.adjusted].name,
-      amount,
-      group_amount: Money { units: entry.amount, currency: year.currency },
-      corrects,
+    corrections.push(correction(year, group, entry, customers))
+  }
+
+  corrections
+}
+
+fn correction(
+  year: Year,
+  group: Group,
+  entry: Entry,
+  customers: Map<(Size, Size), Customer>,
+) -> Correction {
+  claim if succeeds { is_correction_of(result, year, group, entry) }
+
+  (amount, corrects) = match entry.reason {
+    :balance => {
+      currency = group.members[entry.adjusted].currency
+      (year.from_group_currency(entry.amount, currency), List<Text>())
     }
-  })
+    :price => {
+      customer =
+        customers.get((entry.seller, entry.buyer)) else panic("prices change for customers")
+      (customer.amount_to_bill(year, entry.amount), customer.invoices)
+    }
+  }
+
+  Correction {
+    seller: group.members[entry.seller].name,
+    buyer: group.members[entry.buyer].name,
+    reason: entry.reason,
+    adjusted: group.members[entry.adjusted].name,
+    amount,
+    group_amount: Money { units: entry.amount, currency: year.currency },
+    corrects,
+  }
 }

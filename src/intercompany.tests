@@ -1,5 +1,6 @@
 import ./samples { amount, company, on_costs, on_sales, year_of }
 import ./year { Company }
+import ./margins
 
 const cost_plus = on_costs(5, 10)
 

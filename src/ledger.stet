@@ -11,6 +11,13 @@ pub type Reason =
 // negative for a credit note.
 pub data Entry { seller: Size, buyer: Size, amount: Units, reason: Reason, adjusted: Size }
 
+pub spec fn Entry.is_among(self, companies: Int) -> Bool {
+  @seller < companies
+    and @buyer < companies
+    and @seller != @buyer
+    and (@adjusted == @seller or @adjusted == @buyer)
+}
+
 pub data Account {
   range: Range?,
   opening: Books,
@@ -19,6 +26,7 @@ pub data Account {
 }
 
 pub type Ledger { pub readonly accounts: List<Account>, pub readonly entries: List<Entry> }
+  claim every entry in @entries { entry.is_among(@accounts.size) }
   // The group's total profit never changes.
   claim @accounts.sum(account => account.closing.profit())
     == @accounts.sum(account => account.opening.profit())
@@ -37,15 +45,15 @@ pub type Ledger { pub readonly accounts: List<Account>, pub readonly entries: Li
       and account.before_own.passed_through == account.opening.passed_through
   }
 
-spec fn for_others(entries: [Entry], company: Int) -> [Entry] {
+pub spec fn for_others(entries: [Entry], company: Int) -> [Entry] {
   entries.filter(entry => entry.adjusted != company)
 }
 
-spec fn income(entries: [Entry], company: Int) -> Int {
+pub spec fn income(entries: [Entry], company: Int) -> Int {
   entries.sum(entry => if entry.seller == company { entry.amount } else { 0 })
 }
 
-spec fn expense(entries: [Entry], company: Int) -> Int {
+pub spec fn expense(entries: [Entry], company: Int) -> Int {
   entries.sum(entry => if entry.buyer == company { entry.amount } else { 0 })
 }
 
@@ -129,6 +137,7 @@ fn Ledger.balance(edit self, company: Size, parent: Size) {
 
 fn Ledger.post(edit self, entry: Entry) {
   require entry.seller != entry.buyer
+  require entry.adjusted == entry.seller or entry.adjusted == entry.buyer
 
   var seller = @accounts[entry.seller], buyer = @accounts[entry.buyer]
   seller.closing.sales = fit(seller.closing.sales + entry.amount)

@@ -26,8 +26,16 @@ const whole = 1_000_000
 
 // Returns the margin to the nearest 0.0001%, or none if there's no base to earn it on.
 pub fn Books.margin(self, basis: Basis) -> Percent? {
+  claim if succeeds { is_margin(result, @profit(), @base(basis)) }
+
   if @base(basis) <= 0 { return none }
   Percent.units(@profit().mul_div(whole, @base(basis), :half_even) else fail TooLarge {})
+}
+
+pub spec fn is_margin(margin: Percent?, profit: Int, base: Int) -> Bool {
+  opaque
+  percent = margin else return base <= 0
+  base > 0 and -base <= 2 * (percent.units * base - profit * 1_000_000) <= base
 }
 
 pub data Range { on: Basis, low: Percent, high: Percent }

@@ -36,6 +36,8 @@ pub data Figures {
 }
 
 pub fn Figures.of(books: Books, basis: Basis, currency: Currency) -> Figures {
+  claim if succeeds { result.show(books) and result.add_up(basis, currency) }
+
   Figures {
     sales: Money { units: books.sales, currency },
     costs: Money { units: books.costs, currency },
@@ -43,6 +45,22 @@ pub fn Figures.of(books: Books, basis: Basis, currency: Currency) -> Figures {
     profit: Money { units: fit(books.profit()), currency },
     margin: books.margin(basis),
   }
+}
+
+pub spec fn Figures.show(self, books: Books) -> Bool {
+  @sales.units == books.sales
+    and @costs.units == books.costs
+    and @passed_through.units == books.passed_through
+}
+
+pub spec fn Figures.add_up(self, basis: Basis, currency: Currency) -> Bool {
+  gross = if basis == :costs { @costs } else { @sales }
+  @sales.currency == currency
+    and @costs.currency == currency
+    and @passed_through.currency == currency
+    and @profit.currency == currency
+    and @profit.units == @sales.units - @costs.units
+    and margins.is_margin(@margin, @profit.units, gross.units - @passed_through.units)
 }
 
 // A correcting invoice, or a credit note if its amount is negative.

@@ -13,10 +13,14 @@ pub data Followed {
 
 // `order` has the circles, with suppliers first.
 pub fn follow(group: Group, order: [List<Size>]) -> Followed {
+  claim if succeeds { group.opens_with(result.books) }
+
   var books = group.members.map(member => member.books)
   var carried = List.filled(group.members.size, Units(0))
   var is_endless = List.filled(group.members.size, false)
   for circle in order {
+    invariant group.opens_with(books)
+
     solution = circles.solve(group, circle, (member, from_circle) => {
       internal_part(group.members[member], fit(books[member].passed_through + from_circle))
     })
@@ -24,10 +28,14 @@ pub fn follow(group: Group, order: [List<Size>]) -> Followed {
     // Costs that go round without end come to fill the circle's invoices.
     amounts = solution else circle.map(member => group.members[member].billed)
     for at, seller in circle {
+      invariant group.opens_with(books)
+
       carried[seller] = amounts[at]
       is_endless[seller] = solution is none
       member = group.members[seller]
       for index, share in member.share_out(amounts[at]) {
+        invariant group.opens_with(books)
+
         buyer = member.customers[index].buyer
         if buyer != group.parent {
           books[buyer].passed_through = fit(books[buyer].passed_through + share)

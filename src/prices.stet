@@ -13,6 +13,8 @@ pub data Plan { opening: List<Books>, changes: List<Entry> = [], circles: List<C
 pub data Circle { members: List<Size>, is_solved: Bool }
 
 pub fn plan(group: Group) -> Plan {
+  claim if succeeds { group.opens_with(result.opening) }
+
   order = circles.suppliers_first(group)
   followed = pass_through.follow(group, order)
   var plan = Plan { opening: followed.books }
@@ -20,6 +22,8 @@ pub fn plan(group: Group) -> Plan {
   // What each member's suppliers have added to its costs so far.
   var charged = List.filled(group.members.size, i128(0))
   for circle in order {
+    invariant plan.opening == followed.books
+
     solution = solve_prices(group, circle, followed, charged)
     if circle.size > 1 {
       plan.circles.push(Circle { members: circle.sorted(), is_solved: solution is not none })

@@ -1,0 +1,73 @@
+// What `true_up` guarantees, in terms of the year that it's given and the outcome that it returns.
+// None of this runs. The rules are numbered as in NOTES.md.
+import ./margins
+import ./money { Currency }
+import ./outcome { Correction, Figures, Outcome, Standing }
+import ./year { Company, Year }
+
+// The outcome shows each of the year's companies once, and no others.
+pub spec fn shows_the_year(year: Year, outcome: Outcome) -> Bool {
+  outcome.currency == year.currency
+    and outcome.companies.size == year.companies.size
+    and year.companies.all_distinct(company => company.name)
+    and every company in year.companies {
+      any standing in outcome.companies { opens_as(year, company, standing) }
+    }
+}
+
+// It has the company's own range, and starts from the totals of its sales, costs and invoices.
+pub spec fn opens_as(year: Year, company: Company, standing: Standing) -> Bool {
+  standing.name == company.name
+    and standing.range == company.range
+    and standing.before.sales.units == year.sales_of(company)
+    and standing.before.costs.units == year.costs_of(company)
+}
+
+// Each set of figures is in the group's currency, and its profit and margin follow from the rest.
+pub spec fn figures_agree(standing: Standing, currency: Currency) -> Bool {
+  basis = standing.range?.on else :sales
+  standing.before.add_up(basis, currency)
+    and standing.before_own.add_up(basis, currency)
+    and standing.after.add_up(basis, currency)
+    and standing.before_own.passed_through == standing.before.passed_through
+    and standing.after.passed_through == standing.before.passed_through
+}
+
+// Rule 1. A correction is between two of the companies, and is booked in the group's currency.
+pub spec fn is_within_the_group(correction: Correction, outcome: Outcome) -> Bool {
+  correction.group_amount.currency == outcome.currency
+    and correction.seller != correction.buyer
+    and (any standing in outcome.companies { standing.name == correction.seller })
+    and (any standing in outcome.companies { standing.name == correction.buyer })
+}
+
+// Rule 1. Each correction is its seller's income and its buyer's expense, and nothing else changes
+// the figures. `before_own` leaves out the company's own corrections, and only those.
+pub spec fn is_explained_by(corrections: [Correction], standing: Standing) -> Bool {
+  for_others = corrections.filter(each => each.adjusted != standing.name)
+  is_corrected(standing, corrections, standing.after)
+    and is_corrected(standing, for_others, standing.before_own)
+}
+
+spec fn is_corrected(standing: Standing, corrections: [Correction], figures: Figures) -> Bool {
+  figures.sales.units == standing.before.sales.units + income(corrections, standing.name)
+    and figures.costs.units == standing.before.costs.units + expense(corrections, standing.name)
+}
+
+pub spec fn income(corrections: [Correction], name: Str) -> Int {
+  corrections.sum(each => if each.seller == name { each.group_amount.units } else { 0 })
+}
+
+pub spec fn expense(corrections: [Correction], name: Str) -> Int {
+  corrections.sum(each => if each.buyer == name { each.group_amount.units } else { 0 })
+}
+
+// Rule 2. Only the parent may go without a range.
+pub spec fn ends_in_range(year: Year, standing: Standing) -> Bool {
+  range = standing.range else return standing.name == year.parent
+  is_within(range, standing.after)
+}
+
+spec fn is_within(range: margins.Range, figures: Figures) -> Bool {
+  margins.is_within(range, figures.sales.units, figures.costs.units, figures.passed_through.units)
+}

@@ -1,0 +1,139 @@
+// The ledger knows companies by position, and the outcome by name. These carry what's proved of one
+// over to the other.
+part of intercompany
+
+spec fn is_standing_of(
+  standing: Standing,
+  name: Str,
+  account: Account,
+  currency: Currency,
+) -> Bool {
+  basis = account.range?.on else :sales
+  standing.name == name
+    and standing.range == account.range
+    and standing.before.show(account.opening)
+    and standing.before_own.show(account.before_own)
+    and standing.after.show(account.closing)
+    and standing.before.add_up(basis, currency)
+    and standing.before_own.add_up(basis, currency)
+    and standing.after.add_up(basis, currency)
+}
+
+spec fn are_standings_of(
+  standings: [Standing],
+  group: Group,
+  accounts: [Account],
+  currency: Currency,
+) -> Bool {
+  standings.size == group.members.size
+    and accounts.size == group.members.size
+    and every at, standing in standings {
+      is_standing_of(standing, group.members[at].name, accounts[at], currency)
+    }
+}
+
+spec fn is_correction_of(correction: Correction, year: Year, group: Group, entry: Entry) -> Bool {
+  is_named(group, entry.seller, correction.seller)
+    and is_named(group, entry.buyer, correction.buyer)
+    and is_named(group, entry.adjusted, correction.adjusted)
+    and correction.reason == entry.reason
+    and correction.group_amount.units == entry.amount
+    and correction.group_amount.currency == year.currency
+}
+
+spec fn is_named(group: Group, at: Size, name: Str) -> Bool {
+  at < group.members.size and group.members[at].name == name
+}
+
+spec fn are_corrections_of(
+  corrections: [Correction],
+  year: Year,
+  group: Group,
+  entries: [Entry],
+) -> Bool {
+  corrections.size == entries.size and every at, correction in corrections {
+    is_correction_of(correction, year, group, entries[at])
+  }
+}
+
+spec fn is_outcome_of(outcome: Outcome, year: Year, group: Group, closed: Ledger) -> Bool {
+  outcome.currency == year.currency
+    and are_standings_of(outcome.companies, group, closed.accounts, year.currency)
+    and are_corrections_of(outcome.corrections, year, group, closed.entries)
+}
+
+proof fn companies_are_the_years(year: Year, group: Group, closed: Ledger, outcome: Outcome) {
+  require group.is_of(year), is_outcome_of(outcome, year, group, closed)
+  require every at, account in closed.accounts {
+    account.range == group.members[at].range
+      and account.opening.sales == group.members[at].books.sales
+      and account.opening.costs == group.members[at].books.costs
+  }
+
+  claim guarantees.shows_the_year(year, outcome)
+
+  prove every company in year.companies {
+    any standing in outcome.companies { guarantees.opens_as(year, company, standing) }
+  } by {
+    if group.members.find_where(member => member.is_of(year, company)) is some(at) {
+      prove guarantees.opens_as(year, company, outcome.companies[at])
+    }
+  }
+}
+
+proof fn corrections_explain_figures(year: Year, group: Group, closed: Ledger, outcome: Outcome) {
+  require is_outcome_of(outcome, year, group, closed)
+
+  claim every company in outcome.companies { guarantees.figures_agree(company, year.currency) }
+  claim every correction in outcome.corrections {
+    guarantees.is_within_the_group(correction, outcome)
+  }
+
+  claim every company in outcome.companies {
+    guarantees.is_explained_by(outcome.corrections, company)
+  }
+
+  claim outcome.companies.sum(company => company.after.profit.units)
+    == outcome.companies.sum(company => company.before.profit.units)
+
+  prove every at, correction in outcome.corrections {
+    correction.seller == outcome.companies[closed.entries[at].seller].name
+      and correction.buyer == outcome.companies[closed.entries[at].buyer].name
+  }
+
+  prove every at, company in outcome.companies {
+    guarantees.is_explained_by(outcome.corrections, company)
+  } by {
+    totals_are_alike(year, group, closed.entries, outcome.corrections, at)
+  }
+
+  prove outcome.companies.sum(company => company.after.profit.units)
+    == closed.accounts.sum(account => account.closing.profit())
+  prove outcome.companies.sum(company => company.before.profit.units)
+    == closed.accounts.sum(account => account.opening.profit())
+}
+
+proof fn totals_are_alike(
+  year: Year,
+  group: Group,
+  entries: [Entry],
+  corrections: [Correction],
+  company: Size,
+) {
+  require company < group.members.size, are_corrections_of(corrections, year, group, entries)
+
+  spec name = group.members[company].name
+  spec for_others = corrections.filter(each => each.adjusted != name)
+
+  claim guarantees.income(corrections, name) == ledger.income(entries, company)
+  claim guarantees.expense(corrections, name) == ledger.expense(entries, company)
+  claim guarantees.income(for_others, name)
+    == ledger.income(ledger.for_others(entries, company), company)
+  claim guarantees.expense(for_others, name)
+    == ledger.expense(ledger.for_others(entries, company), company)
+
+  if entries.size > 0 {
+    last = entries.size - 1
+    totals_are_alike(year, group, entries[..last], corrections[..last], company)
+  }
+}
