@@ -38,6 +38,7 @@ data Dealings { trades: Map<Size, Trade> = Map(), purchases: i128 = 0 }
 
 pub fn Group.of(year: Year) -> Group {
   claim if succeeds { result.is_of(year) }
+  claim if succeeds { result.profit() == year.outside_profit(year.companies) }
 
   if year.rates.get(year.currency) is some(rate) and rate != 1 {
     fail Problem.group_rate_is_not_one(year.currency)
@@ -52,6 +53,8 @@ pub fn Group.of(year: Year) -> Group {
   for position, company in companies {
     invariant members.size == position
     invariant every at, member in members { member.is_of(year, companies[at]) }
+    invariant members.sum(member => member.books.profit())
+      == year.outside_profit(companies[..position]) + net_sales(dealings[..position])
 
     members.push(Member.of(year, company, dealings[position]))
   }
@@ -78,6 +81,8 @@ pub spec fn Member.is_of(self, year: Year, company: Company) -> Bool {
     and @books.costs == year.costs_of(company)
     and @books.passed_through == year.marked_costs_of(company)
 }
+
+pub spec fn Group.profit(self) -> Int { @members.sum(member => member.books.profit()) }
 
 // These books have the members' own sales and costs.
 pub spec fn Group.opens_with(self, books: [Books]) -> Bool {
@@ -117,9 +122,11 @@ fn add_up_invoices(year: Year, companies: [Company], positions: Map<Text, Size>)
       and every at, dealings in result { dealings.add_up(year, year.invoices, companies[at].name) }
   }
 
+  claim if succeeds { net_sales(result) == 0 }
+
   var all = List.filled(companies.size, Dealings {}), seen = Set<(Size, Text)>()
   for done, invoice in year.invoices {
-    invariant all.size == companies.size
+    invariant all.size == companies.size and net_sales(all) == 0
     invariant every at, dealings in all {
       dealings.add_up(year, year.invoices[..done], companies[at].name)
     }
@@ -142,6 +149,8 @@ fn add_up_invoices(year: Year, companies: [Company], positions: Map<Text, Size>)
 spec fn Dealings.add_up(self, year: Year, invoices: [Invoice], name: Str) -> Bool {
   @sales() == year.sold(invoices, name) and @purchases == year.bought(invoices, name)
 }
+
+spec fn net_sales(all: [Dealings]) -> Int { all.sum(each => each.sales() - each.purchases) }
 
 spec fn Dealings.sales(self) -> Int { @trades.entry_list().sum(entry => entry.value.total) }
 

@@ -29,6 +29,12 @@ pub fn true_up(year: Year) -> Outcome fails Problem | money.TooLarge {
       == result.companies.sum(company => company.before.profit.units)
   }
 
+  // That's what the group sold outside, less what it bought there.
+  claim if succeeds {
+    result.companies.sum(company => company.after.profit.units)
+      == year.outside_profit(year.companies)
+  }
+
   // Every company but the parent ends within its range.
   claim if succeeds {
     every company in result.companies { guarantees.ends_in_range(year, company) }

@@ -95,6 +95,10 @@ pub spec fn Year.outside_sales_of(self, company: Company) -> Int {
   company.sales.sum(sale => @worth(sale))
 }
 
+pub spec fn Year.outside_costs_of(self, company: Company) -> Int {
+  company.costs.sum(cost => @worth(cost.amount))
+}
+
 pub spec fn Year.marked_costs_of(self, company: Company) -> Int {
   company.costs.sum(cost => if cost.passed_through { @worth(cost.amount) } else { 0 })
 }
@@ -104,7 +108,12 @@ pub spec fn Year.sales_of(self, company: Company) -> Int {
 }
 
 pub spec fn Year.costs_of(self, company: Company) -> Int {
-  company.costs.sum(cost => @worth(cost.amount)) + @bought(@invoices, company.name)
+  @outside_costs_of(company) + @bought(@invoices, company.name)
+}
+
+// The group's profit, which nothing that's billed inside it can change.
+pub spec fn Year.outside_profit(self, companies: [Company]) -> Int {
+  companies.sum(company => @outside_sales_of(company) - @outside_costs_of(company))
 }
 
 pub spec fn Year.sold(self, invoices: [Invoice], seller: Str) -> Int {

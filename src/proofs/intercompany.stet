@@ -71,6 +71,7 @@ proof fn companies_are_the_years(year: Year, group: Group, closed: Ledger, outco
   }
 
   claim guarantees.shows_the_year(year, outcome)
+  claim outcome.companies.sum(company => company.before.profit.units) == group.profit()
 
   prove every company in year.companies {
     any standing in outcome.companies { guarantees.opens_as(year, company, standing) }
