@@ -1,17 +1,41 @@
 // The order in which companies are adjusted, and how those that bill each other are solved
 // together.
 import graph
-import ./group { Group }
+import ./group { Group, Member }
 import ./money { TooLarge, Units }
 
 // A simple ring in which 99.5% of a change comes back each time still rests within this many
 // rounds. One that returns more would multiply a shortfall by hundreds, and isn't worth solving.
 const max_rounds = 10_000
 
+pub data Order {
+  circles: List<List<Size>>,
+  turns: List<Size>,  // The position in `circles` of each member's own.
+}
+
+// Each member is in just one circle, and none comes after a customer other than the parent.
+pub spec fn Order.suits(self, group: Group) -> Bool {
+  @turns.size == group.members.size and @has_each_once() and every seller, member in group.members {
+    every customer in member.customers {
+      customer.buyer == group.parent or @turns[seller] <= @turns[customer.buyer]
+    }
+  }
+}
+
+spec fn Order.has_each_once(self) -> Bool {
+  (every circle in @circles { circle.all_distinct(member => member) })
+    and (every turn, circle in @circles {
+      every member in circle { member < @turns.size and @turns[member] == turn }
+    })
+    and every member, turn in @turns { turn < @circles.size and @circles[turn].has(member) }
+}
+
 // Returns all the members, suppliers before their customers. Those that bill each other, directly
 // or through others, are in one circle, and any other is in a circle by itself. Nothing that the
 // parent is billed goes any further, so no circle goes through it.
-pub fn suppliers_first(group: Group) -> List<List<Size>> {
+pub fn suppliers_first(group: Group) -> Order {
+  claim result.suits(group)
+
   var purchases = List<(Size, Size)>()
   for seller, member in group.members {
     for customer in member.customers {
@@ -22,7 +46,63 @@ pub fn suppliers_first(group: Group) -> List<List<Size>> {
   // A circle is found from customers back to suppliers. Reversed, one round of `solve` takes a
   // change all the way round it.
   members = List.filled_by(group.members.size, position => Size(position))
-  graph.strongly_connected_components(members, purchases).map(circle => circle.reversed())
+  circles = graph.strongly_connected_components(members, purchases).map(each => each.reversed())
+  Order.checked(group, circles) else panic("the graph library puts suppliers first")
+}
+
+// The graph library promises such an order but doesn't prove it, and our proofs depend on it.
+fn Order.checked(group: Group, take circles: List<List<Size>>) -> Order? {
+  claim if result is some(order) { order.suits(group) }
+
+  turns = try turns_in(circles, group.members.size)
+  for seller, member in group.members {
+    is_in_time = member.customers.all(customer => {
+      customer.buyer == group.parent or turns[seller] <= turns[customer.buyer]
+    })
+
+    if not is_in_time { return none }
+  }
+
+  Order { circles, turns }
+}
+
+// Returns each member's turn, or none unless they're all there just once.
+fn turns_in(circles: [List<Size>], members: Size) -> List<Size>? {
+  claim if result is some(turns) {
+    turns.size == members and Order { circles, turns }.has_each_once()
+  }
+
+  // A member that hasn't been met yet has a turn after the last.
+  var turns = List.filled(members, Size(circles.size))
+  for turn, circle in circles {
+    invariant turns.size == members
+    invariant every done in 0..turn {
+      circles[done].all_distinct(member => member)
+        and every member in circles[done] { member < members and turns[member] == done }
+    }
+
+    invariant every member, its_turn in turns {
+      its_turn == circles.size or (its_turn < turn and circles[its_turn].has(member))
+    }
+
+    for at, member in circle {
+      invariant turns.size == members
+      invariant every done in 0..turn {
+        every other in circles[done] { other < members and turns[other] == done }
+      }
+
+      invariant circle[..at].all_distinct(other => other)
+      invariant every other in circle[..at] { other < members and turns[other] == turn }
+      invariant every other, its_turn in turns {
+        its_turn == circles.size or (its_turn <= turn and circles[its_turn].has(other))
+      }
+
+      if turns.get(member) != circles.size { return none }
+      turns[member] = turn
+    }
+  }
+
+  if turns.has(circles.size) { none } else { turns }
 }
 
 // Finds an amount for each member of the circle to share out among its customers, so that each is
@@ -36,24 +116,36 @@ pub fn solve(
   circle: [Size],
   wanted: fn(Size, i128) -> Units fails TooLarge,
 ) -> List<Units>? {
+  proved require is_circle_of(group, circle)
+
+  claim if succeeds and result is some(amounts) {
+    amounts.size == circle.size and every at, member in circle {
+      wanted(member, i128(received_from(group, circle, amounts, member))) == amounts[at]
+    }
+  }
+
   if circle is [only] { return [wanted(only, 0)] }
 
   var amounts = List.filled(circle.size, Units(0))
   var received = Map.of(circle, member => (member, i128(0)))
   var is_lowering = true
   for _ in 0..max_rounds {
+    invariant amounts.size == circle.size and adds_up(received, group, circle, amounts)
+
     var is_at_rest = true
     for at, member in circle {
+      invariant amounts.size == circle.size and adds_up(received, group, circle, amounts)
+      invariant if is_at_rest and not is_lowering {
+        every done in 0..at {
+          wanted(circle[done], received[circle[done]]) == amounts[done]
+        }
+      }
+
       amount = wanted(member, received[member]) catch TooLarge {} { return none }
       if amount == amounts[at] or (is_lowering and amount > amounts[at]) { continue }
 
-      seller = group.members[member]
-      old_shares = seller.share_out(amounts[at])
-      for index, share in seller.share_out(amount) {
-        edit total = received.get(seller.customers[index].buyer) else continue
-        total += share - old_shares[index]
-      }
-
+      reshare(edit received, group.members[member], amounts[at], amount)
+      proof one_amount_changes(group, circle, amounts, at, amount)
       amounts[at] = amount
       is_at_rest = false
     }
@@ -63,4 +155,58 @@ pub fn solve(
   }
 
   none
+}
+
+// Replaces the seller's shares of one amount by its shares of another, for the buyers in
+// `received`.
+fn reshare(edit received: Map<Size, i128>, seller: Member, from: Units, to: Units) {
+  claim every buyer, before in old received {
+    received.get(buyer) is some(total)
+      and total == before + seller.share_for(to, buyer) - seller.share_for(from, buyer)
+  }
+
+  old_shares = seller.share_out(from)
+  for index, share in seller.share_out(to) {
+    invariant every buyer, before in old received {
+      change = seller.share_for(to, buyer) - seller.share_for(from, buyer)
+      received.get(buyer) is some(total)
+        and total == before + if seller.index_of(buyer) < index { change } else { 0 }
+    }
+
+    edit total = received.get(seller.customers[index].buyer) else continue
+    total += share - old_shares[index]
+  }
+}
+
+pub spec fn is_circle_of(group: Group, circle: [Size]) -> Bool {
+  circle.all_distinct(member => member) and every member in circle { member < group.members.size }
+}
+
+// A buyer's shares of the amounts that a circle's members share out.
+pub spec fn received_from(group: Group, circle: [Size], amounts: [Units], buyer: Int) -> Int {
+  range_list(0, circle.size).sum(at => group.share(circle[at], amounts.get(at) else 0, buyer))
+}
+
+spec fn adds_up(received: Map<Size, i128>, group: Group, circle: [Size], amounts: [Units]) -> Bool {
+  every member in circle {
+    received.get(member) is some(total) and total == received_from(group, circle, amounts, member)
+  }
+}
+
+proof fn one_amount_changes(group: Group, circle: [Size], amounts: [Units], at: Size, to: Units) {
+  require amounts.size == circle.size, at < circle.size
+
+  claim every buyer in circle {
+    received_from(group, circle, amounts.with_item_at(at, to), buyer)
+      == received_from(group, circle, amounts, buyer)
+        + group.share(circle[at], to, buyer)
+        - group.share(circle[at], amounts[at], buyer)
+  } by {
+    sum_differs_at(
+      range_list(0, circle.size),
+      at,
+      each => group.share(circle[each], amounts.with_item_at(at, to).get(each) else 0, buyer),
+      each => group.share(circle[each], amounts.get(each) else 0, buyer),
+    )
+  }
 }

@@ -10,16 +10,21 @@ pub type Group { pub readonly members: List<Member>, pub readonly parent: Size }
   claim @parent < @members.size
   claim every at, member in @members { (member.range is none) == (at == @parent) }
   claim @members.all_distinct(member => member.name)
+  claim every at, member in @members {
+    every customer in member.customers { customer.buyer < @members.size and customer.buyer != at }
+  }
 
-pub data Member {
-  name: Text,
-  currency: Currency,
-  range: Range?,  // This is none for the parent alone.
-  books: Books,   // Only the member's own passed-through costs are marked here.
-  outside_sales: Units,
-  customers: List<Customer>,  // The largest comes first, as `shares.split` wants.
-  billed: Units,              // The total of the customers.
+pub type Member {
+  pub readonly name: Text,
+  pub readonly currency: Currency,
+  pub readonly range: Range?,  // This is none for the parent alone.
+  pub readonly books: Books,   // Only the member's own passed-through costs are marked here.
+  pub readonly outside_sales: Units,
+  pub readonly customers: List<Customer>,  // The largest comes first, as `shares.split` wants.
+  pub readonly billed: Units,
 }
+  claim @billed == @customers.sum(customer => customer.billed)
+  claim @customers.all_distinct(customer => customer.buyer)
 
 // A member that another has billed, by more than it has credited.
 pub data Customer {
@@ -53,6 +58,7 @@ pub fn Group.of(year: Year) -> Group {
   for position, company in companies {
     invariant members.size == position
     invariant every at, member in members { member.is_of(year, companies[at]) }
+    invariant every at, member in members { dealings[at].has_buyers(member.customers) }
     invariant members.sum(member => member.books.profit())
       == year.outside_profit(companies[..position]) + net_sales(dealings[..position])
 
@@ -122,11 +128,11 @@ fn add_up_invoices(year: Year, companies: [Company], positions: Map<Text, Size>)
       and every at, dealings in result { dealings.add_up(year, year.invoices, companies[at].name) }
   }
 
-  claim if succeeds { net_sales(result) == 0 }
+  claim if succeeds { net_sales(result) == 0 and are_among_others(result) }
 
   var all = List.filled(companies.size, Dealings {}), seen = Set<(Size, Text)>()
   for done, invoice in year.invoices {
-    invariant all.size == companies.size and net_sales(all) == 0
+    invariant all.size == companies.size and net_sales(all) == 0 and are_among_others(all)
     invariant every at, dealings in all {
       dealings.add_up(year, year.invoices[..done], companies[at].name)
     }
@@ -150,6 +156,16 @@ spec fn Dealings.add_up(self, year: Year, invoices: [Invoice], name: Str) -> Boo
   @sales() == year.sold(invoices, name) and @purchases == year.bought(invoices, name)
 }
 
+spec fn are_among_others(all: [Dealings]) -> Bool {
+  every seller, dealings in all {
+    every buyer, _ in dealings.trades { buyer < all.size and buyer != seller }
+  }
+}
+
+spec fn Dealings.has_buyers(self, customers: [Customer]) -> Bool {
+  every customer in customers { @trades.has(customer.buyer) }
+}
+
 spec fn net_sales(all: [Dealings]) -> Int { all.sum(each => each.sales() - each.purchases) }
 
 spec fn Dealings.sales(self) -> Int { @trades.entry_list().sum(entry => entry.value.total) }
@@ -167,7 +183,9 @@ fn Dealings.add_sale(edit self, buyer: Size, invoice: Invoice, worth: Units) {
 fn Member.of(year: Year, company: Company, dealings: Dealings) -> Member {
   proved require dealings.add_up(year, year.invoices, company.name)
 
-  claim if succeeds { result.is_of(year, company) }
+  claim if succeeds {
+    result.is_of(year, company) and dealings.has_buyers(result.customers)
+  }
 
   is_parent = company.name == year.parent
   if is_parent and company.range is not none { fail Problem.parent_has_range(company.name) }
@@ -206,8 +224,15 @@ fn Member.of(year: Year, company: Company, dealings: Dealings) -> Member {
 }
 
 fn Dealings.customers(self, own_currency: Currency) -> List<Customer> {
+  claim if succeeds {
+    @has_buyers(result) and result.all_distinct(customer => customer.buyer)
+  }
+
   var customers = List<Customer>()
   for buyer, trade in @trades {
+    invariant @has_buyers(customers) and customers.all_distinct(customer => customer.buyer)
+    invariant every customer in customers { not _rest.has(customer.buyer) }
+
     if trade.total <= 0 { continue }
     customers.push(Customer {
       buyer,
@@ -253,8 +278,37 @@ pub fn Member.share_out(self, amount: Units) -> List<Units> {
 
   claim result.size == @customers.size
   claim result.sum() == amount
+  claim every index, customer in @customers { result[index] == @share_for(amount, customer.buyer) }
 
   if @customers.is_empty() { return [] }
   weights = @customers.map(customer => customer.billed)
   shares.split(amount, weights, weights.sum())
+}
+
+// A buyer's share of `amount`, which is nothing if it isn't a customer.
+pub spec fn Member.share_for(self, amount: Int, buyer: Int) -> Int {
+  opaque
+
+  claim if amount == 0 or @index_of(buyer) == @customers.size { result == 0 }
+
+  index = @index_of(buyer)
+  if index == @customers.size { return 0 }
+  shares.exact_share(amount, @customers.map(customer => customer.billed), index)
+}
+
+// Where a buyer is among the customers, or else their number.
+pub spec fn Member.index_of(self, buyer: Int) -> Int {
+  opaque
+
+  claim 0 <= result <= @customers.size
+  claim if result < @customers.size { @customers[result].buyer == buyer }
+  claim every index, customer in @customers {
+    if customer.buyer == buyer { index == result }
+  }
+
+  @customers.find_where(customer => customer.buyer == buyer) else @customers.size
+}
+
+pub spec fn Group.share(self, seller: Int, amount: Int, buyer: Int) -> Int {
+  if @members.get(seller) is some(member) { member.share_for(amount, buyer) } else { 0 }
 }

@@ -1,6 +1,6 @@
 // Follows passed-through costs to the companies that are billed for them, so that those don't mark
 // them up either.
-import ./circles
+import ./circles { Order }
 import ./group { Group, Member }
 import ./margins { Books }
 import ./money { Units, fit }
@@ -11,14 +11,15 @@ pub data Followed {
   is_endless: List<Bool>,  // Whether they go round each member's circle without coming to rest.
 }
 
-// `order` has the circles, with suppliers first.
-pub fn follow(group: Group, order: [List<Size>]) -> Followed {
+pub fn follow(group: Group, order: Order) -> Followed {
+  proved require order.suits(group)
+
   claim if succeeds { group.opens_with(result.books) }
 
   var books = group.members.map(member => member.books)
   var carried = List.filled(group.members.size, Units(0))
   var is_endless = List.filled(group.members.size, false)
-  for circle in order {
+  for circle in order.circles {
     invariant group.opens_with(books)
 
     solution = circles.solve(group, circle, (member, from_circle) => {

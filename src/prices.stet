@@ -21,7 +21,7 @@ pub fn plan(group: Group) -> Plan {
 
   // What each member's suppliers have added to its costs so far.
   var charged = List.filled(group.members.size, i128(0))
-  for circle in order {
+  for circle in order.circles {
     invariant plan.opening == followed.books
 
     solution = solve_prices(group, circle, followed, charged)
@@ -47,6 +47,8 @@ pub fn plan(group: Group) -> Plan {
 
 // Returns what each member of the circle adds to its invoices, or none if no prices will do.
 fn solve_prices(group: Group, circle: [Size], followed: Followed, charged: [i128]) -> List<Units>? {
+  proved require circles.is_circle_of(group, circle)
+
   amounts = try circles.solve(group, circle, (member, from_circle) => {
     opening = followed.books[member]
     books = Books { ..opening, costs: fit(opening.costs + charged[member] + from_circle) }
@@ -73,6 +75,8 @@ fn solve_prices(group: Group, circle: [Size], followed: Followed, charged: [i128
 
 // Whether a change in price can keep growing as it goes round the circle and is marked up.
 fn amplifies(group: Group, circle: [Size]) -> Bool {
+  proved require circles.is_circle_of(group, circle)
+
   trial_change = 1_000_000  // This is large enough that rounding can't hide its markup.
   solution = circles.solve(group, circle, (member, from_circle) => {
     range = group.members[member].range else return 0

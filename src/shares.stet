@@ -15,6 +15,7 @@ pub fn split(amount: Units, weights: [Weight], total: Weight) -> List<Units> {
 
   claim result.size == weights.size
   claim result.sum() == amount
+  claim every at, share in result { share == exact_share(amount, weights, at) }
 
   // If no more than the total is credited, nobody is credited more than their weight.
   claim if amount >= -total {
@@ -26,6 +27,8 @@ pub fn split(amount: Units, weights: [Weight], total: Weight) -> List<Units> {
     invariant shares.size == at and shares.sum() + amount_left == amount
     invariant weight_left == weights[at..].sum() and weight_left <= total
     invariant weight_left > 0 or amount_left == 0
+    invariant amount_left == left_after(amount, weights, at)
+    invariant every done, share in shares { share == exact_share(amount, weights, done) }
     invariant if amount >= -total {
       amount_left >= -weight_left and every done, share in shares { share >= -weights[done] }
     }
@@ -39,15 +42,33 @@ pub fn split(amount: Units, weights: [Weight], total: Weight) -> List<Units> {
   shares
 }
 
+// The share that claims go by.
+pub spec fn exact_share(amount: Int, weights: [Weight], at: Int) -> Int {
+  claim if amount == 0 { result == 0 }
+
+  left_after(amount, weights, at) - left_after(amount, weights, at + 1)
+}
+
+spec fn left_after(amount: Int, weights: [Weight], count: Int) -> Int {
+  claim if amount == 0 { result == 0 }
+
+  if count <= 0 or count > weights.size { return amount }
+  left = left_after(amount, weights, count - 1)
+  left - nearest(left, weights[count - 1], weights[count - 1..].sum())
+}
+
 // Returns `amount * part / whole`, to the nearest unit.
 fn portion(amount: Units, part: Int, whole: Int) -> Units {
-  require 0 <= part <= whole, whole > 0
+  require 0 < part <= whole
 
+  claim result == nearest(amount, part, whole)
   claim min(amount, 0) <= result <= max(amount, 0)
   claim if part == whole { result == amount }
   claim if amount >= -whole { result >= -part and amount - result >= part - whole }
 
-  amount.mul_div(part, whole, :half_up) else panic("a portion is no larger than the amount")
+  share = amount.mul_div(part, whole, :half_up) else panic("a portion is no larger than the amount")
+  proof only_one_is_nearest(share, amount, part, whole)
+  share
 }
 
 // `amount * part / whole` in exact arithmetic, to the nearest unit, with a half going away from 0.
