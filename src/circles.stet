@@ -120,11 +120,11 @@ pub fn solve(
 
   claim if succeeds and result is some(amounts) {
     amounts.size == circle.size and every at, member in circle {
-      wanted(member, i128(received_from(group, circle, amounts, member))) == amounts[at]
+      ask(member, i128(received_from(group, circle, amounts, member)), wanted) == amounts[at]
     }
   }
 
-  if circle is [only] { return [wanted(only, 0)] }
+  if circle is [only] { return [ask(only, 0, wanted) else fail TooLarge {}] }
 
   var amounts = List.filled(circle.size, Units(0))
   var received = Map.of(circle, member => (member, i128(0)))
@@ -137,11 +137,11 @@ pub fn solve(
       invariant amounts.size == circle.size and adds_up(received, group, circle, amounts)
       invariant if is_at_rest and not is_lowering {
         every done in 0..at {
-          wanted(circle[done], received[circle[done]]) == amounts[done]
+          ask(circle[done], received[circle[done]], wanted) == amounts[done]
         }
       }
 
-      amount = wanted(member, received[member]) catch TooLarge {} { return none }
+      amount = try ask(member, received[member], wanted)
       if amount == amounts[at] or (is_lowering and amount > amounts[at]) { continue }
 
       reshare(edit received, group.members[member], amounts[at], amount)
@@ -155,6 +155,11 @@ pub fn solve(
   }
 
   none
+}
+
+// Returns none if the amount that the member wants is too large.
+pub fn ask(member: Size, received: i128, wanted: fn(Size, i128) -> Units fails TooLarge) -> Units? {
+  wanted(member, received) catch TooLarge {} { none }
 }
 
 // Replaces the seller's shares of one amount by its shares of another, for the buyers in
@@ -184,6 +189,7 @@ pub spec fn is_circle_of(group: Group, circle: [Size]) -> Bool {
 
 // A buyer's shares of the amounts that a circle's members share out.
 pub spec fn received_from(group: Group, circle: [Size], amounts: [Units], buyer: Int) -> Int {
+  opaque
   range_list(0, circle.size).sum(at => group.share(circle[at], amounts.get(at) else 0, buyer))
 }
 

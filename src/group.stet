@@ -312,3 +312,9 @@ pub spec fn Member.index_of(self, buyer: Int) -> Int {
 pub spec fn Group.share(self, seller: Int, amount: Int, buyer: Int) -> Int {
   if @members.get(seller) is some(member) { member.share_for(amount, buyer) } else { 0 }
 }
+
+// A buyer's shares, if every member shares out its amount.
+pub spec fn Group.received(self, amounts: [Units], buyer: Int) -> Int {
+  opaque
+  range_list(0, @members.size).sum(seller => @share(seller, amounts.get(seller) else 0, buyer))
+}
