@@ -68,6 +68,25 @@ pub spec fn ends_in_range(year: Year, standing: Standing) -> Bool {
   is_within(range, standing.after)
 }
 
+// Rule 3. With all the corrections that were made for other companies, the one that's adjusted
+// would have been out of its range.
+pub spec fn is_needed(correction: Correction, outcome: Outcome) -> Bool {
+  any standing in outcome.companies {
+    standing.name == correction.adjusted
+      and standing.range is some(range)
+      and not is_within(range, standing.before_own)
+  }
+}
+
+// A company corrects its own prices, and is balanced by an invoice to or from the parent.
+pub spec fn is_for_a_party(correction: Correction, parent: Str) -> Bool {
+  match correction.reason {
+    :price => correction.seller == correction.adjusted
+    :balance => (correction.seller == correction.adjusted and correction.buyer == parent)
+      or (correction.buyer == correction.adjusted and correction.seller == parent)
+  }
+}
+
 spec fn is_within(range: margins.Range, figures: Figures) -> Bool {
   margins.is_within(range, figures.sales.units, figures.costs.units, figures.passed_through.units)
 }

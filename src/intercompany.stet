@@ -40,6 +40,14 @@ pub fn true_up(year: Year) -> Outcome fails Problem | money.TooLarge {
     every company in result.companies { guarantees.ends_in_range(year, company) }
   }
 
+  // A company that's within its range gets no adjustment of its own.
+  claim if succeeds {
+    every correction in result.corrections {
+      guarantees.is_needed(correction, result)
+        and guarantees.is_for_a_party(correction, year.parent)
+    }
+  }
+
   group = Group.of(year)
   plan = prices.plan(group)
   opening = List.filled_by(group.members.size, at => (group.members[at].range, plan.opening[at]))
@@ -56,6 +64,7 @@ pub fn true_up(year: Year) -> Outcome fails Problem | money.TooLarge {
 
   proof companies_are_the_years(year, group, closed, outcome)
   proof corrections_explain_figures(year, group, closed, outcome)
+  proof corrections_are_needed(year, group, plan.changes, closed, outcome)
   outcome
 }
 

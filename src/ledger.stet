@@ -18,6 +18,14 @@ pub spec fn Entry.is_among(self, companies: Int) -> Bool {
     and (@adjusted == @seller or @adjusted == @buyer)
 }
 
+pub spec fn Entry.is_price_change(self, companies: Int) -> Bool {
+  @is_among(companies) and @reason == :price and @adjusted == @seller
+}
+
+pub spec fn Entry.is_balance(self, parent: Size) -> Bool {
+  @reason == :balance and @adjusted != parent and (@seller == parent or @buyer == parent)
+}
+
 pub data Account {
   range: Range?,
   opening: Books,
@@ -60,12 +68,11 @@ pub spec fn expense(entries: [Entry], company: Int) -> Int {
 // Books the price changes, and then a balancing entry for each company that's still out of range.
 pub fn close(opening: [(Range?, Books)], parent: Size, price_changes: [Entry]) -> Ledger {
   require parent < opening.size, opening[parent].0 is none
-
-  claim if succeeds {
-    result.accounts.size == opening.size and every company, account in result.accounts {
-      account.range == opening[company].0 and account.opening == opening[company].1
-    }
+  proved require every entry in price_changes {
+    entry.is_price_change(opening.size) and needs_own_change(opening, price_changes, entry.seller)
   }
+
+  claim if succeeds { result.opens_with(opening) }
 
   // Every company that has a range ends within it.
   claim if succeeds {
@@ -77,6 +84,9 @@ pub fn close(opening: [(Range?, Books)], parent: Size, price_changes: [Entry]) -
     every entry in result.entries { is_out_of_range(result.accounts[entry.adjusted]) }
   }
 
+  // The price changes are booked as they are, and any other entry is with the parent.
+  claim if succeeds { result.adds_balances(price_changes, parent) }
+
   accounts = opening.map(((range, books)) => Account {
     range,
     opening: books,
@@ -85,34 +95,91 @@ pub fn close(opening: [(Range?, Books)], parent: Size, price_changes: [Entry]) -
   })
 
   var ledger = Ledger { accounts, entries: [] }
-  for entry in price_changes { ledger.post(entry) }
+  for at, entry in price_changes {
+    invariant ledger.entries == price_changes[..at] and ledger.opens_with(opening)
+    invariant every company, account in ledger.accounts {
+      account.before_own.sales == account.opening.sales
+        and account.before_own.costs
+          == account.opening.costs + expense(price_changes[..at], company)
+        and (account.closing == account.before_own
+          or needs_own_change(opening, price_changes, company))
+    }
+
+    ledger.post(entry)
+  }
+
   for company in 0..opening.size {
+    invariant ledger.opens_with(opening) and ledger.adds_balances(price_changes, parent)
     invariant every done in 0..company { ends_in_range(ledger.accounts[done]) }
+    invariant every at, account in ledger.accounts {
+      at == parent or account.closing == account.before_own or is_out_of_range(account)
+    }
+
+    invariant every entry in ledger.entries { is_out_of_range(ledger.accounts[entry.adjusted]) }
 
     ledger.balance(company, parent)
   }
 
-  if not ledger.entries.all(entry => ledger.accounts[entry.adjusted].needs_adjusting()) {
-    panic("a company that's within its range was adjusted")
-  }
-
   ledger
+}
+
+spec fn Ledger.opens_with(self, opening: [(Range?, Books)]) -> Bool {
+  @accounts.size == opening.size and every company, account in @accounts {
+    account.range == opening[company].0 and account.opening == opening[company].1
+  }
+}
+
+pub spec fn Ledger.adds_balances(self, price_changes: [Entry], parent: Size) -> Bool {
+  price_changes.size <= @entries.size and every at, entry in @entries {
+    if at < price_changes.size { entry == price_changes[at] } else { entry.is_balance(parent) }
+  }
+}
+
+spec fn needs_own_change(opening: [(Range?, Books)], price_changes: [Entry], company: Int) -> Bool {
+  (range, books) = opening.get(company) else return false
+  is_out_after(range, books, expense(price_changes, company))
+}
+
+// A company is out of its range once its suppliers have added `charged` to its costs.
+pub spec fn is_out_after(agreed: Range?, books: Books, charged: Int) -> Bool {
+  agreed is some(range)
+    and not margins.is_within(range, books.sales, books.costs + charged, books.passed_through)
 }
 
 spec fn ends_in_range(account: Account) -> Bool {
   if account.range is some(range) { range.holds(account.closing) } else { true }
 }
 
-spec fn is_out_of_range(account: Account) -> Bool {
+pub spec fn is_out_of_range(account: Account) -> Bool {
   account.range is some(range) and not range.holds(account.before_own)
 }
-
-fn Account.needs_adjusting(self) -> Bool { @range is some(range) and range.gap(@before_own) != 0 }
 
 // The entry goes on the side of the books that isn't the company's base, so it doesn't move the
 // range that it aims for.
 fn Ledger.balance(edit self, company: Size, parent: Size) {
   claim if succeeds { ends_in_range(@accounts[company]) }
+
+  // Only the company's closing books change, and the parent's books.
+  claim if succeeds {
+    @accounts.size == (old @accounts).size and every at, was in old @accounts {
+      now = @accounts[at]
+      now.range == was.range
+        and now.opening == was.opening
+        and (at == parent
+          or (now.before_own == was.before_own and (at == company or now.closing == was.closing)))
+    }
+  }
+
+  claim if succeeds {
+    if ends_in_range((old @accounts)[company]) {
+      identical(self, old self)
+    } else {
+      @entries.last() is some(entry)
+        and @entries == old @entries + [entry]
+        and entry.adjusted == company
+        and entry.is_balance(parent)
+    }
+  }
 
   range = @accounts[company].range else return
   gap = fit(range.gap(@accounts[company].closing))

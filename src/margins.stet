@@ -46,6 +46,7 @@ pub data Range { on: Basis, low: Percent, high: Percent }
 // The rule that claims go by, in exact arithmetic. A company with no base has to break even. If the
 // range is too narrow to hold a whole cent, the first cent above it counts as within it.
 pub spec fn is_within(range: Range, sales: Int, costs: Int, passed_through: Int) -> Bool {
+  opaque
   gross = if range.on == :costs { costs } else { sales }
   base = max(gross - passed_through, 0)
   profit = sales - costs

@@ -1,5 +1,6 @@
 // Works out each company's price changes, and follows them to its customers.
-import ./circles
+import ./circles { Order }
+import ./flow { Flow }
 import ./group { Group, Member }
 import ./ledger { Entry }
 import ./margins { Books }
@@ -7,7 +8,7 @@ import ./money { Units, fit }
 import ./pass_through { Followed }
 import ./shares
 
-pub data Plan { opening: List<Books>, changes: List<Entry> = [], circles: List<Circle> = [] }
+pub data Plan { opening: List<Books>, changes: List<Entry>, circles: List<Circle> }
 
 // Two or more members that bill each other. If they aren't solved, they keep their prices.
 pub data Circle { members: List<Size>, is_solved: Bool }
@@ -15,44 +16,117 @@ pub data Circle { members: List<Size>, is_solved: Bool }
 pub fn plan(group: Group) -> Plan {
   claim if succeeds { group.opens_with(result.opening) }
 
-  order = circles.suppliers_first(group)
-  followed = pass_through.follow(group, order)
-  var plan = Plan { opening: followed.books }
-
-  // What each member's suppliers have added to its costs so far.
-  var charged = List.filled(group.members.size, i128(0))
-  for circle in order.circles {
-    invariant plan.opening == followed.books
-
-    solution = solve_prices(group, circle, followed, charged)
-    if circle.size > 1 {
-      plan.circles.push(Circle { members: circle.sorted(), is_solved: solution is not none })
-    }
-
-    amounts = solution else continue
-    by_name = List.filled_by(circle.size, at => (circle[at], amounts[at])).sorted()
-    for (seller, amount) in by_name {
-      member = group.members[seller]
-      for index, share in member.share_out(amount) {
-        if share == 0 { continue }
-        buyer = member.customers[index].buyer
-        charged[buyer] += share
-        plan.changes.push(Entry { seller, buyer, amount: share, reason: :price, adjusted: seller })
-      }
+  // Only a member that's out of its range, with all its suppliers' changes, has changes of its own.
+  claim if succeeds {
+    every entry in result.changes {
+      entry.is_price_change(group.members.size)
+        and ledger.is_out_after(
+          group.members[entry.seller].range,
+          result.opening[entry.seller],
+          ledger.expense(result.changes, entry.seller),
+        )
     }
   }
 
-  plan
+  order = circles.suppliers_first(group)
+  followed = pass_through.follow(group, order)
+  var flow = Flow.new(group), found = List<Circle>()
+  for turn, circle in order.circles {
+    invariant flow.has_reached(group, order, turn)
+    invariant every at, amount in flow.amounts {
+      amount == 0 or is_justified(group, followed, at, flow.received[at])
+    }
+
+    solution = solve_prices(group, circle, followed, flow.received)
+    if circle.size > 1 {
+      found.push(Circle { members: circle.sorted(), is_solved: solution is not none })
+    }
+
+    flow.settle(group, order, turn, solution else List.filled(circle.size, Units(0)))
+  }
+
+  Plan { opening: followed.books, changes: entries(group, order, flow.amounts), circles: found }
+}
+
+// A member may change its prices, once its suppliers have added `charged` to its costs.
+spec fn is_justified(group: Group, followed: Followed, at: Int, charged: Int) -> Bool {
+  opaque
+
+  claim if result { at != group.parent }
+
+  member = group.members.get(at) else return false
+  books = followed.books.get(at) else return false
+  ledger.is_out_after(member.range, books, charged)
+}
+
+// Shares each member's price change among its customers. Suppliers come first, and the members of a
+// circle are in order of their names.
+fn entries(group: Group, order: Order, amounts: [Units]) -> List<Entry> {
+  require amounts.size == group.members.size
+
+  claim every entry in result { is_share(group, amounts, entry) }
+  claim every buyer in 0..amounts.size {
+    ledger.expense(result, buyer) == group.received(amounts, buyer)
+  }
+
+  sellers = List.filled_by(amounts.size, at => Size(at)).sorted_by(at => order.turns[at])
+  var entries = List<Entry>()
+  for done, seller in sellers {
+    invariant every entry in entries { is_share(group, amounts, entry) }
+    invariant every buyer in 0..amounts.size {
+      ledger.expense(entries, buyer)
+        == sellers[..done].sum(each => group.share(each, amounts.get(each) else 0, buyer))
+    }
+
+    entries.append(entries_of(group, seller, amounts))
+  }
+
+  entries
+}
+
+fn entries_of(group: Group, seller: Size, amounts: [Units]) -> List<Entry> {
+  claim every entry in result { is_share(group, amounts, entry) }
+  claim every buyer in 0..amounts.size {
+    ledger.expense(result, buyer) == group.share(seller, amounts[seller], buyer)
+  }
+
+  member = group.members[seller]
+  var entries = List<Entry>()
+  for index, share in member.share_out(amounts[seller]) {
+    invariant every entry in entries { is_share(group, amounts, entry) }
+    invariant every buyer in 0..amounts.size {
+      ledger.expense(entries, buyer)
+        == if member.index_of(buyer) < index { member.share_for(amounts[seller], buyer) } else { 0 }
+    }
+
+    if share == 0 { continue }
+    buyer = member.customers[index].buyer
+    entries.push(Entry { seller, buyer, amount: share, reason: :price, adjusted: seller })
+  }
+
+  entries
+}
+
+spec fn is_share(group: Group, amounts: [Units], entry: Entry) -> Bool {
+  entry.is_price_change(group.members.size)
+    and entry.amount != 0
+    and entry.amount == group.share(entry.seller, amounts.get(entry.seller) else 0, entry.buyer)
 }
 
 // Returns what each member of the circle adds to its invoices, or none if no prices will do.
+// `charged` is what the suppliers outside it have added to each member's costs.
 fn solve_prices(group: Group, circle: [Size], followed: Followed, charged: [i128]) -> List<Units>? {
-  proved require circles.is_circle_of(group, circle)
+  proved require circles.is_circle_of(group, circle), charged.size == group.members.size
+
+  claim if succeeds and result is some(amounts) {
+    amounts.size == circle.size and every at, member in circle {
+      from_circle = circles.received_from(group, circle, amounts, member)
+      amounts[at] == 0 or is_justified(group, followed, member, charged[member] + from_circle)
+    }
+  }
 
   amounts = try circles.solve(group, circle, (member, from_circle) => {
-    opening = followed.books[member]
-    books = Books { ..opening, costs: fit(opening.costs + charged[member] + from_circle) }
-    price_change(group.members[member], books, followed.carried[member])
+    wanted_change(group, followed, member, charged[member] + from_circle)
   })
 
   // Where passed-through costs go round without end, there's no telling how much of a price change
@@ -71,6 +145,14 @@ fn solve_prices(group: Group, circle: [Size], followed: Followed, charged: [i128
 
   if has_run_out and circle.size > 1 and amplifies(group, circle) { return none }
   amounts
+}
+
+fn wanted_change(group: Group, followed: Followed, at: Size, charged: i128) -> Units {
+  claim if succeeds { result == 0 or is_justified(group, followed, at, charged) }
+
+  opening = followed.books[at]
+  books = Books { ..opening, costs: fit(opening.costs + charged) }
+  price_change(group.members[at], books, followed.carried[at])
 }
 
 // Whether a change in price can keep growing as it goes round the circle and is marked up.
@@ -93,6 +175,7 @@ fn amplifies(group: Group, circle: [Size]) -> Bool {
 fn price_change(member: Member, books: Books, carried: Units) -> Units {
   // A member that's within its range keeps its prices.
   claim if succeeds and member.range is some(range) and range.holds(books) { result == 0 }
+  claim if succeeds and member.range is none { result == 0 }
 
   range = member.range else return 0
   if member.customers.is_empty() { return 0 }

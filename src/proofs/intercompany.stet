@@ -138,3 +138,24 @@ proof fn totals_are_alike(
     totals_are_alike(year, group, entries[..last], corrections[..last], company)
   }
 }
+
+proof fn corrections_are_needed(
+  year: Year,
+  group: Group,
+  changes: [Entry],
+  closed: Ledger,
+  outcome: Outcome,
+) {
+  require group.is_of(year), is_outcome_of(outcome, year, group, closed)
+  require closed.adds_balances(changes, group.parent)
+  require every entry in changes { entry.is_price_change(group.members.size) }
+  require every entry in closed.entries { ledger.is_out_of_range(closed.accounts[entry.adjusted]) }
+
+  claim every correction in outcome.corrections {
+    guarantees.is_needed(correction, outcome) and guarantees.is_for_a_party(correction, year.parent)
+  }
+
+  prove every at, correction in outcome.corrections {
+    correction.adjusted == outcome.companies[closed.entries[at].adjusted].name
+  }
+}
