@@ -1,8 +1,10 @@
 // A year that has been checked, converted to the group's currency and added up by company.
+part proofs/group
+
 import ./margins { Books, Range }
 import ./money { Currency, Money, Units, fit }
 import ./shares { Weight }
-import ./year { Company, Invoice, Problem, Year }
+import ./year { Company, Invoice, Problem, Year, between, shared_currency, total_as_written }
 
 // Members are known by their positions. They're sorted by name, so that no result can depend on the
 // order of the input.
@@ -42,7 +44,7 @@ data Trade { total: i128 = 0, as_written: i128 = 0, currency: Currency?, invoice
 data Dealings { trades: Map<Size, Trade> = Map(), purchases: i128 = 0 }
 
 pub fn Group.of(year: Year) -> Group {
-  claim if succeeds { result.is_of(year) }
+  claim if succeeds { result.is_of(year) and result.has_customers_of(year) }
   claim if succeeds { result.profit() == year.outside_profit(year.companies) }
 
   if year.rates.get(year.currency) is some(rate) and rate != 1 {
@@ -58,13 +60,14 @@ pub fn Group.of(year: Year) -> Group {
   for position, company in companies {
     invariant members.size == position
     invariant every at, member in members { member.is_of(year, companies[at]) }
-    invariant every at, member in members { dealings[at].has_buyers(member.customers) }
+    invariant every at, member in members { dealings[at].give(member.customers, member.currency) }
     invariant members.sum(member => member.books.profit())
       == year.outside_profit(companies[..position]) + net_sales(dealings[..position])
 
     members.push(Member.of(year, company, dealings[position]))
   }
 
+  proof customers_are_the_years(year, companies, dealings, Group { members, parent })
   Group { members, parent }
 }
 
@@ -81,11 +84,34 @@ pub spec fn Group.is_of(self, year: Year) -> Bool {
 pub spec fn Member.is_of(self, year: Year, company: Company) -> Bool {
   @name == company.name
     and @range == company.range
+    and @currency == (company.currency else year.currency)
     and (@range is none) == (@name == year.parent)
     and @outside_sales == year.outside_sales_of(company)
     and @books.sales == year.sales_of(company)
     and @books.costs == year.costs_of(company)
     and @books.passed_through == year.marked_costs_of(company)
+}
+
+// A member's customers are just those whose invoices from it add up to more than nothing.
+pub spec fn Group.has_customers_of(self, year: Year) -> Bool {
+  every seller in @members {
+    every at, buyer in @members {
+      invoices = between(year.invoices, seller.name, buyer.name)
+      if seller.customers.get(seller.index_of(at)) is some(customer) {
+        customer.is_of(year, invoices, seller.currency)
+      } else {
+        year.total(invoices) <= 0
+      }
+    }
+  }
+}
+
+pub spec fn Customer.is_of(self, year: Year, invoices: [Invoice], own_currency: Currency) -> Bool {
+  @billed == year.total(invoices)
+    and @invoices == invoices.map(invoice => invoice.id)
+    and @currency == (shared_currency(invoices) else own_currency)
+    and (@as_written is none) == (shared_currency(invoices) is none)
+    and if @as_written is some(total) { total == total_as_written(invoices) }
 }
 
 pub spec fn Group.profit(self) -> Int { @members.sum(member => member.books.profit()) }
@@ -111,11 +137,6 @@ fn positions_of(companies: [Company]) -> Map<Text, Size> {
   positions
 }
 
-spec fn finds_each(positions: Map<Text, Size>, companies: [Company]) -> Bool {
-  (every at, company in companies { positions.get(company.name) == at })
-    and every name, at in positions { at < companies.size and companies[at].name == name }
-}
-
 fn position_of(positions: Map<Text, Size>, name: Str) -> Size {
   positions.get(name) else fail Problem.unknown_company(name)
 }
@@ -129,10 +150,12 @@ fn add_up_invoices(year: Year, companies: [Company], positions: Map<Text, Size>)
   }
 
   claim if succeeds { net_sales(result) == 0 and are_among_others(result) }
+  claim if succeeds { hold_trades(result, year, year.invoices, companies) }
 
   var all = List.filled(companies.size, Dealings {}), seen = Set<(Size, Text)>()
   for done, invoice in year.invoices {
     invariant all.size == companies.size and net_sales(all) == 0 and are_among_others(all)
+    invariant hold_trades(all, year, year.invoices[..done], companies)
     invariant every at, dealings in all {
       dealings.add_up(year, year.invoices[..done], companies[at].name)
     }
@@ -145,33 +168,21 @@ fn add_up_invoices(year: Year, companies: [Company], positions: Map<Text, Size>)
     }
 
     worth = year.in_group_currency(invoice.amount)
+    spec before = all
     all[seller].add_sale(buyer, invoice, worth)
     all[buyer].purchases += worth
+    proof trades_take_invoice(before, all, year, done, companies, seller, buyer)
   }
 
   all
 }
 
-spec fn Dealings.add_up(self, year: Year, invoices: [Invoice], name: Str) -> Bool {
-  @sales() == year.sold(invoices, name) and @purchases == year.bought(invoices, name)
-}
-
-spec fn are_among_others(all: [Dealings]) -> Bool {
-  every seller, dealings in all {
-    every buyer, _ in dealings.trades { buyer < all.size and buyer != seller }
-  }
-}
-
-spec fn Dealings.has_buyers(self, customers: [Customer]) -> Bool {
-  every customer in customers { @trades.has(customer.buyer) }
-}
-
-spec fn net_sales(all: [Dealings]) -> Int { all.sum(each => each.sales() - each.purchases) }
-
-spec fn Dealings.sales(self) -> Int { @trades.entry_list().sum(entry => entry.value.total) }
-
 fn Dealings.add_sale(edit self, buyer: Size, invoice: Invoice, worth: Units) {
   claim @sales() == (old self).sales() + worth and @purchases == old @purchases
+  claim @trades.get(buyer) is some(trade) and trade.adds((old @trades).get(buyer), invoice, worth)
+  claim every other: Size {
+    other == buyer or @trades.get(other) == (old @trades).get(other)
+  }
 
   edit trade = @trades.get_or_insert(buyer, Trade { currency: invoice.amount.currency })
   trade.total += worth
@@ -184,7 +195,7 @@ fn Member.of(year: Year, company: Company, dealings: Dealings) -> Member {
   proved require dealings.add_up(year, year.invoices, company.name)
 
   claim if succeeds {
-    result.is_of(year, company) and dealings.has_buyers(result.customers)
+    result.is_of(year, company) and dealings.give(result.customers, result.currency)
   }
 
   is_parent = company.name == year.parent
@@ -225,12 +236,17 @@ fn Member.of(year: Year, company: Company, dealings: Dealings) -> Member {
 
 fn Dealings.customers(self, own_currency: Currency) -> List<Customer> {
   claim if succeeds {
-    @has_buyers(result) and result.all_distinct(customer => customer.buyer)
+    @give(result, own_currency) and result.all_distinct(customer => customer.buyer)
   }
 
   var customers = List<Customer>()
   for buyer, trade in @trades {
-    invariant @has_buyers(customers) and customers.all_distinct(customer => customer.buyer)
+    invariant every each in customers { each.is_from(@trades.get(each.buyer), own_currency) }
+    invariant every done, its_trade in @trades {
+      _rest.has(done) or its_trade.total <= 0 or any each in customers { each.buyer == done }
+    }
+
+    invariant customers.all_distinct(customer => customer.buyer)
     invariant every customer in customers { not _rest.has(customer.buyer) }
 
     if trade.total <= 0 { continue }

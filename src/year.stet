@@ -123,3 +123,21 @@ pub spec fn Year.sold(self, invoices: [Invoice], seller: Str) -> Int {
 pub spec fn Year.bought(self, invoices: [Invoice], buyer: Str) -> Int {
   invoices.sum(invoice => if invoice.buyer == buyer { @worth(invoice.amount) } else { 0 })
 }
+
+pub spec fn between(invoices: [Invoice], seller: Str, buyer: Str) -> [Invoice] {
+  invoices.filter(invoice => invoice.seller == seller and invoice.buyer == buyer)
+}
+
+pub spec fn Year.total(self, invoices: [Invoice]) -> Int {
+  invoices.sum(invoice => @worth(invoice.amount))
+}
+
+pub spec fn total_as_written(invoices: [Invoice]) -> Int {
+  invoices.sum(invoice => invoice.amount.units)
+}
+
+// The currency that all the invoices are in, if there is one.
+pub spec fn shared_currency(invoices: [Invoice]) -> Currency? {
+  currency = (try invoices.first()).amount.currency
+  if invoices.all(invoice => invoice.amount.currency == currency) { currency } else { none }
+}

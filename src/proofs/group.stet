@@ -1,0 +1,121 @@
+// What the steps of `Group.of` tell each other.
+part of group
+
+spec fn finds_each(positions: Map<Text, Size>, companies: [Company]) -> Bool {
+  (every at, company in companies { positions.get(company.name) == at })
+    and every name, at in positions { at < companies.size and companies[at].name == name }
+}
+
+spec fn Dealings.sales(self) -> Int { @trades.entry_list().sum(entry => entry.value.total) }
+
+spec fn Dealings.add_up(self, year: Year, invoices: [Invoice], name: Str) -> Bool {
+  @sales() == year.sold(invoices, name) and @purchases == year.bought(invoices, name)
+}
+
+spec fn net_sales(all: [Dealings]) -> Int { all.sum(each => each.sales() - each.purchases) }
+
+spec fn are_among_others(all: [Dealings]) -> Bool {
+  every seller, dealings in all {
+    every buyer, _ in dealings.trades { buyer < all.size and buyer != seller }
+  }
+}
+
+// Each seller's trade with each buyer sums up the invoices between them.
+spec fn hold_trades(
+  all: [Dealings],
+  year: Year,
+  invoices: [Invoice],
+  companies: [Company],
+) -> Bool {
+  opaque
+  all.size == companies.size and every seller, dealings in all {
+    every buyer in 0..companies.size {
+      sent = between(invoices, companies[seller].name, companies[buyer].name)
+      sums_up(dealings.trades.get(buyer), year, sent)
+    }
+  }
+}
+
+spec fn sums_up(found: Trade?, year: Year, invoices: [Invoice]) -> Bool {
+  opaque
+  trade = found else return invoices.size == 0
+  invoices.size > 0
+    and trade.total == year.total(invoices)
+    and trade.as_written == total_as_written(invoices)
+    and trade.currency == shared_currency(invoices)
+    and trade.invoices == invoices.map(invoice => invoice.id)
+}
+
+// There's a customer for each trade that adds up to more than nothing.
+spec fn Dealings.give(self, customers: [Customer], own_currency: Currency) -> Bool {
+  (every customer in customers { customer.is_from(@trades.get(customer.buyer), own_currency) })
+    and every buyer, trade in @trades {
+      trade.total <= 0 or any customer in customers { customer.buyer == buyer }
+    }
+}
+
+spec fn Customer.is_from(self, found: Trade?, own_currency: Currency) -> Bool {
+  trade = found else return false
+  @billed == trade.total
+    and @currency == (trade.currency else own_currency)
+    and @as_written == (if trade.currency is none { none } else { trade.as_written })
+    and @invoices == trade.invoices
+}
+
+proof fn customers_are_the_years(year: Year, companies: [Company], all: [Dealings], group: Group) {
+  require hold_trades(all, year, year.invoices, companies), group.members.size == companies.size
+  require every at, member in group.members {
+    member.name == companies[at].name and all[at].give(member.customers, member.currency)
+  }
+
+  claim group.has_customers_of(year)
+}
+
+spec fn Trade.adds(self, before: Trade?, invoice: Invoice, worth: Int) -> Bool {
+  was = before else Trade { currency: invoice.amount.currency }
+  @total == was.total + worth
+    and @as_written == was.as_written + invoice.amount.units
+    and @currency == (if was.currency == invoice.amount.currency { was.currency } else { none })
+    and @invoices == was.invoices + [invoice.id]
+}
+
+proof fn trade_takes_invoice(before: Trade?, year: Year, invoices: [Invoice], invoice: Invoice) {
+  require sums_up(before, year, invoices)
+
+  claim every after: Trade {
+    if after.adds(before, invoice, year.worth(invoice.amount)) {
+      sums_up(after, year, invoices + [invoice])
+    }
+  }
+}
+
+proof fn trades_take_invoice(
+  before: [Dealings],
+  after: [Dealings],
+  year: Year,
+  at: Size,
+  companies: [Company],
+  seller: Size,
+  buyer: Size,
+) {
+  require at < year.invoices.size, seller < companies.size, buyer < companies.size
+  require before.size == companies.size, after.size == companies.size
+
+  spec invoice = year.invoices[at]
+
+  require companies.all_distinct(company => company.name)
+  require companies[seller].name == invoice.seller, companies[buyer].name == invoice.buyer
+  require hold_trades(before, year, year.invoices[..at], companies)
+  require after[seller].trades.get(buyer) is some(trade)
+    and trade.adds(before[seller].trades.get(buyer), invoice, year.worth(invoice.amount))
+  require every from, dealings in after {
+    every to in 0..companies.size {
+      (from == seller and to == buyer) or dealings.trades.get(to) == before[from].trades.get(to)
+    }
+  }
+
+  claim hold_trades(after, year, year.invoices[..at + 1], companies)
+
+  sent = between(year.invoices[..at], invoice.seller, invoice.buyer)
+  trade_takes_invoice(before[seller].trades.get(buyer), year, sent, invoice)
+}
