@@ -94,10 +94,10 @@ pub spec fn Member.is_of(self, year: Year, company: Company) -> Bool {
 
 // A member's customers are just those whose invoices from it add up to more than nothing.
 pub spec fn Group.has_customers_of(self, year: Year) -> Bool {
-  every seller in @members {
+  every from, seller in @members {
     every at, buyer in @members {
       invoices = between(year.invoices, seller.name, buyer.name)
-      if seller.customers.get(seller.index_of(at)) is some(customer) {
+      if @customer(from, at) is some(customer) {
         customer.is_of(year, invoices, seller.currency)
       } else {
         year.total(invoices) <= 0
@@ -266,9 +266,18 @@ fn Dealings.customers(self, own_currency: Currency) -> List<Customer> {
 // Converts a price correction for the customer. Its invoices were rounded one way and this is
 // rounded back, so a credit of them all could otherwise come to more than they do.
 pub fn Customer.amount_to_bill(self, year: Year, amount: Units) -> Money {
+  claim if succeeds { @is_billed(year, amount, result) }
+
   converted = year.from_group_currency(amount, @currency)
   total = @as_written else return converted
   Money { ..converted, units: Units(max(i128(converted.units), -max(total, 0))) }
+}
+
+pub spec fn Customer.is_billed(self, year: Year, booked: Units, amount: Money) -> Bool {
+  converted = year.worth_in(@currency, booked)
+  amount.currency == @currency
+    and amount.units
+      == if @as_written is some(total) { max(converted, -max(total, 0)) } else { converted }
 }
 
 // Returns the part of `amount` that falls on the member's internal customers, if it's spread evenly
@@ -295,6 +304,9 @@ pub fn Member.share_out(self, amount: Units) -> List<Units> {
   claim result.size == @customers.size
   claim result.sum() == amount
   claim every index, customer in @customers { result[index] == @share_for(amount, customer.buyer) }
+  claim if amount >= -@billed {
+    every index, customer in @customers { result[index] >= -customer.billed }
+  }
 
   if @customers.is_empty() { return [] }
   weights = @customers.map(customer => customer.billed)
@@ -323,6 +335,11 @@ pub spec fn Member.index_of(self, buyer: Int) -> Int {
   }
 
   @customers.find_where(customer => customer.buyer == buyer) else @customers.size
+}
+
+pub spec fn Group.customer(self, seller: Int, buyer: Int) -> Customer? {
+  member = try @members.get(seller)
+  member.customers.get(member.index_of(buyer))
 }
 
 pub spec fn Group.share(self, seller: Int, amount: Int, buyer: Int) -> Int {

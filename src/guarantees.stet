@@ -3,7 +3,7 @@
 import ./margins
 import ./money { Currency }
 import ./outcome { Correction, Figures, Outcome, Standing }
-import ./year { Company, Year }
+import ./year { Company, Invoice, Year, between, shared_currency, total_as_written }
 
 // The outcome shows each of the year's companies once, and no others.
 pub spec fn shows_the_year(year: Year, outcome: Outcome) -> Bool {
@@ -85,6 +85,54 @@ pub spec fn is_for_a_party(correction: Correction, parent: Str) -> Bool {
     :balance => (correction.seller == correction.adjusted and correction.buyer == parent)
       or (correction.buyer == correction.adjusted and correction.seller == parent)
   }
+}
+
+// Rule 5. Prices are only corrected for a buyer that was billed, and never to below nothing. That
+// holds in the group's currency, and in the invoices' own if they share one.
+pub spec fn is_within_what_was_billed(year: Year, correction: Correction) -> Bool {
+  if correction.reason != :price { return true }
+  invoices = between(year.invoices, correction.seller, correction.buyer)
+  year.total(invoices) > 0
+    and correction.group_amount.units >= -year.total(invoices)
+    and if shared_currency(invoices) is some(currency) {
+      correction.amount.currency == currency
+        and correction.amount.units >= -max(total_as_written(invoices), 0)
+    }
+}
+
+// Rule 5. Nor can several corrections add up to more, since a seller only sends a buyer one.
+pub spec fn corrects_prices_once(corrections: [Correction]) -> Bool {
+  every at, later in corrections {
+    every earlier in corrections[..at] {
+      later.reason != :price
+        or earlier.reason != :price
+        or later.seller != earlier.seller
+        or later.buyer != earlier.buyer
+    }
+  }
+}
+
+// A correction names the invoices that it corrects. It's billed in their currency, or else in the
+// adjusted company's, for the amount that's booked, as far as rule 5 allows.
+pub spec fn is_billed_as_booked(year: Year, correction: Correction) -> Bool {
+  invoices = corrected_invoices(year, correction)
+  amount = correction.amount
+  converted = year.worth_in(amount.currency, correction.group_amount.units)
+  correction.corrects == invoices.map(invoice => invoice.id)
+    and if shared_currency(invoices) is some(currency) {
+      amount.currency == currency
+        and amount.units == max(converted, -max(total_as_written(invoices), 0))
+    } else {
+      amount.units == converted and every company in year.companies {
+        company.name != correction.adjusted
+          or amount.currency == (company.currency else year.currency)
+      }
+    }
+}
+
+spec fn corrected_invoices(year: Year, correction: Correction) -> [Invoice] {
+  if correction.reason != :price { return [] }
+  between(year.invoices, correction.seller, correction.buyer)
 }
 
 spec fn is_within(range: margins.Range, figures: Figures) -> Bool {

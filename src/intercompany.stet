@@ -48,6 +48,14 @@ pub fn true_up(year: Year) -> Outcome fails Problem | money.TooLarge {
     }
   }
 
+  // No price correction credits a customer more than it was billed.
+  claim if succeeds {
+    guarantees.corrects_prices_once(result.corrections) and every correction in result.corrections {
+      guarantees.is_within_what_was_billed(year, correction)
+        and guarantees.is_billed_as_booked(year, correction)
+    }
+  }
+
   group = Group.of(year)
   plan = prices.plan(group)
   opening = List.filled_by(group.members.size, at => (group.members[at].range, plan.opening[at]))
@@ -65,6 +73,7 @@ pub fn true_up(year: Year) -> Outcome fails Problem | money.TooLarge {
   proof companies_are_the_years(year, group, closed, outcome)
   proof corrections_explain_figures(year, group, closed, outcome)
   proof corrections_are_needed(year, group, plan.changes, closed, outcome)
+  proof corrections_fit_invoices(year, group, plan.changes, closed, outcome)
   outcome
 }
 
@@ -101,11 +110,7 @@ fn standing(name: Str, account: Account, currency: Currency) -> Standing {
 fn corrections(year: Year, group: Group, entries: [Entry]) -> List<Correction> {
   claim if succeeds { are_corrections_of(result, year, group, entries) }
 
-  var customers = Map<(Size, Size), Customer>()
-  for seller, member in group.members {
-    for customer in member.customers { customers[(seller, customer.buyer)] = customer }
-  }
-
+  customers = customers_by_pair(group)
   var corrections = List<Correction>()
   for at, entry in entries {
     invariant are_corrections_of(corrections, year, group, entries[..at])
@@ -116,12 +121,32 @@ fn corrections(year: Year, group: Group, entries: [Entry]) -> List<Correction> {
   corrections
 }
 
+// The keys are a seller and a buyer.
+fn customers_by_pair(group: Group) -> Map<(Size, Size), Customer> {
+  claim has_customers(result, group)
+
+  var customers = Map<(Size, Size), Customer>()
+  for seller, member in group.members {
+    invariant has_customers(customers, group)
+
+    for customer in member.customers {
+      invariant has_customers(customers, group)
+
+      customers[(seller, customer.buyer)] = customer
+    }
+  }
+
+  customers
+}
+
 fn correction(
   year: Year,
   group: Group,
   entry: Entry,
   customers: Map<(Size, Size), Customer>,
 ) -> Correction {
+  proved require has_customers(customers, group)
+
   claim if succeeds { is_correction_of(result, year, group, entry) }
 
   (amount, corrects) = match entry.reason {

@@ -115,6 +115,9 @@ pub fn internal_part(member: Member, passed_through: Units) -> Units {
 
 pub spec fn exact_part(member: Member, passed_through: Int) -> Int {
   opaque
+
+  claim result >= 0
+
   part = shares.nearest(max(passed_through, 0), member.billed, member.all_sales())
   if member.range is none { min(part, member.billed) } else { part }
 }

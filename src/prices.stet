@@ -28,13 +28,19 @@ pub fn plan(group: Group) -> Plan {
     }
   }
 
+  // A customer gets one correction from a seller at most, and no credit beyond what it was billed.
+  claim if succeeds {
+    result.changes.all_distinct(entry => (entry.seller, entry.buyer))
+      and every entry in result.changes { is_for_a_customer(group, entry) }
+  }
+
   order = circles.suppliers_first(group)
   followed = pass_through.follow(group, order)
   var flow = Flow.new(group), found = List<Circle>()
   for turn, circle in order.circles {
     invariant flow.has_reached(group, order, turn)
     invariant every at, amount in flow.amounts {
-      amount == 0 or is_justified(group, followed, at, flow.received[at])
+      amount == 0 or is_justified(group, followed, at, flow.received[at], amount)
     }
 
     solution = solve_prices(group, circle, followed, flow.received)
@@ -48,22 +54,26 @@ pub fn plan(group: Group) -> Plan {
   Plan { opening: followed.books, changes: entries(group, order, flow.amounts), circles: found }
 }
 
-// A member may change its prices, once its suppliers have added `charged` to its costs.
-spec fn is_justified(group: Group, followed: Followed, at: Int, charged: Int) -> Bool {
+// A member may change its prices by `amount`, once its suppliers have added `charged` to its costs.
+spec fn is_justified(group: Group, followed: Followed, at: Int, charged: Int, amount: Int) -> Bool {
   opaque
 
-  claim if result { at != group.parent }
+  claim if result {
+    at != group.parent and 0 <= at < group.members.size and amount >= -group.members[at].billed
+  }
 
   member = group.members.get(at) else return false
   books = followed.books.get(at) else return false
-  ledger.is_out_after(member.range, books, charged)
+  ledger.is_out_after(member.range, books, charged) and amount >= -member.billed
 }
 
 // Shares each member's price change among its customers. Suppliers come first, and the members of a
 // circle are in order of their names.
 fn entries(group: Group, order: Order, amounts: [Units]) -> List<Entry> {
   require amounts.size == group.members.size
+  proved require every at, member in group.members { amounts[at] >= -member.billed }
 
+  claim result.all_distinct(entry => (entry.seller, entry.buyer))
   claim every entry in result { is_share(group, amounts, entry) }
   claim every buyer in 0..amounts.size {
     ledger.expense(result, buyer) == group.received(amounts, buyer)
@@ -72,6 +82,8 @@ fn entries(group: Group, order: Order, amounts: [Units]) -> List<Entry> {
   sellers = List.filled_by(amounts.size, at => Size(at)).sorted_by(at => order.turns[at])
   var entries = List<Entry>()
   for done, seller in sellers {
+    invariant entries.all_distinct(entry => (entry.seller, entry.buyer))
+    invariant every entry in entries { sellers[..done].has(entry.seller) }
     invariant every entry in entries { is_share(group, amounts, entry) }
     invariant every buyer in 0..amounts.size {
       ledger.expense(entries, buyer)
@@ -85,7 +97,11 @@ fn entries(group: Group, order: Order, amounts: [Units]) -> List<Entry> {
 }
 
 fn entries_of(group: Group, seller: Size, amounts: [Units]) -> List<Entry> {
-  claim every entry in result { is_share(group, amounts, entry) }
+  proved require amounts.size == group.members.size, seller < amounts.size
+  proved require amounts[seller] >= -group.members[seller].billed
+
+  claim result.all_distinct(entry => entry.buyer)
+  claim every entry in result { is_share(group, amounts, entry) and entry.seller == seller }
   claim every buyer in 0..amounts.size {
     ledger.expense(result, buyer) == group.share(seller, amounts[seller], buyer)
   }
@@ -93,6 +109,11 @@ fn entries_of(group: Group, seller: Size, amounts: [Units]) -> List<Entry> {
   member = group.members[seller]
   var entries = List<Entry>()
   for index, share in member.share_out(amounts[seller]) {
+    invariant entries.all_distinct(entry => entry.buyer)
+    invariant every entry in entries {
+      entry.seller == seller and member.index_of(entry.buyer) < index
+    }
+
     invariant every entry in entries { is_share(group, amounts, entry) }
     invariant every buyer in 0..amounts.size {
       ledger.expense(entries, buyer)
@@ -107,8 +128,13 @@ fn entries_of(group: Group, seller: Size, amounts: [Units]) -> List<Entry> {
   entries
 }
 
+pub spec fn is_for_a_customer(group: Group, entry: Entry) -> Bool {
+  group.customer(entry.seller, entry.buyer) is some(customer) and entry.amount >= -customer.billed
+}
+
 spec fn is_share(group: Group, amounts: [Units], entry: Entry) -> Bool {
   entry.is_price_change(group.members.size)
+    and is_for_a_customer(group, entry)
     and entry.amount != 0
     and entry.amount == group.share(entry.seller, amounts.get(entry.seller) else 0, entry.buyer)
 }
@@ -117,11 +143,13 @@ spec fn is_share(group: Group, amounts: [Units], entry: Entry) -> Bool {
 // `charged` is what the suppliers outside it have added to each member's costs.
 fn solve_prices(group: Group, circle: [Size], followed: Followed, charged: [i128]) -> List<Units>? {
   proved require circles.is_circle_of(group, circle), charged.size == group.members.size
+  proved require followed.is_complete(group)
 
   claim if succeeds and result is some(amounts) {
     amounts.size == circle.size and every at, member in circle {
       from_circle = circles.received_from(group, circle, amounts, member)
-      amounts[at] == 0 or is_justified(group, followed, member, charged[member] + from_circle)
+      amounts[at] == 0
+        or is_justified(group, followed, member, charged[member] + from_circle, amounts[at])
     }
   }
 
@@ -148,7 +176,11 @@ fn solve_prices(group: Group, circle: [Size], followed: Followed, charged: [i128
 }
 
 fn wanted_change(group: Group, followed: Followed, at: Size, charged: i128) -> Units {
-  claim if succeeds { result == 0 or is_justified(group, followed, at, charged) }
+  proved require followed.is_complete(group)
+
+  claim if succeeds {
+    result == 0 or is_justified(group, followed, at, charged, result)
+  }
 
   opening = followed.books[at]
   books = Books { ..opening, costs: fit(opening.costs + charged) }
@@ -176,6 +208,7 @@ fn price_change(member: Member, books: Books, carried: Units) -> Units {
   // A member that's within its range keeps its prices.
   claim if succeeds and member.range is some(range) and range.holds(books) { result == 0 }
   claim if succeeds and member.range is none { result == 0 }
+  claim if succeeds and carried >= 0 { result >= -member.billed }
 
   range = member.range else return 0
   if member.customers.is_empty() { return 0 }

@@ -39,6 +39,23 @@ spec fn is_correction_of(correction: Correction, year: Year, group: Group, entry
     and correction.reason == entry.reason
     and correction.group_amount.units == entry.amount
     and correction.group_amount.currency == year.currency
+    and is_billed_for(correction, year, group, entry)
+}
+
+spec fn is_billed_for(correction: Correction, year: Year, group: Group, entry: Entry) -> Bool {
+  opaque
+  match entry.reason {
+    :balance => correction.corrects.size == 0
+      and group.members.get(entry.adjusted)?.currency == correction.amount.currency
+      and correction.amount.units == year.worth_in(correction.amount.currency, entry.amount)
+    :price => group.customer(entry.seller, entry.buyer) is some(customer)
+      and correction.corrects == customer.invoices
+      and customer.is_billed(year, entry.amount, correction.amount)
+  }
+}
+
+spec fn has_customers(customers: Map<(Size, Size), Customer>, group: Group) -> Bool {
+  every pair, customer in customers { group.customer(pair.0, pair.1) == customer }
 }
 
 spec fn is_named(group: Group, at: Size, name: Str) -> Bool {
@@ -158,4 +175,45 @@ proof fn corrections_are_needed(
   prove every at, correction in outcome.corrections {
     correction.adjusted == outcome.companies[closed.entries[at].adjusted].name
   }
+}
+
+proof fn corrections_fit_invoices(
+  year: Year,
+  group: Group,
+  changes: [Entry],
+  closed: Ledger,
+  outcome: Outcome,
+) {
+  require group.is_of(year),
+    group.has_customers_of(year),
+    is_outcome_of(outcome, year, group, closed)
+  require closed.adds_balances(changes, group.parent)
+  require changes.all_distinct(entry => (entry.seller, entry.buyer))
+  require every entry in changes {
+    entry.is_price_change(group.members.size) and prices.is_for_a_customer(group, entry)
+  }
+
+  claim guarantees.corrects_prices_once(outcome.corrections)
+  claim every correction in outcome.corrections {
+    guarantees.is_within_what_was_billed(year, correction)
+      and guarantees.is_billed_as_booked(year, correction)
+  }
+
+  prove every at, correction in outcome.corrections {
+    guarantees.is_within_what_was_billed(year, correction)
+      and guarantees.is_billed_as_booked(year, correction)
+  } by {
+    correction_fits_invoices(year, group, closed.entries[at], correction)
+  }
+}
+
+proof fn correction_fits_invoices(year: Year, group: Group, entry: Entry, correction: Correction) {
+  require group.is_of(year),
+    group.has_customers_of(year),
+    is_correction_of(correction, year, group, entry)
+  require entry.reason == :balance
+    or (entry.adjusted == entry.seller and prices.is_for_a_customer(group, entry))
+
+  claim guarantees.is_within_what_was_billed(year, correction)
+  claim guarantees.is_billed_as_booked(year, correction)
 }
