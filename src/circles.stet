@@ -159,6 +159,8 @@ pub fn solve(
 
 // Returns none if the amount that the member wants is too large.
 pub fn ask(member: Size, received: i128, wanted: fn(Size, i128) -> Units fails TooLarge) -> Units? {
+  claim if result is some(amount) { wanted(member, received) == amount }
+
   wanted(member, received) catch TooLarge {} { none }
 }
 

@@ -1,8 +1,10 @@
 // What `true_up` guarantees, in terms of the year that it's given and the outcome that it returns.
 // None of this runs. The rules are numbered as in NOTES.md.
+import ./group { Group, Member }
 import ./margins
-import ./money { Currency }
+import ./money { Currency, Units }
 import ./outcome { Correction, Figures, Outcome, Standing }
+import ./pass_through
 import ./year { Company, Invoice, Year, between, shared_currency, total_as_written }
 
 // The outcome shows each of the year's companies once, and no others.
@@ -85,6 +87,77 @@ pub spec fn is_for_a_party(correction: Correction, parent: Str) -> Bool {
     :balance => (correction.seller == correction.adjusted and correction.buyer == parent)
       or (correction.buyer == correction.adjusted and correction.seller == parent)
   }
+}
+
+// Rule 4. `carried` is how much of what each company bills its sisters is passed-through cost, and
+// `Group.of` claims that the group holds the year's own figures.
+pub spec fn passes_costs_through(group: Group, outcome: Outcome, carried: [Units]) -> Bool {
+  carried.size == group.members.size
+    and outcome.companies.size == group.members.size
+    and every at, standing in outcome.companies {
+      member = group.members[at]
+      passed_through = standing.before.passed_through.units
+      reached = if at == group.parent { 0 } else { group.received(carried, at) }
+      change = price_change(outcome.corrections, member.name)
+      standing.name == member.name
+        and passed_through == member.books.passed_through + reached
+        and (carried[at] == pass_through.exact_part(member, passed_through)
+          or (carried[at] == member.billed and change == 0))
+        and (change == 0
+          or leaves_nothing_to_mark_up(
+            member,
+            standing.before_own.costs.units,
+            passed_through,
+            carried[at],
+            change,
+          ))
+        and is_shared_alike(group, outcome.corrections, member, change)
+    }
+}
+
+// Rule 4. What customers pay beyond the passed-through costs is what they can mark up. After a
+// price change it's at most a cent over their part of the seller's other costs, its highest markup
+// on those, and its refunds to buyers that it credited more than it billed.
+pub spec fn leaves_nothing_to_mark_up(
+  member: Member,
+  costs: Int,
+  passed_through: Int,
+  carried: Int,
+  change: Int,
+) -> Bool {
+  opaque
+
+  range = member.range else return false
+  refunds = member.all_sales() - member.books.sales
+  own = costs - max(passed_through, 0) + range.highest_markup(costs - passed_through) + refunds
+  beyond = member.billed + change - carried
+  beyond <= 0 or (beyond - 1) * member.all_sales() <= own * member.billed
+}
+
+// Rule 4. A price change is shared among the customers just as passed-through costs are.
+pub spec fn is_shared_alike(
+  group: Group,
+  corrections: [Correction],
+  seller: Member,
+  change: Int,
+) -> Bool {
+  every correction in corrections {
+    every at, buyer in group.members {
+      if correction.reason == :price
+          and correction.seller == seller.name
+          and correction.buyer == buyer.name {
+        correction.group_amount.units == seller.share_for(change, at)
+      }
+    }
+  }
+}
+
+pub spec fn price_change(corrections: [Correction], seller: Str) -> Int {
+  corrections.sum(each => if each.reason == :price and each.seller == seller {
+    each.group_amount.units
+  } else {
+    0
+  })
 }
 
 // Rule 5. Prices are only corrected for a buyer that was billed, and never to below nothing. That

@@ -4,9 +4,9 @@ part proofs/intercompany
 import ./group { Customer, Group }
 import ./guarantees
 import ./ledger { Account, Entry, Ledger }
-import ./money { Currency, Money }
+import ./money { Currency, Money, Units }
 import ./outcome { Circle, Correction, Figures, Outcome, Standing }
-import ./prices
+import ./prices { Plan }
 import ./year { Problem, Year }
 
 pub fn true_up(year: Year) -> Outcome fails Problem | money.TooLarge {
@@ -48,6 +48,13 @@ pub fn true_up(year: Year) -> Outcome fails Problem | money.TooLarge {
     }
   }
 
+  // Passed-through costs are followed to every company that they reach, and earn no markup there.
+  claim if succeeds {
+    any carried: List<Units> {
+      guarantees.passes_costs_through(Group.of(year), result, carried)
+    }
+  }
+
   // No price correction credits a customer more than it was billed.
   claim if succeeds {
     guarantees.corrects_prices_once(result.corrections) and every correction in result.corrections {
@@ -58,7 +65,8 @@ pub fn true_up(year: Year) -> Outcome fails Problem | money.TooLarge {
 
   group = Group.of(year)
   plan = prices.plan(group)
-  opening = List.filled_by(group.members.size, at => (group.members[at].range, plan.opening[at]))
+  opening =
+    List.filled_by(group.members.size, at => (group.members[at].range, plan.followed.books[at]))
   closed = ledger.close(opening, group.parent, plan.changes)
   outcome = Outcome {
     currency: year.currency,
@@ -73,6 +81,7 @@ pub fn true_up(year: Year) -> Outcome fails Problem | money.TooLarge {
   proof companies_are_the_years(year, group, closed, outcome)
   proof corrections_explain_figures(year, group, closed, outcome)
   proof corrections_are_needed(year, group, plan.changes, closed, outcome)
+  proof costs_are_passed_through(year, group, plan, closed, outcome)
   proof corrections_fit_invoices(year, group, plan.changes, closed, outcome)
   outcome
 }

@@ -87,6 +87,8 @@ pub fn close(opening: [(Range?, Books)], parent: Size, price_changes: [Entry]) -
   // The price changes are booked as they are, and any other entry is with the parent.
   claim if succeeds { result.adds_balances(price_changes, parent) }
 
+  claim if succeeds { result.is_charged(price_changes, parent) }
+
   accounts = opening.map(((range, books)) => Account {
     range,
     opening: books,
@@ -110,6 +112,7 @@ pub fn close(opening: [(Range?, Books)], parent: Size, price_changes: [Entry]) -
 
   for company in 0..opening.size {
     invariant ledger.opens_with(opening) and ledger.adds_balances(price_changes, parent)
+    invariant ledger.is_charged(price_changes, parent)
     invariant every done in 0..company { ends_in_range(ledger.accounts[done]) }
     invariant every at, account in ledger.accounts {
       at == parent or account.closing == account.before_own or is_out_of_range(account)
@@ -132,6 +135,14 @@ spec fn Ledger.opens_with(self, opening: [(Range?, Books)]) -> Bool {
 pub spec fn Ledger.adds_balances(self, price_changes: [Entry], parent: Size) -> Bool {
   price_changes.size <= @entries.size and every at, entry in @entries {
     if at < price_changes.size { entry == price_changes[at] } else { entry.is_balance(parent) }
+  }
+}
+
+// Before its own entries, only its suppliers' price changes have added to a company's costs.
+pub spec fn Ledger.is_charged(self, price_changes: [Entry], parent: Size) -> Bool {
+  every company, account in @accounts {
+    company == parent
+      or account.before_own.costs == account.opening.costs + expense(price_changes, company)
   }
 }
 

@@ -86,17 +86,43 @@ pub fn Range.price_gap(self, books: Books) -> i128 {
     is_within(self, books.sales + result, books.costs, books.passed_through)
   }
 
+  claim result == 0 or books.profit() + result <= @highest_markup(books.base(:costs))
+
   gap = @gap(books)
   if gap == 0 or @on == :costs { return gap }
 
   // Sales are the base here, and they move. A margin of r on them is a markup of r / (1 - r).
   costs = max(books.base(:costs), 0)
   least = ceiling(i128(costs) * @low.units, whole - @low.units)
+  proof markup_rises_with_margin(costs, @low.units, @high.units)
+  prove least == (costs * @low.units).ceil_div(1_000_000 - @low.units)
+  prove least <= @highest_markup(books.base(:costs))
+  prove @highest_markup(costs) == @highest_markup(books.base(:costs))
   distance(books.profit(), least, @most_profit_on(costs))
+}
+
+// The profit on these costs at the top of the range, rounded up to a whole cent.
+pub spec fn Range.highest_markup(self, costs: Int) -> Int {
+  denominator = if @on == :costs { 1_000_000 } else { 1_000_000 - @high.units }
+  (max(costs, 0) * @high.units).ceil_div(denominator)
+}
+
+proof fn markup_rises_with_margin(costs: Int, low: Int, high: Int) {
+  require costs >= 0, low <= high < 1_000_000
+
+  spec most = (costs * high).ceil_div(1_000_000 - high)
+
+  claim (costs * low).ceil_div(1_000_000 - low) <= most
+
+  prove (most + costs) * (1_000_000 - high) >= costs * 1_000_000
+  prove most + costs >= 0
+  prove most * (1_000_000 - low) >= costs * low
 }
 
 // Returns the most that a company may earn on these costs, if its sales follow them.
 pub fn Range.most_profit_on(self, costs: Int) -> i128 {
+  claim if costs >= 0 { result <= @highest_markup(costs) }
+
   match @on {
     :costs => (i128(costs) * @high.units).floor_div(whole)
     :sales => (i128(costs) * @high.units).floor_div(whole - @high.units)

@@ -2,19 +2,20 @@
 import ./circles { Order }
 import ./flow { Flow }
 import ./group { Group, Member }
+import ./guarantees
 import ./ledger { Entry }
 import ./margins { Books }
 import ./money { Units, fit }
 import ./pass_through { Followed }
 import ./shares
 
-pub data Plan { opening: List<Books>, changes: List<Entry>, circles: List<Circle> }
+pub data Plan { followed: Followed, changes: List<Entry>, circles: List<Circle> }
 
 // Two or more members that bill each other. If they aren't solved, they keep their prices.
 pub data Circle { members: List<Size>, is_solved: Bool }
 
 pub fn plan(group: Group) -> Plan {
-  claim if succeeds { group.opens_with(result.opening) }
+  claim if succeeds { result.followed.is_complete(group) }
 
   // Only a member that's out of its range, with all its suppliers' changes, has changes of its own.
   claim if succeeds {
@@ -22,7 +23,7 @@ pub fn plan(group: Group) -> Plan {
       entry.is_price_change(group.members.size)
         and ledger.is_out_after(
           group.members[entry.seller].range,
-          result.opening[entry.seller],
+          result.followed.books[entry.seller],
           ledger.expense(result.changes, entry.seller),
         )
     }
@@ -34,13 +35,17 @@ pub fn plan(group: Group) -> Plan {
       and every entry in result.changes { is_for_a_customer(group, entry) }
   }
 
+  claim if succeeds { result.marks_nothing_up(group) }
+
   order = circles.suppliers_first(group)
   followed = pass_through.follow(group, order)
   var flow = Flow.new(group), found = List<Circle>()
   for turn, circle in order.circles {
     invariant flow.has_reached(group, order, turn)
     invariant every at, amount in flow.amounts {
-      amount == 0 or is_justified(group, followed, at, flow.received[at], amount)
+      amount == 0
+        or (not followed.is_endless[at]
+          and is_justified(group, followed, at, flow.received[at], amount))
     }
 
     solution = solve_prices(group, circle, followed, flow.received)
@@ -51,7 +56,29 @@ pub fn plan(group: Group) -> Plan {
     flow.settle(group, order, turn, solution else List.filled(circle.size, Units(0)))
   }
 
-  Plan { opening: followed.books, changes: entries(group, order, flow.amounts), circles: found }
+  Plan { followed, changes: entries(group, order, flow.amounts), circles: found }
+}
+
+// A price change gives its customers no passed-through costs to mark up.
+pub spec fn Plan.marks_nothing_up(self, group: Group) -> Bool {
+  @followed.is_complete(group)
+    and (every entry in @changes {
+      entry.amount == group.share(entry.seller, ledger.income(@changes, entry.seller), entry.buyer)
+    })
+    and every at, member in group.members {
+      change = ledger.income(@changes, at)
+      books = @followed.books[at]
+      costs = books.costs + ledger.expense(@changes, at)
+      change == 0
+        or (not @followed.is_endless[at]
+          and guarantees.leaves_nothing_to_mark_up(
+            member,
+            costs,
+            books.passed_through,
+            @followed.carried[at],
+            change,
+          ))
+    }
 }
 
 // A member may change its prices by `amount`, once its suppliers have added `charged` to its costs.
@@ -64,7 +91,17 @@ spec fn is_justified(group: Group, followed: Followed, at: Int, charged: Int, am
 
   member = group.members.get(at) else return false
   books = followed.books.get(at) else return false
-  ledger.is_out_after(member.range, books, charged) and amount >= -member.billed
+  carried = followed.carried.get(at) else return false
+  ledger.is_out_after(member.range, books, charged)
+    and amount >= -member.billed
+    and (followed.is_endless.get(at) == true
+      or guarantees.leaves_nothing_to_mark_up(
+        member,
+        books.costs + charged,
+        books.passed_through,
+        carried,
+        amount,
+      ))
 }
 
 // Shares each member's price change among its customers. Suppliers come first, and the members of a
@@ -79,6 +116,8 @@ fn entries(group: Group, order: Order, amounts: [Units]) -> List<Entry> {
     ledger.expense(result, buyer) == group.received(amounts, buyer)
   }
 
+  claim every seller, amount in amounts { ledger.income(result, seller) == amount }
+
   sellers = List.filled_by(amounts.size, at => Size(at)).sorted_by(at => order.turns[at])
   var entries = List<Entry>()
   for done, seller in sellers {
@@ -88,6 +127,10 @@ fn entries(group: Group, order: Order, amounts: [Units]) -> List<Entry> {
     invariant every buyer in 0..amounts.size {
       ledger.expense(entries, buyer)
         == sellers[..done].sum(each => group.share(each, amounts.get(each) else 0, buyer))
+    }
+
+    invariant every at, amount in amounts {
+      ledger.income(entries, at) == if sellers[..done].has(at) { amount } else { 0 }
     }
 
     entries.append(entries_of(group, seller, amounts))
@@ -101,6 +144,10 @@ fn entries_of(group: Group, seller: Size, amounts: [Units]) -> List<Entry> {
   proved require amounts[seller] >= -group.members[seller].billed
 
   claim result.all_distinct(entry => entry.buyer)
+  claim every at, amount in amounts {
+    ledger.income(result, at) == if at == seller { amount } else { 0 }
+  }
+
   claim every entry in result { is_share(group, amounts, entry) and entry.seller == seller }
   claim every buyer in 0..amounts.size {
     ledger.expense(result, buyer) == group.share(seller, amounts[seller], buyer)
@@ -108,7 +155,9 @@ fn entries_of(group: Group, seller: Size, amounts: [Units]) -> List<Entry> {
 
   member = group.members[seller]
   var entries = List<Entry>()
-  for index, share in member.share_out(amounts[seller]) {
+  shares = member.share_out(amounts[seller])
+  for index, share in shares {
+    invariant entries.sum(entry => entry.amount) == shares[..index].sum()
     invariant entries.all_distinct(entry => entry.buyer)
     invariant every entry in entries {
       entry.seller == seller and member.index_of(entry.buyer) < index
@@ -149,17 +198,18 @@ fn solve_prices(group: Group, circle: [Size], followed: Followed, charged: [i128
     amounts.size == circle.size and every at, member in circle {
       from_circle = circles.received_from(group, circle, amounts, member)
       amounts[at] == 0
-        or is_justified(group, followed, member, charged[member] + from_circle, amounts[at])
+        or (not followed.is_endless[member]
+          and is_justified(group, followed, member, charged[member] + from_circle, amounts[at]))
     }
   }
 
-  amounts = try circles.solve(group, circle, (member, from_circle) => {
-    wanted_change(group, followed, member, charged[member] + from_circle)
-  })
+  amounts = try changes_at_rest(group, circle, followed, charged)
 
   // Where passed-through costs go round without end, there's no telling how much of a price change
   // would be for them, and its customers would mark all of it up.
   for at, member in circle {
+    invariant every done in 0..at { amounts[done] == 0 or not followed.is_endless[circle[done]] }
+
     if followed.is_endless[member] and amounts[at] != 0 { return none }
   }
 
@@ -175,12 +225,35 @@ fn solve_prices(group: Group, circle: [Size], followed: Followed, charged: [i128
   amounts
 }
 
-fn wanted_change(group: Group, followed: Followed, at: Size, charged: i128) -> Units {
-  proved require followed.is_complete(group)
+fn changes_at_rest(
+  group: Group,
+  circle: [Size],
+  followed: Followed,
+  charged: [i128],
+) -> List<Units>? {
+  proved require circles.is_circle_of(group, circle), charged.size == group.members.size
 
-  claim if succeeds {
-    result == 0 or is_justified(group, followed, at, charged, result)
+  claim if succeeds and result is some(amounts) {
+    amounts.size == circle.size and every at, member in circle {
+      from_circle = circles.received_from(group, circle, amounts, member)
+      is_wanted(group, followed, member, charged[member] + from_circle, amounts[at])
+    }
   }
+
+  circles.solve(group, circle, (member, from_circle) => {
+    wanted_change(group, followed, member, charged[member] + from_circle)
+  })
+}
+
+spec fn is_wanted(group: Group, followed: Followed, at: Int, charged: Int, amount: Int) -> Bool {
+  opaque
+  amount == 0
+    or not followed.is_complete(group)
+    or is_justified(group, followed, at, charged, amount)
+}
+
+fn wanted_change(group: Group, followed: Followed, at: Size, charged: i128) -> Units {
+  claim if succeeds { is_wanted(group, followed, at, charged, result) }
 
   opening = followed.books[at]
   books = Books { ..opening, costs: fit(opening.costs + charged) }
@@ -210,8 +283,17 @@ fn price_change(member: Member, books: Books, carried: Units) -> Units {
   claim if succeeds and member.range is none { result == 0 }
   claim if succeeds and carried >= 0 { result >= -member.billed }
 
+  // A change gives its customers no passed-through costs to mark up.
+  claim if succeeds
+      and result != 0
+      and books.sales == member.books.sales
+      and carried == pass_through.exact_part(member, books.passed_through) {
+    guarantees.leaves_nothing_to_mark_up(member, books.costs, books.passed_through, carried, result)
+  }
+
   range = member.range else return 0
   if member.customers.is_empty() { return 0 }
+  proof part_is_for_own_costs(member, books, range.price_gap(books))
   fit(max(member.customers_part(range.price_gap(books)), -largest_credit(member, carried)))
 }
 
@@ -246,4 +328,23 @@ pub proof fn customers_get_nothing_to_mark_up(member: Member, without: Books, wi
 spec fn customers_base(member: Member, books: Books) -> Int fails money.TooLarge {
   carried = pass_through.internal_part(member, books.passed_through)
   member.billed + price_change(member, books, carried) - carried
+}
+
+proof fn part_is_for_own_costs(member: Member, books: Books, gap: Int) {
+  require member.billed > 0
+
+  spec whole = member.all_sales()
+  spec change = shares.nearest(gap, member.billed, whole)
+  spec passed = max(books.passed_through, 0)
+  spec carried = shares.nearest(passed, member.billed, whole)
+
+  claim if books.sales == member.books.sales
+      and member.range is some(range)
+      and books.profit() + gap <= range.highest_markup(books.base(:costs)) {
+    guarantees.leaves_nothing_to_mark_up(member, books.costs, books.passed_through, carried, change)
+  }
+
+  prove 2 * change * whole <= 2 * gap * member.billed + whole
+  prove 2 * carried * whole >= 2 * passed * member.billed - whole
+  prove (member.billed + change - carried - 1) * whole <= (whole + gap - passed) * member.billed
 }

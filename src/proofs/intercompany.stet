@@ -177,6 +177,66 @@ proof fn corrections_are_needed(
   }
 }
 
+proof fn costs_are_passed_through(
+  year: Year,
+  group: Group,
+  plan: Plan,
+  closed: Ledger,
+  outcome: Outcome,
+) {
+  require is_outcome_of(outcome, year, group, closed), plan.marks_nothing_up(group)
+  require closed.adds_balances(plan.changes, group.parent),
+    closed.is_charged(plan.changes, group.parent)
+  require every entry in plan.changes { entry.reason == :price }
+  require every at, account in closed.accounts { account.opening == plan.followed.books[at] }
+
+  claim guarantees.passes_costs_through(group, outcome, plan.followed.carried)
+
+  prove every at, member in group.members {
+    guarantees.price_change(outcome.corrections, member.name) == ledger.income(plan.changes, at)
+  } by {
+    price_changes_are_alike(year, group, closed.entries, outcome.corrections, plan.changes, at)
+  }
+
+  prove every at, member in group.members {
+    guarantees.is_shared_alike(group, outcome.corrections, member, ledger.income(plan.changes, at))
+  }
+}
+
+proof fn price_changes_are_alike(
+  year: Year,
+  group: Group,
+  entries: [Entry],
+  corrections: [Correction],
+  changes: [Entry],
+  company: Size,
+) {
+  require company < group.members.size, are_corrections_of(corrections, year, group, entries)
+  require changes.size <= entries.size
+  require every at, entry in entries {
+    if at < changes.size {
+      entry == changes[at] and entry.reason == :price
+    } else {
+      entry.reason == :balance
+    }
+  }
+
+  claim guarantees.price_change(corrections, group.members[company].name)
+    == ledger.income(changes, company)
+
+  if entries.size > 0 {
+    last = entries.size - 1
+    price_changes_are_alike(
+      year,
+      group,
+      entries[..last],
+      corrections[..last],
+      changes[..min(last, changes.size)],
+      company,
+    )
+  }
+}
+
 proof fn corrections_fit_invoices(
   year: Year,
   group: Group,
