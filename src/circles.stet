@@ -120,7 +120,10 @@ pub fn solve(
 
   claim if succeeds and result is some(amounts) {
     amounts.size == circle.size and every at, member in circle {
-      ask(member, i128(received_from(group, circle, amounts, member)), wanted) == amounts[at]
+      any total: i128 {
+        total == received_from(group, circle, amounts, member)
+          and ask(member, total, wanted) == amounts[at]
+      }
     }
   }
 
@@ -159,8 +162,6 @@ pub fn solve(
 
 // Returns none if the amount that the member wants is too large.
 pub fn ask(member: Size, received: i128, wanted: fn(Size, i128) -> Units fails TooLarge) -> Units? {
-  claim if result is some(amount) { wanted(member, received) == amount }
-
   wanted(member, received) catch TooLarge {} { none }
 }
 

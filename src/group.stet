@@ -94,6 +94,7 @@ pub spec fn Member.is_of(self, year: Year, company: Company) -> Bool {
 
 // A member's customers are just those whose invoices from it add up to more than nothing.
 pub spec fn Group.has_customers_of(self, year: Year) -> Bool {
+  opaque
   every from, seller in @members {
     every at, buyer in @members {
       invoices = between(year.invoices, seller.name, buyer.name)
@@ -206,22 +207,9 @@ fn Member.of(year: Year, company: Company, dealings: Dealings) -> Member {
   currency = company.currency else year.currency
   _ = year.rate(currency)
 
-  var outside_sales: i128 = 0, costs = dealings.purchases, passed_through: i128 = 0
-  for sale in company.sales { outside_sales += year.in_group_currency(sale) }
-  for cost in company.costs {
-    amount = year.in_group_currency(cost.amount)
-    costs += amount
-    if cost.passed_through { passed_through += amount }
-  }
-
-  var sales = outside_sales
-  for _, trade in dealings.trades {
-    invariant sales + _rest.entry_list().sum(entry => entry.value.total)
-      == outside_sales + dealings.sales()
-
-    sales += trade.total
-  }
-
+  (outside_sales, outside_costs, passed_through) = outside_totals(year, company)
+  sales = outside_sales + dealings.total_sales()
+  costs = outside_costs + dealings.purchases
   customers = dealings.customers(currency)
   Member {
     name: company.name,
@@ -232,6 +220,38 @@ fn Member.of(year: Year, company: Company, dealings: Dealings) -> Member {
     customers,
     billed: fit(customers.sum(customer => i128(customer.billed))),
   }
+}
+
+// Returns a company's outside sales, its outside costs, and those of them that are passed through.
+fn outside_totals(year: Year, company: Company) -> (i128, i128, i128) {
+  claim if succeeds {
+    result.0 == year.outside_sales_of(company)
+      and result.1 == year.outside_costs_of(company)
+      and result.2 == year.marked_costs_of(company)
+  }
+
+  var sales: i128 = 0, costs: i128 = 0, passed_through: i128 = 0
+  for sale in company.sales { sales += year.in_group_currency(sale) }
+  for cost in company.costs {
+    amount = year.in_group_currency(cost.amount)
+    costs += amount
+    if cost.passed_through { passed_through += amount }
+  }
+
+  (sales, costs, passed_through)
+}
+
+fn Dealings.total_sales(self) -> i128 {
+  claim result == @sales()
+
+  var sales: i128 = 0
+  for _, trade in @trades {
+    invariant sales + _rest.entry_list().sum(entry => entry.value.total) == @sales()
+
+    sales += trade.total
+  }
+
+  sales
 }
 
 fn Dealings.customers(self, own_currency: Currency) -> List<Customer> {

@@ -48,6 +48,7 @@ spec fn sums_up(found: Trade?, year: Year, invoices: [Invoice]) -> Bool {
 
 // There's a customer for each trade that adds up to more than nothing.
 spec fn Dealings.give(self, customers: [Customer], own_currency: Currency) -> Bool {
+  opaque
   (every customer in customers { customer.is_from(@trades.get(customer.buyer), own_currency) })
     and every buyer, trade in @trades {
       trade.total <= 0 or any customer in customers { customer.buyer == buyer }
