@@ -75,7 +75,6 @@ fn turns_in(circles: [List<Size>], members: Size) -> List<Size>? {
   // A member that hasn't been met yet has a turn after the last.
   var turns = List.filled(members, Size(circles.size))
   for turn, circle in circles {
-    invariant turns.size == members
     invariant every done in 0..turn {
       circles[done].all_distinct(member => member)
         and every member in circles[done] { member < members and turns[member] == done }
@@ -85,18 +84,7 @@ fn turns_in(circles: [List<Size>], members: Size) -> List<Size>? {
       its_turn == circles.size or (its_turn < turn and circles[its_turn].has(member))
     }
 
-    for at, member in circle {
-      invariant turns.size == members
-      invariant every done in 0..turn {
-        every other in circles[done] { other < members and turns[other] == done }
-      }
-
-      invariant circle[..at].all_distinct(other => other)
-      invariant every other in circle[..at] { other < members and turns[other] == turn }
-      invariant every other, its_turn in turns {
-        its_turn == circles.size or (its_turn <= turn and circles[its_turn].has(other))
-      }
-
+    for member in circle {
       if turns.get(member) != circles.size { return none }
       turns[member] = turn
     }

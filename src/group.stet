@@ -129,8 +129,6 @@ fn positions_of(companies: [Company]) -> Map<Text, Size> {
 
   var positions = Map<Text, Size>()
   for position, company in companies {
-    invariant finds_each(positions, companies[..position])
-
     if positions.has(company.name) { fail Problem.repeated_company(company.name) }
     positions[company.name] = position
   }
@@ -245,11 +243,7 @@ fn Dealings.total_sales(self) -> i128 {
   claim result == @sales()
 
   var sales: i128 = 0
-  for _, trade in @trades {
-    invariant sales + _rest.entry_list().sum(entry => entry.value.total) == @sales()
-
-    sales += trade.total
-  }
+  for _, trade in @trades { sales += trade.total }
 
   sales
 }

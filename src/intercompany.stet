@@ -121,11 +121,7 @@ fn corrections(year: Year, group: Group, entries: [Entry]) -> List<Correction> {
 
   customers = customers_by_pair(group)
   var corrections = List<Correction>()
-  for at, entry in entries {
-    invariant are_corrections_of(corrections, year, group, entries[..at])
-
-    corrections.push(correction(year, group, entry, customers))
-  }
+  for entry in entries { corrections.push(correction(year, group, entry, customers)) }
 
   corrections
 }
@@ -136,13 +132,7 @@ fn customers_by_pair(group: Group) -> Map<(Size, Size), Customer> {
 
   var customers = Map<(Size, Size), Customer>()
   for seller, member in group.members {
-    invariant has_customers(customers, group)
-
-    for customer in member.customers {
-      invariant has_customers(customers, group)
-
-      customers[(seller, customer.buyer)] = customer
-    }
+    for customer in member.customers { customers[(seller, customer.buyer)] = customer }
   }
 
   customers

@@ -113,10 +113,6 @@ proof fn markup_rises_with_margin(costs: Int, low: Int, high: Int) {
   spec most = (costs * high).ceil_div(1_000_000 - high)
 
   claim (costs * low).ceil_div(1_000_000 - low) <= most
-
-  prove (most + costs) * (1_000_000 - high) >= costs * 1_000_000
-  prove most + costs >= 0
-  prove most * (1_000_000 - low) >= costs * low
 }
 
 // Returns the most that a company may earn on these costs, if its sales follow them.

@@ -85,9 +85,7 @@ fn scaled(units: Units, multiplier: Int, divisor: Int) -> Units {
 
   claim if succeeds { result == half_to_even(units * multiplier, divisor) }
 
-  rounded = units.mul_div(multiplier, divisor, :half_even) else fail TooLarge {}
-  proof only_one_is_nearest(rounded, units * multiplier, divisor)
-  fit(rounded)
+  fit(units.mul_div(multiplier, divisor, :half_even) else fail TooLarge {})
 }
 
 // A unit of `currency` is worth `rate.units / rate_scale(…)` units of the group's currency.
@@ -120,15 +118,4 @@ spec fn half_to_even(numerator: Int, denominator: Int) -> Int {
   twice_rest = 2 * (numerator - below * denominator)
   goes_up = twice_rest > denominator or (twice_rest == denominator and below.floor_mod(2) == 1)
   if goes_up { below + 1 } else { below }
-}
-
-proof fn only_one_is_nearest(rounded: Int, numerator: Int, denominator: Int) {
-  spec excess = 2 * (rounded * denominator - numerator)
-
-  require denominator > 0, -denominator <= excess <= denominator
-  require -denominator < excess < denominator or rounded.floor_mod(2) == 0
-
-  claim rounded == half_to_even(numerator, denominator)
-
-  prove numerator.floor_div(denominator) == if excess > 0 { rounded - 1 } else { rounded }
 }

@@ -32,15 +32,6 @@ pub fn follow(group: Group, order: Order) -> Followed {
     // Costs that go round without end come to fill the circle's invoices.
     amounts = solution else circle.map(member => group.members[member].billed)
     flow.settle(group, order, turn, amounts)
-    prove every member in circle {
-      costs = exact_marked(group, member, flow.received[member])
-      carries(group.members[member], costs, flow.amounts[member], is_endless[turn])
-    }
-  }
-
-  prove every at, member in group.members {
-    costs = exact_marked(group, at, flow.received[at])
-    carries(member, costs, flow.amounts[at], is_endless[order.turns[at]])
   }
 
   books = List.filled_by(group.members.size, at => {

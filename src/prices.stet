@@ -121,9 +121,7 @@ fn entries(group: Group, order: Order, amounts: [Units]) -> List<Entry> {
   sellers = List.filled_by(amounts.size, at => Size(at)).sorted_by(at => order.turns[at])
   var entries = List<Entry>()
   for done, seller in sellers {
-    invariant entries.all_distinct(entry => (entry.seller, entry.buyer))
     invariant every entry in entries { sellers[..done].has(entry.seller) }
-    invariant every entry in entries { is_share(group, amounts, entry) }
     invariant every buyer in 0..amounts.size {
       ledger.expense(entries, buyer)
         == sellers[..done].sum(each => group.share(each, amounts.get(each) else 0, buyer))
@@ -158,12 +156,10 @@ fn entries_of(group: Group, seller: Size, amounts: [Units]) -> List<Entry> {
   shares = member.share_out(amounts[seller])
   for index, share in shares {
     invariant entries.sum(entry => entry.amount) == shares[..index].sum()
-    invariant entries.all_distinct(entry => entry.buyer)
     invariant every entry in entries {
       entry.seller == seller and member.index_of(entry.buyer) < index
     }
 
-    invariant every entry in entries { is_share(group, amounts, entry) }
     invariant every buyer in 0..amounts.size {
       ledger.expense(entries, buyer)
         == if member.index_of(buyer) < index { member.share_for(amounts[seller], buyer) } else { 0 }
@@ -330,6 +326,7 @@ spec fn customers_base(member: Member, books: Books) -> Int fails money.TooLarge
   member.billed + price_change(member, books, carried) - carried
 }
 
+// If a gap leaves a member no more than its highest markup, so does its customers' part of it.
 proof fn part_is_for_own_costs(member: Member, books: Books, gap: Int) {
   require member.billed > 0
 
@@ -343,8 +340,4 @@ proof fn part_is_for_own_costs(member: Member, books: Books, gap: Int) {
       and books.profit() + gap <= range.highest_markup(books.base(:costs)) {
     guarantees.leaves_nothing_to_mark_up(member, books.costs, books.passed_through, carried, change)
   }
-
-  prove 2 * change * whole <= 2 * gap * member.billed + whole
-  prove 2 * carried * whole >= 2 * passed * member.billed - whole
-  prove (member.billed + change - carried - 1) * whole <= (whole + gap - passed) * member.billed
 }

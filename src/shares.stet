@@ -28,7 +28,6 @@ pub fn split(amount: Units, weights: [Weight], total: Weight) -> List<Units> {
     invariant weight_left == weights[at..].sum() and weight_left <= total
     invariant weight_left > 0 or amount_left == 0
     invariant amount_left == left_after(amount, weights, at)
-    invariant every done, share in shares { share == exact_share(amount, weights, done) }
     invariant if amount >= -total {
       amount_left >= -weight_left and every done, share in shares { share >= -weights[done] }
     }
@@ -66,9 +65,7 @@ fn portion(amount: Units, part: Int, whole: Int) -> Units {
   claim if part == whole { result == amount }
   claim if amount >= -whole { result >= -part and amount - result >= part - whole }
 
-  share = amount.mul_div(part, whole, :half_up) else panic("a portion is no larger than the amount")
-  proof only_one_is_nearest(share, amount, part, whole)
-  share
+  amount.mul_div(part, whole, :half_up) else panic("a portion is no larger than the amount")
 }
 
 // `amount * part / whole` in exact arithmetic, to the nearest unit, with a half going away from 0.

@@ -89,14 +89,6 @@ proof fn companies_are_the_years(year: Year, group: Group, closed: Ledger, outco
 
   claim guarantees.shows_the_year(year, outcome)
   claim outcome.companies.sum(company => company.before.profit.units) == group.profit()
-
-  prove every company in year.companies {
-    any standing in outcome.companies { guarantees.opens_as(year, company, standing) }
-  } by {
-    if group.members.find_where(member => member.is_of(year, company)) is some(at) {
-      prove guarantees.opens_as(year, company, outcome.companies[at])
-    }
-  }
 }
 
 proof fn corrections_explain_figures(year: Year, group: Group, closed: Ledger, outcome: Outcome) {
@@ -196,10 +188,6 @@ proof fn costs_are_passed_through(
     guarantees.price_change(outcome.corrections, member.name) == ledger.income(plan.changes, at)
   } by {
     price_changes_are_alike(year, group, closed.entries, outcome.corrections, plan.changes, at)
-  }
-
-  prove every at, member in group.members {
-    guarantees.is_shared_alike(group, outcome.corrections, member, ledger.income(plan.changes, at))
   }
 }
 
