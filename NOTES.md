@@ -15,9 +15,13 @@ Each has been decided as it says here, and the owner may want another answer.
 - **May a circle change its prices if its passed-through costs never come to rest?** No, even where
   a range that allows a loss would let the prices rest, since the change would carry those costs to
   be marked up, against rule 4. The circle is named as not solved, and the parent balances it.
-- **What if a passed-through cost decides whether a circle is solved?** The rule for unsolved circles
-  still applies. Their budgeted prices stand, so a company's base there, and its profit, can be
-  larger or smaller than in the same year without that cost.
+- **Are passed-through costs followed in full out of a company that keeps its prices?** Yes, even
+  beyond what it billed. In a circle that isn't solved, a customer's passed-through costs can then
+  exceed all its costs, so that it breaks even and earns nothing on its own costs either. Stopping
+  at what was billed may be fairer, but would change the figures of such years.
+- **What if a passed-through cost decides whether a circle's prices, or its passed-through costs,
+  come to rest?** The rules for such circles still apply. A company's base there, and its profit, can
+  then be larger or smaller than in the same year without that cost.
 
 ## Rules that must always hold
 1. Every correction is one company's income and another's expense, of the same amount in the

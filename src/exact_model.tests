@@ -18,7 +18,8 @@ pub data Model {
   passed: List<Int>,
   corrections: List<Text> = [],
   circles: List<Circle> = [],
-  rounds: Int = 0,  // How many it took, in all, for the circles to come to rest.
+  endless: List<Int> = [],  // The companies whose passed-through costs never come to rest.
+  rounds: Int = 0,          // How many it took, in all, for the circles to come to rest.
 }
 
 // The program goes round a circle one company at a time, which takes fewer rounds than the model's
@@ -42,6 +43,7 @@ pub fn model_of(year: Year, outcome: Outcome) -> Model {
 
   for circle in model.circles_in_order() {
     (carried, is_endless) = model.follow_costs(circle, outcome)
+    if is_endless { model.endless.extend(circle) }
     companies = circle.map(at => names[at])
     is_said_solved = outcome.circles.has(Circle { companies, is_solved: true })
     rounds = if is_said_solved { many_rounds } else { few_rounds }

@@ -274,6 +274,16 @@ test "even if a range that allows a loss would let that circle's prices come to 
   expect profits_of(year) == ["A 0.00", "B 0.00", "Parent -900.00"]
 }
 
+test "where they can hardly leave a circle, only its companies' other costs are marked up" {
+  year = year_of(
+    [company("A", cost_plus, costs: "100", passed: "900"), company("B", cost_plus, costs: "200")],
+    [("A", "B", "1000"), ("B", "A", "1000"), ("B", "Parent", "0.01")],
+  )
+  expect true_up(year).companies.map(each => each.after.passed_through.number())
+    == ["1900.00", "1000.00", "0.00"]
+  expect profits_of(year) == ["A 5.00", "B 10.00", "Parent -1215.00"]
+}
+
 test "such a circle still counts as solved if none of its prices has to change" {
   year = year_of(
     [company("A", cost_plus, costs: "-900", passed: "900"), company("B", cost_plus)],

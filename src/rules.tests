@@ -196,26 +196,36 @@ test "a passed-through cost adds to nobody's base, whoever sells outside" (
   }
 }
 
-test "nor does it where circles are closed, or nearly so" (seed: u64, bearer: u8, cost: u32) {
-  var year = any_year(seed)
+fn expect_no_base_to_grow(take year: Year, bearer: Int, cost: Int) {
   for edit company in year.companies {
     company.costs[1].amount.units = company.costs[1].amount.units.abs()
   }
 
   without = true_up(year)
-  rounds_without = exact_model.model_of(year, without).rounds
-  add_passed_through(edit year, bearer % names.size, cost)
+  model_without = exact_model.model_of(year, without)
+  add_passed_through(edit year, bearer, cost)
   outcome = true_up(year)
+  model = exact_model.model_of(year, outcome)
 
   // Shares are rounded again each time that they go round a circle.
-  allowance = 10 * (1 + rounds_without + exact_model.model_of(year, outcome).rounds)
+  allowance = 10 * (1 + model_without.rounds + model.rounds)
+
+  // If the cost decides whether a circle's prices or its passed-through costs come to rest, the two
+  // years follow different rules, and their bases can differ either way. See NOTES.md.
+  is_alike = outcome.circles == without.circles and model.endless == model_without.endless
   for at, standing in outcome.companies[..parent] {
     growth = max(base_of(standing), 0) - max(base_of(without.companies[at]), 0)
-
-    // If the cost decides whether a circle is solved, one of the years keeps that circle's budgeted
-    // prices, and bases that come from those can be larger or smaller. See NOTES.md.
-    if outcome.circles == without.circles { expect growth <= allowance }
+    if is_alike { expect growth <= allowance }
+    expect standing.after.passed_through.units == model.passed[at]
   }
+}
+
+test "nor does it where circles are closed, or nearly so" (seed: u64, bearer: u8, cost: u32) {
+  expect_no_base_to_grow(any_year(seed), bearer % names.size, cost)
+}
+
+test "a year in which the cost takes a circle past the limit on rounds" {
+  expect_no_base_to_grow(any_year(9_437_936_236_597_858_751), 0, 68_013_942)
 }
 
 // The model works in floats on all the companies at once, and knows nothing of order or circles. It
