@@ -128,10 +128,11 @@ pub spec fn leaves_nothing_to_mark_up(
   opaque
 
   range = member.range else return false
-  refunds = member.all_sales() - member.books.sales
+  all_sales = member.billed + max(member.outside_sales, 0)
+  refunds = all_sales - member.books.sales
   own = costs - max(passed_through, 0) + range.highest_markup(costs - passed_through) + refunds
   beyond = member.billed + change - carried
-  beyond <= 0 or (beyond - 1) * member.all_sales() <= own * member.billed
+  beyond <= 0 or (beyond - 1) * all_sales <= own * member.billed
 }
 
 // Rule 4. A price change is shared among the customers just as passed-through costs are.

@@ -109,6 +109,7 @@ pub spec fn exact_part(member: Member, passed_through: Int) -> Int {
 
   claim result >= 0
 
-  part = shares.nearest(max(passed_through, 0), member.billed, member.all_sales())
+  all_sales = member.billed + max(member.outside_sales, 0)
+  part = shares.nearest(max(passed_through, 0), member.billed, all_sales)
   if member.range is none { min(part, member.billed) } else { part }
 }
