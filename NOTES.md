@@ -31,7 +31,8 @@ Each has been decided as it says here, and the owner may want another answer.
    adjustment of its own.
 4. Costs marked as passed through never earn a markup at any company that they reach, whether or not
    a company on the way sells outside the group.
-5. No price correction credits a customer more than it was billed.
+5. No price correction credits a customer more than it was billed, in the group's currency or in one
+   that all its invoices are in.
 6. The order in which companies and invoices are listed doesn't change any amount.
 
 ## Other rules
@@ -65,7 +66,8 @@ Corrections
 - The amount in the group's currency is what's booked. The amount to bill is rounded from it, but
   where the invoices share a currency, a credit is never more than they add up to in it.
 - A circle isn't solved if its prices haven't come to rest in 10,000 rounds, or if credits that feed
-  on each other would use up a company's invoices. A circle never runs through the parent.
+  on each other would use up a company's invoices, or if its prices would have to change and its
+  passed-through costs haven't come to rest. A circle never runs through the parent.
 
 Passed-through costs
 - Only outside costs can be marked. They're followed as far as the parent, and no further.

@@ -75,33 +75,61 @@ fn invoices_to_issue(year: Year) -> List<Text> {
 
 ## How sure you can be
 
-**Proved,** for any year that isn't refused:
-- The companies' profits add up to the same total after the corrections as before.
-- Wherever the outcome shows a company's range, its closing figures are within it. If a range
-  holds no whole cent, the first cent above it counts.
-- In the ledger behind the outcome, every correction is its seller's income and its buyer's expense,
-  of one amount in the group's currency, and nothing else changes anyone's books.
+The rules are numbered as in NOTES.md, and [src/guarantees.stet](src/guarantees.stet) states them
+exactly.
+
+**Proved** of every outcome that `true_up` returns, against the year that it was given:
+- It shows each of the year's companies once, with its own range. Its opening sales and costs are the
+  totals of its own amounts and invoices, each converted to the nearest cent. Every profit and margin
+  follows from the figures beside it.
+- Each correction is one company's income and another's expense, of one amount in the group's
+  currency, and nothing else changes anyone's figures. The profits add up, before and after, to what
+  the group sold outside less what it bought there (rule 1).
+- Every company but the parent ends within its range. If a range holds no whole cent, the first cent
+  above it counts (rule 2).
+- A company is adjusted only if it would be out of its range with the corrections that were made for
+  the others. It then corrects its own prices, or is balanced with the parent (rule 3).
+- A company's passed-through costs are its own marked costs and, unless it's the parent, its shares
+  of what its suppliers pass on, down chains and round circles, solved or not. A supplier passes on
+  its internal customers' part of its own, or else all that it billed them if it keeps its prices.
+  The parent passes on no more than it billed, and nobody passes on a net refund (rule 4).
+- After a price change, what a supplier's internal customers together pay beyond those costs is at
+  most a cent over their part of its other costs and its highest markup on them. Its net refunds to
+  buyers count as such costs. The change is shared among them just as the costs are (rule 4).
+- A seller sends a buyer one price correction at most, and it credits no more than was billed. That
+  holds in the group's currency, and in the invoices' own if they share one (rule 5).
+- A correction names the invoices that it corrects. It's billed in their currency, or else in the
+  adjusted company's, for the booked amount converted, as far as rule 5 allows.
 
 **Proved** of single steps:
 - The customers' shares of an adjustment add up to it exactly.
-- No price change is asked of a company whose books are within its range.
+- Where a circle comes to rest, each company's amount is just what it asks for, given the others'.
 - For one company, a cost that's marked as passed through adds exactly its own amount to what it has
   to bill.
 - If such a cost leaves a supplier out of its range, it adds at most a cent to what its internal
   customers together pay beyond their passed-through part, whether or not it sells outside. This
-  leaves out a supplier whose passed-through costs add up to a refund. Sharing those amounts among
-  the customers, and following them down a chain or round a circle, is only tested.
+  leaves out a supplier whose passed-through costs add up to a refund.
 
-**Checked on every call:** a company is adjusted only if it would otherwise end out of its range. The
-program stops rather than return such a correction.
+**Checked on every call:** the order that the graph library gives has each company once, and no
+supplier after its customer, apart from the parent. The proofs of rules 3 and 4 start from that
+order, and the program stops rather than use a wrong one.
 
-**Only tested,** by worked cases, on random groups, and against a separate model:
-- reading a year, refusing only a faulty one, converting currencies and adding up the opening figures;
-- turning the ledger into named invoices, ranges and margins, and printing them;
-- that suppliers go first, circles are solved, and a company stops at the nearest edge of its range;
-- that internal customers bear just their part of an adjustment, and the parent the rest;
-- that no price correction credits a customer more than it was billed;
-- that the order of the input changes no amount.
+**Where the proofs stop.** They say nothing of a year that's refused, and don't rule out a panic. They
+also don't say that a price has to change, so they'd hold if the parent balanced everything.
+
+**Only tested,** by worked cases, on random groups in up to three currencies, and against two separate
+models. One of those is exact, and covers circles that have no solution too:
+- reading a year, refusing only a faulty one, each currency's decimal places, and printing;
+- which companies form a circle, which circles are solved, and that suppliers' corrections come first;
+- that prices change where they should, and a company stops at the nearest edge of its range;
+- that internal customers bear just their part of an adjustment, each close to its proportion, and
+  the parent the rest;
+- that a supplier's invoices only count in full as passed through where those costs never come to
+  rest, and that no more goes round a circle than has to;
+- that adding a passed-through cost to a year raises nobody's base by more than rounding. This leaves
+  out years with a passed-through refund, and a cost that decides whether a circle comes to rest.
+  Rounding can reach some tens of cents in a circle that little leaves, and more if hardly any does;
+- that the order of the input changes no amount (rule 6).
 
 A year of 2,000 companies and 500,000 invoices takes about 2 seconds and 400 MB. A circle that can't
 be solved is the slow case: it takes about half a minute to give up on 500 companies with 50,000

@@ -1,5 +1,5 @@
-// Books the corrections, and leaves whatever remains with the parent. The code that works out
-// prices only proposes entries, so the guarantees about the result are all made here.
+// Books the corrections, and leaves whatever remains with the parent. Whatever price changes it's
+// given, the books stay in balance and every company ends within its range.
 import ./margins { Books, Range }
 import ./money { Units, fit }
 
