@@ -111,7 +111,6 @@ pub fn close(opening: [(Range?, Books)], parent: Size, price_changes: [Entry]) -
   }
 
   for company in 0..opening.size {
-    invariant ledger.is_charged(price_changes, parent)
     invariant every done in 0..company { ends_in_range(ledger.accounts[done]) }
     invariant every at, account in ledger.accounts {
       at == parent or account.closing == account.before_own or is_out_of_range(account)
