@@ -284,6 +284,20 @@ test "where they can hardly leave a circle, only its companies' other costs are 
   expect profits_of(year) == ["A 5.00", "B 10.00", "Parent -1215.00"]
 }
 
+test "a company in such a circle passes on no more than it has, however much it billed" {
+  // A has its own cent, and at most the 100 that B billed it. B earns 5% on all the rest.
+  year = year_of(
+    [
+      company("A", cost_plus, costs: "100000", passed: "0.01"),
+      company("B", cost_plus, costs: "200"),
+    ],
+    [("A", "B", "106000"), ("B", "A", "100")],
+  )
+  expect true_up(year).companies.map(each => each.after.passed_through.number())
+    == ["100.01", "100.01", "0.00"]
+  expect profits_of(year) == ["A 5899.99", "B 5305.00", "Parent -111405.00"]
+}
+
 test "such a circle still counts as solved if none of its prices has to change" {
   year = year_of(
     [company("A", cost_plus, costs: "-900", passed: "900"), company("B", cost_plus)],
