@@ -132,6 +132,35 @@ fn with_sorted_invoices(take outcome: Outcome) -> Outcome {
   outcome
 }
 
+test "no more passed-through cost reaches a company than its part of what its suppliers have" (
+  seed: u64,
+) {
+  year = any_year(seed)
+  outcome = true_up(year)
+  for at, buyer in year.companies {
+    var most = marked_costs(year, buyer)
+    for from, seller in year.companies {
+      owed = billed(year, seller.name, buyer.name)
+      if owed <= 0 { continue }
+      all_sales = internal_sales(year, seller.name) + max(outside_sales(year, seller), 0)
+      passed_through = max(outcome.companies[from].after.passed_through.units, 0)
+      most += Int(i128(passed_through) * owed / all_sales) + 3  // Each share is rounded.
+
+      // After 10,000 rounds, a circle's amounts fall by no more than this in another.
+      for circle in outcome.circles {
+        if not circle.companies.has(seller.name) { continue }
+        most += circle.companies.sum(name => internal_sales(year, name)) / 10_000
+      }
+    }
+
+    expect outcome.companies[at].after.passed_through.units <= most
+  }
+}
+
+fn internal_sales(year: Year, seller: Str) -> Int {
+  names.sum(buyer => max(billed(year, seller, buyer), 0))
+}
+
 fn add_passed_through(edit year: Year, bearer: Int, cost: Int) {
   amount = group_money(year, cost)
   year.companies[bearer].costs.push(Cost { amount, passed_through: true })
