@@ -73,8 +73,9 @@ Passed-through costs
 - Only outside costs can be marked. They're followed as far as the parent, and no further.
 - The parent's own are followed to its customers, up to what it billed them.
 - If they haven't come to rest after 10,000 rounds of a circle, as when they can never leave it or
-  hardly can, all that its companies bill inside the group counts as passed through, and they keep
-  their prices.
+  hardly can, its companies keep their prices, and those costs fill as much of their invoices as
+  they can. Each company starts from all that it billed, and falls to its customers' part of what it
+  has, for up to 10,000 more rounds.
 
 Input
 - Each amount is converted by itself, to the nearest cent, and half a cent goes to the even one.

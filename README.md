@@ -91,8 +91,9 @@ exactly.
   the others. It then corrects its own prices, or is balanced with the parent (rule 3).
 - A company's passed-through costs are its own marked costs and, unless it's the parent, its shares
   of what its suppliers pass on, down chains and round circles, solved or not. A supplier passes on
-  its internal customers' part of its own, or else all that it billed them if it keeps its prices.
-  The parent passes on no more than it billed, and nobody passes on a net refund (rule 4).
+  its internal customers' part of its own. If it keeps its prices, it may instead pass on anything
+  from that part to all that it billed them. The parent passes on no more than it billed, and nobody
+  passes on a net refund (rule 4).
 - After a price change, what a supplier's internal customers together pay beyond those costs is at
   most a cent over their part of its other costs and its highest markup on them. Its net refunds to
   buyers count as such costs. The change is shared among them just as the costs are (rule 4).

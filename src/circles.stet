@@ -6,7 +6,7 @@ import ./money { TooLarge, Units }
 
 // A simple ring in which 99.5% of a change comes back each time still rests within this many
 // rounds. One that returns more would multiply a shortfall by hundreds, and isn't worth solving.
-const max_rounds = 10_000
+pub const max_rounds = 10_000
 
 pub data Order {
   circles: List<List<Size>>,
@@ -153,6 +153,25 @@ pub fn ask(member: Size, received: i128, wanted: fn(Size, i128) -> Units fails T
   wanted(member, received) catch TooLarge {} { none }
 }
 
+// Returns each member's shares of the amounts that the circle's members share out.
+pub fn shares_within(group: Group, circle: [Size], amounts: [Units]) -> Map<Size, i128> {
+  proved require is_circle_of(group, circle), amounts.size == circle.size
+
+  claim adds_up(result, group, circle, amounts)
+
+  var received = Map.of(circle, member => (member, i128(0)))
+  for at, seller in circle {
+    invariant every member in circle {
+      received.get(member) is some(total)
+        and total == received_from(group, circle[..at], amounts, member)
+    }
+
+    reshare(edit received, group.members[seller], 0, amounts[at])
+  }
+
+  received
+}
+
 // Replaces the seller's shares of one amount by its shares of another, for the buyers in
 // `received`.
 fn reshare(edit received: Map<Size, i128>, seller: Member, from: Units, to: Units) {
@@ -188,6 +207,31 @@ spec fn adds_up(received: Map<Size, i128>, group: Group, circle: [Size], amounts
   every member in circle {
     received.get(member) is some(total) and total == received_from(group, circle, amounts, member)
   }
+}
+
+pub proof fn received_rises(
+  group: Group,
+  circle: [Size],
+  less: [Units],
+  more: [Units],
+  buyer: Size,
+) {
+  require is_circle_of(group, circle), less.size == circle.size, more.size == circle.size
+  require every at, amount in less { 0 <= amount <= more[at] }
+
+  claim received_from(group, circle, less, buyer) <= received_from(group, circle, more, buyer)
+
+  prove every at, seller in circle {
+    group.share(seller, less[at], buyer) <= group.share(seller, more[at], buyer)
+  } by {
+    group.members[seller].share_rises(less[at], more[at], buyer)
+  }
+
+  sum_le(
+    range_list(0, circle.size),
+    at => group.share(circle[at], less.get(at) else 0, buyer),
+    at => group.share(circle[at], more.get(at) else 0, buyer),
+  )
 }
 
 proof fn one_amount_changes(group: Group, circle: [Size], amounts: [Units], at: Size, to: Units) {

@@ -130,15 +130,15 @@ fn Model.rest(self, circle: [Int], limit: Int, wanted: fn(Int, Int) -> i128) -> 
 
 // Returns how much of each member's invoices is passed-through cost, and whether it never rests.
 fn Model.follow_costs(edit self, circle: [Int], outcome: Outcome) -> ([Int; 6], Bool) {
-  var filled = [0; 6]
-  for at in circle { filled[at] = @owed[at].sum() }
+  filled = @filled_invoices(circle)
   is_said_filled = circle.all(at => {
     outcome.companies[at].after.passed_through.units == @passed[at] + @received(filled)[at]
+      and not outcome.corrections.any(each => each.reason == :price and each.seller == names[at])
   })
 
   rested = @rest(circle, if is_said_filled { few_rounds } else { many_rounds }, (at, received) => {
     part = @internal_part(at, max(@passed[at] + received, 0))
-    if at == parent { min(part, filled[at]) } else { part }
+    if at == parent { min(part, @owed[at].sum()) } else { part }
   })
 
   (carried, rounds) = rested else (filled, 0)
@@ -146,6 +146,23 @@ fn Model.follow_costs(edit self, circle: [Int], outcome: Outcome) -> ([Int; 6], 
   received = @received(carried)
   for at in 0..parent { @passed[at] += received[at] }
   (carried, rested is none)
+}
+
+// The most of its invoices that each member's passed-through costs can fill, at the prices billed.
+fn Model.filled_invoices(self, circle: [Int]) -> [Int; 6] {
+  var filled = [0; 6]
+  for at in circle { filled[at] = @owed[at].sum() }
+  for _ in 0..10_000 {
+    before = filled
+    received = @received(before)
+    for at in circle {
+      filled[at] = min(filled[at], Int(@internal_part(at, max(@passed[at] + received[at], 0))))
+    }
+
+    if filled == before { break }
+  }
+
+  filled
 }
 
 // The profit that's nearest to this one, on a base that's `whole` parts in a million.

@@ -338,6 +338,16 @@ pub spec fn Member.share_for(self, amount: Int, buyer: Int) -> Int {
   shares.exact_share(amount, @customers.map(customer => customer.billed), index)
 }
 
+pub proof fn Member.share_rises(self, less: Int, more: Int, buyer: Int) {
+  require 0 <= less <= more
+
+  claim @share_for(less, buyer) <= @share_for(more, buyer)
+
+  if @index_of(buyer) < @customers.size {
+    shares.share_rises(less, more, @customers.map(customer => customer.billed), @index_of(buyer))
+  }
+}
+
 // Where a buyer is among the customers, or else their number.
 pub spec fn Member.index_of(self, buyer: Int) -> Int {
   opaque

@@ -99,10 +99,11 @@ pub spec fn passes_costs_through(group: Group, outcome: Outcome, carried: [Units
       passed_through = standing.before.passed_through.units
       reached = if at == group.parent { 0 } else { group.received(carried, at) }
       change = price_change(outcome.corrections, member.name)
+      customers_part = pass_through.exact_part(member, passed_through)
       standing.name == member.name
         and passed_through == member.books.passed_through + reached
-        and (carried[at] == pass_through.exact_part(member, passed_through)
-          or (carried[at] == member.billed and change == 0))
+        and (carried[at] == customers_part
+          or (min(customers_part, member.billed) <= carried[at] <= member.billed and change == 0))
         and (change == 0
           or leaves_nothing_to_mark_up(
             member,

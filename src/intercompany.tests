@@ -279,9 +279,11 @@ test "where they can hardly leave a circle, only its companies' other costs are 
     [company("A", cost_plus, costs: "100", passed: "900"), company("B", cost_plus, costs: "200")],
     [("A", "B", "1000"), ("B", "A", "1000"), ("B", "Parent", "0.01")],
   )
+
+  // A cent of B's 1000 goes to the parent, so a cent of what it billed A is for its other costs.
   expect true_up(year).companies.map(each => each.after.passed_through.number())
-    == ["1900.00", "1000.00", "0.00"]
-  expect profits_of(year) == ["A 5.00", "B 10.00", "Parent -1215.00"]
+    == ["1899.99", "1000.00", "0.00"]
+  expect profits_of(year) == ["A 5.01", "B 10.00", "Parent -1215.01"]
 }
 
 test "a company in such a circle passes on no more than it has, however much it billed" {

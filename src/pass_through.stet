@@ -28,9 +28,7 @@ pub fn follow(group: Group, order: Order) -> Followed {
 
     solution = solve_costs(group, circle, flow.received)
     is_endless.push(solution is none)
-
-    // Costs that go round without end come to fill the circle's invoices.
-    amounts = solution else circle.map(member => group.members[member].billed)
+    amounts = solution else at_kept_prices(group, circle, flow.received)
     flow.settle(group, order, turn, amounts)
   }
 
@@ -63,6 +61,93 @@ fn solve_costs(group: Group, circle: [Size], received: [i128]) -> List<Units>? {
   })
 }
 
+// Returns what each member of the circle carries if its invoices stay as they are. Costs that go
+// round and round come to fill them, so each starts from all that it billed, and falls to its
+// customers' part of what it has. If the rounds run out first, too much is carried and never too
+// little, so that none of it is marked up.
+fn at_kept_prices(group: Group, circle: [Size], received: [i128]) -> List<Units> {
+  proved require circles.is_circle_of(group, circle), received.size == group.members.size
+
+  claim if succeeds { are_within_invoices(group, circle, received, result) }
+
+  var amounts = circle.map(member => group.members[member].billed)
+  for _ in 0..circles.max_rounds {
+    invariant are_within_invoices(group, circle, received, amounts)
+
+    next = lowered(group, circle, received, amounts)
+    if next == amounts { break }
+    amounts = next
+  }
+
+  amounts
+}
+
+fn lowered(group: Group, circle: [Size], received: [i128], amounts: [Units]) -> List<Units> {
+  proved require circles.is_circle_of(group, circle), received.size == group.members.size
+  proved require are_within_invoices(group, circle, received, amounts)
+
+  claim if succeeds { are_within_invoices(group, circle, received, result) }
+
+  from_circle = circles.shares_within(group, circle, amounts)
+  var next = List<Units>()
+  for at, member in circle {
+    invariant next.size == at and every done, amount in next {
+      seller = group.members[circle[done]]
+      costs = marked_with(group, circle, received, amounts, circle[done])
+      amount == min(exact_part(seller, costs), seller.billed) and 0 <= amount <= amounts[done]
+    }
+
+    costs = marked(group, member, received[member] + from_circle[member])
+    next.push(min(internal_part(group.members[member], costs), group.members[member].billed))
+  }
+
+  prove every at, member in circle {
+    is_within_invoices(
+      group.members[member],
+      marked_with(group, circle, received, next, member),
+      next[at],
+    )
+  } by {
+    circles.received_rises(group, circle, next, amounts, member)
+    part_rises(
+      group.members[member],
+      marked_with(group, circle, received, next, member),
+      marked_with(group, circle, received, amounts, member),
+    )
+  }
+
+  next
+}
+
+spec fn are_within_invoices(
+  group: Group,
+  circle: [Size],
+  received: [i128],
+  amounts: [Units],
+) -> Bool {
+  amounts.size == circle.size and every at, member in circle {
+    costs = marked_with(group, circle, received, amounts, member)
+    member < group.members.size and is_within_invoices(group.members[member], costs, amounts[at])
+  }
+}
+
+// A member carries its customers' part of its costs as far as its invoices go, and no further.
+spec fn is_within_invoices(member: Member, passed_through: Int, carried: Int) -> Bool {
+  min(exact_part(member, passed_through), member.billed) <= carried <= member.billed
+}
+
+// A member's passed-through costs, if its circle carries these amounts.
+spec fn marked_with(
+  group: Group,
+  circle: [Size],
+  received: [i128],
+  amounts: [Units],
+  member: Int,
+) -> Int {
+  from_circle = circles.received_from(group, circle, amounts, member)
+  exact_marked(group, member, (received.get(member) else 0) + from_circle)
+}
+
 // Each member's passed-through costs are its own and its shares of what its suppliers carry.
 pub spec fn Followed.is_complete(self, group: Group) -> Bool {
   group.opens_with(@books)
@@ -75,7 +160,8 @@ pub spec fn Followed.is_complete(self, group: Group) -> Bool {
 }
 
 spec fn carries(member: Member, passed_through: Int, carried: Int, is_endless: Bool) -> Bool {
-  carried == if is_endless { member.billed } else { exact_part(member, passed_through) }
+  if is_endless { return is_within_invoices(member, passed_through, carried) }
+  carried == exact_part(member, passed_through)
 }
 
 // Returns a member's passed-through costs, given those that its suppliers bill it for. They aren't
@@ -112,4 +198,12 @@ pub spec fn exact_part(member: Member, passed_through: Int) -> Int {
   all_sales = member.billed + max(member.outside_sales, 0)
   part = shares.nearest(max(passed_through, 0), member.billed, all_sales)
   if member.range is none { min(part, member.billed) } else { part }
+}
+
+proof fn part_rises(member: Member, less: Int, more: Int) {
+  require less <= more
+
+  claim exact_part(member, less) <= exact_part(member, more)
+
+  shares.part_and_rest_rise(max(less, 0), max(more, 0), member.billed, member.all_sales())
 }

@@ -56,6 +56,28 @@ spec fn left_after(amount: Int, weights: [Weight], count: Int) -> Int {
   left - nearest(left, weights[count - 1], weights[count - 1..].sum())
 }
 
+pub proof fn share_rises(less: Int, more: Int, weights: [Weight], at: Int) {
+  require 0 <= less <= more, 0 <= at < weights.size
+
+  claim exact_share(less, weights, at) <= exact_share(more, weights, at)
+  claim 0 <= left_after(less, weights, at + 1) <= left_after(more, weights, at + 1)
+
+  if at > 0 { share_rises(less, more, weights, at - 1) }
+  part_and_rest_rise(
+    left_after(less, weights, at),
+    left_after(more, weights, at),
+    weights[at],
+    weights[at..].sum(),
+  )
+}
+
+pub proof fn part_and_rest_rise(less: Int, more: Int, part: Int, whole: Int) {
+  require 0 <= less <= more, 0 <= part <= whole
+
+  claim nearest(less, part, whole) <= nearest(more, part, whole)
+  claim 0 <= less - nearest(less, part, whole) <= more - nearest(more, part, whole)
+}
+
 // Returns `amount * part / whole`, to the nearest unit.
 fn portion(amount: Units, part: Int, whole: Int) -> Units {
   require 0 < part <= whole
