@@ -309,6 +309,24 @@ test "such a circle still counts as solved if none of its prices has to change" 
   expect corrections_of(year) == []
 }
 
+test "a circle that keeps its prices passes on no more than it billed" {
+  // C paid B 20, so it still has its own 500 to earn on, and its 30 is within its range.
+  year = year_of(
+    [
+      company("A", cost_plus, costs: "100", passed: "900"),
+      company("B", cost_plus, costs: "200"),
+      company("C", cost_plus, costs: "500"),
+    ],
+    [("A", "B", "1000"), ("B", "A", "980"), ("B", "C", "20"), ("C", "Parent", "550")],
+  )
+  outcome = true_up(year)
+  expect outcome.circles == [Circle { companies: ["A", "B"], is_solved: false }]
+  expect profits_of(year) == ["A 5.00", "B 10.00", "C 30.00", "Parent -1745.00"]
+  expect corrections_of(year) == ["balance A>Parent 985.00 EUR", "balance B>Parent 210.00 EUR"]
+  expect outcome.companies.map(each => each.after.passed_through.number())
+    == ["1880.00", "1000.00", "20.00", "0.00"]
+}
+
 test "a long ring is solved, whichever way its names run" {
   step = each(1, 199)
   names = List.filled_by(200, at => "C{(at * step % 200).zero_pad(3)}")
