@@ -3,7 +3,7 @@
 import ./group { Group, Member }
 import ./margins
 import ./money { Currency, Units }
-import ./outcome { Correction, Figures, Outcome, Standing }
+import ./outcome { Circle, Correction, Figures, Outcome, Standing }
 import ./pass_through
 import ./year { Company, Invoice, Year, between, shared_currency, total_as_written }
 
@@ -99,11 +99,9 @@ pub spec fn passes_costs_through(group: Group, outcome: Outcome, carried: [Units
       passed_through = standing.before.passed_through.units
       reached = if at == group.parent { 0 } else { group.received(carried, at) }
       change = price_change(outcome.corrections, member.name)
-      customers_part = pass_through.exact_part(member, passed_through)
       standing.name == member.name
         and passed_through == member.books.passed_through + reached
-        and (carried[at] == customers_part
-          or (min(customers_part, member.billed) <= carried[at] <= member.billed and change == 0))
+        and passes_on_its_part(outcome.circles, member, passed_through, carried[at], change)
         and (change == 0
           or leaves_nothing_to_mark_up(
             member,
@@ -114,6 +112,23 @@ pub spec fn passes_costs_through(group: Group, outcome: Outcome, carried: [Units
           ))
         and is_shared_alike(group, outcome.corrections, member, change)
     }
+}
+
+// Rule 4. A company passes on its customers' part of its passed-through costs. The exception is a
+// circle that keeps its prices, where nobody passes on more than it billed. More would take away a
+// customer's margin on its own costs.
+pub spec fn passes_on_its_part(
+  circles: [Circle],
+  member: Member,
+  passed_through: Int,
+  carried: Int,
+  change: Int,
+) -> Bool {
+  customers_part = pass_through.exact_part(member, passed_through)
+  is_in_circle = any circle in circles { circle.companies.has(member.name) }
+  is_unsolved = any circle in circles { not circle.is_solved and circle.companies.has(member.name) }
+  if carried == customers_part and not is_unsolved { return true }
+  is_in_circle and change == 0 and min(customers_part, member.billed) <= carried <= member.billed
 }
 
 // Rule 4. What customers pay beyond the passed-through costs is what they can mark up. After a

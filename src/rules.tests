@@ -157,6 +157,21 @@ test "no more passed-through cost reaches a company than its part of what its su
   }
 }
 
+test "nor more than it paid them, so it always has its own costs to earn a margin on" (seed: u64) {
+  // A supplier's refunds can pay for a passed-through cost in its customers' place. See NOTES.md.
+  var year = any_year(seed)
+  for edit invoice in year.invoices { invoice.amount.units = invoice.amount.units.abs() }
+  for edit company in year.companies {
+    company.costs[0].amount.units = company.costs[0].amount.units.abs()
+  }
+
+  for at, standing in true_up(year).companies[..parent] {
+    own_costs = outside_costs(year, year.companies[at]) - marked_costs(year, year.companies[at])
+    figures = standing.before_own
+    expect figures.costs.units - figures.passed_through.units >= own_costs - 10  // For rounding.
+  }
+}
+
 fn internal_sales(year: Year, seller: Str) -> Int {
   names.sum(buyer => max(billed(year, seller, buyer), 0))
 }
