@@ -15,10 +15,6 @@ Each has been decided as it says here, and the owner may want another answer.
 - **May a circle change its prices if its passed-through costs never come to rest?** No, even where
   a range that allows a loss would let the prices rest, since the change would carry those costs to
   be marked up, against rule 4. The circle is named as not solved, and the parent balances it.
-- **Are passed-through costs followed in full out of a company that keeps its prices?** Yes, even
-  beyond what it billed. In a circle that isn't solved, a customer's passed-through costs can then
-  exceed all its costs, so that it breaks even and earns nothing on its own costs either. Stopping
-  at what was billed may be fairer, but would change the figures of such years.
 - **What if a passed-through cost decides whether a circle's prices, or its passed-through costs,
   come to rest?** The rules for such circles still apply. A company's base there, and its profit, can
   then be larger or smaller than in the same year without that cost.
@@ -73,9 +69,11 @@ Passed-through costs
 - Only outside costs can be marked. They're followed as far as the parent, and no further.
 - The parent's own are followed to its customers, up to what it billed them.
 - If they haven't come to rest after 10,000 rounds of a circle, as when they can never leave it or
-  hardly can, its companies keep their prices, and those costs fill as much of their invoices as
-  they can. Each company starts from all that it billed, and falls to its customers' part of what it
-  has, for up to 10,000 more rounds.
+  hardly can, its companies keep their prices.
+- In such a circle, or one that isn't solved, nobody passes on more than it billed. Unless the costs
+  came to rest within the invoices, each company starts from all that it billed, and falls to its
+  customers' part of what it has, for up to 10,000 more rounds. The circle still counts as solved if
+  none of its prices would then have to change.
 
 Input
 - Each amount is converted by itself, to the nearest cent, and half a cent goes to the even one.

@@ -91,9 +91,11 @@ exactly.
   the others. It then corrects its own prices, or is balanced with the parent (rule 3).
 - A company's passed-through costs are its own marked costs and, unless it's the parent, its shares
   of what its suppliers pass on, down chains and round circles, solved or not. A supplier passes on
-  its internal customers' part of its own. If it keeps its prices, it may instead pass on anything
-  from that part to all that it billed them. The parent passes on no more than it billed, and nobody
+  its internal customers' part of its own. The parent passes on no more than it billed, and nobody
   passes on a net refund (rule 4).
+- The one exception is a company that's in a circle and keeps its prices, as all do in a circle that
+  isn't solved. It passes on at least that part, as far as its invoices go. If the circle isn't
+  solved, it never passes on more than it billed.
 - After a price change, what a supplier's internal customers together pay beyond those costs is at
   most a cent over their part of its other costs and its highest markup on them. Its net refunds to
   buyers count as such costs. The change is shared among them just as the costs are (rule 4).
@@ -125,8 +127,10 @@ models. One of those is exact, and covers circles that have no solution too:
 - that prices change where they should, and a company stops at the nearest edge of its range;
 - that internal customers bear just their part of an adjustment, each close to its proportion, and
   the parent the rest;
-- that a supplier's invoices only count in full as passed through where those costs never come to
-  rest, and that no more goes round a circle than has to;
+- that a circle's companies pass on no more than their customers' part of what they have, to within
+  0.01% of what the circle billed, and that no more goes round a circle than has to;
+- that no more passed-through cost reaches a company than it paid its suppliers, beyond rounding. This
+  leaves out years with a credit note, or a refund of a cost that isn't passed through;
 - that adding a passed-through cost to a year raises nobody's base by more than rounding. This leaves
   out years with a passed-through refund, and a cost that decides whether a circle comes to rest.
   Rounding can reach some tens of cents in a circle that little leaves, and more if hardly any does;

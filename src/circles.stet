@@ -106,6 +106,7 @@ pub fn solve(
 ) -> List<Units>? {
   proved require is_circle_of(group, circle)
 
+  claim if succeeds and circle.size == 1 { result is not none }
   claim if succeeds and result is some(amounts) {
     amounts.size == circle.size and every at, member in circle {
       any total: i128 {

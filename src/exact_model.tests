@@ -42,12 +42,8 @@ pub fn model_of(year: Year, outcome: Outcome) -> Model {
   }
 
   for circle in model.circles_in_order() {
-    (carried, is_endless) = model.follow_costs(circle, outcome)
-    if is_endless { model.endless.extend(circle) }
     companies = circle.map(at => names[at])
-    is_said_solved = outcome.circles.has(Circle { companies, is_solved: true })
-    rounds = if is_said_solved { many_rounds } else { few_rounds }
-    is_solved = model.change_prices(circle, carried, is_endless, rounds)
+    is_solved = model.settle(circle, outcome)
     if circle.size > 1 { model.circles.push(Circle { companies, is_solved }) }
   }
 
@@ -128,8 +124,8 @@ fn Model.rest(self, circle: [Int], limit: Int, wanted: fn(Int, Int) -> i128) -> 
   none
 }
 
-// Returns how much of each member's invoices is passed-through cost, and whether it never rests.
-fn Model.follow_costs(edit self, circle: [Int], outcome: Outcome) -> ([Int; 6], Bool) {
+// Follows the circle's passed-through costs and changes its prices. Returns whether it's solved.
+fn Model.settle(edit self, circle: [Int], outcome: Outcome) -> Bool {
   filled = @filled_invoices(circle)
   is_said_filled = circle.all(at => {
     outcome.companies[at].after.passed_through.units == @passed[at] + @received(filled)[at]
@@ -141,11 +137,34 @@ fn Model.follow_costs(edit self, circle: [Int], outcome: Outcome) -> ([Int; 6], 
     if at == parent { min(part, @owed[at].sum()) } else { part }
   })
 
-  (carried, rounds) = rested else (filled, 0)
-  if circle.size > 1 { @rounds += rounds }
+  var kept = filled
+  if rested is some((carried, rounds)) {
+    if circle.size > 1 { @rounds += rounds }
+    is_said_solved =
+      outcome.circles.has(Circle { companies: circle.map(at => names[at]), is_solved: true })
+    var solved = copy self
+    solved.pass_on(carried)
+    if solved.change_prices(
+      circle,
+      carried,
+      if is_said_solved { many_rounds } else { few_rounds },
+    ) {
+      self = solved
+      return true
+    }
+
+    if circle.all(at => carried[at] <= @owed[at].sum()) { kept = carried }
+  } else {
+    @endless.extend(circle)
+  }
+
+  @pass_on(kept)
+  circle.all(at => @price_change(at, kept[at], 0) == 0)
+}
+
+fn Model.pass_on(edit self, carried: [Int; 6]) {
   received = @received(carried)
   for at in 0..parent { @passed[at] += received[at] }
-  (carried, rested is none)
 }
 
 // The most of its invoices that each member's passed-through costs can fill, at the prices billed.
@@ -183,26 +202,22 @@ fn costs_in_base(range: Range) -> (Int, Int) {
   (1_000_000 - range.low.units, 1_000_000 - range.high.units)
 }
 
-// Returns whether the circle is solved.
-fn Model.change_prices(
-  edit self,
-  circle: [Int],
-  carried: [Int; 6],
-  is_endless: Bool,
-  limit: Int,
-) -> Bool {
-  most_credit = everyone().map(at => max(@owed[at].sum() - carried[at], 0))
+fn Model.price_change(self, at: Int, carried: Int, received: Int) -> i128 {
+  range = @ranges[at] else return 0
+  costs = @costs[at] + received
+  if shortfall(range, @sales[at], costs, @passed[at]) == 0 { return 0 }
+  profit = @sales[at] - costs
+  target = nearest_allowed(range, profit, costs - @passed[at], costs_in_base(range))
+  max(@internal_part(at, target - profit), min(carried - @owed[at].sum(), 0))
+}
+
+// Returns whether any prices will do.
+fn Model.change_prices(edit self, circle: [Int], carried: [Int; 6], limit: Int) -> Bool {
   (changes, rounds) = @rest(circle, limit, (at, received) => {
-    range = @ranges[at] else return 0
-    costs = @costs[at] + received
-    if shortfall(range, @sales[at], costs, @passed[at]) == 0 { return 0 }
-    profit = @sales[at] - costs
-    target = nearest_allowed(range, profit, costs - @passed[at], costs_in_base(range))
-    max(@internal_part(at, target - profit), -most_credit[at])
+    @price_change(at, carried[at], received)
   }) else return false
 
-  if is_endless and changes != [0; 6] { return false }
-  is_used_up = circle.any(at => changes[at] < 0 and changes[at] == -most_credit[at])
+  is_used_up = circle.any(at => changes[at] < 0 and changes[at] == carried[at] - @owed[at].sum())
   if is_used_up and @keeps_growing(circle, limit) { return false }
 
   if circle.size > 1 { @rounds += rounds }

@@ -5,7 +5,7 @@ import ./group { Customer, Group }
 import ./guarantees
 import ./ledger { Account, Entry, Ledger }
 import ./money { Currency, Money, Units }
-import ./outcome { Circle, Correction, Figures, Outcome, Standing }
+import ./outcome { Correction, Figures, Outcome, Standing }
 import ./prices { Plan }
 import ./year { Problem, Year }
 
@@ -65,17 +65,13 @@ pub fn true_up(year: Year) -> Outcome fails Problem | money.TooLarge {
 
   group = Group.of(year)
   plan = prices.plan(group)
-  opening =
-    List.filled_by(group.members.size, at => (group.members[at].range, plan.followed.books[at]))
+  opening = List.filled_by(group.members.size, at => (group.members[at].range, plan.books[at]))
   closed = ledger.close(opening, group.parent, plan.changes)
   outcome = Outcome {
     currency: year.currency,
     companies: standings(group, closed.accounts, year.currency),
     corrections: corrections(year, group, closed.entries),
-    circles: plan.circles.map(circle => Circle {
-      companies: circle.members.map(member => group.members[member].name),
-      is_solved: circle.is_solved,
-    }),
+    circles: copy plan.circles,
   }
 
   proof companies_are_the_years(year, group, closed, outcome)

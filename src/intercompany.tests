@@ -1,3 +1,4 @@
+import ./outcome { Circle }
 import ./samples { amount, company, on_costs, on_sales, year_of }
 import ./year { Company }
 import ./margins

@@ -1,57 +1,62 @@
 // Follows passed-through costs to the companies that are billed for them, so that those don't mark
 // them up either.
-import ./circles { Order }
-import ./flow { Flow }
+import ./circles
 import ./group { Group, Member }
 import ./margins { Books }
 import ./money { Units, fit }
 import ./shares
 
-pub data Followed {
-  books: List<Books>,      // With the passed-through costs that reach each member marked as well.
-  carried: List<Units>,    // How much of each member's internal sales is passed-through cost.
-  is_endless: List<Bool>,  // Whether they go round each member's circle without coming to rest.
-}
+// Returns each member's books, with the passed-through costs that it `received` marked as well.
+pub fn marked_books(group: Group, received: [i128]) -> List<Books> {
+  proved require received.size == group.members.size
 
-pub fn follow(group: Group, order: Order) -> Followed {
-  proved require order.suits(group)
-
-  claim if succeeds { result.is_complete(group) }
-
-  var flow = Flow.new(group), is_endless = List<Bool>()
-  for turn, circle in order.circles {
-    invariant flow.has_reached(group, order, turn) and is_endless.size == turn
-    invariant every at, its_turn in order.turns {
-      costs = exact_marked(group, at, flow.received[at])
-      its_turn >= turn or carries(group.members[at], costs, flow.amounts[at], is_endless[its_turn])
+  claim if succeeds {
+    group.opens_with(result) and every at, books in result {
+      books.passed_through == exact_marked(group, at, received[at])
     }
-
-    solution = solve_costs(group, circle, flow.received)
-    is_endless.push(solution is none)
-    amounts = solution else at_kept_prices(group, circle, flow.received)
-    flow.settle(group, order, turn, amounts)
   }
 
-  books = List.filled_by(group.members.size, at => {
-    Books { ..group.members[at].books, passed_through: marked(group, at, flow.received[at]) }
+  List.filled_by(group.members.size, at => {
+    Books { ..group.members[at].books, passed_through: marked(group, at, received[at]) }
   })
-
-  prove group.opens_with(books)
-  prove every at, each in books {
-    each.passed_through == exact_marked(group, at, flow.received[at])
-  }
-
-  Followed { books, carried: flow.amounts, is_endless: order.turns.map(turn => is_endless[turn]) }
 }
 
-// Returns what each member of the circle carries, or none if the costs never come to rest.
-fn solve_costs(group: Group, circle: [Size], received: [i128]) -> List<Units>? {
+// Returns the passed-through costs of each member of the circle, if they carry these amounts.
+pub fn marked_in(
+  group: Group,
+  circle: [Size],
+  received: [i128],
+  amounts: [Units],
+) -> Map<Size, Units> {
+  proved require circles.is_circle_of(group, circle), received.size == group.members.size
+  proved require amounts.size == circle.size
+
+  claim if succeeds {
+    every member in circle {
+      result.get(member) is some(costs)
+        and costs == marked_with(group, circle, received, amounts, member)
+    }
+  }
+
+  from_circle = circles.shares_within(group, circle, amounts)
+  var costs = Map<Size, Units>()
+  for member in circle {
+    costs[member] = marked(group, member, received[member] + from_circle[member])
+  }
+
+  costs
+}
+
+// Returns what each member of the circle carries, which is how much of its internal sales is
+// passed-through cost, if its prices can rise to make room. It's none if the costs never come to
+// rest. `received` is what has reached each member from suppliers outside the circle.
+pub fn in_full(group: Group, circle: [Size], received: [i128]) -> List<Units>? {
   proved require circles.is_circle_of(group, circle), received.size == group.members.size
 
+  claim if succeeds and circle.size == 1 { result is not none }
   claim if succeeds and result is some(amounts) {
     amounts.size == circle.size and every at, member in circle {
-      from_circle = circles.received_from(group, circle, amounts, member)
-      costs = exact_marked(group, member, received[member] + from_circle)
+      costs = marked_with(group, circle, received, amounts, member)
       amounts[at] == exact_part(group.members[member], costs)
     }
   }
@@ -65,7 +70,7 @@ fn solve_costs(group: Group, circle: [Size], received: [i128]) -> List<Units>? {
 // round and round come to fill them, so each starts from all that it billed, and falls to its
 // customers' part of what it has. If the rounds run out first, too much is carried and never too
 // little, so that none of it is marked up.
-fn at_kept_prices(group: Group, circle: [Size], received: [i128]) -> List<Units> {
+pub fn at_kept_prices(group: Group, circle: [Size], received: [i128]) -> List<Units> {
   proved require circles.is_circle_of(group, circle), received.size == group.members.size
 
   claim if succeeds { are_within_invoices(group, circle, received, result) }
@@ -119,7 +124,7 @@ fn lowered(group: Group, circle: [Size], received: [i128], amounts: [Units]) -> 
   next
 }
 
-spec fn are_within_invoices(
+pub spec fn are_within_invoices(
   group: Group,
   circle: [Size],
   received: [i128],
@@ -132,12 +137,12 @@ spec fn are_within_invoices(
 }
 
 // A member carries its customers' part of its costs as far as its invoices go, and no further.
-spec fn is_within_invoices(member: Member, passed_through: Int, carried: Int) -> Bool {
+pub spec fn is_within_invoices(member: Member, passed_through: Int, carried: Int) -> Bool {
   min(exact_part(member, passed_through), member.billed) <= carried <= member.billed
 }
 
 // A member's passed-through costs, if its circle carries these amounts.
-spec fn marked_with(
+pub spec fn marked_with(
   group: Group,
   circle: [Size],
   received: [i128],
@@ -146,22 +151,6 @@ spec fn marked_with(
 ) -> Int {
   from_circle = circles.received_from(group, circle, amounts, member)
   exact_marked(group, member, (received.get(member) else 0) + from_circle)
-}
-
-// Each member's passed-through costs are its own and its shares of what its suppliers carry.
-pub spec fn Followed.is_complete(self, group: Group) -> Bool {
-  group.opens_with(@books)
-    and @carried.size == group.members.size
-    and @is_endless.size == group.members.size
-    and every at, member in group.members {
-      @books[at].passed_through == exact_marked(group, at, group.received(@carried, at))
-        and carries(member, @books[at].passed_through, @carried[at], @is_endless[at])
-    }
-}
-
-spec fn carries(member: Member, passed_through: Int, carried: Int, is_endless: Bool) -> Bool {
-  if is_endless { return is_within_invoices(member, passed_through, carried) }
-  carried == exact_part(member, passed_through)
 }
 
 // Returns a member's passed-through costs, given those that its suppliers bill it for. They aren't
@@ -173,7 +162,7 @@ fn marked(group: Group, member: Size, received: i128) -> Units {
   if member == group.parent { own } else { fit(own + received) }
 }
 
-spec fn exact_marked(group: Group, member: Int, received: Int) -> Int {
+pub spec fn exact_marked(group: Group, member: Int, received: Int) -> Int {
   own = group.members.get(member)?.books.passed_through else 0
   if member == group.parent { own } else { own + received }
 }

@@ -5,17 +5,23 @@ import ./group { Group, Member }
 import ./guarantees
 import ./ledger { Entry }
 import ./margins { Books }
-import ./money { Units, fit }
-import ./pass_through { Followed }
+import ./money { TooLarge, Units, fit }
+import ./outcome { Circle }
+import ./pass_through
 import ./shares
 
-pub data Plan { followed: Followed, changes: List<Entry>, circles: List<Circle> }
+pub data Plan {
+  books: List<Books>,    // With the passed-through costs that reach each member marked as well.
+  carried: List<Units>,  // How much of each member's internal sales is passed-through cost.
+  changes: List<Entry>,
+  circles: List<Circle>,
+}
 
-// Two or more members that bill each other. If they aren't solved, they keep their prices.
-pub data Circle { members: List<Size>, is_solved: Bool }
+// What each member of a circle carries and adds to its invoices.
+data Settlement { carried: List<Units>, changes: List<Units>, is_solved: Bool }
 
 pub fn plan(group: Group) -> Plan {
-  claim if succeeds { result.followed.is_complete(group) }
+  claim if succeeds { group.opens_with(result.books) }
 
   // Only a member that's out of its range, with all its suppliers' changes, has changes of its own.
   claim if succeeds {
@@ -23,7 +29,7 @@ pub fn plan(group: Group) -> Plan {
       entry.is_price_change(group.members.size)
         and ledger.is_out_after(
           group.members[entry.seller].range,
-          result.followed.books[entry.seller],
+          result.books[entry.seller],
           ledger.expense(result.changes, entry.seller),
         )
     }
@@ -38,70 +44,121 @@ pub fn plan(group: Group) -> Plan {
   claim if succeeds { result.marks_nothing_up(group) }
 
   order = circles.suppliers_first(group)
-  followed = pass_through.follow(group, order)
-  var flow = Flow.new(group), found = List<Circle>()
+  var passed = Flow.new(group), prices = Flow.new(group), is_solved = List<Bool>()
   for turn, circle in order.circles {
-    invariant flow.has_reached(group, order, turn)
-    invariant every at, amount in flow.amounts {
-      amount == 0
-        or (not followed.is_endless[at]
-          and is_justified(group, followed, at, flow.received[at], amount))
+    invariant passed.has_reached(group, order, turn) and prices.has_reached(group, order, turn)
+    invariant is_solved.size == turn
+    invariant every at, its_turn in order.turns {
+      its_turn >= turn
+        or is_settled(
+          group.members[at],
+          pass_through.exact_marked(group, at, passed.received[at]),
+          passed.amounts[at],
+          prices.amounts[at],
+          order.circles[its_turn].size,
+          is_solved[its_turn],
+        )
     }
 
-    solution = solve_prices(group, circle, followed, flow.received)
-    if circle.size > 1 {
-      found.push(Circle { members: circle.sorted(), is_solved: solution is not none })
+    invariant every at, amount in prices.amounts {
+      costs = pass_through.exact_marked(group, at, passed.received[at])
+      amount == 0 or is_justified(group.members[at], costs, prices.received[at], amount)
     }
 
-    flow.settle(group, order, turn, solution else List.filled(circle.size, Units(0)))
+    settlement = settle(group, circle, passed.received, prices.received)
+    passed.settle(group, order, turn, settlement.carried)
+    prices.settle(group, order, turn, settlement.changes)
+    is_solved.push(settlement.is_solved)
   }
 
-  Plan { followed, changes: entries(group, order, flow.amounts), circles: found }
+  Plan {
+    books: pass_through.marked_books(group, passed.received),
+    carried: passed.amounts,
+    changes: entries(group, order, prices.amounts),
+    circles: named_circles(group, order, is_solved),
+  }
 }
 
-// A price change gives its customers no passed-through costs to mark up.
+// Passed-through costs are followed, and a price change gives its customers none to mark up.
 pub spec fn Plan.marks_nothing_up(self, group: Group) -> Bool {
-  @followed.is_complete(group)
+  group.opens_with(@books)
+    and @carried.size == group.members.size
     and (every entry in @changes {
       entry.amount == group.share(entry.seller, ledger.income(@changes, entry.seller), entry.buyer)
     })
     and every at, member in group.members {
       change = ledger.income(@changes, at)
-      books = @followed.books[at]
-      costs = books.costs + ledger.expense(@changes, at)
-      change == 0
-        or (not @followed.is_endless[at]
-          and guarantees.leaves_nothing_to_mark_up(
+      passed_through = @books[at].passed_through
+      costs = @books[at].costs + ledger.expense(@changes, at)
+      passed_through == pass_through.exact_marked(group, at, group.received(@carried, at))
+        and guarantees.passes_on_its_part(@circles, member, passed_through, @carried[at], change)
+        and (change == 0
+          or guarantees.leaves_nothing_to_mark_up(
             member,
             costs,
-            books.passed_through,
-            @followed.carried[at],
+            passed_through,
+            @carried[at],
             change,
           ))
     }
 }
 
+spec fn is_settled(
+  member: Member,
+  passed_through: Int,
+  carried: Int,
+  change: Int,
+  circle_size: Int,
+  is_solved: Bool,
+) -> Bool {
+  opaque
+  (is_solved and carried == pass_through.exact_part(member, passed_through))
+    or (circle_size > 1
+      and change == 0
+      and pass_through.is_within_invoices(member, passed_through, carried))
+}
+
 // A member may change its prices by `amount`, once its suppliers have added `charged` to its costs.
-spec fn is_justified(group: Group, followed: Followed, at: Int, charged: Int, amount: Int) -> Bool {
+spec fn is_justified(member: Member, passed_through: Int, charged: Int, amount: Int) -> Bool {
   opaque
 
-  claim if result {
-    at != group.parent and 0 <= at < group.members.size and amount >= -group.members[at].billed
+  claim if result { member.range is not none and amount >= -member.billed }
+
+  range = member.range else return false
+  costs = member.books.costs + charged
+  carried = pass_through.exact_part(member, passed_through)
+  not margins.is_within(range, member.books.sales, costs, passed_through)
+    and amount >= -member.billed
+    and guarantees.leaves_nothing_to_mark_up(member, costs, passed_through, carried, amount)
+}
+
+// Returns the circles of two or more members.
+fn named_circles(group: Group, order: Order, is_solved: [Bool]) -> List<Circle> {
+  proved require order.suits(group), is_solved.size == order.circles.size
+
+  claim every at, turn in order.turns {
+    name = group.members[at].name
+    (order.circles[turn].size <= 1 or any circle in result { circle.companies.has(name) })
+      and every circle in result {
+        if circle.companies.has(name) { circle.is_solved == is_solved[turn] }
+      }
   }
 
-  member = group.members.get(at) else return false
-  books = followed.books.get(at) else return false
-  carried = followed.carried.get(at) else return false
-  ledger.is_out_after(member.range, books, charged)
-    and amount >= -member.billed
-    and (followed.is_endless.get(at) == true
-      or guarantees.leaves_nothing_to_mark_up(
-        member,
-        books.costs + charged,
-        books.passed_through,
-        carried,
-        amount,
-      ))
+  var named = List<Circle>()
+  for turn, circle in order.circles {
+    if circle.size <= 1 { continue }
+    named.push(Circle { companies: names_of(group, circle), is_solved: is_solved[turn] })
+  }
+
+  named
+}
+
+fn names_of(group: Group, circle: [Size]) -> List<Text> {
+  proved require circles.is_circle_of(group, circle)
+
+  claim every at, member in group.members { result.has(member.name) == circle.has(at) }
+
+  circle.sorted().map(member => group.members[member].name)
 }
 
 // Shares each member's price change among its customers. Suppliers come first, and the members of a
@@ -184,36 +241,85 @@ spec fn is_share(group: Group, amounts: [Units], entry: Entry) -> Bool {
     and entry.amount == group.share(entry.seller, amounts.get(entry.seller) else 0, entry.buyer)
 }
 
-// Returns what each member of the circle adds to its invoices, or none if no prices will do.
-// `charged` is what the suppliers outside it have added to each member's costs.
-fn solve_prices(group: Group, circle: [Size], followed: Followed, charged: [i128]) -> List<Units>? {
-  proved require circles.is_circle_of(group, circle), charged.size == group.members.size
-  proved require followed.is_complete(group)
+// A circle's prices depend on its passed-through costs, and how much of those its invoices can
+// carry depends on whether its prices change. `passed` and `charged` are what the suppliers outside
+// it have added to each member's passed-through costs, and to its costs.
+fn settle(group: Group, circle: [Size], passed: [i128], charged: [i128]) -> Settlement {
+  proved require circles.is_circle_of(group, circle)
+  proved require passed.size == group.members.size, charged.size == group.members.size
 
-  claim if succeeds and result is some(amounts) {
-    amounts.size == circle.size and every at, member in circle {
-      from_circle = circles.received_from(group, circle, amounts, member)
-      amounts[at] == 0
-        or (not followed.is_endless[member]
-          and is_justified(group, followed, member, charged[member] + from_circle, amounts[at]))
+  claim if succeeds {
+    result.carried.size == circle.size
+      and result.changes.size == circle.size
+      and every at, position in circle {
+        member = group.members[position]
+        costs = pass_through.marked_with(group, circle, passed, result.carried, position)
+        change = result.changes[at]
+        from_circle = circles.received_from(group, circle, result.changes, position)
+        is_settled(member, costs, result.carried[at], change, circle.size, result.is_solved)
+          and (change == 0 or is_justified(member, costs, charged[position] + from_circle, change))
+      }
+  }
+
+  no_changes = List.filled(circle.size, Units(0))
+  if pass_through.in_full(group, circle, passed) is some(carried) {
+    marked = pass_through.marked_in(group, circle, passed, carried)
+    if solve_prices(group, circle, marked, charged) is some(changes) {
+      return Settlement { carried, changes, is_solved: true }
+    }
+
+    if is_billed_for(group, circle, carried) {
+      return Settlement { carried, changes: no_changes, is_solved: false }
     }
   }
 
-  amounts = try changes_at_rest(group, circle, followed, charged)
+  // The invoices can't be made to carry the costs in full. There's no telling how much of a price
+  // change would be for them, and its customers would mark all of it up, so none is made.
+  carried = pass_through.at_kept_prices(group, circle, passed)
+  marked = pass_through.marked_in(group, circle, passed, carried)
+  is_solved = circle.all(at => {
+    (wanted_change(group.members[at], marked[at], charged[at]) == 0) catch TooLarge {} { false }
+  })
 
-  // Where passed-through costs go round without end, there's no telling how much of a price change
-  // would be for them, and its customers would mark all of it up.
+  Settlement { carried, changes: no_changes, is_solved }
+}
+
+fn is_billed_for(group: Group, circle: [Size], amounts: [Units]) -> Bool {
   for at, member in circle {
-    invariant every done in 0..at { amounts[done] == 0 or not followed.is_endless[circle[done]] }
-
-    if followed.is_endless[member] and amounts[at] != 0 { return none }
+    if amounts[at] > group.members[member].billed { return false }
   }
+
+  true
+}
+
+// Returns what each member of the circle adds to its invoices, or none if no prices will do.
+// `marked` has each one's passed-through costs.
+fn solve_prices(
+  group: Group,
+  circle: [Size],
+  marked: Map<Size, Units>,
+  charged: [i128],
+) -> List<Units>? {
+  proved require circles.is_circle_of(group, circle), charged.size == group.members.size
+  proved require every member in circle { marked.has(member) }
+
+  claim if succeeds and circle.size == 1 { result is not none }
+  claim if succeeds and result is some(amounts) {
+    amounts.size == circle.size and every at, member in circle {
+      total = charged[member] + circles.received_from(group, circle, amounts, member)
+      amounts[at] == 0 or is_justified(group.members[member], marked[member], total, amounts[at])
+    }
+  }
+
+  amounts = try circles.solve(group, circle, (member, from_circle) => {
+    wanted_change(group.members[member], marked[member], charged[member] + from_circle)
+  })
 
   // Credits that feed on each other only stop when there's nothing left to credit. That would wipe
   // out a year's invoices for the sake of a small excess.
   var has_run_out = false
   for at, member in circle {
-    limit = largest_credit(group.members[member], followed.carried[member])
+    limit = largest_credit(group.members[member], marked[member])
     if limit > 0 and amounts[at] == -limit { has_run_out = true }
   }
 
@@ -221,39 +327,13 @@ fn solve_prices(group: Group, circle: [Size], followed: Followed, charged: [i128
   amounts
 }
 
-fn changes_at_rest(
-  group: Group,
-  circle: [Size],
-  followed: Followed,
-  charged: [i128],
-) -> List<Units>? {
-  proved require circles.is_circle_of(group, circle), charged.size == group.members.size
-
-  claim if succeeds and result is some(amounts) {
-    amounts.size == circle.size and every at, member in circle {
-      from_circle = circles.received_from(group, circle, amounts, member)
-      is_wanted(group, followed, member, charged[member] + from_circle, amounts[at])
-    }
+fn wanted_change(member: Member, passed_through: Units, charged: i128) -> Units {
+  claim if succeeds {
+    result == 0 or is_justified(member, passed_through, charged, result)
   }
 
-  circles.solve(group, circle, (member, from_circle) => {
-    wanted_change(group, followed, member, charged[member] + from_circle)
-  })
-}
-
-spec fn is_wanted(group: Group, followed: Followed, at: Int, charged: Int, amount: Int) -> Bool {
-  opaque
-  amount == 0
-    or not followed.is_complete(group)
-    or is_justified(group, followed, at, charged, amount)
-}
-
-fn wanted_change(group: Group, followed: Followed, at: Size, charged: i128) -> Units {
-  claim if succeeds { is_wanted(group, followed, at, charged, result) }
-
-  opening = followed.books[at]
-  books = Books { ..opening, costs: fit(opening.costs + charged) }
-  price_change(group.members[at], books, followed.carried[at])
+  costs = fit(member.books.costs + charged)
+  price_change(member, Books { sales: member.books.sales, costs, passed_through })
 }
 
 // Whether a change in price can keep growing as it goes round the circle and is marked up.
@@ -273,28 +353,29 @@ fn amplifies(group: Group, circle: [Size]) -> Bool {
 // Returns what a member with these books has to add to its invoices. Its customers bear the same
 // part of its adjustment as of its passed-through costs, and the ledger leaves the rest with the
 // parent.
-fn price_change(member: Member, books: Books, carried: Units) -> Units {
+fn price_change(member: Member, books: Books) -> Units {
   // A member that's within its range keeps its prices.
   claim if succeeds and member.range is some(range) and range.holds(books) { result == 0 }
   claim if succeeds and member.range is none { result == 0 }
-  claim if succeeds and carried >= 0 { result >= -member.billed }
+  claim if succeeds { result >= -member.billed }
 
   // A change gives its customers no passed-through costs to mark up.
-  claim if succeeds
-      and result != 0
-      and books.sales == member.books.sales
-      and carried == pass_through.exact_part(member, books.passed_through) {
+  claim if succeeds and result != 0 and books.sales == member.books.sales {
+    carried = pass_through.exact_part(member, books.passed_through)
     guarantees.leaves_nothing_to_mark_up(member, books.costs, books.passed_through, carried, result)
   }
 
   range = member.range else return 0
   if member.customers.is_empty() { return 0 }
   proof part_is_for_own_costs(member, books, range.price_gap(books))
-  fit(max(member.customers_part(range.price_gap(books)), -largest_credit(member, carried)))
+  customers_part = member.customers_part(range.price_gap(books))
+  fit(max(customers_part, -largest_credit(member, books.passed_through)))
 }
 
 // A credit stops short of the passed-through costs in the invoices, which the customers still owe.
-fn largest_credit(member: Member, carried: Units) -> Int { max(member.billed - carried, 0) }
+fn largest_credit(member: Member, passed_through: Units) -> Int {
+  max(member.billed - pass_through.internal_part(member, passed_through), 0)
+}
 
 // If a passed-through cost leaves a member out of its range, its customers are billed no more for
 // that cost than is marked as passed through for them, so they get nothing to mark up. The odd cent
@@ -323,7 +404,7 @@ pub proof fn customers_get_nothing_to_mark_up(member: Member, without: Books, wi
 // What a member's customers end up paying it, less what's marked as passed through for them.
 spec fn customers_base(member: Member, books: Books) -> Int fails money.TooLarge {
   carried = pass_through.internal_part(member, books.passed_through)
-  member.billed + price_change(member, books, carried) - carried
+  member.billed + price_change(member, books) - carried
 }
 
 // If a gap leaves a member no more than its highest markup, so does its customers' part of it.

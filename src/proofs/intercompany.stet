@@ -179,10 +179,11 @@ proof fn costs_are_passed_through(
   require is_outcome_of(outcome, year, group, closed), plan.marks_nothing_up(group)
   require closed.adds_balances(plan.changes, group.parent),
     closed.is_charged(plan.changes, group.parent)
+  require outcome.circles == plan.circles
   require every entry in plan.changes { entry.reason == :price }
-  require every at, account in closed.accounts { account.opening == plan.followed.books[at] }
+  require every at, account in closed.accounts { account.opening == plan.books[at] }
 
-  claim guarantees.passes_costs_through(group, outcome, plan.followed.carried)
+  claim guarantees.passes_costs_through(group, outcome, plan.carried)
 
   prove every at, member in group.members {
     guarantees.price_change(outcome.corrections, member.name) == ledger.income(plan.changes, at)
