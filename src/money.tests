@@ -11,6 +11,10 @@ test "an amount is refused rather than rounded or guessed at" {
   expect Money.read(text) is none
 }
 
+test "a point between thousands isn't taken for a decimal point" {
+  expect Money.read(each("400.000 EUR", "50.000 JPY")) is none
+}
+
 test "an amount reads back from its text" (units: Units) {
   amount = Money { units, currency: each("EUR", "JPY", "KWD", "CLF") }
   expect Money.read("{amount}") == amount
