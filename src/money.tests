@@ -15,6 +15,18 @@ test "a point between thousands isn't taken for a decimal point" {
   expect Money.read(each("400.000 EUR", "50.000 JPY")) is none
 }
 
+test "an amount is read just if its currency has that many places, whatever its digits" (
+  whole: i32,
+  digits: u32,
+) {
+  (currency, allowed) = each(("JPY", 0), ("EUR", 2), ("KWD", 3), ("CLF", 4))
+  (exponent, shift) = each(("", 0), ("e2", 2), ("E-1", -1))
+  written = each(1..=6)
+  fraction = (Int(digits) * each(1, 10, 1_000_000) % 10.pow(written)).zero_pad(written)
+  is_read = Money.read("{whole}.{fraction}{exponent} {currency}") is not none
+  expect is_read == (written - shift <= allowed)
+}
+
 test "an amount reads back from its text" (units: Units) {
   amount = Money { units, currency: each("EUR", "JPY", "KWD", "CLF") }
   expect Money.read("{amount}") == amount
