@@ -77,7 +77,8 @@ Passed-through costs
 
 Input
 - Each amount is converted by itself, to the nearest cent, and half a cent goes to the even one.
-- An amount with more decimal places than its currency has is refused, as is a field that's unknown.
+- An amount with more decimal places than its currency has is refused, even if they're zeros, as is a
+  field that's unknown.
 - A rate has up to 12 decimal places, and a percentage up to 4.
 - A year is refused if an amount or a total is over 10^18 cents, or a margin is too large to state.
 - A seller can't use an invoice number twice, or bill itself.

@@ -34,7 +34,7 @@ test "a mistake in the year is named, and nothing is printed" with scenarios {
     (
       "400000 EUR",
       "400000.001 EUR",
-      `"companies[3].costs[0].amount": must be an amount such as "1200.50 EUR", of at most 10^18 whole cents or the like`,
+      `"companies[3].costs[0].amount": must be an amount such as "1200.50 EUR", of at most 10^18 cents or the like, and no more decimal places than its currency has`,
     ),
     (`"low": 5,`, `"low": 9,`, `"companies[1].range": low must not be above high`),
     (`"low": 5,`, `"low": -100,`, `"companies[1].range": low must be above -100`),

@@ -48,15 +48,25 @@ pub data Money { units: Units, currency: Currency }
 pub fn Money.number(self) -> Text { decimal.text(@units, places(@currency)) }
 
 pub Money is Shown, FromText {
-  misfit = `must be an amount such as "1200.50 EUR", of at most 10^18 whole cents or the like`
+  misfit = `must be an amount such as "1200.50 EUR", of at most 10^18 cents or the like, and no more decimal places than its currency has`
 
   fn text(self) -> Text { "{@number()} {@currency}" }
 
   fn read(text: Str) -> Money? {
     (number, code) = text.cut(' ')
     currency = try Currency.of(Text(try code))
+
+    // Even a zero too many is refused, since "400.000 EUR" may well mean 400,000.
+    if has_more_places(number, places(currency)) { return none }
     Money { units: try Units.of(try decimal.read(number, places(currency))), currency }
   }
+}
+
+// An exponent moves the point, so 1.234e3 has no decimal places.
+fn has_more_places(number: Str, allowed: Places) -> Bool {
+  (digits, exponent) = number.cut(if number.has('E') { 'E' } else { 'e' })
+  (_, fraction) = digits.cut('.')
+  (fraction?.size else 0) - allowed > (exponent?.to_int() else 0)
 }
 
 pub type TwelvePlaces = Decimal(12)
