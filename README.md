@@ -62,16 +62,19 @@ Hosting should have billed its 1,000 USD plus 5%, and the 500 USD at cost, so it
 
 `true_up` takes a [`Year`](src/year.stet) and returns an [`Outcome`](src/outcome.stet). It fails with
 a `Problem` that names what's wrong with the year, or with `TooLarge`. It reads and writes nothing.
+Another Stet project adds it with `stet add THIS_FOLDER/src finance/intercompany`.
 
 ```stet
-import ./intercompany
-import ./year { Year }
+import finance/intercompany
+import finance/intercompany/year { Year }
 
 fn invoices_to_issue(year: Year) -> List<Text> {
   outcome = intercompany.true_up(year)
   outcome.corrections.map(each => "{each.seller} bills {each.buyer} {each.amount}")
 }
 ```
+
+[test/library.sh](test/library.sh) has a whole program that builds a year and calls it.
 
 ## How sure you can be
 

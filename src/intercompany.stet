@@ -1,4 +1,6 @@
 // Adjusts a year's invoices between sister companies until each is within its agreed range.
+pub module
+
 part proofs/intercompany
 
 import ./group { Customer, Group }

@@ -1,18 +1,20 @@
 // One company's margin, and how far it is from its agreed range.
+pub module
+
 must only panic explicitly
 
 import ./money { TooLarge, Units }
 
 // A company's year, in the group's currency. Sales and costs include internal invoices, and
 // `passed_through` is the part of the costs that must earn no markup.
-pub data Books { sales: Units = 0, costs: Units = 0, passed_through: Units = 0 }
+internal data Books { sales: Units = 0, costs: Units = 0, passed_through: Units = 0 }
 
-pub fn Books.profit(self) -> Int { @sales - @costs }
+internal fn Books.profit(self) -> Int { @sales - @costs }
 
 // What a margin is a percentage of.
 pub type Basis = costs | sales
 
-pub fn Books.base(self, basis: Basis) -> Int {
+internal fn Books.base(self, basis: Basis) -> Int {
   match basis {
     :costs => @costs - @passed_through
     :sales => @sales - @passed_through
@@ -25,14 +27,14 @@ pub type Percent = Decimal(4)
 const whole = 1_000_000
 
 // Returns the margin to the nearest 0.0001%, or none if there's no base to earn it on.
-pub fn Books.margin(self, basis: Basis) -> Percent? {
+internal fn Books.margin(self, basis: Basis) -> Percent? {
   claim if succeeds { is_margin(result, @profit(), @base(basis)) }
 
   if @base(basis) <= 0 { return none }
   Percent.units(@profit().mul_div(whole, @base(basis), :half_even) else fail TooLarge {})
 }
 
-pub spec fn is_margin(margin: Percent?, profit: Int, base: Int) -> Bool {
+internal spec fn is_margin(margin: Percent?, profit: Int, base: Int) -> Bool {
   opaque
   percent = margin else return base <= 0
   base > 0 and -base <= 2 * (percent.units * base - profit * 1_000_000) <= base
@@ -45,7 +47,7 @@ pub data Range { on: Basis, low: Percent, high: Percent }
 
 // The rule that claims go by, in exact arithmetic. A company with no base has to break even. If the
 // range is too narrow to hold a whole cent, the first cent above it counts as within it.
-pub spec fn is_within(range: Range, sales: Int, costs: Int, passed_through: Int) -> Bool {
+internal spec fn is_within(range: Range, sales: Int, costs: Int, passed_through: Int) -> Bool {
   opaque
   gross = if range.on == :costs { costs } else { sales }
   base = max(gross - passed_through, 0)
@@ -55,13 +57,13 @@ pub spec fn is_within(range: Range, sales: Int, costs: Int, passed_through: Int)
     and (profit * 1_000_000 <= range.high.units * base or is_first_cent)
 }
 
-pub spec fn Range.holds(self, books: Books) -> Bool {
+internal spec fn Range.holds(self, books: Books) -> Bool {
   is_within(self, books.sales, books.costs, books.passed_through)
 }
 
 // Returns the change in profit that reaches the nearest edge of the range, if the base stays as it
 // is. It's negative for a company that earns too much.
-pub fn Range.gap(self, books: Books) -> i128 {
+internal fn Range.gap(self, books: Books) -> i128 {
   claim (result == 0) == @holds(books)
   claim match @on {
     :costs => is_within(self, books.sales + result, books.costs, books.passed_through)
@@ -77,7 +79,7 @@ pub fn Range.gap(self, books: Books) -> i128 {
 }
 
 // Returns the change in sales that reaches the nearest edge of the range.
-pub fn Range.price_gap(self, books: Books) -> i128 {
+internal fn Range.price_gap(self, books: Books) -> i128 {
   // A company that's within its range is left alone.
   claim if @holds(books) { result == 0 }
 
@@ -102,7 +104,7 @@ pub fn Range.price_gap(self, books: Books) -> i128 {
 }
 
 // The profit on these costs at the top of the range, rounded up to a whole cent.
-pub spec fn Range.highest_markup(self, costs: Int) -> Int {
+internal spec fn Range.highest_markup(self, costs: Int) -> Int {
   denominator = if @on == :costs { 1_000_000 } else { 1_000_000 - @high.units }
   (max(costs, 0) * @high.units).ceil_div(denominator)
 }
@@ -116,7 +118,7 @@ proof fn markup_rises_with_margin(costs: Int, low: Int, high: Int) {
 }
 
 // Returns the most that a company may earn on these costs, if its sales follow them.
-pub fn Range.most_profit_on(self, costs: Int) -> i128 {
+internal fn Range.most_profit_on(self, costs: Int) -> i128 {
   claim if costs >= 0 { result <= @highest_markup(costs) }
 
   match @on {
@@ -136,7 +138,11 @@ fn ceiling(numerator: i128, denominator: Int) -> i128 {
 }
 
 // A passed-through cost adds exactly its own amount to what a company has to bill.
-pub proof fn passed_through_costs_earn_nothing(range: Range, without: Books, with_cost: Books) {
+internal proof fn passed_through_costs_earn_nothing(
+  range: Range,
+  without: Books,
+  with_cost: Books,
+) {
   spec cost = with_cost.passed_through - without.passed_through
 
   require with_cost.costs == without.costs + cost, with_cost.sales == without.sales + cost
@@ -147,7 +153,7 @@ pub proof fn passed_through_costs_earn_nothing(range: Range, without: Books, wit
 
 // If a passed-through cost that wasn't billed leaves a company out of its range, it adds no more
 // than its own amount to the price change.
-pub proof fn unbilled_costs_earn_nothing(range: Range, without: Books, with_cost: Books) {
+internal proof fn unbilled_costs_earn_nothing(range: Range, without: Books, with_cost: Books) {
   spec cost = with_cost.passed_through - without.passed_through
 
   require cost >= 0, with_cost.costs == without.costs + cost, with_cost.sales == without.sales

@@ -1,4 +1,6 @@
 // Amounts of money, and their conversion to and from the group's currency.
+pub module
+
 must only panic explicitly
 
 import decimal
@@ -16,7 +18,7 @@ pub TooLarge is Shown {
   fn text(self) -> Text { "an amount, a total or a margin is too large to work with" }
 }
 
-pub fn fit(amount: i128) -> Units {
+internal fn fit(amount: i128) -> Units {
   claim fails == not (-max_units <= amount <= max_units)
   claim if succeeds { result == amount }
 
@@ -75,14 +77,14 @@ pub type TwelvePlaces = Decimal(12)
 pub type Rate = TwelvePlaces where it > 0, "must be above 0"
 
 // Converts to the group's currency, to the nearest unit.
-pub fn to_group(amount: Money, rate: Rate, group_currency: Currency) -> Units {
+internal fn to_group(amount: Money, rate: Rate, group_currency: Currency) -> Units {
   claim if succeeds { result == exact_to_group(amount, rate.units, group_currency) }
 
   scaled(amount.units, rate.units, rate_scale(amount.currency, group_currency))
 }
 
 // Converts from the group's currency to `currency`, to the nearest unit.
-pub fn from_group(amount: Money, rate: Rate, currency: Currency) -> Money {
+internal fn from_group(amount: Money, rate: Rate, currency: Currency) -> Money {
   claim if succeeds {
     result.currency == currency and result.units == exact_from_group(amount, rate.units, currency)
   }
@@ -106,12 +108,12 @@ fn rate_scale(currency: Currency, group_currency: Currency) -> Int {
 }
 
 // The conversions that claims go by, in exact arithmetic. A rate is in units of 10^-12.
-pub spec fn exact_to_group(amount: Money, rate: Int, group_currency: Currency) -> Int {
+internal spec fn exact_to_group(amount: Money, rate: Int, group_currency: Currency) -> Int {
   opaque
   half_to_even(amount.units * rate, exact_scale(amount.currency, group_currency))
 }
 
-pub spec fn exact_from_group(amount: Money, rate: Int, currency: Currency) -> Int {
+internal spec fn exact_from_group(amount: Money, rate: Int, currency: Currency) -> Int {
   opaque
   half_to_even(amount.units * exact_scale(currency, amount.currency), rate)
 }

@@ -1,8 +1,12 @@
 // What the library returns.
+pub module
+
 import json { Json }
-import ./ledger { Reason }
+import ./ledger
 import ./margins { Basis, Books, Percent, Range }
 import ./money { Currency, Money, fit }
+
+pub type Reason = ledger.Reason
 
 pub data Outcome {
   currency: Currency,             // The group's.
@@ -35,7 +39,7 @@ pub data Figures {
   margin: Percent?,
 }
 
-pub fn Figures.of(books: Books, basis: Basis, currency: Currency) -> Figures {
+internal fn Figures.of(books: Books, basis: Basis, currency: Currency) -> Figures {
   claim if succeeds { result.show(books) and result.add_up(basis, currency) }
 
   Figures {
@@ -47,13 +51,13 @@ pub fn Figures.of(books: Books, basis: Basis, currency: Currency) -> Figures {
   }
 }
 
-pub spec fn Figures.show(self, books: Books) -> Bool {
+internal spec fn Figures.show(self, books: Books) -> Bool {
   @sales.units == books.sales
     and @costs.units == books.costs
     and @passed_through.units == books.passed_through
 }
 
-pub spec fn Figures.add_up(self, basis: Basis, currency: Currency) -> Bool {
+internal spec fn Figures.add_up(self, basis: Basis, currency: Currency) -> Bool {
   gross = if basis == :costs { @costs } else { @sales }
   @sales.currency == currency
     and @costs.currency == currency

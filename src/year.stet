@@ -1,4 +1,6 @@
 // What the finance team supplies, and what can be wrong with it.
+pub module
+
 import json { Json }
 import ./margins { Range }
 import ./money { Currency, Money, Rate }
@@ -53,20 +55,20 @@ pub Problem is Shown {
   }
 }
 
-pub fn Year.rate(self, currency: Currency) -> Rate {
+internal fn Year.rate(self, currency: Currency) -> Rate {
   claim if succeeds { result.units == @exact_rate(currency) }
 
   if currency == @currency { return 1 }
   @rates.get(currency) else fail Problem.missing_rate(currency)
 }
 
-pub fn Year.in_group_currency(self, amount: Money) -> money.Units {
+internal fn Year.in_group_currency(self, amount: Money) -> money.Units {
   claim if succeeds { result == @worth(amount) }
 
   money.to_group(amount, @rate(amount.currency), @currency)
 }
 
-pub fn Year.from_group_currency(self, units: money.Units, currency: Currency) -> Money {
+internal fn Year.from_group_currency(self, units: money.Units, currency: Currency) -> Money {
   claim if succeeds {
     result.currency == currency and result.units == @worth_in(currency, units)
   }
@@ -80,64 +82,64 @@ spec fn Year.exact_rate(self, currency: Currency) -> Int {
 }
 
 // An amount, in units of the group's currency.
-pub spec fn Year.worth(self, amount: Money) -> Int {
+internal spec fn Year.worth(self, amount: Money) -> Int {
   opaque
   money.exact_to_group(amount, @exact_rate(amount.currency), @currency)
 }
 
 // Units of the group's currency, in units of another.
-pub spec fn Year.worth_in(self, currency: Currency, units: money.Units) -> Int {
+internal spec fn Year.worth_in(self, currency: Currency, units: money.Units) -> Int {
   opaque
   money.exact_from_group(Money { units, currency: @currency }, @exact_rate(currency), currency)
 }
 
-pub spec fn Year.outside_sales_of(self, company: Company) -> Int {
+internal spec fn Year.outside_sales_of(self, company: Company) -> Int {
   company.sales.sum(sale => @worth(sale))
 }
 
-pub spec fn Year.outside_costs_of(self, company: Company) -> Int {
+internal spec fn Year.outside_costs_of(self, company: Company) -> Int {
   company.costs.sum(cost => @worth(cost.amount))
 }
 
-pub spec fn Year.marked_costs_of(self, company: Company) -> Int {
+internal spec fn Year.marked_costs_of(self, company: Company) -> Int {
   company.costs.sum(cost => if cost.passed_through { @worth(cost.amount) } else { 0 })
 }
 
-pub spec fn Year.sales_of(self, company: Company) -> Int {
+internal spec fn Year.sales_of(self, company: Company) -> Int {
   @outside_sales_of(company) + @sold(@invoices, company.name)
 }
 
-pub spec fn Year.costs_of(self, company: Company) -> Int {
+internal spec fn Year.costs_of(self, company: Company) -> Int {
   @outside_costs_of(company) + @bought(@invoices, company.name)
 }
 
 // The group's profit, which nothing that's billed inside it can change.
-pub spec fn Year.outside_profit(self, companies: [Company]) -> Int {
+internal spec fn Year.outside_profit(self, companies: [Company]) -> Int {
   companies.sum(company => @outside_sales_of(company) - @outside_costs_of(company))
 }
 
-pub spec fn Year.sold(self, invoices: [Invoice], seller: Str) -> Int {
+internal spec fn Year.sold(self, invoices: [Invoice], seller: Str) -> Int {
   invoices.sum(invoice => if invoice.seller == seller { @worth(invoice.amount) } else { 0 })
 }
 
-pub spec fn Year.bought(self, invoices: [Invoice], buyer: Str) -> Int {
+internal spec fn Year.bought(self, invoices: [Invoice], buyer: Str) -> Int {
   invoices.sum(invoice => if invoice.buyer == buyer { @worth(invoice.amount) } else { 0 })
 }
 
-pub spec fn between(invoices: [Invoice], seller: Str, buyer: Str) -> [Invoice] {
+internal spec fn between(invoices: [Invoice], seller: Str, buyer: Str) -> [Invoice] {
   invoices.filter(invoice => invoice.seller == seller and invoice.buyer == buyer)
 }
 
-pub spec fn Year.total(self, invoices: [Invoice]) -> Int {
+internal spec fn Year.total(self, invoices: [Invoice]) -> Int {
   invoices.sum(invoice => @worth(invoice.amount))
 }
 
-pub spec fn total_as_written(invoices: [Invoice]) -> Int {
+internal spec fn total_as_written(invoices: [Invoice]) -> Int {
   invoices.sum(invoice => invoice.amount.units)
 }
 
 // The currency that all the invoices are in, if there is one.
-pub spec fn shared_currency(invoices: [Invoice]) -> Currency? {
+internal spec fn shared_currency(invoices: [Invoice]) -> Currency? {
   currency = (try invoices.first()).amount.currency
   if invoices.all(invoice => invoice.amount.currency == currency) { currency } else { none }
 }
