@@ -227,12 +227,6 @@ pub proof fn received_rises(
   } by {
     group.members[seller].share_rises(less[at], more[at], buyer)
   }
-
-  sum_le(
-    range_list(0, circle.size),
-    at => group.share(circle[at], less.get(at) else 0, buyer),
-    at => group.share(circle[at], more.get(at) else 0, buyer),
-  )
 }
 
 proof fn one_amount_changes(group: Group, circle: [Size], amounts: [Units], at: Size, to: Units) {

@@ -77,6 +77,7 @@ pub fn at_kept_prices(group: Group, circle: [Size], received: [i128]) -> List<Un
 
   var amounts = circle.map(member => group.members[member].billed)
   for _ in 0..circles.max_rounds {
+    // As the amounts fall, so does what each member has, so none of them ever falls too far.
     invariant are_within_invoices(group, circle, received, amounts)
 
     next = lowered(group, circle, received, amounts)
@@ -87,6 +88,7 @@ pub fn at_kept_prices(group: Group, circle: [Size], received: [i128]) -> List<Un
   amounts
 }
 
+// Lowers all the amounts at once, each to its customers' part of what the member has with them.
 fn lowered(group: Group, circle: [Size], received: [i128], amounts: [Units]) -> List<Units> {
   proved require circles.is_circle_of(group, circle), received.size == group.members.size
   proved require are_within_invoices(group, circle, received, amounts)
@@ -193,6 +195,4 @@ proof fn part_rises(member: Member, less: Int, more: Int) {
   require less <= more
 
   claim exact_part(member, less) <= exact_part(member, more)
-
-  shares.part_and_rest_rise(max(less, 0), max(more, 0), member.billed, member.all_sales())
 }

@@ -71,7 +71,7 @@ pub proof fn share_rises(less: Int, more: Int, weights: [Weight], at: Int) {
   )
 }
 
-pub proof fn part_and_rest_rise(less: Int, more: Int, part: Int, whole: Int) {
+proof fn part_and_rest_rise(less: Int, more: Int, part: Int, whole: Int) {
   require 0 <= less <= more, 0 <= part <= whole
 
   claim nearest(less, part, whole) <= nearest(more, part, whole)
