@@ -8,7 +8,18 @@ Each has been decided as it says here, and the owner may want another answer.
   costs in their invoices. Otherwise what they mark up would depend on those costs.
 - **Is a refund of passed-through costs followed to customers?** Not if it leaves a company's
   passed-through costs below nothing in all. The credit then lowers its customers' base, as any
-  other credit would, and so a cost that cancels such a refund restores their base.
+  other credit would, and so a cost that cancels such a refund restores their base. A refund of 500
+  takes 50 from the profit of a customer at 10% on costs. Following it would leave that profit alone.
+- **Who gains if a supplier's other costs add up to a refund?** It depends on what it billed, since
+  its passed-through costs are followed in full. With 1,000 passed through and 500 refunded, one that
+  billed 1,000 gives the parent the 500. One that billed 400 only raises that to 500, and its
+  customer's base falls by the other 500. It could instead always bill the whole 1,000.
+- **Is a passed-through cost followed through the parent?** No. If the parent is billed 1,000 for
+  one and bills a sister 1,000, the sister marks that up. Following it would spread it over all the
+  parent's sales, as for any other company, and circles could then run through the parent.
+- **Should a circle be solved if it takes over 10,000 rounds?** No, though prices may exist. Where
+  99.9% of a change comes back, they'd multiply a shortfall by 1,000. The report says of such a
+  circle too that a change would keep growing.
 - **May rounding take a credit past what was billed, in the invoices' own currency?** No: rule 5
   comes before the rounding. Such a credit stops at the invoices' total as written, and its amount
   in the group's currency stays as it is.
@@ -17,7 +28,10 @@ Each has been decided as it says here, and the owner may want another answer.
   be marked up, against rule 4. The circle is named as not solved, and the parent balances it.
 - **What if a passed-through cost decides whether a circle's prices, or its passed-through costs,
   come to rest?** The rules for such circles still apply. A company's base there, and its profit, can
-  then be larger or smaller than in the same year without that cost.
+  then be larger or smaller than in the same year without that cost. One cent that can't leave two
+  companies that bill each other 1,000 fills both invoices, and neither is marked up. And where a
+  cost stops a circle from being solved, a customer marks up budgeted prices that would have been
+  credited. The parent could instead pay such a cost directly, so that it never enters the circle.
 
 ## Rules that must always hold
 1. Every correction is one company's income and another's expense, of the same amount in the
@@ -66,7 +80,7 @@ Corrections
   passed-through costs haven't come to rest. A circle never runs through the parent.
 
 Passed-through costs
-- Only outside costs can be marked. They're followed as far as the parent, and no further.
+- Only outside costs can be marked. They aren't followed into the parent's figures, or beyond it.
 - The parent's own are followed to its customers, up to what it billed them.
 - If they haven't come to rest after 10,000 rounds of a circle, as when they can never leave it or
   hardly can, its companies keep their prices.

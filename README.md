@@ -136,7 +136,8 @@ models. One of those is exact, and covers circles that have no solution too:
   leaves out years with a credit note, or a refund of a cost that isn't passed through;
 - that adding a passed-through cost to a year raises nobody's base by more than rounding. This leaves
   out years with a passed-through refund, and a cost that decides whether a circle comes to rest.
-  Rounding can reach some tens of cents in a circle that little leaves, and more if hardly any does;
+  Rounding can reach some tens of cents in a circle that little leaves, and hundreds if hardly any
+  does;
 - that the order of the input changes no amount (rule 6).
 
 A year of 2,000 companies and 500,000 invoices takes about 2 seconds and 400 MB. A circle that can't
