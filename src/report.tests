@@ -18,3 +18,17 @@ test "a circle that wasn't solved is named, without its control characters" {
   expect text(true_up(year)).lines().last()
     == "Prices kept, since a change would keep growing as it went round: A\u{fffd}, B"
 }
+
+test "so is one in which changes shrink, though too slowly to come to rest" {
+  at_cost = on_costs(0, 0)
+  outcome = true_up(
+    year_of(
+      [company("A", at_cost, costs: "1000"), company("B", at_cost)],
+      [("A", "B", "1000"), ("B", "A", "999"), ("B", "Parent", "1")],
+    )
+  )
+  expect outcome.corrections.map(each => "{each.reason} {each.seller}>{each.buyer} {each.amount}")
+    == ["balance A>Parent 999.00 EUR"]
+  expect text(outcome).lines().last()
+    == "Prices kept, since no workable prices were found for this circle: A, B"
+}
