@@ -1,4 +1,5 @@
 import ./intercompany { true_up }
+import ./random_years { any_year }
 import ./samples { company, on_costs, year_of }
 
 test "a year that needs no corrections says so, and a missing margin is a dash" {
@@ -31,4 +32,15 @@ test "so is one in which changes shrink, though too slowly to come to rest" {
     == ["balance A>Parent 999.00 EUR"]
   expect text(outcome).lines().last()
     == "Prices kept, since no workable prices were found for this circle: A, B"
+}
+
+test "whatever stops a circle from being solved, the report says only that" (seed: u64) {
+  outcome = true_up(any_year(seed))
+  lines = text(outcome).lines()
+  for circle in outcome.circles {
+    names = circle.companies.join(", ")
+    expect lines.has("Solved together: {names}") == circle.is_solved
+    expect lines.has("Prices kept, since no workable prices were found for this circle: {names}")
+      != circle.is_solved
+  }
 }
