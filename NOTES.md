@@ -18,8 +18,7 @@ Each has been decided as it says here, and the owner may want another answer.
   one and bills a sister 1,000, the sister marks that up. Following it would spread it over all the
   parent's sales, as for any other company, and circles could then run through the parent.
 - **Should a circle be solved if it takes over 10,000 rounds?** No, though prices may exist. Where
-  99.9% of a change comes back, they'd multiply a shortfall by 1,000. The report says of such a
-  circle too that a change would keep growing.
+  99.9% of a change comes back, they'd multiply a shortfall by 1,000.
 - **May rounding take a credit past what was billed, in the invoices' own currency?** No: rule 5
   comes before the rounding. Such a credit stops at the invoices' total as written, and its amount
   in the group's currency stays as it is.

@@ -17,9 +17,8 @@ pub data Outcome {
 
 pub Outcome is Json
 
-// Companies that bill each other. If a change in price, or the passed-through costs behind one,
-// would keep growing as it went round them, they aren't solved: they keep their prices, and the
-// parent balances each of them.
+// Companies that bill each other. If no workable prices were found for them, they aren't solved:
+// they keep their prices, and the parent balances each of them.
 pub data Circle { companies: List<Text>, is_solved: Bool }
 
 pub data Standing {

@@ -63,7 +63,7 @@ fn circle_notes(outcome: Outcome) -> List<Text> {
     if circle.is_solved {
       "Solved together: {names}\n"
     } else {
-      "Prices kept, since a change would keep growing as it went round: {names}\n"
+      "Prices kept, since no workable prices were found for this circle: {names}\n"
     }
   })
 }

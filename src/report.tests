@@ -17,7 +17,7 @@ test "a circle that wasn't solved is named, without its control characters" {
     ("B", "A\n", "10"),
   ])
   expect text(true_up(year)).lines().last()
-    == "Prices kept, since a change would keep growing as it went round: A\u{fffd}, B"
+    == "Prices kept, since no workable prices were found for this circle: A\u{fffd}, B"
 }
 
 test "so is one in which changes shrink, though too slowly to come to rest" {
