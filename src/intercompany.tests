@@ -13,6 +13,10 @@ fn profits_of(year: Year) -> List<Text> {
   true_up(year).companies.map(each => "{each.name} {each.after.profit.number()}")
 }
 
+fn passed_through_of(year: Year) -> List<Text> {
+  true_up(year).companies.map(each => "{each.name} {each.after.passed_through.number()}")
+}
+
 test "a company within its range is left alone" {
   billed = each("1050", "1075", "1100")
   year = year_of([company("A", cost_plus, costs: "1000")], [("A", "Parent", billed)])
@@ -326,6 +330,34 @@ test "a circle that keeps its prices passes on no more than it billed" {
   expect corrections_of(year) == ["balance A>Parent 985.00 EUR", "balance B>Parent 210.00 EUR"]
   expect outcome.companies.map(each => each.after.passed_through.number())
     == ["1880.00", "1000.00", "20.00", "0.00"]
+}
+
+test "nor more than it has, though that takes hundreds of rounds to find" {
+  // 500 is all that there is, and the quarter is from rounding.
+  range = on_costs(5, 8)
+  year = year_of(
+    [
+      company("A", range, costs: "100"),
+      company("B", range, costs: "200"),
+      company("C", range, passed: "500"),
+    ],
+    [("A", "B", "1000"), ("B", "A", "980"), ("B", "C", "20"), ("C", "A", "10")],
+  )
+  expect true_up(year).circles == [Circle { companies: ["A", "B", "C"], is_solved: false }]
+  expect corrections_of(year)
+    == ["balance A>Parent 119.49 EUR", "balance B>Parent 234.99 EUR", "balance C>Parent 510.50 EUR"]
+  expect passed_through_of(year)[..2] == ["A 500.25", "B 500.25"]
+  expect profits_of(year)[..2] == ["A 29.49", "B 34.99"]
+}
+
+test "the amounts fall for all of 10,000 rounds, and then stay where they are" {
+  // B passes two cents on to C, which passes one on to A. So every two rounds take a cent off both
+  // A's amount and B's.
+  year = year_of(
+    [company("A", cost_plus), company("B", cost_plus), company("C", cost_plus, passed: "500")],
+    [("A", "B", "1000"), ("B", "A", "999.98"), ("B", "C", "0.02"), ("C", "A", "0.01")],
+  )
+  expect passed_through_of(year)[..2] == ["A 949.99", "B 950.00"]
 }
 
 test "a long ring is solved, whichever way its names run" {
