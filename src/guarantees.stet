@@ -1,5 +1,6 @@
 // What `true_up` guarantees, in terms of the year that it's given and the outcome that it returns.
 // None of this runs. The rules are numbered as in NOTES.md.
+import ./circles as circle_order
 import ./group { Group, Member }
 import ./margins
 import ./money { Currency, Units }
@@ -102,6 +103,7 @@ pub spec fn passes_costs_through(group: Group, outcome: Outcome, carried: [Units
       standing.name == member.name
         and passed_through == member.books.passed_through + reached
         and passes_on_its_part(outcome.circles, member, passed_through, carried[at], change)
+        and passes_on_no_more_than_it_has(group, carried, at, passed_through)
         and (change == 0
           or leaves_nothing_to_mark_up(
             member,
@@ -129,6 +131,34 @@ pub spec fn passes_on_its_part(
   is_unsolved = any circle in circles { not circle.is_solved and circle.companies.has(member.name) }
   if carried == customers_part and not is_unsolved { return true }
   is_in_circle and change == 0 and min(customers_part, member.billed) <= carried <= member.billed
+}
+
+// Rule 4. Even there, nobody passes on more than its customers' part, unless the rounds ran out.
+pub spec fn passes_on_no_more_than_it_has(
+  group: Group,
+  carried: [Units],
+  at: Size,
+  passed_through: Int,
+) -> Bool {
+  member = group.members.get(at) else return false
+  (carried.get(at) else 0) <= pass_through.exact_part(member, passed_through) or any start: Start {
+    start.circle.has(at) and ran_out_of_rounds(group, carried, start)
+  }
+}
+
+// A circle's members, and the passed-through costs that reach each company from outside it.
+pub spec data Start { circle: [Size], from_outside: [i128] }
+
+// The circle carries just what's left after 10,000 rounds.
+pub spec fn ran_out_of_rounds(group: Group, carried: [Units], start: Start) -> Bool {
+  opaque
+  Start { circle, from_outside } = start
+  amounts = pass_through.after_all_rounds(group, circle, from_outside)
+  circle_order.is_circle_of(group, circle) and every at, member in circle {
+    carried.get(member) == amounts.get(at)
+      and pass_through.exact_marked(group, member, group.received(carried, member))
+        == pass_through.marked_with(group, circle, from_outside, amounts, member)
+  }
 }
 
 // Rule 4. What customers pay beyond the passed-through costs is what they can mark up. After a

@@ -74,11 +74,13 @@ pub fn at_kept_prices(group: Group, circle: [Size], received: [i128]) -> List<Un
   proved require circles.is_circle_of(group, circle), received.size == group.members.size
 
   claim if succeeds { are_within_invoices(group, circle, received, result) }
+  claim if succeeds { have_fallen(group, circle, received, result) }
 
   var amounts = circle.map(member => group.members[member].billed)
-  for _ in 0..circles.max_rounds {
+  for round in 0..circles.max_rounds {
     // As the amounts fall, so does what each member has, so none of them ever falls too far.
     invariant are_within_invoices(group, circle, received, amounts)
+    invariant amounts == after_rounds(group, circle, received, round)
 
     next = lowered(group, circle, received, amounts)
     if next == amounts { break }
@@ -94,6 +96,7 @@ fn lowered(group: Group, circle: [Size], received: [i128], amounts: [Units]) -> 
   proved require are_within_invoices(group, circle, received, amounts)
 
   claim if succeeds { are_within_invoices(group, circle, received, result) }
+  claim if succeeds { result == after_a_round(group, circle, received, amounts) }
 
   from_circle = circles.shares_within(group, circle, amounts)
   var next = List<Units>()
@@ -141,6 +144,43 @@ pub spec fn are_within_invoices(
 // A member carries its customers' part of its costs as far as its invoices go, and no further.
 pub spec fn is_within_invoices(member: Member, passed_through: Int, carried: Int) -> Bool {
   min(exact_part(member, passed_through), member.billed) <= carried <= member.billed
+}
+
+// Nobody carries more than its customers' part of what it has, unless the rounds ran out.
+pub spec fn have_fallen(group: Group, circle: [Size], received: [i128], amounts: [Units]) -> Bool {
+  amounts == after_all_rounds(group, circle, received) or every at, member in circle {
+    costs = marked_with(group, circle, received, amounts, member)
+    member < group.members.size
+      and at < amounts.size
+      and amounts[at] <= exact_part(group.members[member], costs)
+  }
+}
+
+// The number is the rule's own, so that the claims don't follow a change to `circles.max_rounds`.
+pub spec fn after_all_rounds(group: Group, circle: [Size], received: [i128]) -> [Units] {
+  opaque
+  after_rounds(group, circle, received, 10_000)
+}
+
+spec fn after_rounds(group: Group, circle: [Size], received: [i128], rounds: Int) -> [Units] {
+  claim result.size == circle.size
+
+  if rounds <= 0 {
+    return circle.map(member => group.members.get(member)?.billed else 0)
+  }
+
+  after_a_round(group, circle, received, after_rounds(group, circle, received, rounds - 1))
+}
+
+spec fn after_a_round(group: Group, circle: [Size], received: [i128], amounts: [Units]) -> [Units] {
+  circle.map(member => {
+    part_within_invoices(group, member, marked_with(group, circle, received, amounts, member))
+  })
+}
+
+spec fn part_within_invoices(group: Group, at: Int, passed_through: Int) -> Units {
+  member = group.members.get(at) else return 0
+  Units(min(exact_part(member, passed_through), member.billed))
 }
 
 // A member's passed-through costs, if its circle carries these amounts.

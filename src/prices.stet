@@ -2,7 +2,7 @@
 import ./circles { Order }
 import ./flow { Flow }
 import ./group { Group, Member }
-import ./guarantees
+import ./guarantees { Start }
 import ./ledger { Entry }
 import ./margins { Books }
 import ./money { TooLarge, Units, fit }
@@ -45,6 +45,7 @@ pub fn plan(group: Group) -> Plan {
 
   order = circles.suppliers_first(group)
   var passed = Flow.new(group), prices = Flow.new(group), is_solved = List<Bool>()
+  spec var starts = List<Start>()
   for turn, circle in order.circles {
     invariant passed.has_reached(group, order, turn) and prices.has_reached(group, order, turn)
     invariant is_solved.size == turn
@@ -60,12 +61,22 @@ pub fn plan(group: Group) -> Plan {
         )
     }
 
+    invariant starts.size == turn
+      and every done, start in starts { start.circle == order.circles[done] }
+    invariant every at, its_turn in order.turns {
+      costs = pass_through.exact_marked(group, at, passed.received[at])
+      its_turn >= turn
+        or passed.amounts[at] <= pass_through.exact_part(group.members[at], costs)
+        or guarantees.ran_out_of_rounds(group, passed.amounts, starts[its_turn])
+    }
+
     invariant every at, amount in prices.amounts {
       costs = pass_through.exact_marked(group, at, passed.received[at])
       amount == 0 or is_justified(group.members[at], costs, prices.received[at], amount)
     }
 
     settlement = settle(group, circle, passed.received, prices.received)
+    spec starts.push(Start { circle, from_outside: passed.received })
     passed.settle(group, order, turn, settlement.carried)
     prices.settle(group, order, turn, settlement.changes)
     is_solved.push(settlement.is_solved)
@@ -92,6 +103,7 @@ pub spec fn Plan.marks_nothing_up(self, group: Group) -> Bool {
       costs = @books[at].costs + ledger.expense(@changes, at)
       passed_through == pass_through.exact_marked(group, at, group.received(@carried, at))
         and guarantees.passes_on_its_part(@circles, member, passed_through, @carried[at], change)
+        and guarantees.passes_on_no_more_than_it_has(group, @carried, at, passed_through)
         and (change == 0
           or guarantees.leaves_nothing_to_mark_up(
             member,
@@ -259,6 +271,10 @@ fn settle(group: Group, circle: [Size], passed: [i128], charged: [i128]) -> Sett
         is_settled(member, costs, result.carried[at], change, circle.size, result.is_solved)
           and (change == 0 or is_justified(member, costs, charged[position] + from_circle, change))
       }
+  }
+
+  claim if succeeds {
+    pass_through.have_fallen(group, circle, passed, result.carried)
   }
 
   no_changes = List.filled(circle.size, Units(0))
