@@ -487,3 +487,93 @@ test "a whole price change may be too large to book, if the customers' part isn'
   )
   expect corrections_of(year)[0] == "price A>Parent 99000000000000.00 EUR"
 }
+
+// With no refund, these are at exactly 5% and 10%, and Platform earns 205.
+fn year_with_refund(
+  refund: Str,
+  costs: Str = "1000",
+  sales: Str = "0",
+  to_platform: Str = "1050",
+  to_parent: Str = "4255",
+) -> Year {
+  year_of(
+    [
+      company("Hosting", on_costs(5, 5), costs: costs, sales: sales, passed: refund),
+      company("Platform", on_costs(10, 10), costs: "1000", passed: "2000"),
+    ],
+    [("Hosting", "Platform", to_platform), ("Platform", "Parent", to_parent)],
+  )
+}
+
+test "a refund of passed-through costs leaves a customer's margin alone" {
+  expect corrections_of(year_with_refund("0")) == []
+
+  year = year_with_refund("-500")
+  expect profits_of(year) == ["Hosting 50.00", "Parent -3755.00", "Platform 205.00"]
+  expect corrections_of(year)
+    == ["price Hosting>Platform -500.00 EUR", "price Platform>Parent -500.00 EUR"]
+  expect passed_through_of(year)[2] == "Platform 1500.00"
+}
+
+test "so does one that was already credited during the year" {
+  year = year_with_refund("-500", to_platform: "550", to_parent: "3755")
+  expect corrections_of(year) == []
+  expect (passed_through_of(year)[2], profits_of(year)[2])
+    == ("Platform 1500.00", "Platform 205.00")
+}
+
+test "a refund is followed only as far as it can be credited" {
+  year = year_with_refund("-2000")
+  expect corrections_of(year) == [
+    "price Hosting>Platform -1050.00 EUR",
+    "price Platform>Parent -1050.00 EUR",
+    "balance Hosting>Parent -950.00 EUR",
+  ]
+  expect (passed_through_of(year)[2], profits_of(year)[2]) == ("Platform 950.00", "Platform 205.00")
+}
+
+test "what's cut off a credit comes off the refund first, down to nothing" {
+  (costs, to_parent, balance, passed, profit) = each(
+    ("100", "-1144.50", "-395.00", "1895.00", "110.50"),
+    ("-100", "-1155.00", "-600.00", "2000.00", "100.00"),
+  )
+  year = year_with_refund("-500", costs: costs)
+  expect corrections_of(year) == [
+    "price Hosting>Platform -1050.00 EUR",
+    "price Platform>Parent {to_parent} EUR",
+    "balance Hosting>Parent {balance} EUR",
+  ]
+  expect passed_through_of(year)[2] == "Platform {passed}"
+  expect profits_of(year)[2] == "Platform {profit}"
+  expect profits_of(year_with_refund("0", costs: costs))[2] == "Platform {profit}"
+}
+
+test "a refund is spread over outside sales too, and half a cent goes away from zero" {
+  refund = each("-500", "-499.99")
+  year = year_with_refund(refund, costs: "2000", sales: "1050")
+  expect corrections_of(year) == [
+    "price Hosting>Platform -250.00 EUR",
+    "price Platform>Parent -250.00 EUR",
+    "balance Hosting>Parent {if refund == "-500" { "-250.00" } else { "-249.99" }} EUR",
+  ]
+  expect (passed_through_of(year)[2], profits_of(year)[2])
+    == ("Platform 1750.00", "Platform 205.00")
+}
+
+test "it's followed down a chain, and takes passed-through costs below nothing" {
+  exact = on_costs(10, 10)
+  year = year_of(
+    [company("A", exact, costs: "1000", passed: "-500"), company("B", exact), company("C", exact)],
+    [("A", "B", "1100"), ("B", "C", "1210"), ("C", "Parent", "1331")],
+  )
+  expect passed_through_of(year) == ["A -500.00", "B -500.00", "C -500.00", "Parent 0.00"]
+  expect profits_of(year) == ["A 100.00", "B 110.00", "C 121.00", "Parent -831.00"]
+}
+
+test "the parent passes on no refund" {
+  year = year_of(
+    [company("A", cost_plus), company("Parent", none, passed: "-60")],
+    [("Parent", "A", "100"), ("A", "Parent", "105")],
+  )
+  expect passed_through_of(year) == ["A 0.00", "Parent -60.00"]
+}
