@@ -100,18 +100,17 @@ pub spec fn passes_costs_through(group: Group, outcome: Outcome, carried: [Units
       passed_through = standing.before.passed_through.units
       reached = if at == group.parent { 0 } else { group.received(carried, at) }
       change = price_change(outcome.corrections, member.name)
+      costs = standing.before_own.costs.units
       standing.name == member.name
         and passed_through == member.books.passed_through + reached
         and passes_on_its_part(outcome.circles, member, passed_through, carried[at], change)
         and passes_on_no_more_than_it_has(group, carried, at, passed_through)
+        and passes_on_its_refund(outcome.circles, member, passed_through, carried[at], change)
         and (change == 0
-          or leaves_nothing_to_mark_up(
-            member,
-            standing.before_own.costs.units,
-            passed_through,
-            carried[at],
-            change,
-          ))
+          or leaves_nothing_to_mark_up(member, costs, passed_through, carried[at], change))
+        and (change == 0
+          or holds_back_refund(outcome.circles, member, passed_through, carried[at])
+          or takes_no_margin_away(member, costs, passed_through, carried[at], change))
         and is_shared_alike(group, outcome.corrections, member, change)
     }
 }
@@ -127,10 +126,18 @@ pub spec fn passes_on_its_part(
   change: Int,
 ) -> Bool {
   customers_part = pass_through.exact_part(member, passed_through)
-  is_in_circle = any circle in circles { circle.companies.has(member.name) }
-  is_unsolved = any circle in circles { not circle.is_solved and circle.companies.has(member.name) }
-  if carried == customers_part and not is_unsolved { return true }
-  is_in_circle and change == 0 and min(customers_part, member.billed) <= carried <= member.billed
+  if max(carried, 0) == customers_part and not is_unsolved(circles, member) { return true }
+  is_in_circle(circles, member)
+    and change == 0
+    and min(customers_part, member.billed) <= carried <= member.billed
+}
+
+spec fn is_in_circle(circles: [Circle], member: Member) -> Bool {
+  any circle in circles { circle.companies.has(member.name) }
+}
+
+spec fn is_unsolved(circles: [Circle], member: Member) -> Bool {
+  any circle in circles { not circle.is_solved and circle.companies.has(member.name) }
 }
 
 // Rule 4. Even there, nobody passes on more than its customers' part, unless the rounds ran out.
@@ -161,9 +168,39 @@ pub spec fn ran_out_of_rounds(group: Group, carried: [Units], start: Start) -> B
   }
 }
 
+// Rule 4. If its passed-through costs add up to a refund, a company passes on its customers' part
+// of that, or less if it has credited all that it billed. In a circle, it passes on that part or
+// none.
+pub spec fn passes_on_its_refund(
+  circles: [Circle],
+  member: Member,
+  passed_through: Int,
+  carried: Int,
+  change: Int,
+) -> Bool {
+  refund = pass_through.exact_refund(member, passed_through)
+  passed_on = min(carried, 0)
+  passed_on == refund or if is_in_circle(circles, member) {
+    passed_on == 0
+  } else {
+    change == -member.billed and passed_on >= refund
+  }
+}
+
+// Only a company in a circle may credit a refund that isn't followed.
+pub spec fn holds_back_refund(
+  circles: [Circle],
+  member: Member,
+  passed_through: Int,
+  carried: Int,
+) -> Bool {
+  is_in_circle(circles, member) and passed_through < 0 and carried == 0
+}
+
 // Rule 4. What customers pay beyond the passed-through costs is what they can mark up. After a
 // price change it's at most a cent over their part of the seller's other costs, its highest markup
-// on those, and its refunds to buyers that it credited more than it billed.
+// on those, and its refunds to buyers that it credited more than it billed. So nobody marks up a
+// cost, or a refund that a credit was too small to bring them.
 pub spec fn leaves_nothing_to_mark_up(
   member: Member,
   costs: Int,
@@ -176,9 +213,29 @@ pub spec fn leaves_nothing_to_mark_up(
   range = member.range else return false
   all_sales = member.billed + max(member.outside_sales, 0)
   refunds = all_sales - member.books.sales
-  own = costs - max(passed_through, 0) + range.highest_markup(costs - passed_through) + refunds
+  followed = if carried < 0 { passed_through } else { max(passed_through, 0) }
+  own = costs - followed + range.highest_markup(costs - passed_through) + refunds
   beyond = member.billed + change - carried
   beyond <= 0 or (beyond - 1) * all_sales <= own * member.billed
+}
+
+// Rule 4. Nor is it more than a cent under their part of the same with the seller's lowest markup,
+// so a refund takes no margin from them.
+pub spec fn takes_no_margin_away(
+  member: Member,
+  costs: Int,
+  passed_through: Int,
+  carried: Int,
+  change: Int,
+) -> Bool {
+  opaque
+
+  range = member.range else return false
+  all_sales = member.billed + max(member.outside_sales, 0)
+  refunds = all_sales - member.books.sales
+  own = costs - passed_through + range.lowest_markup(costs - passed_through) + refunds
+  beyond = member.billed + change - carried
+  (beyond + 1) * all_sales >= own * member.billed
 }
 
 // Rule 4. A price change is shared among the customers just as passed-through costs are.

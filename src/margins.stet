@@ -109,6 +109,12 @@ internal spec fn Range.highest_markup(self, costs: Int) -> Int {
   (max(costs, 0) * @high.units).ceil_div(denominator)
 }
 
+// The same at the bottom of the range.
+internal spec fn Range.lowest_markup(self, costs: Int) -> Int {
+  denominator = if @on == :costs { 1_000_000 } else { 1_000_000 - @low.units }
+  (max(costs, 0) * @low.units).ceil_div(denominator)
+}
+
 proof fn markup_rises_with_margin(costs: Int, low: Int, high: Int) {
   require costs >= 0, low <= high < 1_000_000
 

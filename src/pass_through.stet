@@ -231,6 +231,18 @@ pub spec fn exact_part(member: Member, passed_through: Int) -> Int {
   if member.range is none { min(part, member.billed) } else { part }
 }
 
+// The internal customers' part of a member's passed-through costs, if those add up to a refund. The
+// parent passes none on.
+pub spec fn exact_refund(member: Member, passed_through: Int) -> Int {
+  opaque
+
+  claim result <= 0 and (result == 0 or passed_through < 0)
+
+  if member.range is none { return 0 }
+  all_sales = member.billed + max(member.outside_sales, 0)
+  shares.nearest(min(passed_through, 0), member.billed, all_sales)
+}
+
 proof fn part_rises(member: Member, less: Int, more: Int) {
   require less <= more
 

@@ -99,19 +99,18 @@ pub spec fn Plan.marks_nothing_up(self, group: Group) -> Bool {
     })
     and every at, member in group.members {
       change = ledger.income(@changes, at)
+      carried = @carried[at]
       passed_through = @books[at].passed_through
       costs = @books[at].costs + ledger.expense(@changes, at)
       passed_through == pass_through.exact_marked(group, at, group.received(@carried, at))
-        and guarantees.passes_on_its_part(@circles, member, passed_through, @carried[at], change)
+        and guarantees.passes_on_its_part(@circles, member, passed_through, carried, change)
         and guarantees.passes_on_no_more_than_it_has(group, @carried, at, passed_through)
+        and guarantees.passes_on_its_refund(@circles, member, passed_through, carried, change)
         and (change == 0
-          or guarantees.leaves_nothing_to_mark_up(
-            member,
-            costs,
-            passed_through,
-            @carried[at],
-            change,
-          ))
+          or guarantees.leaves_nothing_to_mark_up(member, costs, passed_through, carried, change))
+        and (change == 0
+          or guarantees.holds_back_refund(@circles, member, passed_through, carried)
+          or guarantees.takes_no_margin_away(member, costs, passed_through, carried, change))
     }
 }
 

@@ -240,6 +240,33 @@ test "a passed-through cost adds to nobody's base, whoever sells outside" (
   }
 }
 
+// Each company's range has no width, so that none can absorb a refund.
+fn expect_no_base_to_move(take year: Year, bearer: Int, refund: Int) {
+  for edit company in year.companies[..parent] {
+    company.costs[0].amount.units = company.costs[0].amount.units.abs()
+    if edit company.range is some(range) { range = Range { ..range, high: range.low } }
+  }
+
+  without = true_up(year)
+  add_passed_through(edit year, bearer, -refund)
+  for at, standing in true_up(year).companies[..parent] {
+    // No correction reaches outside sales, so a margin on those moves as it does for a cost.
+    if standing.range?.on == :costs or outside_sales(year, year.companies[at]) <= 0 {
+      expect (base_of(standing) - base_of(without.companies[at])).abs() <= 10  // For rounding.
+    }
+  }
+}
+
+test "a passed-through refund moves nobody's base down a chain, however little can be credited" (
+  seed: u64,
+  bearer: u8,
+  refund: u32,
+) {
+  var year = tame_year(seed)
+  year.invoices.retain(each => each.seller < each.buyer or each.seller == "Parent")
+  expect_no_base_to_move(year, bearer % parent, refund)
+}
+
 fn expect_no_base_to_grow(take year: Year, bearer: Int, cost: Int) {
   for edit company in year.companies {
     company.costs[1].amount.units = company.costs[1].amount.units.abs()
