@@ -18,8 +18,9 @@ pub data Model {
   passed: List<Int>,
   corrections: List<Text> = [],
   circles: List<Circle> = [],
-  endless: List<Int> = [],  // The companies whose passed-through costs never come to rest.
-  rounds: Int = 0,          // How many it took, in all, for the circles to come to rest.
+  endless: List<Int> = [],    // The companies whose passed-through costs never come to rest.
+  held_back: List<Int> = [],  // Those of circles that pass on no refund.
+  rounds: Int = 0,            // How many it took, in all, for the circles to come to rest.
 }
 
 // The program goes round a circle one company at a time, which takes fewer rounds than the model's
@@ -137,8 +138,14 @@ fn Model.settle(edit self, circle: [Int], outcome: Outcome) -> Bool {
     if at == parent { min(part, @owed[at].sum()) } else { part }
   })
 
+  if circle.size > 1 { @held_back.extend(circle) }
   var kept = filled
-  if rested is some((carried, rounds)) {
+  if rested is some((costs, rounds)) {
+    var carried = costs
+    if circle is [only] and only != parent and @passed[only] < 0 {
+      carried[only] = Int(min(@internal_part(only, @passed[only]) + @cut_off(only, 0), 0))
+    }
+
     if circle.size > 1 { @rounds += rounds }
     is_said_solved =
       outcome.circles.has(Circle { companies: circle.map(at => names[at]), is_solved: true })
@@ -203,12 +210,25 @@ fn costs_in_base(range: Range) -> (Int, Int) {
 }
 
 fn Model.price_change(self, at: Int, carried: Int, received: Int) -> i128 {
+  max(@full_change(at, received), -@largest_credit(at, carried))
+}
+
+fn Model.largest_credit(self, at: Int, carried: Int) -> Int {
+  max(@owed[at].sum() - max(carried, 0), 0)
+}
+
+// By how much a credit would be more than was billed.
+fn Model.cut_off(self, at: Int, received: Int) -> i128 {
+  max(-@full_change(at, received) - @owed[at].sum(), 0)
+}
+
+fn Model.full_change(self, at: Int, received: Int) -> i128 {
   range = @ranges[at] else return 0
   costs = @costs[at] + received
   if shortfall(range, @sales[at], costs, @passed[at]) == 0 { return 0 }
   profit = @sales[at] - costs
   target = nearest_allowed(range, profit, costs - @passed[at], costs_in_base(range))
-  max(@internal_part(at, target - profit), min(carried - @owed[at].sum(), 0))
+  @internal_part(at, target - profit)
 }
 
 // Returns whether any prices will do.
@@ -217,7 +237,8 @@ fn Model.change_prices(edit self, circle: [Int], carried: [Int; 6], limit: Int) 
     @price_change(at, carried[at], received)
   }) else return false
 
-  is_used_up = circle.any(at => changes[at] < 0 and changes[at] == carried[at] - @owed[at].sum())
+  is_used_up =
+    circle.any(at => changes[at] < 0 and changes[at] == -@largest_credit(at, carried[at]))
   if is_used_up and @keeps_growing(circle, limit) { return false }
 
   if circle.size > 1 { @rounds += rounds }

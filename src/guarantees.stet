@@ -180,11 +180,12 @@ pub spec fn passes_on_its_refund(
 ) -> Bool {
   refund = pass_through.exact_refund(member, passed_through)
   passed_on = min(carried, 0)
-  passed_on == refund or if is_in_circle(circles, member) {
-    passed_on == 0
-  } else {
-    change == -member.billed and passed_on >= refund
-  }
+  passed_on == refund
+    or if is_in_circle(circles, member) {
+      passed_on == 0
+    } else {
+      change == -member.billed and passed_on >= refund
+    }
 }
 
 // Only a company in a circle may credit a refund that isn't followed.

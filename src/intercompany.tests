@@ -570,6 +570,16 @@ test "it's followed down a chain, and takes passed-through costs below nothing" 
   expect profits_of(year) == ["A 100.00", "B 110.00", "C 121.00", "Parent -831.00"]
 }
 
+test "a margin on sales leaves out the whole refund, even what couldn't be credited" {
+  // A's base is its sales of nothing less the refund. B's is still the 125 for A's own work.
+  year = year_of(
+    [company("A", on_sales(20, 20), costs: "100", passed: "-500"), company("B", on_costs(10, 10))],
+    [("A", "B", "125"), ("B", "Parent", "137.50")],
+  )
+  expect passed_through_of(year) == ["A -500.00", "B -125.00", "Parent 0.00"]
+  expect profits_of(year) == ["A 100.00", "B 12.50", "Parent 287.50"]
+}
+
 test "the parent passes on no refund" {
   year = year_of(
     [company("A", cost_plus), company("Parent", none, passed: "-60")],

@@ -89,6 +89,7 @@ internal fn Range.price_gap(self, books: Books) -> i128 {
   }
 
   claim result == 0 or books.profit() + result <= @highest_markup(books.base(:costs))
+  claim result == 0 or books.profit() + result >= @lowest_markup(books.base(:costs))
 
   gap = @gap(books)
   if gap == 0 or @on == :costs { return gap }

@@ -224,15 +224,22 @@ pub fn internal_part(member: Member, passed_through: Units) -> Units {
 pub spec fn exact_part(member: Member, passed_through: Int) -> Int {
   opaque
 
-  claim result >= 0
+  claim result >= 0 and (result == 0 or passed_through > 0)
 
   all_sales = member.billed + max(member.outside_sales, 0)
   part = shares.nearest(max(passed_through, 0), member.billed, all_sales)
   if member.range is none { min(part, member.billed) } else { part }
 }
 
-// The internal customers' part of a member's passed-through costs, if those add up to a refund. The
-// parent passes none on.
+// Returns the internal customers' part of a member's passed-through costs, if those add up to a
+// refund. The parent passes none on.
+pub fn refund_part(member: Member, passed_through: Units) -> Units {
+  claim result == exact_refund(member, passed_through)
+
+  if passed_through >= 0 or member.range is none { return 0 }
+  Units(member.customers_part(passed_through))
+}
+
 pub spec fn exact_refund(member: Member, passed_through: Int) -> Int {
   opaque
 

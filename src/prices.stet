@@ -72,7 +72,16 @@ pub fn plan(group: Group) -> Plan {
 
     invariant every at, amount in prices.amounts {
       costs = pass_through.exact_marked(group, at, passed.received[at])
-      amount == 0 or is_justified(group.members[at], costs, prices.received[at], amount)
+      is_in_circle = order.circles[order.turns[at]].size > 1
+      amount == 0
+        or is_justified(
+          group.members[at],
+          costs,
+          prices.received[at],
+          passed.amounts[at],
+          amount,
+          is_in_circle,
+        )
     }
 
     settlement = settle(group, circle, passed.received, prices.received)
@@ -123,24 +132,51 @@ spec fn is_settled(
   is_solved: Bool,
 ) -> Bool {
   opaque
-  (is_solved and carried == pass_through.exact_part(member, passed_through))
+  (is_solved and is_carried(member, passed_through, carried, change, circle_size > 1))
     or (circle_size > 1
       and change == 0
       and pass_through.is_within_invoices(member, passed_through, carried))
 }
 
+// A member carries its customers' part of its costs or of its refund. Only a circle holds a refund
+// back, and only a credit of all that was billed makes one smaller.
+spec fn is_carried(
+  member: Member,
+  passed_through: Int,
+  carried: Int,
+  change: Int,
+  is_in_circle: Bool,
+) -> Bool {
+  part = pass_through.exact_part(member, passed_through)
+  refund = pass_through.exact_refund(member, passed_through)
+  carried == part + refund
+    or if is_in_circle {
+      carried == part
+    } else {
+      change == -member.billed and refund < carried <= 0
+    }
+}
+
 // A member may change its prices by `amount`, once its suppliers have added `charged` to its costs.
-spec fn is_justified(member: Member, passed_through: Int, charged: Int, amount: Int) -> Bool {
+spec fn is_justified(
+  member: Member,
+  passed_through: Int,
+  charged: Int,
+  carried: Int,
+  amount: Int,
+  may_hold_back: Bool,
+) -> Bool {
   opaque
 
   claim if result { member.range is not none and amount >= -member.billed }
 
   range = member.range else return false
   costs = member.books.costs + charged
-  carried = pass_through.exact_part(member, passed_through)
   not margins.is_within(range, member.books.sales, costs, passed_through)
     and amount >= -member.billed
     and guarantees.leaves_nothing_to_mark_up(member, costs, passed_through, carried, amount)
+    and ((may_hold_back and passed_through < 0 and carried == 0)
+      or guarantees.takes_no_margin_away(member, costs, passed_through, carried, amount))
 }
 
 // Returns the circles of two or more members.
@@ -149,7 +185,7 @@ fn named_circles(group: Group, order: Order, is_solved: [Bool]) -> List<Circle> 
 
   claim every at, turn in order.turns {
     name = group.members[at].name
-    (order.circles[turn].size <= 1 or any circle in result { circle.companies.has(name) })
+    (order.circles[turn].size > 1) == (any circle in result { circle.companies.has(name) })
       and every circle in result {
         if circle.companies.has(name) { circle.is_solved == is_solved[turn] }
       }
@@ -266,9 +302,10 @@ fn settle(group: Group, circle: [Size], passed: [i128], charged: [i128]) -> Sett
         member = group.members[position]
         costs = pass_through.marked_with(group, circle, passed, result.carried, position)
         change = result.changes[at]
-        from_circle = circles.received_from(group, circle, result.changes, position)
-        is_settled(member, costs, result.carried[at], change, circle.size, result.is_solved)
-          and (change == 0 or is_justified(member, costs, charged[position] + from_circle, change))
+        carried = result.carried[at]
+        total = charged[position] + circles.received_from(group, circle, result.changes, position)
+        is_settled(member, costs, carried, change, circle.size, result.is_solved)
+          and (change == 0 or is_justified(member, costs, total, carried, change, circle.size > 1))
       }
   }
 
@@ -280,6 +317,11 @@ fn settle(group: Group, circle: [Size], passed: [i128], charged: [i128]) -> Sett
   if pass_through.in_full(group, circle, passed) is some(carried) {
     marked = pass_through.marked_in(group, circle, passed, carried)
     if solve_prices(group, circle, marked, charged) is some(changes) {
+      if circle is [only] {
+        amount = amount_carried(group.members[only], marked[only], charged[only])
+        return Settlement { carried: [amount], changes, is_solved: true }
+      }
+
       return Settlement { carried, changes, is_solved: true }
     }
 
@@ -322,7 +364,7 @@ fn solve_prices(
   claim if succeeds and result is some(amounts) {
     amounts.size == circle.size and every at, member in circle {
       total = charged[member] + circles.received_from(group, circle, amounts, member)
-      amounts[at] == 0 or is_justified(group.members[member], marked[member], total, amounts[at])
+      is_wanted(group.members[member], marked[member], total, amounts[at])
     }
   }
 
@@ -343,12 +385,38 @@ fn solve_prices(
 }
 
 fn wanted_change(member: Member, passed_through: Units, charged: i128) -> Units {
-  claim if succeeds {
-    result == 0 or is_justified(member, passed_through, charged, result)
-  }
+  claim if succeeds { is_wanted(member, passed_through, charged, result) }
 
   costs = fit(member.books.costs + charged)
   price_change(member, Books { sales: member.books.sales, costs, passed_through })
+}
+
+// A member's change suits it if it passes on its refund, and in a circle if it holds that back.
+spec fn is_wanted(member: Member, passed_through: Units, charged: Int, change: Int) -> Bool {
+  opaque
+  costs = Units.of(member.books.costs + charged) else return false
+  part = pass_through.exact_part(member, passed_through)
+  carried =
+    part + refund_passed_on(member, Books { sales: member.books.sales, costs, passed_through })
+  is_carried(member, passed_through, carried, change, false)
+    and (change == 0
+      or (is_justified(member, passed_through, charged, carried, change, false)
+        and is_justified(member, passed_through, charged, part, change, true)))
+}
+
+// Returns how much of a member's internal sales is passed-through cost, once it has changed its
+// prices. It's negative for a refund.
+fn amount_carried(member: Member, passed_through: Units, charged: i128) -> Units {
+  costs = fit(member.books.costs + charged)
+  if passed_through >= 0 { return pass_through.internal_part(member, passed_through) }
+  refund_passed_on(member, Books { sales: member.books.sales, costs, passed_through })
+}
+
+// What a credit can't carry goes to the parent, so that much of a refund never reaches customers.
+fn refund_passed_on(member: Member, books: Books) -> Units {
+  range = member.range else return 0
+  cut_off = max(-member.billed - member.customers_part(range.price_gap(books)), 0)
+  Units(min(pass_through.refund_part(member, books.passed_through) + cut_off, 0))
 }
 
 // Whether a change in price can keep growing as it goes round the circle and is marked up.
@@ -380,9 +448,24 @@ fn price_change(member: Member, books: Books) -> Units {
     guarantees.leaves_nothing_to_mark_up(member, books.costs, books.passed_through, carried, result)
   }
 
+  // Nor does it take any margin from them, if its refund is passed on.
+  claim if succeeds and books.sales == member.books.sales {
+    carried =
+      pass_through.exact_part(member, books.passed_through) + refund_passed_on(member, books)
+    is_carried(member, books.passed_through, carried, result, false)
+      and (result == 0
+        or (guarantees.leaves_nothing_to_mark_up(
+          member, books.costs, books.passed_through, carried, result,
+        )
+          and guarantees.takes_no_margin_away(
+            member, books.costs, books.passed_through, carried, result,
+          )))
+  }
+
   range = member.range else return 0
   if member.customers.is_empty() { return 0 }
   proof part_is_for_own_costs(member, books, range.price_gap(books))
+  proof refund_moves_no_margin(member, books, range.price_gap(books))
   customers_part = member.customers_part(range.price_gap(books))
   fit(max(customers_part, -largest_credit(member, books.passed_through)))
 }
@@ -436,4 +519,36 @@ proof fn part_is_for_own_costs(member: Member, books: Books, gap: Int) {
       and books.profit() + gap <= range.highest_markup(books.base(:costs)) {
     guarantees.leaves_nothing_to_mark_up(member, books.costs, books.passed_through, carried, change)
   }
+}
+
+// If a gap leaves a member between its lowest and highest markups, so does its customers' part of
+// it, whether or not their credit is cut short.
+proof fn refund_moves_no_margin(member: Member, books: Books, gap: Int) {
+  require member.billed > 0
+
+  spec whole = member.all_sales()
+  spec wanted = shares.nearest(gap, member.billed, whole)
+  spec part = shares.nearest(books.passed_through, member.billed, whole)
+  spec change = max(wanted, -max(member.billed - max(part, 0), 0))
+  spec carried = if part < 0 { min(part + change - wanted, 0) } else { part }
+  spec profit = books.profit() + gap
+
+  claim if books.sales == member.books.sales
+      and member.range is some(range)
+      and range.lowest_markup(books.base(:costs))
+        <= profit
+        <= range.highest_markup(books.base(:costs)) {
+    guarantees.takes_no_margin_away(member, books.costs, books.passed_through, carried, change)
+      and (carried >= 0
+        or guarantees.leaves_nothing_to_mark_up(
+          member, books.costs, books.passed_through, carried, change,
+        ))
+  }
+
+  spec beyond = member.billed + wanted - part
+  spec rest = whole + gap - books.passed_through
+  prove (beyond - 1) * whole <= rest * member.billed <= (beyond + 1) * whole
+  prove member.billed + change - carried >= beyond
+  prove carried >= 0 or member.billed + change - carried == beyond
+  prove (member.billed + change - carried + 1) * whole >= rest * member.billed
 }

@@ -249,9 +249,15 @@ fn expect_no_base_to_move(take year: Year, bearer: Int, refund: Int) {
 
   without = true_up(year)
   add_passed_through(edit year, bearer, -refund)
-  for at, standing in true_up(year).companies[..parent] {
-    // No correction reaches outside sales, so a margin on those moves as it does for a cost.
-    if standing.range?.on == :costs or outside_sales(year, year.companies[at]) <= 0 {
+  outcome = true_up(year)
+  for at, standing in outcome.companies[..parent] {
+    // A margin on sales moves with any part of a refund that its company's credits don't carry: the
+    // part for outside sales, and what's beyond all that it billed. See NOTES.md.
+    own = outcome.corrections.filter(each => each.seller == standing.name and each.reason == :price)
+    is_all_credited =
+      own.sum(each => each.group_amount.units) == -internal_sales(year, standing.name)
+    if standing.range?.on == :costs
+        or (outside_sales(year, year.companies[at]) <= 0 and not is_all_credited) {
       expect (base_of(standing) - base_of(without.companies[at])).abs() <= 10  // For rounding.
     }
   }
@@ -299,9 +305,10 @@ test "a year in which the cost takes a circle past the limit on rounds" {
   expect_no_base_to_grow(any_year(9_437_936_236_597_858_751), 0, 68_013_942)
 }
 
-// The model works in floats on all the companies at once, and knows nothing of order or circles. It
-// returns each one's passed-through costs, price change and profit.
-fn model(year: Year) -> List<(F64, F64, F64)> {
+// The model works in floats on all the companies at once, and knows nothing of order or circles,
+// apart from being told who passes on no refund. It returns each one's passed-through costs, price
+// change and profit.
+fn model(year: Year, held_back: [Int]) -> List<(F64, F64, F64)> {
   internal = names.map(seller => F64(names.sum(buyer => billed(year, seller, buyer))))
   share = names.map(seller => names.map(buyer => F64(billed(year, seller, buyer))))
   opening = year.companies.map(company => sales_and_costs(year, company, []))
@@ -335,6 +342,11 @@ fn model(year: Year) -> List<(F64, F64, F64)> {
 
       part = (wanted - unadjusted) * internal[at] / (internal[at] + outside)
       change[at] = max(part, min(carried[at] - internal[at], 0.0))
+      if passed[at] < 0.0 and not held_back.has(at) {
+        refund = passed[at] * internal[at] / (internal[at] + outside)
+        carried[at] = min(refund + change[at] - part, 0.0)
+      }
+
       base = match range.on {
         :costs => own_costs
         :sales => max(F64(opening[at].0) + change[at] - passed[at], 0.0)
@@ -351,7 +363,7 @@ test "agrees with the model to within a few cents" (seed: u64) {
   year = tame_year(seed)
   outcome = true_up(year)
   expect outcome.circles.all(circle => circle.is_solved)
-  for at, (passed, change, profit) in model(year) {
+  for at, (passed, change, profit) in model(year, exact_model.model_of(year, outcome).held_back) {
     after = outcome.companies[at].after
     own = outcome.corrections.filter(each => each.seller == names[at] and each.reason == :price)
     expect (F64(after.passed_through.units) - passed).abs() <= 10.0
