@@ -587,3 +587,98 @@ test "the parent passes on no refund" {
   )
   expect passed_through_of(year) == ["A 0.00", "Parent -60.00"]
 }
+
+// With no refund, both are at exactly 10%: A earns 144 and B earns 200.
+fn circle_with_refund(
+  refund: Str,
+  a_to_b: Str = "1584",
+  b_to: (Str, Str) = ("440", "1760"),
+) -> Year {
+  exact = on_costs(10, 10)
+  year_of(
+    [company("A", exact, costs: "1000", passed: refund), company("B", exact, costs: "416")],
+    [("A", "B", a_to_b), ("B", "A", b_to.0), ("B", "Parent", b_to.1)],
+  )
+}
+
+test "a refund is followed round a circle" {
+  expect corrections_of(circle_with_refund("0")) == []
+
+  year = circle_with_refund("-400")
+  expect profits_of(year) == ["A 144.00", "B 200.00", "Parent -1360.00"]
+  expect true_up(year).circles == [Circle { companies: ["A", "B"], is_solved: true }]
+  expect corrections_of(year)
+    == ["price A>B -500.00 EUR", "price B>Parent -400.00 EUR", "price B>A -100.00 EUR"]
+  expect passed_through_of(year) == ["A -500.00", "B -500.00", "Parent 0.00"]
+}
+
+test "even if that circle needs no corrections" {
+  year = circle_with_refund("-400", a_to_b: "1084", b_to: ("340", "1360"))
+  expect corrections_of(year) == []
+  expect passed_through_of(year) == ["A -500.00", "B -500.00", "Parent 0.00"]
+}
+
+test "a circle passes on no refund if a credit of it would be cut short, by even a cent" {
+  // 1267.20 comes to 1584 with what comes back, and that's all that A billed.
+  expect passed_through_of(circle_with_refund("-1267.20"))
+    == ["A -1584.00", "B -1584.00", "Parent 0.00"]
+
+  year = circle_with_refund("-1267.22")
+  expect passed_through_of(year) == ["A -1267.22", "B 0.00", "Parent 0.00"]
+  expect true_up(year).circles == [Circle { companies: ["A", "B"], is_solved: true }]
+  expect profits_of(year) == ["A 109.16", "B 41.60", "Parent -299.54"]
+}
+
+test "a credit that has no refund in it doesn't stop one" {
+  // B's credit stops at the passed-through costs in its invoices, which A's refund has lowered.
+  exact = on_costs(10, 10)
+  year = year_of(
+    [
+      company("A", exact, costs: "1000", passed: "-400"),
+      company("B", exact, costs: "-5000", passed: "800"),
+    ],
+    [("A", "B", "1584"), ("B", "A", "440"), ("B", "Parent", "1760")],
+  )
+  expect passed_through_of(year) == ["A -300.00", "B 500.00", "Parent 0.00"]
+  expect corrections_of(year).last() == "balance B>Parent -3900.00 EUR"
+}
+
+test "a circle that keeps its prices passes on no refund, though one still reaches it" {
+  year = year_of(
+    [
+      company("A", cost_plus, costs: "100"),
+      company("B", cost_plus, costs: "200"),
+      company("C", cost_plus, costs: "500"),
+      company("S", on_costs(0, 0), costs: "100", passed: "-40"),
+    ],
+    [
+      ("S", "A", "100"),
+      ("A", "B", "1000"),
+      ("B", "A", "980"),
+      ("B", "C", "20"),
+      ("C", "Parent", "550"),
+    ],
+  )
+  expect true_up(year).circles == [Circle { companies: ["A", "B"], is_solved: false }]
+  expect passed_through_of(year) == ["A -40.00", "B 0.00", "C 0.00", "Parent 0.00", "S -40.00"]
+}
+
+test "a circle that a refund can never leave keeps its prices, as it does for a cost" {
+  // B has room for a credit from A, but would earn less for it.
+  year = year_of(
+    [company("A", cost_plus, costs: "-80", passed: "-40"), company("B", cost_plus, costs: "-50")],
+    [("A", "B", "1000"), ("B", "A", "1000")],
+  )
+  expect true_up(year).circles == [Circle { companies: ["A", "B"], is_solved: false }]
+  expect corrections_of(year) == ["balance A>Parent -28.00 EUR"]
+  expect passed_through_of(year)[1] == "B 0.00"
+}
+
+test "a refund that a circle's own costs make up for isn't one" {
+  // B's cost ends at A, where the refund cancels it.
+  year = year_of(
+    [company("A", cost_plus, passed: "-100"), company("B", cost_plus, passed: "100")],
+    [("A", "B", "1000"), ("B", "A", "1000")],
+  )
+  expect passed_through_of(year) == ["A 0.00", "B 100.00", "Parent 0.00"]
+}
