@@ -273,6 +273,17 @@ test "a passed-through refund moves nobody's base down a chain, however little c
   expect_no_base_to_move(year, bearer % parent, refund)
 }
 
+test "nor round a circle, if its credits aren't cut short" (seed: u64, bearer: u8, refund: u32) {
+  // Everyone's own costs are many times all the refunds, so everyone still has something to bill.
+  var year = tame_year(seed)
+  refunds = Int(refund) + year.companies.sum(company => marked_costs(year, company).abs())
+  for edit company in year.companies {
+    company.costs.push(Cost { amount: Money { units: 10 * refunds, currency: year.currency } })
+  }
+
+  expect_no_base_to_move(year, bearer % parent, refund)
+}
+
 fn expect_no_base_to_grow(take year: Year, bearer: Int, cost: Int) {
   for edit company in year.companies {
     company.costs[1].amount.units = company.costs[1].amount.units.abs()
