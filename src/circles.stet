@@ -98,13 +98,15 @@ fn turns_in(circles: [List<Size>], members: Size) -> List<Size>? {
 // none if the amounts never come to rest.
 //
 // `wanted` must not fall as those shares rise. Amounts are first only lowered, after which they can
-// only need raising, so rounding can't make them go back and forth.
+// only need raising, so rounding can't make them go back and forth. It can leave several answers a
+// few cents apart, and then `start` decides which is found.
 pub fn solve(
   group: Group,
   circle: [Size],
+  start: [Units],
   wanted: fn(Size, i128) -> Units fails TooLarge,
 ) -> List<Units>? {
-  proved require is_circle_of(group, circle)
+  proved require is_circle_of(group, circle), start.size == circle.size
 
   claim if succeeds and circle.size == 1 { result is not none }
   claim if succeeds and result is some(amounts) {
@@ -118,8 +120,8 @@ pub fn solve(
 
   if circle is [only] { return [ask(only, 0, wanted) else fail TooLarge {}] }
 
-  var amounts = List.filled(circle.size, Units(0))
-  var received = Map.of(circle, member => (member, i128(0)))
+  var amounts = copy start
+  var received = shares_within(group, circle, start)
   var is_lowering = true
   for _ in 0..max_rounds {
     invariant amounts.size == circle.size and adds_up(received, group, circle, amounts)
@@ -148,6 +150,8 @@ pub fn solve(
 
   none
 }
+
+pub fn zeros(circle: [Size]) -> List<Units> { List.filled(circle.size, Units(0)) }
 
 // Returns none if the amount that the member wants is too large.
 pub fn ask(member: Size, received: i128, wanted: fn(Size, i128) -> Units fails TooLarge) -> Units? {

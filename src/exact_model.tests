@@ -19,7 +19,7 @@ pub data Model {
   corrections: List<Text> = [],
   circles: List<Circle> = [],
   endless: List<Int> = [],    // The companies whose passed-through costs never come to rest.
-  held_back: List<Int> = [],  // Those of circles that pass on no refund.
+  held_back: List<Int> = [],  // Those in a circle that has a refund, and doesn't pass it on.
   rounds: Int = 0,            // How many it took, in all, for the circles to come to rest.
 }
 
@@ -106,8 +106,14 @@ fn Model.received(self, amounts: [Int; 6]) -> [Int; 6] {
 
 // Moves all of the circle's amounts at once, down until they rest and then up. Returns them, and
 // the rounds that it took.
-fn Model.rest(self, circle: [Int], limit: Int, wanted: fn(Int, Int) -> i128) -> ([Int; 6], Int)? {
-  var amounts = [0; 6], is_falling = true
+fn Model.rest(
+  self,
+  circle: [Int],
+  limit: Int,
+  wanted: fn(Int, Int) -> i128,
+  start: [Int; 6] = [0; 6],
+) -> ([Int; 6], Int)? {
+  var amounts = start, is_falling = true
   for round in 0..limit {
     received = @received(amounts)
     var next = amounts
@@ -127,46 +133,85 @@ fn Model.rest(self, circle: [Int], limit: Int, wanted: fn(Int, Int) -> i128) -> 
 
 // Follows the circle's passed-through costs and changes its prices. Returns whether it's solved.
 fn Model.settle(edit self, circle: [Int], outcome: Outcome) -> Bool {
-  filled = @filled_invoices(circle)
-  is_said_filled = circle.all(at => {
-    outcome.companies[at].after.passed_through.units == @passed[at] + @received(filled)[at]
-      and not outcome.corrections.any(each => each.reason == :price and each.seller == names[at])
-  })
-
-  rested = @rest(circle, if is_said_filled { few_rounds } else { many_rounds }, (at, received) => {
+  var kept = @filled_invoices(circle), carried = [0; 6]
+  rested = @rest(circle, @limit_unless_kept(circle, kept, outcome), (at, received) => {
     part = @internal_part(at, max(@passed[at] + received, 0))
     if at == parent { min(part, @owed[at].sum()) } else { part }
   })
 
-  if circle.size > 1 { @held_back.extend(circle) }
-  var kept = filled
   if rested is some((costs, rounds)) {
-    var carried = costs
-    if circle is [only] and only != parent and @passed[only] < 0 {
-      carried[only] = Int(min(@internal_part(only, @passed[only]) + @cut_off(only, 0), 0))
-    }
-
+    carried = costs
     if circle.size > 1 { @rounds += rounds }
-    is_said_solved =
-      outcome.circles.has(Circle { companies: circle.map(at => names[at]), is_solved: true })
-    var solved = copy self
-    solved.pass_on(carried)
-    if solved.change_prices(
-      circle,
-      carried,
-      if is_said_solved { many_rounds } else { few_rounds },
-    ) {
-      self = solved
-      return true
-    }
-
     if circle.all(at => carried[at] <= @owed[at].sum()) { kept = carried }
   } else {
     @endless.extend(circle)
   }
 
+  var may_change = rested is not none
+  if circle.any(at => at != parent and @passed[at] + @received(carried)[at] < 0) {
+    verdict = @follow_refunds(circle, @limit_unless_kept(circle, kept, outcome))
+    if verdict == :followed { return true }
+    if verdict == :unsolved { may_change = false }
+    @held_back.extend(circle)
+  }
+
+  is_said_solved =
+    outcome.circles.has(Circle { companies: circle.map(at => names[at]), is_solved: true })
+  limit = if is_said_solved { many_rounds } else { few_rounds }
+  var solved = copy self
+  solved.pass_on(carried)
+  if may_change
+      and solved.prices_from([0; 6], circle, carried, limit) is some(changes)
+      and solved.change_prices(circle, carried, changes, limit) {
+    self = solved
+    return true
+  }
+
   @pass_on(kept)
   circle.all(at => @price_change(at, kept[at], 0) == 0)
+}
+
+// If the outcome has the circle keep its prices and carry these amounts, it may have given up.
+fn Model.limit_unless_kept(self, circle: [Int], kept: [Int; 6], outcome: Outcome) -> Int {
+  is_said_kept = circle.all(at => {
+    outcome.companies[at].after.passed_through.units == @passed[at] + @received(kept)[at]
+      and not outcome.corrections.any(each => each.reason == :price and each.seller == names[at])
+  })
+
+  if is_said_kept { few_rounds } else { many_rounds }
+}
+
+type Verdict = followed | cut_short | unsolved
+
+// Changes nothing unless the refunds are followed.
+fn Model.follow_refunds(edit self, circle: [Int], limit: Int) -> Verdict {
+  (in_full, rounds) = @rest(circle, limit, (at, received) => {
+    @internal_part(at, @passed[at] + received)
+  }) else return :unsolved
+
+  var carried = copy in_full
+  if circle is [only] {
+    carried[only] = Int(min(carried[only] + @cut_off(only, 0), 0))
+  }
+
+  var solved = copy self
+  solved.pass_on(carried)
+  var start = [0; 6]
+  if circle.any(at => solved.price_change(at, carried[at], 0) != 0) {
+    for at in circle { start[at] = min(carried[at], 0) }
+  }
+
+  changes = solved.prices_from(start, circle, carried, limit) else return :unsolved
+  if circle.size > 1 {
+    solved.rounds += rounds
+    if circle.any(at => carried[at] < 0 and solved.cut_off(at, @received(changes)[at]) > 0) {
+      return :cut_short
+    }
+  }
+
+  if not solved.change_prices(circle, carried, changes, limit) { return :unsolved }
+  self = solved
+  :followed
 }
 
 fn Model.pass_on(edit self, carried: [Int; 6]) {
@@ -231,17 +276,32 @@ fn Model.full_change(self, at: Int, received: Int) -> i128 {
   @internal_part(at, target - profit)
 }
 
-// Returns whether any prices will do.
-fn Model.change_prices(edit self, circle: [Int], carried: [Int; 6], limit: Int) -> Bool {
-  (changes, rounds) = @rest(circle, limit, (at, received) => {
-    @price_change(at, carried[at], received)
-  }) else return false
+fn Model.prices_from(
+  edit self,
+  start: [Int; 6],
+  circle: [Int],
+  carried: [Int; 6],
+  limit: Int,
+) -> [Int; 6]? {
+  (changes, rounds) =
+    try @rest(circle, limit, (at, received) => { @price_change(at, carried[at], received) }, start)
 
+  if circle.size > 1 { @rounds += rounds }
+  changes
+}
+
+// Returns whether these changes will do.
+fn Model.change_prices(
+  edit self,
+  circle: [Int],
+  carried: [Int; 6],
+  changes: [Int; 6],
+  limit: Int,
+) -> Bool {
   is_used_up =
     circle.any(at => changes[at] < 0 and changes[at] == -@largest_credit(at, carried[at]))
   if is_used_up and @keeps_growing(circle, limit) { return false }
 
-  if circle.size > 1 { @rounds += rounds }
   for seller in circle {
     for buyer, share in @shares(seller, changes[seller]) { @book("price", seller, buyer, share) }
   }

@@ -49,21 +49,36 @@ pub fn marked_in(
 
 // Returns what each member of the circle carries, which is how much of its internal sales is
 // passed-through cost, if its prices can rise to make room. It's none if the costs never come to
-// rest. `received` is what has reached each member from suppliers outside the circle.
-pub fn in_full(group: Group, circle: [Size], received: [i128]) -> List<Units>? {
+// rest. `received` is what has reached each member from suppliers outside the circle. A member
+// whose costs add up to a refund carries nothing, unless it's `with_refunds`.
+pub fn in_full(group: Group, circle: [Size], received: [i128], with_refunds: Bool) -> List<Units>? {
   proved require circles.is_circle_of(group, circle), received.size == group.members.size
 
   claim if succeeds and circle.size == 1 { result is not none }
   claim if succeeds and result is some(amounts) {
-    amounts.size == circle.size and every at, member in circle {
-      costs = marked_with(group, circle, received, amounts, member)
-      amounts[at] == exact_part(group.members[member], costs)
-    }
+    are_in_full(group, circle, received, amounts, with_refunds)
   }
 
-  circles.solve(group, circle, (member, from_circle) => {
-    internal_part(group.members[member], marked(group, member, received[member] + from_circle))
+  circles.solve(group, circle, circles.zeros(circle), (member, from_circle) => {
+    costs = marked(group, member, received[member] + from_circle)
+    if with_refunds and costs < 0 { return refund_part(group.members[member], costs) }
+    internal_part(group.members[member], costs)
   })
+}
+
+pub spec fn are_in_full(
+  group: Group,
+  circle: [Size],
+  received: [i128],
+  amounts: [Units],
+  with_refunds: Bool,
+) -> Bool {
+  amounts.size == circle.size and every at, member in circle {
+    costs = marked_with(group, circle, received, amounts, member)
+    group.members.get(member) is some(seller)
+      and amounts[at]
+        == exact_part(seller, costs) + if with_refunds { exact_refund(seller, costs) } else { 0 }
+  }
 }
 
 // Returns what each member of the circle carries if its invoices stay as they are. Costs that go

@@ -20,6 +20,9 @@ pub data Plan {
 // What each member of a circle carries and adds to its invoices.
 data Settlement { carried: List<Units>, changes: List<Units>, is_solved: Bool }
 
+// What comes of trying to pass on a circle's refunds.
+type Refunds = followed(Settlement) | cut_short | unsolved
+
 pub fn plan(group: Group) -> Plan {
   claim if succeeds { group.opens_with(result.books) }
 
@@ -295,50 +298,131 @@ fn settle(group: Group, circle: [Size], passed: [i128], charged: [i128]) -> Sett
   proved require circles.is_circle_of(group, circle)
   proved require passed.size == group.members.size, charged.size == group.members.size
 
-  claim if succeeds {
-    result.carried.size == circle.size
-      and result.changes.size == circle.size
-      and every at, position in circle {
-        member = group.members[position]
-        costs = pass_through.marked_with(group, circle, passed, result.carried, position)
-        change = result.changes[at]
-        carried = result.carried[at]
-        total = charged[position] + circles.received_from(group, circle, result.changes, position)
-        is_settled(member, costs, carried, change, circle.size, result.is_solved)
-          and (change == 0 or is_justified(member, costs, total, carried, change, circle.size > 1))
-      }
-  }
+  claim if succeeds { result.suits(group, circle, passed, charged) }
 
-  claim if succeeds {
-    pass_through.have_fallen(group, circle, passed, result.carried)
-  }
-
-  no_changes = List.filled(circle.size, Units(0))
-  if pass_through.in_full(group, circle, passed) is some(carried) {
-    marked = pass_through.marked_in(group, circle, passed, carried)
-    if solve_prices(group, circle, marked, charged) is some(changes) {
-      if circle is [only] {
-        amount = amount_carried(group.members[only], marked[only], charged[only])
-        return Settlement { carried: [amount], changes, is_solved: true }
-      }
-
-      return Settlement { carried, changes, is_solved: true }
-    }
-
-    if is_billed_for(group, circle, carried) {
-      return Settlement { carried, changes: no_changes, is_solved: false }
+  costs = pass_through.in_full(group, circle, passed, with_refunds: false)
+  marked = pass_through.marked_in(group, circle, passed, costs else circles.zeros(circle))
+  if circle.any(at => marked[at] < 0) {
+    match follow_refunds(group, circle, passed, charged) {
+      :followed(settlement) => return settlement
+      :unsolved => return keep_prices(group, circle, passed, charged, costs)
+      :cut_short => {}
     }
   }
 
-  // The invoices can't be made to carry the costs in full. There's no telling how much of a price
-  // change would be for them, and its customers would mark all of it up, so none is made.
-  carried = pass_through.at_kept_prices(group, circle, passed)
+  if costs is some(carried)
+      and solve_prices(group, circle, marked, charged, circles.zeros(circle)) is some(changes)
+      and not wipes_out_invoices(group, circle, marked, changes) {
+    return Settlement { carried, changes, is_solved: true }
+  }
+
+  keep_prices(group, circle, passed, charged, costs)
+}
+
+spec fn Settlement.suits(
+  self,
+  group: Group,
+  circle: [Size],
+  passed: [i128],
+  charged: [i128],
+) -> Bool {
+  @carried.size == circle.size
+    and @changes.size == circle.size
+    and pass_through.have_fallen(group, circle, passed, @carried)
+    and every at, position in circle {
+      costs = pass_through.marked_with(group, circle, passed, @carried, position)
+      carried = @carried[at]
+      change = @changes[at]
+      total =
+        (charged.get(position) else 0) + circles.received_from(group, circle, @changes, position)
+      group.members.get(position) is some(member)
+        and is_settled(member, costs, carried, change, circle.size, @is_solved)
+        and (change == 0 or is_justified(member, costs, total, carried, change, circle.size > 1))
+    }
+}
+
+// Settles a circle in which some member's passed-through costs add up to a refund, by passing that
+// on. A credit that's cut short passes on less, which only a member by itself can do, since in a
+// circle that would change the prices that decided the cut.
+fn follow_refunds(group: Group, circle: [Size], passed: [i128], charged: [i128]) -> Refunds {
+  proved require circles.is_circle_of(group, circle)
+  proved require passed.size == group.members.size, charged.size == group.members.size
+
+  claim if succeeds {
+    if result is :followed(settlement) {
+      settlement.suits(group, circle, passed, charged)
+    } else {
+      circle.size != 1
+    }
+  }
+
+  in_full = pass_through.in_full(group, circle, passed, with_refunds: true) else return :unsolved
+  marked = pass_through.marked_in(group, circle, passed, in_full)
+
+  // Prices that fell from where they are would stop a few cents short, as profits are rounded up.
+  // So they start with the refunds credited, unless they needn't change at all.
+  start = if needs_no_change(group, circle, marked, charged) {
+    circles.zeros(circle)
+  } else {
+    in_full.map(amount => Units(min(amount, 0)))
+  }
+
+  changes = solve_prices(group, circle, marked, charged, start) else return :unsolved
+  from_circle = circles.shares_within(group, circle, changes)
+  carried =
+    circle.map(at => amount_carried(group.members[at], marked[at], charged[at] + from_circle[at]))
+  prove every at, position in circle {
+    member = group.members[position]
+    total = charged[position] + circles.received_from(group, circle, changes, position)
+    is_carried(member, marked[position], carried[at], changes[at], false)
+      and (changes[at] == 0
+        or is_justified(member, marked[position], total, carried[at], changes[at], false))
+  }
+
+  if circle.size > 1 and carried != in_full { return :cut_short }
+  if wipes_out_invoices(group, circle, marked, changes) { return :unsolved }
+  :followed(Settlement { carried, changes, is_solved: true })
+}
+
+// Settles a circle without changing its prices, or passing on any refund. `costs` is what it would
+// carry in full, if that comes to rest.
+fn keep_prices(
+  group: Group,
+  circle: [Size],
+  passed: [i128],
+  charged: [i128],
+  costs: List<Units>?,
+) -> Settlement {
+  proved require circles.is_circle_of(group, circle), circle.size != 1
+  proved require passed.size == group.members.size, charged.size == group.members.size
+  proved require if costs is some(amounts) {
+    pass_through.are_in_full(group, circle, passed, amounts, false)
+  }
+
+  claim if succeeds { result.suits(group, circle, passed, charged) }
+
+  // If the invoices can't carry the costs in full, there's no telling how much of a price change
+  // would be for them, and its customers would mark all of it up.
+  carried = if costs is some(in_full) and is_billed_for(group, circle, in_full) {
+    in_full
+  } else {
+    pass_through.at_kept_prices(group, circle, passed)
+  }
+
   marked = pass_through.marked_in(group, circle, passed, carried)
-  is_solved = circle.all(at => {
+  is_solved = needs_no_change(group, circle, marked, charged)
+  Settlement { carried, changes: circles.zeros(circle), is_solved }
+}
+
+fn needs_no_change(
+  group: Group,
+  circle: [Size],
+  marked: Map<Size, Units>,
+  charged: [i128],
+) -> Bool {
+  circle.all(at => {
     (wanted_change(group.members[at], marked[at], charged[at]) == 0) catch TooLarge {} { false }
   })
-
-  Settlement { carried, changes: no_changes, is_solved }
 }
 
 fn is_billed_for(group: Group, circle: [Size], amounts: [Units]) -> Bool {
@@ -349,16 +433,17 @@ fn is_billed_for(group: Group, circle: [Size], amounts: [Units]) -> Bool {
   true
 }
 
-// Returns what each member of the circle adds to its invoices, or none if no prices will do.
+// Returns what each member of the circle adds to its invoices, or none if that never comes to rest.
 // `marked` has each one's passed-through costs.
 fn solve_prices(
   group: Group,
   circle: [Size],
   marked: Map<Size, Units>,
   charged: [i128],
+  start: [Units],
 ) -> List<Units>? {
   proved require circles.is_circle_of(group, circle), charged.size == group.members.size
-  proved require every member in circle { marked.has(member) }
+  proved require start.size == circle.size, every member in circle { marked.has(member) }
 
   claim if succeeds and circle.size == 1 { result is not none }
   claim if succeeds and result is some(amounts) {
@@ -368,20 +453,28 @@ fn solve_prices(
     }
   }
 
-  amounts = try circles.solve(group, circle, (member, from_circle) => {
+  circles.solve(group, circle, start, (member, from_circle) => {
     wanted_change(group.members[member], marked[member], charged[member] + from_circle)
   })
+}
 
-  // Credits that feed on each other only stop when there's nothing left to credit. That would wipe
-  // out a year's invoices for the sake of a small excess.
+// Credits that feed on each other only stop when there's nothing left to credit. That would wipe
+// out a year's invoices for the sake of a small excess.
+fn wipes_out_invoices(
+  group: Group,
+  circle: [Size],
+  marked: Map<Size, Units>,
+  changes: [Units],
+) -> Bool {
+  proved require circles.is_circle_of(group, circle)
+
   var has_run_out = false
   for at, member in circle {
     limit = largest_credit(group.members[member], marked[member])
-    if limit > 0 and amounts[at] == -limit { has_run_out = true }
+    if limit > 0 and changes[at] == -limit { has_run_out = true }
   }
 
-  if has_run_out and circle.size > 1 and amplifies(group, circle) { return none }
-  amounts
+  has_run_out and circle.size > 1 and amplifies(group, circle)
 }
 
 fn wanted_change(member: Member, passed_through: Units, charged: i128) -> Units {
@@ -424,7 +517,7 @@ fn amplifies(group: Group, circle: [Size]) -> Bool {
   proved require circles.is_circle_of(group, circle)
 
   trial_change = 1_000_000  // This is large enough that rounding can't hide its markup.
-  solution = circles.solve(group, circle, (member, from_circle) => {
+  solution = circles.solve(group, circle, circles.zeros(circle), (member, from_circle) => {
     range = group.members[member].range else return 0
     marked_up = from_circle + range.most_profit_on(fit(from_circle))
     fit(trial_change + group.members[member].customers_part(marked_up))

@@ -217,7 +217,7 @@ test "a passed-through cost adds to nobody's base, whoever sells outside" (
 ) {
   var year = tame_year(seed)
   for edit company in year.companies[..parent] {
-    // A refund isn't followed to customers, so a cost that cancels one would change their base.
+    // Years with refunds are tried below, since a circle may hold one back.
     company.costs[1].amount.units = company.costs[1].amount.units.abs()
     if is_exact {
       company.costs[0].amount.units = company.costs[0].amount.units.abs()
@@ -284,9 +284,11 @@ test "nor round a circle, if its credits aren't cut short" (seed: u64, bearer: u
   expect_no_base_to_move(year, bearer % parent, refund)
 }
 
-fn expect_no_base_to_grow(take year: Year, bearer: Int, cost: Int) {
-  for edit company in year.companies {
-    company.costs[1].amount.units = company.costs[1].amount.units.abs()
+fn expect_no_base_to_grow(take year: Year, bearer: Int, cost: Int, has_refunds: Bool = false) {
+  if not has_refunds {
+    for edit company in year.companies {
+      company.costs[1].amount.units = company.costs[1].amount.units.abs()
+    }
   }
 
   without = true_up(year)
@@ -299,8 +301,11 @@ fn expect_no_base_to_grow(take year: Year, bearer: Int, cost: Int) {
   allowance = 10 * (1 + model_without.rounds + model.rounds)
 
   // If the cost decides whether a circle's prices or its passed-through costs come to rest, the two
-  // years follow different rules, and their bases can differ either way. See NOTES.md.
-  is_alike = outcome.circles == without.circles and model.endless == model_without.endless
+  // years follow different rules, and their bases can differ either way. So can they where a circle
+  // holds a refund back. See NOTES.md.
+  is_alike = outcome.circles == without.circles
+    and model.endless == model_without.endless
+    and (model.held_back + model_without.held_back).is_empty()
   for at, standing in outcome.companies[..parent] {
     growth = max(base_of(standing), 0) - max(base_of(without.companies[at]), 0)
     if is_alike { expect growth <= allowance }
@@ -310,6 +315,10 @@ fn expect_no_base_to_grow(take year: Year, bearer: Int, cost: Int) {
 
 test "nor does it where circles are closed, or nearly so" (seed: u64, bearer: u8, cost: u32) {
   expect_no_base_to_grow(any_year(seed), bearer % names.size, cost)
+}
+
+test "nor does one that cancels a refund" (seed: u64, bearer: u8, cost: u32) {
+  expect_no_base_to_grow(any_year(seed), bearer % names.size, cost, has_refunds: true)
 }
 
 test "a year in which the cost takes a circle past the limit on rounds" {
