@@ -133,7 +133,7 @@ fn Model.rest(
 
 // Follows the circle's passed-through costs and changes its prices. Returns whether it's solved.
 fn Model.settle(edit self, circle: [Int], outcome: Outcome) -> Bool {
-  var kept = @filled_invoices(circle), carried = [0; 6]
+  var kept = @filled_invoices(circle), carried = kept
   rested = @rest(circle, @limit_unless_kept(circle, kept, outcome), (at, received) => {
     part = @internal_part(at, max(@passed[at] + received, 0))
     if at == parent { min(part, @owed[at].sum()) } else { part }

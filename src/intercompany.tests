@@ -674,6 +674,21 @@ test "a circle that a refund can never leave keeps its prices, as it does for a 
   expect passed_through_of(year)[1] == "B 0.00"
 }
 
+test "a refund is followed if it cancels a cost that would never have come to rest" {
+  // Half of A's refund goes to B. B's cost could otherwise only leave B and C by a cent in 1000.
+  wide = on_costs(-50, 50)
+  year = year_of(
+    [
+      company("A", wide, costs: "2000", sales: "500", passed: "-1000"),
+      company("B", wide, passed: "500"),
+      company("C", wide),
+    ],
+    [("A", "B", "500"), ("B", "C", "1500"), ("C", "B", "1000"), ("C", "A", "0.01")],
+  )
+  expect true_up(year).circles == [Circle { companies: ["A", "B", "C"], is_solved: true }]
+  expect passed_through_of(year) == ["A -1000.00", "B 0.00", "C 0.00", "Parent 0.00"]
+}
+
 test "a refund that a circle's own costs make up for isn't one" {
   // B's cost ends at A, where the refund cancels it.
   year = year_of(

@@ -300,24 +300,35 @@ fn settle(group: Group, circle: [Size], passed: [i128], charged: [i128]) -> Sett
 
   claim if succeeds { result.suits(group, circle, passed, charged) }
 
-  costs = pass_through.in_full(group, circle, passed, with_refunds: false)
-  marked = pass_through.marked_in(group, circle, passed, costs else circles.zeros(circle))
-  if circle.any(at => marked[at] < 0) {
+  carried = pass_through.in_full(group, circle, passed, with_refunds: false) else {
+    // The costs never come to rest, unless a refund cancels them.
+    kept = keep_prices(group, circle, passed, charged, none)
+    if has_refund(pass_through.marked_in(group, circle, passed, kept.carried))
+        and follow_refunds(group, circle, passed, charged) is :followed(settlement) {
+      return settlement
+    }
+
+    return kept
+  }
+
+  marked = pass_through.marked_in(group, circle, passed, carried)
+  if has_refund(marked) {
     match follow_refunds(group, circle, passed, charged) {
       :followed(settlement) => return settlement
-      :unsolved => return keep_prices(group, circle, passed, charged, costs)
-      :cut_short => {}
+      :unsolved => return keep_prices(group, circle, passed, charged, carried)
+      :cut_short => {}  // The circle holds its refunds back.
     }
   }
 
-  if costs is some(carried)
-      and solve_prices(group, circle, marked, charged, circles.zeros(circle)) is some(changes)
+  if solve_prices(group, circle, marked, charged, circles.zeros(circle)) is some(changes)
       and not wipes_out_invoices(group, circle, marked, changes) {
     return Settlement { carried, changes, is_solved: true }
   }
 
-  keep_prices(group, circle, passed, charged, costs)
+  keep_prices(group, circle, passed, charged, carried)
 }
+
+fn has_refund(marked: Map<Size, Units>) -> Bool { marked.any((_, costs) => costs < 0) }
 
 spec fn Settlement.suits(
   self,
