@@ -3,12 +3,14 @@
 set -eu
 
 # Prints a year in which each of $1 companies has costs of $2 and aims at a markup of exactly $3%.
-# Its invoices are read as lines of "seller buyer amount", where the parent is company 0.
+# Each also has passed-through costs of $4, if that's given. The invoices are read as lines of
+# "seller buyer amount", where the parent is company 0.
 year() {
-  awk -v companies="$1" -v costs="$2" -v markup="$3" 'BEGIN {
+  awk -v companies="$1" -v costs="$2" -v markup="$3" -v passed="${4:-0}" 'BEGIN {
     printf "{\"currency\": \"EUR\", \"parent\": \"C0\", \"companies\": [{\"name\": \"C0\"}"
     for (at = 1; at <= companies; at++) {
-      printf ",\n{\"name\": \"C%d\", \"costs\": [{\"amount\": \"%d EUR\"}],", at, costs
+      printf ",\n{\"name\": \"C%d\", \"costs\": [{\"amount\": \"%d EUR\"}", at, costs
+      printf ", {\"amount\": \"%d EUR\", \"passed_through\": true}],", passed
       printf " \"range\": {\"on\": \"costs\", \"low\": %d, \"high\": %d}}", markup, markup
     }
     printf "],\n\"invoices\": ["
@@ -25,16 +27,29 @@ expect_lines() {
   [ "$count" = "$1" ] || { echo "expected $1 lines with '$2', but got $count"; exit 1; }
 }
 
+# In cents, after the corrections.
+parents_profit() { awk '$2 == "parent" { gsub(/[,.]/, "", $6); print $6 }' out; }
+
 # 2,000 companies in one circle, with 500,000 invoices. All of them get there by their prices.
 awk 'BEGIN {
   for (seller = 1; seller <= 2000; seller++) {
     for (step = 1; step <= 150; step++) print seller, (seller + step * 7) % 2000 + 1, 100 + seller
     for (step = 1; step <= 100; step++) print seller, 0, 1000
   }
-}' | year 2000 900000 5 | "$PROGRAM" > out
+}' > invoices
+year 2000 900000 5 < invoices | "$PROGRAM" > out
 expect_lines 2000 ' on costs .* 5\.0000%$'
 expect_lines 1 '^Solved together'
 expect_lines 0 balancing
+
+# The same, with a refund for each of them to pass on. The parent gets all of it by their prices,
+# and less than a euro a company of rounding.
+without=$(parents_profit)
+year 2000 900000 5 -1000 < invoices | "$PROGRAM" > out
+expect_lines 2000 ' on costs .* 5\.0000%$'
+expect_lines 0 balancing
+error=$(($(parents_profit) - without - 2000 * 1000 * 100))
+[ "${error#-}" -lt 200000 ] || { echo "the refunds moved margins by $error cents"; exit 1; }
 
 # A chain of 100,000 companies, whose last bills the parent for the costs of them all.
 awk 'BEGIN { for (seller = 1; seller <= 100000; seller++) print seller, (seller + 1) % 100001, 1 }' \
