@@ -3,34 +3,20 @@
 ## Open questions about the spec
 Each has been decided as it says here, and the owner may want another answer.
 
-- **Is a credit limited before or after the internal customers' part is taken?** After: their part
-  is of the whole change that would reach the range, and then stops short of the passed-through
-  costs in their invoices. Otherwise what they mark up would depend on those costs.
-- **Is a refund of passed-through costs followed to customers?** Not if it leaves a company's
-  passed-through costs below nothing in all. The credit then lowers its customers' base, as any
-  other credit would, and so a cost that cancels such a refund restores their base. A refund of 500
-  takes 50 from the profit of a customer at 10% on costs. Following it would leave that profit alone.
-- **Who gains if a supplier's other costs add up to a refund?** It depends on what it billed, since
-  its passed-through costs are followed in full. With 1,000 passed through and 500 refunded, one that
-  billed 1,000 gives the parent the 500. One that billed 400 only raises that to 500, and its
-  customer's base falls by the other 500. It could instead always bill the whole 1,000.
-- **Is a passed-through cost followed through the parent?** No. If the parent is billed 1,000 for
-  one and bills a sister 1,000, the sister marks that up. Following it would spread it over all the
-  parent's sales, as for any other company, and circles could then run through the parent.
-- **Should a circle be solved if it takes over 10,000 rounds?** No, though prices may exist. Where
-  99.9% of a change comes back, they'd multiply a shortfall by 1,000.
-- **May rounding take a credit past what was billed, in the invoices' own currency?** No: rule 5
-  comes before the rounding. Such a credit stops at the invoices' total as written, and its amount
-  in the group's currency stays as it is.
-- **May a circle change its prices if its passed-through costs never come to rest?** No, even where
-  a range that allows a loss would let the prices rest, since the change would carry those costs to
-  be marked up, against rule 4. The circle is named as not solved, and the parent balances it.
-- **What if a passed-through cost decides whether a circle's prices, or its passed-through costs,
-  come to rest?** The rules for such circles still apply. A company's base there, and its profit, can
-  then be larger or smaller than in the same year without that cost. One cent that can't leave two
-  companies that bill each other 1,000 fills both invoices, and neither is marked up. And where a
-  cost stops a circle from being solved, a customer marks up budgeted prices that would have been
-  credited. The parent could instead pay such a cost directly, so that it never enters the circle.
+- **Should a margin on sales leave out a refund that the company's own credits don't carry?** It
+  does, as it leaves out a cost, and so the base rises by that much. A reseller at 2% that's credited
+  a refund of 500 earns 10 more, unless its outside sales show that it passed the 500 on. And a
+  company at 20% with costs of 100 and a refund of 500, which could only credit 125, earns 100 and
+  not 25. Avoiding that would change what a margin on sales is a percentage of.
+- **Is a refund followed if the supplier's range lets it keep the money?** Yes, since it's followed
+  whether or not the supplier needs a correction. Its customer then pays the same with less of it
+  passed through, and marks up the difference, much as it earns less when a supplier absorbs a cost.
+- **What if a circle can only be solved by not following its refund?** It keeps its prices, as it
+  does for a cost that never comes to rest, since the changes would carry the refund into a sister's
+  base. The usual case is a circle that bills nobody else. It could instead hold the refund back
+  and change its prices, as one does whose credit would be cut short.
+- **Does any credit that's cut short stop a circle from passing on its refunds?** No, only that of a
+  company that has a refund to pass on. The refunds still reach everyone in full otherwise.
 
 ## Rules that must always hold
 1. Every correction is one company's income and another's expense, of the same amount in the
@@ -39,7 +25,8 @@ Each has been decided as it says here, and the owner may want another answer.
 3. A company that's within its range, once its suppliers' corrections have reached it, gets no
    adjustment of its own.
 4. Costs marked as passed through never earn a markup at any company that they reach, whether or not
-   a company on the way sells outside the group.
+   a company on the way sells outside the group. Nor does a refund of them earn or lose one, apart
+   from the limits in README.md and the first two questions above.
 5. No price correction credits a customer more than it was billed, in the group's currency or in one
    that all its invoices are in.
 6. The order in which companies and invoices are listed doesn't change any amount.
@@ -54,7 +41,18 @@ Settled by the owner
   each of them, and the outcome names the circle as not solved.
 - There's one exchange rate for each currency, for the whole year.
 - README.md gives the rule for a company that sells outside the group, which also spreads its
-  passed-through costs.
+  passed-through costs, and the rule for a refund of those.
+- A credit is limited after the internal customers' part is taken. It stops at its invoices' total
+  in their own currency, and its amount in the group's currency then stays as it is.
+- A supplier whose other costs add up to a refund still has its passed-through costs followed in
+  full. With 1,000 passed through and 500 refunded, one that billed 1,000 gives the parent the 500.
+  One that billed 400 only raises that to 500, and its customer's base falls by the other 500.
+- A circle gets 10,000 rounds, though prices may exist that take more. If its passed-through costs
+  never come to rest, it keeps its prices, even where a range that allows a loss would let those rest.
+- A passed-through cost may decide whether a circle is solved, and so change a company's base and
+  its profit. The parent doesn't pay it directly.
+- A passed-through cost that's billed to the parent ends there.
+- An amount with more decimal places than its currency has is refused, even if they're zeros.
 
 Ranges
 - The ends of a range are within it. If it's too narrow to hold a whole cent, the first cent above
@@ -79,7 +77,8 @@ Corrections
   passed-through costs haven't come to rest. A circle never runs through the parent.
 
 Passed-through costs
-- Only outside costs can be marked. They aren't followed into the parent's figures, or beyond it.
+- Only outside costs can be marked. They aren't followed into the parent's figures.
+- A company's add up to a refund if its own and those that reach it come to less than nothing.
 - The parent's own are followed to its customers, up to what it billed them.
 - If they haven't come to rest after 10,000 rounds of a circle, as when they can never leave it or
   hardly can, its companies keep their prices.
@@ -87,11 +86,12 @@ Passed-through costs
   came to rest within the invoices, each company starts from all that it billed, and falls to its
   customers' part of what it has, for up to 10,000 more rounds. The circle still counts as solved if
   none of its prices would then have to change.
+- Rounding can leave a circle several sets of prices, a few cents apart. They're sought from the
+  prices as billed, with any refunds credited first unless every company is already within range.
 
 Input
 - Each amount is converted by itself, to the nearest cent, and half a cent goes to the even one.
-- An amount with more decimal places than its currency has is refused, even if they're zeros, as is a
-  field that's unknown.
+- A field that's unknown is refused.
 - A rate has up to 12 decimal places, and a percentage up to 4.
 - A year is refused if an amount or a total is over 10^18 cents, or a margin is too large to state.
 - A seller can't use an invoice number twice, or bill itself.

@@ -20,6 +20,25 @@ customers bear it all.
 **The program can't tell which customers a cost was really for,** since the input doesn't say. A cost
 that was all for one customer, inside the group or outside it, is still spread over all of them.
 
+**A passed-through cost that's billed to the parent ends there,** since the input can't say that a
+later invoice from the parent is for it. If the parent is billed 1,000 for one and bills a sister
+1,000, the sister marks that up.
+
+## A refund of passed-through costs
+
+If a company's passed-through costs add up to a refund, it's followed to its internal customers as a
+cost is: in the same proportions, down chains and round circles, whether or not the company needs a
+correction. It lowers their passed-through costs, below nothing if need be, so it takes nothing from
+their margins. Half a cent goes away from zero.
+
+A price correction credits no more than was billed, and the parent balances the rest. The refund
+that's followed is then smaller by the amount cut off, down to nothing. So if Hosting billed Platform
+1,050 and has a refund of 2,000, only 1,050 comes off Platform's passed-through costs.
+
+**No net refund is passed on by the parent, by a circle that keeps its prices, or by a circle in
+which a credit would be cut short like that.** Whatever they credit for one lowers their customers'
+base as any other credit would, and with it their profit.
+
 ## The command
 
     stet build
@@ -94,14 +113,19 @@ exactly.
   the others. It then corrects its own prices, or is balanced with the parent (rule 3).
 - A company's passed-through costs are its own marked costs and, unless it's the parent, its shares
   of what its suppliers pass on, down chains and round circles, solved or not. A supplier passes on
-  its internal customers' part of its own. The parent passes on no more than it billed, and nobody
-  passes on a net refund (rule 4).
-- The one exception is a company that's in a circle and keeps its prices, as all do in a circle that
-  isn't solved. It passes on at least that part, as far as its invoices go. If the circle isn't
-  solved, it never passes on more than it billed.
+  its internal customers' part of its own. The parent passes on no more than it billed (rule 4).
+- The exception is a company that's in a circle and keeps its prices, as all do in a circle that
+  isn't solved. It passes on at least that part, as far as its invoices go, and more only if that's
+  exactly what's left when the 10,000 rounds run out. If the circle isn't solved, it never passes on
+  more than it billed.
+- A company that's in no circle passes on its internal customers' part of a net refund, and less only
+  if it has credited all that it billed. One in a circle passes on that part or none. The parent
+  passes on none, and nor does a circle that isn't solved (rule 4).
 - After a price change, what a supplier's internal customers together pay beyond those costs is at
   most a cent over their part of its other costs and its highest markup on them. Its net refunds to
-  buyers count as such costs. The change is shared among them just as the costs are (rule 4).
+  buyers count as such costs. It's also at most a cent under their part of the same with its lowest
+  markup, unless it's in a circle and passes on none of a net refund. The change is shared among them
+  just as the costs are (rule 4).
 - A seller sends a buyer one price correction at most, and it credits no more than was billed. That
   holds in the group's currency, and in the invoices' own if they share one (rule 5).
 - A correction names the invoices that it corrects. It's billed in their currency, or else in the
@@ -130,14 +154,19 @@ models. One of those is exact, and covers circles that have no solution too:
 - that prices change where they should, and a company stops at the nearest edge of its range;
 - that internal customers bear just their part of an adjustment, each close to its proportion, and
   the parent the rest;
-- that a circle's companies pass on no more than their customers' part of what they have, to within
-  0.01% of what the circle billed, and that no more goes round a circle than has to;
+- that a circle holds a refund back just where the limits above say, and that one that's cut short
+  is smaller by exactly the amount cut off;
+- that where the rounds run out, a circle's companies pass on at most 0.01% of what it billed beyond
+  their customers' part of what they have, and that no more goes round a circle than has to;
 - that no more passed-through cost reaches a company than it paid its suppliers, beyond rounding. This
   leaves out years with a credit note, or a refund of a cost that isn't passed through;
 - that adding a passed-through cost to a year raises nobody's base by more than rounding. This leaves
-  out years with a passed-through refund, and a cost that decides whether a circle comes to rest.
-  Rounding can reach some tens of cents in a circle that little leaves, and hundreds if hardly any
-  does;
+  out years in which a circle holds a refund back, and a cost that decides whether a circle comes to
+  rest. Rounding can reach some tens of cents in a circle that little leaves, and hundreds if hardly
+  any does;
+- that adding a refund moves nobody's base by more than rounding, where ranges have no width and no
+  circle holds it back. This leaves out a margin on sales at a company that sells outside, or has
+  credited all that it billed;
 - that the order of the input changes no amount (rule 6).
 
 A year of 2,000 companies and 500,000 invoices takes about 2 seconds and 400 MB. A circle that can't

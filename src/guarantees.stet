@@ -90,8 +90,8 @@ pub spec fn is_for_a_party(correction: Correction, parent: Str) -> Bool {
   }
 }
 
-// Rule 4. `carried` is how much of what each company bills its sisters is passed-through cost, and
-// `Group.of` claims that the group holds the year's own figures.
+// Rule 4. `carried` is how much of what each company bills its sisters is passed-through cost,
+// which is negative for a refund. `Group.of` claims that the group holds the year's own figures.
 pub spec fn passes_costs_through(group: Group, outcome: Outcome, carried: [Units]) -> Bool {
   carried.size == group.members.size
     and outcome.companies.size == group.members.size

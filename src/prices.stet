@@ -102,7 +102,7 @@ pub fn plan(group: Group) -> Plan {
   }
 }
 
-// Passed-through costs are followed, and a price change gives its customers none to mark up.
+// Passed-through costs and refunds are followed, and a price change moves no margin by them.
 pub spec fn Plan.marks_nothing_up(self, group: Group) -> Bool {
   group.opens_with(@books)
     and @carried.size == group.members.size
