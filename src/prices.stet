@@ -51,7 +51,6 @@ pub fn plan(group: Group) -> Plan {
   spec var starts = List<Start>()
   for turn, circle in order.circles {
     invariant passed.has_reached(group, order, turn) and prices.has_reached(group, order, turn)
-    invariant is_solved.size == turn
     invariant every at, its_turn in order.turns {
       its_turn >= turn
         or is_settled(
