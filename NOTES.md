@@ -3,33 +3,30 @@
 ## Open questions about the spec
 Each has been decided as it says here, and the owner may want another answer.
 
-- **Should a margin on sales leave out a refund that the company's own credits don't carry?** It
-  does, as it leaves out a cost, and so the base rises by that much. A reseller at 2% that's credited
-  a refund of 500 earns 10 more, unless its outside sales show that it passed the 500 on. And a
-  company at 20% with costs of 100 and a refund of 500, which could only credit 125, earns 100 and
-  not 25. Avoiding that would change what a margin on sales is a percentage of.
-- **Is a refund followed if the supplier's range lets it keep the money?** Yes, since it's followed
-  whether or not the supplier needs a correction. Its customer then pays the same with less of it
-  passed through, and marks up the difference, much as it earns less when a supplier absorbs a cost.
-- **What if a circle can only be solved by not following its refund?** It keeps its prices, as it
-  does for a cost that never comes to rest, since the changes would carry the refund into a sister's
-  base. The usual case is a circle that bills nobody else. It could instead hold the refund back
-  and change its prices, as one does whose credit would be cut short.
-- **Does any credit that's cut short stop a circle from passing on its refunds?** No, only that of a
-  company that has a refund to pass on. The refunds still reach everyone in full otherwise.
+- **Which company does a recharge adjust?** None, since it isn't an adjustment. So a recharge has no
+  `adjusted`, and whatever reads that field of every correction has to allow for it.
+- **Do the figures "before" show a cost as passed through if it hasn't been recharged yet?** Yes, as
+  they do for any passed-through cost that's still to be billed. So a company that hasn't been billed
+  for it yet shows too small a base before its corrections, and may show no margin there.
+- **Is `"via": []` refused on a cost that's on nobody's behalf?** No, it's the same as no `via`.
 
 ## Rules that must always hold
 1. Every correction is one company's income and another's expense, of the same amount in the
    group's currency, so the group's total profit doesn't change.
 2. Every company but the parent ends the year within its range.
-3. A company that's within its range, once its suppliers' corrections have reached it, gets no
-   adjustment of its own.
+3. A company that's within its range, once all recharges and its suppliers' corrections have reached
+   it, gets no adjustment of its own. A recharge isn't an adjustment.
 4. Costs marked as passed through never earn a markup at any company that they reach, whether or not
    a company on the way sells outside the group. Nor does a refund of them earn or lose one, apart
-   from the limits in README.md and the first two questions above.
+   from the limits in README.md.
 5. No price correction credits a customer more than it was billed, in the group's currency or in one
    that all its invoices are in.
 6. The order in which companies and invoices are listed doesn't change any amount.
+7. A cost paid on a company's behalf falls on that company alone. Every price correction, balancing
+   invoice, final profit and final margin is what it would be if that company had listed the cost
+   itself (unmarked, for the parent), with no recharge invoices.
+8. Between any seller and buyer, the recharge invoices and the recharge add up to exactly what's due,
+   in the group's currency.
 
 ## Other rules
 Settled by the owner
@@ -51,7 +48,12 @@ Settled by the owner
   never come to rest, it keeps its prices, even where a range that allows a loss would let those rest.
 - A passed-through cost may decide whether a circle is solved, and so change a company's base and
   its profit. The parent doesn't pay it directly.
-- A passed-through cost that's billed to the parent ends there.
+- A passed-through cost that's billed to the parent in a price ends there.
+- A margin on sales leaves out the whole of a refund, even what the company's own credits don't carry.
+- A refund is followed even if the supplier's range lets it keep the money.
+- A circle that can only be solved by not following its refund keeps its prices.
+- A credit that's cut short stops a circle from passing on its refunds only if it's that of a company
+  that has a refund to pass on.
 - An amount with more decimal places than its currency has is refused, even if they're zeros.
 
 Ranges
@@ -77,7 +79,7 @@ Corrections
   passed-through costs haven't come to rest. A circle never runs through the parent.
 
 Passed-through costs
-- Only outside costs can be marked. They aren't followed into the parent's figures.
+- Only outside costs can be marked. Those in prices aren't followed into the parent's figures.
 - A company's add up to a refund if its own and those that reach it come to less than nothing.
 - The parent's own are followed to its customers, up to what it billed them.
 - If they haven't come to rest after 10,000 rounds of a circle, as when they can never leave it or
@@ -89,9 +91,27 @@ Passed-through costs
 - Rounding can leave a circle several sets of prices, a few cents apart. They're sought from the
   prices as billed, with any refunds credited first unless every company is already within range.
 
+Recharges
+- A cost or refund that's paid on a company's behalf is due in full at each step of its way, with no
+  markup, even from a company within its range. Any company may pay, be on the way or bear it.
+- A seller sends a buyer one recharge, for all that's due less its recharge invoices, unless that's
+  nothing. The two directions aren't netted, and a credit isn't limited by what was billed.
+- It names those invoices, and is billed in their currency if they share one, or else in the seller's.
+- Recharges come first, by seller and then buyer, and the figures "after others" include them all.
+- Recharge invoices count in sales and costs, but aren't prices. They play no part in customers'
+  shares, the split between inside and outside sales, the limit on a price credit, a price
+  correction's currency and invoices, or circles.
+- At the payer and on the way, the cost shows as passed through, even if it's unmarked, and isn't
+  spread over customers. The company that it's for treats it as its own outside cost, and the parent
+  as an unmarked one.
+- The outcome lists every pair that's a step of such a cost or has a recharge invoice, even if it's
+  settled or nothing is due.
+
 Input
 - Each amount is converted by itself, to the nearest cent, and half a cent goes to the even one.
 - A field that's unknown is refused.
 - A rate has up to 12 decimal places, and a percentage up to 4.
 - A year is refused if an amount or a total is over 10^18 cents, or a margin is too large to state.
-- A seller can't use an invoice number twice, or bill itself.
+- A seller can't use an invoice number twice, or bill itself. That goes for recharge invoices too.
+- A cost is refused if it names an unknown company, has `via` without `on_behalf_of`, or has a
+  company twice among its payer, `via` and `on_behalf_of`.
