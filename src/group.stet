@@ -1,5 +1,5 @@
 // A year that has been checked, converted to the group's currency and added up by company.
-part proofs/group
+part recharges, proofs/group
 
 import ./margins { Books, Range }
 import ./money { Currency, Money, Units, fit }
@@ -8,7 +8,11 @@ import ./year { Company, Invoice, Problem, Year, between, shared_currency, total
 
 // Members are known by their positions. They're sorted by name, so that no result can depend on the
 // order of the input.
-pub type Group { pub readonly members: List<Member>, pub readonly parent: Size }
+pub type Group {
+  pub readonly members: List<Member>,
+  pub readonly parent: Size,
+  pub readonly recharges: List<Recharge>,  // By seller and then buyer.
+}
   claim @parent < @members.size
   claim every at, member in @members { (member.range is none) == (at == @parent) }
   claim @members.all_distinct(member => member.name)
@@ -16,11 +20,13 @@ pub type Group { pub readonly members: List<Member>, pub readonly parent: Size }
     every customer in member.customers { customer.buyer < @members.size and customer.buyer != at }
   }
 
+// Prices are worked out from `books`, which leave out recharge invoices.
 pub type Member {
   pub readonly name: Text,
   pub readonly currency: Currency,
-  pub readonly range: Range?,  // This is none for the parent alone.
-  pub readonly books: Books,   // Only the member's own passed-through costs are marked here.
+  pub readonly range: Range?,     // This is none for the parent alone.
+  pub readonly books: Books,      // Only the member's own passed-through costs are marked here.
+  pub readonly as_billed: Books,  // Nothing is marked as passed through here.
   pub readonly outside_sales: Units,
   pub readonly customers: List<Customer>,  // The largest comes first, as `shares.split` wants.
   pub readonly billed: Units,
@@ -28,7 +34,7 @@ pub type Member {
   claim @billed == @customers.sum(customer => customer.billed)
   claim @customers.all_distinct(customer => customer.buyer)
 
-// A member that another has billed, by more than it has credited.
+// A member that another has billed, by more than it has credited, apart from recharge invoices.
 pub data Customer {
   buyer: Size,
   billed: Weight,
@@ -40,7 +46,8 @@ pub data Customer {
 // All that one member has billed another. The currency is none if the invoices differ in it.
 data Trade { total: i128 = 0, as_written: i128 = 0, currency: Currency?, invoices: List<Text> = [] }
 
-// One member's invoices: those that it sent, by buyer, and the total of those that it received.
+// One member's price invoices: those that it sent, by buyer, and the total of those that it
+// received.
 data Dealings { trades: Map<Size, Trade> = Map(), purchases: i128 = 0 }
 
 pub fn Group.of(year: Year) -> Group {
@@ -55,6 +62,7 @@ pub fn Group.of(year: Year) -> Group {
   positions = positions_of(companies)
   parent = position_of(positions, year.parent)
   dealings = add_up_invoices(year, companies, positions)
+  recharges = add_up_recharges(year, companies, positions)
 
   var members = List<Member>()
   for position, company in companies {
@@ -64,11 +72,12 @@ pub fn Group.of(year: Year) -> Group {
     invariant members.sum(member => member.books.profit())
       == year.outside_profit(companies[..position]) + net_sales(dealings[..position])
 
-    members.push(Member.of(year, company, dealings[position]))
+    members.push(Member.of(year, company, dealings[position], recharges.members[position]))
   }
 
-  proof customers_are_the_years(year, companies, dealings, Group { members, parent })
-  Group { members, parent }
+  group = Group { members, parent, recharges: recharges.in_order() }
+  proof customers_are_the_years(year, companies, dealings, group)
+  group
 }
 
 // The members are the year's companies, each with its own range and totals.
@@ -166,6 +175,7 @@ fn add_up_invoices(year: Year, companies: [Company], positions: Map<Text, Size>)
       fail Problem.repeated_invoice(invoice.seller, invoice.id)
     }
 
+    if invoice.recharge { continue }
     worth = year.in_group_currency(invoice.amount)
     spec before = all
     all[seller].add_sale(buyer, invoice, worth)
@@ -190,7 +200,7 @@ fn Dealings.add_sale(edit self, buyer: Size, invoice: Invoice, worth: Units) {
   if trade.currency != invoice.amount.currency { trade.currency = none }
 }
 
-fn Member.of(year: Year, company: Company, dealings: Dealings) -> Member {
+fn Member.of(year: Year, company: Company, dealings: Dealings, recharged: Recharged) -> Member {
   proved require dealings.add_up(year, year.invoices, company.name)
 
   claim if succeeds {
@@ -214,6 +224,10 @@ fn Member.of(year: Year, company: Company, dealings: Dealings) -> Member {
     currency,
     range: company.range,
     books: Books { sales: fit(sales), costs: fit(costs), passed_through: fit(passed_through) },
+    as_billed: Books {
+      sales: fit(sales + recharged.sales),
+      costs: fit(costs + recharged.purchases),
+    },
     outside_sales: fit(outside_sales),
     customers,
     billed: fit(customers.sum(customer => i128(customer.billed))),

@@ -74,16 +74,18 @@ pub spec fn ends_in_range(year: Year, standing: Standing) -> Bool {
 // Rule 3. With all the corrections that were made for other companies, the one that's adjusted
 // would have been out of its range.
 pub spec fn is_needed(correction: Correction, outcome: Outcome) -> Bool {
-  any standing in outcome.companies {
+  correction.reason == :recharge or any standing in outcome.companies {
     standing.name == correction.adjusted
       and standing.range is some(range)
       and not is_within(range, standing.before_own)
   }
 }
 
-// A company corrects its own prices, and is balanced by an invoice to or from the parent.
+// A company corrects its own prices, and is balanced by an invoice to or from the parent. A
+// recharge adjusts nobody.
 pub spec fn is_for_a_party(correction: Correction, parent: Str) -> Bool {
   match correction.reason {
+    :recharge => correction.adjusted is none
     :price => correction.seller == correction.adjusted
     :balance => (correction.seller == correction.adjusted and correction.buyer == parent)
       or (correction.buyer == correction.adjusted and correction.seller == parent)

@@ -6,8 +6,9 @@ part proofs/intercompany
 import ./group { Customer, Group }
 import ./guarantees
 import ./ledger { Account, Entry, Ledger }
-import ./money { Currency, Money, Units }
-import ./outcome { Correction, Figures, Outcome, Standing }
+import ./margins { Books, Range }
+import ./money { Currency, Money, Units, fit }
+import ./outcome { Correction, Figures, Outcome, Recharge, Standing }
 import ./prices { Plan }
 import ./year { Problem, Year }
 
@@ -67,13 +68,15 @@ pub fn true_up(year: Year) -> Outcome fails Problem | money.TooLarge {
 
   group = Group.of(year)
   plan = prices.plan(group)
-  opening = List.filled_by(group.members.size, at => (group.members[at].range, plan.books[at]))
-  closed = ledger.close(opening, group.parent, plan.changes)
+  var changes = recharge_entries(group)
+  changes.extend(plan.changes)
+  closed = ledger.close(opening(group, plan), group.parent, changes)
   outcome = Outcome {
     currency: year.currency,
     companies: standings(group, closed.accounts, year.currency),
     corrections: corrections(year, group, closed.entries),
     circles: copy plan.circles,
+    recharges: recharges(group, year.currency),
   }
 
   proof companies_are_the_years(year, group, closed, outcome)
@@ -82,6 +85,40 @@ pub fn true_up(year: Year) -> Outcome fails Problem | money.TooLarge {
   proof costs_are_passed_through(year, group, plan, closed, outcome)
   proof corrections_fit_invoices(year, group, plan.changes, closed, outcome)
   outcome
+}
+
+// Each member's range, and its books as billed, with all its passed-through costs marked.
+fn opening(group: Group, plan: Plan) -> List<(Range?, Books)> {
+  List.filled_by(group.members.size, at => {
+    member = group.members[at]
+    (member.range, Books { ..member.as_billed, passed_through: plan.books[at].passed_through })
+  })
+}
+
+fn recharge_entries(group: Group) -> List<Entry> {
+  var entries = List<Entry>()
+  for pair in group.recharges {
+    if pair.due == pair.billed { continue }
+    amount = fit(pair.due - pair.billed)
+    entries.push(Entry {
+      seller: pair.seller,
+      buyer: pair.buyer,
+      amount,
+      reason: :recharge,
+      adjusted: none,
+    })
+  }
+
+  entries
+}
+
+fn recharges(group: Group, currency: Currency) -> List<Recharge> {
+  group.recharges.map(pair => Recharge {
+    seller: group.members[pair.seller].name,
+    buyer: group.members[pair.buyer].name,
+    due: Money { units: fit(pair.due), currency },
+    billed: Money { units: fit(pair.billed), currency },
+  })
 }
 
 fn standings(group: Group, accounts: [Account], currency: Currency) -> List<Standing> {
@@ -147,8 +184,13 @@ fn correction(
   claim if succeeds { is_correction_of(result, year, group, entry) }
 
   (amount, corrects) = match entry.reason {
+    :recharge => {
+      pair = group.recharge(entry.seller, entry.buyer) else panic("recharges are for pairs")
+      currency = pair.currency else group.members[entry.seller].currency
+      (year.from_group_currency(entry.amount, currency), pair.invoices)
+    }
     :balance => {
-      currency = group.members[entry.adjusted].currency
+      currency = group.members[entry.adjusted else panic("a balance is for a company")].currency
       (year.from_group_currency(entry.amount, currency), List<Text>())
     }
     :price => {
@@ -162,7 +204,7 @@ fn correction(
     seller: group.members[entry.seller].name,
     buyer: group.members[entry.buyer].name,
     reason: entry.reason,
-    adjusted: group.members[entry.adjusted].name,
+    adjusted: entry.adjusted.map(at => group.members[at].name),
     amount,
     group_amount: Money { units: entry.amount, currency: year.currency },
     corrects,

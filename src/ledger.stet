@@ -4,18 +4,19 @@ import ./margins { Books, Range }
 import ./money { Units, fit }
 
 pub type Reason =
-  | price    // The seller corrects what it billed the buyer.
-  | balance  // The parent takes what a company's prices couldn't carry.
+  | recharge  // The seller bills the buyer the rest of what was paid on a company's behalf.
+  | price     // The seller corrects what it billed the buyer.
+  | balance   // The parent takes what a company's prices couldn't carry.
 
-// A correction, which is made to bring the company `adjusted` within its range. The amount is
-// negative for a credit note.
-pub data Entry { seller: Size, buyer: Size, amount: Units, reason: Reason, adjusted: Size }
+// A correction, which is made to bring the company `adjusted` within its range, unless it's a
+// recharge. The amount is negative for a credit note.
+pub data Entry { seller: Size, buyer: Size, amount: Units, reason: Reason, adjusted: Size? }
 
 pub spec fn Entry.is_among(self, companies: Int) -> Bool {
   @seller < companies
     and @buyer < companies
     and @seller != @buyer
-    and (@adjusted == @seller or @adjusted == @buyer)
+    and (@adjusted is none or @adjusted == @seller or @adjusted == @buyer)
 }
 
 pub spec fn Entry.is_price_change(self, companies: Int) -> Bool {
@@ -65,11 +66,12 @@ pub spec fn expense(entries: [Entry], company: Int) -> Int {
   entries.sum(entry => if entry.buyer == company { entry.amount } else { 0 })
 }
 
-// Books the price changes, and then a balancing entry for each company that's still out of range.
-pub fn close(opening: [(Range?, Books)], parent: Size, price_changes: [Entry]) -> Ledger {
+// Books the recharges and price changes, and then a balancing entry for each company that's still
+// out of range.
+pub fn close(opening: [(Range?, Books)], parent: Size, changes: [Entry]) -> Ledger {
   require parent < opening.size, opening[parent].0 is none
-  proved require every entry in price_changes {
-    entry.is_price_change(opening.size) and needs_own_change(opening, price_changes, entry.seller)
+  proved require every entry in changes {
+    entry.is_price_change(opening.size) and needs_own_change(opening, changes, entry.seller)
   }
 
   claim if succeeds { result.opens_with(opening) }
@@ -81,13 +83,13 @@ pub fn close(opening: [(Range?, Books)], parent: Size, price_changes: [Entry]) -
 
   // Only a company that would otherwise be out of its range is adjusted.
   claim if succeeds {
-    every entry in result.entries { is_out_of_range(result.accounts[entry.adjusted]) }
+    every entry in result.entries { result.is_needed(entry) }
   }
 
   // The price changes are booked as they are, and any other entry is with the parent.
-  claim if succeeds { result.adds_balances(price_changes, parent) }
+  claim if succeeds { result.adds_balances(changes, parent) }
 
-  claim if succeeds { result.is_charged(price_changes, parent) }
+  claim if succeeds { result.is_charged(changes, parent) }
 
   accounts = opening.map(((range, books)) => Account {
     range,
@@ -97,14 +99,12 @@ pub fn close(opening: [(Range?, Books)], parent: Size, price_changes: [Entry]) -
   })
 
   var ledger = Ledger { accounts, entries: [] }
-  for at, entry in price_changes {
-    invariant ledger.entries == price_changes[..at] and ledger.opens_with(opening)
+  for at, entry in changes {
+    invariant ledger.entries == changes[..at] and ledger.opens_with(opening)
     invariant every company, account in ledger.accounts {
       account.before_own.sales == account.opening.sales
-        and account.before_own.costs
-          == account.opening.costs + expense(price_changes[..at], company)
-        and (account.closing == account.before_own
-          or needs_own_change(opening, price_changes, company))
+        and account.before_own.costs == account.opening.costs + expense(changes[..at], company)
+        and (account.closing == account.before_own or needs_own_change(opening, changes, company))
     }
 
     ledger.post(entry)
@@ -128,29 +128,34 @@ spec fn Ledger.opens_with(self, opening: [(Range?, Books)]) -> Bool {
   }
 }
 
-pub spec fn Ledger.adds_balances(self, price_changes: [Entry], parent: Size) -> Bool {
-  price_changes.size <= @entries.size and every at, entry in @entries {
-    if at < price_changes.size { entry == price_changes[at] } else { entry.is_balance(parent) }
+pub spec fn Ledger.adds_balances(self, changes: [Entry], parent: Size) -> Bool {
+  changes.size <= @entries.size and every at, entry in @entries {
+    if at < changes.size { entry == changes[at] } else { entry.is_balance(parent) }
   }
 }
 
 // Before its own entries, only its suppliers' price changes have added to a company's costs.
-pub spec fn Ledger.is_charged(self, price_changes: [Entry], parent: Size) -> Bool {
+pub spec fn Ledger.is_charged(self, changes: [Entry], parent: Size) -> Bool {
   every company, account in @accounts {
     company == parent
-      or account.before_own.costs == account.opening.costs + expense(price_changes, company)
+      or account.before_own.costs == account.opening.costs + expense(changes, company)
   }
 }
 
-spec fn needs_own_change(opening: [(Range?, Books)], price_changes: [Entry], company: Int) -> Bool {
+spec fn needs_own_change(opening: [(Range?, Books)], changes: [Entry], company: Int) -> Bool {
   (range, books) = opening.get(company) else return false
-  is_out_after(range, books, expense(price_changes, company))
+  is_out_after(range, books, expense(changes, company))
 }
 
 // A company is out of its range once its suppliers have added `charged` to its costs.
 pub spec fn is_out_after(agreed: Range?, books: Books, charged: Int) -> Bool {
   agreed is some(range)
     and not margins.is_within(range, books.sales, books.costs + charged, books.passed_through)
+}
+
+pub spec fn Ledger.is_needed(self, entry: Entry) -> Bool {
+  company = entry.adjusted else return entry.reason == :recharge
+  @accounts.get(company) is some(account) and is_out_of_range(account)
 }
 
 spec fn ends_in_range(account: Account) -> Bool {
@@ -211,7 +216,7 @@ fn Ledger.balance(edit self, company: Size, parent: Size) {
 
 fn Ledger.post(edit self, entry: Entry) {
   require entry.seller != entry.buyer
-  require entry.adjusted == entry.seller or entry.adjusted == entry.buyer
+  require entry.adjusted is none or entry.adjusted == entry.seller or entry.adjusted == entry.buyer
 
   var seller = @accounts[entry.seller], buyer = @accounts[entry.buyer]
   seller.closing.sales = fit(seller.closing.sales + entry.amount)

@@ -11,8 +11,9 @@ pub type Reason = ledger.Reason
 pub data Outcome {
   currency: Currency,             // The group's.
   companies: List<Standing>,      // In order of their names.
-  corrections: List<Correction>,  // Price changes, suppliers first, and then balancing invoices.
+  corrections: List<Correction>,  // Recharges, price changes with suppliers first, and balances.
   circles: List<Circle>,
+  recharges: List<Recharge> = [],  // By seller and then buyer.
 }
 
 pub Outcome is Json
@@ -21,11 +22,15 @@ pub Outcome is Json
 // they keep their prices, and the parent balances each of them.
 pub data Circle { companies: List<Text>, is_solved: Bool }
 
+// The costs paid on a company's behalf that the buyer owes the seller, and the total of the
+// seller's recharge invoices to it. Both are in the group's currency.
+pub data Recharge { seller: Text, buyer: Text, due: Money, billed: Money }
+
 pub data Standing {
   name: Text,
   range: Range?,        // The parent has none, and its margins are on sales.
   before: Figures,      // As billed during the year.
-  before_own: Figures,  // With the corrections that were made for other companies.
+  before_own: Figures,  // With all recharges, and the corrections made for other companies.
   after: Figures,
 }
 
@@ -71,8 +76,8 @@ pub data Correction {
   seller: Text,
   buyer: Text,
   reason: Reason,
-  adjusted: Text,        // The company that it brings within its range.
+  adjusted: Text?,       // The company that it brings within its range. A recharge has none.
   amount: Money,         // In the currency to bill it in.
   group_amount: Money,   // The seller's income and the buyer's expense.
-  corrects: List<Text>,  // The seller's invoices whose prices it changes.
+  corrects: List<Text>,  // The seller's invoices whose prices it changes, or its recharge invoices.
 }

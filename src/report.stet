@@ -29,13 +29,15 @@ fn corrections_table(outcome: Outcome) -> Text {
 
 fn purpose(correction: Correction) -> Text {
   match correction.reason {
-    :balance => "balancing {correction.adjusted}"
-    :price => if correction.corrects is [only] {
-      "invoice {only}"
-    } else {
-      "{correction.corrects.size} invoices"
-    }
+    :recharge if correction.corrects.is_empty() => "recharge"
+    :recharge => "recharge, {invoices_text(correction.corrects)}"
+    :price => invoices_text(correction.corrects)
+    :balance => "balancing {correction.adjusted else panic("a balance is for a company")}"
   }
+}
+
+fn invoices_text(ids: [Text]) -> Text {
+  if ids is [only] { "invoice {only}" } else { "{ids.size} invoices" }
 }
 
 fn margins_table(outcome: Outcome) -> Text {

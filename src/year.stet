@@ -26,7 +26,13 @@ pub data Company {
 pub data Cost { amount: Money, passed_through: Bool = false }
 
 // An invoice between two of the group's companies. A credit note has a negative amount.
-pub data Invoice { id: Text, seller: Text, buyer: Text, amount: Money }
+pub data Invoice {
+  id: Text,
+  seller: Text,
+  buyer: Text,
+  amount: Money,
+  recharge: Bool = false,  // All of it billed costs that were paid on a company's behalf.
+}
 
 pub type Problem =
   | repeated_company(Text)

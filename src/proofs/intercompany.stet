@@ -35,7 +35,7 @@ spec fn are_standings_of(
 spec fn is_correction_of(correction: Correction, year: Year, group: Group, entry: Entry) -> Bool {
   is_named(group, entry.seller, correction.seller)
     and is_named(group, entry.buyer, correction.buyer)
-    and is_named(group, entry.adjusted, correction.adjusted)
+    and correction.adjusted == adjusted_name(group, entry)
     and correction.reason == entry.reason
     and correction.group_amount.units == entry.amount
     and correction.group_amount.currency == year.currency
@@ -45,8 +45,10 @@ spec fn is_correction_of(correction: Correction, year: Year, group: Group, entry
 spec fn is_billed_for(correction: Correction, year: Year, group: Group, entry: Entry) -> Bool {
   opaque
   match entry.reason {
+    :recharge => true
     :balance => correction.corrects.size == 0
-      and group.members.get(entry.adjusted)?.currency == correction.amount.currency
+      and entry.adjusted is some(at)
+      and group.members.get(at)?.currency == correction.amount.currency
       and correction.amount.units == year.worth_in(correction.amount.currency, entry.amount)
     :price => group.customer(entry.seller, entry.buyer) is some(customer)
       and correction.corrects == customer.invoices
@@ -56,6 +58,10 @@ spec fn is_billed_for(correction: Correction, year: Year, group: Group, entry: E
 
 spec fn has_customers(customers: Map<(Size, Size), Customer>, group: Group) -> Bool {
   every pair, customer in customers { group.customer(pair.0, pair.1) == customer }
+}
+
+spec fn adjusted_name(group: Group, entry: Entry) -> Text? {
+  group.members.get(try entry.adjusted)?.name
 }
 
 spec fn is_named(group: Group, at: Size, name: Str) -> Bool {
@@ -158,14 +164,16 @@ proof fn corrections_are_needed(
   require group.is_of(year), is_outcome_of(outcome, year, group, closed)
   require closed.adds_balances(changes, group.parent)
   require every entry in changes { entry.is_price_change(group.members.size) }
-  require every entry in closed.entries { ledger.is_out_of_range(closed.accounts[entry.adjusted]) }
+  require every entry in closed.entries { closed.is_needed(entry) }
 
   claim every correction in outcome.corrections {
     guarantees.is_needed(correction, outcome) and guarantees.is_for_a_party(correction, year.parent)
   }
 
   prove every at, correction in outcome.corrections {
-    correction.adjusted == outcome.companies[closed.entries[at].adjusted].name
+    if closed.entries[at].adjusted is some(company) {
+      correction.adjusted == outcome.companies[company].name
+    }
   }
 }
 
