@@ -4,7 +4,7 @@ part recharges, proofs/group
 import ./margins { Books, Range }
 import ./money { Currency, Money, Units, fit }
 import ./shares { Weight }
-import ./year { Company, Invoice, Problem, Year, between, shared_currency, total_as_written }
+import ./year { Company, Cost, Invoice, Problem, Year, between, shared_currency, total_as_written }
 
 // Members are known by their positions. They're sorted by name, so that no result can depend on the
 // order of the input.
@@ -20,13 +20,16 @@ pub type Group {
     every customer in member.customers { customer.buyer < @members.size and customer.buyer != at }
   }
 
-// Prices are worked out from `books`, which leave out recharge invoices.
+// Prices are worked out from `books`. Those are as if each company had itself listed the costs that
+// were paid on its behalf, with no recharge invoices.
 pub type Member {
   pub readonly name: Text,
   pub readonly currency: Currency,
   pub readonly range: Range?,     // This is none for the parent alone.
   pub readonly books: Books,      // Only the member's own passed-through costs are marked here.
   pub readonly as_billed: Books,  // Nothing is marked as passed through here.
+  // The costs that it bills on, whether it paid them or is on their way.
+  pub readonly relayed: Units,
   pub readonly outside_sales: Units,
   pub readonly customers: List<Customer>,  // The largest comes first, as `shares.split` wants.
   pub readonly billed: Units,
@@ -49,6 +52,10 @@ data Trade { total: i128 = 0, as_written: i128 = 0, currency: Currency?, invoice
 // One member's price invoices: those that it sent, by buyer, and the total of those that it
 // received.
 data Dealings { trades: Map<Size, Trade> = Map(), purchases: i128 = 0 }
+
+// One company's outside sales and costs. Its own costs are those that it didn't pay on another's
+// behalf, and `marked` is the part of those that's passed through.
+data Outside { sales: i128, costs: i128, own_costs: i128, marked: i128 }
 
 pub fn Group.of(year: Year) -> Group {
   claim if succeeds { result.is_of(year) and result.has_customers_of(year) }
@@ -215,42 +222,45 @@ fn Member.of(year: Year, company: Company, dealings: Dealings, recharged: Rechar
   currency = company.currency else year.currency
   _ = year.rate(currency)
 
-  (outside_sales, outside_costs, passed_through) = outside_totals(year, company)
-  sales = outside_sales + dealings.total_sales()
-  costs = outside_costs + dealings.purchases
+  outside = outside_totals(year, company)
+  sales = outside.sales + dealings.total_sales()
+  costs = outside.own_costs + recharged.borne + dealings.purchases
+  costs_as_billed = outside.costs + dealings.purchases + recharged.purchases
+
+  // A cost that was paid for the parent ends there.
+  passed_through = outside.marked + if is_parent { 0 } else { recharged.marked }
   customers = dealings.customers(currency)
   Member {
     name: company.name,
     currency,
     range: company.range,
     books: Books { sales: fit(sales), costs: fit(costs), passed_through: fit(passed_through) },
-    as_billed: Books {
-      sales: fit(sales + recharged.sales),
-      costs: fit(costs + recharged.purchases),
-    },
-    outside_sales: fit(outside_sales),
+    as_billed: Books { sales: fit(sales + recharged.sales), costs: fit(costs_as_billed) },
+    relayed: fit(recharged.relayed),
+    outside_sales: fit(outside.sales),
     customers,
     billed: fit(customers.sum(customer => i128(customer.billed))),
   }
 }
 
-// Returns a company's outside sales, its outside costs, and those of them that are passed through.
-fn outside_totals(year: Year, company: Company) -> (i128, i128, i128) {
+fn outside_totals(year: Year, company: Company) -> Outside {
   claim if succeeds {
-    result.0 == year.outside_sales_of(company)
-      and result.1 == year.outside_costs_of(company)
-      and result.2 == year.marked_costs_of(company)
+    result.sales == year.outside_sales_of(company)
+      and result.costs == year.outside_costs_of(company)
+      and result.marked == year.marked_costs_of(company)
   }
 
-  var sales: i128 = 0, costs: i128 = 0, passed_through: i128 = 0
+  var sales: i128 = 0, costs: i128 = 0, own_costs: i128 = 0, marked: i128 = 0
   for sale in company.sales { sales += year.in_group_currency(sale) }
   for cost in company.costs {
     amount = year.in_group_currency(cost.amount)
     costs += amount
-    if cost.passed_through { passed_through += amount }
+    if cost.on_behalf_of is not none { continue }
+    own_costs += amount
+    if cost.passed_through { marked += amount }
   }
 
-  (sales, costs, passed_through)
+  Outside { sales, costs, own_costs, marked }
 }
 
 fn Dealings.total_sales(self) -> i128 {

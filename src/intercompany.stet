@@ -91,7 +91,8 @@ pub fn true_up(year: Year) -> Outcome fails Problem | money.TooLarge {
 fn opening(group: Group, plan: Plan) -> List<(Range?, Books)> {
   List.filled_by(group.members.size, at => {
     member = group.members[at]
-    (member.range, Books { ..member.as_billed, passed_through: plan.books[at].passed_through })
+    passed_through = fit(plan.books[at].passed_through + member.relayed)
+    (member.range, Books { ..member.as_billed, passed_through })
   })
 }
 

@@ -2,7 +2,7 @@
 import ./intercompany { true_up }
 import ./outcome { Correction }
 import ./samples { amount, company, on_costs, year_of }
-import ./year { Invoice, Problem, Year }
+import ./year { Cost, Invoice, Problem, Year }
 
 // Positions in the year's companies.
 const hosting = 0
@@ -28,6 +28,28 @@ fn plain_year() -> Year {
   year
 }
 
+// Holding bills Support 500, in place of as much of Support's own costs.
+fn year_in_which_holding_bills_support() -> Year {
+  var year = plain_year()
+  year.companies[support].costs[0].amount = amount("450")
+  year.invoices.push(Invoice {
+    id: "5",
+    seller: "Holding",
+    buyer: "Support",
+    amount: amount("500"),
+  })
+
+  year
+}
+
+fn unmarked(paid: Str, on_behalf_of: Text?, via: [Text] = []) -> Cost {
+  Cost { amount: amount(paid), on_behalf_of, via }
+}
+
+fn marked(paid: Str, on_behalf_of: Text?, via: [Text] = []) -> Cost {
+  Cost { ..unmarked(paid, on_behalf_of, via), passed_through: true }
+}
+
 // Recharge invoices are numbered from R-1.
 fn add_recharge_invoice(edit year: Year, seller: Str, buyer: Str, billed: Str) {
   id = "R-{year.invoices.count(each => each.recharge) + 1}"
@@ -45,6 +67,11 @@ fn recharges_of(year: Year) -> List<Text> {
 // Those of Hosting, Platform and Support.
 fn profits_of(year: Year) -> List<Text> {
   true_up(year).companies[1..].map(each => each.after.profit.number())
+}
+
+// Holding's comes first.
+fn passed_through_of(year: Year) -> List<Text> {
+  true_up(year).companies.map(each => each.after.passed_through.number())
 }
 
 test "a year without the new fields has no recharges" {
@@ -111,4 +138,130 @@ test "a recharge invoice is checked as any other is" {
 fn refusal_of(year: Year) -> Text? {
   _ = true_up(year) catch e { return "{e}" }
   none
+}
+
+test "a marked cost is recharged to the company that it's for, and followed from there" {
+  var year = plain_year()
+  year.companies[hosting].costs.push(marked("3000", "Platform"))
+  expect corrections_of(year)
+    == ["recharge Hosting>Platform 3000.00 EUR", "price Platform>Holding 3000.00 EUR"]
+  expect passed_through_of(year) == ["0.00", "3000.00", "3000.00", "0.00"]
+  expect profits_of(year) == ["100.00", "200.00", "200.00"]
+}
+
+test "an unmarked one is ordinary there, and only what's still unbilled is recharged" {
+  var year = plain_year()
+  year.companies[hosting].costs[0].amount = amount("2200")
+  year.companies[hosting].costs.push(unmarked("3000", "Platform"))
+  add_recharge_invoice(edit year, "Hosting", "Platform", "2400")
+  expect corrections_of(year) == [
+    "recharge Hosting>Platform 600.00 EUR",
+    "price Hosting>Platform 105.00 EUR",
+    "price Hosting>Support 105.00 EUR",
+    "price Platform>Holding 3415.50 EUR",
+    "price Support>Holding 115.50 EUR",
+  ]
+  expect true_up(year).corrections.map(each => each.corrects)
+    == [["R-1"], ["1"], ["2"], ["3"], ["4"]]
+  expect profits_of(year) == ["110.00", "510.50", "210.50"]
+  expect passed_through_of(year) == ["0.00", "3000.00", "0.00", "0.00"]
+  expect recharges_of(year) == ["Hosting>Platform 3000.00 EUR, 2400.00 EUR billed"]
+}
+
+test "a cost that's billed through the parent isn't marked up, or spread over its customers" {
+  var year = year_in_which_holding_bills_support()
+  year.companies[hosting].costs.push(marked("1000", "Platform", via: ["Holding"]))
+  add_recharge_invoice(edit year, "Hosting", "Holding", "1000")
+  add_recharge_invoice(edit year, "Holding", "Platform", "1200")
+  expect corrections_of(year)
+    == ["recharge Holding>Platform -200.00 EUR", "price Platform>Holding 1000.00 EUR"]
+  expect passed_through_of(year) == ["1000.00", "1000.00", "1000.00", "0.00"]
+  expect profits_of(year) == ["100.00", "200.00", "200.00"]
+  expect recharges_of(year) == [
+    "Holding>Platform 1000.00 EUR, 1200.00 EUR billed",
+    "Hosting>Holding 1000.00 EUR, 1000.00 EUR billed",
+  ]
+}
+
+test "a recharge is due even if everyone is within range" {
+  var year = plain_year()
+  year.companies[hosting].range = on_costs(5, 8)
+  for at in [platform, support] { year.companies[at].range = on_costs(10, 14) }
+  for at, billed in ["1080", "1080", "2260", "2260"] { year.invoices[at].amount = amount(billed) }
+  year.companies[hosting].costs.push(unmarked("20", "Support"))
+  expect corrections_of(year) == ["recharge Hosting>Support 20.00 EUR"]
+  expect profits_of(year) == ["160.00", "230.00", "210.00"]
+  expect true_up(year).companies[1].after.margin == 8
+}
+
+test "a refund is credited in full, however little was billed" {
+  var year = plain_year()
+  year.companies[hosting].costs.push(marked("-2000", "Platform"))
+  expect corrections_of(year)
+    == ["recharge Hosting>Platform -2000.00 EUR", "price Platform>Holding -2000.00 EUR"]
+  expect passed_through_of(year) == ["0.00", "-2000.00", "-2000.00", "0.00"]
+  expect profits_of(year) == ["100.00", "200.00", "200.00"]
+}
+
+test "a recharge to a supplier makes no circle" {
+  var year = plain_year()
+  year.companies[platform].costs.push(marked("1000 USD", "Hosting"))
+  add_recharge_invoice(edit year, "Platform", "Hosting", "250 USD")
+  expect corrections_of(year) == [
+    "recharge Platform>Hosting 750.00 USD",
+    "price Hosting>Platform 400.00 EUR",
+    "price Hosting>Support 400.00 EUR",
+    "price Platform>Holding 400.00 EUR",
+    "price Support>Holding 400.00 EUR",
+  ]
+  expect true_up(year).corrections[0].group_amount == amount("600")
+  expect true_up(year).circles == []
+  expect passed_through_of(year) == ["0.00", "800.00", "1200.00", "400.00"]
+  expect profits_of(year) == ["100.00", "200.00", "200.00"]
+}
+
+test "a cost that's for the parent ends there, as if it were unmarked" {
+  var year = year_in_which_holding_bills_support()
+  year.companies[hosting].costs.push(marked("700", "Holding"))
+  add_recharge_invoice(edit year, "Hosting", "Support", "300")
+  expect corrections_of(year)
+    == ["recharge Hosting>Holding 700.00 EUR", "recharge Hosting>Support -300.00 EUR"]
+  expect passed_through_of(year) == ["0.00", "700.00", "0.00", "0.00"]
+  expect profits_of(year) == ["100.00", "200.00", "200.00"]
+}
+
+test "the two directions aren't netted, and a pair is listed even if nothing is due" {
+  var year = plain_year()
+  year.companies[support].costs.push(unmarked("50", "Platform"))
+  year.companies[platform].costs.push(unmarked("50", "Support"))
+  year.companies[holding].costs = [marked("9", "Support"), marked("-9", "Support")]
+  expect corrections_of(year) == [
+    "recharge Platform>Support 50.00 EUR",
+    "recharge Support>Platform 50.00 EUR",
+    "price Platform>Holding 55.00 EUR",
+    "price Support>Holding 55.00 EUR",
+  ]
+  expect recharges_of(year)[0] == "Holding>Support 0.00 EUR, 0.00 EUR billed"
+}
+
+test "a cost whose way is faulty is refused, naming the company" {
+  twice = "is there twice among the payer, via and on_behalf_of of a cost that Hosting paid"
+  (cost, message) = each(
+    (unmarked("1", "Nobody"), "Nobody isn't one of the companies"),
+    (unmarked("1", "Platform", via: ["Nobody"]), "Nobody isn't one of the companies"),
+    (unmarked("1", "Hosting"), "Hosting {twice}"),
+    (unmarked("1", "Platform", via: ["Holding", "Platform"]), "Platform {twice}"),
+    (unmarked("1", "Platform", via: ["Holding", "Support", "Holding"]), "Holding {twice}"),
+    (unmarked("1", none, via: ["Holding"]), "Hosting has a cost with via but no on_behalf_of"),
+  )
+  var year = plain_year()
+  year.companies[hosting].costs.push(cost)
+  expect refusal_of(year) == message
+}
+
+test "so is a year in which the costs that go through a company add up to too much" {
+  var year = plain_year()
+  year.companies[hosting].costs.push(unmarked("6e15", "Support", via: ["Platform"]))
+  year.companies[holding].costs.push(unmarked("6e15", "Hosting", via: ["Platform", "Support"]))
+  expect refusal_of(year) == "an amount, a total or a margin is too large to work with"
 }

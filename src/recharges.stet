@@ -11,8 +11,14 @@ pub data Recharge {
   invoices: List<Text> = [],
 }
 
-// One member's totals: the recharge invoices that it sent, and those that it received.
-data Recharged { sales: i128 = 0, purchases: i128 = 0 }
+// One member's totals.
+data Recharged {
+  sales: i128 = 0,      // The recharge invoices that it sent.
+  purchases: i128 = 0,  // Those that it received.
+  relayed: i128 = 0,    // The costs that it bills on, whether it paid them or is on their way.
+  borne: i128 = 0,      // The costs that were paid on its behalf.
+  marked: i128 = 0,     // Those of them that are marked as passed through.
+}
 
 // The keys of `pairs` are a seller and a buyer.
 data Recharges { pairs: Map<(Size, Size), Recharge> = Map(), members: List<Recharged> }
@@ -26,7 +32,45 @@ fn add_up_recharges(year: Year, companies: [Company], positions: Map<Text, Size>
     all.add_invoice(seller, buyer, invoice, year.in_group_currency(invoice.amount))
   }
 
+  for payer in year.companies {
+    for cost in payer.costs {
+      if cost.on_behalf_of is none and cost.via.is_empty() { continue }
+      way = way_of(positions, payer.name, cost)
+      all.add_cost(way, year.in_group_currency(cost.amount), cost.passed_through)
+    }
+  }
+
   all
+}
+
+// Returns the members that a cost goes through, from its payer to the one that it's for.
+fn way_of(positions: Map<Text, Size>, payer: Str, cost: Cost) -> List<Size> {
+  bearer = cost.on_behalf_of else fail Problem.via_on_nobodys_behalf(payer)
+  var names: List<Text> = [payer]
+  names.extend(cost.via)
+  names.push(bearer)
+
+  var way = List<Size>(), seen = Set<Size>()
+  for name in names {
+    member = position_of(positions, name)
+    if not seen.add(member) { fail Problem.repeated_on_way(payer, name) }
+    way.push(member)
+  }
+
+  way
+}
+
+fn Recharges.add_cost(edit self, way: [Size], worth: Units, is_marked: Bool) {
+  last = way.size - 1
+  for step in 0..last {
+    seller = way[step]
+    buyer = way[step + 1]
+    @pairs.get_or_insert((seller, buyer), Recharge { seller, buyer }).due += worth
+    @members[seller].relayed += worth
+  }
+
+  @members[way[last]].borne += worth
+  if is_marked { @members[way[last]].marked += worth }
 }
 
 fn Recharges.add_invoice(edit self, seller: Size, buyer: Size, invoice: Invoice, worth: Units) {

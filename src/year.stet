@@ -23,7 +23,12 @@ pub data Company {
   costs: List<Cost> = [],      // From suppliers outside the group.
 }
 
-pub data Cost { amount: Money, passed_through: Bool = false }
+pub data Cost {
+  amount: Money,
+  passed_through: Bool = false,
+  on_behalf_of: Text? = none,  // The company that it was paid for, if that's another.
+  via: List<Text> = [],        // The companies, in order, through which it's billed on the way.
+}
 
 // An invoice between two of the group's companies. A credit note has a negative amount.
 pub data Invoice {
@@ -43,6 +48,8 @@ pub type Problem =
   | group_rate_is_not_one(Currency)
   | repeated_invoice(seller: Text, id: Text)
   | invoice_to_self(seller: Text, id: Text)
+  | via_on_nobodys_behalf(payer: Text)
+  | repeated_on_way(payer: Text, name: Text)
 
 pub Problem is Shown {
   fn text(self) -> Text {
@@ -57,6 +64,9 @@ pub Problem is Shown {
         "{currency} is the group's currency, so its rate must be 1"
       :repeated_invoice(seller, id) => "{seller} has two invoices numbered {id}"
       :invoice_to_self(seller, id) => "{seller} bills itself in invoice {id}"
+      :via_on_nobodys_behalf(payer) => "{payer} has a cost with via but no on_behalf_of"
+      :repeated_on_way(payer, name) =>
+        "{name} is there twice among the payer, via and on_behalf_of of a cost that {payer} paid"
     }
   }
 }
