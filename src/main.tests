@@ -4,6 +4,8 @@ import ./outcome { Outcome }
 
 const example: Str = embed "../example/year.json"
 const example_report: Str = embed "../example/report.txt"
+const recharge: Str = embed "../example/recharge.json"
+const recharge_report: Str = embed "../example/recharge.txt"
 
 fn with_tool(scene: fn()) {
   scenarios.run(main, autostart: false, files: [("year.json", example)], scene)
@@ -13,6 +15,25 @@ test "the example's report" with scenarios {
   with_tool(() => {
     expect run_command("year.json") == CommandResult { stdout: example_report }
   })
+}
+
+test "the report of a year with recharges" with scenarios {
+  with_tool(() => {
+    expect run_command("", input: recharge) == CommandResult { stdout: recharge_report }
+  })
+}
+
+test "recharges are written as JSON, and an outcome from before there were any still reads" {
+  outcome = intercompany.true_up(json.decode_strict<Year>(recharge))
+  expect json.encode(outcome)
+    .contains(`{"seller":"Hosting","buyer":"Holding","due":"3000.00 EUR","billed":"2400.00 EUR"}`)
+  expect json.encode(outcome).contains(
+    `{"seller":"Hosting","buyer":"Holding","reason":"recharge","amount":"600.00 EUR","group_amount":"600.00 EUR","corrects":["R-1"]}`
+  )
+  expect json.decode<Outcome>(json.encode(outcome)) == outcome
+  expect json.decode<Outcome>(
+    `{"currency":"EUR","companies":[],"corrections":[],"circles":[]}`
+  ).recharges == []
 }
 
 test "a year is read from a file or standard input, and its outcome is written as JSON"

@@ -6,7 +6,10 @@ import ./money { Money }
 import ./outcome { Correction, Outcome }
 
 pub fn text(outcome: Outcome) -> Text {
-  sections = [corrections_table(outcome), margins_table(outcome)] + circle_notes(outcome)
+  var sections: List<Text> = [corrections_table(outcome)]
+  if not outcome.recharges.is_empty() { sections.push(recharges_table(outcome)) }
+  sections.push(margins_table(outcome))
+  sections.append(circle_notes(outcome))
   sections.join("\n")
 }
 
@@ -38,6 +41,16 @@ fn purpose(correction: Correction) -> Text {
 
 fn invoices_text(ids: [Text]) -> Text {
   if ids is [only] { "invoice {only}" } else { "{ids.size} invoices" }
+}
+
+fn recharges_table(outcome: Outcome) -> Text {
+  currency = outcome.currency
+  var rows: List<List<Text>> = [["Recharged by", "To", "Due in {currency}", "Billed in {currency}"]]
+  for recharge in outcome.recharges {
+    rows.push([recharge.seller, recharge.buyer, number(recharge.due), number(recharge.billed)])
+  }
+
+  unicode.format_table(rows, [:left, :left, :right, :right])
 }
 
 fn margins_table(outcome: Outcome) -> Text {

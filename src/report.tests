@@ -11,6 +11,22 @@ test "a year that needs no corrections says so, and a missing margin is a dash" 
   ]
 }
 
+test "recharge invoices are shown even if they're settled, without control characters" {
+  var year =
+    year_of([company("A\n", on_costs(5, 8))], [("A\n", "Parent", "1"), ("A\n", "Parent", "-1")])
+  for edit invoice in year.invoices { invoice.recharge = true }
+  expect text(true_up(year)).lines()[..5] == [
+    "Every company is within its range.",
+    "",
+    "Recharged by  To      Due in EUR  Billed in EUR",
+    "A\u{fffd}            Parent        0.00           0.00",
+    "",
+  ]
+
+  year.invoices[1].amount.units = 100
+  expect text(true_up(year)).lines()[1].ends_with("-2.00  recharge, 2 invoices")
+}
+
 test "a circle that wasn't solved is named, without its control characters" {
   year = year_of(["A\n", "B"].map(name => company(name, on_costs(5, 8), costs: "10")), [
     ("A\n", "B", "10"),
