@@ -4,7 +4,7 @@ import ./intercompany { true_up }
 import ./margins { Range }
 import ./outcome { Circle, Outcome }
 import ./random_years {
-  any_year, billed, marked_costs, names, outside_sales, parent, sales_and_costs,
+  billed, due, full_year, marked_costs, names, outside_sales, parent, sales_and_costs,
 }
 import ./year { Year }
 
@@ -16,6 +16,7 @@ pub data Model {
   sales: List<Int>,
   costs: List<Int>,
   passed: List<Int>,
+  relayed: [Int; 6] = [0; 6],  // Passed through as well, but recharged and not spread.
   corrections: List<Text> = [],
   circles: List<Circle> = [],
   endless: List<Int> = [],    // The companies whose passed-through costs never come to rest.
@@ -42,6 +43,19 @@ pub fn model_of(year: Year, outcome: Outcome) -> Model {
     passed: year.companies.map(company => marked_costs(year, company)),
   }
 
+  for seller in everyone() {
+    for buyer in everyone() {
+      owing = due(year, names[seller], names[buyer])
+      model.relayed[seller] += owing
+      model.book(
+        "recharge",
+        seller,
+        buyer,
+        owing - billed(year, names[seller], names[buyer], recharge: true),
+      )
+    }
+  }
+
   for circle in model.circles_in_order() {
     companies = circle.map(at => names[at])
     is_solved = model.settle(circle, outcome)
@@ -53,6 +67,8 @@ pub fn model_of(year: Year, outcome: Outcome) -> Model {
 }
 
 fn everyone() -> List<Int> { List.filled_by(names.size, at => at) }
+
+fn Model.kept_out_of_base(self, at: Int) -> Int { @passed[at] + @relayed[at] }
 
 fn Model.circles_in_order(self) -> List<List<Int>> {
   var reaches = everyone()
@@ -174,7 +190,7 @@ fn Model.settle(edit self, circle: [Int], outcome: Outcome) -> Bool {
 // If the outcome has the circle keep its prices and carry these amounts, it may have given up.
 fn Model.limit_unless_kept(self, circle: [Int], kept: [Int; 6], outcome: Outcome) -> Int {
   is_said_kept = circle.all(at => {
-    outcome.companies[at].after.passed_through.units == @passed[at] + @received(kept)[at]
+    outcome.companies[at].after.passed_through.units == @kept_out_of_base(at) + @received(kept)[at]
       and not outcome.corrections.any(each => each.reason == :price and each.seller == names[at])
   })
 
@@ -270,9 +286,9 @@ fn Model.cut_off(self, at: Int, received: Int) -> i128 {
 fn Model.full_change(self, at: Int, received: Int) -> i128 {
   range = @ranges[at] else return 0
   costs = @costs[at] + received
-  if shortfall(range, @sales[at], costs, @passed[at]) == 0 { return 0 }
+  if shortfall(range, @sales[at], costs, @kept_out_of_base(at)) == 0 { return 0 }
   profit = @sales[at] - costs
-  target = nearest_allowed(range, profit, costs - @passed[at], costs_in_base(range))
+  target = nearest_allowed(range, profit, costs - @kept_out_of_base(at), costs_in_base(range))
   @internal_part(at, target - profit)
 }
 
@@ -319,7 +335,7 @@ fn Model.keeps_growing(self, circle: [Int], limit: Int) -> Bool {
 
 fn Model.balance(edit self, at: Int) {
   range = @ranges[at] else return
-  amount = Int(shortfall(range, @sales[at], @costs[at], @passed[at]))
+  amount = Int(shortfall(range, @sales[at], @costs[at], @kept_out_of_base(at)))
   match range.on {
     :costs => @book("balance", at, parent, amount)
     :sales => @book("balance", parent, at, -amount)
@@ -336,13 +352,12 @@ fn Model.book(edit self, reason: Str, seller: Int, buyer: Int, amount: Int) {
 test "agrees with the exact model to the cent, whether or not its circles can be solved" (
   seed: u64,
 ) {
-  year = any_year(seed)
+  year = full_year(seed)
   outcome = true_up(year)
   model = model_of(year, outcome)
-  for company, passed in model.passed {
-    standing = outcome.companies[company]
+  for company, standing in outcome.companies {
     for figures in [standing.before, standing.before_own, standing.after] {
-      expect figures.passed_through.units == passed
+      expect figures.passed_through.units == model.kept_out_of_base(company)
     }
   }
 

@@ -111,6 +111,49 @@ pub fn any_year(seed: u64) -> Year {
   if each(false, true) { circular_year(seed) } else { wild_year(seed) }
 }
 
+// Adds costs and refunds that were paid on a company's behalf, by ways of any length, and recharge
+// invoices. Some of those settle a step of a cost, and some have nothing behind them.
+pub fn with_recharges(take year: Year, seed: u64) -> Year {
+  var rng = random.new(~seed)
+  used = year.rates.keys() + [year.currency]
+  scale = [10, 1000, 100_000_000][rng.below(3)]
+  for _ in 0..1 + rng.below(8) {
+    var way = copy names
+    rng.shuffle(edit way)
+    way.truncate([2, 2, 3, 3, 4, 5, 6][rng.below(7)])
+    amount = Money { units: rng.below(scale) - scale / 4, currency: one_of(used, edit rng) }
+    if rng.below(4) > 0 {
+      year.companies[position_of(way[0])].costs.push(Cost {
+        amount,
+        passed_through: rng.below(2) == 0,
+        on_behalf_of: way[way.size - 1],
+        via: way[1..way.size - 1],
+      })
+    }
+
+    for step in 1..way.size {
+      if rng.below(2) == 0 { continue }
+      other = Money { units: rng.below(scale) - scale / 4, currency: one_of(used, edit rng) }
+      year.invoices.insert(rng.below(year.invoices.size + 1), Invoice {
+        id: "R-{year.invoices.size}",
+        seller: way[step - 1],
+        buyer: way[step],
+        amount: if rng.below(2) == 0 { amount } else { other },
+        recharge: true,
+      })
+    }
+  }
+
+  year
+}
+
+// A test that calls this runs on both kinds of year, with recharges and without.
+pub fn full_year(seed: u64) -> Year {
+  if each(false, true) { with_recharges(any_year(seed), seed) } else { any_year(seed) }
+}
+
+pub fn position_of(name: Str) -> Int { names.find(name) else panic("not one of the names") }
+
 pub fn group_money(year: Year, units: Int) -> Money { Money { units, currency: year.currency } }
 
 // A unit of the currency is worth this fraction of a unit of the group's.
@@ -138,12 +181,33 @@ pub fn in_currency(year: Year, units: Int, currency: Currency) -> Money {
   Money { units: half_to_even(denominator * units, numerator), currency }
 }
 
-pub fn invoices_between(year: Year, seller: Str, buyer: Str) -> List<Invoice> {
-  year.invoices.filter(each => each.seller == seller and each.buyer == buyer)
+// These two give either the invoices that are prices, or the recharge invoices.
+pub fn invoices_between(
+  year: Year,
+  seller: Str,
+  buyer: Str,
+  recharge: Bool = false,
+) -> List<Invoice> {
+  year.invoices.filter(
+    each => each.seller == seller and each.buyer == buyer and each.recharge == recharge
+  )
 }
 
-pub fn billed(year: Year, seller: Str, buyer: Str) -> Int {
-  invoices_between(year, seller, buyer).sum(each => worth(year, each.amount))
+pub fn billed(year: Year, seller: Str, buyer: Str, recharge: Bool = false) -> Int {
+  invoices_between(year, seller, buyer, recharge).sum(each => worth(year, each.amount))
+}
+
+// The costs paid on a company's behalf that go straight from the seller to the buyer at some step.
+pub fn costs_between(year: Year, seller: Str, buyer: Str) -> List<Cost> {
+  year.companies.flat_map(payer => payer.costs.filter(cost => {
+    bearer = cost.on_behalf_of else return false
+    way = ">{([payer.name] + cost.via + [bearer]).join(">")}>"
+    way.contains(">{seller}>{buyer}>")
+  }))
+}
+
+pub fn due(year: Year, seller: Str, buyer: Str) -> Int {
+  costs_between(year, seller, buyer).sum(cost => worth(year, cost.amount))
 }
 
 pub fn outside_sales(year: Year, company: Company) -> Int {
@@ -154,17 +218,25 @@ pub fn outside_costs(year: Year, company: Company) -> Int {
   company.costs.sum(cost => worth(year, cost.amount))
 }
 
+// Those that the company treats as its own, whoever paid them.
 pub fn marked_costs(year: Year, company: Company) -> Int {
-  company.costs.filter(cost => cost.passed_through).sum(cost => worth(year, cost.amount))
+  own = company.costs.filter(cost => cost.on_behalf_of is none)
+  paid_for_it = year.companies.flat_map(payer => payer.costs.filter(cost => {
+    cost.on_behalf_of == company.name and company.name != year.parent
+  }))
+
+  (own + paid_for_it).filter(cost => cost.passed_through).sum(cost => worth(year, cost.amount))
 }
 
 // Returns a company's sales and costs with these corrections, straight from the year's input.
 pub fn sales_and_costs(year: Year, company: Company, corrections: [Correction]) -> (Int, Int) {
   sales = outside_sales(year, company)
-    + names.sum(buyer => billed(year, company.name, buyer))
+    + year.invoices
+      .filter(each => each.seller == company.name)
+      .sum(each => worth(year, each.amount))
     + corrections.filter(each => each.seller == company.name).sum(each => each.group_amount.units)
   costs = outside_costs(year, company)
-    + names.sum(seller => billed(year, seller, company.name))
+    + year.invoices.filter(each => each.buyer == company.name).sum(each => worth(year, each.amount))
     + corrections.filter(each => each.buyer == company.name).sum(each => each.group_amount.units)
   (sales, costs)
 }

@@ -4,10 +4,11 @@ import ./exact_model
 import ./intercompany { true_up }
 import ./margins { Range }
 import ./money { Money }
-import ./outcome { Outcome, Standing }
+import ./outcome { Outcome, Recharge, Standing }
 import ./random_years {
-  billed, group_money, in_currency, invoices_between, marked_costs, names, outside_costs,
-  outside_sales, parent, sales_and_costs, tame_year, any_year,
+  billed, full_year, group_money, in_currency, invoices_between, marked_costs, names, outside_costs,
+  outside_sales, parent, sales_and_costs, tame_year, any_year, costs_between, due, position_of,
+  with_recharges,
 }
 import ./year { Cost, Invoice, Year }
 
@@ -21,7 +22,7 @@ fn is_in_range(range: Range, totals: (Int, Int), passed_through: Money) -> Bool 
 test "the corrections explain the figures, and total profit is what the outside world left" (
   seed: u64,
 ) {
-  year = any_year(seed)
+  year = full_year(seed)
   outcome = true_up(year)
   for at, company in year.companies {
     standing = outcome.companies[at]
@@ -37,7 +38,7 @@ test "the corrections explain the figures, and total profit is what the outside 
 }
 
 test "every company ends in its range, and is adjusted only if it wouldn't have" (seed: u64) {
-  year = any_year(seed)
+  year = full_year(seed)
   outcome = true_up(year)
   for at, company in year.companies {
     others = outcome.corrections.filter(each => each.adjusted != company.name)
@@ -55,18 +56,18 @@ test "every company ends in its range, and is adjusted only if it wouldn't have"
 }
 
 test "no price is corrected to below nothing" (seed: u64) {
-  year = any_year(seed)
+  year = full_year(seed)
   for correction in true_up(year).corrections {
     if correction.reason == :price {
       expect correction.group_amount.units >= -billed(year, correction.seller, correction.buyer)
-    } else {
+    } else if correction.reason == :balance {
       expect "Parent" == correction.seller or "Parent" == correction.buyer
     }
   }
 }
 
 test "nor is it in the currency of its invoices, even when they're credited in full" (seed: u64) {
-  var year = any_year(seed)
+  var year = full_year(seed)
   if each(false, true) {
     for edit company in year.companies { company.costs = [] }
   }
@@ -83,9 +84,10 @@ test "nor is it in the currency of its invoices, even when they're credited in f
 test "a correction names its invoices, and is billed in their currency or its company's" (
   seed: u64,
 ) {
-  year = any_year(seed)
+  year = full_year(seed)
   for correction in true_up(year).corrections {
-    company = year.companies.first_where(each => each.name == correction.adjusted)
+    name = correction.adjusted else correction.seller
+    company = year.companies.first_where(each => each.name == name)
     var currency = company?.currency else year.currency
     var invoices = List<Invoice>(), lowest = Int.min_value()
     if correction.reason == :price {
@@ -97,6 +99,14 @@ test "a correction names its invoices, and is billed in their currency or its co
       }
     }
 
+    if correction.reason == :recharge {
+      invoices = invoices_between(year, correction.seller, correction.buyer, recharge: true)
+      if invoices.first()?.amount.currency is some(first)
+          and invoices.all(each => each.amount.currency == first) {
+        currency = first
+      }
+    }
+
     expect correction.corrects == invoices.map(each => each.id)
     expect correction.group_amount.currency == year.currency
     converted = in_currency(year, correction.group_amount.units, currency)
@@ -104,8 +114,10 @@ test "a correction names its invoices, and is billed in their currency or its co
   }
 }
 
-test "suppliers' corrections come before their customers', and balances come last" (seed: u64) {
-  outcome = true_up(any_year(seed))
+test "recharges come first, suppliers' corrections before their customers', and balances last" (
+  seed: u64,
+) {
+  outcome = true_up(full_year(seed))
   for at, later in outcome.corrections {
     if later.reason == :balance { continue }
     is_in_circle = outcome.circles.any(circle => {
@@ -113,23 +125,92 @@ test "suppliers' corrections come before their customers', and balances come las
     })
 
     for earlier in outcome.corrections[..at] {
-      expect earlier.reason == :price
+      if earlier.reason == :recharge { continue }
+      expect earlier.reason == :price and later.reason == :price
       expect earlier.seller != later.buyer or is_in_circle
     }
   }
 }
 
 test "the order of the input changes nothing" (seed: u64) {
-  year = any_year(seed)
+  year = full_year(seed)
   var shuffled = copy year, rng = random.new(seed)
   rng.shuffle(edit shuffled.companies)
   rng.shuffle(edit shuffled.invoices)
+  for edit company in shuffled.companies { rng.shuffle(edit company.costs) }
   expect with_sorted_invoices(true_up(shuffled)) == with_sorted_invoices(true_up(year))
 }
 
 fn with_sorted_invoices(take outcome: Outcome) -> Outcome {
   for edit correction in outcome.corrections { correction.corrects.sort() }
   outcome
+}
+
+// The same year, if each company had listed the costs that were paid on its behalf.
+fn without_recharges(year: Year) -> Year {
+  var plain = copy year
+  plain.invoices.retain(each => not each.recharge)
+  for edit company in plain.companies { company.costs.clear() }
+  for payer in year.companies {
+    for cost in payer.costs {
+      passed_through = cost.passed_through and cost.on_behalf_of != "Parent"
+      bearer = position_of(cost.on_behalf_of else payer.name)
+      plain.companies[bearer].costs.push(Cost { amount: cost.amount, passed_through })
+    }
+  }
+
+  plain
+}
+
+test "a cost paid on a company's behalf falls on it alone, as if it had listed the cost" (
+  seed: u64,
+) {
+  year = with_recharges(any_year(seed), seed)
+  outcome = true_up(year)
+  plain = true_up(without_recharges(year))
+  expect outcome.corrections.filter(each => each.reason != :recharge) == plain.corrections
+  expect outcome.circles == plain.circles
+  for at, standing in outcome.companies {
+    expected = plain.companies[at]
+    expect (standing.after.profit, standing.after.margin)
+      == (expected.after.profit, expected.after.margin)
+    expect standing.before_own.margin == expected.before_own.margin
+  }
+}
+
+test "recharge invoices and the one recharge add up to what's due, and each pair is listed" (
+  seed: u64,
+) {
+  year = with_recharges(any_year(seed), seed)
+  var pairs = List<Recharge>(), corrections = List<(Text, Text, Money)>()
+  for seller in names {
+    for buyer in names {
+      if costs_between(year, seller, buyer).is_empty()
+          and invoices_between(year, seller, buyer, recharge: true).is_empty() {
+        continue
+      }
+
+      owing = due(year, seller, buyer)
+      invoiced = billed(year, seller, buyer, recharge: true)
+      pairs.push(Recharge {
+        seller,
+        buyer,
+        due: group_money(year, owing),
+        billed: group_money(year, invoiced),
+      })
+
+      if owing != invoiced {
+        corrections.push((seller, buyer, group_money(year, owing - invoiced)))
+      }
+    }
+  }
+
+  outcome = true_up(year)
+  expect outcome.recharges == pairs
+  expect outcome.corrections
+      .filter(each => each.reason == :recharge)
+      .map(each => (each.seller, each.buyer, each.group_amount))
+    == corrections
 }
 
 test "no more passed-through cost reaches a company than its part of what its suppliers have" (
