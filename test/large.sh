@@ -65,3 +65,30 @@ awk 'BEGIN {
 }' | year 100 1000 0 | "$PROGRAM" > out
 expect_lines 1 '^Prices kept'
 expect_lines 100 ' 1,000\.00  balancing'
+
+# 2,000 companies that each pay 100 costs for others, billed through the parent and a sister, with
+# 200,000 recharge invoices. Everyone bears as much as it pays, so only recharges are needed.
+awk 'BEGIN {
+  printf "{\"currency\": \"EUR\", \"parent\": \"C0\", \"companies\": [{\"name\": \"C0\"}"
+  for (at = 1; at <= 2000; at++) {
+    printf ",\n{\"name\": \"C%d\", \"sales\": [\"1050 EUR\"], \"costs\": [", at
+    for (step = 1; step <= 100; step++) {
+      if (step > 1) printf ",\n"
+      printf "{\"amount\": \"10 EUR\", \"on_behalf_of\": \"C%d\",", (at + 2 * step) % 2000 + 1
+      printf " \"via\": [\"C0\", \"C%d\"]}", (at + step) % 2000 + 1
+    }
+    printf "], \"range\": {\"on\": \"costs\", \"low\": 5, \"high\": 5}}"
+  }
+  printf "],\n\"invoices\": ["
+  for (id = 0; id < 200000; id++) {
+    if (id > 0) printf ",\n"
+    printf "{\"id\": \"%d\", \"seller\": \"C%d\", \"buyer\": \"C0\",", id, id % 2000 + 1
+    printf " \"amount\": \"4 EUR\", \"recharge\": true}"
+  }
+  print "]}"
+}' | "$PROGRAM" > out
+expect_lines 2000 ' on costs .* 50\.00  *5\.0000%$'
+expect_lines 2000 ' 600\.00  recharge, 100 invoices$'
+expect_lines 2000 '^C0 .* 1,000\.00  recharge$'
+expect_lines 200000 ' 10\.00  recharge$'
+expect_lines 0 balancing
