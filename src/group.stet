@@ -53,10 +53,6 @@ data Trade { total: i128 = 0, as_written: i128 = 0, currency: Currency?, invoice
 // received.
 data Dealings { trades: Map<Size, Trade> = Map(), purchases: i128 = 0 }
 
-// One company's outside sales and costs. Its own costs are those that it didn't pay on another's
-// behalf, and `marked` is the part of those that's passed through.
-data Outside { sales: i128, costs: i128, own_costs: i128, marked: i128 }
-
 pub fn Group.of(year: Year) -> Group {
   claim if succeeds { result.is_of(year) and result.has_customers_of(year) }
   claim if succeeds { result.profit() == year.outside_profit(year.companies) }
@@ -222,45 +218,51 @@ fn Member.of(year: Year, company: Company, dealings: Dealings, recharged: Rechar
   currency = company.currency else year.currency
   _ = year.rate(currency)
 
-  outside = outside_totals(year, company)
-  sales = outside.sales + dealings.total_sales()
-  costs = outside.own_costs + recharged.borne + dealings.purchases
-  costs_as_billed = outside.costs + dealings.purchases + recharged.purchases
+  (outside_sales, outside_costs, marked) = outside_totals(year, company)
+  sales = outside_sales + dealings.total_sales()
+  costs = outside_costs + dealings.purchases
 
   // A cost that was paid for the parent ends there.
-  passed_through = outside.marked + if is_parent { 0 } else { recharged.marked }
+  passed_through = marked + if is_parent { 0 } else { recharged.marked }
   customers = dealings.customers(currency)
   Member {
     name: company.name,
     currency,
     range: company.range,
-    books: Books { sales: fit(sales), costs: fit(costs), passed_through: fit(passed_through) },
-    as_billed: Books { sales: fit(sales + recharged.sales), costs: fit(costs_as_billed) },
+    books: Books {
+      sales: fit(sales),
+      costs: fit(costs - recharged.paid + recharged.borne),
+      passed_through: fit(passed_through),
+    },
+    as_billed: Books {
+      sales: fit(sales + recharged.sales),
+      costs: fit(costs + recharged.purchases),
+    },
     relayed: fit(recharged.relayed),
-    outside_sales: fit(outside.sales),
+    outside_sales: fit(outside_sales),
     customers,
     billed: fit(customers.sum(customer => i128(customer.billed))),
   }
 }
 
-fn outside_totals(year: Year, company: Company) -> Outside {
+// Returns a company's outside sales, its outside costs, and those of them that are passed through
+// and weren't paid on another's behalf.
+fn outside_totals(year: Year, company: Company) -> (i128, i128, i128) {
   claim if succeeds {
-    result.sales == year.outside_sales_of(company)
-      and result.costs == year.outside_costs_of(company)
-      and result.marked == year.marked_costs_of(company)
+    result.0 == year.outside_sales_of(company)
+      and result.1 == year.outside_costs_of(company)
+      and result.2 == year.marked_costs_of(company)
   }
 
-  var sales: i128 = 0, costs: i128 = 0, own_costs: i128 = 0, marked: i128 = 0
+  var sales: i128 = 0, costs: i128 = 0, passed_through: i128 = 0
   for sale in company.sales { sales += year.in_group_currency(sale) }
   for cost in company.costs {
     amount = year.in_group_currency(cost.amount)
     costs += amount
-    if cost.on_behalf_of is not none { continue }
-    own_costs += amount
-    if cost.passed_through { marked += amount }
+    if cost.passed_through and cost.on_behalf_of is none { passed_through += amount }
   }
 
-  Outside { sales, costs, own_costs, marked }
+  (sales, costs, passed_through)
 }
 
 fn Dealings.total_sales(self) -> i128 {

@@ -16,6 +16,7 @@ data Recharged {
   sales: i128 = 0,      // The recharge invoices that it sent.
   purchases: i128 = 0,  // Those that it received.
   relayed: i128 = 0,    // The costs that it bills on, whether it paid them or is on their way.
+  paid: i128 = 0,       // Those of them that it paid.
   borne: i128 = 0,      // The costs that were paid on its behalf.
   marked: i128 = 0,     // Those of them that are marked as passed through.
 }
@@ -69,6 +70,7 @@ fn Recharges.add_cost(edit self, way: [Size], worth: Units, is_marked: Bool) {
     @members[seller].relayed += worth
   }
 
+  @members[way[0]].paid += worth
   @members[way[last]].borne += worth
   if is_marked { @members[way[last]].marked += worth }
 }
