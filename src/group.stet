@@ -1,17 +1,20 @@
 // A year that has been checked, converted to the group's currency and added up by company.
-part recharges, proofs/group
+part recharges, proofs/group, proofs/recharges
 
 import ./margins { Books, Range }
 import ./money { Currency, Money, Units, fit }
 import ./shares { Weight }
-import ./year { Company, Cost, Invoice, Problem, Year, between, shared_currency, total_as_written }
+import ./year {
+  Company, Cost, Invoice, Payment, Problem, Year, between, due, is_step, marked_for, paid_by,
+  paid_for, price_invoices, recharge_invoices, relayed_by, shared_currency, total_as_written,
+}
 
 // Members are known by their positions. They're sorted by name, so that no result can depend on the
 // order of the input.
 pub type Group {
   pub readonly members: List<Member>,
   pub readonly parent: Size,
-  pub readonly recharges: List<Recharge>,  // By seller and then buyer.
+  pub readonly recharges: List<Pair>,  // By seller and then buyer.
 }
   claim @parent < @members.size
   claim every at, member in @members { (member.range is none) == (at == @parent) }
@@ -56,6 +59,9 @@ data Dealings { trades: Map<Size, Trade> = Map(), purchases: i128 = 0 }
 pub fn Group.of(year: Year) -> Group {
   claim if succeeds { result.is_of(year) and result.has_customers_of(year) }
   claim if succeeds { result.profit() == year.outside_profit(year.companies) }
+  claim if succeeds {
+    result.has_recharges_of(year) and result.is_settled_by_recharges()
+  }
 
   if year.rates.get(year.currency) is some(rate) and rate != 1 {
     fail Problem.group_rate_is_not_one(year.currency)
@@ -72,14 +78,18 @@ pub fn Group.of(year: Year) -> Group {
     invariant members.size == position
     invariant every at, member in members { member.is_of(year, companies[at]) }
     invariant every at, member in members { dealings[at].give(member.customers, member.currency) }
-    invariant members.sum(member => member.books.profit())
-      == year.outside_profit(companies[..position]) + net_sales(dealings[..position])
+    invariant every at, member in members { member.takes_on(recharges.members[at]) }
+    invariant members.sum(member => member.as_billed.profit())
+      == year.outside_profit(companies[..position])
+        + net_sales(dealings[..position])
+        + net_recharged(recharges.members[..position])
 
     members.push(Member.of(year, company, dealings[position], recharges.members[position]))
   }
 
   group = Group { members, parent, recharges: recharges.in_order() }
   proof customers_are_the_years(year, companies, dealings, group)
+  proof recharges_are_the_years(year, companies, recharges, group)
   group
 }
 
@@ -99,17 +109,20 @@ pub spec fn Member.is_of(self, year: Year, company: Company) -> Bool {
     and @currency == (company.currency else year.currency)
     and (@range is none) == (@name == year.parent)
     and @outside_sales == year.outside_sales_of(company)
-    and @books.sales == year.sales_of(company)
-    and @books.costs == year.costs_of(company)
-    and @books.passed_through == year.marked_costs_of(company)
+    and @books.sales == year.own_sales_of(company)
+    and @books.costs == year.own_costs_of(company)
+    and @books.passed_through == year.own_marked_costs_of(company)
+    and @as_billed.sales == year.sales_of(company)
+    and @as_billed.costs == year.costs_of(company)
+    and @relayed == relayed_by(year.payments(year.companies), company.name)
 }
 
-// A member's customers are just those whose invoices from it add up to more than nothing.
+// A member's customers are just those whose price invoices from it add up to more than nothing.
 pub spec fn Group.has_customers_of(self, year: Year) -> Bool {
   opaque
   every from, seller in @members {
     every at, buyer in @members {
-      invoices = between(year.invoices, seller.name, buyer.name)
+      invoices = between(price_invoices(year.invoices), seller.name, buyer.name)
       if @customer(from, at) is some(customer) {
         customer.is_of(year, invoices, seller.currency)
       } else {
@@ -127,7 +140,7 @@ pub spec fn Customer.is_of(self, year: Year, invoices: [Invoice], own_currency: 
     and if @as_written is some(total) { total == total_as_written(invoices) }
 }
 
-pub spec fn Group.profit(self) -> Int { @members.sum(member => member.books.profit()) }
+pub spec fn Group.profit(self) -> Int { @members.sum(member => member.as_billed.profit()) }
 
 // These books have the members' own sales and costs.
 pub spec fn Group.opens_with(self, books: [Books]) -> Bool {
@@ -156,19 +169,26 @@ fn add_up_invoices(year: Year, companies: [Company], positions: Map<Text, Size>)
   proved require finds_each(positions, companies)
 
   claim if succeeds {
-    result.size == companies.size
-      and every at, dealings in result { dealings.add_up(year, year.invoices, companies[at].name) }
+    result.size == companies.size and every at, dealings in result {
+      dealings.add_up(year, price_invoices(year.invoices), companies[at].name)
+    }
+  }
+
+  claim if succeeds {
+    every invoice in year.invoices { invoice.seller != invoice.buyer }
   }
 
   claim if succeeds { net_sales(result) == 0 and are_among_others(result) }
-  claim if succeeds { hold_trades(result, year, year.invoices, companies) }
+  claim if succeeds {
+    hold_trades(result, year, price_invoices(year.invoices), companies)
+  }
 
   var all = List.filled(companies.size, Dealings {}), seen = Set<(Size, Text)>()
   for done, invoice in year.invoices {
     invariant all.size == companies.size and net_sales(all) == 0 and are_among_others(all)
-    invariant hold_trades(all, year, year.invoices[..done], companies)
+    invariant hold_trades(all, year, price_invoices(year.invoices[..done]), companies)
     invariant every at, dealings in all {
-      dealings.add_up(year, year.invoices[..done], companies[at].name)
+      dealings.add_up(year, price_invoices(year.invoices[..done]), companies[at].name)
     }
 
     seller = position_of(positions, invoice.seller)
@@ -183,7 +203,16 @@ fn add_up_invoices(year: Year, companies: [Company], positions: Map<Text, Size>)
     spec before = all
     all[seller].add_sale(buyer, invoice, worth)
     all[buyer].purchases += worth
-    proof trades_take_invoice(before, all, year, done, companies, seller, buyer)
+    proof trades_take_invoice(
+      before,
+      all,
+      year,
+      price_invoices(year.invoices[..done]),
+      invoice,
+      companies,
+      seller,
+      buyer,
+    )
   }
 
   all
@@ -204,11 +233,15 @@ fn Dealings.add_sale(edit self, buyer: Size, invoice: Invoice, worth: Units) {
 }
 
 fn Member.of(year: Year, company: Company, dealings: Dealings, recharged: Recharged) -> Member {
-  proved require dealings.add_up(year, year.invoices, company.name)
+  proved require dealings.add_up(year, price_invoices(year.invoices), company.name)
+  proved require recharged.has_invoices(year, recharge_invoices(year.invoices), company.name)
+  proved require recharged.has_payments(year.payments(year.companies), company.name)
 
   claim if succeeds {
     result.is_of(year, company) and dealings.give(result.customers, result.currency)
   }
+
+  claim if succeeds { result.takes_on(recharged) }
 
   is_parent = company.name == year.parent
   if is_parent and company.range is not none { fail Problem.parent_has_range(company.name) }
@@ -225,6 +258,7 @@ fn Member.of(year: Year, company: Company, dealings: Dealings, recharged: Rechar
   // A cost that was paid for the parent ends there.
   passed_through = marked + if is_parent { 0 } else { recharged.marked }
   customers = dealings.customers(currency)
+  proof invoices_are_of_two_kinds(year, year.invoices, company.name)
   Member {
     name: company.name,
     currency,

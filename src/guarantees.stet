@@ -4,9 +4,12 @@ import ./circles as circle_order
 import ./group { Group, Member }
 import ./margins
 import ./money { Currency, Units }
-import ./outcome { Circle, Correction, Figures, Outcome, Standing }
+import ./outcome { Circle, Correction, Figures, Outcome, Recharge, Standing }
 import ./pass_through
-import ./year { Company, Invoice, Year, between, shared_currency, total_as_written }
+import ./year {
+  Company, Invoice, Year, between, due, price_invoices, recharge_invoices, relayed_by,
+  shared_currency, total_as_written,
+}
 
 // The outcome shows each of the year's companies once, and no others.
 pub spec fn shows_the_year(year: Year, outcome: Outcome) -> Bool {
@@ -45,7 +48,8 @@ pub spec fn is_within_the_group(correction: Correction, outcome: Outcome) -> Boo
 }
 
 // Rule 1. Each correction is its seller's income and its buyer's expense, and nothing else changes
-// the figures. `before_own` leaves out the company's own corrections, and only those.
+// the figures. `before_own` leaves out the company's own corrections, and only those, so it has
+// every recharge.
 pub spec fn is_explained_by(corrections: [Correction], standing: Standing) -> Bool {
   for_others = corrections.filter(each => each.adjusted != standing.name)
   is_corrected(standing, corrections, standing.after)
@@ -94,15 +98,16 @@ pub spec fn is_for_a_party(correction: Correction, parent: Str) -> Bool {
 
 // Rule 4. `carried` is how much of what each company bills its sisters is passed-through cost,
 // which is negative for a refund. `Group.of` claims that the group holds the year's own figures.
+// The costs that a company relays are passed through as well, and play no part in any of this.
 pub spec fn passes_costs_through(group: Group, outcome: Outcome, carried: [Units]) -> Bool {
   carried.size == group.members.size
     and outcome.companies.size == group.members.size
     and every at, standing in outcome.companies {
       member = group.members[at]
-      passed_through = standing.before.passed_through.units
+      passed_through = standing.before.passed_through.units - member.relayed
       reached = if at == group.parent { 0 } else { group.received(carried, at) }
       change = price_change(outcome.corrections, member.name)
-      costs = standing.before_own.costs.units
+      costs = standing.before_own.costs.units - member.relayed
       standing.name == member.name
         and passed_through == member.books.passed_through + reached
         and passes_on_its_part(outcome.circles, member, passed_through, carried[at], change)
@@ -271,7 +276,7 @@ pub spec fn price_change(corrections: [Correction], seller: Str) -> Int {
 // holds in the group's currency, and in the invoices' own if they share one.
 pub spec fn is_within_what_was_billed(year: Year, correction: Correction) -> Bool {
   if correction.reason != :price { return true }
-  invoices = between(year.invoices, correction.seller, correction.buyer)
+  invoices = corrected_invoices(year, correction)
   year.total(invoices) > 0
     and correction.group_amount.units >= -year.total(invoices)
     and if shared_currency(invoices) is some(currency) {
@@ -293,26 +298,85 @@ pub spec fn corrects_prices_once(corrections: [Correction]) -> Bool {
 }
 
 // A correction names the invoices that it corrects. It's billed in their currency, or else in the
-// adjusted company's, for the amount that's booked, as far as rule 5 allows.
+// adjusted company's, for the amount that's booked, as far as rule 5 allows. A recharge has no such
+// limit, and falls back on its seller's currency.
 pub spec fn is_billed_as_booked(year: Year, correction: Correction) -> Bool {
   invoices = corrected_invoices(year, correction)
   amount = correction.amount
   converted = year.worth_in(amount.currency, correction.group_amount.units)
+  is_recharge = correction.reason == :recharge
   correction.corrects == invoices.map(invoice => invoice.id)
     and if shared_currency(invoices) is some(currency) {
       amount.currency == currency
-        and amount.units == max(converted, -max(total_as_written(invoices), 0))
+        and amount.units
+          == if is_recharge {
+            converted
+          } else {
+            max(converted, -max(total_as_written(invoices), 0))
+          }
     } else {
       amount.units == converted and every company in year.companies {
-        company.name != correction.adjusted
+        company.name != (correction.adjusted else correction.seller)
           or amount.currency == (company.currency else year.currency)
       }
     }
 }
 
 spec fn corrected_invoices(year: Year, correction: Correction) -> [Invoice] {
-  if correction.reason != :price { return [] }
-  between(year.invoices, correction.seller, correction.buyer)
+  match correction.reason {
+    :recharge => between(recharge_invoices(year.invoices), correction.seller, correction.buyer)
+    :price => between(price_invoices(year.invoices), correction.seller, correction.buyer)
+    :balance => []
+  }
+}
+
+// Rule 7. With its recharges, a company has the sales and costs that it would have if each cost had
+// been listed by the company that it's for, with no recharge invoices. Both are higher by what it
+// relays, which rule 4 keeps out of its base.
+pub spec fn bears_just_its_own(year: Year, corrections: [Correction], company: Company) -> Bool {
+  recharges = corrections.filter(each => each.reason == :recharge)
+  relayed = relayed_by(year.payments(year.companies), company.name)
+  year.sales_of(company) + income(recharges, company.name) == year.own_sales_of(company) + relayed
+    and year.costs_of(company) + expense(recharges, company.name)
+      == year.own_costs_of(company) + relayed
+}
+
+// Rule 8. The recharge invoices and the recharge add up to exactly what's due.
+pub spec fn settles_what_is_due(
+  year: Year,
+  corrections: [Correction],
+  seller: Text,
+  buyer: Text,
+) -> Bool {
+  billed = year.total(between(recharge_invoices(year.invoices), seller, buyer))
+  billed + recharged(corrections, seller, buyer)
+    == due(year.payments(year.companies), seller, buyer)
+}
+
+pub spec fn recharged(corrections: [Correction], seller: Str, buyer: Str) -> Int {
+  corrections.sum(
+    each => if each.reason == :recharge and each.seller == seller and each.buyer == buyer {
+      each.group_amount.units
+    } else {
+      0
+    }
+  )
+}
+
+// Rule 8. A recharge is for all that's left to bill, so there's only one, and none for nothing.
+pub spec fn is_whole_recharge(corrections: [Correction], correction: Correction) -> Bool {
+  amount = correction.group_amount.units
+  correction.reason != :recharge
+    or (amount != 0 and amount == recharged(corrections, correction.seller, correction.buyer))
+}
+
+// A pair is shown with the year's own totals, in the group's currency.
+pub spec fn shows_what_is_due(year: Year, pair: Recharge) -> Bool {
+  pair.due.units == due(year.payments(year.companies), pair.seller, pair.buyer)
+    and pair.billed.units
+      == year.total(between(recharge_invoices(year.invoices), pair.seller, pair.buyer))
+    and pair.due.currency == year.currency
+    and pair.billed.currency == year.currency
 }
 
 spec fn is_within(range: margins.Range, figures: Figures) -> Bool {

@@ -3,7 +3,7 @@ pub module
 
 part proofs/intercompany
 
-import ./group { Customer, Group }
+import ./group { Customer, Group, Member, Pair, to_bill, to_pay }
 import ./guarantees
 import ./ledger { Account, Entry, Ledger }
 import ./margins { Books, Range }
@@ -66,10 +66,38 @@ pub fn true_up(year: Year) -> Outcome fails Problem | money.TooLarge {
     }
   }
 
+  // A cost paid on a company's behalf falls on that company alone.
+  claim if succeeds {
+    every company in year.companies {
+      guarantees.bears_just_its_own(year, result.corrections, company)
+    }
+  }
+
+  // Between any seller and buyer, recharge invoices and one recharge add up to what's due.
+  claim if succeeds {
+    every seller in result.companies {
+      every buyer in result.companies {
+        guarantees.settles_what_is_due(year, result.corrections, seller.name, buyer.name)
+      }
+    }
+  }
+
+  claim if succeeds {
+    every correction in result.corrections {
+      guarantees.is_whole_recharge(result.corrections, correction)
+    }
+  }
+
+  claim if succeeds {
+    every pair in result.recharges { guarantees.shows_what_is_due(year, pair) }
+  }
+
   group = Group.of(year)
   plan = prices.plan(group)
   var changes = recharge_entries(group)
+  spec first = changes
   changes.extend(plan.changes)
+  proof totals_of_changes(group, first, plan.changes)
   closed = ledger.close(opening(group, plan), group.parent, changes)
   outcome = Outcome {
     currency: year.currency,
@@ -81,14 +109,23 @@ pub fn true_up(year: Year) -> Outcome fails Problem | money.TooLarge {
 
   proof companies_are_the_years(year, group, closed, outcome)
   proof corrections_explain_figures(year, group, closed, outcome)
-  proof corrections_are_needed(year, group, plan.changes, closed, outcome)
-  proof costs_are_passed_through(year, group, plan, closed, outcome)
-  proof corrections_fit_invoices(year, group, plan.changes, closed, outcome)
+  proof corrections_are_needed(year, group, changes, closed, outcome)
+  proof costs_are_passed_through(year, group, plan, first, closed, outcome)
+  proof corrections_fit_invoices(year, group, first, plan.changes, closed, outcome)
+  proof recharges_settle_costs(year, group, first, closed, outcome)
   outcome
 }
 
 // Each member's range, and its books as billed, with all its passed-through costs marked.
 fn opening(group: Group, plan: Plan) -> List<(Range?, Books)> {
+  proved require plan.books.size == group.members.size
+
+  claim if succeeds {
+    result.size == group.members.size and every at, member in group.members {
+      result[at].0 == member.range and is_opening_of(result[at].1, member, plan.books[at])
+    }
+  }
+
   List.filled_by(group.members.size, at => {
     member = group.members[at]
     passed_through = fit(plan.books[at].passed_through + member.relayed)
@@ -97,8 +134,14 @@ fn opening(group: Group, plan: Plan) -> List<(Range?, Books)> {
 }
 
 fn recharge_entries(group: Group) -> List<Entry> {
+  proved require has_distinct_pairs(group)
+
+  claim if succeeds { are_recharges_of(result, group, group.recharges) }
+
   var entries = List<Entry>()
-  for pair in group.recharges {
+  for done, pair in group.recharges {
+    invariant are_recharges_of(entries, group, group.recharges[..done])
+
     if pair.due == pair.billed { continue }
     amount = fit(pair.due - pair.billed)
     entries.push(Entry {
@@ -114,6 +157,11 @@ fn recharge_entries(group: Group) -> List<Entry> {
 }
 
 fn recharges(group: Group, currency: Currency) -> List<Recharge> {
+  claim if succeeds {
+    result.size == group.recharges.size
+      and every at, shown in result { is_pair_of(shown, group, group.recharges[at], currency) }
+  }
+
   group.recharges.map(pair => Recharge {
     seller: group.members[pair.seller].name,
     buyer: group.members[pair.buyer].name,

@@ -23,8 +23,15 @@ pub spec fn Entry.is_price_change(self, companies: Int) -> Bool {
   @is_among(companies) and @reason == :price and @adjusted == @seller
 }
 
+pub spec fn Entry.is_recharge(self, companies: Int) -> Bool {
+  @is_among(companies) and @reason == :recharge and @adjusted is none
+}
+
 pub spec fn Entry.is_balance(self, parent: Size) -> Bool {
-  @reason == :balance and @adjusted != parent and (@seller == parent or @buyer == parent)
+  @reason == :balance
+    and @adjusted is some(company)
+    and company != parent
+    and (@seller == parent or @buyer == parent)
 }
 
 pub data Account {
@@ -62,6 +69,14 @@ pub spec fn income(entries: [Entry], company: Int) -> Int {
   entries.sum(entry => if entry.seller == company { entry.amount } else { 0 })
 }
 
+pub spec fn recharge_income(entries: [Entry], company: Int) -> Int {
+  entries.sum(entry => if entry.reason == :recharge and entry.seller == company {
+    entry.amount
+  } else {
+    0
+  })
+}
+
 pub spec fn expense(entries: [Entry], company: Int) -> Int {
   entries.sum(entry => if entry.buyer == company { entry.amount } else { 0 })
 }
@@ -71,7 +86,8 @@ pub spec fn expense(entries: [Entry], company: Int) -> Int {
 pub fn close(opening: [(Range?, Books)], parent: Size, changes: [Entry]) -> Ledger {
   require parent < opening.size, opening[parent].0 is none
   proved require every entry in changes {
-    entry.is_price_change(opening.size) and needs_own_change(opening, changes, entry.seller)
+    entry.is_recharge(opening.size)
+      or (entry.is_price_change(opening.size) and needs_own_change(opening, changes, entry.seller))
   }
 
   claim if succeeds { result.opens_with(opening) }
@@ -86,7 +102,7 @@ pub fn close(opening: [(Range?, Books)], parent: Size, changes: [Entry]) -> Ledg
     every entry in result.entries { result.is_needed(entry) }
   }
 
-  // The price changes are booked as they are, and any other entry is with the parent.
+  // The changes are booked as they are, and any other entry is with the parent.
   claim if succeeds { result.adds_balances(changes, parent) }
 
   claim if succeeds { result.is_charged(changes, parent) }
@@ -102,7 +118,7 @@ pub fn close(opening: [(Range?, Books)], parent: Size, changes: [Entry]) -> Ledg
   for at, entry in changes {
     invariant ledger.entries == changes[..at] and ledger.opens_with(opening)
     invariant every company, account in ledger.accounts {
-      account.before_own.sales == account.opening.sales
+      account.before_own.sales == account.opening.sales + recharge_income(changes[..at], company)
         and account.before_own.costs == account.opening.costs + expense(changes[..at], company)
         and (account.closing == account.before_own or needs_own_change(opening, changes, company))
     }
@@ -134,7 +150,8 @@ pub spec fn Ledger.adds_balances(self, changes: [Entry], parent: Size) -> Bool {
   }
 }
 
-// Before its own entries, only its suppliers' price changes have added to a company's costs.
+// Before its own entries, only recharges and its suppliers' price changes have added to a company's
+// costs.
 pub spec fn Ledger.is_charged(self, changes: [Entry], parent: Size) -> Bool {
   every company, account in @accounts {
     company == parent
@@ -143,8 +160,10 @@ pub spec fn Ledger.is_charged(self, changes: [Entry], parent: Size) -> Bool {
 }
 
 spec fn needs_own_change(opening: [(Range?, Books)], changes: [Entry], company: Int) -> Bool {
-  (range, books) = opening.get(company) else return false
-  is_out_after(range, books, expense(changes, company))
+  (agreed, books) = opening.get(company) else return false
+  sales = books.sales + recharge_income(changes, company)
+  costs = books.costs + expense(changes, company)
+  agreed is some(range) and not margins.is_within(range, sales, costs, books.passed_through)
 }
 
 // A company is out of its range once its suppliers have added `charged` to its costs.

@@ -118,7 +118,87 @@ internal spec fn Year.outside_costs_of(self, company: Company) -> Int {
 }
 
 internal spec fn Year.marked_costs_of(self, company: Company) -> Int {
-  company.costs.sum(cost => if cost.passed_through { @worth(cost.amount) } else { 0 })
+  company.costs.sum(cost => if cost.passed_through and cost.on_behalf_of is none {
+    @worth(cost.amount)
+  } else {
+    0
+  })
+}
+
+// A cost that was paid on a company's behalf.
+internal spec data Payment { payer: Text, via: [Text], bearer: Text, worth: Int, is_marked: Bool }
+
+internal spec fn Year.payments(self, companies: [Company]) -> [Payment] {
+  companies.flat_map(payer => @payments_of(payer.name, payer.costs))
+}
+
+internal spec fn Year.payments_of(self, payer: Text, costs: [Cost]) -> [Payment] {
+  costs.filter_map(cost => @payment(payer, cost))
+}
+
+internal spec fn Year.payment(self, payer: Text, cost: Cost) -> Payment? {
+  bearer = try cost.on_behalf_of
+  Payment {
+    payer,
+    via: cost.via,
+    bearer,
+    worth: @worth(cost.amount),
+    is_marked: cost.passed_through,
+  }
+}
+
+internal spec fn Payment.way(self) -> [Text] { [@payer] + @via + [@bearer] }
+
+internal spec fn is_step<T: Exact + Equal>(way: [T], seller: T, buyer: T) -> Bool {
+  any at in 1..way.size { way[at - 1] == seller and way[at] == buyer }
+}
+
+// A cost is due in full at each step of its way.
+internal spec fn due(payments: [Payment], seller: Text, buyer: Text) -> Int {
+  payments.sum(each => if is_step(each.way(), seller, buyer) { each.worth } else { 0 })
+}
+
+internal spec fn relayed_by(payments: [Payment], name: Text) -> Int {
+  payments.sum(each => if each.payer == name or each.via.has(name) { each.worth } else { 0 })
+}
+
+internal spec fn paid_by(payments: [Payment], name: Text) -> Int {
+  payments.sum(each => if each.payer == name { each.worth } else { 0 })
+}
+
+internal spec fn paid_for(payments: [Payment], name: Text) -> Int {
+  payments.sum(each => if each.bearer == name { each.worth } else { 0 })
+}
+
+internal spec fn marked_for(payments: [Payment], name: Text) -> Int {
+  payments.sum(each => if each.bearer == name and each.is_marked { each.worth } else { 0 })
+}
+
+// These three are a company's totals if each company had listed the costs that were paid on its
+// behalf (unmarked, for the parent), with no recharge invoices.
+internal spec fn Year.own_sales_of(self, company: Company) -> Int {
+  @outside_sales_of(company) + @sold(price_invoices(@invoices), company.name)
+}
+
+internal spec fn Year.own_costs_of(self, company: Company) -> Int {
+  payments = @payments(@companies)
+  @outside_costs_of(company)
+    - paid_by(payments, company.name)
+    + paid_for(payments, company.name)
+    + @bought(price_invoices(@invoices), company.name)
+}
+
+internal spec fn Year.own_marked_costs_of(self, company: Company) -> Int {
+  @marked_costs_of(company)
+    + if company.name == @parent { 0 } else { marked_for(@payments(@companies), company.name) }
+}
+
+internal spec fn price_invoices(invoices: [Invoice]) -> [Invoice] {
+  invoices.filter(invoice => not invoice.recharge)
+}
+
+internal spec fn recharge_invoices(invoices: [Invoice]) -> [Invoice] {
+  invoices.filter(invoice => invoice.recharge)
 }
 
 internal spec fn Year.sales_of(self, company: Company) -> Int {

@@ -64,7 +64,8 @@ spec fn Customer.is_from(self, found: Trade?, own_currency: Currency) -> Bool {
 }
 
 proof fn customers_are_the_years(year: Year, companies: [Company], all: [Dealings], group: Group) {
-  require hold_trades(all, year, year.invoices, companies), group.members.size == companies.size
+  require hold_trades(all, year, price_invoices(year.invoices), companies),
+    group.members.size == companies.size
   require every at, member in group.members {
     member.name == companies[at].name and all[at].give(member.customers, member.currency)
   }
@@ -94,19 +95,17 @@ proof fn trades_take_invoice(
   before: [Dealings],
   after: [Dealings],
   year: Year,
-  at: Size,
+  invoices: [Invoice],
+  invoice: Invoice,
   companies: [Company],
   seller: Size,
   buyer: Size,
 ) {
-  require at < year.invoices.size, seller < companies.size, buyer < companies.size
+  require seller < companies.size, buyer < companies.size
   require before.size == companies.size, after.size == companies.size
-
-  spec invoice = year.invoices[at]
-
   require companies.all_distinct(company => company.name)
   require companies[seller].name == invoice.seller, companies[buyer].name == invoice.buyer
-  require hold_trades(before, year, year.invoices[..at], companies)
+  require hold_trades(before, year, invoices, companies)
   require after[seller].trades.get(buyer) is some(trade)
     and trade.adds(before[seller].trades.get(buyer), invoice, year.worth(invoice.amount))
   require every from, dealings in after {
@@ -115,8 +114,8 @@ proof fn trades_take_invoice(
     }
   }
 
-  claim hold_trades(after, year, year.invoices[..at + 1], companies)
+  claim hold_trades(after, year, invoices + [invoice], companies)
 
-  sent = between(year.invoices[..at], invoice.seller, invoice.buyer)
+  sent = between(invoices, invoice.seller, invoice.buyer)
   trade_takes_invoice(before[seller].trades.get(buyer), year, sent, invoice)
 }

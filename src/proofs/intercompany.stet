@@ -45,7 +45,14 @@ spec fn is_correction_of(correction: Correction, year: Year, group: Group, entry
 spec fn is_billed_for(correction: Correction, year: Year, group: Group, entry: Entry) -> Bool {
   opaque
   match entry.reason {
-    :recharge => true
+    :recharge => any pair in group.recharges {
+      pair.seller == entry.seller
+        and pair.buyer == entry.buyer
+        and correction.corrects == pair.invoices
+        and group.members.get(entry.seller) is some(seller)
+        and correction.amount.currency == (pair.currency else seller.currency)
+        and correction.amount.units == year.worth_in(correction.amount.currency, entry.amount)
+    }
     :balance => correction.corrects.size == 0
       and entry.adjusted is some(at)
       and group.members.get(at)?.currency == correction.amount.currency
@@ -89,8 +96,8 @@ proof fn companies_are_the_years(year: Year, group: Group, closed: Ledger, outco
   require group.is_of(year), is_outcome_of(outcome, year, group, closed)
   require every at, account in closed.accounts {
     account.range == group.members[at].range
-      and account.opening.sales == group.members[at].books.sales
-      and account.opening.costs == group.members[at].books.costs
+      and account.opening.sales == group.members[at].as_billed.sales
+      and account.opening.costs == group.members[at].as_billed.costs
   }
 
   claim guarantees.shows_the_year(year, outcome)
@@ -163,7 +170,10 @@ proof fn corrections_are_needed(
 ) {
   require group.is_of(year), is_outcome_of(outcome, year, group, closed)
   require closed.adds_balances(changes, group.parent)
-  require every entry in changes { entry.is_price_change(group.members.size) }
+  require every entry in changes {
+    entry.is_recharge(group.members.size) or entry.is_price_change(group.members.size)
+  }
+
   require every entry in closed.entries { closed.is_needed(entry) }
 
   claim every correction in outcome.corrections {
@@ -181,22 +191,34 @@ proof fn costs_are_passed_through(
   year: Year,
   group: Group,
   plan: Plan,
+  first: [Entry],
   closed: Ledger,
   outcome: Outcome,
 ) {
   require is_outcome_of(outcome, year, group, closed), plan.marks_nothing_up(group)
-  require closed.adds_balances(plan.changes, group.parent),
-    closed.is_charged(plan.changes, group.parent)
+  require closed.adds_balances(first + plan.changes, group.parent),
+    closed.is_charged(first + plan.changes, group.parent)
+  require are_recharges_of(first, group, group.recharges), group.is_settled_by_recharges()
   require outcome.circles == plan.circles
   require every entry in plan.changes { entry.reason == :price }
-  require every at, account in closed.accounts { account.opening == plan.books[at] }
+  require every at, account in closed.accounts {
+    is_opening_of(account.opening, group.members[at], plan.books[at])
+  }
 
   claim guarantees.passes_costs_through(group, outcome, plan.carried)
 
+  totals_of_changes(group, first, plan.changes)
   prove every at, member in group.members {
     guarantees.price_change(outcome.corrections, member.name) == ledger.income(plan.changes, at)
   } by {
-    price_changes_are_alike(year, group, closed.entries, outcome.corrections, plan.changes, at)
+    price_changes_are_alike(
+      year,
+      group,
+      closed.entries,
+      outcome.corrections,
+      first + plan.changes,
+      at,
+    )
   }
 }
 
@@ -212,14 +234,14 @@ proof fn price_changes_are_alike(
   require changes.size <= entries.size
   require every at, entry in entries {
     if at < changes.size {
-      entry == changes[at] and entry.reason == :price
+      entry == changes[at] and entry.reason != :balance
     } else {
       entry.reason == :balance
     }
   }
 
   claim guarantees.price_change(corrections, group.members[company].name)
-    == ledger.income(changes, company)
+    == ledger.income(changes, company) - ledger.recharge_income(changes, company)
 
   if entries.size > 0 {
     last = entries.size - 1
@@ -237,6 +259,7 @@ proof fn price_changes_are_alike(
 proof fn corrections_fit_invoices(
   year: Year,
   group: Group,
+  first: [Entry],
   changes: [Entry],
   closed: Ledger,
   outcome: Outcome,
@@ -244,7 +267,9 @@ proof fn corrections_fit_invoices(
   require group.is_of(year),
     group.has_customers_of(year),
     is_outcome_of(outcome, year, group, closed)
-  require closed.adds_balances(changes, group.parent)
+  require group.has_recharges_of(year),
+    every entry in first { entry.is_recharge(group.members.size) }
+  require closed.adds_balances(first + changes, group.parent)
   require changes.all_distinct(entry => (entry.seller, entry.buyer))
   require every entry in changes {
     entry.is_price_change(group.members.size) and prices.is_for_a_customer(group, entry)
@@ -268,9 +293,195 @@ proof fn correction_fits_invoices(year: Year, group: Group, entry: Entry, correc
   require group.is_of(year),
     group.has_customers_of(year),
     is_correction_of(correction, year, group, entry)
+  require group.has_recharges_of(year)
   require entry.reason == :balance
-    or (entry.adjusted == entry.seller and prices.is_for_a_customer(group, entry))
+    or entry.is_recharge(group.members.size)
+    or (entry.reason == :price
+      and entry.adjusted == entry.seller
+      and prices.is_for_a_customer(group, entry))
 
   claim guarantees.is_within_what_was_billed(year, correction)
   claim guarantees.is_billed_as_booked(year, correction)
+}
+
+spec fn is_opening_of(books: Books, member: Member, planned: Books) -> Bool {
+  books.sales == member.as_billed.sales
+    and books.costs == member.as_billed.costs
+    and books.passed_through == planned.passed_through + member.relayed
+}
+
+spec fn is_pair_of(shown: Recharge, group: Group, pair: Pair, currency: Currency) -> Bool {
+  is_named(group, pair.seller, shown.seller)
+    and is_named(group, pair.buyer, shown.buyer)
+    and shown.due.units == pair.due
+    and shown.billed.units == pair.billed
+    and shown.due.currency == currency
+    and shown.billed.currency == currency
+}
+
+spec fn has_distinct_pairs(group: Group) -> Bool {
+  group.recharges.all_distinct(pair => (pair.seller, pair.buyer))
+    and every pair in group.recharges {
+      pair.seller < group.members.size
+        and pair.buyer < group.members.size
+        and pair.seller != pair.buyer
+    }
+}
+
+spec fn amount_between(entries: [Entry], seller: Int, buyer: Int) -> Int {
+  entries.sum(entry => if entry.seller == seller and entry.buyer == buyer {
+    entry.amount
+  } else {
+    0
+  })
+}
+
+spec fn left_between(pairs: [Pair], seller: Int, buyer: Int) -> Int {
+  pairs.sum(pair => if pair.seller == seller and pair.buyer == buyer {
+    pair.due - pair.billed
+  } else {
+    0
+  })
+}
+
+// There's an entry for what each pair has left to bill.
+spec fn are_recharges_of(entries: [Entry], group: Group, pairs: [Pair]) -> Bool {
+  (every entry in entries {
+    entry.is_recharge(group.members.size) and entry.amount != 0 and any pair in pairs {
+      pair.seller == entry.seller
+        and pair.buyer == entry.buyer
+        and entry.amount == pair.due - pair.billed
+    }
+  })
+    and every at in 0..group.members.size {
+      ledger.income(entries, at) == to_bill(pairs, at)
+        and ledger.expense(entries, at) == to_pay(pairs, at)
+        and every buyer in 0..group.members.size {
+          amount_between(entries, at, buyer) == left_between(pairs, at, buyer)
+        }
+    }
+}
+
+proof fn totals_of_changes(group: Group, first: [Entry], changes: [Entry]) {
+  require every entry in first { entry.reason == :recharge }
+  require every entry in changes { entry.reason == :price }
+
+  claim every at in 0..group.members.size {
+    ledger.recharge_income(first + changes, at) == ledger.income(first, at)
+      and ledger.income(first + changes, at)
+        == ledger.income(first, at) + ledger.income(changes, at)
+      and ledger.expense(first + changes, at)
+        == ledger.expense(first, at) + ledger.expense(changes, at)
+  }
+}
+
+proof fn recharges_are_alike(
+  year: Year,
+  group: Group,
+  entries: [Entry],
+  corrections: [Correction],
+  first: [Entry],
+  seller: Size,
+  buyer: Size,
+) {
+  require seller < group.members.size, buyer < group.members.size
+  require are_corrections_of(corrections, year, group, entries), first.size <= entries.size
+  require every at, entry in entries {
+    if at < first.size {
+      entry == first[at] and entry.reason == :recharge
+    } else {
+      entry.reason != :recharge
+    }
+  }
+
+  spec name = group.members[seller].name
+  spec recharges = corrections.filter(each => each.reason == :recharge)
+
+  claim guarantees.income(recharges, name) == ledger.income(first, seller)
+  claim guarantees.expense(recharges, name) == ledger.expense(first, seller)
+  claim guarantees.recharged(corrections, name, group.members[buyer].name)
+    == amount_between(first, seller, buyer)
+
+  if entries.size > 0 {
+    last = entries.size - 1
+    recharges_are_alike(
+      year,
+      group,
+      entries[..last],
+      corrections[..last],
+      first[..min(last, first.size)],
+      seller,
+      buyer,
+    )
+  }
+}
+
+proof fn pair_is_alone(pairs: [Pair], seller: Int, buyer: Int) {
+  require pairs.all_distinct(pair => (pair.seller, pair.buyer))
+
+  claim every pair in pairs {
+    if pair.seller == seller and pair.buyer == buyer {
+      left_between(pairs, seller, buyer) == pair.due - pair.billed
+    }
+  }
+
+  claim left_between(pairs, seller, buyer) == 0
+    or any pair in pairs { pair.seller == seller and pair.buyer == buyer }
+
+  if pairs.size > 0 { pair_is_alone(pairs[..pairs.size - 1], seller, buyer) }
+}
+
+proof fn recharges_settle_costs(
+  year: Year,
+  group: Group,
+  first: [Entry],
+  closed: Ledger,
+  outcome: Outcome,
+) {
+  require group.is_of(year), group.has_recharges_of(year), group.is_settled_by_recharges()
+  require is_outcome_of(outcome, year, group, closed),
+    are_recharges_of(first, group, group.recharges)
+  require first.size <= closed.entries.size,
+    every at, entry in closed.entries {
+      if at < first.size { entry == first[at] } else { entry.reason != :recharge }
+    }
+
+  spec corrections = outcome.corrections
+
+  claim every company in year.companies {
+    guarantees.bears_just_its_own(year, corrections, company)
+  }
+
+  claim every seller in outcome.companies {
+    every buyer in outcome.companies {
+      guarantees.settles_what_is_due(year, corrections, seller.name, buyer.name)
+    }
+  }
+
+  claim every correction in corrections { guarantees.is_whole_recharge(corrections, correction) }
+
+  prove every at, member in group.members {
+    recharges = corrections.filter(each => each.reason == :recharge)
+    guarantees.income(recharges, member.name) == to_bill(group.recharges, at)
+      and guarantees.expense(recharges, member.name) == to_pay(group.recharges, at)
+  } by {
+    recharges_are_alike(year, group, closed.entries, corrections, first, at, at)
+  }
+
+  prove every from, seller in group.members {
+    every to, buyer in group.members {
+      guarantees.recharged(corrections, seller.name, buyer.name)
+          == left_between(group.recharges, from, to)
+        and guarantees.settles_what_is_due(year, corrections, seller.name, buyer.name)
+    }
+  } by {
+    recharges_are_alike(year, group, closed.entries, corrections, first, from, to)
+    pair_is_alone(group.recharges, from, to)
+  }
+
+  prove every at, correction in corrections {
+    guarantees.is_whole_recharge(corrections, correction)
+  } by {
+    pair_is_alone(group.recharges, closed.entries[at].seller, closed.entries[at].buyer)
+  }
 }
