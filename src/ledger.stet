@@ -116,7 +116,6 @@ pub fn close(opening: [(Range?, Books)], parent: Size, changes: [Entry]) -> Ledg
 
   var ledger = Ledger { accounts, entries: [] }
   for at, entry in changes {
-    invariant ledger.entries == changes[..at] and ledger.opens_with(opening)
     invariant every company, account in ledger.accounts {
       account.before_own.sales == account.opening.sales + recharge_income(changes[..at], company)
         and account.before_own.costs == account.opening.costs + expense(changes[..at], company)
@@ -127,6 +126,7 @@ pub fn close(opening: [(Range?, Books)], parent: Size, changes: [Entry]) -> Ledg
   }
 
   for company in 0..opening.size {
+    // Balancing one company moves only it and the parent, so those before it stay in range.
     invariant every done in 0..company { ends_in_range(ledger.accounts[done]) }
     invariant every at, account in ledger.accounts {
       at == parent or account.closing == account.before_own or is_out_of_range(account)

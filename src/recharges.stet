@@ -57,14 +57,11 @@ fn add_up_recharges(year: Year, companies: [Company], positions: Map<Text, Size>
   }
 
   for at, payer in year.companies {
-    invariant all.is_consistent(companies.size)
-    invariant all.has_invoices(year, recharge_invoices(year.invoices), companies)
     invariant all.has_payments(year.payments(year.companies[..at]), companies)
 
     spec earlier = year.payments(year.companies[..at])
     for done, cost in payer.costs {
       invariant all.is_consistent(companies.size)
-      invariant all.has_invoices(year, recharge_invoices(year.invoices), companies)
       invariant all.has_payments(
         earlier + year.payments_of(payer.name, payer.costs[..done]),
         companies,

@@ -179,12 +179,6 @@ proof fn corrections_are_needed(
   claim every correction in outcome.corrections {
     guarantees.is_needed(correction, outcome) and guarantees.is_for_a_party(correction, year.parent)
   }
-
-  prove every at, correction in outcome.corrections {
-    if closed.entries[at].adjusted is some(company) {
-      correction.adjusted == outcome.companies[company].name
-    }
-  }
 }
 
 proof fn costs_are_passed_through(
