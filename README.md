@@ -17,12 +17,40 @@ the parent 90. The rule goes for charges and credits, for both kinds of range, a
 bill each other. Outside sales that add up to nothing or less count as none, and then the internal
 customers bear it all.
 
-**The program can't tell which customers a cost was really for,** since the input doesn't say. A cost
-that was all for one customer, inside the group or outside it, is still spread over all of them.
+**A passed-through cost that's billed to the parent in a price ends there.** If the parent is billed
+1,000 for one and bills a sister 1,000, the sister marks that up. To avoid that, enter it as paid on
+the sister's behalf, via the parent.
 
-**A passed-through cost that's billed to the parent ends there,** since the input can't say that a
-later invoice from the parent is for it. If the parent is billed 1,000 for one and bills a sister
-1,000, the sister marks that up.
+## A cost that was paid on another company's behalf
+
+A cost is spread over all of a company's customers, unless it says whom it was paid for. In
+[example/recharge.json](example/recharge.json), Hosting pays for a licence that only Platform uses,
+and it's billed through the parent. So far Hosting has billed 2,400 of it, and Holding nothing:
+
+```json
+{ "amount": "3000 EUR", "passed_through": true, "on_behalf_of": "Platform", "via": ["Holding"] }
+```
+```json
+{ "id": "R-1", "seller": "Hosting", "buyer": "Holding", "amount": "2400 EUR", "recharge": true }
+```
+
+The cost is due in full at each step, with no markup, so Hosting recharges Holding 600 and Holding
+recharges Platform 3,000. Both show it as passed through, and their other customers pay none of it.
+Platform treats it as its own outside cost: this one is marked, so it's followed to Platform's
+customers, and an unmarked one would be an ordinary cost there. One that's for the parent ends there.
+[example/recharge.txt](example/recharge.txt) is the report.
+
+A recharge isn't a price adjustment. It's due even from a company that's within its range, it comes
+before ranges are tested, and a credit isn't limited by what was billed. A recharge invoice with no
+cost behind it is credited in full. The outcome's `recharges` has what's due and what was billed for
+each seller and buyer. Among its `corrections`, a recharge has no `adjusted` company.
+
+**A cost that was for an outside customer is still spread** over all of its payer's customers, since
+`on_behalf_of` can only name one of the group's companies. **So is one that its payer should mark
+up,** since a recharge has no markup.
+
+**An invoice that's partly a price and partly a recharge has to be entered as two,** with different
+numbers.
 
 ## A refund of passed-through costs
 
@@ -38,6 +66,14 @@ that's followed is then smaller by the amount cut off, down to nothing. So if Ho
 **No net refund is passed on by the parent, by a circle that keeps its prices, or by a circle in
 which a credit would be cut short like that.** Whatever they credit for one lowers their customers'
 base as any other credit would, and with it their profit.
+
+**A margin on sales leaves out the whole refund,** so its base rises by any part that the company's
+own credits don't carry. A reseller at 2% that's credited a refund of 500 earns 10 more, unless its
+outside sales show that it passed the 500 on. A company at 20% with costs of 100 and a refund of 500,
+which could only credit 125, earns 100 and not 25.
+
+**A refund is followed even if the supplier's range lets it keep the money.** Its customer then pays
+the same with less of it passed through, and marks up the difference.
 
 ## The command
 
@@ -76,6 +112,7 @@ Hosting should have billed its 1,000 USD plus 5%, and the 500 USD at cost, so it
 - Every company but the parent has a `range`, in percent: a markup on `costs`, or a margin on `sales`.
 - A company's `sales` and `costs` are those outside the group. `invoices` has those inside it.
 - A credit note or a refund is a negative amount.
+- A cost may have `on_behalf_of` and `via`, and an invoice `recharge`, as above.
 
 ## The library
 
@@ -109,8 +146,17 @@ exactly.
   the group sold outside less what it bought there (rule 1).
 - Every company but the parent ends within its range. If a range holds no whole cent, the first cent
   above it counts (rule 2).
-- A company is adjusted only if it would be out of its range with the corrections that were made for
-  the others. It then corrects its own prices, or is balanced with the parent (rule 3).
+- A company is adjusted only if it would be out of its range with all the recharges, and the
+  corrections that were made for the others. It then corrects its own prices, or is balanced with the
+  parent (rule 3).
+- Between any seller and buyer, the recharge invoices and the recharge add up to exactly what's due,
+  in the group's currency. There's one recharge at most, and none for nothing. Each pair in
+  `recharges` shows the year's own totals (rule 8).
+- With its recharges, a company has the sales and costs that it would have if each cost had been
+  listed by the company that it's for, with no recharge invoices. Both are higher by the costs that it
+  bills on, and so are its passed-through costs (rule 7). The next five points leave those out, and
+  take a cost as the own cost of the company that it's for, unmarked for the parent. In them and in
+  the limit on a credit, what was billed leaves out recharge invoices.
 - A company's passed-through costs are its own marked costs and, unless it's the parent, its shares
   of what its suppliers pass on, down chains and round circles, solved or not. A supplier passes on
   its internal customers' part of its own. The parent passes on no more than it billed (rule 4).
@@ -129,7 +175,8 @@ exactly.
 - A seller sends a buyer one price correction at most, and it credits no more than was billed. That
   holds in the group's currency, and in the invoices' own if they share one (rule 5).
 - A correction names the invoices that it corrects. It's billed in their currency, or else in the
-  adjusted company's, for the booked amount converted, as far as rule 5 allows.
+  adjusted company's, for the booked amount converted, as far as rule 5 allows. A recharge names the
+  seller's recharge invoices to that buyer, and is billed in their currency or else in the seller's.
 
 **Proved** of single steps:
 - The customers' shares of an adjustment add up to it exactly.
@@ -151,6 +198,11 @@ also don't say that a price has to change, so they'd hold if the parent balanced
 models. One of those is exact, and covers circles that have no solution too:
 - reading a year, refusing only a faulty one, each currency's decimal places, and printing;
 - which companies form a circle, which circles are solved, and that suppliers' corrections come first;
+- that every price correction, balancing invoice, final profit and final margin is just what it is in
+  the year in which each company listed its own costs (rule 7). The proofs cover the figures that
+  those are worked out from, but don't compare the two outcomes;
+- that recharges come first, by seller and then buyer, and that `recharges` has just the pairs that it
+  should, in that order;
 - that prices change where they should, and a company stops at the nearest edge of its range;
 - that internal customers bear just their part of an adjustment, each close to its proportion, and
   the parent the rest;
@@ -169,6 +221,9 @@ models. One of those is exact, and covers circles that have no solution too:
   credited all that it billed;
 - that the order of the input changes no amount (rule 6).
 
-A year of 2,000 companies and 500,000 invoices takes about 2 seconds and 400 MB. A circle that can't
-be solved is the slow case: it takes about half a minute to give up on 500 companies with 50,000
-invoices among them.
+The tests of how far a passed-through cost or refund reaches, and of what it does to a base, use years
+without recharges. The exact model and the test of rule 7 cover those with them.
+
+A year of 2,000 companies and 500,000 invoices takes about 2 seconds and 400 MB. One with 200,000
+recharged costs and as many recharge invoices takes less. A circle that can't be solved is the slow
+case: it takes about half a minute to give up on 500 companies with 50,000 invoices among them.
