@@ -43,17 +43,9 @@ fn add_up_recharges(year: Year, companies: [Company], positions: Map<Text, Size>
     seller = position_of(positions, invoice.seller)
     buyer = position_of(positions, invoice.buyer)
     spec before = all
+    spec added = recharge_invoices(year.invoices[..done])
     all.add_invoice(seller, buyer, invoice, year.in_group_currency(invoice.amount))
-    proof invoice_is_added(
-      before,
-      all,
-      year,
-      recharge_invoices(year.invoices[..done]),
-      invoice,
-      companies,
-      seller,
-      buyer,
-    )
+    proof invoice_is_added(before, all, year, added, invoice, companies, seller, buyer)
   }
 
   for at, payer in year.companies {
@@ -70,18 +62,10 @@ fn add_up_recharges(year: Year, companies: [Company], positions: Map<Text, Size>
       if cost.on_behalf_of is none and cost.via.is_empty() { continue }
       way = way_of(positions, payer.name, cost)
       spec before = all
+      spec added = earlier + year.payments_of(payer.name, payer.costs[..done])
       all.add_cost(way, year.in_group_currency(cost.amount), cost.passed_through)
       proof invoices_stay(before, all, year, recharge_invoices(year.invoices), companies)
-      proof payment_is_added(
-        before,
-        all,
-        year,
-        earlier + year.payments_of(payer.name, payer.costs[..done]),
-        payer.name,
-        cost,
-        companies,
-        way,
-      )
+      proof payment_is_added(before, all, year, added, payer.name, cost, companies, way)
     }
   }
 
@@ -174,6 +158,7 @@ fn Recharges.in_order(self) -> List<Pair> {
   @pairs.values().sorted_by(pair => (pair.seller, pair.buyer))
 }
 
+// This is a binary search, so it needs the order that `in_order` gives.
 pub fn Group.recharge(self, seller: Size, buyer: Size) -> read Pair? {
   claim if result is some(pair) {
     @recharges.has(pair) and pair.seller == seller and pair.buyer == buyer

@@ -356,6 +356,7 @@ spec fn are_recharges_of(entries: [Entry], group: Group, pairs: [Pair]) -> Bool 
     }
 }
 
+// Here and elsewhere, `first` is the recharges, which are booked before the price changes.
 proof fn totals_of_changes(group: Group, first: [Entry], changes: [Entry]) {
   require every entry in first { entry.reason == :recharge }
   require every entry in changes { entry.reason == :price }
