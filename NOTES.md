@@ -1,14 +1,7 @@
 # Notes
 
 ## Open questions about the spec
-Each has been decided as it says here, and the owner may want another answer.
-
-- **Which company does a recharge adjust?** None, since it isn't an adjustment. So a recharge has no
-  `adjusted`, and whatever reads that field of every correction has to allow for it.
-- **Do the figures "before" show a cost as passed through if it hasn't been recharged yet?** Yes, as
-  they do for any passed-through cost that's still to be billed. So a company that hasn't been billed
-  for it yet shows too small a base before its corrections, and may show no margin there.
-- **Is `"via": []` refused on a cost that's on nobody's behalf?** No, it's the same as no `via`.
+None.
 
 ## Rules that must always hold
 1. Every correction is one company's income and another's expense, of the same amount in the
@@ -55,6 +48,9 @@ Settled by the owner
 - A credit that's cut short stops a circle from passing on its refunds only if it's that of a company
   that has a refund to pass on.
 - An amount with more decimal places than its currency has is refused, even if they're zeros.
+- A recharge isn't an adjustment, so it has no `adjusted` company.
+- The figures "before" show a cost as passed through even if it hasn't been recharged yet.
+- `"via": []` is the same as no `via`, so it isn't refused on a cost that's on nobody's behalf.
 
 Ranges
 - The ends of a range are within it. If it's too narrow to hold a whole cent, the first cent above

@@ -52,6 +52,11 @@ up,** since a recharge has no markup.
 **An invoice that's partly a price and partly a recharge has to be entered as two,** with different
 numbers.
 
+**The figures "before" show a cost as passed through even if it hasn't been recharged yet,** as they
+do for any passed-through cost that's still to be billed. So a company that hasn't been billed for it
+shows too small a base before its corrections, and may show no margin there. Its final figures aren't
+affected.
+
 ## A refund of passed-through costs
 
 If a company's passed-through costs add up to a refund, it's followed to its internal customers as a
