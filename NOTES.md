@@ -1,7 +1,23 @@
 # Notes
 
 ## Open questions about the spec
-None.
+Each has been decided as it says here, and the owner may want another answer.
+
+- **Is a balancing invoice issued if it's smaller than the minimum?** Yes, since its company would
+  otherwise end outside its range (rule 2). So a supplier whose only correction is waived still has
+  one small invoice, with the parent, even if the waived one was to the parent too.
+- **Is a recharge issued if it's smaller than the minimum?** Yes, since the cost would otherwise fall
+  on the wrong company, and what's due wouldn't be settled (rules 7 and 8).
+- **Is a net refund of passed-through costs followed to a customer whose credit is waived?** Only
+  what's left of it after that credit, down to nothing, as when a credit is cut short. The customer
+  would otherwise earn a markup on a refund that it never got (rule 4). The other way to keep that
+  rule is to issue the small credit.
+- **Are passed-through costs followed to a customer whose charge is waived?** Yes, as far as its
+  invoices go, since they may have been billed there and mustn't be marked up. What's beyond its
+  invoices is smaller by the waived charge, down to nothing.
+- **What of a refund that only lowers a supplier's passed-through costs?** It's netted with them, as
+  ever, so the supplier has simply billed too much. If that credit is waived, the customer marks up
+  what it overpaid, as it does for any waived credit. README.md gives this as a limit.
 
 ## Rules that must always hold
 1. Every correction is one company's income and another's expense, of the same amount in the
@@ -73,6 +89,16 @@ Corrections
 - A circle isn't solved if its prices haven't come to rest in 10,000 rounds, or if credits that feed
   on each other would use up a company's invoices, or if its prices would have to change and its
   passed-through costs haven't come to rest. A circle never runs through the parent.
+
+The minimum
+- A price correction is waived if its amount in the group's currency, charge or credit, is smaller
+  than the year's minimum, unless it's between two companies of one circle.
+- Shares and circles are worked out as if nothing were waived. A waived share goes to no other
+  customer, and the supplier's one balancing invoice takes it the rest of the way to its range.
+- A customer's range is tested, and its corrections are worked out, with only what's issued to it.
+- `waived` has the corrections that were left out, in the order that they'd have had. They count in
+  nobody's figures. A share of nothing isn't a correction, so it isn't among them.
+- A minimum is refused if it's negative or isn't in the group's currency, even if it's 0.
 
 Passed-through costs
 - Only outside costs can be marked. Those in prices aren't followed into the parent's figures.
