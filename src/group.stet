@@ -15,6 +15,7 @@ pub type Group {
   pub readonly members: List<Member>,
   pub readonly parent: Size,
   pub readonly recharges: List<Pair>,  // By seller and then buyer.
+  pub readonly minimum: Units,         // This is 0 if the year has none.
 }
   claim @parent < @members.size
   claim every at, member in @members { (member.range is none) == (at == @parent) }
@@ -67,6 +68,7 @@ pub fn Group.of(year: Year) -> Group {
     fail Problem.group_rate_is_not_one(year.currency)
   }
 
+  minimum = minimum_of(year)
   companies = year.companies.sorted_by(company => company.name[..])
   positions = positions_of(companies)
   parent = position_of(positions, year.parent)
@@ -87,7 +89,7 @@ pub fn Group.of(year: Year) -> Group {
     members.push(Member.of(year, company, dealings[position], recharges.members[position]))
   }
 
-  group = Group { members, parent, recharges: recharges.in_order() }
+  group = Group { members, parent, recharges: recharges.in_order(), minimum }
   proof customers_are_the_years(year, companies, dealings, group)
   proof recharges_are_the_years(year, companies, recharges, group)
   group
@@ -147,6 +149,16 @@ pub spec fn Group.opens_with(self, books: [Books]) -> Bool {
   books.size == @members.size and every at, member in @members {
     books[at].sales == member.books.sales and books[at].costs == member.books.costs
   }
+}
+
+fn minimum_of(year: Year) -> Units {
+  minimum = year.minimum else return 0
+  if minimum.currency != year.currency {
+    fail Problem.minimum_not_in_group_currency(minimum.currency)
+  }
+
+  if minimum.units < 0 { fail Problem.negative_minimum }
+  minimum.units
 }
 
 fn positions_of(companies: [Company]) -> Map<Text, Size> {

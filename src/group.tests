@@ -1,4 +1,4 @@
-import ./samples { company, on_costs, year_of }
+import ./samples { amount, company, on_costs, year_of }
 
 fn two_sisters(invoices: [(Str, Str, Str)]) -> Year {
   year_of(
@@ -66,4 +66,18 @@ test "the group's own currency may only have a rate of 1" {
   expect Group.of(year) succeeds
   year.rates["EUR"] = 1.1
   expect Group.of(year) fails Problem.group_rate_is_not_one("EUR")
+}
+
+test "a minimum is in the group's currency, and isn't negative" {
+  year = two_sisters([])
+  expect Group.of(year).minimum == 0
+  expect Group.of(Year { ..year, minimum: amount("0") }).minimum == 0
+  expect Group.of(Year { ..year, minimum: amount("25") }).minimum == 2500
+  expect Group.of(Year { ..year, minimum: amount("-0.01") }) fails Problem.negative_minimum
+
+  // There's a rate for USD, and none for GBP.
+  minimum = amount(each("25 USD", "0 USD", "25 GBP"))
+  expect Group.of(Year { ..year, minimum }) fails Problem.minimum_not_in_group_currency(
+    minimum.currency
+  )
 }

@@ -65,6 +65,12 @@ test "a mistake in the year is named, and nothing is printed" with scenarios {
     (`"INR"`, `"USD"`, `"rates.*, line 4": appears twice`),
     (`"H-2"`, `"H-1"`, "Hosting has two invoices numbered H-1"),
     (`"400000 EUR"`, `"1e16 EUR"`, "an amount, a total or a margin is too large to work with"),
+    (`"rates"`, `"minimum": "-1 EUR", "rates"`, "the minimum can't be negative"),
+    (
+      `"rates"`,
+      `"minimum": "25 USD", "rates"`,
+      "the minimum must be in the group's currency, and not in USD",
+    ),
   )
   with_tool(() => {
     expect run_command("", input: example.replace(right, wrong))

@@ -11,6 +11,7 @@ pub data Year {
   rates: Map<Text, Rate> = Map(),  // One for each other currency that's used.
   companies: List<Company>,
   invoices: List<Invoice> = [],
+  minimum: Money? = none,  // A smaller price correction is waived, unless it's within a circle.
 }
 
 pub Year is Json
@@ -50,6 +51,8 @@ pub type Problem =
   | invoice_to_self(seller: Text, id: Text)
   | via_on_nobodys_behalf(payer: Text)
   | repeated_on_way(payer: Text, name: Text)
+  | negative_minimum
+  | minimum_not_in_group_currency(Currency)
 
 pub Problem is Shown {
   fn text(self) -> Text {
@@ -67,6 +70,9 @@ pub Problem is Shown {
       :via_on_nobodys_behalf(payer) => "{payer} has a cost with via but no on_behalf_of"
       :repeated_on_way(payer, name) =>
         "{name} is there twice among the payer, via and on_behalf_of of a cost that {payer} paid"
+      :negative_minimum => "the minimum can't be negative"
+      :minimum_not_in_group_currency(currency) =>
+        "the minimum must be in the group's currency, and not in {currency}"
     }
   }
 }
