@@ -99,12 +99,14 @@ pub fn true_up(year: Year) -> Outcome fails Problem | money.TooLarge {
   changes.extend(plan.changes)
   proof totals_of_changes(group, first, plan.changes)
   closed = ledger.close(opening(group, plan), group.parent, changes)
+  customers = customers_by_pair(group)
   outcome = Outcome {
     currency: year.currency,
     companies: standings(group, closed.accounts, year.currency),
-    corrections: corrections(year, group, closed.entries),
+    corrections: corrections(year, group, closed.entries, customers),
     circles: copy plan.circles,
     recharges: recharges(group, year.currency),
+    waived: corrections(year, group, plan.waived, customers),
   }
 
   proof companies_are_the_years(year, group, closed, outcome)
@@ -200,10 +202,16 @@ fn standing(name: Str, account: Account, currency: Currency) -> Standing {
   }
 }
 
-fn corrections(year: Year, group: Group, entries: [Entry]) -> List<Correction> {
+fn corrections(
+  year: Year,
+  group: Group,
+  entries: [Entry],
+  customers: Map<(Size, Size), Customer>,
+) -> List<Correction> {
+  proved require has_customers(customers, group)
+
   claim if succeeds { are_corrections_of(result, year, group, entries) }
 
-  customers = customers_by_pair(group)
   var corrections = List<Correction>()
   for entry in entries { corrections.push(correction(year, group, entry, customers)) }
 

@@ -36,6 +36,16 @@ test "recharges are written as JSON, and an outcome from before there were any s
   ).recharges == []
 }
 
+test "waived corrections are written as JSON, even if there are none" {
+  var year = json.decode_strict<Year>(example)
+  expect json.encode(intercompany.true_up(year)).ends_with(`"waived":[]}`)
+
+  year = json.decode_strict<Year>(example.replace(`"rates"`, `"minimum": "20000 EUR", "rates"`))
+  expect json.encode(intercompany.true_up(year)).ends_with(
+    `"waived":[{"seller":"Hosting","buyer":"Support","reason":"price","adjusted":"Hosting","amount":"16683.22 USD","group_amount":"15348.56 EUR","corrects":["H-3"]}]}`
+  )
+}
+
 test "a year is read from a file or standard input, and its outcome is written as JSON"
     with scenarios {
   with_tool(() => {

@@ -14,6 +14,7 @@ pub data Outcome {
   corrections: List<Correction>,  // Recharges, price changes with suppliers first, and balances.
   circles: List<Circle>,
   recharges: List<Recharge> = [],  // By seller and then buyer.
+  waived: List<Correction> = [],   // Too small to issue, so they count in nobody's figures.
 }
 
 pub Outcome is Json

@@ -9,11 +9,13 @@ import ./money { TooLarge, Units, fit }
 import ./outcome { Circle }
 import ./pass_through
 import ./shares
+import ./waivers
 
 pub data Plan {
   books: List<Books>,    // With the passed-through costs that reach each member marked as well.
   carried: List<Units>,  // How much of each member's internal sales is passed-through cost.
   changes: List<Entry>,
+  waived: List<Entry>,
   circles: List<Circle>,
 }
 
@@ -47,17 +49,16 @@ pub fn plan(group: Group) -> Plan {
   claim if succeeds { result.marks_nothing_up(group) }
 
   order = circles.suppliers_first(group)
-  var passed = Flow.new(group), prices = Flow.new(group), is_solved = List<Bool>()
+  var flow = Flow.new(group), is_solved = List<Bool>()
   spec var starts = List<Start>()
   for turn, circle in order.circles {
-    invariant passed.has_reached(group, order, turn) and prices.has_reached(group, order, turn)
     invariant every at, its_turn in order.turns {
       its_turn >= turn
         or is_settled(
           group.members[at],
-          pass_through.exact_marked(group, at, passed.received[at]),
-          passed.amounts[at],
-          prices.amounts[at],
+          pass_through.exact_marked(group, at, flow.passed[at]),
+          flow.carried[at],
+          flow.changes[at],
           order.circles[its_turn].size,
           is_solved[its_turn],
         )
@@ -66,39 +67,44 @@ pub fn plan(group: Group) -> Plan {
     invariant starts.size == turn
       and every done, start in starts { start.circle == order.circles[done] }
     invariant every at, its_turn in order.turns {
-      costs = pass_through.exact_marked(group, at, passed.received[at])
+      costs = pass_through.exact_marked(group, at, flow.passed[at])
       its_turn >= turn
-        or passed.amounts[at] <= pass_through.exact_part(group.members[at], costs)
-        or guarantees.ran_out_of_rounds(group, passed.amounts, starts[its_turn])
+        or flow.carried[at] <= pass_through.exact_part(group.members[at], costs)
+        or guarantees.ran_out_of_rounds(group, flow.carried, starts[its_turn])
     }
 
-    invariant every at, amount in prices.amounts {
-      costs = pass_through.exact_marked(group, at, passed.received[at])
+    invariant every at, amount in flow.changes {
+      costs = pass_through.exact_marked(group, at, flow.passed[at])
       is_in_circle = order.circles[order.turns[at]].size > 1
       amount == 0
         or is_justified(
           group.members[at],
           costs,
-          prices.received[at],
-          passed.amounts[at],
+          flow.charged[at],
+          flow.carried[at],
           amount,
           is_in_circle,
         )
     }
 
-    settlement = settle(group, circle, passed.received, prices.received)
-    spec starts.push(Start { circle, from_outside: passed.received })
-    passed.settle(group, order, turn, settlement.carried)
-    prices.settle(group, order, turn, settlement.changes)
+    settlement = settle(group, circle, flow.passed, flow.charged)
+    spec starts.push(Start { circle, from_outside: flow.passed })
+    flow.settle(group, order, turn, settlement.carried, settlement.changes)
     is_solved.push(settlement.is_solved)
   }
 
+  all = entries(group, order, flow.changes)
   Plan {
-    books: pass_through.marked_books(group, passed.received),
-    carried: passed.amounts,
-    changes: entries(group, order, prices.amounts),
+    books: pass_through.marked_books(group, flow.passed),
+    carried: flow.carried,
+    changes: all.filter(entry => not is_waived(group, order, entry)),
+    waived: all.filter(entry => is_waived(group, order, entry)),
     circles: named_circles(group, order, is_solved),
   }
+}
+
+fn is_waived(group: Group, order: Order, entry: Entry) -> Bool {
+  waivers.is_waived(group, order, entry.seller, entry.buyer, entry.amount)
 }
 
 // Passed-through costs and refunds are followed, and a price change moves no margin by them.

@@ -1,0 +1,186 @@
+// Worked cases of corrections that are too small to issue.
+import ./intercompany { true_up }
+import ./outcome { Circle, Correction }
+import ./samples { amount, company, on_costs, on_sales, year_of }
+import ./year { Cost, Invoice, Year }
+
+// Positions in the year's companies. The first three are also those of Hosting's invoices to them.
+const platform = 0
+const support = 1
+const training = 2
+const hosting = 3
+
+// Hosting is 500 short of its range, and its customers' shares of that are 460, 24 and 16.
+fn plain_year() -> Year {
+  companies = [
+    company("Platform", on_costs(10, 10)),
+    company("Support", on_costs(10, 10)),
+    company("Training", on_costs(10, 10)),
+    company("Hosting", on_costs(5, 5), costs: "10000"),
+  ]
+  var year = year_of(companies, [
+    ("Hosting", "Platform", "9200"),
+    ("Hosting", "Support", "480"),
+    ("Hosting", "Training", "320"),
+    ("Platform", "Holding", "10120"),
+    ("Support", "Holding", "528"),
+    ("Training", "Holding", "352"),
+  ])
+  year.parent = "Holding"
+  year.companies[4].name = "Holding"
+  year.minimum = amount("25")
+  year
+}
+
+fn describe(corrections: [Correction]) -> List<Text> {
+  corrections.map(each => "{each.reason} {each.seller}>{each.buyer} {each.group_amount.number()}")
+}
+
+fn issued_in(year: Year) -> List<Text> { describe(true_up(year).corrections) }
+
+fn waived_in(year: Year) -> List<Text> { describe(true_up(year).waived) }
+
+// Those of Hosting, Platform, Support and Training.
+fn profits_of(year: Year) -> List<Text> {
+  true_up(year).companies[1..].map(each => each.after.profit.number())
+}
+
+fn expect_two_small_charges_to_be_waived(year: Year) {
+  expect issued_in(year) == [
+    "price Hosting>Platform 460.00",
+    "price Platform>Holding 506.00",
+    "balance Hosting>Holding 40.00",
+  ]
+  expect waived_in(year) == ["price Hosting>Support 24.00", "price Hosting>Training 16.00"]
+  expect profits_of(year) == ["500.00", "966.00", "48.00", "32.00"]
+}
+
+test "small charges are waived, their customers are left alone, and the parent balances them" {
+  expect_two_small_charges_to_be_waived(plain_year())
+}
+
+test "one of exactly the minimum is issued, and one balance covers outside sales too" {
+  var year = plain_year()
+  year.minimum = amount("24")
+  year.companies[hosting] = company("Hosting", on_costs(5, 5), costs: "20000", sales: "10000")
+  expect issued_in(year) == [
+    "price Hosting>Platform 460.00",
+    "price Hosting>Support 24.00",
+    "price Platform>Holding 506.00",
+    "price Support>Holding 26.40",
+    "balance Hosting>Holding 516.00",
+  ]
+  expect waived_in(year) == ["price Hosting>Training 16.00"]
+  expect profits_of(year) == ["1000.00", "966.00", "50.40", "32.00"]
+}
+
+test "small credits are waived too" {
+  var year = plain_year()
+  year.companies[hosting] = company("Hosting", on_costs(25, 25), costs: "7600")
+  expect issued_in(year) == [
+    "price Hosting>Platform -460.00",
+    "price Platform>Holding -506.00",
+    "balance Hosting>Holding -40.00",
+  ]
+  expect waived_in(year) == ["price Hosting>Support -24.00", "price Hosting>Training -16.00"]
+  expect profits_of(year) == ["1900.00", "874.00", "48.00", "32.00"]
+}
+
+test "the amount in the group's currency decides, and a waived correction has every field" {
+  var year = plain_year()
+  year.invoices[support].amount = amount("600 USD")
+  expect_two_small_charges_to_be_waived(year)
+  expect true_up(year).waived[0] == Correction {
+    seller: "Hosting",
+    buyer: "Support",
+    reason: :price,
+    adjusted: "Hosting",
+    amount: amount("30 USD"),
+    group_amount: amount("24"),
+    corrects: ["2"],
+  }
+}
+
+test "a margin on sales is balanced on the sales that the issued corrections leave" {
+  var year = plain_year()
+  year.companies[hosting] = company("Hosting", on_sales(20, 20), costs: "8400")
+  expect issued_in(year) == [
+    "price Hosting>Platform 460.00",
+    "price Platform>Holding 506.00",
+    "balance Holding>Hosting -32.00",
+  ]
+  expect waived_in(year) == ["price Hosting>Support 24.00", "price Hosting>Training 16.00"]
+
+  after = true_up(year).companies[1].after
+  expect (after.profit, after.sales) == (amount("2092"), amount("10460"))
+}
+
+test "the parent balances all of an adjustment whose shares are all waived" {
+  year = Year { ..plain_year(), minimum: amount("480") }
+  expect issued_in(year) == ["balance Hosting>Holding 500.00"]
+  expect waived_in(year) == [
+    "price Hosting>Platform 460.00",
+    "price Hosting>Support 24.00",
+    "price Hosting>Training 16.00",
+  ]
+  expect profits_of(year) == ["500.00", "920.00", "48.00", "32.00"]
+}
+
+test "a small correction is issued within a circle, and waived outside it" {
+  var year = plain_year()
+  year.companies[hosting] = company("Hosting", on_costs(5, 5), costs: "9880")
+  year.invoices[3].amount = amount("10000")
+  year.invoices.push(Invoice {
+    id: "7",
+    seller: "Platform",
+    buyer: "Hosting",
+    amount: amount("120"),
+  })
+
+  expect true_up(year).circles == [Circle { companies: ["Hosting", "Platform"], is_solved: true }]
+  expect issued_in(year) == [
+    "price Hosting>Platform 465.88",
+    "price Platform>Holding 506.39",
+    "price Platform>Hosting 6.08",
+    "balance Hosting>Holding 40.51",
+  ]
+  expect waived_in(year) == ["price Hosting>Support 24.31", "price Hosting>Training 16.20"]
+  expect profits_of(year) == ["500.31", "966.59", "48.00", "32.00"]
+}
+
+test "nothing is waived with a minimum of 0, or none" {
+  year = Year { ..plain_year(), minimum: if each(false, true) { amount("0") } else { none } }
+  expect issued_in(year) == [
+    "price Hosting>Platform 460.00",
+    "price Hosting>Support 24.00",
+    "price Hosting>Training 16.00",
+    "price Platform>Holding 506.00",
+    "price Support>Holding 26.40",
+    "price Training>Holding 17.60",
+  ]
+  expect waived_in(year) == []
+}
+
+test "a small balance is still issued, or its company would end outside its range" {
+  var year = Year { ..plain_year(), minimum: amount("20") }
+  expect waived_in(year) == ["price Hosting>Training 16.00"]
+  expect issued_in(year).last() == "balance Hosting>Holding 16.00"
+
+  // Training's own correction is to the parent.
+  year.minimum = amount("16")
+  year.invoices[5].amount = amount("369.59")
+  expect waived_in(year) == ["price Training>Holding 0.01"]
+  expect issued_in(year).last() == "balance Training>Holding 0.01"
+  expect profits_of(year) == ["500.00", "966.00", "50.40", "33.60"]
+}
+
+test "so is a small recharge, or the cost would fall on its payer" {
+  var year = plain_year()
+  cost = Cost { amount: amount("3"), on_behalf_of: "Holding", via: ["Training"] }
+  year.companies[platform].costs.push(cost)
+  expect issued_in(year)
+    == ["recharge Platform>Training 3.00", "recharge Training>Holding 3.00"]
+      + issued_in(plain_year())
+  expect waived_in(year) == waived_in(plain_year())
+  expect profits_of(year) == profits_of(plain_year())
+}
