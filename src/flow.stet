@@ -47,9 +47,13 @@ fn Flow.share_out(
   member = group.members[seller]
   costs = member.share_out(carried)
   for index, share in member.share_out(change) {
-    buyer = member.customers[index].buyer
-    @passed[buyer] += costs[index]
-    if not waivers.is_waived(group, order, seller, buyer, share) { @charged[buyer] += share }
+    customer = member.customers[index]
+    if waivers.is_waived(group, order, seller, customer.buyer, share) {
+      @passed[customer.buyer] += waivers.still_followed(costs[index], customer.billed, share)
+    } else {
+      @passed[customer.buyer] += costs[index]
+      @charged[customer.buyer] += share
+    }
   }
 
   @carried[seller] = carried

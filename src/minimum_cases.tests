@@ -184,3 +184,58 @@ test "so is a small recharge, or the cost would fall on its payer" {
   expect waived_in(year) == waived_in(plain_year())
   expect profits_of(year) == profits_of(plain_year())
 }
+
+// Hosting's other costs are `costs`, so at 5% it has to bill 1.05 times those, and `passed`.
+fn year_with_passed_through(costs: Str, passed: Str) -> Year {
+  var year = plain_year()
+  year.companies[hosting] = company("Hosting", on_costs(5, 5), costs, passed: passed)
+  year
+}
+
+// Those of Platform, Support and Training.
+fn passed_through_of(year: Year) -> List<Text> {
+  true_up(year).companies[2..].map(each => each.after.passed_through.number())
+}
+
+test "a customer earns no markup on a refund whose credit is waived" {
+  var year = year_with_passed_through("8000", "-500")
+  year.companies[hosting].range = on_costs(25, 25)
+  expect issued_in(year) == [
+    "price Hosting>Platform -460.00",
+    "price Platform>Holding -460.00",
+    "balance Hosting>Holding -40.00",
+  ]
+  expect waived_in(year) == ["price Hosting>Support -24.00", "price Hosting>Training -16.00"]
+  expect passed_through_of(year) == ["-460.00", "0.00", "0.00"]
+  expect profits_of(year) == ["2000.00", "920.00", "48.00", "32.00"]
+}
+
+test "a refund is followed as far as it paid for a rise in price" {
+  // Hosting's other costs leave it 500 short.
+  (refund, followed) = each(("-750", "-690.00 -24.00 -16.00"), ("-250", "-230.00 -12.00 -8.00"))
+  var year = year_with_passed_through("10000", refund)
+  year.minimum = amount("12.01")
+  expect waived_in(year).count(each => each.starts_with("price Hosting")) == 2
+  expect passed_through_of(year).join(" ") == followed
+}
+
+test "costs that the invoices can carry are followed in full, whatever is waived" {
+  (costs, waived) = each(("9000", "21.60"), ("8200", "-18.72"))
+  year = year_with_passed_through(costs, "1000")
+  expect waived_in(year)[0] == "price Hosting>Support {waived}"
+  expect passed_through_of(year) == ["920.00", "48.00", "32.00"]
+  expect profits_of(year)[2..] == ["43.20", "28.80"]
+}
+
+test "a waived charge passes through no more than the customer paid" {
+  year = year_with_passed_through("0", "10500")
+  expect waived_in(year) == ["price Hosting>Support 24.00", "price Hosting>Training 16.00"]
+  expect passed_through_of(year) == ["9660.00", "480.00", "320.00"]
+}
+
+test "a refund that isn't followed to a customer doesn't reach that one's customers either" {
+  var year = year_with_passed_through("8000", "-500")
+  year.companies[hosting].range = on_costs(25, 25)
+  year.invoices[4].buyer = "Training"
+  expect passed_through_of(year) == ["-460.00", "0.00", "0.00"]
+}
