@@ -35,7 +35,7 @@ fn main() -> u8 {
   output = if options.as_json {
     json.pretty(json.encode(outcome)) + "\n"
   } else {
-    report.text(outcome)
+    report.text(outcome, year.minimum)
   }
 
   io.with_stdout(add => add(output)) catch e {

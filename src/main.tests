@@ -6,6 +6,8 @@ const example: Str = embed "../example/year.json"
 const example_report: Str = embed "../example/report.txt"
 const recharge: Str = embed "../example/recharge.json"
 const recharge_report: Str = embed "../example/recharge.txt"
+const minimum: Str = embed "../example/minimum.json"
+const minimum_report: Str = embed "../example/minimum.txt"
 
 fn with_tool(scene: fn()) {
   scenarios.run(main, autostart: false, files: [("year.json", example)], scene)
@@ -20,6 +22,20 @@ test "the example's report" with scenarios {
 test "the report of a year with recharges" with scenarios {
   with_tool(() => {
     expect run_command("", input: recharge) == CommandResult { stdout: recharge_report }
+  })
+}
+
+test "the report of a year with a minimum" with scenarios {
+  with_tool(() => {
+    expect run_command("", input: minimum) == CommandResult { stdout: minimum_report }
+  })
+}
+
+test "a minimum that waives nothing leaves the report as it is" with scenarios {
+  input =
+    example.replace(`"rates"`, each(`"minimum": "0 EUR", "rates"`, `"minimum": "25 EUR", "rates"`))
+  with_tool(() => {
+    expect run_command("", input) == CommandResult { stdout: example_report }
   })
 }
 

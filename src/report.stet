@@ -5,8 +5,13 @@ import ./margins { Percent, Range }
 import ./money { Money }
 import ./outcome { Correction, Outcome }
 
-pub fn text(outcome: Outcome) -> Text {
+// `minimum` is that of the outcome's year.
+pub fn text(outcome: Outcome, minimum: Money? = none) -> Text {
   var sections: List<Text> = [corrections_table(outcome)]
+  if not outcome.waived.is_empty() {
+    sections.push(waived_note(outcome, minimum else panic("only a minimum waives corrections")))
+  }
+
   if not outcome.recharges.is_empty() { sections.push(recharges_table(outcome)) }
   sections.push(margins_table(outcome))
   sections.append(circle_notes(outcome))
@@ -41,6 +46,11 @@ fn purpose(correction: Correction) -> Text {
 
 fn invoices_text(ids: [Text]) -> Text {
   if ids is [only] { "invoice {only}" } else { "{ids.size} invoices" }
+}
+
+fn waived_note(outcome: Outcome, minimum: Money) -> Text {
+  count = outcome.waived.size.with_noun("correction", "corrections")
+  "Waived: {count} smaller than the minimum of {number(minimum)} {minimum.currency}\n"
 }
 
 fn recharges_table(outcome: Outcome) -> Text {

@@ -1,6 +1,6 @@
 import ./intercompany { true_up }
 import ./random_years { any_year }
-import ./samples { company, on_costs, year_of }
+import ./samples { amount, company, on_costs, year_of }
 
 test "a year that needs no corrections says so, and a missing margin is a dash" {
   expect text(true_up(year_of([], []))).lines() == [
@@ -59,4 +59,11 @@ test "whatever stops a circle from being solved, the report says only that" (see
     expect lines.has("Prices kept, since no workable prices were found for this circle: {names}")
       != circle.is_solved
   }
+}
+
+test "one line counts the waived corrections, and gives the minimum" {
+  var year = year_of([company("A", on_costs(5, 8), costs: "1000")], [("A", "Parent", "1000")])
+  year.minimum = amount("1000")
+  expect text(true_up(year), year.minimum).lines().filter(line => line.contains("minimum"))
+    == ["Waived: 1 correction smaller than the minimum of 1,000.00 EUR"]
 }
