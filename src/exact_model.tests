@@ -2,7 +2,7 @@
 // the model in rules.tests, it knows about rounding, and about circles that can't be solved.
 import ./intercompany { true_up }
 import ./margins { Range }
-import ./outcome { Circle, Outcome }
+import ./outcome { Circle, Correction, Outcome }
 import ./random_years {
   billed, due, full_year, marked_costs, names, outside_sales, parent, sales_and_costs,
 }
@@ -16,8 +16,10 @@ pub data Model {
   sales: List<Int>,
   costs: List<Int>,
   passed: List<Int>,
+  minimum: Int,
   relayed: [Int; 6] = [0; 6],  // Passed through as well, but recharged and not spread.
   corrections: List<Text> = [],
+  waived: List<Text> = [],
   circles: List<Circle> = [],
   endless: List<Int> = [],    // The companies whose passed-through costs never come to rest.
   held_back: List<Int> = [],  // Those in a circle that has a refund, and doesn't pass it on.
@@ -41,6 +43,7 @@ pub fn model_of(year: Year, outcome: Outcome) -> Model {
     sales: year.companies.map(company => sales_and_costs(year, company, []).0),
     costs: year.companies.map(company => sales_and_costs(year, company, []).1),
     passed: year.companies.map(company => marked_costs(year, company)),
+    minimum: year.minimum?.units else 0,
   }
 
   for seller in everyone() {
@@ -319,10 +322,28 @@ fn Model.change_prices(
   if is_used_up and @keeps_growing(circle, limit) { return false }
 
   for seller in circle {
-    for buyer, share in @shares(seller, changes[seller]) { @book("price", seller, buyer, share) }
+    for buyer, share in @shares(seller, changes[seller]) {
+      if share.abs() >= @minimum or circle.has(buyer) {
+        @book("price", seller, buyer, share)
+      } else {
+        @waive(seller, buyer, share, @shares(seller, carried[seller])[buyer])
+      }
+    }
   }
 
   true
+}
+
+// `passed_on` is what the buyer has been given of the seller's passed-through costs.
+fn Model.waive(edit self, seller: Int, buyer: Int, amount: Int, passed_on: Int) {
+  if amount == 0 { return }
+  @waived.push("price {names[seller]}>{names[buyer]} {amount}")
+  if buyer == parent { return }
+
+  beyond_invoices = passed_on - passed_on.clamp(0, @owed[seller][buyer])
+  if beyond_invoices.sign() == amount.sign() {
+    @passed[buyer] -= amount.sign() * min(amount.abs(), beyond_invoices.abs())
+  }
 }
 
 fn Model.keeps_growing(self, circle: [Int], limit: Int) -> Bool {
@@ -363,9 +384,10 @@ test "agrees with the exact model to the cent, whether or not its circles can be
 
   expect outcome.circles.sorted_by(each => each.companies[0][..])
     == model.circles.sorted_by(each => each.companies[0][..])
-  corrections = outcome.corrections.map(each => {
-    "{each.reason} {each.seller}>{each.buyer} {each.group_amount.units}"
-  })
+  expect outcome.corrections.map(describe).sorted() == model.corrections.sorted()
+  expect outcome.waived.map(describe).sorted() == model.waived.sorted()
+}
 
-  expect corrections.sorted() == model.corrections.sorted()
+fn describe(correction: Correction) -> Text {
+  "{correction.reason} {correction.seller}>{correction.buyer} {correction.group_amount.units}"
 }

@@ -147,9 +147,23 @@ pub fn with_recharges(take year: Year, seed: u64) -> Year {
   year
 }
 
-// A test that calls this runs on both kinds of year, with recharges and without.
+// Adds a minimum, which is anything from 0 to several times one of the year's costs.
+pub fn with_minimum(take year: Year, seed: u64) -> Year {
+  var rng = random.new(seed +% 1)
+  cost = year.companies[rng.below(names.size)].costs[0].amount.units.abs()
+  year.minimum = group_money(year, rng.below(4 + 4 * cost / [1, 5, 25][rng.below(3)]))
+  year
+}
+
+// A test that calls this runs on the year with a minimum, and without.
+pub fn with_any_minimum(year: Year, seed: u64) -> Year {
+  if each(false, true) { with_minimum(year, seed) } else { year }
+}
+
+// A test that calls this runs on both kinds of year, with and without recharges and a minimum.
 pub fn full_year(seed: u64) -> Year {
-  if each(false, true) { with_recharges(any_year(seed), seed) } else { any_year(seed) }
+  year = with_any_minimum(any_year(seed), seed)
+  if each(false, true) { with_recharges(year, seed) } else { year }
 }
 
 pub fn position_of(name: Str) -> Int { names.find(name) else panic("not one of the names") }

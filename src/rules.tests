@@ -4,11 +4,11 @@ import ./exact_model
 import ./intercompany { true_up }
 import ./margins { Range }
 import ./money { Money }
-import ./outcome { Outcome, Recharge, Standing }
+import ./outcome { Correction, Outcome, Recharge, Standing }
 import ./random_years {
   billed, full_year, group_money, in_currency, invoices_between, marked_costs, names, outside_costs,
   outside_sales, parent, sales_and_costs, tame_year, any_year, costs_between, due, position_of,
-  with_recharges,
+  with_recharges, with_minimum, with_any_minimum,
 }
 import ./year { Cost, Invoice, Year }
 
@@ -85,7 +85,8 @@ test "a correction names its invoices, and is billed in their currency or its co
   seed: u64,
 ) {
   year = full_year(seed)
-  for correction in true_up(year).corrections {
+  outcome = true_up(year)
+  for correction in outcome.corrections + outcome.waived {
     name = correction.adjusted else correction.seller
     company = year.companies.first_where(each => each.name == name)
     var currency = company?.currency else year.currency
@@ -143,7 +144,30 @@ test "the order of the input changes nothing" (seed: u64) {
 
 fn with_sorted_invoices(take outcome: Outcome) -> Outcome {
   for edit correction in outcome.corrections { correction.corrects.sort() }
+  for edit correction in outcome.waived { correction.corrects.sort() }
   outcome
+}
+
+test "a minimum of 0 is the same as none, and waives nothing" (seed: u64) {
+  year = with_recharges(any_year(seed), seed)
+  expect true_up(year).waived == []
+  expect true_up(Year { ..year, minimum: group_money(year, 0) }) == true_up(year)
+}
+
+// The pairs of companies that have a price correction in both lists, in the order of the first.
+fn pairs_in_both(first: [Correction], second: [Correction]) -> List<(Text, Text)> {
+  pairs = second.filter(each => each.reason == :price).map(each => (each.seller, each.buyer))
+  first
+    .filter(each => each.reason == :price)
+    .map(each => (each.seller, each.buyer))
+    .filter(pair => pairs.has(pair))
+}
+
+test "waived corrections are in the order that they'd have had" (seed: u64) {
+  year = any_year(seed)
+  all = true_up(year).corrections
+  waived = true_up(with_minimum(year, seed)).waived
+  expect pairs_in_both(waived, all) == pairs_in_both(all, waived)
 }
 
 // The same year, if each company had listed the costs that were paid on its behalf.
@@ -165,10 +189,11 @@ fn without_recharges(year: Year) -> Year {
 test "a cost paid on a company's behalf falls on it alone, as if it had listed the cost" (
   seed: u64,
 ) {
-  year = with_recharges(any_year(seed), seed)
+  year = with_recharges(with_any_minimum(any_year(seed), seed), seed)
   outcome = true_up(year)
   plain = true_up(without_recharges(year))
   expect outcome.corrections.filter(each => each.reason != :recharge) == plain.corrections
+  expect outcome.waived == plain.waived
   expect outcome.circles == plain.circles
   for at, standing in outcome.companies {
     expected = plain.companies[at]
@@ -181,7 +206,7 @@ test "a cost paid on a company's behalf falls on it alone, as if it had listed t
 test "recharge invoices and the one recharge add up to what's due, and each pair is listed" (
   seed: u64,
 ) {
-  year = with_recharges(any_year(seed), seed)
+  year = with_recharges(with_any_minimum(any_year(seed), seed), seed)
   var pairs = List<Recharge>(), corrections = List<(Text, Text, Money)>()
   for seller in names {
     for buyer in names {
@@ -216,7 +241,7 @@ test "recharge invoices and the one recharge add up to what's due, and each pair
 test "no more passed-through cost reaches a company than its part of what its suppliers have" (
   seed: u64,
 ) {
-  year = any_year(seed)
+  year = with_any_minimum(any_year(seed), seed)
   outcome = true_up(year)
   for at, buyer in year.companies {
     var most = marked_costs(year, buyer)
@@ -240,7 +265,7 @@ test "no more passed-through cost reaches a company than its part of what its su
 
 test "nor more than it paid them, so it always has its own costs to earn a margin on" (seed: u64) {
   // A supplier's refunds can pay for a passed-through cost in its customers' place. See NOTES.md.
-  var year = any_year(seed)
+  var year = with_any_minimum(any_year(seed), seed)
   for edit invoice in year.invoices { invoice.amount.units = invoice.amount.units.abs() }
   for edit company in year.companies {
     company.costs[0].amount.units = company.costs[0].amount.units.abs()

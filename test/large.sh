@@ -51,6 +51,18 @@ expect_lines 0 balancing
 error=$(($(parents_profit) - without - 2000 * 1000 * 100))
 [ "${error#-}" -lt 200000 ] || { echo "the refunds moved margins by $error cents"; exit 1; }
 
+# 500,000 invoices again, from 1,000 suppliers that are 1 EUR short on each, with a minimum. Each
+# supplier's corrections are all waived, and the parent balances it.
+awk 'BEGIN {
+  for (seller = 1; seller <= 1000; seller++) {
+    for (buyer = 1001; buyer <= 1500; buyer++) print seller, buyer, 20
+  }
+}' | year 1500 10000 5 | sed '1s/^{/{"minimum": "1.01 EUR", /' | "$PROGRAM" > out
+expect_lines 1500 ' on costs .* 5\.0000%$'
+expect_lines 1 '^Waived: 500,000 corrections'
+expect_lines 1000 ' 500\.00  balancing'
+expect_lines 0 invoice
+
 # A chain of 100,000 companies, whose last bills the parent for the costs of them all.
 awk 'BEGIN { for (seller = 1; seller <= 100000; seller++) print seller, (seller + 1) % 100001, 1 }' \
   | year 100000 10 0 | "$PROGRAM" > out
