@@ -64,6 +64,8 @@ pub fn Group.of(year: Year) -> Group {
     result.has_recharges_of(year) and result.is_settled_by_recharges()
   }
 
+  claim if succeeds { result.minimum == (year.minimum?.units else 0) }
+
   if year.rates.get(year.currency) is some(rate) and rate != 1 {
     fail Problem.group_rate_is_not_one(year.currency)
   }
@@ -440,10 +442,4 @@ pub spec fn Group.customer(self, seller: Int, buyer: Int) -> Customer? {
 
 pub spec fn Group.share(self, seller: Int, amount: Int, buyer: Int) -> Int {
   if @members.get(seller) is some(member) { member.share_for(amount, buyer) } else { 0 }
-}
-
-// A buyer's shares, if every member shares out its amount.
-pub spec fn Group.received(self, amounts: [Units], buyer: Int) -> Int {
-  opaque
-  range_list(0, @members.size).sum(seller => @share(seller, amounts.get(seller) else 0, buyer))
 }

@@ -96,22 +96,43 @@ pub spec fn is_for_a_party(correction: Correction, parent: Str) -> Bool {
   }
 }
 
-// Rule 4. `carried` is how much of what each company bills its sisters is passed-through cost,
-// which is negative for a refund. `Group.of` claims that the group holds the year's own figures.
-// The costs that a company relays are passed through as well, and play no part in any of this.
-pub spec fn passes_costs_through(group: Group, outcome: Outcome, carried: [Units]) -> Bool {
+// A price correction is waived just if it's smaller than the minimum, and isn't within a circle. No
+// other correction is, since rules 2, 7 and 8 need them all.
+pub spec fn is_to_be_waived(year: Year, circles: [Circle], correction: Correction) -> Bool {
+  minimum = year.minimum?.units else 0
+  correction.reason == :price
+    and -minimum < correction.group_amount.units < minimum
+    and not share_a_circle(circles, correction.seller, correction.buyer)
+}
+
+pub spec fn share_a_circle(circles: [Circle], seller: Text, buyer: Text) -> Bool {
+  any circle in circles { circle.companies.has(seller) and circle.companies.has(buyer) }
+}
+
+// `carried` is how much of what each company bills its sisters is passed-through cost, which is
+// negative for a refund. `reached` is how much of those amounts is followed to each.
+pub spec data Passing { carried: [Units], reached: [i128] }
+
+// Rule 4. `Group.of` claims that the group holds the year's own figures. The costs that a company
+// relays are passed through as well, and play no part in any of this. A company's price change is
+// what it would be if none of its own corrections were waived.
+pub spec fn passes_costs_through(group: Group, outcome: Outcome, passing: Passing) -> Bool {
+  Passing { carried, reached } = passing
   carried.size == group.members.size
+    and reached.size == group.members.size
     and outcome.companies.size == group.members.size
     and every at, standing in outcome.companies {
       member = group.members[at]
       passed_through = standing.before.passed_through.units - member.relayed
-      reached = if at == group.parent { 0 } else { group.received(carried, at) }
-      change = price_change(outcome.corrections, member.name)
+      change =
+        price_change(outcome.corrections, member.name) + price_change(outcome.waived, member.name)
       costs = standing.before_own.costs.units - member.relayed
       standing.name == member.name
-        and passed_through == member.books.passed_through + reached
+        and reached[at] == followed_to(group, outcome.waived, carried, at)
+        and passed_through
+          == member.books.passed_through + if at == group.parent { 0 } else { reached[at] }
         and passes_on_its_part(outcome.circles, member, passed_through, carried[at], change)
-        and passes_on_no_more_than_it_has(group, carried, at, passed_through)
+        and passes_on_no_more_than_it_has(group, passing, at, passed_through)
         and passes_on_its_refund(outcome.circles, member, passed_through, carried[at], change)
         and (change == 0
           or leaves_nothing_to_mark_up(member, costs, passed_through, carried[at], change))
@@ -119,7 +140,53 @@ pub spec fn passes_costs_through(group: Group, outcome: Outcome, carried: [Units
           or holds_back_refund(outcome.circles, member, passed_through, carried[at])
           or takes_no_margin_away(member, costs, passed_through, carried[at], change))
         and is_shared_alike(group, outcome.corrections, member, change)
+        and is_shared_alike(group, outcome.waived, member, change)
     }
+}
+
+pub spec fn followed_to(group: Group, waived: [Correction], carried: [Units], buyer: Int) -> Int {
+  opaque
+  range_list(0, group.members.size).sum(seller => {
+    followed(
+      group,
+      seller,
+      carried.get(seller) else 0,
+      buyer,
+      waived_between(group, waived, seller, buyer),
+    )
+  })
+}
+
+pub spec fn waived_between(group: Group, waived: [Correction], seller: Int, buyer: Int) -> Int {
+  from = group.members.get(seller) else return 0
+  to = group.members.get(buyer) else return 0
+  waived.sum(each => if each.seller == from.name and each.buyer == to.name {
+    each.group_amount.units
+  } else {
+    0
+  })
+}
+
+// Rule 4. A buyer gets its share of what a seller carries, unless its correction is waived.
+pub spec fn followed(group: Group, seller: Int, carried: Int, buyer: Int, waived: Int) -> Int {
+  opaque
+
+  claim if waived == 0 { result == group.share(seller, carried, buyer) }
+
+  billed = group.customer(seller, buyer)?.billed else 0
+  left_to_follow(group.share(seller, carried, buyer), billed, waived)
+}
+
+// Rule 4. Then a refund is smaller by a waived credit, down to nothing, and a cost is smaller by a
+// waived charge, down to what was billed.
+pub spec fn left_to_follow(share: Int, billed: Int, waived: Int) -> Int {
+  if share < 0 and waived < 0 {
+    share - max(share, waived)
+  } else if share > billed and waived > 0 {
+    share - min(share - billed, waived)
+  } else {
+    share
+  }
 }
 
 // Rule 4. A company passes on its customers' part of its passed-through costs. The exception is a
@@ -150,27 +217,28 @@ spec fn is_unsolved(circles: [Circle], member: Member) -> Bool {
 // Rule 4. Even there, nobody passes on more than its customers' part, unless the rounds ran out.
 pub spec fn passes_on_no_more_than_it_has(
   group: Group,
-  carried: [Units],
+  passing: Passing,
   at: Size,
   passed_through: Int,
 ) -> Bool {
   member = group.members.get(at) else return false
-  (carried.get(at) else 0) <= pass_through.exact_part(member, passed_through) or any start: Start {
-    start.circle.has(at) and ran_out_of_rounds(group, carried, start)
-  }
+  (passing.carried.get(at) else 0) <= pass_through.exact_part(member, passed_through)
+    or any start: Start {
+      start.circle.has(at) and ran_out_of_rounds(group, passing, start)
+    }
 }
 
 // A circle's members, and the passed-through costs that reach each company from outside it.
 pub spec data Start { circle: [Size], from_outside: [i128] }
 
 // The circle carries just what's left after 10,000 rounds.
-pub spec fn ran_out_of_rounds(group: Group, carried: [Units], start: Start) -> Bool {
+pub spec fn ran_out_of_rounds(group: Group, passing: Passing, start: Start) -> Bool {
   opaque
   Start { circle, from_outside } = start
   amounts = pass_through.after_all_rounds(group, circle, from_outside)
   circle_order.is_circle_of(group, circle) and every at, member in circle {
-    carried.get(member) == amounts.get(at)
-      and pass_through.exact_marked(group, member, group.received(carried, member))
+    passing.carried.get(member) == amounts.get(at)
+      and pass_through.exact_marked(group, member, passing.reached.get(member) else 0)
         == pass_through.marked_with(group, circle, from_outside, amounts, member)
   }
 }

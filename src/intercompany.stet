@@ -5,7 +5,7 @@ part proofs/intercompany
 
 import ./group { Customer, Group, Member, Pair, to_bill, to_pay }
 import ./guarantees
-import ./ledger { Account, Entry, Ledger }
+import ./ledger { Account, Entry, Ledger, amount_between }
 import ./margins { Books, Range }
 import ./money { Currency, Money, Units, fit }
 import ./outcome { Correction, Figures, Outcome, Recharge, Standing }
@@ -53,8 +53,8 @@ pub fn true_up(year: Year) -> Outcome fails Problem | money.TooLarge {
 
   // Passed-through costs are followed to every company that they reach, and earn no markup there.
   claim if succeeds {
-    any carried: List<Units> {
-      guarantees.passes_costs_through(Group.of(year), result, carried)
+    any passing: guarantees.Passing {
+      guarantees.passes_costs_through(Group.of(year), result, passing)
     }
   }
 
@@ -62,6 +62,22 @@ pub fn true_up(year: Year) -> Outcome fails Problem | money.TooLarge {
   claim if succeeds {
     guarantees.corrects_prices_once(result.corrections) and every correction in result.corrections {
       guarantees.is_within_what_was_billed(year, correction)
+        and guarantees.is_billed_as_booked(year, correction)
+    }
+  }
+
+  // Just those corrections are waived that the minimum says, and they're like any other.
+  claim if succeeds {
+    every correction in result.corrections {
+      not guarantees.is_to_be_waived(year, result.circles, correction)
+    }
+  }
+
+  claim if succeeds {
+    guarantees.corrects_prices_once(result.waived) and every correction in result.waived {
+      guarantees.is_to_be_waived(year, result.circles, correction)
+        and guarantees.is_for_a_party(correction, year.parent)
+        and guarantees.is_within_what_was_billed(year, correction)
         and guarantees.is_billed_as_booked(year, correction)
     }
   }
@@ -114,6 +130,8 @@ pub fn true_up(year: Year) -> Outcome fails Problem | money.TooLarge {
   proof corrections_are_needed(year, group, changes, closed, outcome)
   proof costs_are_passed_through(year, group, plan, first, closed, outcome)
   proof corrections_fit_invoices(year, group, first, plan.changes, closed, outcome)
+  proof corrections_go_by_minimum(year, group, plan, first, closed, outcome)
+  proof waived_fit_invoices(year, group, plan.waived, outcome.waived)
   proof recharges_settle_costs(year, group, first, closed, outcome)
   outcome
 }

@@ -81,6 +81,14 @@ pub spec fn expense(entries: [Entry], company: Int) -> Int {
   entries.sum(entry => if entry.buyer == company { entry.amount } else { 0 })
 }
 
+pub spec fn amount_between(entries: [Entry], seller: Int, buyer: Int) -> Int {
+  entries.sum(entry => if entry.seller == seller and entry.buyer == buyer {
+    entry.amount
+  } else {
+    0
+  })
+}
+
 // Books the recharges and price changes, and then a balancing entry for each company that's still
 // out of range.
 pub fn close(opening: [(Range?, Books)], parent: Size, changes: [Entry]) -> Ledger {

@@ -1,9 +1,11 @@
 // Works out each company's price changes, and follows them to its customers.
+part proofs/prices
+
 import ./circles { Order }
 import ./flow { Flow }
 import ./group { Group, Member }
-import ./guarantees { Start }
-import ./ledger { Entry }
+import ./guarantees { Passing, Start }
+import ./ledger { Entry, amount_between }
 import ./margins { Books }
 import ./money { TooLarge, Units, fit }
 import ./outcome { Circle }
@@ -14,6 +16,7 @@ import ./waivers
 pub data Plan {
   books: List<Books>,    // With the passed-through costs that reach each member marked as well.
   carried: List<Units>,  // How much of each member's internal sales is passed-through cost.
+  reached: List<i128>,   // How much of those amounts is followed to each.
   changes: List<Entry>,
   waived: List<Entry>,
   circles: List<Circle>,
@@ -46,12 +49,21 @@ pub fn plan(group: Group) -> Plan {
       and every entry in result.changes { is_for_a_customer(group, entry) }
   }
 
+  claim if succeeds {
+    result.waived.all_distinct(entry => (entry.seller, entry.buyer))
+      and every entry in result.waived {
+        entry.is_price_change(group.members.size) and is_for_a_customer(group, entry)
+      }
+  }
+
+  claim if succeeds { result.goes_by_minimum(group) }
   claim if succeeds { result.marks_nothing_up(group) }
 
   order = circles.suppliers_first(group)
-  var flow = Flow.new(group), is_solved = List<Bool>()
+  var flow = Flow.new(group, order), is_solved = List<Bool>()
   spec var starts = List<Start>()
   for turn, circle in order.circles {
+    invariant flow.has_reached(group, order, turn)
     invariant every at, its_turn in order.turns {
       its_turn >= turn
         or is_settled(
@@ -70,7 +82,11 @@ pub fn plan(group: Group) -> Plan {
       costs = pass_through.exact_marked(group, at, flow.passed[at])
       its_turn >= turn
         or flow.carried[at] <= pass_through.exact_part(group.members[at], costs)
-        or guarantees.ran_out_of_rounds(group, flow.carried, starts[its_turn])
+        or guarantees.ran_out_of_rounds(
+          group,
+          Passing { carried: flow.carried, reached: flow.passed },
+          starts[its_turn],
+        )
     }
 
     invariant every at, amount in flow.changes {
@@ -93,35 +109,57 @@ pub fn plan(group: Group) -> Plan {
     is_solved.push(settlement.is_solved)
   }
 
-  all = entries(group, order, flow.changes)
+  (changes, waived) = issue_or_waive(group, order, flow.changes)
+  proof followed_by_entries(group, order, flow.carried, flow.changes, waived)
   Plan {
     books: pass_through.marked_books(group, flow.passed),
     carried: flow.carried,
-    changes: all.filter(entry => not is_waived(group, order, entry)),
-    waived: all.filter(entry => is_waived(group, order, entry)),
+    reached: flow.passed,
+    changes,
+    waived,
     circles: named_circles(group, order, is_solved),
   }
 }
 
-fn is_waived(group: Group, order: Order, entry: Entry) -> Bool {
-  waivers.is_waived(group, order, entry.seller, entry.buyer, entry.amount)
+pub spec fn Plan.goes_by_minimum(self, group: Group) -> Bool {
+  (every entry in @changes { not is_to_be_waived(group, @circles, entry) })
+    and every entry in @waived { is_to_be_waived(group, @circles, entry) }
+}
+
+pub spec fn is_to_be_waived(group: Group, named: [Circle], entry: Entry) -> Bool {
+  -group.minimum < entry.amount < group.minimum
+    and group.members.get(entry.seller) is some(seller)
+    and group.members.get(entry.buyer) is some(buyer)
+    and not guarantees.share_a_circle(named, seller.name, buyer.name)
+}
+
+pub spec fn Plan.passing(self) -> Passing { Passing { carried: @carried, reached: @reached } }
+
+// A member's price change, as if none of it were waived.
+spec fn Plan.change_of(self, seller: Int) -> Int {
+  ledger.income(@changes, seller) + ledger.income(@waived, seller)
 }
 
 // Passed-through costs and refunds are followed, and a price change moves no margin by them.
 pub spec fn Plan.marks_nothing_up(self, group: Group) -> Bool {
   group.opens_with(@books)
     and @carried.size == group.members.size
+    and @reached.size == group.members.size
     and (every entry in @changes {
-      entry.amount == group.share(entry.seller, ledger.income(@changes, entry.seller), entry.buyer)
+      entry.amount == group.share(entry.seller, @change_of(entry.seller), entry.buyer)
+    })
+    and (every entry in @waived {
+      entry.amount == group.share(entry.seller, @change_of(entry.seller), entry.buyer)
     })
     and every at, member in group.members {
-      change = ledger.income(@changes, at)
+      change = @change_of(at)
       carried = @carried[at]
       passed_through = @books[at].passed_through
       costs = @books[at].costs + ledger.expense(@changes, at)
-      passed_through == pass_through.exact_marked(group, at, group.received(@carried, at))
+      @reached[at] == followed_to(group, @waived, @carried, at)
+        and passed_through == pass_through.exact_marked(group, at, @reached[at])
         and guarantees.passes_on_its_part(@circles, member, passed_through, carried, change)
-        and guarantees.passes_on_no_more_than_it_has(group, @carried, at, passed_through)
+        and guarantees.passes_on_no_more_than_it_has(group, @passing(), at, passed_through)
         and guarantees.passes_on_its_refund(@circles, member, passed_through, carried, change)
         and (change == 0
           or guarantees.leaves_nothing_to_mark_up(member, costs, passed_through, carried, change))
@@ -199,8 +237,34 @@ fn named_circles(group: Group, order: Order, is_solved: [Bool]) -> List<Circle> 
       }
   }
 
+  claim every seller, from in group.members {
+    every buyer, to in group.members {
+      seller == buyer
+        or guarantees.share_a_circle(result, from.name, to.name)
+          == (order.turns[seller] == order.turns[buyer])
+    }
+  }
+
   var named = List<Circle>()
   for turn, circle in order.circles {
+    invariant every each in named {
+      any done in 0..turn {
+        each.is_solved == is_solved[done]
+          and order.circles[done].size > 1
+          and every at, member in group.members {
+            each.companies.has(member.name) == (order.turns[at] == done)
+          }
+      }
+    }
+
+    invariant every done in 0..turn {
+      order.circles[done].size <= 1 or any each in named {
+        every at, member in group.members {
+          each.companies.has(member.name) == (order.turns[at] == done)
+        }
+      }
+    }
+
     if circle.size <= 1 { continue }
     named.push(Circle { companies: names_of(group, circle), is_solved: is_solved[turn] })
   }
@@ -216,6 +280,26 @@ fn names_of(group: Group, circle: [Size]) -> List<Text> {
   circle.sorted().map(member => group.members[member].name)
 }
 
+// Returns the corrections that are issued for these price changes, and those that are waived.
+fn issue_or_waive(group: Group, order: Order, amounts: [Units]) -> (List<Entry>, List<Entry>) {
+  proved require amounts.size == group.members.size
+  proved require every at, member in group.members { amounts[at] >= -member.billed }
+
+  claim are_issued_and_waived(group, order, amounts, result.0, result.1)
+
+  all = entries(group, order, amounts)
+  issued = all.filter(entry => not is_waived(group, order, entry))
+  waived = all.filter(entry => is_waived(group, order, entry))
+  proof entries_are_parted(group, order, amounts, all)
+  (issued, waived)
+}
+
+fn is_waived(group: Group, order: Order, entry: Entry) -> Bool {
+  claim result == is_too_small(group, order, entry)
+
+  waivers.is_waived(group, order, entry.seller, entry.buyer, entry.amount)
+}
+
 // Shares each member's price change among its customers. Suppliers come first, and the members of a
 // circle are in order of their names.
 fn entries(group: Group, order: Order, amounts: [Units]) -> List<Entry> {
@@ -224,8 +308,10 @@ fn entries(group: Group, order: Order, amounts: [Units]) -> List<Entry> {
 
   claim result.all_distinct(entry => (entry.seller, entry.buyer))
   claim every entry in result { is_share(group, amounts, entry) }
-  claim every buyer in 0..amounts.size {
-    ledger.expense(result, buyer) == group.received(amounts, buyer)
+  claim every seller, amount in amounts {
+    every buyer in 0..amounts.size {
+      amount_between(result, seller, buyer) == group.share(seller, amount, buyer)
+    }
   }
 
   claim every seller, amount in amounts { ledger.income(result, seller) == amount }
@@ -234,9 +320,11 @@ fn entries(group: Group, order: Order, amounts: [Units]) -> List<Entry> {
   var entries = List<Entry>()
   for done, seller in sellers {
     invariant every entry in entries { sellers[..done].has(entry.seller) }
-    invariant every buyer in 0..amounts.size {
-      ledger.expense(entries, buyer)
-        == sellers[..done].sum(each => group.share(each, amounts.get(each) else 0, buyer))
+    invariant every at, amount in amounts {
+      every buyer in 0..amounts.size {
+        amount_between(entries, at, buyer)
+          == if sellers[..done].has(at) { group.share(at, amount, buyer) } else { 0 }
+      }
     }
 
     invariant every at, amount in amounts {
@@ -259,8 +347,11 @@ fn entries_of(group: Group, seller: Size, amounts: [Units]) -> List<Entry> {
   }
 
   claim every entry in result { is_share(group, amounts, entry) and entry.seller == seller }
-  claim every buyer in 0..amounts.size {
-    ledger.expense(result, buyer) == group.share(seller, amounts[seller], buyer)
+  claim every at, amount in amounts {
+    every buyer in 0..amounts.size {
+      amount_between(result, at, buyer)
+        == if at == seller { group.share(at, amount, buyer) } else { 0 }
+    }
   }
 
   member = group.members[seller]
@@ -273,7 +364,7 @@ fn entries_of(group: Group, seller: Size, amounts: [Units]) -> List<Entry> {
     }
 
     invariant every buyer in 0..amounts.size {
-      ledger.expense(entries, buyer)
+      amount_between(entries, seller, buyer)
         == if member.index_of(buyer) < index { member.share_for(amounts[seller], buyer) } else { 0 }
     }
 

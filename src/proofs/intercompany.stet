@@ -195,11 +195,13 @@ proof fn costs_are_passed_through(
   require are_recharges_of(first, group, group.recharges), group.is_settled_by_recharges()
   require outcome.circles == plan.circles
   require every entry in plan.changes { entry.reason == :price }
+  require every entry in plan.waived { entry.reason == :price }
+  require are_corrections_of(outcome.waived, year, group, plan.waived)
   require every at, account in closed.accounts {
     is_opening_of(account.opening, group.members[at], plan.books[at])
   }
 
-  claim guarantees.passes_costs_through(group, outcome, plan.carried)
+  claim guarantees.passes_costs_through(group, outcome, plan.passing())
 
   totals_of_changes(group, first, plan.changes)
   prove every at, member in group.members {
@@ -213,6 +215,99 @@ proof fn costs_are_passed_through(
       first + plan.changes,
       at,
     )
+  }
+
+  prove every at, member in group.members {
+    guarantees.price_change(outcome.waived, member.name) == ledger.income(plan.waived, at)
+  } by {
+    waived_are_alike(year, group, plan.waived, outcome.waived, at, at)
+  }
+
+  prove every at in 0..group.members.size {
+    guarantees.followed_to(group, outcome.waived, plan.carried, at)
+      == prices.followed_to(group, plan.waived, plan.carried, at)
+  } by {
+    followed_is_alike(year, group, plan, outcome.waived, at)
+  }
+}
+
+proof fn waived_are_alike(
+  year: Year,
+  group: Group,
+  entries: [Entry],
+  waived: [Correction],
+  seller: Int,
+  buyer: Int,
+) {
+  require 0 <= seller < group.members.size, 0 <= buyer < group.members.size
+  require are_corrections_of(waived, year, group, entries)
+  require every entry in entries { entry.reason == :price }
+
+  claim guarantees.price_change(waived, group.members[seller].name)
+    == ledger.income(entries, seller)
+  claim guarantees.waived_between(group, waived, seller, buyer)
+    == amount_between(entries, seller, buyer)
+
+  if entries.size > 0 {
+    last = entries.size - 1
+    waived_are_alike(year, group, entries[..last], waived[..last], seller, buyer)
+  }
+}
+
+proof fn followed_is_alike(year: Year, group: Group, plan: Plan, waived: [Correction], buyer: Int) {
+  require 0 <= buyer < group.members.size, are_corrections_of(waived, year, group, plan.waived)
+  require every entry in plan.waived { entry.reason == :price }
+
+  claim guarantees.followed_to(group, waived, plan.carried, buyer)
+    == prices.followed_to(group, plan.waived, plan.carried, buyer)
+
+  prove every seller in 0..group.members.size {
+    guarantees.waived_between(group, waived, seller, buyer)
+      == amount_between(plan.waived, seller, buyer)
+  } by {
+    waived_are_alike(year, group, plan.waived, waived, seller, buyer)
+  }
+}
+
+proof fn corrections_go_by_minimum(
+  year: Year,
+  group: Group,
+  plan: Plan,
+  first: [Entry],
+  closed: Ledger,
+  outcome: Outcome,
+) {
+  require is_outcome_of(outcome, year, group, closed), outcome.circles == plan.circles
+  require are_corrections_of(outcome.waived, year, group, plan.waived)
+  require group.minimum == (year.minimum?.units else 0), plan.goes_by_minimum(group)
+  require closed.adds_balances(first + plan.changes, group.parent)
+  require every entry in first { entry.reason == :recharge }
+  require every entry in plan.waived { entry.reason == :price }
+
+  claim every correction in outcome.corrections {
+    not guarantees.is_to_be_waived(year, outcome.circles, correction)
+  }
+
+  claim every correction in outcome.waived {
+    guarantees.is_to_be_waived(year, outcome.circles, correction)
+  }
+}
+
+proof fn waived_fit_invoices(year: Year, group: Group, entries: [Entry], waived: [Correction]) {
+  require group.is_of(year), group.has_customers_of(year), group.has_recharges_of(year)
+  require are_corrections_of(waived, year, group, entries)
+  require entries.all_distinct(entry => (entry.seller, entry.buyer))
+  require every entry in entries {
+    entry.is_price_change(group.members.size) and prices.is_for_a_customer(group, entry)
+  }
+
+  claim guarantees.corrects_prices_once(waived)
+  claim every at, correction in waived {
+    guarantees.is_for_a_party(correction, year.parent)
+      and guarantees.is_within_what_was_billed(year, correction)
+      and guarantees.is_billed_as_booked(year, correction)
+  } by {
+    correction_fits_invoices(year, group, entries[at], correction)
   }
 }
 
@@ -320,14 +415,6 @@ spec fn has_distinct_pairs(group: Group) -> Bool {
         and pair.buyer < group.members.size
         and pair.seller != pair.buyer
     }
-}
-
-spec fn amount_between(entries: [Entry], seller: Int, buyer: Int) -> Int {
-  entries.sum(entry => if entry.seller == seller and entry.buyer == buyer {
-    entry.amount
-  } else {
-    0
-  })
 }
 
 spec fn left_between(pairs: [Pair], seller: Int, buyer: Int) -> Int {

@@ -1,0 +1,140 @@
+// The flow knows what's waived by each member's whole price change, and the plan by its entries.
+// These carry what's proved of one over to the other.
+part of prices
+
+spec fn is_too_small(group: Group, order: Order, entry: Entry) -> Bool {
+  waivers.is_too_small(group, order, entry.seller, entry.buyer, entry.amount)
+}
+
+spec fn are_issued_and_waived(
+  group: Group,
+  order: Order,
+  amounts: [Units],
+  issued: [Entry],
+  waived: [Entry],
+) -> Bool {
+  issued.all_distinct(entry => (entry.seller, entry.buyer))
+    and waived.all_distinct(entry => (entry.seller, entry.buyer))
+    and (every entry in issued {
+      is_share(group, amounts, entry) and not is_too_small(group, order, entry)
+    })
+    and (every entry in waived {
+      is_share(group, amounts, entry) and is_too_small(group, order, entry)
+    })
+    and every at, amount in amounts {
+      ledger.income(issued, at) + ledger.income(waived, at) == amount
+        and ledger.expense(issued, at) == waivers.all_issued(group, order, amounts, at)
+        and every buyer in 0..amounts.size {
+          amount_between(waived, at, buyer) == waivers.waived(group, order, at, amount, buyer)
+        }
+    }
+}
+
+proof fn entries_are_parted(group: Group, order: Order, amounts: [Units], all: [Entry]) {
+  require amounts.size == group.members.size, all.all_distinct(entry => (entry.seller, entry.buyer))
+  require every entry in all { is_share(group, amounts, entry) }
+  require every seller, amount in amounts {
+    ledger.income(all, seller) == amount and every buyer in 0..amounts.size {
+      amount_between(all, seller, buyer) == group.share(seller, amount, buyer)
+    }
+  }
+
+  spec issued = all.filter(entry => not is_too_small(group, order, entry))
+  spec waived = all.filter(entry => is_too_small(group, order, entry))
+
+  claim are_issued_and_waived(group, order, amounts, issued, waived)
+
+  prove every seller, amount in amounts {
+    every buyer in 0..amounts.size {
+      ledger.income(issued, seller) + ledger.income(waived, seller) == amount
+        and amount_between(issued, seller, buyer)
+          == waivers.issued(group, order, seller, amount, buyer)
+        and amount_between(waived, seller, buyer)
+          == waivers.waived(group, order, seller, amount, buyer)
+    }
+  } by {
+    pair_is_parted(group, order, amounts, all, seller, buyer)
+  }
+
+  prove every buyer in 0..amounts.size {
+    ledger.expense(issued, buyer) == waivers.all_issued(group, order, amounts, buyer)
+  } by {
+    expense_by_sellers(issued, amounts.size, buyer)
+  }
+}
+
+proof fn pair_is_parted(
+  group: Group,
+  order: Order,
+  amounts: [Units],
+  all: [Entry],
+  seller: Int,
+  buyer: Int,
+) {
+  require every entry in all { is_share(group, amounts, entry) }
+
+  spec issued = all.filter(entry => not is_too_small(group, order, entry))
+  spec waived = all.filter(entry => is_too_small(group, order, entry))
+  spec share = group.share(seller, amounts.get(seller) else 0, buyer)
+  spec is_small = waivers.is_too_small(group, order, seller, buyer, share)
+  spec total = amount_between(all, seller, buyer)
+
+  claim ledger.income(issued, seller) + ledger.income(waived, seller) == ledger.income(all, seller)
+  claim amount_between(issued, seller, buyer) == if is_small { 0 } else { total }
+  claim amount_between(waived, seller, buyer) == if is_small { total } else { 0 }
+
+  if all.size > 0 {
+    pair_is_parted(group, order, amounts, all[..all.size - 1], seller, buyer)
+  }
+}
+
+proof fn expense_by_sellers(entries: [Entry], sellers: Int, buyer: Int) {
+  require every entry in entries { entry.seller < sellers }
+
+  claim ledger.expense(entries, buyer)
+    == range_list(0, sellers).sum(seller => amount_between(entries, seller, buyer))
+
+  last = entries.last() else return
+  earlier = entries[..entries.size - 1]
+  expense_by_sellers(earlier, sellers, buyer)
+  sum_differs_at(
+    range_list(0, sellers),
+    last.seller,
+    seller => amount_between(entries, seller, buyer),
+    seller => amount_between(earlier, seller, buyer),
+  )
+}
+
+// The passed-through costs that reach a buyer, if these corrections are waived.
+pub spec fn followed_to(group: Group, waived: [Entry], carried: [Units], buyer: Int) -> Int {
+  opaque
+  range_list(0, group.members.size).sum(seller => {
+    guarantees.followed(
+      group,
+      seller,
+      carried.get(seller) else 0,
+      buyer,
+      amount_between(waived, seller, buyer),
+    )
+  })
+}
+
+proof fn followed_by_entries(
+  group: Group,
+  order: Order,
+  carried: [Units],
+  amounts: [Units],
+  waived: [Entry],
+) {
+  require amounts.size == group.members.size
+  require every seller, amount in amounts {
+    every buyer in 0..amounts.size {
+      amount_between(waived, seller, buyer) == waivers.waived(group, order, seller, amount, buyer)
+    }
+  }
+
+  claim every buyer in 0..amounts.size {
+    followed_to(group, waived, carried, buyer)
+      == waivers.all_followed(group, order, carried, amounts, buyer)
+  }
+}
