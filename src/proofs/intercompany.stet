@@ -264,8 +264,6 @@ proof fn followed_is_alike(year: Year, group: Group, plan: Plan, waived: [Correc
   prove every seller in 0..group.members.size {
     guarantees.waived_between(group, waived, seller, buyer)
       == amount_between(plan.waived, seller, buyer)
-  } by {
-    waived_are_alike(year, group, plan.waived, waived, seller, buyer)
   }
 }
 
