@@ -4,7 +4,8 @@ import ./intercompany { true_up }
 import ./margins { Range }
 import ./outcome { Circle, Correction, Outcome }
 import ./random_years {
-  billed, due, full_year, marked_costs, names, outside_sales, parent, sales_and_costs,
+  billed, due, full_year, marked_costs, names, outside_sales, parent, sales_and_costs, any_year,
+  with_minimum,
 }
 import ./year { Year }
 
@@ -373,7 +374,16 @@ fn Model.book(edit self, reason: Str, seller: Int, buyer: Int, amount: Int) {
 test "agrees with the exact model to the cent, whether or not its circles can be solved" (
   seed: u64,
 ) {
-  year = full_year(seed)
+  expect_to_agree(full_year(seed))
+}
+
+test "so it does with a minimum, where most passed-through costs are refunds" (seed: u64) {
+  var year = with_minimum(any_year(seed), seed)
+  for edit company in year.companies { company.costs[1].amount.units *= -1 }
+  expect_to_agree(year)
+}
+
+fn expect_to_agree(year: Year) {
   outcome = true_up(year)
   model = model_of(year, outcome)
   for company, standing in outcome.companies {
