@@ -80,6 +80,39 @@ which could only credit 125, earns 100 and not 25.
 **A refund is followed even if the supplier's range lets it keep the money.** Its customer then pays
 the same with less of it passed through, and marks up the difference.
 
+## Corrections that are too small to issue
+
+A year may have a minimum, such as `"minimum": "25 EUR"`, in the group's currency and not negative. A
+price correction that's smaller is waived, whether it's a charge or a credit. Its amount in the
+group's currency decides, and one of exactly the minimum is issued.
+
+Shares are worked out as if there were no minimum, and a waived one goes to no other customer. The
+parent balances whatever then keeps the supplier from the nearest edge of its range. A customer's
+range is tested, and its own corrections are worked out, with only what's issued to it.
+
+In [example/minimum.json](example/minimum.json), Hosting is 500 short, and its customers' shares are
+460, 24 and 16. It bills Platform the 460 and the parent 40, and the other two have nothing to
+correct. The outcome's `waived` has the 24 and the 16, which count in nobody's figures, and
+[the report](example/minimum.txt) says how many there are.
+
+**A smaller correction is still issued** if it's:
+- a price correction between two companies of one circle, since their prices are solved together;
+- a balancing invoice, since its company would otherwise end outside its range. So a supplier whose
+  only correction is waived still has one small invoice, with the parent;
+- a recharge, since the cost would otherwise fall on a company that it wasn't for.
+
+Passed-through costs are still followed to a customer whose correction is waived, apart from what only
+that correction would have carried. A net refund is smaller by a waived credit, down to nothing, so
+the customer earns no markup on a refund that it never got. A cost that's more than the customer was
+billed is smaller by a waived charge, down to what it was billed.
+
+**A customer marks up what it overpaid, if the credit for that is waived.** That holds even if the
+credit comes from a refund that only lowers the supplier's passed-through costs, and leaves no net
+refund.
+
+**A passed-through cost or refund can take a correction across the minimum.** That decides whether
+the rest of the correction reaches the customer, and so can change its base and its profit.
+
 ## The command
 
     stet build
@@ -117,7 +150,8 @@ Hosting should have billed its 1,000 USD plus 5%, and the 500 USD at cost, so it
 - Every company but the parent has a `range`, in percent: a markup on `costs`, or a margin on `sales`.
 - A company's `sales` and `costs` are those outside the group. `invoices` has those inside it.
 - A credit note or a refund is a negative amount.
-- A cost may have `on_behalf_of` and `via`, and an invoice `recharge`, as above.
+- A cost may have `on_behalf_of` and `via`, an invoice `recharge`, and the year a `minimum`, as
+  above.
 
 ## The library
 
@@ -154,6 +188,8 @@ exactly.
 - A company is adjusted only if it would be out of its range with all the recharges, and the
   corrections that were made for the others. It then corrects its own prices, or is balanced with the
   parent (rule 3).
+- Every waived correction is a price correction that's smaller than the minimum and isn't within a
+  circle, and no such correction is issued. Waived ones change nobody's sales or costs.
 - Between any seller and buyer, the recharge invoices and the recharge add up to exactly what's due,
   in the group's currency. There's one recharge at most, and none for nothing. Each pair in
   `recharges` shows the year's own totals (rule 8).
@@ -164,26 +200,31 @@ exactly.
   the limit on a credit, what was billed leaves out recharge invoices.
 - A company's passed-through costs are its own marked costs and, unless it's the parent, its shares
   of what its suppliers pass on, down chains and round circles, solved or not. A supplier passes on
-  its internal customers' part of its own. The parent passes on no more than it billed (rule 4).
+  its internal customers' part of its own. The parent passes on no more than it billed. Where a
+  correction is waived, that customer's share is smaller just as given above (rule 4).
 - The exception is a company that's in a circle and keeps its prices, as all do in a circle that
   isn't solved. It passes on at least that part, as far as its invoices go, and more only if that's
   exactly what's left when the 10,000 rounds run out. If the circle isn't solved, it never passes on
   more than it billed.
 - A company that's in no circle passes on its internal customers' part of a net refund, and less only
-  if it has credited all that it billed. One in a circle passes on that part or none. The parent
-  passes on none, and nor does a circle that isn't solved (rule 4).
+  if its credits, issued and waived, come to all that it billed. One in a circle passes on that part
+  or none. The parent passes on none, and nor does a circle that isn't solved (rule 4).
 - After a price change, what a supplier's internal customers together pay beyond those costs is at
   most a cent over their part of its other costs and its highest markup on them. Its net refunds to
   buyers count as such costs. It's also at most a cent under their part of the same with its lowest
   markup, unless it's in a circle and passes on none of a net refund. The change is shared among them
-  just as the costs are (rule 4).
+  just as the costs are. All of this is as if the supplier's waived corrections were issued (rule 4).
 - A seller sends a buyer one price correction at most, and it credits no more than was billed. That
   holds in the group's currency, and in the invoices' own if they share one (rule 5).
 - A correction names the invoices that it corrects. It's billed in their currency, or else in the
   adjusted company's, for the booked amount converted, as far as rule 5 allows. A recharge names the
   seller's recharge invoices to that buyer, and is billed in their currency or else in the seller's.
+  This point and the last hold among the waived corrections too.
 
 **Proved** of single steps:
+- If a customer's correction is waived, its share of passed-through costs is still followed as far as
+  its invoices go. If that's a credit, any refund that's still followed leaves it no more to mark up
+  than if the credit had been issued.
 - The customers' shares of an adjustment add up to it exactly.
 - Where a circle comes to rest, each company's amount is just what it asks for, given the others'.
 - For one company, a cost that's marked as passed through adds exactly its own amount to what it has
@@ -208,6 +249,8 @@ models. One of those is exact, and covers circles that have no solution too:
   those are worked out from, but don't compare the two outcomes;
 - that recharges come first, by seller and then buyer, and that `recharges` has just the pairs that it
   should, in that order;
+- that `waived` is in the order that its corrections would have had, and has none for a company
+  that's within its range;
 - that prices change where they should, and a company stops at the nearest edge of its range;
 - that internal customers bear just their part of an adjustment, each close to its proportion, and
   the parent the rest;
@@ -227,8 +270,10 @@ models. One of those is exact, and covers circles that have no solution too:
 - that the order of the input changes no amount (rule 6).
 
 The tests of how far a passed-through cost or refund reaches, and of what it does to a base, use years
-without recharges. The exact model and the test of rule 7 cover those with them.
+without recharges, and those of what it does to a base have no minimum. The exact model and the test
+of rule 7 cover years with both.
 
 A year of 2,000 companies and 500,000 invoices takes about 2 seconds and 400 MB. One with 200,000
-recharged costs and as many recharge invoices takes less. A circle that can't be solved is the slow
-case: it takes about half a minute to give up on 500 companies with 50,000 invoices among them.
+recharged costs and as many recharge invoices takes less, and one that waives 500,000 corrections takes
+about 500 MB. A circle that can't be solved is the slow case: it takes about half a minute to give up
+on 500 companies with 50,000 invoices among them.
