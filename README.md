@@ -176,69 +176,85 @@ fn invoices_to_issue(year: Year) -> List<Text> {
 The rules are numbered as in NOTES.md, and [src/guarantees.stet](src/guarantees.stet) states them
 exactly.
 
-**Proved** of every outcome that `true_up` returns, against the year that it was given:
-- It shows each of the year's companies once, with its own range. Its opening sales and costs are the
-  totals of its own amounts and invoices, each converted to the nearest cent. Every profit and margin
-  follows from the figures beside it.
-- Each correction is one company's income and another's expense, of one amount in the group's
-  currency, and nothing else changes anyone's figures. The profits add up, before and after, to what
+**Proved** of every outcome that `true_up` returns, against the year that it was given.
+
+*Figures and ranges*
+- Each company is shown once, with its own range. It starts from the totals of its own sales, costs
+  and invoices, each converted to the nearest cent. Every profit and margin follows from the figures
+  beside it.
+- Each correction is one company's income and another's expense, of the same amount in the group's
+  currency. Nothing else changes anyone's sales or costs. Before and after, the profits add up to what
   the group sold outside less what it bought there (rule 1).
-- Every company but the parent ends within its range. If a range holds no whole cent, the first cent
-  above it counts (rule 2).
-- A company is adjusted only if it would be out of its range with all the recharges, and the
-  corrections that were made for the others. It then corrects its own prices, or is balanced with the
-  parent (rule 3).
-- Every waived correction is a price correction that's smaller than the minimum and isn't within a
-  circle, and no such correction is issued. Waived ones change nobody's sales or costs.
-- Between any seller and buyer, the recharge invoices and the recharge add up to exactly what's due,
-  in the group's currency. There's one recharge at most, and none for nothing. Each pair in
-  `recharges` shows the year's own totals (rule 8).
-- With its recharges, a company has the sales and costs that it would have if each cost had been
-  listed by the company that it's for, with no recharge invoices. Both are higher by the costs that it
-  bills on, and so are its passed-through costs (rule 7). The next five points leave those out, and
-  take a cost as the own cost of the company that it's for, unmarked for the parent. In them and in
-  the limit on a credit, what was billed leaves out recharge invoices.
-- A company's passed-through costs are its own marked costs and, unless it's the parent, its shares
-  of what its suppliers pass on, down chains and round circles, solved or not. A supplier passes on
-  its internal customers' part of its own. The parent passes on no more than it billed. Where a
-  correction is waived, that customer's share is smaller just as given above (rule 4).
-- The exception is a company that's in a circle and keeps its prices, as all do in a circle that
-  isn't solved. It passes on at least that part, as far as its invoices go, and more only if that's
-  exactly what's left when the 10,000 rounds run out. If the circle isn't solved, it never passes on
-  more than it billed.
-- A company that's in no circle passes on its internal customers' part of a net refund, and less only
-  if its credits, issued and waived, come to all that it billed. One in a circle passes on that part
-  or none. The parent passes on none, and nor does a circle that isn't solved (rule 4).
-- After a price change, what a supplier's internal customers together pay beyond those costs is at
-  most a cent over their part of its other costs and its highest markup on them. Its net refunds to
-  buyers count as such costs. It's also at most a cent under their part of the same with its lowest
-  markup, unless it's in a circle and passes on none of a net refund. The change is shared among them
-  just as the costs are. All of this is as if the supplier's waived corrections were issued (rule 4).
-- A seller sends a buyer one price correction at most, and it credits no more than was billed. That
+- Every company but the parent ends within its range, with passed-through costs left out of its base.
+  One with no base breaks even. If a range holds no whole cent, the first cent above it counts (rule 2).
+- A company is adjusted only if it would be out of its range after all recharges and the corrections
+  made for other companies. It then corrects its own prices, or is balanced with the parent (rule 3).
+
+*Corrections*
+- A seller sends a buyer one price correction at most, and never credits more than it billed. That
   holds in the group's currency, and in the invoices' own if they share one (rule 5).
-- A correction names the invoices that it corrects. It's billed in their currency, or else in the
-  adjusted company's, for the booked amount converted, as far as rule 5 allows. A recharge names the
-  seller's recharge invoices to that buyer, and is billed in their currency or else in the seller's.
-  This point and the last hold among the waived corrections too.
+- A correction names the invoices that it corrects, and is billed in their currency if they share one.
+  Otherwise it's in the adjusted company's, or for a recharge the seller's. The amount to bill is the
+  booked amount converted, as far as rule 5 allows.
+- Only a price correction that's under the minimum and isn't within a circle is waived, and no such
+  correction is issued. A waived one changes nobody's sales or costs, and the two points above hold
+  for it too.
 
-**Proved** of single steps:
-- If a customer's correction is waived, its share of passed-through costs is still followed as far as
-  its invoices go. If that's a credit, any refund that's still followed leaves it no more to mark up
-  than if the credit had been issued.
+*Recharges*
+- Between any seller and buyer, the recharge invoices and at most one recharge add up to exactly what's
+  due, in the group's currency. No recharge is for nothing, and the totals in `recharges` are right
+  (rule 8).
+- After recharges, each company has the sales and costs that it would have if every cost had been
+  listed by the company that it's for. A cost that it only bills on is added to its sales, its costs
+  and its passed-through costs alike (part of rule 7).
+
+*Passed-through costs* (part of rule 4)
+
+Here a recharged cost belongs to the company that it's for, and is unmarked if that's the parent.
+"Their part" is the internal customers' part, as given above for a company that also sells outside.
+- A company's passed-through costs are its own marked costs, plus its share of what its suppliers pass
+  on, down chains and round circles. The parent has only its own. A waived correction makes a share
+  smaller just as described above.
+- A supplier passes on to its customers their part of those costs. The parent passes on no more than
+  it billed.
+- A circle that isn't solved keeps its prices. A company that keeps its prices in any circle may stop
+  at what it billed, and in an unsolved one it never goes beyond that. It passes on more than their
+  part only if the 10,000 rounds ran out.
+- Outside a circle, a supplier passes on their part of a net refund. It passes on less only if it has
+  credited all that it billed, counting waived credits. In a circle it passes on their part or nothing.
+  The parent and an unsolved circle pass on nothing.
+- A price change is shared among a supplier's customers as its passed-through costs are. Together they
+  then pay what it passes on, plus their part of its other costs with a markup that's within its range,
+  to within two cents. This counts its waived corrections as if they were issued, and anything that it
+  credited a buyer beyond its invoices as a cost.
+- That last point has two exceptions. If a supplier's other costs add up to a refund, its customers may
+  still pay all that it passes on. If a circle holds a refund back, they may pay less.
+
+**Proved of single steps,** and not of the whole year:
 - The customers' shares of an adjustment add up to it exactly.
-- Where a circle comes to rest, each company's amount is just what it asks for, given the others'.
-- For one company, a cost that's marked as passed through adds exactly its own amount to what it has
-  to bill.
-- If such a cost leaves a supplier out of its range, it adds at most a cent to what its internal
-  customers together pay beyond their passed-through part, whether or not it sells outside. This
-  leaves out a supplier whose passed-through costs add up to a refund.
+- When a circle comes to rest, each company's price change is just the one that it needs, given the
+  others'. The same goes for the costs that it passes on.
+- A company that has billed a passed-through cost at exactly its amount is as far from its range as it
+  would be without that cost.
+- If an unbilled passed-through cost leaves a supplier out of its range, it adds at most a cent to what
+  that supplier's customers together can mark up. This is for one supplier that has no net refund,
+  before anything is waived. With a minimum, or in a circle, such a cost can add more.
+- A customer whose correction is waived still has its share of passed-through costs kept out of its
+  base, up to what it was billed. If a refund is still followed to it despite a waived credit, it has
+  no more to mark up than if the credit had been issued.
 
-**Checked on every call:** the order that the graph library gives has each company once, and no
-supplier after its customer, apart from the parent. The proofs of rules 3 and 4 start from that
-order, and the program stops rather than use a wrong one.
+**Checked on every call:** suppliers are worked out before their customers, apart from the parent, and
+each company just once. The proofs of rules 3 and 4 rely on that order, and the program stops rather
+than use a wrong one.
 
-**Where the proofs stop.** They say nothing of a year that's refused, and don't rule out a panic. They
-also don't say that a price has to change, so they'd hold if the parent balanced everything.
+**Where the proofs stop.**
+- They say nothing of a year that's refused, and don't rule out a panic.
+- They don't say that a price has to change, or where in its range a company ends. They'd hold if the
+  parent balanced everything, or if a supplier with a wide range used the room in it to mark up a
+  passed-through cost.
+- They take the outcome's word for which companies form a circle, and whether it's solved.
+- "Billed" means the total of a seller's price invoices to a buyer, each converted by itself. Invoices
+  that cancel out in another currency can leave a cent, and the proofs count that as billed.
 
 **Only tested,** by worked cases, on random groups in up to three currencies, and against two separate
 models. One of those is exact, and covers circles that have no solution too:
@@ -249,8 +265,8 @@ models. One of those is exact, and covers circles that have no solution too:
   those are worked out from, but don't compare the two outcomes;
 - that recharges come first, by seller and then buyer, and that `recharges` has just the pairs that it
   should, in that order;
-- that `waived` is in the order that its corrections would have had, and has none for a company
-  that's within its range;
+- that `waived` has every correction that was left out, in the order that they'd have had, and none
+  for a company that's within its range;
 - that prices change where they should, and a company stops at the nearest edge of its range;
 - that internal customers bear just their part of an adjustment, each close to its proportion, and
   the parent the rest;
