@@ -222,7 +222,7 @@ Here a recharged cost belongs to the company that it's for, and is unmarked if t
   part only if the 10,000 rounds ran out.
 - Outside a circle, a supplier passes on their part of a net refund. It passes on less only if it has
   credited all that it billed, counting waived credits. In a circle it passes on their part or nothing.
-  The parent and an unsolved circle pass on nothing.
+  The parent and an unsolved circle pass on no net refund.
 - A price change is shared among a supplier's customers as its passed-through costs are. Together they
   then pay what it passes on, plus their part of its other costs with a markup that's within its range,
   to within two cents. This counts its waived corrections as if they were issued, and anything that it
