@@ -1,21 +1,11 @@
 import ./outcome { Circle }
-import ./samples { amount, company, on_costs, on_sales, year_of }
+import ./samples {
+  amount, company, corrections_of, on_costs, on_sales, passed_through_of, profits_of, year_of,
+}
 import ./year { Company }
 import ./margins
 
 const cost_plus = on_costs(5, 10)
-
-fn corrections_of(year: Year) -> List<Text> {
-  true_up(year).corrections.map(each => "{each.reason} {each.seller}>{each.buyer} {each.amount}")
-}
-
-fn profits_of(year: Year) -> List<Text> {
-  true_up(year).companies.map(each => "{each.name} {each.after.profit.number()}")
-}
-
-fn passed_through_of(year: Year) -> List<Text> {
-  true_up(year).companies.map(each => "{each.name} {each.after.passed_through.number()}")
-}
 
 test "a company within its range is left alone" {
   billed = each("1050", "1075", "1100")

@@ -1,4 +1,6 @@
-// Short ways to write a year in a test. The group's currency is EUR, and its parent is Parent.
+// Short ways to write a year in a test, and to read its outcome. The group's currency is EUR, and
+// its parent is Parent.
+import ./intercompany { true_up }
 import ./margins { Percent, Range }
 import ./money { Money }
 import ./year { Company, Cost, Invoice, Year }
@@ -46,4 +48,16 @@ pub fn year_of(companies: [Company], invoices: [(Str, Str, Str)]) -> Year {
   }
 
   year
+}
+
+pub fn corrections_of(year: Year) -> List<Text> {
+  true_up(year).corrections.map(each => "{each.reason} {each.seller}>{each.buyer} {each.amount}")
+}
+
+pub fn profits_of(year: Year) -> List<Text> {
+  true_up(year).companies.map(each => "{each.name} {each.after.profit.number()}")
+}
+
+pub fn passed_through_of(year: Year) -> List<Text> {
+  true_up(year).companies.map(each => "{each.name} {each.after.passed_through.number()}")
 }
