@@ -36,6 +36,8 @@ Each has been decided as it says here, and the owner may want another answer.
    itself (unmarked, for the parent), with no recharge invoices.
 8. Between any seller and buyer, the recharge invoices and the recharge add up to exactly what's due,
    in the group's currency.
+9. Invoices or costs that cancel out in their own currency change no correction or profit beyond
+   rounding.
 
 ## Other rules
 Settled by the owner

@@ -10,7 +10,7 @@ import ./random_years {
 import ./year { Year }
 
 pub data Model {
-  owed: List<List<Int>>,       // What each seller billed each buyer, or 0 if it credited more.
+  owed: List<List<Int>>,  // What each seller billed each buyer, or 0 if that isn't its customer.
   customers: List<List<Int>>,  // Each seller's, largest first.
   outside: List<Int>,
   ranges: List<Range?>,
@@ -35,7 +35,7 @@ const many_rounds = 50_000
 
 // The outcome is only asked for its verdict on a circle that takes more than a few rounds.
 pub fn model_of(year: Year, outcome: Outcome) -> Model {
-  owed = names.map(seller => names.map(buyer => max(billed(year, seller, buyer), 0)))
+  owed = names.map(seller => names.map(buyer => random_years.owed(year, seller, buyer)))
   var model = Model {
     owed,
     customers: owed.map(row => everyone().filter(at => row[at] > 0).sorted_by(at => -row[at])),

@@ -5,8 +5,9 @@ import ./margins { Books, Range }
 import ./money { Currency, Money, Units, fit }
 import ./shares { Weight }
 import ./year {
-  Company, Cost, Invoice, Payment, Problem, Year, between, due, is_step, marked_for, paid_by,
-  paid_for, price_invoices, recharge_invoices, relayed_by, shared_currency, total_as_written,
+  Company, Cost, Invoice, Payment, Problem, Year, are_cancelled, between, due, is_step, marked_for,
+  paid_by, paid_for, price_invoices, recharge_invoices, relayed_by, shared_currency,
+  total_as_written,
 }
 
 // Members are known by their positions. They're sorted by name, so that no result can depend on the
@@ -121,16 +122,17 @@ pub spec fn Member.is_of(self, year: Year, company: Company) -> Bool {
     and @relayed == relayed_by(year.payments(year.companies), company.name)
 }
 
-// A member's customers are just those whose price invoices from it add up to more than nothing.
+// A member's customers are just those whose price invoices from it add up to more than nothing,
+// both once they're converted and in some currency that they're in.
 pub spec fn Group.has_customers_of(self, year: Year) -> Bool {
   opaque
   every from, seller in @members {
     every at, buyer in @members {
       invoices = between(price_invoices(year.invoices), seller.name, buyer.name)
       if @customer(from, at) is some(customer) {
-        customer.is_of(year, invoices, seller.currency)
+        customer.is_of(year, invoices, seller.currency) and not are_cancelled(invoices)
       } else {
-        year.total(invoices) <= 0
+        year.total(invoices) <= 0 or are_cancelled(invoices)
       }
     }
   }

@@ -7,8 +7,8 @@ import ./money { Currency, Units }
 import ./outcome { Circle, Correction, Figures, Outcome, Recharge, Standing }
 import ./pass_through
 import ./year {
-  Company, Invoice, Year, between, due, price_invoices, recharge_invoices, relayed_by,
-  shared_currency, total_as_written,
+  Company, Invoice, Year, are_cancelled, between, due, price_invoices, recharge_invoices,
+  relayed_by, shared_currency, total_as_written,
 }
 
 // The outcome shows each of the year's companies once, and no others.
@@ -340,12 +340,14 @@ pub spec fn price_change(corrections: [Correction], seller: Str) -> Int {
   })
 }
 
-// Rule 5. Prices are only corrected for a buyer that was billed, and never to below nothing. That
-// holds in the group's currency, and in the invoices' own if they share one.
+// Rules 5 and 9. Prices are only corrected for a buyer that was billed by invoices that weren't all
+// cancelled, and never to below nothing. That holds in the group's currency, and in the invoices'
+// own if they share one.
 pub spec fn is_within_what_was_billed(year: Year, correction: Correction) -> Bool {
   if correction.reason != :price { return true }
   invoices = corrected_invoices(year, correction)
   year.total(invoices) > 0
+    and not are_cancelled(invoices)
     and correction.group_amount.units >= -year.total(invoices)
     and if shared_currency(invoices) is some(currency) {
       correction.amount.currency == currency

@@ -160,10 +160,47 @@ pub fn with_any_minimum(year: Year, seed: u64) -> Year {
   if each(false, true) { with_minimum(year, seed) } else { year }
 }
 
-// A test that calls this runs on both kinds of year, with and without recharges and a minimum.
+// Gives the year a rate for CHF, and returns amounts in that currency that add up to nothing.
+pub fn cancelling_amounts(edit year: Year, edit rng: random.Rng) -> List<Money> {
+  if not year.rates.has("CHF") {
+    unit_for_unit = 1_000_000_000_000 * units_in_one("CHF") / units_in_one(year.currency)
+    year.rates["CHF"] = TwelvePlaces.units(unit_for_unit / 10 + rng.below(unit_for_unit * 3))
+  }
+
+  var units = List.filled_by(2 + rng.below(4), _ => rng.below(1_000_000))
+  units.push(-units.sum())
+  units.map(each => Money { units: each, currency: "CHF" })
+}
+
+// Adds invoices that cancel out between some pairs, and passed-through costs that do for some
+// companies. Those costs may have been paid on the company's behalf.
+fn with_cancelled(take year: Year, seed: u64) -> Year {
+  var rng = random.new(seed +% 2)
+  for _ in 0..1 + rng.below(4) {
+    seller = rng.below(6)
+    buyer = names[(seller + 1 + rng.below(5)) % 6]
+    for amount in cancelling_amounts(edit year, edit rng) {
+      id = "C-{year.invoices.size}"
+      year.invoices.push(Invoice { id, seller: names[seller], buyer, amount })
+    }
+
+    bearer = rng.below(6)
+    for amount in cancelling_amounts(edit year, edit rng) {
+      payer = if rng.below(3) == 0 { rng.below(6) } else { bearer }
+      on_behalf_of = if payer == bearer { none } else { some(names[bearer]) }
+      year.companies[payer].costs.push(Cost { amount, passed_through: true, on_behalf_of })
+    }
+  }
+
+  year
+}
+
+// A test that calls this runs on both kinds of year, with and without recharges, a minimum and
+// amounts that cancel out.
 pub fn full_year(seed: u64) -> Year {
-  year = with_any_minimum(any_year(seed), seed)
-  if each(false, true) { with_recharges(year, seed) } else { year }
+  var year = with_any_minimum(any_year(seed), seed)
+  if each(false, true) { year = with_recharges(year, seed) }
+  if each(false, true) { with_cancelled(year, seed) } else { year }
 }
 
 pub fn position_of(name: Str) -> Int { names.find(name) else panic("not one of the names") }
@@ -211,6 +248,18 @@ pub fn billed(year: Year, seller: Str, buyer: Str, recharge: Bool = false) -> In
   invoices_between(year, seller, buyer, recharge).sum(each => worth(year, each.amount))
 }
 
+// What the amounts in this one's currency add up to.
+fn total_like(amounts: [Money], one: Money) -> Int {
+  amounts.filter(each => each.currency == one.currency).sum(each => each.units)
+}
+
+// What the buyer was billed in prices, or 0 if it isn't the seller's customer.
+pub fn owed(year: Year, seller: Str, buyer: Str) -> Int {
+  amounts = invoices_between(year, seller, buyer).map(each => each.amount)
+  if amounts.all(each => total_like(amounts, each) <= 0) { return 0 }
+  max(billed(year, seller, buyer), 0)
+}
+
 // The costs paid on a company's behalf that go straight from the seller to the buyer at some step.
 pub fn costs_between(year: Year, seller: Str, buyer: Str) -> List<Cost> {
   year.companies.flat_map(payer => payer.costs.filter(cost => {
@@ -232,14 +281,15 @@ pub fn outside_costs(year: Year, company: Company) -> Int {
   company.costs.sum(cost => worth(year, cost.amount))
 }
 
-// Those that the company treats as its own, whoever paid them.
+// Those that the company treats as its own, whoever paid them, apart from any that cancel out.
 pub fn marked_costs(year: Year, company: Company) -> Int {
   own = company.costs.filter(cost => cost.on_behalf_of is none)
   paid_for_it = year.companies.flat_map(payer => payer.costs.filter(cost => {
     cost.on_behalf_of == company.name and company.name != year.parent
   }))
 
-  (own + paid_for_it).filter(cost => cost.passed_through).sum(cost => worth(year, cost.amount))
+  amounts = (own + paid_for_it).filter(cost => cost.passed_through).map(cost => cost.amount)
+  amounts.filter(each => total_like(amounts, each) != 0).sum(each => worth(year, each))
 }
 
 // Returns a company's sales and costs with these corrections, straight from the year's input.

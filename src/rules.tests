@@ -8,7 +8,7 @@ import ./outcome { Correction, Outcome, Recharge, Standing }
 import ./random_years {
   billed, full_year, group_money, in_currency, invoices_between, marked_costs, names, outside_costs,
   outside_sales, parent, sales_and_costs, tame_year, any_year, costs_between, due, position_of,
-  with_recharges, with_minimum, with_any_minimum,
+  with_recharges, with_minimum, with_any_minimum, cancelling_amounts, owed, wild_year,
 }
 import ./year { Cost, Invoice, Year }
 
@@ -148,6 +148,61 @@ fn with_sorted_invoices(take outcome: Outcome) -> Outcome {
   outcome
 }
 
+// Draws pairs of companies, and gives each one that has no invoices some that cancel out.
+fn with_cancelled_invoices(take year: Year, seed: u64, pairs: Int) -> Year {
+  var rng = random.new(~seed)
+  for _ in 0..pairs {
+    at = rng.below(6)
+    (seller, buyer) = (names[at], names[(at + 1 + rng.below(5)) % 6])
+    if not invoices_between(year, seller, buyer).is_empty() { continue }
+    for amount in cancelling_amounts(edit year, edit rng) {
+      year.invoices.push(Invoice { id: "C-{year.invoices.size}", seller, buyer, amount })
+    }
+  }
+
+  year
+}
+
+test "invoices that cancel out are never corrected, and make no circle" (seed: u64) {
+  year = with_any_minimum(any_year(seed), seed)
+  outcome = true_up(with_cancelled_invoices(year, seed, pairs: 30))
+  expect outcome.circles.map(each => each.companies)
+    == true_up(year).circles.map(each => each.companies)
+  for correction in outcome.corrections + outcome.waived {
+    expect correction.corrects.all(id => not id.starts_with("C-"))
+  }
+}
+
+test "nor do they move a profit by more than rounding" (seed: u64) {
+  // A cent can decide whether a circle holds a refund back, so this year has none.
+  var year = if each(false, true) { tame_year(seed) } else { without_circles(wild_year(seed)) }
+  for edit company in year.companies {
+    company.costs[1].amount.units = company.costs[1].amount.units.abs()
+  }
+
+  without = true_up(year)
+  for at, standing in true_up(with_cancelled_invoices(year, seed, pairs: 1)).companies[..parent] {
+    expect (standing.after.profit.units - without.companies[at].after.profit.units).abs() <= 10
+  }
+}
+
+fn without_circles(take year: Year) -> Year {
+  year.invoices.retain(each => each.seller < each.buyer or each.seller == "Parent")
+  year
+}
+
+test "marking costs that cancel out as passed through changes nothing" (seed: u64, bearer: u8) {
+  var year = with_any_minimum(any_year(seed), seed), rng = random.new(~seed)
+  amounts = cancelling_amounts(edit year, edit rng)
+  var marked = copy year
+  for amount in amounts {
+    year.companies[bearer % 6].costs.push(Cost { amount })
+    marked.companies[bearer % 6].costs.push(Cost { amount, passed_through: true })
+  }
+
+  expect true_up(marked) == true_up(year)
+}
+
 test "a minimum of 0 is the same as none, and waives nothing" (seed: u64) {
   year = with_recharges(any_year(seed), seed)
   expect true_up(year).waived == []
@@ -246,11 +301,11 @@ test "no more passed-through cost reaches a company than its part of what its su
   for at, buyer in year.companies {
     var most = marked_costs(year, buyer)
     for from, seller in year.companies {
-      owed = billed(year, seller.name, buyer.name)
-      if owed <= 0 { continue }
+      its_part = owed(year, seller.name, buyer.name)
+      if its_part == 0 { continue }
       all_sales = internal_sales(year, seller.name) + max(outside_sales(year, seller), 0)
       passed_through = max(outcome.companies[from].after.passed_through.units, 0)
-      most += Int(i128(passed_through) * owed / all_sales) + 3  // Each share is rounded.
+      most += Int(i128(passed_through) * its_part / all_sales) + 3  // Each share is rounded.
 
       // After 10,000 rounds, a circle's amounts fall by no more than this in another.
       for circle in outcome.circles {
@@ -278,9 +333,7 @@ test "nor more than it paid them, so it always has its own costs to earn a margi
   }
 }
 
-fn internal_sales(year: Year, seller: Str) -> Int {
-  names.sum(buyer => max(billed(year, seller, buyer), 0))
-}
+fn internal_sales(year: Year, seller: Str) -> Int { names.sum(buyer => owed(year, seller, buyer)) }
 
 fn add_passed_through(edit year: Year, bearer: Int, cost: Int) {
   amount = group_money(year, cost)
@@ -374,9 +427,7 @@ test "a passed-through refund moves nobody's base down a chain, however little c
   bearer: u8,
   refund: u32,
 ) {
-  var year = tame_year(seed)
-  year.invoices.retain(each => each.seller < each.buyer or each.seller == "Parent")
-  expect_no_base_to_move(year, bearer % parent, refund)
+  expect_no_base_to_move(without_circles(tame_year(seed)), bearer % parent, refund)
 }
 
 test "nor round a circle, if its credits aren't cut short" (seed: u64, bearer: u8, refund: u32) {

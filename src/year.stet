@@ -132,7 +132,14 @@ internal spec fn Year.marked_costs_of(self, company: Company) -> Int {
 }
 
 // A cost that was paid on a company's behalf.
-internal spec data Payment { payer: Text, via: [Text], bearer: Text, worth: Int, is_marked: Bool }
+internal spec data Payment {
+  payer: Text,
+  via: [Text],
+  bearer: Text,
+  amount: Money,
+  worth: Int,
+  is_marked: Bool,
+}
 
 internal spec fn Year.payments(self, companies: [Company]) -> [Payment] {
   companies.flat_map(payer => @payments_of(payer.name, payer.costs))
@@ -148,6 +155,7 @@ internal spec fn Year.payment(self, payer: Text, cost: Cost) -> Payment? {
     payer,
     via: cost.via,
     bearer,
+    amount: cost.amount,
     worth: @worth(cost.amount),
     is_marked: cost.passed_through,
   }
@@ -195,8 +203,35 @@ internal spec fn Year.own_costs_of(self, company: Company) -> Int {
 }
 
 internal spec fn Year.own_marked_costs_of(self, company: Company) -> Int {
-  @marked_costs_of(company)
-    + if company.name == @parent { 0 } else { marked_for(@payments(@companies), company.name) }
+  paid_for_it = marked_amounts_for(@payments(@companies), company.name)
+  @worth_unless_cancelled(
+    marked_amounts(company.costs) + if company.name == @parent { [] } else { paid_for_it }
+  )
+}
+
+// The costs that are passed through, and weren't paid on another's behalf.
+internal spec fn marked_amounts(costs: [Cost]) -> [Money] {
+  costs.filter(cost => cost.passed_through and cost.on_behalf_of is none).map(cost => cost.amount)
+}
+
+internal spec fn marked_amounts_for(payments: [Payment], name: Text) -> [Money] {
+  payments.filter(each => each.bearer == name and each.is_marked).map(each => each.amount)
+}
+
+// Amounts that add up to nothing in their own currency count for nothing, whatever cents their
+// conversion leaves.
+internal spec fn Year.worth_unless_cancelled(self, amounts: [Money]) -> Int {
+  amounts.sum(amount => if total_in(amounts, amount.currency) == 0 { 0 } else { @worth(amount) })
+}
+
+// The invoices add up to nothing or less in each currency that they're in.
+internal spec fn are_cancelled(invoices: [Invoice]) -> Bool {
+  amounts = invoices.map(invoice => invoice.amount)
+  every amount in amounts { total_in(amounts, amount.currency) <= 0 }
+}
+
+internal spec fn total_in(amounts: [Money], currency: Currency) -> Int {
+  amounts.sum(amount => if amount.currency == currency { amount.units } else { 0 })
 }
 
 internal spec fn price_invoices(invoices: [Invoice]) -> [Invoice] {
