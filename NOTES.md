@@ -79,7 +79,10 @@ Ranges
 
 Corrections
 - Customers share an adjustment by what each was billed, net of credit notes, in one correction for
-  each seller and buyer. A buyer that was credited all that it was billed has no share.
+  each seller and buyer.
+- A buyer isn't a customer if its price invoices add up to nothing or less, either once they're
+  converted or in each currency that they're in. It has no share of an adjustment or of passed-through
+  costs, and those invoices make no circle.
 - Half a cent in the internal customers' part goes away from zero.
 - A credit stops short of the passed-through costs in the invoices, and the parent balances the rest.
 - A company with a markup on costs bills or credits the parent for its balance. One with a margin on
@@ -104,6 +107,8 @@ The minimum
 
 Passed-through costs
 - Only outside costs can be marked. Those in prices aren't followed into the parent's figures.
+- A company's own, with those paid on its behalf, are added up in each currency. Any that come to
+  nothing count as unmarked, so a cent that their conversion leaves is an ordinary cost.
 - A company's add up to a refund if its own and those that reach it come to less than nothing.
 - The parent's own are followed to its customers, up to what it billed them.
 - If they haven't come to rest after 10,000 rounds of a circle, as when they can never leave it or

@@ -80,6 +80,16 @@ which could only credit 125, earns 100 and not 25.
 **A refund is followed even if the supplier's range lets it keep the money.** Its customer then pays
 the same with less of it passed through, and marks up the difference.
 
+## Amounts that cancel out
+
+Each amount is converted by itself, so amounts that cancel out in their own currency can leave a cent.
+That cent stays in the figures, but nothing is shared out by it:
+- A buyer isn't a seller's customer if their price invoices add up to nothing or less in each currency
+  that they're in. It gets no share of an adjustment or of passed-through costs, and those invoices
+  make no circle.
+- A company's passed-through costs that add up to nothing in their own currency pass nothing on. The
+  cent is an ordinary cost.
+
 ## Corrections that are too small to issue
 
 A year may have a minimum, such as `"minimum": "25 EUR"`, in the group's currency and not negative. A
@@ -193,11 +203,13 @@ exactly.
 *Corrections*
 - A seller sends a buyer one price correction at most, and never credits more than it billed. That
   holds in the group's currency, and in the invoices' own if they share one (rule 5).
+- It sends none to a buyer whose invoices add up to nothing or less in each of their currencies, and
+  that buyer has no share of its passed-through costs (part of rule 9).
 - A correction names the invoices that it corrects, and is billed in their currency if they share one.
   Otherwise it's in the adjusted company's, or for a recharge the seller's. The amount to bill is the
   booked amount converted, as far as rule 5 allows.
 - Only a price correction that's under the minimum and isn't within a circle is waived, and no such
-  correction is issued. A waived one changes nobody's sales or costs, and the two points above hold
+  correction is issued. A waived one changes nobody's sales or costs, and the three points above hold
   for it too.
 
 *Recharges*
@@ -210,7 +222,8 @@ exactly.
 
 *Passed-through costs* (part of rule 4)
 
-Here a recharged cost belongs to the company that it's for, and is unmarked if that's the parent.
+Here a recharged cost belongs to the company that it's for, and is unmarked if that's the parent. So
+are marked costs that add up to nothing in their own currency.
 "Their part" is the internal customers' part, as given above for a company that also sells outside.
 - A company's passed-through costs are its own marked costs, plus its share of what its suppliers pass
   on, down chains and round circles. The parent has only its own. A waived correction makes a share
@@ -253,8 +266,8 @@ than use a wrong one.
   parent balanced everything, or if a supplier with a wide range used the room in it to mark up a
   passed-through cost.
 - They take the outcome's word for which companies form a circle, and whether it's solved.
-- "Billed" means the total of a seller's price invoices to a buyer, each converted by itself. Invoices
-  that cancel out in another currency can leave a cent, and the proofs count that as billed.
+- "Billed" means the total of a seller's price invoices to a buyer, each converted by itself. So where
+  only some of a customer's invoices cancel out, the cent that they leave counts as billed.
 
 **Only tested,** by worked cases, on random groups in up to three currencies, and against two separate
 models. One of those is exact, and covers circles that have no solution too:
@@ -283,6 +296,9 @@ models. One of those is exact, and covers circles that have no solution too:
 - that adding a refund moves nobody's base by more than rounding, where ranges have no width and no
   circle holds it back. This leaves out a margin on sales at a company that sells outside, or has
   credited all that it billed;
+- that costs that cancel out give the same outcome whether or not they're marked, and that invoices
+  that do make no circle and move no profit by more than rounding (rule 9). That last test leaves out
+  a minimum, refunds and nearly closed circles, where any cent can decide what happens;
 - that the order of the input changes no amount (rule 6).
 
 The tests of how far a passed-through cost or refund reaches, and of what it does to a base, use years

@@ -5,9 +5,9 @@ import ./margins { Books, Range }
 import ./money { Currency, Money, Units, fit }
 import ./shares { Weight }
 import ./year {
-  Company, Cost, Invoice, Payment, Problem, Year, are_cancelled, between, due, is_step, marked_for,
-  paid_by, paid_for, price_invoices, recharge_invoices, relayed_by, shared_currency,
-  total_as_written,
+  Company, Cost, Invoice, Payment, Problem, Year, are_cancelled, between, due, is_step,
+  leave_nothing, marked_amounts, marked_amounts_for, paid_by, paid_for, price_invoices,
+  recharge_invoices, relayed_by, shared_currency, total_as_written,
 }
 
 // Members are known by their positions. They're sorted by name, so that no result can depend on the
@@ -52,7 +52,12 @@ pub data Customer {
 }
 
 // All that one member has billed another. The currency is none if the invoices differ in it.
-data Trade { total: i128 = 0, as_written: i128 = 0, currency: Currency?, invoices: List<Text> = [] }
+data Trade {
+  total: i128 = 0,
+  amounts: List<Money> = [],
+  currency: Currency?,
+  invoices: List<Text> = [],
+}
 
 // One member's price invoices: those that it sent, by buyer, and the total of those that it
 // received.
@@ -243,7 +248,7 @@ fn Dealings.add_sale(edit self, buyer: Size, invoice: Invoice, worth: Units) {
 
   edit trade = @trades.get_or_insert(buyer, Trade { currency: invoice.amount.currency })
   trade.total += worth
-  trade.as_written += invoice.amount.units
+  trade.amounts.push(invoice.amount)
   trade.invoices.push(invoice.id)
   if trade.currency != invoice.amount.currency { trade.currency = none }
 }
@@ -267,12 +272,13 @@ fn Member.of(year: Year, company: Company, dealings: Dealings, recharged: Rechar
   currency = company.currency else year.currency
   _ = year.rate(currency)
 
-  (outside_sales, outside_costs, marked) = outside_totals(year, company)
+  (outside_sales, outside_costs) = outside_totals(year, company)
   sales = outside_sales + dealings.total_sales()
   costs = outside_costs + dealings.purchases
 
   // A cost that was paid for the parent ends there.
-  passed_through = marked + if is_parent { 0 } else { recharged.marked }
+  var marked = marked_costs(company)
+  if not is_parent { marked.extend(recharged.marked) }
   customers = dealings.customers(currency)
   proof invoices_are_of_two_kinds(year, year.invoices, company.name)
   Member {
@@ -282,7 +288,7 @@ fn Member.of(year: Year, company: Company, dealings: Dealings, recharged: Rechar
     books: Books {
       sales: fit(sales),
       costs: fit(costs - recharged.paid + recharged.borne),
-      passed_through: fit(passed_through),
+      passed_through: fit(uncancelled_total(year, marked)),
     },
     as_billed: Books {
       sales: fit(sales + recharged.sales),
@@ -295,24 +301,39 @@ fn Member.of(year: Year, company: Company, dealings: Dealings, recharged: Rechar
   }
 }
 
-// Returns a company's outside sales, its outside costs, and those of them that are passed through
-// and weren't paid on another's behalf.
-fn outside_totals(year: Year, company: Company) -> (i128, i128, i128) {
+// Returns a company's outside sales and its outside costs.
+fn outside_totals(year: Year, company: Company) -> (i128, i128) {
   claim if succeeds {
-    result.0 == year.outside_sales_of(company)
-      and result.1 == year.outside_costs_of(company)
-      and result.2 == year.marked_costs_of(company)
+    result.0 == year.outside_sales_of(company) and result.1 == year.outside_costs_of(company)
   }
 
-  var sales: i128 = 0, costs: i128 = 0, passed_through: i128 = 0
+  var sales: i128 = 0, costs: i128 = 0
   for sale in company.sales { sales += year.in_group_currency(sale) }
-  for cost in company.costs {
-    amount = year.in_group_currency(cost.amount)
-    costs += amount
-    if cost.passed_through and cost.on_behalf_of is none { passed_through += amount }
+  for cost in company.costs { costs += year.in_group_currency(cost.amount) }
+
+  (sales, costs)
+}
+
+fn marked_costs(company: Company) -> List<Money> {
+  claim result == marked_amounts(company.costs)
+
+  company.costs
+    .filter(cost => cost.passed_through and cost.on_behalf_of is none)
+    .map(cost => cost.amount)
+}
+
+// Leaves out each currency whose amounts add up to nothing. A cent from converting them could go
+// round a circle until it filled the invoices, so it's left as an ordinary cost.
+fn uncancelled_total(year: Year, amounts: [Money]) -> i128 {
+  claim if succeeds { result == year.worth_unless_cancelled(amounts) }
+
+  as_written = money.totals(amounts)
+  var total: i128 = 0
+  for amount in amounts {
+    if as_written[amount.currency] != 0 { total += year.in_group_currency(amount) }
   }
 
-  (sales, costs, passed_through)
+  total
 }
 
 fn Dealings.total_sales(self) -> i128 {
@@ -333,18 +354,20 @@ fn Dealings.customers(self, own_currency: Currency) -> List<Customer> {
   for buyer, trade in @trades {
     invariant every each in customers { each.is_from(@trades.get(each.buyer), own_currency) }
     invariant every done, its_trade in @trades {
-      _rest.has(done) or its_trade.total <= 0 or any each in customers { each.buyer == done }
+      _rest.has(done) or its_trade.is_undone() or any each in customers { each.buyer == done }
     }
 
     invariant customers.all_distinct(customer => customer.buyer)
     invariant every customer in customers { not _rest.has(customer.buyer) }
 
-    if trade.total <= 0 { continue }
+    // Each invoice is converted by itself, so those that cancel out can leave a cent in the total.
+    as_written = money.totals(trade.amounts)
+    if trade.total <= 0 or as_written.all((_, total) => total <= 0) { continue }
     customers.push(Customer {
       buyer,
       billed: fit(trade.total),
       currency: trade.currency else own_currency,
-      as_written: if trade.currency is none { none } else { trade.as_written },
+      as_written: if trade.currency is some(shared) { as_written[shared] } else { none },
       invoices: trade.invoices,
     })
   }
@@ -360,14 +383,13 @@ pub fn Customer.amount_to_bill(self, year: Year, amount: Units) -> Money {
 
   converted = year.from_group_currency(amount, @currency)
   total = @as_written else return converted
-  Money { ..converted, units: Units(max(i128(converted.units), -max(total, 0))) }
+  Money { ..converted, units: Units(max(i128(converted.units), -total)) }
 }
 
 pub spec fn Customer.is_billed(self, year: Year, booked: Units, amount: Money) -> Bool {
   converted = year.worth_in(@currency, booked)
   amount.currency == @currency
-    and amount.units
-      == if @as_written is some(total) { max(converted, -max(total, 0)) } else { converted }
+    and amount.units == if @as_written is some(total) { max(converted, -total) } else { converted }
 }
 
 // Returns the part of `amount` that falls on the member's internal customers, if it's spread evenly

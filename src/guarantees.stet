@@ -351,7 +351,7 @@ pub spec fn is_within_what_was_billed(year: Year, correction: Correction) -> Boo
     and correction.group_amount.units >= -year.total(invoices)
     and if shared_currency(invoices) is some(currency) {
       correction.amount.currency == currency
-        and correction.amount.units >= -max(total_as_written(invoices), 0)
+        and correction.amount.units >= -total_as_written(invoices)
     }
 }
 
@@ -379,11 +379,7 @@ pub spec fn is_billed_as_booked(year: Year, correction: Correction) -> Bool {
     and if shared_currency(invoices) is some(currency) {
       amount.currency == currency
         and amount.units
-          == if is_recharge {
-            converted
-          } else {
-            max(converted, -max(total_as_written(invoices), 0))
-          }
+          == if is_recharge { converted } else { max(converted, -total_as_written(invoices)) }
     } else {
       amount.units == converted and every company in year.companies {
         company.name != (correction.adjusted else correction.seller)

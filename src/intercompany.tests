@@ -72,14 +72,17 @@ test "a customer is credited no more than it was billed, and the parent takes th
 }
 
 test "nor does rounding credit it more in its invoices' currency" {
-  // These are worth 74.08, 0.03 and 0.01 EUR, which convert back to 12347, 5 and 2 JPY.
-  (invoices, credit) = each(
-    (["12346 JPY", "0 JPY", "0 JPY"], "-12346"),
-    (["1 JPY", "1 JPY", "1 JPY"], "-3"),
-    (["1 JPY", "1 JPY", "-2 JPY"], "0"),
-  )
+  // These are worth 74.08 and 0.03 EUR, which convert back to 12347 and 5 JPY.
+  (invoices, credit) =
+    each((["12346 JPY", "0 JPY", "0 JPY"], "-12346"), (["1 JPY", "1 JPY", "1 JPY"], "-3"))
   year = year_of([company("A", cost_plus)], invoices.map(yen => ("A", "Parent", yen)))
   expect corrections_of(year) == ["price A>Parent {credit} JPY"]
+}
+
+test "the cent that cancelled invoices leave is balanced, and not credited" {
+  invoices = ["1 JPY", "1 JPY", "-2 JPY"]
+  year = year_of([company("A", cost_plus)], invoices.map(yen => ("A", "Parent", yen)))
+  expect corrections_of(year) == ["balance A>Parent -0.01 EUR"]
 }
 
 test "the parent's own prices stay as they are" {

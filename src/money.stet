@@ -71,6 +71,23 @@ fn has_more_places(number: Str, allowed: Places) -> Bool {
   (fraction?.size else 0) - allowed > (exponent?.to_int() else 0)
 }
 
+// What the amounts add up to in each currency that they're in, with no conversion.
+internal fn totals(amounts: [Money]) -> Map<Currency, i128> {
+  claim every amount in amounts { result.has(amount.currency) }
+  claim every currency, total in result {
+    total == total_in(amounts, currency) and any amount in amounts { amount.currency == currency }
+  }
+
+  var totals = Map<Currency, i128>()
+  for amount in amounts { totals.get_or_insert(amount.currency, 0) += amount.units }
+
+  totals
+}
+
+internal spec fn total_in(amounts: [Money], currency: Currency) -> Int {
+  amounts.sum(amount => if amount.currency == currency { amount.units } else { 0 })
+}
+
 pub type TwelvePlaces = Decimal(12)
 
 // What one of a currency is worth in the group's currency.

@@ -13,12 +13,12 @@ pub data Pair {
 
 // One member's totals.
 data Recharged {
-  sales: i128 = 0,      // The recharge invoices that it sent.
-  purchases: i128 = 0,  // Those that it received.
-  relayed: i128 = 0,    // The costs that it bills on, whether it paid them or is on their way.
-  paid: i128 = 0,       // Those of them that it paid.
-  borne: i128 = 0,      // The costs that were paid on its behalf.
-  marked: i128 = 0,     // Those of them that are marked as passed through.
+  sales: i128 = 0,           // The recharge invoices that it sent.
+  purchases: i128 = 0,       // Those that it received.
+  relayed: i128 = 0,         // The costs that it bills on, whether it paid them or is on their way.
+  paid: i128 = 0,            // Those of them that it paid.
+  borne: i128 = 0,           // The costs that were paid on its behalf.
+  marked: List<Money> = [],  // Those of them that are marked as passed through.
 }
 
 // The keys of `pairs` are a seller and a buyer.
@@ -63,7 +63,7 @@ fn add_up_recharges(year: Year, companies: [Company], positions: Map<Text, Size>
       way = way_of(positions, payer.name, cost)
       spec before = all
       spec added = earlier + year.payments_of(payer.name, payer.costs[..done])
-      all.add_cost(way, year.in_group_currency(cost.amount), cost.passed_through)
+      all.add_cost(way, cost, year.in_group_currency(cost.amount))
       proof invoices_stay(before, all, year, recharge_invoices(year.invoices), companies)
       proof payment_is_added(before, all, year, added, payer.name, cost, companies, way)
     }
@@ -91,13 +91,13 @@ fn way_of(positions: Map<Text, Size>, payer: Str, cost: Cost) -> List<Size> {
   way
 }
 
-fn Recharges.add_cost(edit self, way: [Size], worth: Units, is_marked: Bool) {
+fn Recharges.add_cost(edit self, way: [Size], cost: Cost, worth: Units) {
   proved require @is_consistent(@members.size), way.size >= 2, way.all_distinct(member => member)
   proved require every member in way { member < @members.size }
 
   claim @is_consistent((old @members).size)
     and @keeps_invoices(old self)
-    and @adds_cost(old self, way, worth, is_marked)
+    and @adds_cost(old self, way, cost, worth)
 
   last = way.size - 1
   for step in 0..last {
@@ -131,7 +131,7 @@ fn Recharges.add_cost(edit self, way: [Size], worth: Units, is_marked: Bool) {
 
   @members[way[0]].paid += worth
   @members[way[last]].borne += worth
-  if is_marked { @members[way[last]].marked += worth }
+  if cost.passed_through { @members[way[last]].marked.push(cost.amount) }
 }
 
 fn Recharges.add_invoice(edit self, seller: Size, buyer: Size, invoice: Invoice, worth: Units) {

@@ -76,7 +76,7 @@ test "nor is it in the currency of its invoices, even when they're credited in f
     invoices = invoices_between(year, correction.seller, correction.buyer)
     if correction.reason == :price
         and invoices.all(each => each.amount.currency == correction.amount.currency) {
-      expect correction.amount.units >= -max(invoices.sum(each => each.amount.units), 0)
+      expect correction.amount.units >= -invoices.sum(each => each.amount.units)
     }
   }
 }
@@ -96,7 +96,7 @@ test "a correction names its invoices, and is billed in their currency or its co
       first = invoices[0].amount.currency
       if invoices.all(each => each.amount.currency == first) {
         currency = first
-        lowest = -max(invoices.sum(each => each.amount.units), 0)
+        lowest = -invoices.sum(each => each.amount.units)
       }
     }
 

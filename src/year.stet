@@ -3,7 +3,7 @@ pub module
 
 import json { Json }
 import ./margins { Range }
-import ./money { Currency, Money, Rate }
+import ./money { Currency, Money, Rate, total_in }
 
 pub data Year {
   currency: Currency,  // The group's own.
@@ -123,14 +123,6 @@ internal spec fn Year.outside_costs_of(self, company: Company) -> Int {
   company.costs.sum(cost => @worth(cost.amount))
 }
 
-internal spec fn Year.marked_costs_of(self, company: Company) -> Int {
-  company.costs.sum(cost => if cost.passed_through and cost.on_behalf_of is none {
-    @worth(cost.amount)
-  } else {
-    0
-  })
-}
-
 // A cost that was paid on a company's behalf.
 internal spec data Payment {
   payer: Text,
@@ -184,10 +176,6 @@ internal spec fn paid_for(payments: [Payment], name: Text) -> Int {
   payments.sum(each => if each.bearer == name { each.worth } else { 0 })
 }
 
-internal spec fn marked_for(payments: [Payment], name: Text) -> Int {
-  payments.sum(each => if each.bearer == name and each.is_marked { each.worth } else { 0 })
-}
-
 // These three are a company's totals if each company had listed the costs that were paid on its
 // behalf (unmarked, for the parent), with no recharge invoices.
 internal spec fn Year.own_sales_of(self, company: Company) -> Int {
@@ -226,12 +214,13 @@ internal spec fn Year.worth_unless_cancelled(self, amounts: [Money]) -> Int {
 
 // The invoices add up to nothing or less in each currency that they're in.
 internal spec fn are_cancelled(invoices: [Invoice]) -> Bool {
-  amounts = invoices.map(invoice => invoice.amount)
-  every amount in amounts { total_in(amounts, amount.currency) <= 0 }
+  opaque
+  leave_nothing(invoices.map(invoice => invoice.amount))
 }
 
-internal spec fn total_in(amounts: [Money], currency: Currency) -> Int {
-  amounts.sum(amount => if amount.currency == currency { amount.units } else { 0 })
+internal spec fn leave_nothing(amounts: [Money]) -> Bool {
+  opaque
+  every amount in amounts { total_in(amounts, amount.currency) <= 0 }
 }
 
 internal spec fn price_invoices(invoices: [Invoice]) -> [Invoice] {

@@ -41,25 +41,29 @@ spec fn sums_up(found: Trade?, year: Year, invoices: [Invoice]) -> Bool {
   trade = found else return invoices.size == 0
   invoices.size > 0
     and trade.total == year.total(invoices)
-    and trade.as_written == total_as_written(invoices)
+    and trade.amounts == invoices.map(invoice => invoice.amount)
     and trade.currency == shared_currency(invoices)
     and trade.invoices == invoices.map(invoice => invoice.id)
 }
 
-// There's a customer for each trade that adds up to more than nothing.
+spec fn Trade.is_undone(self) -> Bool { @total <= 0 or leave_nothing(@amounts) }
+
+// There's a customer for each trade that credit notes haven't undone.
 spec fn Dealings.give(self, customers: [Customer], own_currency: Currency) -> Bool {
   opaque
   (every customer in customers { customer.is_from(@trades.get(customer.buyer), own_currency) })
     and every buyer, trade in @trades {
-      trade.total <= 0 or any customer in customers { customer.buyer == buyer }
+      trade.is_undone() or any customer in customers { customer.buyer == buyer }
     }
 }
 
 spec fn Customer.is_from(self, found: Trade?, own_currency: Currency) -> Bool {
   trade = found else return false
-  @billed == trade.total
+  not trade.is_undone()
+    and @billed == trade.total
     and @currency == (trade.currency else own_currency)
-    and @as_written == (if trade.currency is none { none } else { trade.as_written })
+    and (@as_written is none) == (trade.currency is none)
+    and (if @as_written is some(total) { total == money.total_in(trade.amounts, @currency) })
     and @invoices == trade.invoices
 }
 
@@ -71,12 +75,38 @@ proof fn customers_are_the_years(year: Year, companies: [Company], all: [Dealing
   }
 
   claim group.has_customers_of(year)
+
+  prove every from, seller in group.members {
+    every at, buyer in group.members {
+      invoices = between(price_invoices(year.invoices), seller.name, buyer.name)
+      if all[from].trades.get(at) is some(trade) { trade.is_as_written(invoices) }
+    }
+  } by {
+    trade_is_as_written(
+      all[from].trades.get(at),
+      year,
+      between(price_invoices(year.invoices), seller.name, buyer.name),
+    )
+  }
+}
+
+spec fn Trade.is_as_written(self, invoices: [Invoice]) -> Bool {
+  leave_nothing(@amounts) == are_cancelled(invoices)
+    and if @currency is some(shared) {
+      money.total_in(@amounts, shared) == total_as_written(invoices)
+    }
+}
+
+proof fn trade_is_as_written(found: Trade?, year: Year, invoices: [Invoice]) {
+  require sums_up(found, year, invoices)
+
+  claim if found is some(trade) { trade.is_as_written(invoices) }
 }
 
 spec fn Trade.adds(self, before: Trade?, invoice: Invoice, worth: Int) -> Bool {
   was = before else Trade { currency: invoice.amount.currency }
   @total == was.total + worth
-    and @as_written == was.as_written + invoice.amount.units
+    and @amounts == was.amounts + [invoice.amount]
     and @currency == (if was.currency == invoice.amount.currency { was.currency } else { none })
     and @invoices == was.invoices + [invoice.id]
 }

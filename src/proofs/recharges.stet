@@ -39,7 +39,7 @@ spec fn Recharged.has_payments(self, payments: [Payment], name: Text) -> Bool {
   @relayed == relayed_by(payments, name)
     and @paid == paid_by(payments, name)
     and @borne == paid_for(payments, name)
-    and @marked == marked_for(payments, name)
+    and @marked == marked_amounts_for(payments, name)
 }
 
 spec fn Recharges.has_invoices(
@@ -162,20 +162,15 @@ proof fn invoices_stay(
   claim after.has_invoices(year, invoices, companies)
 }
 
-spec fn Recharges.adds_cost(
-  self,
-  before: Recharges,
-  way: [Size],
-  worth: Int,
-  is_marked: Bool,
-) -> Bool {
+spec fn Recharges.adds_cost(self, before: Recharges, way: [Size], cost: Cost, worth: Int) -> Bool {
   way.size >= 2 and @members.size == before.members.size and every at, member in @members {
     was = before.members[at]
-    borne = if way[way.size - 1] == at { worth } else { 0 }
+    is_bearer = way[way.size - 1] == at
     member.relayed == was.relayed + (if way[..way.size - 1].has(at) { worth } else { 0 })
       and member.paid == was.paid + (if way[0] == at { worth } else { 0 })
-      and member.borne == was.borne + borne
-      and member.marked == was.marked + (if is_marked { borne } else { 0 })
+      and member.borne == was.borne + (if is_bearer { worth } else { 0 })
+      and member.marked
+        == was.marked + (if is_bearer and cost.passed_through { [cost.amount] } else { [] })
       and every buyer in 0..@members.size {
         @pair(at, buyer).due
           == before.pair(at, buyer).due + if is_step(way, at, buyer) { worth } else { 0 }
@@ -200,7 +195,7 @@ proof fn payment_is_added(
       member < companies.size and companies[member].name == payment.way()[at]
     }
 
-  require after.adds_cost(before, way, year.worth(cost.amount), cost.passed_through)
+  require after.adds_cost(before, way, cost, year.worth(cost.amount))
 
   claim year.payment(payer, cost) is some(payment)
     and after.has_payments(payments + [payment], companies)
