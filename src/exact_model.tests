@@ -23,7 +23,7 @@ pub data Model {
   waived: List<Text> = [],
   circles: List<Circle> = [],
   endless: List<Int> = [],    // The companies whose passed-through costs never come to rest.
-  held_back: List<Int> = [],  // Those in a circle that has a refund, and doesn't pass it on.
+  held_back: List<Int> = [],  // The companies that may not pass on a refund.
   rounds: Int = 0,            // How many it took, in all, for the circles to come to rest.
 }
 
@@ -168,11 +168,16 @@ fn Model.settle(edit self, circle: [Int], outcome: Outcome) -> Bool {
   }
 
   var may_change = rested is not none
-  if circle.any(at => at != parent and @passed[at] + @received(carried)[at] < 0) {
-    verdict = @follow_refunds(circle, @limit_unless_kept(circle, kept, outcome))
-    if verdict == :followed { return true }
-    if verdict == :unsolved { may_change = false }
-    @held_back.extend(circle)
+  with_refund = circle.filter(at => at != parent and @passed[at] + @received(carried)[at] < 0)
+  while with_refund.any(at => not @held_back.has(at)) {
+    match @follow_refunds(circle, @limit_unless_kept(circle, kept, outcome)) {
+      :followed => return true
+      :cut_short(companies) => @held_back.extend(companies)
+      :unsolved => {
+        may_change = false
+        @held_back.extend(circle)
+      }
+    }
   }
 
   is_said_solved =
@@ -201,12 +206,13 @@ fn Model.limit_unless_kept(self, circle: [Int], kept: [Int; 6], outcome: Outcome
   if is_said_kept { few_rounds } else { many_rounds }
 }
 
-type Verdict = followed | cut_short | unsolved
+type Verdict = followed | cut_short(List<Int>) | unsolved
 
-// Changes nothing unless the refunds are followed.
+// Changes nothing unless the refunds are followed, apart from those that are held back.
 fn Model.follow_refunds(edit self, circle: [Int], limit: Int) -> Verdict {
   (in_full, rounds) = @rest(circle, limit, (at, received) => {
-    @internal_part(at, @passed[at] + received)
+    passed = @passed[at] + received
+    @internal_part(at, if @held_back.has(at) { max(passed, 0) } else { passed })
   }) else return :unsolved
 
   var carried = copy in_full
@@ -224,9 +230,9 @@ fn Model.follow_refunds(edit self, circle: [Int], limit: Int) -> Verdict {
   changes = solved.prices_from(start, circle, carried, limit) else return :unsolved
   if circle.size > 1 {
     solved.rounds += rounds
-    if circle.any(at => carried[at] < 0 and solved.cut_off(at, @received(changes)[at]) > 0) {
-      return :cut_short
-    }
+    cut_short =
+      circle.filter(at => carried[at] < 0 and solved.cut_off(at, @received(changes)[at]) > 0)
+    if not cut_short.is_empty() { return :cut_short(cut_short) }
   }
 
   if not solved.change_prices(circle, carried, changes, limit) { return :unsolved }

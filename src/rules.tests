@@ -441,6 +441,35 @@ test "nor round a circle, if its credits aren't cut short" (seed: u64, bearer: u
   expect_no_base_to_move(year, bearer % parent, refund)
 }
 
+test "a refund reaches a company's customers, whoever else's credit is cut short" (seed: u64) {
+  // With no losses allowed, a credit that would be cut short is one of all that was billed.
+  var year = tame_year(seed)
+  for edit company in year.companies[..parent] {
+    company.costs[1].amount.units *= -1
+    if edit company.range is some(range) and range.low < 0 {
+      range = Range { on: range.on, low: 0, high: 0 }
+    }
+  }
+
+  outcome = true_up(year)
+  for at, buyer in year.companies[..parent] {
+    var most = marked_costs(year, buyer)
+    for from, seller in year.companies {
+      its_part = owed(year, seller.name, buyer.name)
+      if its_part == 0 { continue }
+      own = outcome.corrections.filter(each => each.seller == seller.name and each.reason == :price)
+      is_all_credited =
+        own.sum(each => each.group_amount.units) == -internal_sales(year, seller.name)
+      var passed_through = outcome.companies[from].after.passed_through.units
+      if is_all_credited or from == parent { passed_through = max(passed_through, 0) }
+      all_sales = internal_sales(year, seller.name) + max(outside_sales(year, seller), 0)
+      most += Int(i128(passed_through) * its_part / all_sales) + 3  // Each share is rounded.
+    }
+
+    expect outcome.companies[at].after.passed_through.units <= most
+  }
+}
+
 fn expect_no_base_to_grow(take year: Year, bearer: Int, cost: Int, has_refunds: Bool = false) {
   if not has_refunds {
     for edit company in year.companies {
