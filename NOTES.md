@@ -63,8 +63,8 @@ Settled by the owner
 - A margin on sales leaves out the whole of a refund, even what the company's own credits don't carry.
 - A refund is followed even if the supplier's range lets it keep the money.
 - A circle that can only be solved by not following its refund keeps its prices.
-- A credit that's cut short stops a circle from passing on its refunds only if it's that of a company
-  that has a refund to pass on.
+- In a solved circle, only a company whose own credit would be cut short holds its refund back. If
+  that cuts another's credit short, that company holds its refund back too.
 - An amount with more decimal places than its currency has is refused, even if they're zeros.
 - A recharge isn't an adjustment, so it has no `adjusted` company.
 - The figures "before" show a cost as passed through even if it hasn't been recharged yet.
@@ -117,6 +117,8 @@ Passed-through costs
   came to rest within the invoices, each company starts from all that it billed, and falls to its
   customers' part of what it has, for up to 10,000 more rounds. The circle still counts as solved if
   none of its prices would then have to change.
+- All the companies whose credits are cut short at one try hold their refunds back together, with any
+  refunds that reach them, and don't try again.
 - Rounding can leave a circle several sets of prices, a few cents apart. They're sought from the
   prices as billed, with any refunds credited first unless every company is already within range.
 

@@ -68,9 +68,10 @@ A price correction credits no more than was billed, and the parent balances the 
 that's followed is then smaller by the amount cut off, down to nothing. So if Hosting billed Platform
 1,050 and has a refund of 2,000, only 1,050 comes off Platform's passed-through costs.
 
-**No net refund is passed on by the parent, by a circle that keeps its prices, or by a circle in
-which a credit would be cut short like that.** Whatever they credit for one lowers their customers'
-base as any other credit would, and with it their profit.
+**No net refund is passed on by the parent, by a circle that keeps its prices, or by a company in a
+circle whose own credit would be cut short like that.** Whatever they credit for one lowers their
+customers' base as any other credit would, and with it their profit. The others in a solved circle
+pass theirs on, unless a refund that's held back cuts their credit short too.
 
 **A margin on sales leaves out the whole refund,** so its base rises by any part that the company's
 own credits don't carry. A reseller at 2% that's credited a refund of 500 earns 10 more, unless its
@@ -241,7 +242,7 @@ are marked costs that add up to nothing in their own currency.
   to within two cents. This counts its waived corrections as if they were issued, and anything that it
   credited a buyer beyond its invoices as a cost.
 - That last point has two exceptions. If a supplier's other costs add up to a refund, its customers may
-  still pay all that it passes on. If a circle holds a refund back, they may pay less.
+  still pay all that it passes on. If it's in a circle and holds a refund back, they may pay less.
 
 **Proved of single steps,** and not of the whole year:
 - The customers' shares of an adjustment add up to it exactly.
@@ -283,7 +284,7 @@ models. One of those is exact, and covers circles that have no solution too:
 - that prices change where they should, and a company stops at the nearest edge of its range;
 - that internal customers bear just their part of an adjustment, each close to its proportion, and
   the parent the rest;
-- that a circle holds a refund back just where the limits above say, and that one that's cut short
+- that a company in a circle holds a refund back just where the limits above say, and that one that's cut short
   is smaller by exactly the amount cut off;
 - that where the rounds run out, a circle's companies pass on at most 0.01% of what it billed beyond
   their customers' part of what they have, and that no more goes round a circle than has to;

@@ -214,6 +214,10 @@ spec fn adds_up(received: Map<Size, i128>, group: Group, circle: [Size], amounts
   }
 }
 
+pub proof fn none_from_itself(group: Group, circle: [Size], amounts: [Units]) {
+  claim if circle is [only] { received_from(group, circle, amounts, only) == 0 }
+}
+
 pub proof fn received_rises(
   group: Group,
   circle: [Size],

@@ -611,7 +611,7 @@ test "even if that circle needs no corrections" {
   expect passed_through_of(year) == ["A -500.00", "B -500.00", "Parent 0.00"]
 }
 
-test "a circle passes on no refund if a credit of it would be cut short, by even a cent" {
+test "a company in a circle passes on no refund if its credit would be cut short, by even a cent" {
   // 1267.20 comes to 1584 with what comes back, and that's all that A billed.
   expect passed_through_of(circle_with_refund("-1267.20"))
     == ["A -1584.00", "B -1584.00", "Parent 0.00"]

@@ -50,18 +50,23 @@ pub fn marked_in(
 // Returns what each member of the circle carries, which is how much of its internal sales is
 // passed-through cost, if its prices can rise to make room. It's none if the costs never come to
 // rest. `received` is what has reached each member from suppliers outside the circle. A member
-// whose costs add up to a refund carries nothing, unless it's `with_refunds`.
-pub fn in_full(group: Group, circle: [Size], received: [i128], with_refunds: Bool) -> List<Units>? {
+// whose costs add up to a refund carries nothing, unless it's among the `refunders`.
+pub fn in_full(
+  group: Group,
+  circle: [Size],
+  received: [i128],
+  refunders: Set<Size>,
+) -> List<Units>? {
   proved require circles.is_circle_of(group, circle), received.size == group.members.size
 
   claim if succeeds and circle.size == 1 { result is not none }
   claim if succeeds and result is some(amounts) {
-    are_in_full(group, circle, received, amounts, with_refunds)
+    are_in_full(group, circle, received, amounts, refunders)
   }
 
   circles.solve(group, circle, circles.zeros(circle), (member, from_circle) => {
     costs = marked(group, member, received[member] + from_circle)
-    if with_refunds and costs < 0 { return refund_part(group.members[member], costs) }
+    if costs < 0 and refunders.has(member) { return refund_part(group.members[member], costs) }
     internal_part(group.members[member], costs)
   })
 }
@@ -71,13 +76,14 @@ pub spec fn are_in_full(
   circle: [Size],
   received: [i128],
   amounts: [Units],
-  with_refunds: Bool,
+  refunders: Set<Size>,
 ) -> Bool {
   amounts.size == circle.size and every at, member in circle {
     costs = marked_with(group, circle, received, amounts, member)
     group.members.get(member) is some(seller)
       and amounts[at]
-        == exact_part(seller, costs) + if with_refunds { exact_refund(seller, costs) } else { 0 }
+        == exact_part(seller, costs)
+          + if refunders.has(member) { exact_refund(seller, costs) } else { 0 }
   }
 }
 

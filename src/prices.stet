@@ -26,7 +26,7 @@ pub data Plan {
 data Settlement { carried: List<Units>, changes: List<Units>, is_solved: Bool }
 
 // What comes of trying to pass on a circle's refunds.
-type Refunds = followed(Settlement) | cut_short | unsolved
+type Refunds = followed(Settlement) | cut_short(members: List<Size>) | unsolved
 
 pub fn plan(group: Group) -> Plan {
   claim if succeeds { group.opens_with(result.books) }
@@ -396,11 +396,12 @@ fn settle(group: Group, circle: [Size], passed: [i128], charged: [i128]) -> Sett
 
   claim if succeeds { result.suits(group, circle, passed, charged) }
 
-  carried = pass_through.in_full(group, circle, passed, with_refunds: false) else {
+  carried = pass_through.in_full(group, circle, passed, refunders: Set()) else {
     // The costs never come to rest, unless a refund cancels them.
     kept = keep_prices(group, circle, passed, charged, none)
-    if has_refund(pass_through.marked_in(group, circle, passed, kept.carried))
-        and follow_refunds(group, circle, passed, charged) is :followed(settlement) {
+    marked = pass_through.marked_in(group, circle, passed, kept.carried)
+    if has_refund(marked)
+        and follow_refunds(group, circle, passed, charged, marked) is :followed(settlement) {
       return settlement
     }
 
@@ -409,10 +410,10 @@ fn settle(group: Group, circle: [Size], passed: [i128], charged: [i128]) -> Sett
 
   marked = pass_through.marked_in(group, circle, passed, carried)
   if has_refund(marked) {
-    match follow_refunds(group, circle, passed, charged) {
+    match follow_refunds(group, circle, passed, charged, marked) {
       :followed(settlement) => return settlement
       :unsolved => return keep_prices(group, circle, passed, charged, carried)
-      :cut_short => {}  // The circle holds its refunds back.
+      :cut_short(_) => {}  // Every refund is held back.
     }
   }
 
@@ -449,21 +450,55 @@ spec fn Settlement.suits(
 }
 
 // Settles a circle in which some member's passed-through costs add up to a refund, by passing that
-// on. A credit that's cut short passes on less, which only a member by itself can do, since in a
-// circle that would change the prices that decided the cut.
-fn follow_refunds(group: Group, circle: [Size], passed: [i128], charged: [i128]) -> Refunds {
+// on. A member whose credit is cut short holds its refund back, and the others' are tried again
+// while there are any. `marked` has each one's passed-through costs if no refund is passed on.
+fn follow_refunds(
+  group: Group,
+  circle: [Size],
+  passed: [i128],
+  charged: [i128],
+  marked: Map<Size, Units>,
+) -> Refunds {
   proved require circles.is_circle_of(group, circle)
   proved require passed.size == group.members.size, charged.size == group.members.size
 
-  claim if succeeds {
-    if result is :followed(settlement) {
-      settlement.suits(group, circle, passed, charged)
-    } else {
-      circle.size != 1
-    }
-  }
+  claim if succeeds { result.suits(group, circle, passed, charged) }
 
-  in_full = pass_through.in_full(group, circle, passed, with_refunds: true) else return :unsolved
+  var refunders = Set.of(circle)
+  loop {
+    invariant circle.size != 1 or refunders.has(circle[0])
+
+    refunds = try_refunds(group, circle, passed, charged, refunders)
+    :cut_short(members) = refunds else return refunds
+    for member in members { _ = refunders.swap_remove(member) }
+    if not marked.any((member, costs) => costs < 0 and refunders.has(member)) { return refunds }
+  }
+}
+
+spec fn Refunds.suits(self, group: Group, circle: [Size], passed: [i128], charged: [i128]) -> Bool {
+  if self is :followed(settlement) {
+    settlement.suits(group, circle, passed, charged)
+  } else {
+    circle.size != 1
+  }
+}
+
+// Settles a circle in which just these members pass a refund on. A credit that's cut short passes
+// on less, which only a member by itself can do, since in a circle that would change the prices
+// that decided the cut.
+fn try_refunds(
+  group: Group,
+  circle: [Size],
+  passed: [i128],
+  charged: [i128],
+  refunders: Set<Size>,
+) -> Refunds {
+  proved require circles.is_circle_of(group, circle), circle.size != 1 or refunders.has(circle[0])
+  proved require passed.size == group.members.size, charged.size == group.members.size
+
+  claim if succeeds { result.suits(group, circle, passed, charged) }
+
+  in_full = pass_through.in_full(group, circle, passed, refunders) else return :unsolved
   marked = pass_through.marked_in(group, circle, passed, in_full)
 
   // Prices that fell from where they are would stop a few cents short, as profits are rounded up.
@@ -476,17 +511,34 @@ fn follow_refunds(group: Group, circle: [Size], passed: [i128], charged: [i128])
 
   changes = solve_prices(group, circle, marked, charged, start) else return :unsolved
   from_circle = circles.shares_within(group, circle, changes)
-  carried =
-    circle.map(at => amount_carried(group.members[at], marked[at], charged[at] + from_circle[at]))
+  carried = circle.map(at => {
+    amount_carried(group.members[at], marked[at], charged[at] + from_circle[at], refunders.has(at))
+  })
+
+  if circle.size > 1 and carried != in_full {
+    var members = List<Size>()
+    for at, member in circle {
+      if carried[at] != in_full[at] { members.push(member) }
+    }
+
+    return :cut_short(members)
+  }
+
+  proof circles.none_from_itself(group, circle, in_full)
+  proof circles.none_from_itself(group, circle, carried)
+
+  prove every position in circle {
+    marked[position] == pass_through.marked_with(group, circle, passed, carried, position)
+  }
+
   prove every at, position in circle {
     member = group.members[position]
     total = charged[position] + circles.received_from(group, circle, changes, position)
-    is_carried(member, marked[position], carried[at], changes[at], false)
+    is_settled(member, marked[position], carried[at], changes[at], circle.size, true)
       and (changes[at] == 0
-        or is_justified(member, marked[position], total, carried[at], changes[at], false))
+        or is_justified(member, marked[position], total, carried[at], changes[at], circle.size > 1))
   }
 
-  if circle.size > 1 and carried != in_full { return :cut_short }
   if wipes_out_invoices(group, circle, marked, changes) { return :unsolved }
   :followed(Settlement { carried, changes, is_solved: true })
 }
@@ -503,7 +555,7 @@ fn keep_prices(
   proved require circles.is_circle_of(group, circle), circle.size != 1
   proved require passed.size == group.members.size, charged.size == group.members.size
   proved require if costs is some(amounts) {
-    pass_through.are_in_full(group, circle, passed, amounts, false)
+    pass_through.are_in_full(group, circle, passed, amounts, Set<Size>())
   }
 
   claim if succeeds { result.suits(group, circle, passed, charged) }
@@ -606,9 +658,17 @@ spec fn is_wanted(member: Member, passed_through: Units, charged: Int, change: I
 
 // Returns how much of a member's internal sales is passed-through cost, once it has changed its
 // prices. It's negative for a refund.
-fn amount_carried(member: Member, passed_through: Units, charged: i128) -> Units {
+fn amount_carried(
+  member: Member,
+  passed_through: Units,
+  charged: i128,
+  with_refund: Bool,
+) -> Units {
   costs = fit(member.books.costs + charged)
-  if passed_through >= 0 { return pass_through.internal_part(member, passed_through) }
+  if passed_through >= 0 or not with_refund {
+    return pass_through.internal_part(member, passed_through)
+  }
+
   refund_passed_on(member, Books { sales: member.books.sales, costs, passed_through })
 }
 
