@@ -1,7 +1,10 @@
 // Worked cases of who holds a refund back in a circle, and of which circles are solved.
 import ./intercompany { true_up }
-import ./samples { company, corrections_of, on_costs, passed_through_of, profits_of, year_of }
-import ./year { Year }
+import ./margins { Percent }
+import ./samples {
+  amount, company, corrections_of, on_costs, passed_through_of, profits_of, year_of,
+}
+import ./year { Invoice, Year }
 
 fn is_solved(year: Year) -> Bool {
   [circle] = true_up(year).circles else panic("the year has one circle")
@@ -55,4 +58,80 @@ test "if that cuts another's credit short, it holds its refund back too" {
     "price C>Parent -999.00 EUR",
     "price C>A -1.00 EUR",
   ]
+}
+
+test "a circle that one charge solves is solved, though its customer first earns too much" {
+  (b_costs, a_billed, charge, a_earns, b_earns) = each(
+    ("-1000", "1000", "8900.00", "100.00", "900.00"),
+    ("-1000", "5000", "4900.00", "100.00", "900.00"),
+    // Here the credit that A seems to owe at first would use up B's invoices by itself.
+    ("-1500", "1000", "8350.00", "650.00", "850.00"),
+  )
+  year = year_of(
+    [company("A", on_costs(0, 10), costs: "100"), company("B", on_costs(10, 10), costs: b_costs)],
+    [("A", "B", "10000"), ("A", "Parent", "100"), ("B", "A", a_billed)],
+  )
+  expect is_solved(year)
+  expect corrections_of(year) == ["price B>A {charge} EUR"]
+  expect profits_of(year)[..2] == ["A {a_earns}", "B {b_earns}"]
+}
+
+// B has a refund that's more than its costs, and A is at exactly 5% once B has credited it.
+fn year_with_tops(a_top: Percent, b_top: Percent = 5) -> Year {
+  year_of(
+    [
+      company("A", on_costs(5, a_top), costs: "1000"),
+      company("B", on_costs(5, b_top), costs: "-2000"),
+    ],
+    [("A", "B", "900"), ("A", "Parent", "150"), ("B", "A", "50")],
+  )
+}
+
+test "a top of a range that nobody reaches doesn't leave a circle unsolved" {
+  var year = year_with_tops(each(5, 10, 15, 500), each(5, 50))
+  if each(false, true) {
+    year.companies[1].costs = []
+    year.invoices.push(Invoice { id: "4", seller: "Parent", buyer: "B", amount: amount("-2000") })
+  }
+
+  expect is_solved(year)
+  expect corrections_of(year) == ["price B>A -50.00 EUR", "balance B>Parent -1100.00 EUR"]
+  expect profits_of(year)[..2] == ["A 50.00", "B 0.00"]
+}
+
+test "nor does it if the refund is passed through" {
+  year = year_of(
+    [
+      company("A", on_costs(5, each(10, 20)), costs: "1000"),
+      company("B", on_costs(5, 5), passed: "-2000"),
+    ],
+    [("A", "B", "850"), ("A", "Parent", "200"), ("B", "A", "50")],
+  )
+  expect is_solved(year)
+  expect corrections_of(year) == ["price B>A -50.00 EUR", "balance B>Parent -1107.50 EUR"]
+  expect profits_of(year)[..2] == ["A 50.00", "B 42.50"]
+}
+
+test "nor does that of a company whose invoices are used up before its own credit comes back" {
+  // A earns 210 too much, and B's part of that leaves it no base. Only then does A owe 52.50 more.
+  var year = year_with_tops(5, each(5, 50))
+  year.companies[0].costs[0].amount = amount("750")
+  year.companies[1].costs[0].amount = amount("-800")
+  expect is_solved(year)
+  expect corrections_of(year) == [
+    "price A>B -225.00 EUR",
+    "price A>Parent -37.50 EUR",
+    "price B>A -50.00 EUR",
+    "balance B>Parent -125.00 EUR",
+  ]
+}
+
+test "credits that feed on each other until they use up a company's invoices leave it unsolved" {
+  year = year_of(
+    [company("A", on_costs(5, 5), costs: "-100"), company("B", on_costs(5, 5))],
+    [("A", "B", "900"), ("B", "A", "945")],
+  )
+  expect not is_solved(year)
+  expect corrections_of(year) == ["balance A>Parent -12.75 EUR"]
+  expect profits_of(year)[..2] == ["A 42.25", "B 45.00"]
 }
