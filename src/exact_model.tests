@@ -1,5 +1,6 @@
 // NOTES.md and README.md written out plainly, in whole cents, for any of the random years. Unlike
 // the model in rules.tests, it knows about rounding, and about circles that can't be solved.
+import arrays
 import ./intercompany { true_up }
 import ./margins { Range }
 import ./outcome { Circle, Correction, Outcome }
@@ -124,27 +125,28 @@ fn Model.received(self, amounts: [Int; 6]) -> [Int; 6] {
   received
 }
 
-// Moves all of the circle's amounts at once, down until they rest and then up. Returns them, and
-// the rounds that it took.
+// Moves all of the circle's amounts at once, down until they rest and then up, or the other way
+// round. Returns them, and the rounds that it took.
 fn Model.rest(
   self,
   circle: [Int],
   limit: Int,
   wanted: fn(Int, Int) -> i128,
   start: [Int; 6] = [0; 6],
+  rises_first: Bool = false,
 ) -> ([Int; 6], Int)? {
-  var amounts = start, is_falling = true
+  var amounts = start, is_one_way = true
   for round in 0..limit {
     received = @received(amounts)
     var next = amounts
     for at in circle {
       amount = wanted(at, received[at])
       if amount.abs() > 1_000_000_000_000_000_000 { return none }
-      next[at] = if is_falling { min(Int(amount), amounts[at]) } else { Int(amount) }
+      if not is_one_way or (amount > amounts[at]) == rises_first { next[at] = Int(amount) }
     }
 
-    if next == amounts and not is_falling { return (amounts, round) }
-    if next == amounts { is_falling = false }
+    if next == amounts and not is_one_way { return (amounts, round) }
+    if next == amounts { is_one_way = false }
     amounts = next
   }
 
@@ -185,9 +187,8 @@ fn Model.settle(edit self, circle: [Int], outcome: Outcome) -> Bool {
   limit = if is_said_solved { many_rounds } else { few_rounds }
   var solved = copy self
   solved.pass_on(carried)
-  if may_change
-      and solved.prices_from([0; 6], circle, carried, limit) is some(changes)
-      and solved.change_prices(circle, carried, changes, limit) {
+  if may_change and solved.prices_from([0; 6], circle, carried, limit) is some((changes, true)) {
+    solved.change_prices(circle, carried, changes)
     self = solved
     return true
   }
@@ -227,7 +228,7 @@ fn Model.follow_refunds(edit self, circle: [Int], limit: Int) -> Verdict {
     for at in circle { start[at] = min(carried[at], 0) }
   }
 
-  changes = solved.prices_from(start, circle, carried, limit) else return :unsolved
+  (changes, will_do) = solved.prices_from(start, circle, carried, limit) else return :unsolved
   if circle.size > 1 {
     solved.rounds += rounds
     cut_short =
@@ -235,7 +236,8 @@ fn Model.follow_refunds(edit self, circle: [Int], limit: Int) -> Verdict {
     if not cut_short.is_empty() { return :cut_short(cut_short) }
   }
 
-  if not solved.change_prices(circle, carried, changes, limit) { return :unsolved }
+  if not will_do { return :unsolved }
+  solved.change_prices(circle, carried, changes)
   self = solved
   :followed
 }
@@ -302,32 +304,71 @@ fn Model.full_change(self, at: Int, received: Int) -> i128 {
   @internal_part(at, target - profit)
 }
 
+// Returns the price changes, and whether they'll do.
 fn Model.prices_from(
   edit self,
   start: [Int; 6],
   circle: [Int],
   carried: [Int; 6],
   limit: Int,
-) -> [Int; 6]? {
+) -> ([Int; 6], Bool)? {
   (changes, rounds) =
     try @rest(circle, limit, (at, received) => { @price_change(at, carried[at], received) }, start)
 
   if circle.size > 1 { @rounds += rounds }
-  changes
+  if not @use_invoices_up(circle.filter(at => changes[at] < 0), carried, changes, limit) {
+    return (changes, true)
+  }
+
+  charged_first = @rest(circle, limit, (at, received) => {
+    @price_change(at, carried[at], received)
+  }, rises_first: true)
+
+  if charged_first is some((others, more_rounds)) and not @feed(circle, carried, others, limit) {
+    @rounds += more_rounds
+    return (others, true)
+  }
+
+  (changes, not @feed(circle, carried, changes, limit))
 }
 
-// Returns whether these changes will do.
-fn Model.change_prices(
-  edit self,
-  circle: [Int],
+fn Model.is_used_up(self, at: Int, carried: [Int; 6], change: Int) -> Bool {
+  change < 0 and change == -@largest_credit(at, carried[at])
+}
+
+// Whether a credit grows as it goes round these companies, and one of them has nothing left.
+fn Model.use_invoices_up(
+  self,
+  companies: [Int],
   carried: [Int; 6],
   changes: [Int; 6],
   limit: Int,
 ) -> Bool {
-  is_used_up =
-    circle.any(at => changes[at] < 0 and changes[at] == -@largest_credit(at, carried[at]))
-  if is_used_up and @keeps_growing(circle, limit) { return false }
+  companies.any(at => @is_used_up(at, carried, changes[at])) and @keeps_growing(companies, limit)
+}
 
+// The same, leaving out each credit that follows from the charges, from credits that are left out,
+// and from the own excess of suppliers whose invoices aren't used up.
+fn Model.feed(self, circle: [Int], carried: [Int; 6], changes: [Int; 6], limit: Int) -> Bool {
+  var known = arrays.map(changes, change => max(change, 0))
+  from_charges = @received(known)
+  for at in circle {
+    if changes[at] < 0 and not @is_used_up(at, carried, changes[at]) {
+      known[at] = Int(min(@price_change(at, carried[at], from_charges[at]), 0))
+    }
+  }
+
+  for _ in circle {
+    received = @received(known)
+    for at in circle {
+      if @price_change(at, carried[at], received[at]) == changes[at] { known[at] = changes[at] }
+    }
+  }
+
+  @use_invoices_up(circle.filter(at => known[at] != changes[at]), carried, changes, limit)
+}
+
+fn Model.change_prices(edit self, circle: [Int], carried: [Int; 6], changes: [Int; 6]) {
   for seller in circle {
     for buyer, share in @shares(seller, changes[seller]) {
       if share.abs() >= @minimum or circle.has(buyer) {
@@ -337,8 +378,6 @@ fn Model.change_prices(
       }
     }
   }
-
-  true
 }
 
 // `passed_on` is what the buyer has been given of the seller's passed-through costs.
@@ -386,6 +425,15 @@ test "agrees with the exact model to the cent, whether or not its circles can be
 test "so it does with a minimum, where most passed-through costs are refunds" (seed: u64) {
   var year = with_minimum(any_year(seed), seed)
   for edit company in year.companies { company.costs[1].amount.units *= -1 }
+  expect_to_agree(year)
+}
+
+test "and where many companies' other costs add up to a refund" (seed: u64) {
+  var year = any_year(seed)
+  for at, edit company in year.companies {
+    if (seed >> at) & 1 == 1 { company.costs[0].amount.units *= -1 }
+  }
+
   expect_to_agree(year)
 }
 
