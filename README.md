@@ -81,6 +81,27 @@ which could only credit 125, earns 100 and not 25.
 **A refund is followed even if the supplier's range lets it keep the money.** Its customer then pays
 the same with less of it passed through, and marks up the difference.
 
+## Which circles are solved
+
+Companies that bill each other form a circle, whose prices are solved together. If no workable prices
+are found, they keep their prices, the parent balances each of them, and the report says so.
+
+**Credits that feed on each other until they use up a company's invoices leave a circle unsolved.** If
+A and B, both at 5%, bill only each other, A's excess of 12.75 would come back larger each time, until
+every invoice was credited. So A credits the parent instead. A company that makes no credit feeds
+nothing, whatever the top of its range. Nor does one whose invoices are used up anyway, by its own
+excess or straight from its suppliers'.
+
+**These circles stay unsolved too, though they have prices that would put everyone within range:**
+- One whose only such prices are a knife edge, from which a change would grow each time round. A and B
+  above would both be at 5% if they raised their prices by about 14%, though A earns too much.
+- One that needs both a charge and a credit, if each sets the circle off by itself. Prices are sought
+  with all the credits first, and then with all the charges first, and in no other order.
+- One that uses up a company's invoices by an excess that reaches it through other companies, if the
+  credits would grow as they went round. That counts as feeding, even if they needn't go round.
+- One whose prices or passed-through costs take more than 10,000 rounds to come to rest, or that can
+  only be solved by not following a refund.
+
 ## Amounts that cancel out
 
 Each amount is converted by itself, so amounts that cancel out in their own currency can leave a cent.
@@ -273,7 +294,9 @@ than use a wrong one.
 **Only tested,** by worked cases, on random groups in up to three currencies, and against two separate
 models. One of those is exact, and covers circles that have no solution too:
 - reading a year, refusing only a faulty one, each currency's decimal places, and printing;
-- which companies form a circle, which circles are solved, and that suppliers' corrections come first;
+- which companies form a circle, which circles are solved, and that suppliers' corrections come first.
+  Circles that are built around one correction are solved, and so are those whose unreached tops are
+  raised;
 - that every price correction, balancing invoice, final profit and final margin is just what it is in
   the year in which each company listed its own costs (rule 7). The proofs cover the figures that
   those are worked out from, but don't compare the two outcomes;
@@ -309,4 +332,5 @@ of rule 7 cover years with both.
 A year of 2,000 companies and 500,000 invoices takes about 2 seconds and 400 MB. One with 200,000
 recharged costs and as many recharge invoices takes less, and one that waives 500,000 corrections takes
 about 500 MB. A circle that can't be solved is the slow case: it takes about half a minute to give up
-on 500 companies with 50,000 invoices among them.
+on 500 companies with 50,000 invoices among them. A circle is also solved again each time that a refund
+that's held back cuts another credit short, which takes 3 seconds if all 2,000 of a ring do so in turn.

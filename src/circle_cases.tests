@@ -135,3 +135,16 @@ test "credits that feed on each other until they use up a company's invoices lea
   expect corrections_of(year) == ["balance A>Parent -12.75 EUR"]
   expect profits_of(year)[..2] == ["A 42.25", "B 45.00"]
 }
+
+test "so does a charge that only works with a credit, if each sets the circle off by itself" {
+  // README.md gives this limit. C could credit B 1000, and B bill A 8900.
+  year = year_of(
+    [
+      company("A", on_costs(0, 10), costs: "100"),
+      company("B", on_costs(10, 10), costs: "-1100"),
+      company("C", on_costs(0, 0)),
+    ],
+    [("A", "B", "10000"), ("A", "C", "100"), ("B", "A", "1000"), ("C", "B", "1100")],
+  )
+  expect not is_solved(year)
+}

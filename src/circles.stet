@@ -93,18 +93,21 @@ fn turns_in(circles: [List<Size>], members: Size) -> List<Size>? {
   if turns.has(circles.size) { none } else { turns }
 }
 
+pub type Way = down | up
+
 // Finds an amount for each member of the circle to share out among its customers, so that each is
 // exactly what `wanted` asks for, given the member and its shares of the others' amounts. Returns
 // none if the amounts never come to rest.
 //
-// `wanted` must not fall as those shares rise. Amounts are first only lowered, after which they can
-// only need raising, so rounding can't make them go back and forth. It can leave several answers a
-// few cents apart, and then `start` decides which is found.
+// `wanted` must not fall as those shares rise. Amounts are first only moved one way, after which
+// they can only need moving the other, so rounding can't make them go back and forth. There may be
+// several answers, and then `start` and `first` decide which is found.
 pub fn solve(
   group: Group,
   circle: [Size],
   start: [Units],
   wanted: fn(Size, i128) -> Units fails TooLarge,
+  first: Way = :down,
 ) -> List<Units>? {
   proved require is_circle_of(group, circle), start.size == circle.size
 
@@ -122,21 +125,23 @@ pub fn solve(
 
   var amounts = copy start
   var received = shares_within(group, circle, start)
-  var is_lowering = true
+  var is_one_way = true
   for _ in 0..max_rounds {
     invariant amounts.size == circle.size and adds_up(received, group, circle, amounts)
 
     var is_at_rest = true
     for at, member in circle {
       invariant amounts.size == circle.size and adds_up(received, group, circle, amounts)
-      invariant if is_at_rest and not is_lowering {
+      invariant if is_at_rest and not is_one_way {
         every done in 0..at {
           ask(circle[done], received[circle[done]], wanted) == amounts[done]
         }
       }
 
       amount = try ask(member, received[member], wanted)
-      if amount == amounts[at] or (is_lowering and amount > amounts[at]) { continue }
+      if amount == amounts[at] or (is_one_way and (amount > amounts[at]) != (first == :up)) {
+        continue
+      }
 
       reshare(edit received, group.members[member], amounts[at], amount)
       proof one_amount_changes(group, circle, amounts, at, amount)
@@ -144,8 +149,8 @@ pub fn solve(
       is_at_rest = false
     }
 
-    if is_at_rest and not is_lowering { return amounts }
-    if is_at_rest { is_lowering = false }
+    if is_at_rest and not is_one_way { return amounts }
+    if is_at_rest { is_one_way = false }
   }
 
   none

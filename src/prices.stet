@@ -1,7 +1,7 @@
 // Works out each company's price changes, and follows them to its customers.
 part proofs/prices
 
-import ./circles { Order }
+import ./circles { Order, Way }
 import ./flow { Flow }
 import ./group { Group, Member }
 import ./guarantees { Passing, Start }
@@ -24,6 +24,9 @@ pub data Plan {
 
 // What each member of a circle carries and adds to its invoices.
 data Settlement { carried: List<Units>, changes: List<Units>, is_solved: Bool }
+
+// What each member of a circle adds to its invoices once they've come to rest.
+data Prices { changes: List<Units>, is_workable: Bool }
 
 // What comes of trying to pass on a circle's refunds.
 type Refunds = followed(Settlement) | cut_short(members: List<Size>) | unsolved
@@ -417,9 +420,9 @@ fn settle(group: Group, circle: [Size], passed: [i128], charged: [i128]) -> Sett
     }
   }
 
-  if solve_prices(group, circle, marked, charged, circles.zeros(circle)) is some(changes)
-      and not wipes_out_invoices(group, circle, marked, changes) {
-    return Settlement { carried, changes, is_solved: true }
+  if solve_prices(group, circle, marked, charged, circles.zeros(circle)) is some(prices)
+      and prices.is_workable {
+    return Settlement { carried, changes: prices.changes, is_solved: true }
   }
 
   keep_prices(group, circle, passed, charged, carried)
@@ -509,19 +512,15 @@ fn try_refunds(
     in_full.map(amount => Units(min(amount, 0)))
   }
 
-  changes = solve_prices(group, circle, marked, charged, start) else return :unsolved
+  prices = solve_prices(group, circle, marked, charged, start) else return :unsolved
+  changes = prices.changes
   from_circle = circles.shares_within(group, circle, changes)
   carried = circle.map(at => {
     amount_carried(group.members[at], marked[at], charged[at] + from_circle[at], refunders.has(at))
   })
 
   if circle.size > 1 and carried != in_full {
-    var members = List<Size>()
-    for at, member in circle {
-      if carried[at] != in_full[at] { members.push(member) }
-    }
-
-    return :cut_short(members)
+    return :cut_short(members_where(circle, at => carried[at] != in_full[at]))
   }
 
   proof circles.none_from_itself(group, circle, in_full)
@@ -539,7 +538,7 @@ fn try_refunds(
         or is_justified(member, marked[position], total, carried[at], changes[at], circle.size > 1))
   }
 
-  if wipes_out_invoices(group, circle, marked, changes) { return :unsolved }
+  if not prices.is_workable { return :unsolved }
   :followed(Settlement { carried, changes, is_solved: true })
 }
 
@@ -592,48 +591,134 @@ fn is_billed_for(group: Group, circle: [Size], amounts: [Units]) -> Bool {
   true
 }
 
-// Returns what each member of the circle adds to its invoices, or none if that never comes to rest.
-// `marked` has each one's passed-through costs.
+// Returns none if the circle's prices never come to rest. `marked` has each member's passed-through
+// costs.
 fn solve_prices(
   group: Group,
   circle: [Size],
   marked: Map<Size, Units>,
   charged: [i128],
   start: [Units],
+) -> Prices? {
+  proved require circles.is_circle_of(group, circle), charged.size == group.members.size
+  proved require start.size == circle.size, every member in circle { marked.has(member) }
+
+  claim if succeeds and circle.size == 1 { result is some(prices) and prices.is_workable }
+  claim if succeeds and result is some(prices) {
+    are_at_rest(group, circle, marked, charged, prices.changes)
+  }
+
+  lowest = try bring_to_rest(group, circle, marked, charged, start, :down)
+  crediting = members_where(circle, at => lowest[at] < 0)
+  may_be_wiped_out = circle.size > 1
+    and not used_up(group, circle, marked, lowest).is_empty()
+    and amplifies(group, crediting)
+  if not may_be_wiped_out { return Prices { changes: lowest, is_workable: true } }
+
+  // A member may have set those credits off by giving back what a supplier was about to charge it.
+  if bring_to_rest(group, circle, marked, charged, circles.zeros(circle), :up) is some(highest)
+      and not wipes_out_invoices(group, circle, marked, charged, highest, crediting) {
+    return Prices { changes: highest, is_workable: true }
+  }
+
+  is_workable = not wipes_out_invoices(group, circle, marked, charged, lowest, crediting)
+  Prices { changes: lowest, is_workable }
+}
+
+fn bring_to_rest(
+  group: Group,
+  circle: [Size],
+  marked: Map<Size, Units>,
+  charged: [i128],
+  start: [Units],
+  first: Way,
 ) -> List<Units>? {
   proved require circles.is_circle_of(group, circle), charged.size == group.members.size
   proved require start.size == circle.size, every member in circle { marked.has(member) }
 
   claim if succeeds and circle.size == 1 { result is not none }
-  claim if succeeds and result is some(amounts) {
-    amounts.size == circle.size and every at, member in circle {
-      total = charged[member] + circles.received_from(group, circle, amounts, member)
-      is_wanted(group.members[member], marked[member], total, amounts[at])
-    }
+  claim if succeeds and result is some(changes) {
+    are_at_rest(group, circle, marked, charged, changes)
   }
 
   circles.solve(group, circle, start, (member, from_circle) => {
     wanted_change(group.members[member], marked[member], charged[member] + from_circle)
-  })
+  }, first)
+}
+
+spec fn are_at_rest(
+  group: Group,
+  circle: [Size],
+  marked: Map<Size, Units>,
+  charged: [i128],
+  changes: [Units],
+) -> Bool {
+  changes.size == circle.size and every at, position in circle {
+    total = (charged.get(position) else 0) + circles.received_from(group, circle, changes, position)
+    group.members.get(position) is some(member)
+      and marked.get(position) is some(passed_through)
+      and is_wanted(member, passed_through, total, changes[at])
+  }
 }
 
 // Credits that feed on each other only stop when there's nothing left to credit. That would wipe
-// out a year's invoices for the sake of a small excess.
+// out a year's invoices for the sake of a small excess. The members in `amplifying` are already
+// known to make a change grow, which is slow to find out.
 fn wipes_out_invoices(
   group: Group,
   circle: [Size],
   marked: Map<Size, Units>,
+  charged: [i128],
   changes: [Units],
+  amplifying: [Size],
 ) -> Bool {
-  proved require circles.is_circle_of(group, circle)
+  proved require circles.is_circle_of(group, circle), changes.size == circle.size
 
-  var has_run_out = false
+  // A credit isn't fed if it would be as large without any going round. So here each member makes
+  // its whole credit once it has to. Until then it gives back just its own excess, or nothing if
+  // its invoices are at stake.
+  emptied = Set.of(used_up(group, circle, marked, changes))
+  charges = changes.map(change => Units(max(change, 0)))
+  from_charges = circles.shares_within(group, circle, charges)
+  var whole = Map<Size, Units>(), until_then = Map<Size, Units>()
   for at, member in circle {
-    limit = largest_credit(group.members[member], marked[member])
-    if limit > 0 and changes[at] == -limit { has_run_out = true }
+    own = wanted_change(
+      group.members[member],
+      marked[member],
+      charged[member] + from_charges[member],
+    )
+    whole[member] = changes[at]
+    until_then[member] = if emptied.has(member) { 0 } else { min(own, 0) }
   }
 
-  has_run_out and circle.size > 1 and amplifies(group, circle)
+  unfed = circles.solve(group, circle, charges, (member, from_circle) => {
+    wanted = wanted_change(group.members[member], marked[member], charged[member] + from_circle)
+    if whole[member] >= 0 or wanted == whole[member] { whole[member] } else { until_then[member] }
+  }) else charges
+
+  fed = members_where(circle, at => unfed[at] != changes[at])
+  fed.any(member => emptied.has(member)) and (fed == amplifying or amplifies(group, fed))
+}
+
+// Returns the members that credit all that they can.
+fn used_up(group: Group, circle: [Size], marked: Map<Size, Units>, changes: [Units]) -> List<Size> {
+  members_where(circle, at => {
+    changes[at] < 0
+      and changes[at] == -largest_credit(group.members[circle[at]], marked[circle[at]])
+  })
+}
+
+// Returns the members whose positions in the circle pass the test.
+fn members_where(circle: [Size], is_chosen: fn(Size) -> Bool) -> List<Size> {
+  claim every member in result { circle.has(member) }
+  claim if circle.all_distinct(member => member) { result.all_distinct(member => member) }
+
+  var members = List<Size>()
+  for at, member in circle {
+    if is_chosen(at) { members.push(member) }
+  }
+
+  members
 }
 
 fn wanted_change(member: Member, passed_through: Units, charged: i128) -> Units {
@@ -679,7 +764,8 @@ fn refund_passed_on(member: Member, books: Books) -> Units {
   Units(min(pass_through.refund_part(member, books.passed_through) + cut_off, 0))
 }
 
-// Whether a change in price can keep growing as it goes round the circle and is marked up.
+// Whether a credit can keep growing as it goes round these members. Each is at the top of its range
+// when it credits, so that's its markup.
 fn amplifies(group: Group, circle: [Size]) -> Bool {
   proved require circles.is_circle_of(group, circle)
 

@@ -78,6 +78,16 @@ awk 'BEGIN {
 expect_lines 1 '^Prices kept'
 expect_lines 100 ' 1,000\.00  balancing'
 
+# 500 such companies with 50,000 invoices, which each earn a little too much. Their credits would feed
+# on each other, whether credits or charges are worked out first.
+awk 'BEGIN {
+  for (seller = 1; seller <= 500; seller++) {
+    for (step = 0; step < 100; step++) print seller, (seller + step) % 500 + 1, 105
+  }
+}' | year 500 -600 5 | "$PROGRAM" > out
+expect_lines 1 '^Prices kept'
+expect_lines 500 ' -105\.00  balancing'
+
 # 2,000 companies that each pay 100 costs for others, billed through the parent and a sister, with
 # 200,000 recharge invoices. Everyone bears as much as it pays, so only recharges are needed.
 awk 'BEGIN {
