@@ -4,6 +4,7 @@ Platform  Holding   506.00 EUR  506.00  invoice P-1
 Hosting   Holding    40.00 EUR   40.00  balancing Hosting
 
 Waived: 2 corrections smaller than the minimum of 25.00 EUR
+Settled with the parent instead, in 1 balancing invoice
 
 Company   Range                Profit before    Margin  After others  Profit after    Margin
 Holding   parent                    4,000.00  26.6667%      23.0267%      3,454.00  23.0267%

@@ -1,6 +1,7 @@
 import ./intercompany { true_up }
 import ./random_years { any_year }
-import ./samples { amount, company, on_costs, year_of }
+import ./samples { amount, company, corrections_of, on_costs, year_of }
+import ./year { Year }
 
 test "a year that needs no corrections says so, and a missing margin is a dash" {
   expect text(true_up(year_of([], []))).lines() == [
@@ -66,4 +67,33 @@ test "one line counts the waived corrections, and gives the minimum" {
   year.minimum = amount("1000")
   expect text(true_up(year), year.minimum).lines().filter(line => line.contains("minimum"))
     == ["Waived: 1 correction smaller than the minimum of 1,000.00 EUR"]
+}
+
+// The line about waived corrections, and the next.
+fn waived_lines(year: Year) -> List<Text> {
+  lines = text(true_up(year), year.minimum).lines()
+  at = lines.find_where(line => line.starts_with("Waived")) else return []
+  lines[at..at + 2].map(line => Text(line))
+}
+
+test "the next line says that they're still billed, in balancing invoices" {
+  var year = year_of(
+    ["Hosting", "Support"].map(name => company(name, on_costs(5, 5), costs: "1010")),
+    [("Hosting", "Parent", "1050"), ("Support", "Parent", "1050")],
+  )
+  year.minimum = amount("25")
+  expect waived_lines(year) == [
+    "Waived: 2 corrections smaller than the minimum of 25.00 EUR",
+    "Settled with the parent instead, in 2 balancing invoices",
+  ]
+
+  // Support now has a balancing invoice too, but for want of any customer.
+  year.invoices.truncate(1)
+  expect corrections_of(year)
+    == ["balance Hosting>Parent 10.50 EUR", "balance Support>Parent 1060.50 EUR"]
+  expect true_up(year).waived.map(each => each.group_amount) == [amount("10.50")]
+  expect waived_lines(year) == [
+    "Waived: 1 correction smaller than the minimum of 25.00 EUR",
+    "Settled with the parent instead, in 1 balancing invoice",
+  ]
 }
