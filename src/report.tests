@@ -1,5 +1,5 @@
 import ./intercompany { true_up }
-import ./random_years { any_year }
+import ./random_years { any_year, with_minimum, with_recharges }
 import ./samples { amount, company, corrections_of, on_costs, year_of }
 import ./year { Year }
 
@@ -96,4 +96,22 @@ test "the next line says that they're still billed, in balancing invoices" {
     "Waived: 1 correction smaller than the minimum of 25.00 EUR",
     "Settled with the parent instead, in 1 balancing invoice",
   ]
+}
+
+test "it counts each seller with a waived correction whose prices didn't get it there" (seed: u64) {
+  year = with_minimum(with_recharges(any_year(seed), seed), seed)
+  outcome = true_up(year)
+  balanced = outcome.companies.count(company => {
+    prices =
+      outcome.corrections.filter(each => each.reason == :price and each.seller == company.name)
+    moved = company.after.profit.units - company.before_own.profit.units
+    outcome.waived.any(each => each.seller == company.name)
+      and moved != prices.sum(each => each.group_amount.units)
+  })
+
+  invoices = if balanced == 1 { "invoice" } else { "invoices" }
+  expect waived_lines(year).is_empty() == outcome.waived.is_empty()
+  if waived_lines(year) is [_, line] {
+    expect line == "Settled with the parent instead, in {balanced} balancing {invoices}"
+  }
 }
