@@ -110,6 +110,8 @@ The minimum
 - A customer's range is tested, and its corrections are worked out, with only what's issued to it.
 - `waived` has the corrections that were left out, in the order that they'd have had. They count in
   nobody's figures. A share of nothing isn't a correction, so it isn't among them.
+- The report counts the balancing invoices of the sellers that have a waived correction, whichever way
+  they run and whatever else is in them. The line is there whenever a correction is waived.
 - A minimum is refused if it's negative or isn't in the group's currency, even if it's 0.
 
 Passed-through costs

@@ -125,7 +125,8 @@ range is tested, and its own corrections are worked out, with only what's issued
 In [example/minimum.json](example/minimum.json), Hosting is 500 short, and its customers' shares are
 460, 24 and 16. It bills Platform the 460 and the parent 40, and the other two have nothing to
 correct. The outcome's `waived` has the 24 and the 16, which count in nobody's figures, and
-[the report](example/minimum.txt) says how many there are.
+[the report](example/minimum.txt) says how many there are, and in how many balancing invoices their
+sellers settle with the parent instead.
 
 **A smaller correction is still issued** if it's:
 - a price correction between two companies of one circle, since their prices are solved together;

@@ -49,8 +49,15 @@ fn invoices_text(ids: [Text]) -> Text {
 }
 
 fn waived_note(outcome: Outcome, minimum: Money) -> Text {
+  sellers = Set.of(outcome.waived.map(each => each.seller))
+  balances = outcome.corrections.count(each => {
+    each.reason == :balance and each.adjusted is some(company) and sellers.has(company)
+  })
+
   count = outcome.waived.size.with_noun("correction", "corrections")
+  invoices = balances.with_noun("balancing invoice", "balancing invoices")
   "Waived: {count} smaller than the minimum of {number(minimum)} {minimum.currency}\n"
+    + "Settled with the parent instead, in {invoices}\n"
 }
 
 fn recharges_table(outcome: Outcome) -> Text {

@@ -60,8 +60,9 @@ awk 'BEGIN {
 }' | year 1500 10000 5 | sed '1s/^{/{"minimum": "1.01 EUR", /' | "$PROGRAM" > out
 expect_lines 1500 ' on costs .* 5\.0000%$'
 expect_lines 1 '^Waived: 500,000 corrections'
+expect_lines 1 '^Settled with the parent instead, in 1,000 balancing invoices$'
 expect_lines 1000 ' 500\.00  balancing'
-expect_lines 0 invoice
+expect_lines 1 invoice
 
 # A chain of 100,000 companies, whose last bills the parent for the costs of them all.
 awk 'BEGIN { for (seller = 1; seller <= 100000; seller++) print seller, (seller + 1) % 100001, 1 }' \
