@@ -3,21 +3,12 @@
 ## Open questions about the spec
 Each has been decided as it says here, and the owner may want another answer.
 
-- **Is a balancing invoice issued if it's smaller than the minimum?** Yes, since its company would
-  otherwise end outside its range (rule 2). So a supplier whose only correction is waived still has
-  one small invoice, with the parent, even if the waived one was to the parent too.
-- **Is a recharge issued if it's smaller than the minimum?** Yes, since the cost would otherwise fall
-  on the wrong company, and what's due wouldn't be settled (rules 7 and 8).
-- **Is a net refund of passed-through costs followed to a customer whose credit is waived?** Only
-  what's left of it after that credit, down to nothing, as when a credit is cut short. The customer
-  would otherwise earn a markup on a refund that it never got (rule 4). The other way to keep that
-  rule is to issue the small credit.
-- **Are passed-through costs followed to a customer whose charge is waived?** Yes, as far as its
-  invoices go, since they may have been billed there and mustn't be marked up. What's beyond its
-  invoices is smaller by the waived charge, down to nothing.
-- **What of a refund that only lowers a supplier's passed-through costs?** It's netted with them, as
-  ever, so the supplier has simply billed too much. If that credit is waived, the customer marks up
-  what it overpaid, as it does for any waived credit. README.md gives this as a limit.
+- **Do cancelled invoices count when a correction's currency is chosen?** Yes, as they always have. If
+  a customer was billed in GBP, and also has invoices in USD that cancel out, its correction names them
+  all and is in the seller's currency. Its worth doesn't change beyond rounding (rule 9).
+- **Is a circle solved if a company's own excess uses up its invoices, and that credit uses up
+  another's?** Yes, since each credit would be as large if none came back. All the circle's invoices
+  may then be credited. The other answer is to keep the prices whenever a credit could go round.
 
 ## Rules that must always hold
 1. Every correction is one company's income and another's expense, of the same amount in the
@@ -69,6 +60,15 @@ Settled by the owner
 - A recharge isn't an adjustment, so it has no `adjusted` company.
 - The figures "before" show a cost as passed through even if it hasn't been recharged yet.
 - `"via": []` is the same as no `via`, so it isn't refused on a cost that's on nobody's behalf.
+- A balancing invoice is issued even if it's smaller than the minimum (rule 2), and even if the waived
+  correction was to the parent too. So is a recharge (rules 7 and 8).
+- A net refund is followed to a customer whose credit is waived only as far as it's more than that
+  credit (rule 4).
+- Passed-through costs are followed to a customer whose charge is waived, as far as its invoices go.
+  What's beyond its invoices is smaller by the waived charge, down to nothing.
+- A refund that only lowers a supplier's passed-through costs is netted with them. If the credit for it
+  is waived, the customer marks up what it overpaid.
+- The limits in REVIEWS.md stand, apart from 9 and 12, which no longer apply.
 
 Ranges
 - The ends of a range are within it. If it's too narrow to hold a whole cent, the first cent above

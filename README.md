@@ -86,6 +86,9 @@ the same with less of it passed through, and marks up the difference.
 Companies that bill each other form a circle, whose prices are solved together. If no workable prices
 are found, they keep their prices, the parent balances each of them, and the report says so.
 
+**A nearly closed circle can get corrections far larger than its invoices,** with no warning. Little
+leaves it, so a shortfall is marked up many times on its way round.
+
 **Credits that feed on each other until they use up a company's invoices leave a circle unsolved.** If
 A and B, both at 5%, bill only each other, A's excess of 12.75 would come back larger each time, until
 every invoice was credited. So A credits the parent instead. A company that makes no credit feeds
@@ -111,6 +114,12 @@ That cent stays in the figures, but nothing is shared out by it:
   make no circle.
 - A company's passed-through costs that add up to nothing in their own currency pass nothing on. The
   cent is an ordinary cost.
+
+**A buyer that's left with any amount billed, however small, may bear a whole adjustment.** If it's its
+seller's only customer, a cent is enough, even one that's left by a credit note in another currency.
+
+**A credit note to a buyer with no invoices that year falls on the other customers.** It lowers the
+seller's sales, and only those that were billed share the adjustment that makes up for it.
 
 ## Corrections that are too small to issue
 
@@ -143,6 +152,9 @@ billed is smaller by a waived charge, down to what it was billed.
 credit comes from a refund that only lowers the supplier's passed-through costs, and leaves no net
 refund.
 
+**A waived charge for a passed-through cost can still lower the customer's base.** The cost is followed
+as far as the customer's invoices go, so it earns less, though it's issued nothing.
+
 **A passed-through cost or refund can take a correction across the minimum.** That decides whether
 the rest of the correction reaches the customer, and so can change its base and its profit.
 
@@ -156,6 +168,9 @@ The first form prints the corrections and each company's margin as tables, as in
 [example/report.txt](example/report.txt). With `--json` it prints every figure, with the fields of
 [src/outcome.stet](src/outcome.stet). It exits with 1 if something is wrong with the year, 2 for a
 wrong option or a file that it can't read, and 3 if it couldn't write all its output.
+
+**A year should be run again without its corrections entered as invoices.** Nothing marks an invoice as
+a correction or a balance, so they'd count as prices, and could call for further corrections.
 
 A year is written like this:
 
