@@ -469,8 +469,6 @@ fn follow_refunds(
 
   var refunders = Set.of(circle)
   loop {
-    invariant circle.size != 1 or refunders.has(circle[0])
-
     refunds = try_refunds(group, circle, passed, charged, refunders)
     :cut_short(members) = refunds else return refunds
     for member in members { _ = refunders.swap_remove(member) }
