@@ -95,9 +95,9 @@ Corrections
   on each other would use up a company's invoices, or if its prices would have to change and its
   passed-through costs haven't come to rest. A circle never runs through the parent.
 - A circle's credits are worked out before its charges. If that uses up a company's invoices, and a
-  credit would grow as it went round the companies that credit, it gets 10,000 more rounds with
-  charges first, from the prices as billed. Those prices are taken unless their credits feed on each
-  other, and failing that the first ones are, on the same terms.
+  change could grow as it went round, it gets 10,000 more rounds with charges first, from the prices as
+  billed. Those prices are taken if they spare such a company, and otherwise the first ones are, but
+  neither if their credits feed on each other.
 - Credits feed on each other if one would grow without end as it went round their companies, marked up
   at the top of each range. A credit is left out of that if all of it follows from the charges, from
   credits that are left out, and from the own excess of suppliers whose invoices aren't used up.

@@ -349,4 +349,4 @@ A year of 2,000 companies and 500,000 invoices takes about 2 seconds and 400 MB.
 recharged costs and as many recharge invoices takes less, and one that waives 500,000 corrections takes
 about 500 MB. A circle that can't be solved is the slow case: it takes about half a minute to give up
 on 500 companies with 50,000 invoices among them. A circle is also solved again each time that a refund
-that's held back cuts another credit short, which takes 3 seconds if all 2,000 of a ring do so in turn.
+that's held back cuts another credit short, which takes about 3 seconds if all 2,000 of a ring do so in turn.

@@ -76,6 +76,15 @@ test "a circle that one charge solves is solved, though its customer first earns
   expect profits_of(year)[..2] == ["A {a_earns}", "B {b_earns}"]
 }
 
+test "that charge is chosen over crediting all of a company's invoices, which would also do" {
+  // A could credit its 10,100, and B bill it 100, which would leave A 900 to give the parent.
+  year = year_of(
+    [company("A", on_costs(0, 10), costs: "-2000"), company("B", on_costs(10, 10), costs: "1000")],
+    [("A", "B", "10000"), ("A", "Parent", "100"), ("B", "A", "1000")],
+  )
+  expect corrections_of(year) == ["price B>A 11100.00 EUR"]
+}
+
 // B has a refund that's more than its costs, and A is at exactly 5% once B has credited it.
 fn year_with_tops(a_top: Percent, b_top: Percent = 5) -> Year {
   year_of(

@@ -316,15 +316,17 @@ fn Model.prices_from(
     try @rest(circle, limit, (at, received) => { @price_change(at, carried[at], received) }, start)
 
   if circle.size > 1 { @rounds += rounds }
-  if not @use_invoices_up(circle.filter(at => changes[at] < 0), carried, changes, limit) {
-    return (changes, true)
-  }
+  if not @use_invoices_up(circle, carried, changes, limit) { return (changes, true) }
 
   charged_first = @rest(circle, limit, (at, received) => {
     @price_change(at, carried[at], received)
   }, rises_first: true)
 
-  if charged_first is some((others, more_rounds)) and not @feed(circle, carried, others, limit) {
+  if charged_first is some((others, more_rounds))
+      and circle.any(
+        at => @is_used_up(at, carried, changes[at]) != @is_used_up(at, carried, others[at])
+      )
+      and not @feed(circle, carried, others, limit) {
     @rounds += more_rounds
     return (others, true)
   }

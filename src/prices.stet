@@ -607,19 +607,20 @@ fn solve_prices(
   }
 
   lowest = try bring_to_rest(group, circle, marked, charged, start, :down)
-  crediting = members_where(circle, at => lowest[at] < 0)
-  may_be_wiped_out = circle.size > 1
-    and not used_up(group, circle, marked, lowest).is_empty()
-    and amplifies(group, crediting)
-  if not may_be_wiped_out { return Prices { changes: lowest, is_workable: true } }
+  emptied = used_up(group, circle, marked, lowest)
+  if circle.size == 1 or emptied.is_empty() { return Prices { changes: lowest, is_workable: true } }
 
-  // A member may have set those credits off by giving back what a supplier was about to charge it.
-  if bring_to_rest(group, circle, marked, charged, circles.zeros(circle), :up) is some(highest)
-      and not wipes_out_invoices(group, circle, marked, charged, highest, crediting) {
+  // Only a circle in which a change can grow has other prices, beyond rounding. There a member may
+  // have given back what a supplier was about to charge it, so charges first may spare its
+  // invoices.
+  is_workable = not wipes_out_invoices(group, circle, marked, charged, lowest)
+  if (not is_workable or amplifies(group, circle))
+      and bring_to_rest(group, circle, marked, charged, circles.zeros(circle), :up) is some(highest)
+      and used_up(group, circle, marked, highest) != emptied
+      and not wipes_out_invoices(group, circle, marked, charged, highest) {
     return Prices { changes: highest, is_workable: true }
   }
 
-  is_workable = not wipes_out_invoices(group, circle, marked, charged, lowest, crediting)
   Prices { changes: lowest, is_workable }
 }
 
@@ -660,42 +661,37 @@ spec fn are_at_rest(
 }
 
 // Credits that feed on each other only stop when there's nothing left to credit. That would wipe
-// out a year's invoices for the sake of a small excess. The members in `amplifying` are already
-// known to make a change grow, which is slow to find out.
+// out a year's invoices for the sake of a small excess.
 fn wipes_out_invoices(
   group: Group,
   circle: [Size],
   marked: Map<Size, Units>,
   charged: [i128],
   changes: [Units],
-  amplifying: [Size],
 ) -> Bool {
   proved require circles.is_circle_of(group, circle), changes.size == circle.size
 
-  // A credit isn't fed if it would be as large without any going round. So here each member makes
-  // its whole credit once it has to. Until then it gives back just its own excess, or nothing if
-  // its invoices are at stake.
   emptied = Set.of(used_up(group, circle, marked, changes))
   charges = changes.map(change => Units(max(change, 0)))
   from_charges = circles.shares_within(group, circle, charges)
-  var whole = Map<Size, Units>(), until_then = Map<Size, Units>()
-  for at, member in circle {
-    own = wanted_change(
-      group.members[member],
-      marked[member],
-      charged[member] + from_charges[member],
-    )
-    whole[member] = changes[at]
-    until_then[member] = if emptied.has(member) { 0 } else { min(own, 0) }
-  }
+  var whole = Map<Size, Units>()
+  for at, member in circle { whole[member] = changes[at] }
 
-  unfed = circles.solve(group, circle, charges, (member, from_circle) => {
-    wanted = wanted_change(group.members[member], marked[member], charged[member] + from_circle)
-    if whole[member] >= 0 or wanted == whole[member] { whole[member] } else { until_then[member] }
+  // A credit isn't fed if it would be as large without any going round. So here each member makes
+  // its whole credit once it has to. Until then it gives back just its own excess, or nothing if
+  // its invoices are at stake. If this doesn't come to rest, every credit counts as fed.
+  unfed = circles.solve(group, circle, charges, (at, from_circle) => {
+    member = group.members[at]
+    if whole[at] >= 0 or wanted_change(member, marked[at], charged[at] + from_circle) == whole[at] {
+      return whole[at]
+    }
+
+    if emptied.has(at) { return 0 }
+    min(wanted_change(member, marked[at], charged[at] + from_charges[at]), 0)
   }) else charges
 
   fed = members_where(circle, at => unfed[at] != changes[at])
-  fed.any(member => emptied.has(member)) and (fed == amplifying or amplifies(group, fed))
+  fed.any(member => emptied.has(member)) and amplifies(group, fed)
 }
 
 // Returns the members that credit all that they can.
@@ -762,8 +758,8 @@ fn refund_passed_on(member: Member, books: Books) -> Units {
   Units(min(pass_through.refund_part(member, books.passed_through) + cut_off, 0))
 }
 
-// Whether a credit can keep growing as it goes round these members. Each is at the top of its range
-// when it credits, so that's its markup.
+// Whether a change in price can keep growing as it goes round these members, and each marks it up
+// at the top of its range, as one that credits does.
 fn amplifies(group: Group, circle: [Size]) -> Bool {
   proved require circles.is_circle_of(group, circle)
 

@@ -69,7 +69,11 @@ test "a circle is solved if one company's charge or credit leaves them all withi
     year.companies[seller].costs[0].amount.units -= rng.below(sales)
   }
 
-  expect true_up(year).circles.map(circle => circle.is_solved) == [true]
+  outcome = true_up(year)
+  expect outcome.circles.map(circle => circle.is_solved) == [true]
+  if change > 0 {
+    expect outcome.corrections.all(each => each.reason == :price)
+  }
 }
 
 test "it isn't if everyone's at the top of its range, and a small excess can only go round" (
