@@ -323,8 +323,8 @@ models. One of those is exact, and covers circles that have no solution too:
 - that prices change where they should, and a company stops at the nearest edge of its range;
 - that internal customers bear just their part of an adjustment, each close to its proportion, and
   the parent the rest;
-- that a company in a circle holds a refund back just where the limits above say, and that one that's cut short
-  is smaller by exactly the amount cut off;
+- that a company in a circle holds a refund back just where the limits above say, and that one
+  that's cut short is smaller by exactly the amount cut off;
 - that where the rounds run out, a circle's companies pass on at most 0.01% of what it billed beyond
   their customers' part of what they have, and that no more goes round a circle than has to;
 - that no more passed-through cost reaches a company than it paid its suppliers, beyond rounding. This
@@ -337,8 +337,9 @@ models. One of those is exact, and covers circles that have no solution too:
   circle holds it back. This leaves out a margin on sales at a company that sells outside, or has
   credited all that it billed;
 - that costs that cancel out give the same outcome whether or not they're marked, and that invoices
-  that do make no circle and move no profit by more than rounding (rule 9). That last test leaves out
-  a minimum, refunds and nearly closed circles, where any cent can decide what happens;
+  that do, between a pair with no others, make no circle and move no profit by more than rounding
+  (rule 9). That last test leaves out a minimum, refunds and nearly closed circles, where any cent can
+  decide what happens;
 - that the order of the input changes no amount (rule 6).
 
 The tests of how far a passed-through cost or refund reaches, and of what it does to a base, use years
@@ -349,4 +350,5 @@ A year of 2,000 companies and 500,000 invoices takes about 2 seconds and 400 MB.
 recharged costs and as many recharge invoices takes less, and one that waives 500,000 corrections takes
 about 500 MB. A circle that can't be solved is the slow case: it takes about half a minute to give up
 on 500 companies with 50,000 invoices among them. A circle is also solved again each time that a refund
-that's held back cuts another credit short, which takes about 3 seconds if all 2,000 of a ring do so in turn.
+that's held back cuts another credit short, which takes about 3 seconds if that happens in turn to
+each of 2,000 companies in a ring.

@@ -1,6 +1,5 @@
 // NOTES.md and README.md written out plainly, in whole cents, for any of the random years. Unlike
 // the model in rules.tests, it knows about rounding, and about circles that can't be solved.
-import arrays
 import ./intercompany { true_up }
 import ./margins { Range }
 import ./outcome { Circle, Correction, Outcome }
@@ -352,7 +351,8 @@ fn Model.use_invoices_up(
 // The same, leaving out each credit that follows from the charges, from credits that are left out,
 // and from the own excess of suppliers whose invoices aren't used up.
 fn Model.feed(self, circle: [Int], carried: [Int; 6], changes: [Int; 6], limit: Int) -> Bool {
-  var known = arrays.map(changes, change => max(change, 0))
+  var known = [0; 6]
+  for at in circle { known[at] = max(changes[at], 0) }
   from_charges = @received(known)
   for at in circle {
     if changes[at] < 0 and not @is_used_up(at, carried, changes[at]) {
