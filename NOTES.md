@@ -1,15 +1,5 @@
 # Notes
 
-## Open questions about the spec
-Each has been decided as it says here, and the owner may want another answer.
-
-- **Do cancelled invoices count when a correction's currency is chosen?** Yes, as they always have. If
-  a customer was billed in GBP, and also has invoices in USD that cancel out, its correction names them
-  all and is in the seller's currency. Its worth doesn't change beyond rounding (rule 9).
-- **Is a circle solved if a company's own excess uses up its invoices, and that credit uses up
-  another's?** Yes, since each credit would be as large if none came back. All the circle's invoices
-  may then be credited. The other answer is to keep the prices whenever a credit could go round.
-
 ## Rules that must always hold
 1. Every correction is one company's income and another's expense, of the same amount in the
    group's currency, so the group's total profit doesn't change.
@@ -89,6 +79,8 @@ Corrections
   sales is billed or credited by the parent. A balance isn't limited by what was billed.
 - A price correction is in the currency of the invoices that it corrects, or in the seller's if they
   differ. A balancing invoice is in the currency of the company that it balances.
+- A customer's cancelled invoices count when its correction's currency is chosen, and the correction
+  names them too.
 - The amount in the group's currency is what's booked. The amount to bill is rounded from it, but
   where the invoices share a currency, a credit is never more than they add up to in it.
 - A circle isn't solved if its prices haven't come to rest in 10,000 rounds, or if credits that feed
@@ -101,6 +93,8 @@ Corrections
 - Credits feed on each other if one would grow without end as it went round their companies, marked up
   at the top of each range. A credit is left out of that if all of it follows from the charges, from
   credits that are left out, and from the own excess of suppliers whose invoices aren't used up.
+- So a circle is solved if a company's own excess uses up its invoices, and that credit uses up
+  another's, even if all the circle's invoices are then credited.
 
 The minimum
 - A price correction is waived if its amount in the group's currency, charge or credit, is smaller
