@@ -3,7 +3,7 @@
 import ./intercompany { true_up }
 import ./outcome { Circle }
 import ./samples {
-  amount, company, corrections_of, on_costs, passed_through_of, profits_of, year_of,
+  amount, company, corrections_of, marked, on_costs, passed_through_of, profits_of, year_of,
 }
 import ./year { Company, Cost, Year }
 
@@ -48,7 +48,7 @@ test "one that's left with any amount billed bears it all" {
 
 test "a buyer whose invoices were all cancelled gets no passed-through costs" {
   var year = hosting_billed(three_amounts)
-  year.companies[0].costs[1].amount = amount(each("500", "-500"))
+  year.companies[0].costs[marked].amount = amount(each("500", "-500"))
   expect passed_through_of(year)[2] == "Platform 0.00"
 }
 

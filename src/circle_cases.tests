@@ -2,7 +2,7 @@
 import ./intercompany { true_up }
 import ./margins { Percent }
 import ./samples {
-  amount, company, corrections_of, on_costs, passed_through_of, profits_of, year_of,
+  amount, company, corrections_of, on_costs, ordinary, passed_through_of, profits_of, year_of,
 }
 import ./year { Invoice, Year }
 
@@ -124,8 +124,8 @@ test "nor does it if the refund is passed through" {
 test "nor does that of a company whose invoices are used up before its own credit comes back" {
   // A earns 210 too much, and B's part of that leaves it no base. Only then does A owe 52.50 more.
   var year = year_with_tops(5, each(5, 50))
-  year.companies[0].costs[0].amount = amount("750")
-  year.companies[1].costs[0].amount = amount("-800")
+  year.companies[0].costs[ordinary].amount = amount("750")
+  year.companies[1].costs[ordinary].amount = amount("-800")
   expect is_solved(year)
   expect corrections_of(year) == [
     "price A>B -225.00 EUR",

@@ -1,7 +1,7 @@
 // Worked cases of corrections that are too small to issue.
 import ./intercompany { true_up }
 import ./outcome { Circle, Correction }
-import ./samples { amount, company, on_costs, on_sales, year_of }
+import ./samples { amount, company, on_costs, on_sales, passed_through_of, profits_of, year_of }
 import ./year { Cost, Invoice, Year }
 
 // Positions in the year's companies. The first three are also those of Hosting's invoices to them.
@@ -11,23 +11,25 @@ const training = 2
 const hosting = 3
 
 // Hosting is 500 short of its range, and its customers' shares of that are 460, 24 and 16.
-fn plain_year() -> Year {
+fn year_with_small_shares() -> Year {
   companies = [
     company("Platform", on_costs(10, 10)),
     company("Support", on_costs(10, 10)),
     company("Training", on_costs(10, 10)),
     company("Hosting", on_costs(5, 5), costs: "10000"),
   ]
-  var year = year_of(companies, [
-    ("Hosting", "Platform", "9200"),
-    ("Hosting", "Support", "480"),
-    ("Hosting", "Training", "320"),
-    ("Platform", "Holding", "10120"),
-    ("Support", "Holding", "528"),
-    ("Training", "Holding", "352"),
-  ])
-  year.parent = "Holding"
-  year.companies[4].name = "Holding"
+  var year = year_of(
+    companies,
+    [
+      ("Hosting", "Platform", "9200"),
+      ("Hosting", "Support", "480"),
+      ("Hosting", "Training", "320"),
+      ("Platform", "Holding", "10120"),
+      ("Support", "Holding", "528"),
+      ("Training", "Holding", "352"),
+    ],
+    parent: "Holding",
+  )
   year.minimum = amount("25")
   year
 }
@@ -40,11 +42,6 @@ fn issued_in(year: Year) -> List<Text> { describe(true_up(year).corrections) }
 
 fn waived_in(year: Year) -> List<Text> { describe(true_up(year).waived) }
 
-// Those of Hosting, Platform, Support and Training.
-fn profits_of(year: Year) -> List<Text> {
-  true_up(year).companies[1..].map(each => each.after.profit.number())
-}
-
 fn expect_two_small_charges_to_be_waived(year: Year) {
   expect issued_in(year) == [
     "price Hosting>Platform 460.00",
@@ -52,15 +49,16 @@ fn expect_two_small_charges_to_be_waived(year: Year) {
     "balance Hosting>Holding 40.00",
   ]
   expect waived_in(year) == ["price Hosting>Support 24.00", "price Hosting>Training 16.00"]
-  expect profits_of(year) == ["500.00", "966.00", "48.00", "32.00"]
+  expect profits_of(year)[1..]
+    == ["Hosting 500.00", "Platform 966.00", "Support 48.00", "Training 32.00"]
 }
 
 test "small charges are waived, their customers are left alone, and the parent balances them" {
-  expect_two_small_charges_to_be_waived(plain_year())
+  expect_two_small_charges_to_be_waived(year_with_small_shares())
 }
 
 test "one of exactly the minimum is issued, and one balance covers outside sales too" {
-  var year = plain_year()
+  var year = year_with_small_shares()
   year.minimum = amount("24")
   year.companies[hosting] = company("Hosting", on_costs(5, 5), costs: "20000", sales: "10000")
   expect issued_in(year) == [
@@ -71,11 +69,12 @@ test "one of exactly the minimum is issued, and one balance covers outside sales
     "balance Hosting>Holding 516.00",
   ]
   expect waived_in(year) == ["price Hosting>Training 16.00"]
-  expect profits_of(year) == ["1000.00", "966.00", "50.40", "32.00"]
+  expect profits_of(year)[1..]
+    == ["Hosting 1000.00", "Platform 966.00", "Support 50.40", "Training 32.00"]
 }
 
 test "small credits are waived too" {
-  var year = plain_year()
+  var year = year_with_small_shares()
   year.companies[hosting] = company("Hosting", on_costs(25, 25), costs: "7600")
   expect issued_in(year) == [
     "price Hosting>Platform -460.00",
@@ -83,11 +82,12 @@ test "small credits are waived too" {
     "balance Hosting>Holding -40.00",
   ]
   expect waived_in(year) == ["price Hosting>Support -24.00", "price Hosting>Training -16.00"]
-  expect profits_of(year) == ["1900.00", "874.00", "48.00", "32.00"]
+  expect profits_of(year)[1..]
+    == ["Hosting 1900.00", "Platform 874.00", "Support 48.00", "Training 32.00"]
 }
 
 test "the amount in the group's currency decides, and a waived correction has every field" {
-  var year = plain_year()
+  var year = year_with_small_shares()
   year.invoices[support].amount = amount("600 USD")
   expect_two_small_charges_to_be_waived(year)
   expect true_up(year).waived[0] == Correction {
@@ -102,7 +102,7 @@ test "the amount in the group's currency decides, and a waived correction has ev
 }
 
 test "a margin on sales is balanced on the sales that the issued corrections leave" {
-  var year = plain_year()
+  var year = year_with_small_shares()
   year.companies[hosting] = company("Hosting", on_sales(20, 20), costs: "8400")
   expect issued_in(year) == [
     "price Hosting>Platform 460.00",
@@ -116,18 +116,19 @@ test "a margin on sales is balanced on the sales that the issued corrections lea
 }
 
 test "the parent balances all of an adjustment whose shares are all waived" {
-  year = Year { ..plain_year(), minimum: amount("480") }
+  year = Year { ..year_with_small_shares(), minimum: amount("480") }
   expect issued_in(year) == ["balance Hosting>Holding 500.00"]
   expect waived_in(year) == [
     "price Hosting>Platform 460.00",
     "price Hosting>Support 24.00",
     "price Hosting>Training 16.00",
   ]
-  expect profits_of(year) == ["500.00", "920.00", "48.00", "32.00"]
+  expect profits_of(year)[1..]
+    == ["Hosting 500.00", "Platform 920.00", "Support 48.00", "Training 32.00"]
 }
 
 test "a small correction is issued within a circle, and waived outside it" {
-  var year = plain_year()
+  var year = year_with_small_shares()
   year.companies[hosting] = company("Hosting", on_costs(5, 5), costs: "9880")
   year.invoices[3].amount = amount("10000")
   year.invoices.push(Invoice {
@@ -145,11 +146,16 @@ test "a small correction is issued within a circle, and waived outside it" {
     "balance Hosting>Holding 40.51",
   ]
   expect waived_in(year) == ["price Hosting>Support 24.31", "price Hosting>Training 16.20"]
-  expect profits_of(year) == ["500.31", "966.59", "48.00", "32.00"]
+  expect profits_of(year)[1..]
+    == ["Hosting 500.31", "Platform 966.59", "Support 48.00", "Training 32.00"]
 }
 
 test "nothing is waived with a minimum of 0, or none" {
-  year = Year { ..plain_year(), minimum: if each(false, true) { amount("0") } else { none } }
+  year = Year {
+    ..year_with_small_shares(),
+    minimum: if each(false, true) { amount("0") } else { none },
+  }
+
   expect issued_in(year) == [
     "price Hosting>Platform 460.00",
     "price Hosting>Support 24.00",
@@ -162,7 +168,7 @@ test "nothing is waived with a minimum of 0, or none" {
 }
 
 test "a small balance is still issued, or its company would end outside its range" {
-  var year = Year { ..plain_year(), minimum: amount("20") }
+  var year = Year { ..year_with_small_shares(), minimum: amount("20") }
   expect waived_in(year) == ["price Hosting>Training 16.00"]
   expect issued_in(year).last() == "balance Hosting>Holding 16.00"
 
@@ -171,30 +177,28 @@ test "a small balance is still issued, or its company would end outside its rang
   year.invoices[5].amount = amount("369.59")
   expect waived_in(year) == ["price Training>Holding 0.01"]
   expect issued_in(year).last() == "balance Training>Holding 0.01"
-  expect profits_of(year) == ["500.00", "966.00", "50.40", "33.60"]
+  expect profits_of(year)[1..]
+    == ["Hosting 500.00", "Platform 966.00", "Support 50.40", "Training 33.60"]
 }
 
 test "so is a small recharge, or the cost would fall on its payer" {
-  var year = plain_year()
+  var year = year_with_small_shares()
   cost = Cost { amount: amount("3"), on_behalf_of: "Holding", via: ["Training"] }
   year.companies[platform].costs.push(cost)
   expect issued_in(year)
     == ["recharge Platform>Training 3.00", "recharge Training>Holding 3.00"]
-      + issued_in(plain_year())
-  expect waived_in(year) == waived_in(plain_year())
-  expect profits_of(year) == profits_of(plain_year())
+      + issued_in(year_with_small_shares())
+  expect waived_in(year) == waived_in(year_with_small_shares())
+
+  // Holding bears the cost, and nobody else's profit moves.
+  expect profits_of(year)[1..] == profits_of(year_with_small_shares())[1..]
 }
 
 // Hosting's other costs are `costs`, so at 5% it has to bill 1.05 times those, and `passed`.
 fn year_with_passed_through(costs: Str, passed: Str) -> Year {
-  var year = plain_year()
+  var year = year_with_small_shares()
   year.companies[hosting] = company("Hosting", on_costs(5, 5), costs, passed: passed)
   year
-}
-
-// Those of Platform, Support and Training.
-fn passed_through_of(year: Year) -> List<Text> {
-  true_up(year).companies[2..].map(each => each.after.passed_through.number())
 }
 
 test "a customer earns no markup on a refund whose credit is waived" {
@@ -206,36 +210,40 @@ test "a customer earns no markup on a refund whose credit is waived" {
     "balance Hosting>Holding -40.00",
   ]
   expect waived_in(year) == ["price Hosting>Support -24.00", "price Hosting>Training -16.00"]
-  expect passed_through_of(year) == ["-460.00", "0.00", "0.00"]
-  expect profits_of(year) == ["2000.00", "920.00", "48.00", "32.00"]
+  expect passed_through_of(year)[2..] == ["Platform -460.00", "Support 0.00", "Training 0.00"]
+  expect profits_of(year)[1..]
+    == ["Hosting 2000.00", "Platform 920.00", "Support 48.00", "Training 32.00"]
 }
 
 test "a refund is followed as far as it paid for a rise in price" {
   // Hosting's other costs leave it 500 short.
-  (refund, followed) = each(("-750", "-690.00 -24.00 -16.00"), ("-250", "-230.00 -12.00 -8.00"))
+  (refund, followed) = each(
+    ("-750", "Platform -690.00, Support -24.00, Training -16.00"),
+    ("-250", "Platform -230.00, Support -12.00, Training -8.00"),
+  )
   var year = year_with_passed_through("10000", refund)
   year.minimum = amount("12.01")
   expect waived_in(year).count(each => each.starts_with("price Hosting")) == 2
-  expect passed_through_of(year).join(" ") == followed
+  expect passed_through_of(year)[2..].join(", ") == followed
 }
 
 test "costs that the invoices can carry are followed in full, whatever is waived" {
   (costs, waived) = each(("9000", "21.60"), ("8200", "-18.72"))
   year = year_with_passed_through(costs, "1000")
   expect waived_in(year)[0] == "price Hosting>Support {waived}"
-  expect passed_through_of(year) == ["920.00", "48.00", "32.00"]
-  expect profits_of(year)[2..] == ["43.20", "28.80"]
+  expect passed_through_of(year)[2..] == ["Platform 920.00", "Support 48.00", "Training 32.00"]
+  expect profits_of(year)[3..] == ["Support 43.20", "Training 28.80"]
 }
 
 test "a waived charge passes through no more than the customer paid" {
   year = year_with_passed_through("0", "10500")
   expect waived_in(year) == ["price Hosting>Support 24.00", "price Hosting>Training 16.00"]
-  expect passed_through_of(year) == ["9660.00", "480.00", "320.00"]
+  expect passed_through_of(year)[2..] == ["Platform 9660.00", "Support 480.00", "Training 320.00"]
 }
 
 test "a refund that isn't followed to a customer doesn't reach that one's customers either" {
   var year = year_with_passed_through("8000", "-500")
   year.companies[hosting].range = on_costs(25, 25)
   year.invoices[4].buyer = "Training"
-  expect passed_through_of(year) == ["-460.00", "0.00", "0.00"]
+  expect passed_through_of(year)[2..] == ["Platform -460.00", "Support 0.00", "Training 0.00"]
 }

@@ -1,5 +1,5 @@
 // Short ways to write a year in a test, and to read its outcome. The group's currency is EUR, and
-// its parent is Parent.
+// its parent is Parent unless a test names another.
 import ./intercompany { true_up }
 import ./margins { Percent, Range }
 import ./money { Money }
@@ -13,6 +13,10 @@ pub fn amount(text: Str) -> Money {
 pub fn on_costs(low: Percent, high: Percent) -> Range { Range { on: :costs, low, high } }
 
 pub fn on_sales(low: Percent, high: Percent) -> Range { Range { on: :sales, low, high } }
+
+// Where a company's two costs are in its `costs`, both here and in the random years.
+pub const ordinary = 0
+pub const marked = 1  // This one is passed through.
 
 pub fn company(
   name: Str,
@@ -31,17 +35,15 @@ pub fn company(
 
 // Each invoice is a seller, a buyer and an amount, and they're numbered from 1. A parent with no
 // sales or costs is added, unless there is one.
-pub fn year_of(companies: [Company], invoices: [(Str, Str, Str)]) -> Year {
+pub fn year_of(companies: [Company], invoices: [(Str, Str, Str)], parent: Str = "Parent") -> Year {
   var year = Year {
     currency: "EUR",
-    parent: "Parent",
+    parent,
     rates: Map.of_pairs([("USD", 0.8), ("JPY", 0.006)]),
     companies,
   }
 
-  if not companies.any(each => each.name == "Parent") {
-    year.companies.push(company("Parent", none))
-  }
+  if not companies.any(each => each.name == parent) { year.companies.push(company(parent, none)) }
 
   for at, (seller, buyer, billed) in invoices {
     year.invoices.push(Invoice { id: "{at + 1}", seller, buyer, amount: amount(billed) })
@@ -54,6 +56,7 @@ pub fn corrections_of(year: Year) -> List<Text> {
   true_up(year).corrections.map(each => "{each.reason} {each.seller}>{each.buyer} {each.amount}")
 }
 
+// These two give every company's final figure, in order of their names.
 pub fn profits_of(year: Year) -> List<Text> {
   true_up(year).companies.map(each => "{each.name} {each.after.profit.number()}")
 }
