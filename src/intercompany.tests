@@ -1,11 +1,9 @@
 import ./outcome { Circle }
 import ./samples {
-  amount, company, corrections_of, on_costs, on_sales, passed_through_of, profits_of, year_of,
+  amount, company, corrections_of, cost_plus, on_costs, on_sales, passed_through_of, profits_of,
+  year_of,
 }
 import ./year { Company }
-import ./margins
-
-const cost_plus = on_costs(5, 10)
 
 test "a company within its range is left alone" {
   billed = each("1050", "1075", "1100")
@@ -104,110 +102,6 @@ test "a parent by itself needs no corrections" { expect corrections_of(year_of([
 test "an adjustment that overflows is refused" {
   year = year_of([company("A", cost_plus, costs: "1e16")], [("A", "Parent", "1")])
   expect true_up(year) fails money.TooLarge {}
-}
-
-test "companies that bill each other are solved together" {
-  // Their sales have to be a = 1.1 (1000 + b / 5) and b = 1.1 (2000 + a / 2), so a = 1584 / 0.879
-  // = 1802.048 and b = 3191.126. In whole cents their costs are 1638.23 and 2901.03, and 10% on top
-  // of those is rounded up, so as not to fall short of the range.
-  exact = on_costs(10, 10)
-  year = year_of(
-    [company("A", exact, costs: "1000"), company("B", exact, costs: "2000")],
-    [("A", "B", "500"), ("A", "Parent", "500"), ("B", "A", "400"), ("B", "Parent", "1600")],
-  )
-  outcome = true_up(year)
-  expect outcome.circles == [Circle { companies: ["A", "B"], is_solved: true }]
-  expect outcome.corrections.all(each => each.reason == :price)
-  expect outcome.companies.map(each => each.after.sales.number()) == ["1802.06", "3191.14", "0.00"]
-}
-
-test "a circle waits for its suppliers, and its customers wait for it" {
-  year = year_of(["A", "B", "C", "D"].map(name => company(name, cost_plus, costs: "100")), [
-    ("D", "C", "100"),
-    ("C", "B", "100"),
-    ("B", "C", "10"),
-    ("B", "A", "100"),
-    ("A", "Parent", "100"),
-  ])
-  expect true_up(year).corrections.map(each => each.seller) == ["D", "B", "B", "C", "A"]
-}
-
-test "a company that the rest of its circle brings within range isn't adjusted" {
-  // B earns 12.5% until A's correction reaches it.
-  year = year_of(
-    [company("A", cost_plus, costs: "900"), company("B", cost_plus, costs: "1100")],
-    [("A", "B", "500"), ("A", "Parent", "400"), ("B", "A", "100"), ("B", "Parent", "1700")],
-  )
-  expect corrections_of(year) == ["price A>B 83.33 EUR", "price A>Parent 66.67 EUR"]
-}
-
-// Two companies that have no internal customers but each other, and bill each other 1000.
-fn closed_circle(range: margins.Range, a_costs: Str, b_costs: Str, sales: Str = "0") -> Year {
-  year_of(
-    [
-      company("A", range, costs: a_costs, sales: sales),
-      company("B", range, costs: b_costs, sales: sales),
-    ],
-    [("A", "B", "1000"), ("B", "A", "1000")],
-  )
-}
-
-test "in a closed circle, a company with room absorbs the other's correction" {
-  expect corrections_of(closed_circle(cost_plus, "-20", "-90")) == ["price A>B 29.00 EUR"]
-}
-
-test "if prices in a circle would rise or fall without end, the parent balances it instead" {
-  (range, costs, sales, balance) = each(
-    (cost_plus, "0", "0", "50.00"),
-    (cost_plus, "-100", "0", "-10.00"),
-    (on_costs(0, 0), "0.01", "0", "0.01"),
-    (on_costs(0, 0), "-0.01", "0", "-0.01"),
-    // Too little is sold outside to make up for the markup.
-    (cost_plus, "0", "10", "40.00"),
-    (cost_plus, "-100", "10", "-20.00"),
-  )
-  year = closed_circle(range, costs, costs, sales)
-  expect true_up(year).circles == [Circle { companies: ["A", "B"], is_solved: false }]
-  expect corrections_of(year)
-    == ["balance A>Parent {balance} EUR", "balance B>Parent {balance} EUR"]
-}
-
-test "a closed circle is solved if enough of each change falls on outside sales" {
-  // Each bears half of its gap of 100 + 1.05 x, so x = 50 / 0.475.
-  expect corrections_of(closed_circle(cost_plus, "1000", "1000", sales: "1000")) == [
-    "price A>B 105.27 EUR",
-    "price B>A 105.27 EUR",
-    "balance A>Parent 105.27 EUR",
-    "balance B>Parent 105.27 EUR",
-  ]
-}
-
-test "a circle is still solved if one member's own excess uses up its invoices" {
-  year = year_of(
-    [company("A", cost_plus, costs: "-500"), company("B", cost_plus, costs: "1000")],
-    [("A", "B", "50"), ("B", "A", "100"), ("B", "Parent", "980")],
-  )
-  expect corrections_of(year) == ["price A>B -50.00 EUR", "balance A>Parent -400.00 EUR"]
-}
-
-test "so is a closed one, if outside sales keep its credits from feeding on each other" {
-  // With A's invoice credited in full, B's costs are 1000, so it's 900 over its range.
-  expect corrections_of(closed_circle(cost_plus, "-2000", "1000", sales: "1000")) == [
-    "price A>B -1000.00 EUR",
-    "price B>A -450.00 EUR",
-    "balance A>Parent -2450.00 EUR",
-    "balance B>Parent -450.00 EUR",
-  ]
-}
-
-test "a circle that returns 99.5% of each change is solved, even for huge amounts" {
-  at_cost = on_costs(0, 0)
-  year = year_of(
-    [company("A", at_cost, costs: "1e13"), company("B", at_cost)],
-    [("A", "B", "1000"), ("B", "A", "995"), ("B", "Parent", "5")],
-  )
-  expect true_up(year).circles[0].is_solved
-  expect profits_of(year) == ["A 0.00", "B 0.00", "Parent -10000000000000.00"]
 }
 
 test "a passed-through cost earns no markup down the chain, even if it's over budget" {
@@ -353,19 +247,6 @@ test "the amounts fall for all of 10,000 rounds, and then stay where they are" {
   expect passed_through_of(year)[..2] == ["A 949.99", "B 950.00"]
 }
 
-test "a long ring is solved, whichever way its names run" {
-  step = each(1, 199)
-  names = List.filled_by(200, at => "C{(at * step % 200).zero_pad(3)}")
-  var invoices = List<(Str, Str, Str)>()
-  for at, name in names { invoices.push((name, names[(at + 1) % 200], "1000")) }
-  invoices.push((names[0], "Parent", "100"))
-
-  outcome =
-    true_up(year_of(names.map(name => company(name, on_costs(0, 0), costs: "10")), invoices))
-  expect outcome.circles.map(circle => circle.is_solved) == [true]
-  expect outcome.corrections.all(each => each.reason == :price)
-}
-
 const hosting_range = on_costs(5, 8)
 const platform_range = on_costs(10, 14)
 const shop_range = on_sales(2, 4)
@@ -479,214 +360,4 @@ test "a whole price change may be too large to book, if the customers' part isn'
     [("A", "Parent", "1e12")],
   )
   expect corrections_of(year)[0] == "price A>Parent 99000000000000.00 EUR"
-}
-
-// With no refund, these are at exactly 5% and 10%, and Platform earns 205.
-fn year_with_refund(
-  refund: Str,
-  costs: Str = "1000",
-  sales: Str = "0",
-  to_platform: Str = "1050",
-  to_parent: Str = "4255",
-) -> Year {
-  year_of(
-    [
-      company("Hosting", on_costs(5, 5), costs: costs, sales: sales, passed: refund),
-      company("Platform", on_costs(10, 10), costs: "1000", passed: "2000"),
-    ],
-    [("Hosting", "Platform", to_platform), ("Platform", "Parent", to_parent)],
-  )
-}
-
-test "a refund of passed-through costs leaves a customer's margin alone" {
-  expect corrections_of(year_with_refund("0")) == []
-
-  year = year_with_refund("-500")
-  expect profits_of(year) == ["Hosting 50.00", "Parent -3755.00", "Platform 205.00"]
-  expect corrections_of(year)
-    == ["price Hosting>Platform -500.00 EUR", "price Platform>Parent -500.00 EUR"]
-  expect passed_through_of(year)[2] == "Platform 1500.00"
-}
-
-test "so does one that was already credited during the year" {
-  year = year_with_refund("-500", to_platform: "550", to_parent: "3755")
-  expect corrections_of(year) == []
-  expect (passed_through_of(year)[2], profits_of(year)[2])
-    == ("Platform 1500.00", "Platform 205.00")
-}
-
-test "a refund is followed only as far as it can be credited" {
-  year = year_with_refund("-2000")
-  expect corrections_of(year) == [
-    "price Hosting>Platform -1050.00 EUR",
-    "price Platform>Parent -1050.00 EUR",
-    "balance Hosting>Parent -950.00 EUR",
-  ]
-  expect (passed_through_of(year)[2], profits_of(year)[2]) == ("Platform 950.00", "Platform 205.00")
-}
-
-test "what's cut off a credit comes off the refund first, down to nothing" {
-  (costs, to_parent, balance, passed, profit) = each(
-    ("100", "-1144.50", "-395.00", "1895.00", "110.50"),
-    ("-100", "-1155.00", "-600.00", "2000.00", "100.00"),
-  )
-  year = year_with_refund("-500", costs: costs)
-  expect corrections_of(year) == [
-    "price Hosting>Platform -1050.00 EUR",
-    "price Platform>Parent {to_parent} EUR",
-    "balance Hosting>Parent {balance} EUR",
-  ]
-  expect passed_through_of(year)[2] == "Platform {passed}"
-  expect profits_of(year)[2] == "Platform {profit}"
-  expect profits_of(year_with_refund("0", costs: costs))[2] == "Platform {profit}"
-}
-
-test "a refund is spread over outside sales too, and half a cent goes away from zero" {
-  refund = each("-500", "-499.99")
-  year = year_with_refund(refund, costs: "2000", sales: "1050")
-  expect corrections_of(year) == [
-    "price Hosting>Platform -250.00 EUR",
-    "price Platform>Parent -250.00 EUR",
-    "balance Hosting>Parent {if refund == "-500" { "-250.00" } else { "-249.99" }} EUR",
-  ]
-  expect (passed_through_of(year)[2], profits_of(year)[2])
-    == ("Platform 1750.00", "Platform 205.00")
-}
-
-test "it's followed down a chain, and takes passed-through costs below nothing" {
-  exact = on_costs(10, 10)
-  year = year_of(
-    [company("A", exact, costs: "1000", passed: "-500"), company("B", exact), company("C", exact)],
-    [("A", "B", "1100"), ("B", "C", "1210"), ("C", "Parent", "1331")],
-  )
-  expect passed_through_of(year) == ["A -500.00", "B -500.00", "C -500.00", "Parent 0.00"]
-  expect profits_of(year) == ["A 100.00", "B 110.00", "C 121.00", "Parent -831.00"]
-}
-
-test "a margin on sales leaves out the whole refund, even what couldn't be credited" {
-  // A's base is its sales of nothing less the refund. B's is still the 125 for A's own work.
-  year = year_of(
-    [company("A", on_sales(20, 20), costs: "100", passed: "-500"), company("B", on_costs(10, 10))],
-    [("A", "B", "125"), ("B", "Parent", "137.50")],
-  )
-  expect passed_through_of(year) == ["A -500.00", "B -125.00", "Parent 0.00"]
-  expect profits_of(year) == ["A 100.00", "B 12.50", "Parent 287.50"]
-}
-
-test "the parent passes on no refund" {
-  year = year_of(
-    [company("A", cost_plus), company("Parent", none, passed: "-60")],
-    [("Parent", "A", "100"), ("A", "Parent", "105")],
-  )
-  expect passed_through_of(year) == ["A 0.00", "Parent -60.00"]
-}
-
-// With no refund, both are at exactly 10%: A earns 144 and B earns 200.
-fn circle_with_refund(
-  refund: Str,
-  a_to_b: Str = "1584",
-  b_to: (Str, Str) = ("440", "1760"),
-) -> Year {
-  exact = on_costs(10, 10)
-  year_of(
-    [company("A", exact, costs: "1000", passed: refund), company("B", exact, costs: "416")],
-    [("A", "B", a_to_b), ("B", "A", b_to.0), ("B", "Parent", b_to.1)],
-  )
-}
-
-test "a refund is followed round a circle" {
-  expect corrections_of(circle_with_refund("0")) == []
-
-  year = circle_with_refund("-400")
-  expect profits_of(year) == ["A 144.00", "B 200.00", "Parent -1360.00"]
-  expect true_up(year).circles == [Circle { companies: ["A", "B"], is_solved: true }]
-  expect corrections_of(year)
-    == ["price A>B -500.00 EUR", "price B>Parent -400.00 EUR", "price B>A -100.00 EUR"]
-  expect passed_through_of(year) == ["A -500.00", "B -500.00", "Parent 0.00"]
-}
-
-test "even if that circle needs no corrections" {
-  year = circle_with_refund("-400", a_to_b: "1084", b_to: ("340", "1360"))
-  expect corrections_of(year) == []
-  expect passed_through_of(year) == ["A -500.00", "B -500.00", "Parent 0.00"]
-}
-
-test "a company in a circle passes on no refund if its credit would be cut short, by even a cent" {
-  // 1267.20 comes to 1584 with what comes back, and that's all that A billed.
-  expect passed_through_of(circle_with_refund("-1267.20"))
-    == ["A -1584.00", "B -1584.00", "Parent 0.00"]
-
-  year = circle_with_refund("-1267.22")
-  expect passed_through_of(year) == ["A -1267.22", "B 0.00", "Parent 0.00"]
-  expect true_up(year).circles == [Circle { companies: ["A", "B"], is_solved: true }]
-  expect profits_of(year) == ["A 109.16", "B 41.60", "Parent -299.54"]
-}
-
-test "a credit that has no refund in it doesn't stop one" {
-  // B's credit stops at the passed-through costs in its invoices, which A's refund has lowered.
-  exact = on_costs(10, 10)
-  year = year_of(
-    [
-      company("A", exact, costs: "1000", passed: "-400"),
-      company("B", exact, costs: "-5000", passed: "800"),
-    ],
-    [("A", "B", "1584"), ("B", "A", "440"), ("B", "Parent", "1760")],
-  )
-  expect passed_through_of(year) == ["A -300.00", "B 500.00", "Parent 0.00"]
-  expect corrections_of(year).last() == "balance B>Parent -3900.00 EUR"
-}
-
-test "a circle that keeps its prices passes on no refund, though one still reaches it" {
-  year = year_of(
-    [
-      company("A", cost_plus, costs: "100"),
-      company("B", cost_plus, costs: "200"),
-      company("C", cost_plus, costs: "500"),
-      company("S", on_costs(0, 0), costs: "100", passed: "-40"),
-    ],
-    [
-      ("S", "A", "100"),
-      ("A", "B", "1000"),
-      ("B", "A", "980"),
-      ("B", "C", "20"),
-      ("C", "Parent", "550"),
-    ],
-  )
-  expect true_up(year).circles == [Circle { companies: ["A", "B"], is_solved: false }]
-  expect passed_through_of(year) == ["A -40.00", "B 0.00", "C 0.00", "Parent 0.00", "S -40.00"]
-}
-
-test "a circle that a refund can never leave keeps its prices, as it does for a cost" {
-  // B has room for a credit from A, but would earn less for it.
-  year = year_of(
-    [company("A", cost_plus, costs: "-80", passed: "-40"), company("B", cost_plus, costs: "-50")],
-    [("A", "B", "1000"), ("B", "A", "1000")],
-  )
-  expect true_up(year).circles == [Circle { companies: ["A", "B"], is_solved: false }]
-  expect corrections_of(year) == ["balance A>Parent -28.00 EUR"]
-  expect passed_through_of(year)[1] == "B 0.00"
-}
-
-test "a refund is followed if it cancels a cost that would never have come to rest" {
-  // Half of A's refund goes to B. B's cost could otherwise only leave B and C by a cent in 1000.
-  wide = on_costs(-50, 50)
-  year = year_of(
-    [
-      company("A", wide, costs: "2000", sales: "500", passed: "-1000"),
-      company("B", wide, passed: "500"),
-      company("C", wide),
-    ],
-    [("A", "B", "500"), ("B", "C", "1500"), ("C", "B", "1000"), ("C", "A", "0.01")],
-  )
-  expect true_up(year).circles == [Circle { companies: ["A", "B", "C"], is_solved: true }]
-  expect passed_through_of(year) == ["A -1000.00", "B 0.00", "C 0.00", "Parent 0.00"]
-}
-
-test "a refund that a circle's own costs make up for isn't one" {
-  // B's cost ends at A, where the refund cancels it.
-  year = year_of(
-    [company("A", cost_plus, passed: "-100"), company("B", cost_plus, passed: "100")],
-    [("A", "B", "1000"), ("B", "A", "1000")],
-  )
-  expect passed_through_of(year) == ["A 0.00", "B 100.00", "Parent 0.00"]
 }

@@ -14,6 +14,8 @@ pub fn on_costs(low: Percent, high: Percent) -> Range { Range { on: :costs, low,
 
 pub fn on_sales(low: Percent, high: Percent) -> Range { Range { on: :sales, low, high } }
 
+pub const cost_plus = on_costs(5, 10)
+
 // Where a company's two costs are in its `costs`, both here and in the random years.
 pub const ordinary = 0
 pub const marked = 1  // This one is passed through.
@@ -63,4 +65,10 @@ pub fn profits_of(year: Year) -> List<Text> {
 
 pub fn passed_through_of(year: Year) -> List<Text> {
   true_up(year).companies.map(each => "{each.name} {each.after.passed_through.number()}")
+}
+
+// Whether the year's one circle is solved.
+pub fn is_solved(year: Year) -> Bool {
+  [circle] = true_up(year).circles else panic("the year has one circle")
+  circle.is_solved
 }

@@ -1,11 +1,11 @@
 // Invoices and costs that cancel out in their own currency, but leave a cent once they're
 // converted.
-import ./intercompany { true_up }
-import ./outcome { Circle }
-import ./samples {
+import ../intercompany { true_up }
+import ../outcome { Circle }
+import ../samples {
   amount, company, corrections_of, marked, on_costs, passed_through_of, profits_of, year_of,
 }
-import ./year { Company, Cost, Year }
+import ../year { Company, Cost, Year }
 
 // These are worth 920.05, 920.05 and -1840.09 EUR.
 const three_amounts: List<Text> = ["1000.05 USD", "1000.05 USD", "-2000.10 USD"]

@@ -1,10 +1,10 @@
 // Worked cases of recharges.
-import ./intercompany { true_up }
-import ./outcome { Correction }
-import ./samples {
+import ../intercompany { true_up }
+import ../outcome { Correction }
+import ../samples {
   amount, company, corrections_of, on_costs, ordinary, passed_through_of, profits_of, year_of,
 }
-import ./year { Cost, Invoice, Problem, Year }
+import ../year { Cost, Invoice, Problem, Year }
 
 // Positions in the year's companies.
 const hosting = 0

@@ -1,8 +1,8 @@
 // Worked cases of corrections that are too small to issue.
-import ./intercompany { true_up }
-import ./outcome { Circle, Correction }
-import ./samples { amount, company, on_costs, on_sales, passed_through_of, profits_of, year_of }
-import ./year { Cost, Invoice, Year }
+import ../intercompany { true_up }
+import ../outcome { Circle, Correction }
+import ../samples { amount, company, on_costs, on_sales, passed_through_of, profits_of, year_of }
+import ../year { Cost, Invoice, Year }
 
 // Positions in the year's companies. The first three are also those of Hosting's invoices to them.
 const platform = 0
