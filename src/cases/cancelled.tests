@@ -3,7 +3,8 @@
 import ../intercompany { true_up }
 import ../outcome { Circle }
 import ../samples {
-  amount, company, corrections_of, marked, on_costs, passed_through_of, profits_of, year_of,
+  amount, company, corrections_of, cost_plus, marked, on_costs, passed_through_of, profits_of,
+  year_of,
 }
 import ../year { Company, Cost, Year }
 
@@ -95,4 +96,10 @@ test "nor do they if some or all of them were paid on the company's behalf" {
   }
 
   expect profits_of(year)[..2] == ["A 950.01", "B 950.00"]
+}
+
+test "the cent that cancelled invoices leave is balanced, and not credited" {
+  invoices = ["1 JPY", "1 JPY", "-2 JPY"]
+  year = year_of([company("A", cost_plus)], invoices.map(yen => ("A", "Parent", yen)))
+  expect corrections_of(year) == ["balance A>Parent -0.01 EUR"]
 }

@@ -1,0 +1,37 @@
+// Worked cases of the currency that a correction is billed in, and of its conversion.
+import ../intercompany { true_up }
+import ../outcome { Correction }
+import ../samples { amount, company, corrections_of, cost_plus, on_sales, profits_of, year_of }
+import ../year { Company }
+
+test "customers share an adjustment by what they were billed, each in its invoices' currency" {
+  year = year_of(
+    [company("A", cost_plus, costs: "1000"), company("B", on_sales(0, 50), sales: "1000")],
+    [("A", "B", "500 USD"), ("A", "Parent", "50000 JPY"), ("A", "B", "250 USD")],
+  )
+  expect corrections_of(year) == ["price A>B 125.00 USD", "price A>Parent 8333 JPY"]
+  expect true_up(year).corrections[0] == Correction {
+    seller: "A",
+    buyer: "B",
+    reason: :price,
+    adjusted: "A",
+    amount: amount("125 USD"),
+    group_amount: amount("100"),
+    corrects: ["1", "3"],
+  }
+}
+
+test "a reseller with no internal customers is balanced by the parent, in its own currency" {
+  reseller = Company { ..company("R", on_sales(2, 4), sales: "1000"), currency: "USD" }
+  year = year_of([company("A", cost_plus, costs: "1000"), reseller], [("A", "R", "970")])
+  expect corrections_of(year) == ["price A>R 80.00 EUR", "balance Parent>R -87.50 USD"]
+  expect profits_of(year) == ["A 50.00", "Parent -70.00", "R 20.00"]
+}
+
+test "nor does rounding credit it more in its invoices' currency" {
+  // These are worth 74.08 and 0.03 EUR, which convert back to 12347 and 5 JPY.
+  (invoices, credit) =
+    each((["12346 JPY", "0 JPY", "0 JPY"], "-12346"), (["1 JPY", "1 JPY", "1 JPY"], "-3"))
+  year = year_of([company("A", cost_plus)], invoices.map(yen => ("A", "Parent", yen)))
+  expect corrections_of(year) == ["price A>Parent {credit} JPY"]
+}
