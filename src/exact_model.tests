@@ -418,19 +418,23 @@ fn Model.book(edit self, reason: Str, seller: Int, buyer: Int, amount: Int) {
   @corrections.push("{reason} {names[seller]}>{names[buyer]} {amount}")
 }
 
-test "agrees with the exact model to the cent, whether or not its circles can be solved" (
+test "the outcome agrees with the exact model to the cent, whether or not its circles are solved" (
   seed: u64,
 ) {
   expect_to_agree(full_year(seed))
 }
 
-test "so it does with a minimum, where most passed-through costs are refunds" (seed: u64) {
+test "the outcome agrees with the exact model where there's a minimum and many refunds" (
+  seed: u64,
+) {
   var year = with_minimum(any_year(seed), seed)
   for edit company in year.companies { company.costs[1].amount.units *= -1 }
   expect_to_agree(year)
 }
 
-test "and where many companies' other costs add up to a refund" (seed: u64) {
+test "the outcome agrees with the exact model where many companies' ordinary costs are refunds" (
+  seed: u64,
+) {
   var year = any_year(seed)
   for at, edit company in year.companies {
     if (seed >> at) & 1 == 1 { company.costs[0].amount.units *= -1 }

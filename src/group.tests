@@ -33,7 +33,7 @@ test "a buyer that was credited all that it was billed isn't a customer" {
   expect group.members[0].customers.is_empty()
 }
 
-test "companies are checked" {
+test "a company is refused if it's repeated or unknown, or has a wrong range or currency" {
   a = company("A", on_costs(5, 8))
   expect Group.of(year_of([a, a], [])) fails Problem.repeated_company("A")
   expect Group.of(year_of([company("A", none)], [])) fails Problem.missing_range("A")
@@ -44,7 +44,7 @@ test "companies are checked" {
   expect Group.of(year_of([Company { ..a, currency: "GBP" }], [])) fails Problem.missing_rate("GBP")
 }
 
-test "invoices are checked" {
+test "an invoice is refused if its companies, its currency or its amount are wrong" {
   expect Group.of(two_sisters([("A", "X", "1")])) fails Problem.unknown_company("X")
   expect Group.of(two_sisters([("X", "A", "1")])) fails Problem.unknown_company("X")
   expect Group.of(two_sisters([("A", "A", "1")])) fails Problem.invoice_to_self("A", "1")

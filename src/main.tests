@@ -13,7 +13,7 @@ fn with_tool(scene: fn()) {
   scenarios.run(main, autostart: false, files: [("year.json", example)], scene)
 }
 
-test "the example's report" with scenarios {
+test "the report of a year with a circle and several currencies" with scenarios {
   with_tool(() => {
     expect run_command("year.json") == CommandResult { stdout: example_report }
   })
@@ -39,7 +39,7 @@ test "a minimum that waives nothing leaves the report as it is" with scenarios {
   })
 }
 
-test "recharges are written as JSON, and an outcome from before there were any still reads" {
+test "recharges are written as JSON, and an outcome without that field still reads" {
   outcome = intercompany.true_up(json.decode_strict<Year>(recharge))
   expect json.encode(outcome)
     .contains(`{"seller":"Hosting","buyer":"Holding","due":"3000.00 EUR","billed":"2400.00 EUR"}`)

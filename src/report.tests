@@ -37,7 +37,7 @@ test "a circle that wasn't solved is named, without its control characters" {
     == "Prices kept, since no workable prices were found for this circle: A\u{fffd}, B"
 }
 
-test "so is one in which changes shrink, though too slowly to come to rest" {
+test "the report names a circle in which changes shrink too slowly to come to rest" {
   at_cost = on_costs(0, 0)
   outcome = true_up(
     year_of(
@@ -62,7 +62,7 @@ test "whatever stops a circle from being solved, the report says only that" (see
   }
 }
 
-test "one line counts the waived corrections, and gives the minimum" {
+test "the report counts the waived corrections, and gives the minimum" {
   var year = year_of([company("A", on_costs(5, 8), costs: "1000")], [("A", "Parent", "1000")])
   year.minimum = amount("1000")
   expect text(true_up(year), year.minimum).lines().filter(line => line.contains("minimum"))
@@ -76,7 +76,7 @@ fn waived_lines(year: Year) -> List<Text> {
   lines[at..at + 2].map(line => Text(line))
 }
 
-test "the next line says that they're still billed, in balancing invoices" {
+test "the report says that waived corrections are still billed, in balancing invoices" {
   var year = year_of(
     ["Hosting", "Support"].map(name => company(name, on_costs(5, 5), costs: "1010")),
     [("Hosting", "Parent", "1050"), ("Support", "Parent", "1050")],
@@ -98,7 +98,7 @@ test "the next line says that they're still billed, in balancing invoices" {
   ]
 }
 
-test "it counts each seller with a waived correction whose prices didn't get it there" (seed: u64) {
+test "the report counts each seller with a waived correction that the parent balances" (seed: u64) {
   year = with_minimum(with_recharges(any_year(seed), seed), seed)
   outcome = true_up(year)
   balanced = outcome.companies.count(company => {

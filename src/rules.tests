@@ -66,7 +66,9 @@ test "no price is corrected to below nothing" (seed: u64) {
   }
 }
 
-test "nor is it in the currency of its invoices, even when they're credited in full" (seed: u64) {
+test "no price is corrected to below nothing in its invoices' currency, even with no costs" (
+  seed: u64,
+) {
   var year = full_year(seed)
   if each(false, true) {
     for edit company in year.companies { company.costs = [] }
@@ -173,7 +175,7 @@ test "invoices that cancel out are never corrected, and make no circle" (seed: u
   }
 }
 
-test "nor do they move a profit by more than rounding" (seed: u64) {
+test "invoices that cancel out move no profit by more than rounding" (seed: u64) {
   // A cent can decide whether a circle holds a refund back, so this year has none.
   var year = if each(false, true) { tame_year(seed) } else { without_circles(wild_year(seed)) }
   for edit company in year.companies {
@@ -318,7 +320,7 @@ test "no more passed-through cost reaches a company than its part of what its su
   }
 }
 
-test "nor more than it paid them, so it always has its own costs to earn a margin on" (seed: u64) {
+test "no more passed-through cost reaches a company than it paid its suppliers" (seed: u64) {
   // A supplier's refunds can pay for a passed-through cost in its customers' place. See NOTES.md.
   var year = with_any_minimum(any_year(seed), seed)
   for edit invoice in year.invoices { invoice.amount.units = invoice.amount.units.abs() }
@@ -430,7 +432,11 @@ test "a passed-through refund moves nobody's base down a chain, however little c
   expect_no_base_to_move(without_circles(tame_year(seed)), bearer % parent, refund)
 }
 
-test "nor round a circle, if its credits aren't cut short" (seed: u64, bearer: u8, refund: u32) {
+test "a passed-through refund moves nobody's base round a circle, if no credit is cut short" (
+  seed: u64,
+  bearer: u8,
+  refund: u32,
+) {
   // Everyone's own costs are many times all the refunds, so everyone still has something to bill.
   var year = tame_year(seed)
   refunds = Int(refund) + year.companies.sum(company => marked_costs(year, company).abs())
@@ -499,15 +505,23 @@ fn expect_no_base_to_grow(take year: Year, bearer: Int, cost: Int, has_refunds: 
   }
 }
 
-test "nor does it where circles are closed, or nearly so" (seed: u64, bearer: u8, cost: u32) {
+test "a passed-through cost adds to nobody's base where circles are closed, or nearly so" (
+  seed: u64,
+  bearer: u8,
+  cost: u32,
+) {
   expect_no_base_to_grow(any_year(seed), bearer % names.size, cost)
 }
 
-test "nor does one that cancels a refund" (seed: u64, bearer: u8, cost: u32) {
+test "a passed-through cost that cancels a refund adds to nobody's base" (
+  seed: u64,
+  bearer: u8,
+  cost: u32,
+) {
   expect_no_base_to_grow(any_year(seed), bearer % names.size, cost, has_refunds: true)
 }
 
-test "a year in which the cost takes a circle past the limit on rounds" {
+test "a passed-through cost that takes a circle past the limit on rounds is followed as modeled" {
   expect_no_base_to_grow(any_year(9_437_936_236_597_858_751), 0, 68_013_942)
 }
 
@@ -565,7 +579,7 @@ fn model(year: Year, held_back: [Int]) -> List<(F64, F64, F64)> {
   List.filled_by(parent, at => (passed[at], change[at], profit[at]))
 }
 
-test "agrees with the model to within a few cents" (seed: u64) {
+test "the outcome agrees with the float model to within a few cents" (seed: u64) {
   year = tame_year(seed)
   outcome = true_up(year)
   expect outcome.circles.all(circle => circle.is_solved)

@@ -76,13 +76,13 @@ test "a circle is solved if one company's charge or credit leaves them all withi
   }
 }
 
-test "it isn't if everyone's at the top of its range, and a small excess can only go round" (
+test "a circle is unsolved if everyone's at the top of its range, and an excess can only go round" (
   seed: u64,
 ) {
   expect_credits_to_feed(seed)
 }
 
-test "even if they use up one company's invoices by going round two others" {
+test "a circle is unsolved if credits use up one company's invoices by going round two others" {
   expect_credits_to_feed(14_224_914_787_389_010_889)
 }
 

@@ -35,13 +35,13 @@ test "a buyer whose invoices were all cancelled bears no adjustment" {
   expect profits_of(year) == ["Hosting 5000.00", "Parent -116000.01", "Platform 1000.01"]
 }
 
-test "nor does one whose invoices add up to nothing or less in each of several currencies" {
+test "a buyer whose invoices leave nothing in each of several currencies bears no adjustment" {
   // The yen are worth 0.01, 0.01 and -0.01 EUR.
   year = hosting_billed(three_amounts + ["1 JPY", "1 JPY", "-2 JPY", each("0", "-0.01")])
   expect corrections_of(year).all(each => not each.starts_with("price Hosting"))
 }
 
-test "one that's left with any amount billed bears it all" {
+test "an only customer that's left with a cent billed bears the whole adjustment" {
   year = hosting_billed(three_amounts + [each("0.01 USD", "0.01 EUR")])
   expect true_up(year).corrections[0].group_amount == amount("104999.98")
   expect corrections_of(year)[0].starts_with("price Hosting>Platform")
@@ -84,7 +84,7 @@ test "passed-through costs that cancel out pass nothing on" {
   expect profits_of(year)[..2] == ["A 950.01", "B 950.00"]
 }
 
-test "nor do they if some or all of them were paid on the company's behalf" {
+test "costs that cancel out pass nothing on, even if some were paid on the company's behalf" {
   var year = closed_circle()
   for paid in three_amounts {
     (payer, on_behalf_of) = each((0, none), (2, some(Text("A"))))

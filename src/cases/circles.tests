@@ -91,7 +91,7 @@ test "a circle is still solved if one member's own excess uses up its invoices" 
   expect corrections_of(year) == ["price A>B -50.00 EUR", "balance A>Parent -400.00 EUR"]
 }
 
-test "so is a closed one, if outside sales keep its credits from feeding on each other" {
+test "a closed circle is solved if outside sales keep its credits from feeding on each other" {
   // With A's invoice credited in full, B's costs are 1000, so it's 900 over its range.
   expect corrections_of(closed_circle(cost_plus, "-2000", "1000", sales: "1000")) == [
     "price A>B -1000.00 EUR",
@@ -140,7 +140,7 @@ test "a circle that one charge solves is solved, though its customer first earns
   expect profits_of(year)[..2] == ["A {a_earns}", "B {b_earns}"]
 }
 
-test "that charge is chosen over crediting all of a company's invoices, which would also do" {
+test "a circle is solved by a charge rather than by crediting all of a company's invoices" {
   // A could credit its 10,100, and B bill it 100, which would leave A 900 to give the parent.
   year = year_of(
     [company("A", on_costs(0, 10), costs: "-2000"), company("B", on_costs(10, 10), costs: "1000")],
@@ -172,7 +172,7 @@ test "a top of a range that nobody reaches doesn't leave a circle unsolved" {
   expect profits_of(year)[..2] == ["A 50.00", "B 0.00"]
 }
 
-test "nor does it if the refund is passed through" {
+test "a top that nobody reaches doesn't leave a circle with a passed-through refund unsolved" {
   year = year_of(
     [
       company("A", on_costs(5, each(10, 20)), costs: "1000"),
@@ -185,7 +185,7 @@ test "nor does it if the refund is passed through" {
   expect profits_of(year)[..2] == ["A 50.00", "B 42.50"]
 }
 
-test "nor does that of a company whose invoices are used up before its own credit comes back" {
+test "a circle is solved if a company's invoices are used up before its own credit comes back" {
   // A earns 210 too much, and B's part of that leaves it no base. Only then does A owe 52.50 more.
   var year = year_with_tops(5, each(5, 50))
   year.companies[0].costs[ordinary].amount = amount("750")
@@ -199,7 +199,7 @@ test "nor does that of a company whose invoices are used up before its own credi
   ]
 }
 
-test "credits that feed on each other until they use up a company's invoices leave it unsolved" {
+test "a circle is unsolved if credits feed on each other until they use up a company's invoices" {
   year = year_of(
     [company("A", on_costs(5, 5), costs: "-100"), company("B", on_costs(5, 5))],
     [("A", "B", "900"), ("B", "A", "945")],
@@ -209,7 +209,7 @@ test "credits that feed on each other until they use up a company's invoices lea
   expect profits_of(year)[..2] == ["A 42.25", "B 45.00"]
 }
 
-test "so does a charge that only works with a credit, if each sets the circle off by itself" {
+test "a circle is unsolved if it needs a charge and a credit, and each sets it off by itself" {
   // README.md gives this limit. C could credit B 1000, and B bill A 8900.
   year = year_of(
     [

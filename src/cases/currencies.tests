@@ -28,7 +28,7 @@ test "a reseller with no internal customers is balanced by the parent, in its ow
   expect profits_of(year) == ["A 50.00", "Parent -70.00", "R 20.00"]
 }
 
-test "nor does rounding credit it more in its invoices' currency" {
+test "rounding never credits a customer more than it was billed in its invoices' currency" {
   // These are worth 74.08 and 0.03 EUR, which convert back to 12347 and 5 JPY.
   (invoices, credit) =
     each((["12346 JPY", "0 JPY", "0 JPY"], "-12346"), (["1 JPY", "1 JPY", "1 JPY"], "-3"))

@@ -57,7 +57,7 @@ test "small charges are waived, their customers are left alone, and the parent b
   expect_two_small_charges_to_be_waived(year_with_small_shares())
 }
 
-test "one of exactly the minimum is issued, and one balance covers outside sales too" {
+test "a correction of exactly the minimum is issued, and one balance covers outside sales too" {
   var year = year_with_small_shares()
   year.minimum = amount("24")
   year.companies[hosting] = company("Hosting", on_costs(5, 5), costs: "20000", sales: "10000")
@@ -73,7 +73,7 @@ test "one of exactly the minimum is issued, and one balance covers outside sales
     == ["Hosting 1000.00", "Platform 966.00", "Support 50.40", "Training 32.00"]
 }
 
-test "small credits are waived too" {
+test "small credits are waived, as small charges are" {
   var year = year_with_small_shares()
   year.companies[hosting] = company("Hosting", on_costs(25, 25), costs: "7600")
   expect issued_in(year) == [
@@ -86,7 +86,7 @@ test "small credits are waived too" {
     == ["Hosting 1900.00", "Platform 874.00", "Support 48.00", "Training 32.00"]
 }
 
-test "the amount in the group's currency decides, and a waived correction has every field" {
+test "a correction is waived by its amount in the group's currency, and keeps every field" {
   var year = year_with_small_shares()
   year.invoices[support].amount = amount("600 USD")
   expect_two_small_charges_to_be_waived(year)
@@ -181,7 +181,7 @@ test "a small balance is still issued, or its company would end outside its rang
     == ["Hosting 500.00", "Platform 966.00", "Support 50.40", "Training 33.60"]
 }
 
-test "so is a small recharge, or the cost would fall on its payer" {
+test "a small recharge is still issued, or the cost would fall on its payer" {
   var year = year_with_small_shares()
   cost = Cost { amount: amount("3"), on_behalf_of: "Holding", via: ["Training"] }
   year.companies[platform].costs.push(cost)
@@ -215,7 +215,7 @@ test "a customer earns no markup on a refund whose credit is waived" {
     == ["Hosting 2000.00", "Platform 920.00", "Support 48.00", "Training 32.00"]
 }
 
-test "a refund is followed as far as it paid for a rise in price" {
+test "if a correction is waived, a refund is still followed as far as it paid for a rise in price" {
   // Hosting's other costs leave it 500 short.
   (refund, followed) = each(
     ("-750", "Platform -690.00, Support -24.00, Training -16.00"),

@@ -28,7 +28,7 @@ test "internal customers get only their part of a credit" {
   expect profits_of(year) == ["Hosting 80.00", "Parent -1340.00", "Platform 160.00"]
 }
 
-test "their part is to the nearest cent, and the parent takes what's left" {
+test "internal customers' part is to the nearest cent, and the parent takes what's left" {
   // Hosting is a cent short, and Platform's part of that is just under or just over half.
   expect corrections_of(hosting_chain("525", "524.99", "1700"))
     == ["balance Hosting>Parent 0.01 EUR"]
@@ -41,7 +41,7 @@ test "outside sales that add up to less than nothing count as none" {
     == ["price Hosting>Platform 150.00 EUR", "price Platform>Parent 165.00 EUR"]
 }
 
-test "with a margin on sales, their part is of the whole price change" {
+test "with a margin on sales, internal customers bear their part of the whole price change" {
   year = year_of(
     [
       company("Shop", shop_range, costs: "9800", sales: "8550"),

@@ -42,7 +42,7 @@ test "a passed-through cost earns nothing as it goes round a circle" {
     == ["1200.00", "600.00", "0.00"]
 }
 
-test "nor does it in a circle that it can never leave" {
+test "a passed-through cost earns nothing in a circle that it can never leave" {
   year = year_of(
     [company("A", cost_plus, passed: "900"), company("B", cost_plus)],
     [("A", "B", "1000"), ("B", "A", "1000")],
@@ -51,7 +51,7 @@ test "nor does it in a circle that it can never leave" {
   expect profits_of(year) == ["A 0.00", "B 0.00", "Parent -900.00"]
 }
 
-test "even if a range that allows a loss would let that circle's prices come to rest" {
+test "a circle that a passed-through cost can't leave keeps its prices, even if it allows a loss" {
   // B's markup would otherwise be earned on the 7,500 that A charged it to recover the 900.
   year = year_of(
     [company("A", on_costs(-20, 0), passed: "900"), company("B", on_costs(10, 10))],
@@ -62,7 +62,7 @@ test "even if a range that allows a loss would let that circle's prices come to 
   expect profits_of(year) == ["A 0.00", "B 0.00", "Parent -900.00"]
 }
 
-test "where they can hardly leave a circle, only its companies' other costs are marked up" {
+test "where passed-through costs can hardly leave a circle, only its other costs are marked up" {
   year = year_of(
     [company("A", cost_plus, costs: "100", passed: "900"), company("B", cost_plus, costs: "200")],
     [("A", "B", "1000"), ("B", "A", "1000"), ("B", "Parent", "0.01")],
@@ -74,7 +74,7 @@ test "where they can hardly leave a circle, only its companies' other costs are 
   expect profits_of(year) == ["A 5.01", "B 10.00", "Parent -1215.01"]
 }
 
-test "a company in such a circle passes on no more than it has, however much it billed" {
+test "a company in a closed circle passes on no more than it has, however much it billed" {
   // A has its own cent, and at most the 100 that B billed it. B earns 5% on all the rest.
   year = year_of(
     [
@@ -88,7 +88,7 @@ test "a company in such a circle passes on no more than it has, however much it 
   expect profits_of(year) == ["A 5899.99", "B 5305.00", "Parent -111405.00"]
 }
 
-test "such a circle still counts as solved if none of its prices has to change" {
+test "a circle that a passed-through cost can't leave is solved if no price has to change" {
   year = year_of(
     [company("A", cost_plus, costs: "-900", passed: "900"), company("B", cost_plus)],
     [("A", "B", "1000"), ("B", "A", "1000")],
@@ -115,7 +115,7 @@ test "a circle that keeps its prices passes on no more than it billed" {
     == ["1880.00", "1000.00", "20.00", "0.00"]
 }
 
-test "nor more than it has, though that takes hundreds of rounds to find" {
+test "an unsolved circle passes on no more than it has, though that takes hundreds of rounds" {
   // 500 is all that there is, and the quarter is from rounding.
   range = on_costs(5, 8)
   year = year_of(
@@ -133,7 +133,7 @@ test "nor more than it has, though that takes hundreds of rounds to find" {
   expect profits_of(year)[..2] == ["A 29.49", "B 34.99"]
 }
 
-test "the amounts fall for all of 10,000 rounds, and then stay where they are" {
+test "what an unsolved circle passes on falls for all of 10,000 rounds, and then stays there" {
   // B passes two cents on to C, which passes one on to A. So every two rounds take a cent off both
   // A's amount and B's.
   year = year_of(

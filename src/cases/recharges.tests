@@ -140,7 +140,7 @@ test "a marked cost is recharged to the company that it's for, and followed from
   expect profits_of(year)[1..] == ["Hosting 100.00", "Platform 200.00", "Support 200.00"]
 }
 
-test "an unmarked one is ordinary there, and only what's still unbilled is recharged" {
+test "an unmarked cost is ordinary where it's recharged to, and only what's unbilled is recharged" {
   var year = year_within_range()
   year.companies[hosting].costs[ordinary].amount = amount("2200")
   year.companies[hosting].costs.push(ordinary_cost("3000", "Platform"))
@@ -187,7 +187,7 @@ test "a recharge is due even if everyone is within range" {
   expect true_up(year).companies[1].after.margin == 8
 }
 
-test "a refund is credited in full, however little was billed" {
+test "a refund on a company's behalf is credited in full, however little was billed" {
   var year = year_within_range()
   year.companies[hosting].costs.push(marked_cost("-2000", "Platform"))
   expect corrections_of(year)
@@ -226,7 +226,7 @@ test "a cost that's for the parent ends there, as if it were unmarked" {
   expect profits_of(year)[1..] == ["Hosting 100.00", "Platform 200.00", "Support 200.00"]
 }
 
-test "the two directions aren't netted, and a pair is listed even if nothing is due" {
+test "recharges in opposite directions aren't netted, and a pair is listed even if nothing is due" {
   var year = year_within_range()
   year.companies[support].costs.push(ordinary_cost("50", "Platform"))
   year.companies[platform].costs.push(ordinary_cost("50", "Support"))
@@ -255,7 +255,7 @@ test "a cost whose way is faulty is refused, naming the company" {
   expect refusal_of(year) == message
 }
 
-test "so is a year in which the costs that go through a company add up to too much" {
+test "a year is refused if the costs that are recharged through a company add up to too much" {
   var year = year_within_range()
   year.companies[hosting].costs.push(ordinary_cost("6e15", "Support", via: ["Platform"]))
   year.companies[holding].costs.push(ordinary_cost("6e15", "Hosting", via: ["Platform", "Support"]))

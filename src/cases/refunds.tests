@@ -34,7 +34,7 @@ test "a refund of passed-through costs leaves a customer's margin alone" {
   expect passed_through_of(year)[2] == "Platform 1500.00"
 }
 
-test "so does one that was already credited during the year" {
+test "a refund that was already credited during the year leaves a customer's margin alone" {
   year = year_with_refund("-500", to_platform: "550", to_parent: "3755")
   expect corrections_of(year) == []
   expect (passed_through_of(year)[2], profits_of(year)[2])
@@ -79,7 +79,7 @@ test "a refund is spread over outside sales too, and half a cent goes away from 
     == ("Platform 1750.00", "Platform 205.00")
 }
 
-test "it's followed down a chain, and takes passed-through costs below nothing" {
+test "a refund is followed down a chain, and takes passed-through costs below nothing" {
   exact = on_costs(10, 10)
   year = year_of(
     [company("A", exact, costs: "1000", passed: "-500"), company("B", exact), company("C", exact)],
@@ -131,7 +131,7 @@ test "a refund is followed round a circle" {
   expect passed_through_of(year) == ["A -500.00", "B -500.00", "Parent 0.00"]
 }
 
-test "even if that circle needs no corrections" {
+test "a refund is followed round a circle that needs no corrections" {
   year = circle_with_refund("-400", a_to_b: "1084", b_to: ("340", "1360"))
   expect corrections_of(year) == []
   expect passed_through_of(year) == ["A -500.00", "B -500.00", "Parent 0.00"]
@@ -175,7 +175,7 @@ test "only the company whose own credit would be cut short holds its refund back
     == ["Hosting 5000.00", "Parent -95295.00", "Platform 10490.00", "Support 5.00"]
 }
 
-test "if that cuts another's credit short, it holds its refund back too" {
+test "a company whose credit is cut short by another's held-back refund holds its own back too" {
   // A can't credit its refund. If that reached B all the same, B would have a base of 1000 and
   // could credit its own, since its markup of 100 makes up for it. C has room for its own either
   // way.
@@ -197,7 +197,7 @@ test "if that cuts another's credit short, it holds its refund back too" {
   ]
 }
 
-test "a credit that has no refund in it doesn't stop one" {
+test "a credit that's cut short with no refund in it doesn't hold back another company's refund" {
   // B's credit stops at the passed-through costs in its invoices, which A's refund has lowered.
   exact = on_costs(10, 10)
   year = year_of(
@@ -257,7 +257,7 @@ test "a refund is followed if it cancels a cost that would never have come to re
   expect passed_through_of(year) == ["A -1000.00", "B 0.00", "C 0.00", "Parent 0.00"]
 }
 
-test "a refund that a circle's own costs make up for isn't one" {
+test "a refund that a circle's own passed-through costs make up for isn't passed on" {
   // B's cost ends at A, where the refund cancels it.
   year = year_of(
     [company("A", cost_plus, passed: "-100"), company("B", cost_plus, passed: "100")],
