@@ -34,6 +34,10 @@ expect_text out 'Hosting  Holding  150.00 EUR'
 expect_exit 0 "$PROGRAM" --json year.json
 expect_text out '"group_amount": "150.00 EUR"'
 
+expect_exit 3 sh -c '"$PROGRAM" year.json > /dev/full'
+head -n 1 err | grep -q '^true-up: the output is incomplete' \
+  || { echo "with a full disk, it said: $(cat err)"; exit 1; }
+
 echo '{}' > empty.json
 expect_exit 1 "$PROGRAM" empty.json
 expect_text err currency

@@ -1,7 +1,7 @@
 // Worked cases of single companies, and of chains of suppliers and customers.
 import ../intercompany { true_up }
 import ../money
-import ../samples { company, corrections_of, cost_plus, on_sales, profits_of, year_of }
+import ../samples { company, corrections_of, cost_plus, on_costs, on_sales, profits_of, year_of }
 
 test "a company within its range is left alone" {
   billed = each("1050", "1075", "1100")
@@ -41,6 +41,28 @@ test "a customer is credited no more than it was billed, and the parent takes th
     [("A", "B", "100")],
   )
   expect corrections_of(year) == ["price A>B -100.00 EUR", "balance A>Parent {balance} EUR"]
+}
+
+test "a credit note to a buyer with no invoices falls on the other customers" {
+  year = year_of(
+    [
+      company("Hosting", on_costs(5, 5), costs: "10000"),
+      company("Platform", on_costs(10, 10)),
+      company("Support", on_costs(10, 10)),
+    ],
+    [
+      ("Hosting", "Platform", "10500"),
+      ("Hosting", "Support", "-5000"),
+      ("Platform", "Holding", "11550"),
+    ],
+    parent: "Holding",
+  )
+  expect corrections_of(year) == [
+    "price Hosting>Platform 5000.00 EUR",
+    "price Platform>Holding 5500.00 EUR",
+    "balance Support>Holding -5000.00 EUR",
+  ]
+  expect profits_of(year)[1..] == ["Hosting 500.00", "Platform 1550.00", "Support 0.00"]
 }
 
 test "the parent's own prices stay as they are" {

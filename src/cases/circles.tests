@@ -101,6 +101,18 @@ test "a closed circle is solved if outside sales keep its credits from feeding o
   ]
 }
 
+test "a circle is solved if one company's own excess uses up everyone's invoices" {
+  year = year_of(
+    [company("A", on_costs(5, 5), costs: "-2000"), company("B", on_costs(5, 5))],
+    [("A", "B", "1000"), ("B", "A", "1050")],
+    parent: "Holding",
+  )
+  expect is_solved(year)
+  expect corrections_of(year)
+    == ["price A>B -1000.00 EUR", "price B>A -1050.00 EUR", "balance A>Holding -2000.00 EUR"]
+  expect profits_of(year)[..2] == ["A 0.00", "B 0.00"]
+}
+
 test "a circle that returns 99.5% of each change is solved, even for huge amounts" {
   at_cost = on_costs(0, 0)
   year = year_of(

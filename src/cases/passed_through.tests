@@ -32,6 +32,35 @@ test "the parent's passed-through costs are followed, up to what it billed" {
   expect true_up(year).companies[0].after.passed_through == amount(reached)
 }
 
+test "a sister marks up the part of the parent's passed-through cost that's for outside sales" {
+  year = year_of(
+    [
+      company("Holding", none, sales: "9000", passed: "1000"),
+      company("Platform", on_costs(10, 10)),
+    ],
+    [("Holding", "Platform", "1000"), ("Platform", "Holding", "1000")],
+    parent: "Holding",
+  )
+  expect passed_through_of(year)[1] == "Platform 100.00"
+  expect corrections_of(year) == ["price Platform>Holding 90.00 EUR"]
+  expect profits_of(year)[1] == "Platform 90.00"
+}
+
+test "a passed-through cost that's billed to the parent in a price ends there" {
+  year = year_of(
+    [company("Hosting", on_costs(5, 5), passed: "1000"), company("Platform", on_costs(10, 10))],
+    [
+      ("Hosting", "Holding", "1000"),
+      ("Holding", "Platform", "1000"),
+      ("Platform", "Holding", "1000"),
+    ],
+    parent: "Holding",
+  )
+  expect passed_through_of(year)[2] == "Platform 0.00"
+  expect corrections_of(year) == ["price Platform>Holding 100.00 EUR"]
+  expect profits_of(year)[1..] == ["Hosting 0.00", "Platform 100.00"]
+}
+
 test "a passed-through cost earns nothing as it goes round a circle" {
   year = year_of(
     [company("A", cost_plus, passed: "900"), company("B", cost_plus)],

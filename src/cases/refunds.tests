@@ -41,6 +41,20 @@ test "a refund that was already credited during the year leaves a customer's mar
     == ("Platform 1500.00", "Platform 205.00")
 }
 
+test "a refund is followed even if the supplier's range lets it keep the money" {
+  year = year_of(
+    [
+      company("Hosting", on_costs(5, 50), costs: "1000", passed: "-400"),
+      company("Platform", on_costs(10, 10)),
+    ],
+    [("Hosting", "Platform", "1050"), ("Platform", "Holding", "1155")],
+    parent: "Holding",
+  )
+  expect passed_through_of(year)[2] == "Platform -400.00"
+  expect corrections_of(year) == ["price Platform>Holding 40.00 EUR"]
+  expect profits_of(year)[1..] == ["Hosting 450.00", "Platform 145.00"]
+}
+
 test "a refund is followed only as far as it can be credited" {
   year = year_with_refund("-2000")
   expect corrections_of(year) == [
