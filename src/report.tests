@@ -1,5 +1,5 @@
 import ./intercompany { true_up }
-import ./random_years { any_year, with_minimum, with_recharges }
+import ./random/years { any_year, with_minimum, with_recharges }
 import ./samples { amount, company, corrections_of, on_costs, year_of }
 import ./year { Year }
 

@@ -1,10 +1,10 @@
 // Random years, and plain ways to add them up that share no code with the program.
 import random
-import ./margins { Percent, Range }
-import ./money { Currency, Money, TwelvePlaces }
-import ./outcome { Correction }
-import ./samples { year_of }
-import ./year { Company, Cost, Invoice, Year }
+import ../margins { Percent, Range }
+import ../money { Currency, Money, TwelvePlaces }
+import ../outcome { Correction }
+import ../samples { year_of }
+import ../year { Company, Cost, Invoice, Year }
 
 pub const names: List<Text> = ["A", "B", "C", "D", "E", "Parent"]  // In the outcome's order.
 pub const parent = 5
@@ -303,4 +303,9 @@ pub fn sales_and_costs(year: Year, company: Company, corrections: [Correction]) 
     + year.invoices.filter(each => each.buyer == company.name).sum(each => worth(year, each.amount))
     + corrections.filter(each => each.buyer == company.name).sum(each => each.group_amount.units)
   (sales, costs)
+}
+
+pub fn without_circles(take year: Year) -> Year {
+  year.invoices.retain(each => each.seller < each.buyer or each.seller == "Parent")
+  year
 }

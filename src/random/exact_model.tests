@@ -1,13 +1,13 @@
 // NOTES.md and README.md written out plainly, in whole cents, for any of the random years. Unlike
-// the model in rules.tests, it knows about rounding, and about circles that can't be solved.
-import ./intercompany { true_up }
-import ./margins { Range }
-import ./outcome { Circle, Correction, Outcome }
-import ./random_years {
+// the float model, it knows about rounding, and about circles that can't be solved.
+import ../intercompany { true_up }
+import ../margins { Range }
+import ../outcome { Circle, Correction, Outcome }
+import ./years {
   billed, due, full_year, marked_costs, names, outside_sales, parent, sales_and_costs, any_year,
   with_minimum,
 }
-import ./year { Year }
+import ../year { Year }
 
 pub data Model {
   owed: List<List<Int>>,  // What each seller billed each buyer, or 0 if that isn't its customer.
@@ -35,7 +35,7 @@ const many_rounds = 50_000
 
 // The outcome is only asked for its verdict on a circle that takes more than a few rounds.
 pub fn model_of(year: Year, outcome: Outcome) -> Model {
-  owed = names.map(seller => names.map(buyer => random_years.owed(year, seller, buyer)))
+  owed = names.map(seller => names.map(buyer => years.owed(year, seller, buyer)))
   var model = Model {
     owed,
     customers: owed.map(row => everyone().filter(at => row[at] > 0).sorted_by(at => -row[at])),

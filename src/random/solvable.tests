@@ -1,11 +1,11 @@
 // Random circles that are built around their answer, so that no search for prices says what's
 // right.
 import random
-import ./intercompany { true_up }
-import ./margins { Percent }
-import ./random_years { billed, group_money, names, parent, any_year }
-import ./samples { company, on_costs, year_of }
-import ./year { Cost, Invoice, Year }
+import ../intercompany { true_up }
+import ../margins { Percent }
+import ./years { billed, group_money, names, parent, any_year }
+import ../samples { company, on_costs, year_of }
+import ../year { Cost, Invoice, Year }
 
 // A ring of two to five companies, with more invoices across it and little or nothing that leaves.
 // They have no outside costs yet, and each range is at least 2% wide.
