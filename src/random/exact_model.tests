@@ -3,11 +3,12 @@
 import ../intercompany { true_up }
 import ../margins { Range }
 import ../outcome { Circle, Correction, Outcome }
-import ./years {
-  billed, due, full_year, marked_costs, names, outside_sales, parent, sales_and_costs, any_year,
-  with_minimum,
-}
+import ../samples { marked, ordinary }
 import ../year { Year }
+import ./years {
+  any_year, billed, due, full_year, marked_costs, names, outside_sales, parent, reverse_costs,
+  sales_and_costs, with_minimum,
+}
 
 pub data Model {
   owed: List<List<Int>>,  // What each seller billed each buyer, or 0 if that isn't its customer.
@@ -428,7 +429,7 @@ test "the outcome agrees with the exact model where there's a minimum and many r
   seed: u64,
 ) {
   var year = with_minimum(any_year(seed), seed)
-  for edit company in year.companies { company.costs[1].amount.units *= -1 }
+  reverse_costs(edit year.companies, marked)
   expect_to_agree(year)
 }
 
@@ -437,7 +438,7 @@ test "the outcome agrees with the exact model where many companies' ordinary cos
 ) {
   var year = any_year(seed)
   for at, edit company in year.companies {
-    if (seed >> at) & 1 == 1 { company.costs[0].amount.units *= -1 }
+    if (seed >> at) & 1 == 1 { company.costs[ordinary].amount.units *= -1 }
   }
 
   expect_to_agree(year)

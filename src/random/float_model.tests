@@ -3,7 +3,9 @@
 import ../intercompany { true_up }
 import ../year { Year }
 import ./exact_model
-import ./years { billed, marked_costs, names, outside_sales, parent, sales_and_costs, tame_year }
+import ./years {
+  billed, marked_costs, names, outside_sales, parent, price_change_of, sales_and_costs, tame_year,
+}
 
 // The model works in floats on all the companies at once, and knows nothing of order or circles,
 // apart from being told who passes on no refund. It returns each one's passed-through costs, price
@@ -65,9 +67,8 @@ test "the outcome agrees with the float model to within a few cents" (seed: u64)
   expect outcome.circles.all(circle => circle.is_solved)
   for at, (passed, change, profit) in model(year, exact_model.model_of(year, outcome).held_back) {
     after = outcome.companies[at].after
-    own = outcome.corrections.filter(each => each.seller == names[at] and each.reason == :price)
     expect (F64(after.passed_through.units) - passed).abs() <= 10.0
-    expect (F64(own.sum(each => each.group_amount.units)) - change).abs() <= 10.0
+    expect (F64(price_change_of(outcome.corrections, names[at])) - change).abs() <= 10.0
     expect (F64(after.profit.units) - profit).abs() <= 10.0
   }
 }

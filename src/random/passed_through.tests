@@ -3,12 +3,40 @@
 import ../intercompany { true_up }
 import ../margins { Range }
 import ../money { Money }
-import ../outcome { Standing }
-import ../year { Cost, Year }
+import ../outcome { Outcome, Standing }
+import ../samples { marked, ordinary }
+import ../year { Company, Cost, Year }
 import ./exact_model
 import ./years {
-  any_year, group_money, marked_costs, names, outside_costs, outside_sales, owed, parent, tame_year,
-  with_any_minimum, without_circles,
+  any_year, group_money, make_ranges_exact, marked_costs, names, outside_costs, outside_sales, owed,
+  parent, price_change_of, remove_refunds, reverse_costs, tame_year, with_any_minimum,
+  without_circles,
+}
+
+fn internal_sales(year: Year, seller: Str) -> Int { names.sum(buyer => owed(year, seller, buyer)) }
+
+fn has_credited_all(year: Year, outcome: Outcome, seller: Str) -> Bool {
+  price_change_of(outcome.corrections, seller) == -internal_sales(year, seller)
+}
+
+// The most passed-through cost that a buyer can have: its own, and its part of each supplier's.
+// `passed_on` gives what the supplier at a position has to spread over its sales.
+fn most_passed_through(year: Year, buyer: Company, passed_on: fn(Int) -> Int) -> Int {
+  var most = marked_costs(year, buyer)
+  for from, seller in year.companies {
+    its_part = owed(year, seller.name, buyer.name)
+    if its_part == 0 { continue }
+    all_sales = internal_sales(year, seller.name) + max(outside_sales(year, seller), 0)
+    most += Int(i128(passed_on(from)) * its_part / all_sales) + 3  // Each share is rounded.
+  }
+
+  most
+}
+
+// After 10,000 rounds, a circle's amounts fall by no more than this in another round.
+fn left_to_fall(year: Year, outcome: Outcome, member: Str) -> Int {
+  circle = outcome.circles.first_where(each => each.companies.has(member)) else return 0
+  circle.companies.sum(name => internal_sales(year, name)) / 10_000
 }
 
 test "no more passed-through cost reaches a company than its part of what its suppliers have" (
@@ -16,42 +44,27 @@ test "no more passed-through cost reaches a company than its part of what its su
 ) {
   year = with_any_minimum(any_year(seed), seed)
   outcome = true_up(year)
+  passed_through = outcome.companies.map(each => each.after.passed_through.units)
   for at, buyer in year.companies {
-    var most = marked_costs(year, buyer)
-    for from, seller in year.companies {
-      its_part = owed(year, seller.name, buyer.name)
-      if its_part == 0 { continue }
-      all_sales = internal_sales(year, seller.name) + max(outside_sales(year, seller), 0)
-      passed_through = max(outcome.companies[from].after.passed_through.units, 0)
-      most += Int(i128(passed_through) * its_part / all_sales) + 3  // Each share is rounded.
-
-      // After 10,000 rounds, a circle's amounts fall by no more than this in another.
-      for circle in outcome.circles {
-        if not circle.companies.has(seller.name) { continue }
-        most += circle.companies.sum(name => internal_sales(year, name)) / 10_000
-      }
-    }
-
-    expect outcome.companies[at].after.passed_through.units <= most
+    suppliers = names.filter(seller => owed(year, seller, buyer.name) != 0)
+    allowance = suppliers.sum(seller => left_to_fall(year, outcome, seller))
+    most = most_passed_through(year, buyer, from => max(passed_through[from], 0))
+    expect passed_through[at] <= most + allowance
   }
 }
 
 test "no more passed-through cost reaches a company than it paid its suppliers" (seed: u64) {
-  // A supplier's refunds can pay for a passed-through cost in its customers' place. See NOTES.md.
+  // A supplier's refunds can pay for a passed-through cost in its customers' place, so this year
+  // has none. See "Passed-through costs" in NOTES.md.
   var year = with_any_minimum(any_year(seed), seed)
   for edit invoice in year.invoices { invoice.amount.units = invoice.amount.units.abs() }
-  for edit company in year.companies {
-    company.costs[0].amount.units = company.costs[0].amount.units.abs()
-  }
-
+  remove_refunds(edit year.companies, ordinary)
   for at, standing in true_up(year).companies[..parent] {
     own_costs = outside_costs(year, year.companies[at]) - marked_costs(year, year.companies[at])
     figures = standing.before_own
     expect figures.costs.units - figures.passed_through.units >= own_costs - 10  // For rounding.
   }
 }
-
-fn internal_sales(year: Year, seller: Str) -> Int { names.sum(buyer => owed(year, seller, buyer)) }
 
 fn add_passed_through(edit year: Year, bearer: Int, cost: Int) {
   amount = group_money(year, cost)
@@ -65,11 +78,10 @@ test "nobody gains from a passed-through cost, and the parent bears it" (
 ) {
   // With an exact margin and no outside sales, any markup on the cost would show as profit.
   var year = tame_year(seed)
-  for edit company in year.companies[..parent] {
-    company.sales = []
-    for edit each in company.costs { each.amount.units = each.amount.units.abs() }
-    if edit company.range is some(range) { range = Range { ..range, high: range.low } }
-  }
+  for edit company in year.companies[..parent] { company.sales = [] }
+  remove_refunds(edit year.companies[..parent], ordinary)
+  remove_refunds(edit year.companies[..parent], marked)
+  make_ranges_exact(edit year)
 
   without = true_up(year)
   add_passed_through(edit year, bearer % parent, cost)
@@ -92,14 +104,12 @@ test "a passed-through cost adds to nobody's base, whoever sells outside" (
   cost: u32,
   is_exact: Bool,
 ) {
+  // Years with passed-through refunds are tried below, since a circle may hold one back.
   var year = tame_year(seed)
-  for edit company in year.companies[..parent] {
-    // Years with refunds are tried below, since a circle may hold one back.
-    company.costs[1].amount.units = company.costs[1].amount.units.abs()
-    if is_exact {
-      company.costs[0].amount.units = company.costs[0].amount.units.abs()
-      if edit company.range is some(range) { range = Range { ..range, high: range.low } }
-    }
+  remove_refunds(edit year.companies[..parent], marked)
+  if is_exact {
+    remove_refunds(edit year.companies[..parent], ordinary)
+    make_ranges_exact(edit year)
   }
 
   without = true_up(year)
@@ -117,22 +127,18 @@ test "a passed-through cost adds to nobody's base, whoever sells outside" (
   }
 }
 
-// Each company's range has no width, so that none can absorb a refund.
 fn expect_no_base_to_move(take year: Year, bearer: Int, refund: Int) {
-  for edit company in year.companies[..parent] {
-    company.costs[0].amount.units = company.costs[0].amount.units.abs()
-    if edit company.range is some(range) { range = Range { ..range, high: range.low } }
-  }
+  remove_refunds(edit year.companies[..parent], ordinary)
+  make_ranges_exact(edit year)
 
   without = true_up(year)
   add_passed_through(edit year, bearer, -refund)
   outcome = true_up(year)
   for at, standing in outcome.companies[..parent] {
     // A margin on sales moves with any part of a refund that its company's credits don't carry: the
-    // part for outside sales, and what's beyond all that it billed. See NOTES.md.
-    own = outcome.corrections.filter(each => each.seller == standing.name and each.reason == :price)
-    is_all_credited =
-      own.sum(each => each.group_amount.units) == -internal_sales(year, standing.name)
+    // part for outside sales, and what's beyond all that it billed. See "Refunds of passed-through
+    // costs" in README.md.
+    is_all_credited = has_credited_all(year, outcome, standing.name)
     if standing.range?.on == :costs
         or (outside_sales(year, year.companies[at]) <= 0 and not is_all_credited) {
       expect (base_of(standing) - base_of(without.companies[at])).abs() <= 10  // For rounding.
@@ -166,8 +172,8 @@ test "a passed-through refund moves nobody's base round a circle, if no credit i
 test "a refund reaches a company's customers, whoever else's credit is cut short" (seed: u64) {
   // With no losses allowed, a credit that would be cut short is one of all that was billed.
   var year = tame_year(seed)
+  reverse_costs(edit year.companies[..parent], marked)
   for edit company in year.companies[..parent] {
-    company.costs[1].amount.units *= -1
     if edit company.range is some(range) and range.low < 0 {
       range = Range { on: range.on, low: 0, high: 0 }
     }
@@ -175,30 +181,17 @@ test "a refund reaches a company's customers, whoever else's credit is cut short
 
   outcome = true_up(year)
   for at, buyer in year.companies[..parent] {
-    var most = marked_costs(year, buyer)
-    for from, seller in year.companies {
-      its_part = owed(year, seller.name, buyer.name)
-      if its_part == 0 { continue }
-      own = outcome.corrections.filter(each => each.seller == seller.name and each.reason == :price)
-      is_all_credited =
-        own.sum(each => each.group_amount.units) == -internal_sales(year, seller.name)
-      var passed_through = outcome.companies[from].after.passed_through.units
-      if is_all_credited or from == parent { passed_through = max(passed_through, 0) }
-      all_sales = internal_sales(year, seller.name) + max(outside_sales(year, seller), 0)
-      most += Int(i128(passed_through) * its_part / all_sales) + 3  // Each share is rounded.
-    }
+    most = most_passed_through(year, buyer, from => {
+      passed_through = outcome.companies[from].after.passed_through.units
+      may_keep_refund = from == parent or has_credited_all(year, outcome, names[from])
+      if may_keep_refund { max(passed_through, 0) } else { passed_through }
+    })
 
     expect outcome.companies[at].after.passed_through.units <= most
   }
 }
 
-fn expect_no_base_to_grow(take year: Year, bearer: Int, cost: Int, has_refunds: Bool = false) {
-  if not has_refunds {
-    for edit company in year.companies {
-      company.costs[1].amount.units = company.costs[1].amount.units.abs()
-    }
-  }
-
+fn expect_no_base_to_grow(take year: Year, bearer: Int, cost: Int) {
   without = true_up(year)
   model_without = exact_model.model_of(year, without)
   add_passed_through(edit year, bearer, cost)
@@ -210,7 +203,7 @@ fn expect_no_base_to_grow(take year: Year, bearer: Int, cost: Int, has_refunds: 
 
   // If the cost decides whether a circle's prices or its passed-through costs come to rest, the two
   // years follow different rules, and their bases can differ either way. So can they where a circle
-  // holds a refund back. See NOTES.md.
+  // holds a refund back. See "Circles" and "Refunds of passed-through costs" in README.md.
   is_alike = outcome.circles == without.circles
     and model.endless == model_without.endless
     and (model.held_back + model_without.held_back).is_empty()
@@ -226,7 +219,9 @@ test "a passed-through cost adds to nobody's base where circles are closed, or n
   bearer: u8,
   cost: u32,
 ) {
-  expect_no_base_to_grow(any_year(seed), bearer % names.size, cost)
+  var year = any_year(seed)
+  remove_refunds(edit year.companies, marked)
+  expect_no_base_to_grow(year, bearer % names.size, cost)
 }
 
 test "a passed-through cost that cancels a refund adds to nobody's base" (
@@ -234,9 +229,11 @@ test "a passed-through cost that cancels a refund adds to nobody's base" (
   bearer: u8,
   cost: u32,
 ) {
-  expect_no_base_to_grow(any_year(seed), bearer % names.size, cost, has_refunds: true)
+  expect_no_base_to_grow(any_year(seed), bearer % names.size, cost)
 }
 
 test "a passed-through cost that takes a circle past the limit on rounds is followed as modeled" {
-  expect_no_base_to_grow(any_year(9_437_936_236_597_858_751), 0, 68_013_942)
+  var year = any_year(9_437_936_236_597_858_751)
+  remove_refunds(edit year.companies, marked)
+  expect_no_base_to_grow(year, 0, 68_013_942)
 }

@@ -1,17 +1,17 @@
 // The numbered rules of NOTES.md, on random years. Rule 4 has passed_through.tests to itself.
 import random
-import ./exact_model
 import ../intercompany { true_up }
 import ../margins { Range }
 import ../money { Money }
-import ../outcome { Correction, Outcome, Recharge, Standing }
+import ../outcome { Correction, Outcome, Recharge }
+import ../samples { marked }
+import ../year { Cost, Invoice, Year }
 import ./years {
-  billed, full_year, group_money, in_currency, invoices_between, marked_costs, names, outside_costs,
-  outside_sales, parent, sales_and_costs, tame_year, any_year, costs_between, due, position_of,
-  with_recharges, with_minimum, with_any_minimum, cancelling_amounts, owed, wild_year,
+  any_year, billed, cancelling_amounts, costs_between, due, full_year, group_money, in_currency,
+  invoices_between, names, outside_costs, outside_sales, parent, position_of, remove_refunds,
+  sales_and_costs, tame_year, wild_year, with_any_minimum, with_minimum, with_recharges,
   without_circles,
 }
-import ../year { Cost, Invoice, Year }
 
 fn is_in_range(range: Range, totals: (Int, Int), passed_through: Money) -> Bool {
   (sales, costs) = totals
@@ -179,10 +179,7 @@ test "invoices that cancel out are never corrected, and make no circle" (seed: u
 test "invoices that cancel out move no profit by more than rounding" (seed: u64) {
   // A cent can decide whether a circle holds a refund back, so this year has none.
   var year = if each(false, true) { tame_year(seed) } else { without_circles(wild_year(seed)) }
-  for edit company in year.companies {
-    company.costs[1].amount.units = company.costs[1].amount.units.abs()
-  }
-
+  remove_refunds(edit year.companies, marked)
   without = true_up(year)
   for at, standing in true_up(with_cancelled_invoices(year, seed, pairs: 1)).companies[..parent] {
     expect (standing.after.profit.units - without.companies[at].after.profit.units).abs() <= 10
@@ -192,13 +189,13 @@ test "invoices that cancel out move no profit by more than rounding" (seed: u64)
 test "marking costs that cancel out as passed through changes nothing" (seed: u64, bearer: u8) {
   var year = with_any_minimum(any_year(seed), seed), rng = random.new(~seed)
   amounts = cancelling_amounts(edit year, edit rng)
-  var marked = copy year
+  var with_marks = copy year
   for amount in amounts {
     year.companies[bearer % 6].costs.push(Cost { amount })
-    marked.companies[bearer % 6].costs.push(Cost { amount, passed_through: true })
+    with_marks.companies[bearer % 6].costs.push(Cost { amount, passed_through: true })
   }
 
-  expect true_up(marked) == true_up(year)
+  expect true_up(with_marks) == true_up(year)
 }
 
 test "a minimum of 0 is the same as none, and waives nothing" (seed: u64) {

@@ -3,9 +3,9 @@
 import random
 import ../intercompany { true_up }
 import ../margins { Percent }
-import ./years { billed, group_money, names, parent, any_year }
-import ../samples { company, on_costs, year_of }
-import ../year { Cost, Invoice, Year }
+import ../samples { company, marked, on_costs, ordinary, year_of }
+import ../year { Invoice, Year }
+import ./years { any_year, billed, group_money, names, parent }
 
 // A ring of two to five companies, with more invoices across it and little or nothing that leaves.
 // They have no outside costs yet, and each range is at least 2% wide.
@@ -37,7 +37,8 @@ fn sales_of(year: Year, at: Int) -> Int { names.sum(buyer => billed(year, names[
 // its suppliers have added `charged` to its costs.
 fn earn(edit year: Year, at: Int, sales: Int, markup: Int, charged: Int) {
   purchases = names.sum(seller => billed(year, seller, names[at])) + charged
-  year.companies[at].costs[0].amount.units = sales * 1_000_000 / (1_000_000 + markup) - purchases
+  year.companies[at].costs[ordinary].amount.units =
+    sales * 1_000_000 / (1_000_000 + markup) - purchases
 }
 
 // The low and high ends of a company's range, in millionths.
@@ -66,7 +67,7 @@ test "a circle is solved if one company's charge or credit leaves them all withi
 
   // One that credits all its invoices may have any amount more to give the parent.
   if change == -sales {
-    year.companies[seller].costs[0].amount.units -= rng.below(sales)
+    year.companies[seller].costs[ordinary].amount.units -= rng.below(sales)
   }
 
   outcome = true_up(year)
@@ -100,7 +101,7 @@ fn expect_credits_to_feed(seed: u64) {
 
 test "raising a top that nobody reaches leaves a solved circle solved" (seed: u64) {
   var year = any_year(seed)
-  for edit company in year.companies { company.costs[1].amount.units = 0 }
+  for edit company in year.companies { company.costs[marked].amount.units = 0 }
   outcome = true_up(year)
   if outcome.circles.any(circle => not circle.is_solved) { return }
 

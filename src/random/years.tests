@@ -1,9 +1,13 @@
 // Random years, and plain ways to add them up that share no code with the program.
+//
+// Every year has the same six companies, with the parent last, so `companies[..parent]` is the
+// sisters. Each company starts with two costs: `costs[ordinary]`, and `costs[marked]`, which is
+// passed through. Either may be a refund.
 import random
 import ../margins { Percent, Range }
 import ../money { Currency, Money, TwelvePlaces }
 import ../outcome { Correction }
-import ../samples { year_of }
+import ../samples { ordinary, year_of }
 import ../year { Company, Cost, Invoice, Year }
 
 pub const names: List<Text> = ["A", "B", "C", "D", "E", "Parent"]  // In the outcome's order.
@@ -90,7 +94,7 @@ fn circular_year(seed: u64) -> Year {
   var year = wild_year(seed), rng = random.new(seed)
   leak = [Int.max_value(), 1000, 20][rng.below(3)]
   size = 2 + rng.below(4)
-  scale = year.companies[0].costs[0].amount.units.abs() + 1
+  scale = year.companies[0].costs[ordinary].amount.units.abs() + 1
   for edit company in year.companies[..size] { company.sales[0].units /= leak }
   for edit invoice in year.invoices {
     if names[..size].has(invoice.seller) and not names[..size].has(invoice.buyer) {
@@ -106,7 +110,7 @@ fn circular_year(seed: u64) -> Year {
   year
 }
 
-// A test that calls this runs on both kinds.
+// A test that calls this runs on a circular year and on a wild one.
 pub fn any_year(seed: u64) -> Year {
   if each(false, true) { circular_year(seed) } else { wild_year(seed) }
 }
@@ -150,7 +154,7 @@ pub fn with_recharges(take year: Year, seed: u64) -> Year {
 // Adds a minimum, which is anything from 0 to several times one of the year's costs.
 pub fn with_minimum(take year: Year, seed: u64) -> Year {
   var rng = random.new(seed +% 1)
-  cost = year.companies[rng.below(names.size)].costs[0].amount.units.abs()
+  cost = year.companies[rng.below(names.size)].costs[ordinary].amount.units.abs()
   year.minimum = group_money(year, rng.below(4 + 4 * cost / [1, 5, 25][rng.below(3)]))
   year
 }
@@ -201,6 +205,30 @@ pub fn full_year(seed: u64) -> Year {
   var year = with_any_minimum(any_year(seed), seed)
   if each(false, true) { year = with_recharges(year, seed) }
   if each(false, true) { with_cancelled(year, seed) } else { year }
+}
+
+pub fn without_circles(take year: Year) -> Year {
+  year.invoices.retain(each => each.seller < each.buyer or each.seller == "Parent")
+  year
+}
+
+// Turns any refund into a cost of the same size. `cost` is `ordinary` or `marked`.
+pub fn remove_refunds(edit companies: [Company], cost: Int) {
+  for edit company in companies {
+    company.costs[cost].amount.units = company.costs[cost].amount.units.abs()
+  }
+}
+
+// Turns a cost into a refund, and a refund into a cost. `cost` is `ordinary` or `marked`.
+pub fn reverse_costs(edit companies: [Company], cost: Int) {
+  for edit company in companies { company.costs[cost].amount.units *= -1 }
+}
+
+// Narrows each range to its low end, so that no company has room to absorb a cost or a refund.
+pub fn make_ranges_exact(edit year: Year) {
+  for edit company in year.companies {
+    if edit company.range is some(range) { range = Range { ..range, high: range.low } }
+  }
 }
 
 pub fn position_of(name: Str) -> Int { names.find(name) else panic("not one of the names") }
@@ -305,7 +333,9 @@ pub fn sales_and_costs(year: Year, company: Company, corrections: [Correction]) 
   (sales, costs)
 }
 
-pub fn without_circles(take year: Year) -> Year {
-  year.invoices.retain(each => each.seller < each.buyer or each.seller == "Parent")
-  year
+// The total of a seller's price corrections.
+pub fn price_change_of(corrections: [Correction], seller: Str) -> Int {
+  corrections
+    .filter(each => each.seller == seller and each.reason == :price)
+    .sum(each => each.group_amount.units)
 }
