@@ -93,7 +93,7 @@ fn turns_in(circles: [List<Size>], members: Size) -> List<Size>? {
   if turns.has(circles.size) { none } else { turns }
 }
 
-pub type Way = down | up
+pub type Direction = down | up
 
 // Finds an amount for each member of the circle to share out among its customers, so that each is
 // exactly what `wanted` asks for, given the member and its shares of the others' amounts. Returns
@@ -107,7 +107,7 @@ pub fn solve(
   circle: [Size],
   start: [Units],
   wanted: fn(Size, i128) -> Units fails TooLarge,
-  first: Way = :down,
+  first: Direction = :down,
 ) -> List<Units>? {
   proved require is_circle_of(group, circle), start.size == circle.size
 
@@ -115,7 +115,7 @@ pub fn solve(
   claim if succeeds and result is some(amounts) {
     amounts.size == circle.size and every at, member in circle {
       any total: i128 {
-        total == received_from(group, circle, amounts, member)
+        total == total_share(group, circle, amounts, member)
           and ask(member, total, wanted) == amounts[at]
       }
     }
@@ -124,26 +124,26 @@ pub fn solve(
   if circle is [only] { return [ask(only, 0, wanted) else fail TooLarge {}] }
 
   var amounts = copy start
-  var received = shares_within(group, circle, start)
+  var totals = shares_within(group, circle, start)
   var is_one_way = true
   for _ in 0..max_rounds {
-    invariant amounts.size == circle.size and adds_up(received, group, circle, amounts)
+    invariant amounts.size == circle.size and adds_up(totals, group, circle, amounts)
 
     var is_at_rest = true
     for at, member in circle {
-      invariant amounts.size == circle.size and adds_up(received, group, circle, amounts)
+      invariant amounts.size == circle.size and adds_up(totals, group, circle, amounts)
       invariant if is_at_rest and not is_one_way {
         every done in 0..at {
-          ask(circle[done], received[circle[done]], wanted) == amounts[done]
+          ask(circle[done], totals[circle[done]], wanted) == amounts[done]
         }
       }
 
-      amount = try ask(member, received[member], wanted)
+      amount = try ask(member, totals[member], wanted)
       if amount == amounts[at] or (is_one_way and (amount > amounts[at]) != (first == :up)) {
         continue
       }
 
-      reshare(edit received, group.members[member], amounts[at], amount)
+      reshare(edit totals, group.members[member], amounts[at], amount)
       proof one_amount_changes(group, circle, amounts, at, amount)
       amounts[at] = amount
       is_at_rest = false
@@ -159,8 +159,8 @@ pub fn solve(
 pub fn zeros(circle: [Size]) -> List<Units> { List.filled(circle.size, Units(0)) }
 
 // Returns none if the amount that the member wants is too large.
-pub fn ask(member: Size, received: i128, wanted: fn(Size, i128) -> Units fails TooLarge) -> Units? {
-  wanted(member, received) catch TooLarge {} { none }
+pub fn ask(member: Size, total: i128, wanted: fn(Size, i128) -> Units fails TooLarge) -> Units? {
+  wanted(member, total) catch TooLarge {} { none }
 }
 
 // Returns each member's shares of the amounts that the circle's members share out.
@@ -169,36 +169,36 @@ pub fn shares_within(group: Group, circle: [Size], amounts: [Units]) -> Map<Size
 
   claim adds_up(result, group, circle, amounts)
 
-  var received = Map.of(circle, member => (member, i128(0)))
+  var totals = Map.of(circle, member => (member, i128(0)))
   for at, seller in circle {
     invariant every member in circle {
-      received.get(member) is some(total)
-        and total == received_from(group, circle[..at], amounts, member)
+      totals.get(member) is some(total)
+        and total == total_share(group, circle[..at], amounts, member)
     }
 
-    reshare(edit received, group.members[seller], 0, amounts[at])
+    reshare(edit totals, group.members[seller], 0, amounts[at])
   }
 
-  received
+  totals
 }
 
 // Replaces the seller's shares of one amount by its shares of another, for the buyers in
-// `received`.
-fn reshare(edit received: Map<Size, i128>, seller: Member, from: Units, to: Units) {
-  claim every buyer, before in old received {
-    received.get(buyer) is some(total)
+// `totals`.
+fn reshare(edit totals: Map<Size, i128>, seller: Member, from: Units, to: Units) {
+  claim every buyer, before in old totals {
+    totals.get(buyer) is some(total)
       and total == before + seller.share_for(to, buyer) - seller.share_for(from, buyer)
   }
 
   old_shares = seller.share_out(from)
   for index, share in seller.share_out(to) {
-    invariant every buyer, before in old received {
+    invariant every buyer, before in old totals {
       change = seller.share_for(to, buyer) - seller.share_for(from, buyer)
-      received.get(buyer) is some(total)
+      totals.get(buyer) is some(total)
         and total == before + if seller.index_of(buyer) < index { change } else { 0 }
     }
 
-    edit total = received.get(seller.customers[index].buyer) else continue
+    edit total = totals.get(seller.customers[index].buyer) else continue
     total += share - old_shares[index]
   }
 }
@@ -208,22 +208,22 @@ pub spec fn is_circle_of(group: Group, circle: [Size]) -> Bool {
 }
 
 // A buyer's shares of the amounts that a circle's members share out.
-pub spec fn received_from(group: Group, circle: [Size], amounts: [Units], buyer: Int) -> Int {
+pub spec fn total_share(group: Group, circle: [Size], amounts: [Units], buyer: Int) -> Int {
   opaque
   range_list(0, circle.size).sum(at => group.share(circle[at], amounts.get(at) else 0, buyer))
 }
 
-spec fn adds_up(received: Map<Size, i128>, group: Group, circle: [Size], amounts: [Units]) -> Bool {
+spec fn adds_up(totals: Map<Size, i128>, group: Group, circle: [Size], amounts: [Units]) -> Bool {
   every member in circle {
-    received.get(member) is some(total) and total == received_from(group, circle, amounts, member)
+    totals.get(member) is some(total) and total == total_share(group, circle, amounts, member)
   }
 }
 
 pub proof fn none_from_itself(group: Group, circle: [Size], amounts: [Units]) {
-  claim if circle is [only] { received_from(group, circle, amounts, only) == 0 }
+  claim if circle is [only] { total_share(group, circle, amounts, only) == 0 }
 }
 
-pub proof fn received_rises(
+pub proof fn total_share_rises(
   group: Group,
   circle: [Size],
   less: [Units],
@@ -233,7 +233,7 @@ pub proof fn received_rises(
   require is_circle_of(group, circle), less.size == circle.size, more.size == circle.size
   require every at, amount in less { 0 <= amount <= more[at] }
 
-  claim received_from(group, circle, less, buyer) <= received_from(group, circle, more, buyer)
+  claim total_share(group, circle, less, buyer) <= total_share(group, circle, more, buyer)
 
   prove every at, seller in circle {
     group.share(seller, less[at], buyer) <= group.share(seller, more[at], buyer)
@@ -246,8 +246,8 @@ proof fn one_amount_changes(group: Group, circle: [Size], amounts: [Units], at: 
   require amounts.size == circle.size, at < circle.size
 
   claim every buyer in circle {
-    received_from(group, circle, amounts.with_item_at(at, to), buyer)
-      == received_from(group, circle, amounts, buyer)
+    total_share(group, circle, amounts.with_item_at(at, to), buyer)
+      == total_share(group, circle, amounts, buyer)
         + group.share(circle[at], to, buyer)
         - group.share(circle[at], amounts[at], buyer)
   } by {

@@ -1,5 +1,5 @@
 // What members share out among their customers, one circle at a time: their passed-through costs,
-// and their price changes.
+// and their price changes. The other modules use the names of these fields for the same amounts.
 import ./circles { Order }
 import ./group { Group }
 import ./money { Units }
@@ -8,7 +8,7 @@ import ./waivers
 pub data Flow {
   carried: List<Units>,  // How much of each member's internal sales is passed-through cost.
   changes: List<Units>,  // What each adds to its prices, before any share of that is waived.
-  passed: List<i128>,    // The passed-through costs that have reached each member.
+  reached: List<i128>,   // The passed-through costs that have reached each member.
   charged: List<i128>,   // The total of the price corrections that are issued to each.
 }
 
@@ -20,7 +20,7 @@ pub fn Flow.new(group: Group, order: Order) -> Flow {
   Flow {
     carried: List.filled(size, Units(0)),
     changes: List.filled(size, Units(0)),
-    passed: List.filled(size, i128(0)),
+    reached: List.filled(size, i128(0)),
     charged: List.filled(size, i128(0)),
   }
 }
@@ -29,16 +29,16 @@ pub spec fn Flow.adds_up(self, group: Group, order: Order) -> Bool {
   size = group.members.size
   @carried.size == size
     and @changes.size == size
-    and @passed.size == size
+    and @reached.size == size
     and @charged.size == size
     and every buyer in 0..size {
-      @passed[buyer] == waivers.all_followed(group, order, @carried, @changes, buyer)
+      @reached[buyer] == waivers.all_followed(group, order, @carried, @changes, buyer)
         and @charged[buyer] == waivers.all_issued(group, order, @changes, buyer)
     }
 }
 
 // Only the circles before `turn` have shared anything out.
-pub spec fn Flow.has_reached(self, group: Group, order: Order, turn: Int) -> Bool {
+pub spec fn Flow.is_at_turn(self, group: Group, order: Order, turn: Int) -> Bool {
   @adds_up(group, order)
     and order.turns.size == group.members.size
     and every member, its_turn in order.turns {
@@ -47,7 +47,7 @@ pub spec fn Flow.has_reached(self, group: Group, order: Order, turn: Int) -> Boo
 }
 
 // Shares out the amounts of each member of the circle whose turn it is.
-pub fn Flow.settle(
+pub fn Flow.share_out_circle(
   edit self,
   group: Group,
   order: Order,
@@ -55,21 +55,21 @@ pub fn Flow.settle(
   carried: [Units],
   changes: [Units],
 ) {
-  proved require order.suits(group), turn < order.circles.size, @has_reached(group, order, turn)
+  proved require order.suits(group), turn < order.circles.size, @is_at_turn(group, order, turn)
   proved require carried.size == order.circles[turn].size, changes.size == carried.size
 
   spec circle = order.circles[turn]
 
-  claim @has_reached(group, order, turn + 1)
+  claim @is_at_turn(group, order, turn + 1)
 
   // Nothing is waived within the circle.
   claim every at, member in circle {
     @carried[member] == carried[at]
       and @changes[member] == changes[at]
-      and @passed[member]
-        == (old @passed)[member] + circles.received_from(group, circle, carried, member)
+      and @reached[member]
+        == (old @reached)[member] + circles.total_share(group, circle, carried, member)
       and @charged[member]
-        == (old @charged)[member] + circles.received_from(group, circle, changes, member)
+        == (old @charged)[member] + circles.total_share(group, circle, changes, member)
   }
 
   // Nothing more reaches a member whose turn is over, unless it's the parent.
@@ -78,7 +78,7 @@ pub fn Flow.settle(
       or (@carried[member] == (old @carried)[member]
         and @changes[member] == (old @changes)[member]
         and (member == group.parent
-          or (@passed[member] == (old @passed)[member]
+          or (@reached[member] == (old @reached)[member]
             and @charged[member] == (old @charged)[member])))
   }
 
@@ -100,20 +100,21 @@ pub fn Flow.settle(
 
     invariant every member, its_turn in order.turns {
       its_turn != turn
-        or @passed[member]
-          == (old @passed)[member] + circles.received_from(group, circle[..at], carried, member)
+        or @reached[member]
+          == (old @reached)[member] + circles.total_share(group, circle[..at], carried, member)
     }
 
     invariant every member, its_turn in order.turns {
       its_turn != turn
         or @charged[member]
-          == (old @charged)[member] + circles.received_from(group, circle[..at], changes, member)
+          == (old @charged)[member] + circles.total_share(group, circle[..at], changes, member)
     }
 
     invariant every member, its_turn in order.turns {
       its_turn >= turn
         or member == group.parent
-        or (@passed[member] == (old @passed)[member] and @charged[member] == (old @charged)[member])
+        or (@reached[member] == (old @reached)[member]
+          and @charged[member] == (old @charged)[member])
     }
 
     @share_out(group, order, seller, carried[at], changes[at])
@@ -134,8 +135,8 @@ fn Flow.share_out(
   claim @adds_up(group, order)
   claim @carried == (old @carried).with_item_at(seller, carried)
   claim @changes == (old @changes).with_item_at(seller, change)
-  claim every buyer, total in @passed {
-    total == (old @passed)[buyer] + waivers.followed(group, order, seller, carried, change, buyer)
+  claim every buyer, total in @reached {
+    total == (old @reached)[buyer] + waivers.followed(group, order, seller, carried, change, buyer)
   }
 
   claim every buyer, total in @charged {
@@ -145,9 +146,9 @@ fn Flow.share_out(
   member = group.members[seller]
   costs = member.share_out(carried)
   for index, share in member.share_out(change) {
-    invariant every buyer, total in @passed {
+    invariant every buyer, total in @reached {
       added = waivers.followed(group, order, seller, carried, change, buyer)
-      total == (old @passed)[buyer] + if member.index_of(buyer) < index { added } else { 0 }
+      total == (old @reached)[buyer] + if member.index_of(buyer) < index { added } else { 0 }
     }
 
     invariant every buyer, total in @charged {
@@ -157,9 +158,9 @@ fn Flow.share_out(
 
     customer = member.customers[index]
     if waivers.is_waived(group, order, seller, customer.buyer, share) {
-      @passed[customer.buyer] += waivers.still_followed(costs[index], customer.billed, share)
+      @reached[customer.buyer] += waivers.still_followed(costs[index], customer.billed, share)
     } else {
-      @passed[customer.buyer] += costs[index]
+      @reached[customer.buyer] += costs[index]
       @charged[customer.buyer] += share
     }
   }

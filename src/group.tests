@@ -4,7 +4,7 @@ fn two_sisters(invoices: [(Str, Str, Str)]) -> Year {
   year_of(
     [
       company("B", on_costs(5, 8)),
-      company("A", on_costs(5, 8), costs: "100 USD", sales: "7", passed: "1000 JPY"),
+      company("A", on_costs(5, 8), costs: "100 USD", sales: "7", passed_through: "1000 JPY"),
     ],
     invoices,
   )

@@ -6,18 +6,17 @@ import ./margins { Books }
 import ./money { Units, fit }
 import ./shares
 
-// Returns each member's books, with the passed-through costs that it `received` marked as well.
-pub fn marked_books(group: Group, received: [i128]) -> List<Books> {
-  proved require received.size == group.members.size
+// Returns each member's books, with the passed-through costs that have `reached` it marked as well.
+pub fn marked_books(group: Group, reached: [i128]) -> List<Books> {
+  proved require reached.size == group.members.size
 
   claim if succeeds {
-    group.opens_with(result) and every at, books in result {
-      books.passed_through == exact_marked(group, at, received[at])
-    }
+    group.opens_with(result)
+      and every at, books in result { books.passed_through == exact_marked(group, at, reached[at]) }
   }
 
   List.filled_by(group.members.size, at => {
-    Books { ..group.members[at].books, passed_through: marked(group, at, received[at]) }
+    Books { ..group.members[at].books, passed_through: marked(group, at, reached[at]) }
   })
 }
 
@@ -25,23 +24,23 @@ pub fn marked_books(group: Group, received: [i128]) -> List<Books> {
 pub fn marked_in(
   group: Group,
   circle: [Size],
-  received: [i128],
+  reached: [i128],
   amounts: [Units],
 ) -> Map<Size, Units> {
-  proved require circles.is_circle_of(group, circle), received.size == group.members.size
+  proved require circles.is_circle_of(group, circle), reached.size == group.members.size
   proved require amounts.size == circle.size
 
   claim if succeeds {
     every member in circle {
       result.get(member) is some(costs)
-        and costs == marked_with(group, circle, received, amounts, member)
+        and costs == marked_with(group, circle, reached, amounts, member)
     }
   }
 
   from_circle = circles.shares_within(group, circle, amounts)
   var costs = Map<Size, Units>()
   for member in circle {
-    costs[member] = marked(group, member, received[member] + from_circle[member])
+    costs[member] = marked(group, member, reached[member] + from_circle[member])
   }
 
   costs
@@ -49,23 +48,23 @@ pub fn marked_in(
 
 // Returns what each member of the circle carries, which is how much of its internal sales is
 // passed-through cost, if its prices can rise to make room. It's none if the costs never come to
-// rest. `received` is what has reached each member from suppliers outside the circle. A member
+// rest. `reached` is what has come to each member from suppliers outside the circle. A member
 // whose costs add up to a refund carries nothing, unless it's among the `refunders`.
 pub fn in_full(
   group: Group,
   circle: [Size],
-  received: [i128],
+  reached: [i128],
   refunders: Set<Size>,
 ) -> List<Units>? {
-  proved require circles.is_circle_of(group, circle), received.size == group.members.size
+  proved require circles.is_circle_of(group, circle), reached.size == group.members.size
 
   claim if succeeds and circle.size == 1 { result is not none }
   claim if succeeds and result is some(amounts) {
-    are_in_full(group, circle, received, amounts, refunders)
+    are_in_full(group, circle, reached, amounts, refunders)
   }
 
   circles.solve(group, circle, circles.zeros(circle), (member, from_circle) => {
-    costs = marked(group, member, received[member] + from_circle)
+    costs = marked(group, member, reached[member] + from_circle)
     if costs < 0 and refunders.has(member) { return refund_part(group.members[member], costs) }
     internal_part(group.members[member], costs)
   })
@@ -74,12 +73,12 @@ pub fn in_full(
 pub spec fn are_in_full(
   group: Group,
   circle: [Size],
-  received: [i128],
+  reached: [i128],
   amounts: [Units],
   refunders: Set<Size>,
 ) -> Bool {
   amounts.size == circle.size and every at, member in circle {
-    costs = marked_with(group, circle, received, amounts, member)
+    costs = marked_with(group, circle, reached, amounts, member)
     group.members.get(member) is some(seller)
       and amounts[at]
         == exact_part(seller, costs)
@@ -91,19 +90,19 @@ pub spec fn are_in_full(
 // round and round come to fill them, so each starts from all that it billed, and falls to its
 // customers' part of what it has. If the rounds run out first, too much is carried and never too
 // little, so that none of it is marked up.
-pub fn at_kept_prices(group: Group, circle: [Size], received: [i128]) -> List<Units> {
-  proved require circles.is_circle_of(group, circle), received.size == group.members.size
+pub fn at_kept_prices(group: Group, circle: [Size], reached: [i128]) -> List<Units> {
+  proved require circles.is_circle_of(group, circle), reached.size == group.members.size
 
-  claim if succeeds { are_within_invoices(group, circle, received, result) }
-  claim if succeeds { have_fallen(group, circle, received, result) }
+  claim if succeeds { are_within_invoices(group, circle, reached, result) }
+  claim if succeeds { have_fallen(group, circle, reached, result) }
 
   var amounts = circle.map(member => group.members[member].billed)
   for round in 0..circles.max_rounds {
     // As the amounts fall, so does what each member has, so none of them ever falls too far.
-    invariant are_within_invoices(group, circle, received, amounts)
-    invariant amounts == after_rounds(group, circle, received, round)
+    invariant are_within_invoices(group, circle, reached, amounts)
+    invariant amounts == after_rounds(group, circle, reached, round)
 
-    next = lowered(group, circle, received, amounts)
+    next = lowered(group, circle, reached, amounts)
     if next == amounts { break }
     amounts = next
   }
@@ -112,38 +111,38 @@ pub fn at_kept_prices(group: Group, circle: [Size], received: [i128]) -> List<Un
 }
 
 // Lowers all the amounts at once, each to its customers' part of what the member has with them.
-fn lowered(group: Group, circle: [Size], received: [i128], amounts: [Units]) -> List<Units> {
-  proved require circles.is_circle_of(group, circle), received.size == group.members.size
-  proved require are_within_invoices(group, circle, received, amounts)
+fn lowered(group: Group, circle: [Size], reached: [i128], amounts: [Units]) -> List<Units> {
+  proved require circles.is_circle_of(group, circle), reached.size == group.members.size
+  proved require are_within_invoices(group, circle, reached, amounts)
 
-  claim if succeeds { are_within_invoices(group, circle, received, result) }
-  claim if succeeds { result == after_a_round(group, circle, received, amounts) }
+  claim if succeeds { are_within_invoices(group, circle, reached, result) }
+  claim if succeeds { result == after_a_round(group, circle, reached, amounts) }
 
   from_circle = circles.shares_within(group, circle, amounts)
   var next = List<Units>()
   for at, member in circle {
     invariant next.size == at and every done, amount in next {
       seller = group.members[circle[done]]
-      costs = marked_with(group, circle, received, amounts, circle[done])
+      costs = marked_with(group, circle, reached, amounts, circle[done])
       amount == min(exact_part(seller, costs), seller.billed) and 0 <= amount <= amounts[done]
     }
 
-    costs = marked(group, member, received[member] + from_circle[member])
+    costs = marked(group, member, reached[member] + from_circle[member])
     next.push(min(internal_part(group.members[member], costs), group.members[member].billed))
   }
 
   prove every at, member in circle {
     is_within_invoices(
       group.members[member],
-      marked_with(group, circle, received, next, member),
+      marked_with(group, circle, reached, next, member),
       next[at],
     )
   } by {
-    circles.received_rises(group, circle, next, amounts, member)
+    circles.total_share_rises(group, circle, next, amounts, member)
     part_rises(
       group.members[member],
-      marked_with(group, circle, received, next, member),
-      marked_with(group, circle, received, amounts, member),
+      marked_with(group, circle, reached, next, member),
+      marked_with(group, circle, reached, amounts, member),
     )
   }
 
@@ -153,11 +152,11 @@ fn lowered(group: Group, circle: [Size], received: [i128], amounts: [Units]) -> 
 pub spec fn are_within_invoices(
   group: Group,
   circle: [Size],
-  received: [i128],
+  reached: [i128],
   amounts: [Units],
 ) -> Bool {
   amounts.size == circle.size and every at, member in circle {
-    costs = marked_with(group, circle, received, amounts, member)
+    costs = marked_with(group, circle, reached, amounts, member)
     member < group.members.size and is_within_invoices(group.members[member], costs, amounts[at])
   }
 }
@@ -168,9 +167,9 @@ pub spec fn is_within_invoices(member: Member, passed_through: Int, carried: Int
 }
 
 // Nobody carries more than its customers' part of what it has, unless the rounds ran out.
-pub spec fn have_fallen(group: Group, circle: [Size], received: [i128], amounts: [Units]) -> Bool {
-  amounts == after_all_rounds(group, circle, received) or every at, member in circle {
-    costs = marked_with(group, circle, received, amounts, member)
+pub spec fn have_fallen(group: Group, circle: [Size], reached: [i128], amounts: [Units]) -> Bool {
+  amounts == after_all_rounds(group, circle, reached) or every at, member in circle {
+    costs = marked_with(group, circle, reached, amounts, member)
     member < group.members.size
       and at < amounts.size
       and amounts[at] <= exact_part(group.members[member], costs)
@@ -178,24 +177,24 @@ pub spec fn have_fallen(group: Group, circle: [Size], received: [i128], amounts:
 }
 
 // The number is the rule's own, so that the claims don't follow a change to `circles.max_rounds`.
-pub spec fn after_all_rounds(group: Group, circle: [Size], received: [i128]) -> [Units] {
+pub spec fn after_all_rounds(group: Group, circle: [Size], reached: [i128]) -> [Units] {
   opaque
-  after_rounds(group, circle, received, 10_000)
+  after_rounds(group, circle, reached, 10_000)
 }
 
-spec fn after_rounds(group: Group, circle: [Size], received: [i128], rounds: Int) -> [Units] {
+spec fn after_rounds(group: Group, circle: [Size], reached: [i128], rounds: Int) -> [Units] {
   claim result.size == circle.size
 
   if rounds <= 0 {
     return circle.map(member => group.members.get(member)?.billed else 0)
   }
 
-  after_a_round(group, circle, received, after_rounds(group, circle, received, rounds - 1))
+  after_a_round(group, circle, reached, after_rounds(group, circle, reached, rounds - 1))
 }
 
-spec fn after_a_round(group: Group, circle: [Size], received: [i128], amounts: [Units]) -> [Units] {
+spec fn after_a_round(group: Group, circle: [Size], reached: [i128], amounts: [Units]) -> [Units] {
   circle.map(member => {
-    part_within_invoices(group, member, marked_with(group, circle, received, amounts, member))
+    part_within_invoices(group, member, marked_with(group, circle, reached, amounts, member))
   })
 }
 
@@ -208,26 +207,26 @@ spec fn part_within_invoices(group: Group, at: Int, passed_through: Int) -> Unit
 pub spec fn marked_with(
   group: Group,
   circle: [Size],
-  received: [i128],
+  reached: [i128],
   amounts: [Units],
   member: Int,
 ) -> Int {
-  from_circle = circles.received_from(group, circle, amounts, member)
-  exact_marked(group, member, (received.get(member) else 0) + from_circle)
+  from_circle = circles.total_share(group, circle, amounts, member)
+  exact_marked(group, member, (reached.get(member) else 0) + from_circle)
 }
 
 // Returns a member's passed-through costs, given those that its suppliers bill it for. They aren't
 // followed to the parent.
-fn marked(group: Group, member: Size, received: i128) -> Units {
-  claim if succeeds { result == exact_marked(group, member, received) }
+fn marked(group: Group, member: Size, reached: i128) -> Units {
+  claim if succeeds { result == exact_marked(group, member, reached) }
 
   own = group.members[member].books.passed_through
-  if member == group.parent { own } else { fit(own + received) }
+  if member == group.parent { own } else { fit(own + reached) }
 }
 
-pub spec fn exact_marked(group: Group, member: Int, received: Int) -> Int {
+pub spec fn exact_marked(group: Group, member: Int, reached: Int) -> Int {
   own = group.members.get(member)?.books.passed_through else 0
-  if member == group.parent { own } else { own + received }
+  if member == group.parent { own } else { own + reached }
 }
 
 // Returns the part of a member's passed-through costs that its internal customers pay for.

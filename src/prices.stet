@@ -1,7 +1,7 @@
 // Works out each company's price changes, and follows them to its customers.
 part proofs/prices
 
-import ./circles { Order, Way }
+import ./circles { Order, Direction }
 import ./flow { Flow }
 import ./group { Group, Member }
 import ./guarantees { Passing, Start }
@@ -66,12 +66,12 @@ pub fn plan(group: Group) -> Plan {
   var flow = Flow.new(group, order), is_solved = List<Bool>()
   spec var starts = List<Start>()
   for turn, circle in order.circles {
-    invariant flow.has_reached(group, order, turn)
+    invariant flow.is_at_turn(group, order, turn)
     invariant every at, its_turn in order.turns {
       its_turn >= turn
         or is_settled(
           group.members[at],
-          pass_through.exact_marked(group, at, flow.passed[at]),
+          pass_through.exact_marked(group, at, flow.reached[at]),
           flow.carried[at],
           flow.changes[at],
           order.circles[its_turn].size,
@@ -82,18 +82,18 @@ pub fn plan(group: Group) -> Plan {
     invariant starts.size == turn
       and every done, start in starts { start.circle == order.circles[done] }
     invariant every at, its_turn in order.turns {
-      costs = pass_through.exact_marked(group, at, flow.passed[at])
+      costs = pass_through.exact_marked(group, at, flow.reached[at])
       its_turn >= turn
         or flow.carried[at] <= pass_through.exact_part(group.members[at], costs)
         or guarantees.ran_out_of_rounds(
           group,
-          Passing { carried: flow.carried, reached: flow.passed },
+          Passing { carried: flow.carried, reached: flow.reached },
           starts[its_turn],
         )
     }
 
     invariant every at, amount in flow.changes {
-      costs = pass_through.exact_marked(group, at, flow.passed[at])
+      costs = pass_through.exact_marked(group, at, flow.reached[at])
       is_in_circle = order.circles[order.turns[at]].size > 1
       amount == 0
         or is_justified(
@@ -106,18 +106,18 @@ pub fn plan(group: Group) -> Plan {
         )
     }
 
-    settlement = settle(group, circle, flow.passed, flow.charged)
-    spec starts.push(Start { circle, from_outside: flow.passed })
-    flow.settle(group, order, turn, settlement.carried, settlement.changes)
+    settlement = settle(group, circle, flow.reached, flow.charged)
+    spec starts.push(Start { circle, from_outside: flow.reached })
+    flow.share_out_circle(group, order, turn, settlement.carried, settlement.changes)
     is_solved.push(settlement.is_solved)
   }
 
   (changes, waived) = issue_or_waive(group, order, flow.changes)
   proof followed_by_entries(group, order, flow.carried, flow.changes, waived)
   Plan {
-    books: pass_through.marked_books(group, flow.passed),
+    books: pass_through.marked_books(group, flow.reached),
     carried: flow.carried,
-    reached: flow.passed,
+    reached: flow.reached,
     changes,
     waived,
     circles: named_circles(group, order, is_solved),
@@ -391,31 +391,31 @@ spec fn is_share(group: Group, amounts: [Units], entry: Entry) -> Bool {
 }
 
 // A circle's prices depend on its passed-through costs, and how much of those its invoices can
-// carry depends on whether its prices change. `passed` and `charged` are what the suppliers outside
-// it have added to each member's passed-through costs, and to its costs.
-fn settle(group: Group, circle: [Size], passed: [i128], charged: [i128]) -> Settlement {
+// carry depends on whether its prices change. `reached` and `charged` are what the suppliers
+// outside it have added to each member's passed-through costs, and to its costs.
+fn settle(group: Group, circle: [Size], reached: [i128], charged: [i128]) -> Settlement {
   proved require circles.is_circle_of(group, circle)
-  proved require passed.size == group.members.size, charged.size == group.members.size
+  proved require reached.size == group.members.size, charged.size == group.members.size
 
-  claim if succeeds { result.suits(group, circle, passed, charged) }
+  claim if succeeds { result.suits(group, circle, reached, charged) }
 
-  carried = pass_through.in_full(group, circle, passed, refunders: Set()) else {
+  carried = pass_through.in_full(group, circle, reached, refunders: Set()) else {
     // The costs never come to rest, unless a refund cancels them.
-    kept = keep_prices(group, circle, passed, charged, none)
-    marked = pass_through.marked_in(group, circle, passed, kept.carried)
+    kept = keep_prices(group, circle, reached, charged, none)
+    marked = pass_through.marked_in(group, circle, reached, kept.carried)
     if has_refund(marked)
-        and follow_refunds(group, circle, passed, charged, marked) is :followed(settlement) {
+        and follow_refunds(group, circle, reached, charged, marked) is :followed(settlement) {
       return settlement
     }
 
     return kept
   }
 
-  marked = pass_through.marked_in(group, circle, passed, carried)
+  marked = pass_through.marked_in(group, circle, reached, carried)
   if has_refund(marked) {
-    match follow_refunds(group, circle, passed, charged, marked) {
+    match follow_refunds(group, circle, reached, charged, marked) {
       :followed(settlement) => return settlement
-      :unsolved => return keep_prices(group, circle, passed, charged, carried)
+      :unsolved => return keep_prices(group, circle, reached, charged, carried)
       :cut_short(_) => {}  // Every refund is held back.
     }
   }
@@ -425,7 +425,7 @@ fn settle(group: Group, circle: [Size], passed: [i128], charged: [i128]) -> Sett
     return Settlement { carried, changes: prices.changes, is_solved: true }
   }
 
-  keep_prices(group, circle, passed, charged, carried)
+  keep_prices(group, circle, reached, charged, carried)
 }
 
 fn has_refund(marked: Map<Size, Units>) -> Bool { marked.any((_, costs) => costs < 0) }
@@ -434,18 +434,18 @@ spec fn Settlement.suits(
   self,
   group: Group,
   circle: [Size],
-  passed: [i128],
+  reached: [i128],
   charged: [i128],
 ) -> Bool {
   @carried.size == circle.size
     and @changes.size == circle.size
-    and pass_through.have_fallen(group, circle, passed, @carried)
+    and pass_through.have_fallen(group, circle, reached, @carried)
     and every at, position in circle {
-      costs = pass_through.marked_with(group, circle, passed, @carried, position)
+      costs = pass_through.marked_with(group, circle, reached, @carried, position)
       carried = @carried[at]
       change = @changes[at]
       total =
-        (charged.get(position) else 0) + circles.received_from(group, circle, @changes, position)
+        (charged.get(position) else 0) + circles.total_share(group, circle, @changes, position)
       group.members.get(position) is some(member)
         and is_settled(member, costs, carried, change, circle.size, @is_solved)
         and (change == 0 or is_justified(member, costs, total, carried, change, circle.size > 1))
@@ -458,27 +458,33 @@ spec fn Settlement.suits(
 fn follow_refunds(
   group: Group,
   circle: [Size],
-  passed: [i128],
+  reached: [i128],
   charged: [i128],
   marked: Map<Size, Units>,
 ) -> Refunds {
   proved require circles.is_circle_of(group, circle)
-  proved require passed.size == group.members.size, charged.size == group.members.size
+  proved require reached.size == group.members.size, charged.size == group.members.size
 
-  claim if succeeds { result.suits(group, circle, passed, charged) }
+  claim if succeeds { result.suits(group, circle, reached, charged) }
 
   var refunders = Set.of(circle)
   loop {
-    refunds = try_refunds(group, circle, passed, charged, refunders)
+    refunds = try_refunds(group, circle, reached, charged, refunders)
     :cut_short(members) = refunds else return refunds
     for member in members { _ = refunders.swap_remove(member) }
     if not marked.any((member, costs) => costs < 0 and refunders.has(member)) { return refunds }
   }
 }
 
-spec fn Refunds.suits(self, group: Group, circle: [Size], passed: [i128], charged: [i128]) -> Bool {
+spec fn Refunds.suits(
+  self,
+  group: Group,
+  circle: [Size],
+  reached: [i128],
+  charged: [i128],
+) -> Bool {
   if self is :followed(settlement) {
-    settlement.suits(group, circle, passed, charged)
+    settlement.suits(group, circle, reached, charged)
   } else {
     circle.size != 1
   }
@@ -490,17 +496,17 @@ spec fn Refunds.suits(self, group: Group, circle: [Size], passed: [i128], charge
 fn try_refunds(
   group: Group,
   circle: [Size],
-  passed: [i128],
+  reached: [i128],
   charged: [i128],
   refunders: Set<Size>,
 ) -> Refunds {
   proved require circles.is_circle_of(group, circle), circle.size != 1 or refunders.has(circle[0])
-  proved require passed.size == group.members.size, charged.size == group.members.size
+  proved require reached.size == group.members.size, charged.size == group.members.size
 
-  claim if succeeds { result.suits(group, circle, passed, charged) }
+  claim if succeeds { result.suits(group, circle, reached, charged) }
 
-  in_full = pass_through.in_full(group, circle, passed, refunders) else return :unsolved
-  marked = pass_through.marked_in(group, circle, passed, in_full)
+  in_full = pass_through.in_full(group, circle, reached, refunders) else return :unsolved
+  marked = pass_through.marked_in(group, circle, reached, in_full)
 
   // Prices that fell from where they are would stop a few cents short, as profits are rounded up.
   // So they start with the refunds credited, unless they needn't change at all.
@@ -525,12 +531,12 @@ fn try_refunds(
   proof circles.none_from_itself(group, circle, carried)
 
   prove every position in circle {
-    marked[position] == pass_through.marked_with(group, circle, passed, carried, position)
+    marked[position] == pass_through.marked_with(group, circle, reached, carried, position)
   }
 
   prove every at, position in circle {
     member = group.members[position]
-    total = charged[position] + circles.received_from(group, circle, changes, position)
+    total = charged[position] + circles.total_share(group, circle, changes, position)
     is_settled(member, marked[position], carried[at], changes[at], circle.size, true)
       and (changes[at] == 0
         or is_justified(member, marked[position], total, carried[at], changes[at], circle.size > 1))
@@ -545,27 +551,27 @@ fn try_refunds(
 fn keep_prices(
   group: Group,
   circle: [Size],
-  passed: [i128],
+  reached: [i128],
   charged: [i128],
   costs: List<Units>?,
 ) -> Settlement {
   proved require circles.is_circle_of(group, circle), circle.size != 1
-  proved require passed.size == group.members.size, charged.size == group.members.size
+  proved require reached.size == group.members.size, charged.size == group.members.size
   proved require if costs is some(amounts) {
-    pass_through.are_in_full(group, circle, passed, amounts, Set<Size>())
+    pass_through.are_in_full(group, circle, reached, amounts, Set<Size>())
   }
 
-  claim if succeeds { result.suits(group, circle, passed, charged) }
+  claim if succeeds { result.suits(group, circle, reached, charged) }
 
   // If the invoices can't carry the costs in full, there's no telling how much of a price change
   // would be for them, and its customers would mark all of it up.
   carried = if costs is some(in_full) and is_billed_for(group, circle, in_full) {
     in_full
   } else {
-    pass_through.at_kept_prices(group, circle, passed)
+    pass_through.at_kept_prices(group, circle, reached)
   }
 
-  marked = pass_through.marked_in(group, circle, passed, carried)
+  marked = pass_through.marked_in(group, circle, reached, carried)
   is_solved = needs_no_change(group, circle, marked, charged)
   Settlement { carried, changes: circles.zeros(circle), is_solved }
 }
@@ -630,7 +636,7 @@ fn bring_to_rest(
   marked: Map<Size, Units>,
   charged: [i128],
   start: [Units],
-  first: Way,
+  first: Direction,
 ) -> List<Units>? {
   proved require circles.is_circle_of(group, circle), charged.size == group.members.size
   proved require start.size == circle.size, every member in circle { marked.has(member) }
@@ -653,7 +659,7 @@ spec fn are_at_rest(
   changes: [Units],
 ) -> Bool {
   changes.size == circle.size and every at, position in circle {
-    total = (charged.get(position) else 0) + circles.received_from(group, circle, changes, position)
+    total = (charged.get(position) else 0) + circles.total_share(group, circle, changes, position)
     group.members.get(position) is some(member)
       and marked.get(position) is some(passed_through)
       and is_wanted(member, passed_through, total, changes[at])
@@ -851,8 +857,8 @@ proof fn part_is_for_own_costs(member: Member, books: Books, gap: Int) {
 
   spec whole = member.all_sales()
   spec change = shares.nearest(gap, member.billed, whole)
-  spec passed = max(books.passed_through, 0)
-  spec carried = shares.nearest(passed, member.billed, whole)
+  spec marked = max(books.passed_through, 0)
+  spec carried = shares.nearest(marked, member.billed, whole)
 
   claim if books.sales == member.books.sales
       and member.range is some(range)

@@ -18,20 +18,23 @@ pub const cost_plus = on_costs(5, 10)
 
 // Where a company's two costs are in its `costs`, both here and in the random years.
 pub const ordinary = 0
-pub const marked = 1  // This one is passed through.
+pub const marked = 1  // This one is passed_through through.
 
 pub fn company(
   name: Str,
   range: Range?,
   costs: Str = "0",
   sales: Str = "0",
-  passed: Str = "0",
+  passed_through: Str = "0",
 ) -> Company {
   Company {
     name,
     range,
     sales: [amount(sales)],
-    costs: [Cost { amount: amount(costs) }, Cost { amount: amount(passed), passed_through: true }],
+    costs: [
+      Cost { amount: amount(costs) },
+      Cost { amount: amount(passed_through), passed_through: true },
+    ],
   }
 }
 

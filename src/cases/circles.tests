@@ -188,7 +188,7 @@ test "a top that nobody reaches doesn't leave a circle with a passed-through ref
   year = year_of(
     [
       company("A", on_costs(5, each(10, 20)), costs: "1000"),
-      company("B", on_costs(5, 5), passed: "-2000"),
+      company("B", on_costs(5, 5), passed_through: "-2000"),
     ],
     [("A", "B", "850"), ("A", "Parent", "200"), ("B", "A", "50")],
   )

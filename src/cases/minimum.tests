@@ -194,10 +194,12 @@ test "a small recharge is still issued, or the cost would fall on its payer" {
   expect profits_of(year)[1..] == profits_of(year_with_small_shares())[1..]
 }
 
-// Hosting's other costs are `costs`, so at 5% it has to bill 1.05 times those, and `passed`.
-fn year_with_passed_through(costs: Str, passed: Str) -> Year {
+// Hosting's other costs are `costs`, so at 5% it has to bill 1.05 times those, and
+// `passed_through`.
+fn year_with_passed_through(costs: Str, passed_through: Str) -> Year {
   var year = year_with_small_shares()
-  year.companies[hosting] = company("Hosting", on_costs(5, 5), costs, passed: passed)
+  year.companies[hosting] =
+    company("Hosting", on_costs(5, 5), costs, passed_through: passed_through)
   year
 }
 

@@ -83,7 +83,7 @@ test "a whole price change may be too large to book, if the customers' part isn'
 
 test "passed-through costs are spread over outside sales too" {
   year = year_of(
-    [company("A", cost_plus, sales: "300", passed: "200"), company("B", cost_plus)],
+    [company("A", cost_plus, sales: "300", passed_through: "200"), company("B", cost_plus)],
     [("A", "B", "100")],
   )
   expect true_up(year).companies[1].after.passed_through == amount("50")
@@ -92,10 +92,16 @@ test "passed-through costs are spread over outside sales too" {
   expect corrections_of(year)[0] == "price A>B -50.00 EUR"
 }
 
-fn year_with_passed_through(passed: Str) -> Year {
+fn year_with_passed_through(passed_through: Str) -> Year {
   year_of(
     [
-      company("Hosting", hosting_range, costs: "1000", sales: "2525", passed: passed),
+      company(
+        "Hosting",
+        hosting_range,
+        costs: "1000",
+        sales: "2525",
+        passed_through: passed_through,
+      ),
       company("Platform", platform_range, costs: "1000"),
     ],
     [("Hosting", "Platform", "2525"), ("Platform", "Parent", "3677.50")],
@@ -119,7 +125,7 @@ test "a passed-through cost earns no markup when its supplier also sells outside
 test "nobody earns anything if the only cost is passed through" {
   year = year_of(
     [
-      company("Hosting", hosting_range, sales: "500", passed: "1200"),
+      company("Hosting", hosting_range, sales: "500", passed_through: "1200"),
       company("Platform", platform_range),
     ],
     [("Hosting", "Platform", "500"), ("Platform", "Parent", "500")],

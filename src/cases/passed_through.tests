@@ -6,16 +6,18 @@ import ../samples {
 }
 
 test "a company earns nothing on its passed-through costs" {
-  year =
-    year_of([company("A", cost_plus, costs: "1000", passed: "4000")], [("A", "Parent", "5000")])
+  year = year_of(
+    [company("A", cost_plus, costs: "1000", passed_through: "4000")],
+    [("A", "Parent", "5000")],
+  )
   expect corrections_of(year) == ["price A>Parent 50.00 EUR"]
 }
 
 test "a passed-through cost earns no markup down the chain, even if it's over budget" {
-  (passed, parent) = each(("4000", "-6152.50"), ("4500", "-6652.50"), ("3000", "-5152.50"))
+  (passed_through, parent) = each(("4000", "-6152.50"), ("4500", "-6652.50"), ("3000", "-5152.50"))
   year = year_of(
     [
-      company("A", on_costs(5, 5), costs: "1000", passed: passed),
+      company("A", on_costs(5, 5), costs: "1000", passed_through: passed_through),
       company("B", on_costs(5, 5), costs: "1000"),
     ],
     [("A", "B", "5000"), ("B", "Parent", "6000")],
@@ -24,9 +26,9 @@ test "a passed-through cost earns no markup down the chain, even if it's over bu
 }
 
 test "the parent's passed-through costs are followed, up to what it billed" {
-  (passed, reached) = each(("60", "60"), ("500", "100"))
+  (passed_through, reached) = each(("60", "60"), ("500", "100"))
   year = year_of(
-    [company("A", cost_plus), company("Parent", none, passed: passed)],
+    [company("A", cost_plus), company("Parent", none, passed_through: passed_through)],
     [("Parent", "A", "100"), ("A", "Parent", "100")],
   )
   expect true_up(year).companies[0].after.passed_through == amount(reached)
@@ -35,7 +37,7 @@ test "the parent's passed-through costs are followed, up to what it billed" {
 test "a sister marks up the part of the parent's passed-through cost that's for outside sales" {
   year = year_of(
     [
-      company("Holding", none, sales: "9000", passed: "1000"),
+      company("Holding", none, sales: "9000", passed_through: "1000"),
       company("Platform", on_costs(10, 10)),
     ],
     [("Holding", "Platform", "1000"), ("Platform", "Holding", "1000")],
@@ -48,7 +50,10 @@ test "a sister marks up the part of the parent's passed-through cost that's for 
 
 test "a passed-through cost that's billed to the parent in a price ends there" {
   year = year_of(
-    [company("Hosting", on_costs(5, 5), passed: "1000"), company("Platform", on_costs(10, 10))],
+    [
+      company("Hosting", on_costs(5, 5), passed_through: "1000"),
+      company("Platform", on_costs(10, 10)),
+    ],
     [
       ("Hosting", "Holding", "1000"),
       ("Holding", "Platform", "1000"),
@@ -63,7 +68,7 @@ test "a passed-through cost that's billed to the parent in a price ends there" {
 
 test "a passed-through cost earns nothing as it goes round a circle" {
   year = year_of(
-    [company("A", cost_plus, passed: "900"), company("B", cost_plus)],
+    [company("A", cost_plus, passed_through: "900"), company("B", cost_plus)],
     [("A", "B", "100"), ("A", "Parent", "100"), ("B", "A", "25"), ("B", "Parent", "25")],
   )
   expect profits_of(year) == ["A 0.00", "B 0.00", "Parent -900.00"]
@@ -73,7 +78,7 @@ test "a passed-through cost earns nothing as it goes round a circle" {
 
 test "a passed-through cost earns nothing in a circle that it can never leave" {
   year = year_of(
-    [company("A", cost_plus, passed: "900"), company("B", cost_plus)],
+    [company("A", cost_plus, passed_through: "900"), company("B", cost_plus)],
     [("A", "B", "1000"), ("B", "A", "1000")],
   )
   expect corrections_of(year) == ["balance A>Parent 900.00 EUR"]
@@ -83,7 +88,7 @@ test "a passed-through cost earns nothing in a circle that it can never leave" {
 test "a circle that a passed-through cost can't leave keeps its prices, even if it allows a loss" {
   // B's markup would otherwise be earned on the 7,500 that A charged it to recover the 900.
   year = year_of(
-    [company("A", on_costs(-20, 0), passed: "900"), company("B", on_costs(10, 10))],
+    [company("A", on_costs(-20, 0), passed_through: "900"), company("B", on_costs(10, 10))],
     [("A", "B", "1000"), ("B", "A", "1000")],
   )
   expect true_up(year).circles == [Circle { companies: ["A", "B"], is_solved: false }]
@@ -93,7 +98,10 @@ test "a circle that a passed-through cost can't leave keeps its prices, even if 
 
 test "where passed-through costs can hardly leave a circle, only its other costs are marked up" {
   year = year_of(
-    [company("A", cost_plus, costs: "100", passed: "900"), company("B", cost_plus, costs: "200")],
+    [
+      company("A", cost_plus, costs: "100", passed_through: "900"),
+      company("B", cost_plus, costs: "200"),
+    ],
     [("A", "B", "1000"), ("B", "A", "1000"), ("B", "Parent", "0.01")],
   )
 
@@ -107,7 +115,7 @@ test "a company in a closed circle passes on no more than it has, however much i
   // A has its own cent, and at most the 100 that B billed it. B earns 5% on all the rest.
   year = year_of(
     [
-      company("A", cost_plus, costs: "100000", passed: "0.01"),
+      company("A", cost_plus, costs: "100000", passed_through: "0.01"),
       company("B", cost_plus, costs: "200"),
     ],
     [("A", "B", "106000"), ("B", "A", "100")],
@@ -119,7 +127,7 @@ test "a company in a closed circle passes on no more than it has, however much i
 
 test "a circle that a passed-through cost can't leave is solved if no price has to change" {
   year = year_of(
-    [company("A", cost_plus, costs: "-900", passed: "900"), company("B", cost_plus)],
+    [company("A", cost_plus, costs: "-900", passed_through: "900"), company("B", cost_plus)],
     [("A", "B", "1000"), ("B", "A", "1000")],
   )
   expect true_up(year).circles == [Circle { companies: ["A", "B"], is_solved: true }]
@@ -130,7 +138,7 @@ test "a circle that keeps its prices passes on no more than it billed" {
   // C paid B 20, so it still has its own 500 to earn on, and its 30 is within its range.
   year = year_of(
     [
-      company("A", cost_plus, costs: "100", passed: "900"),
+      company("A", cost_plus, costs: "100", passed_through: "900"),
       company("B", cost_plus, costs: "200"),
       company("C", cost_plus, costs: "500"),
     ],
@@ -151,7 +159,7 @@ test "an unsolved circle passes on no more than it has, though that takes hundre
     [
       company("A", range, costs: "100"),
       company("B", range, costs: "200"),
-      company("C", range, passed: "500"),
+      company("C", range, passed_through: "500"),
     ],
     [("A", "B", "1000"), ("B", "A", "980"), ("B", "C", "20"), ("C", "A", "10")],
   )
@@ -166,7 +174,11 @@ test "what an unsolved circle passes on falls for all of 10,000 rounds, and then
   // B passes two cents on to C, which passes one on to A. So every two rounds take a cent off both
   // A's amount and B's.
   year = year_of(
-    [company("A", cost_plus), company("B", cost_plus), company("C", cost_plus, passed: "500")],
+    [
+      company("A", cost_plus),
+      company("B", cost_plus),
+      company("C", cost_plus, passed_through: "500"),
+    ],
     [("A", "B", "1000"), ("B", "A", "999.98"), ("B", "C", "0.02"), ("C", "A", "0.01")],
   )
   expect passed_through_of(year)[..2] == ["A 949.99", "B 950.00"]

@@ -17,8 +17,8 @@ fn year_with_refund(
 ) -> Year {
   year_of(
     [
-      company("Hosting", on_costs(5, 5), costs: costs, sales: sales, passed: refund),
-      company("Platform", on_costs(10, 10), costs: "1000", passed: "2000"),
+      company("Hosting", on_costs(5, 5), costs: costs, sales: sales, passed_through: refund),
+      company("Platform", on_costs(10, 10), costs: "1000", passed_through: "2000"),
     ],
     [("Hosting", "Platform", to_platform), ("Platform", "Parent", to_parent)],
   )
@@ -44,7 +44,7 @@ test "a refund that was already credited during the year leaves a customer's mar
 test "a refund is followed even if the supplier's range lets it keep the money" {
   year = year_of(
     [
-      company("Hosting", on_costs(5, 50), costs: "1000", passed: "-400"),
+      company("Hosting", on_costs(5, 50), costs: "1000", passed_through: "-400"),
       company("Platform", on_costs(10, 10)),
     ],
     [("Hosting", "Platform", "1050"), ("Platform", "Holding", "1155")],
@@ -66,7 +66,7 @@ test "a refund is followed only as far as it can be credited" {
 }
 
 test "what's cut off a credit comes off the refund first, down to nothing" {
-  (costs, to_parent, balance, passed, profit) = each(
+  (costs, to_parent, balance, passed_through, profit) = each(
     ("100", "-1144.50", "-395.00", "1895.00", "110.50"),
     ("-100", "-1155.00", "-600.00", "2000.00", "100.00"),
   )
@@ -76,7 +76,7 @@ test "what's cut off a credit comes off the refund first, down to nothing" {
     "price Platform>Parent {to_parent} EUR",
     "balance Hosting>Parent {balance} EUR",
   ]
-  expect passed_through_of(year)[2] == "Platform {passed}"
+  expect passed_through_of(year)[2] == "Platform {passed_through}"
   expect profits_of(year)[2] == "Platform {profit}"
   expect profits_of(year_with_refund("0", costs: costs))[2] == "Platform {profit}"
 }
@@ -96,7 +96,11 @@ test "a refund is spread over outside sales too, and half a cent goes away from 
 test "a refund is followed down a chain, and takes passed-through costs below nothing" {
   exact = on_costs(10, 10)
   year = year_of(
-    [company("A", exact, costs: "1000", passed: "-500"), company("B", exact), company("C", exact)],
+    [
+      company("A", exact, costs: "1000", passed_through: "-500"),
+      company("B", exact),
+      company("C", exact),
+    ],
     [("A", "B", "1100"), ("B", "C", "1210"), ("C", "Parent", "1331")],
   )
   expect passed_through_of(year) == ["A -500.00", "B -500.00", "C -500.00", "Parent 0.00"]
@@ -106,7 +110,10 @@ test "a refund is followed down a chain, and takes passed-through costs below no
 test "a margin on sales leaves out the whole refund, even what couldn't be credited" {
   // A's base is its sales of nothing less the refund. B's is still the 125 for A's own work.
   year = year_of(
-    [company("A", on_sales(20, 20), costs: "100", passed: "-500"), company("B", on_costs(10, 10))],
+    [
+      company("A", on_sales(20, 20), costs: "100", passed_through: "-500"),
+      company("B", on_costs(10, 10)),
+    ],
     [("A", "B", "125"), ("B", "Parent", "137.50")],
   )
   expect passed_through_of(year) == ["A -500.00", "B -125.00", "Parent 0.00"]
@@ -115,7 +122,7 @@ test "a margin on sales leaves out the whole refund, even what couldn't be credi
 
 test "the parent passes on no refund" {
   year = year_of(
-    [company("A", cost_plus), company("Parent", none, passed: "-60")],
+    [company("A", cost_plus), company("Parent", none, passed_through: "-60")],
     [("Parent", "A", "100"), ("A", "Parent", "105")],
   )
   expect passed_through_of(year) == ["A 0.00", "Parent -60.00"]
@@ -129,7 +136,7 @@ fn circle_with_refund(
 ) -> Year {
   exact = on_costs(10, 10)
   year_of(
-    [company("A", exact, costs: "1000", passed: refund), company("B", exact, costs: "416")],
+    [company("A", exact, costs: "1000", passed_through: refund), company("B", exact, costs: "416")],
     [("A", "B", a_to_b), ("B", "A", b_to.0), ("B", "Parent", b_to.1)],
   )
 }
@@ -165,9 +172,9 @@ test "a company in a circle passes on no refund if its credit would be cut short
 test "only the company whose own credit would be cut short holds its refund back" {
   year = year_of(
     [
-      company("Hosting", on_costs(5, 5), costs: "100000", passed: "-20000"),
+      company("Hosting", on_costs(5, 5), costs: "100000", passed_through: "-20000"),
       company("Platform", on_costs(10, 10)),
-      company("Support", on_costs(5, 5), passed: "-200"),
+      company("Support", on_costs(5, 5), passed_through: "-200"),
     ],
     [
       ("Hosting", "Platform", "104900"),
@@ -195,9 +202,9 @@ test "a company whose credit is cut short by another's held-back refund holds it
   // way.
   year = year_of(
     [
-      company("A", on_costs(0, 0), passed: "-1000"),
-      company("B", on_costs(10, 10), passed: "-50"),
-      company("C", on_costs(0, 0), costs: "10000", passed: "-1000"),
+      company("A", on_costs(0, 0), passed_through: "-1000"),
+      company("B", on_costs(10, 10), passed_through: "-50"),
+      company("C", on_costs(0, 0), costs: "10000", passed_through: "-1000"),
     ],
     [("A", "B", "100"), ("B", "C", "110"), ("C", "A", "10"), ("C", "Parent", "9990")],
   )
@@ -216,8 +223,8 @@ test "a credit that's cut short with no refund in it doesn't hold back another c
   exact = on_costs(10, 10)
   year = year_of(
     [
-      company("A", exact, costs: "1000", passed: "-400"),
-      company("B", exact, costs: "-5000", passed: "800"),
+      company("A", exact, costs: "1000", passed_through: "-400"),
+      company("B", exact, costs: "-5000", passed_through: "800"),
     ],
     [("A", "B", "1584"), ("B", "A", "440"), ("B", "Parent", "1760")],
   )
@@ -231,7 +238,7 @@ test "a circle that keeps its prices passes on no refund, though one still reach
       company("A", cost_plus, costs: "100"),
       company("B", cost_plus, costs: "200"),
       company("C", cost_plus, costs: "500"),
-      company("S", on_costs(0, 0), costs: "100", passed: "-40"),
+      company("S", on_costs(0, 0), costs: "100", passed_through: "-40"),
     ],
     [
       ("S", "A", "100"),
@@ -248,7 +255,10 @@ test "a circle that keeps its prices passes on no refund, though one still reach
 test "a circle that a refund can never leave keeps its prices, as it does for a cost" {
   // B has room for a credit from A, but would earn less for it.
   year = year_of(
-    [company("A", cost_plus, costs: "-80", passed: "-40"), company("B", cost_plus, costs: "-50")],
+    [
+      company("A", cost_plus, costs: "-80", passed_through: "-40"),
+      company("B", cost_plus, costs: "-50"),
+    ],
     [("A", "B", "1000"), ("B", "A", "1000")],
   )
   expect true_up(year).circles == [Circle { companies: ["A", "B"], is_solved: false }]
@@ -261,8 +271,8 @@ test "a refund is followed if it cancels a cost that would never have come to re
   wide = on_costs(-50, 50)
   year = year_of(
     [
-      company("A", wide, costs: "2000", sales: "500", passed: "-1000"),
-      company("B", wide, passed: "500"),
+      company("A", wide, costs: "2000", sales: "500", passed_through: "-1000"),
+      company("B", wide, passed_through: "500"),
       company("C", wide),
     ],
     [("A", "B", "500"), ("B", "C", "1500"), ("C", "B", "1000"), ("C", "A", "0.01")],
@@ -274,7 +284,10 @@ test "a refund is followed if it cancels a cost that would never have come to re
 test "a refund that a circle's own passed-through costs make up for isn't passed on" {
   // B's cost ends at A, where the refund cancels it.
   year = year_of(
-    [company("A", cost_plus, passed: "-100"), company("B", cost_plus, passed: "100")],
+    [
+      company("A", cost_plus, passed_through: "-100"),
+      company("B", cost_plus, passed_through: "100"),
+    ],
     [("A", "B", "1000"), ("B", "A", "1000")],
   )
   expect passed_through_of(year) == ["A 0.00", "B 100.00", "Parent 0.00"]

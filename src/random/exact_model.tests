@@ -17,7 +17,7 @@ pub data Model {
   ranges: List<Range?>,
   sales: List<Int>,
   costs: List<Int>,
-  passed: List<Int>,
+  passed_through: List<Int>,
   minimum: Int,
   relayed: [Int; 6] = [0; 6],  // Passed through as well, but recharged and not spread.
   corrections: List<Text> = [],
@@ -44,7 +44,7 @@ pub fn model_of(year: Year, outcome: Outcome) -> Model {
     ranges: year.companies.map(company => company.range),
     sales: year.companies.map(company => sales_and_costs(year, company, []).0),
     costs: year.companies.map(company => sales_and_costs(year, company, []).1),
-    passed: year.companies.map(company => marked_costs(year, company)),
+    passed_through: year.companies.map(company => marked_costs(year, company)),
     minimum: year.minimum?.units else 0,
   }
 
@@ -73,7 +73,7 @@ pub fn model_of(year: Year, outcome: Outcome) -> Model {
 
 fn everyone() -> List<Int> { List.filled_by(names.size, at => at) }
 
-fn Model.kept_out_of_base(self, at: Int) -> Int { @passed[at] + @relayed[at] }
+fn Model.kept_out_of_base(self, at: Int) -> Int { @passed_through[at] + @relayed[at] }
 
 fn Model.circles_in_order(self) -> List<List<Int>> {
   var reaches = everyone()
@@ -157,7 +157,7 @@ fn Model.rest(
 fn Model.settle(edit self, circle: [Int], outcome: Outcome) -> Bool {
   var kept = @filled_invoices(circle), carried = kept
   rested = @rest(circle, @limit_unless_kept(circle, kept, outcome), (at, received) => {
-    part = @internal_part(at, max(@passed[at] + received, 0))
+    part = @internal_part(at, max(@passed_through[at] + received, 0))
     if at == parent { min(part, @owed[at].sum()) } else { part }
   })
 
@@ -170,7 +170,8 @@ fn Model.settle(edit self, circle: [Int], outcome: Outcome) -> Bool {
   }
 
   var may_change = rested is not none
-  with_refund = circle.filter(at => at != parent and @passed[at] + @received(carried)[at] < 0)
+  with_refund =
+    circle.filter(at => at != parent and @passed_through[at] + @received(carried)[at] < 0)
   while with_refund.any(at => not @held_back.has(at)) {
     match @follow_refunds(circle, @limit_unless_kept(circle, kept, outcome)) {
       :followed => return true
@@ -212,8 +213,8 @@ type Verdict = followed | cut_short(List<Int>) | unsolved
 // Changes nothing unless the refunds are followed, apart from those that are held back.
 fn Model.follow_refunds(edit self, circle: [Int], limit: Int) -> Verdict {
   (in_full, rounds) = @rest(circle, limit, (at, received) => {
-    passed = @passed[at] + received
-    @internal_part(at, if @held_back.has(at) { max(passed, 0) } else { passed })
+    passed_through = @passed_through[at] + received
+    @internal_part(at, if @held_back.has(at) { max(passed_through, 0) } else { passed_through })
   }) else return :unsolved
 
   var carried = copy in_full
@@ -244,7 +245,7 @@ fn Model.follow_refunds(edit self, circle: [Int], limit: Int) -> Verdict {
 
 fn Model.pass_on(edit self, carried: [Int; 6]) {
   received = @received(carried)
-  for at in 0..parent { @passed[at] += received[at] }
+  for at in 0..parent { @passed_through[at] += received[at] }
 }
 
 // The most of its invoices that each member's passed-through costs can fill, at the prices billed.
@@ -255,7 +256,8 @@ fn Model.filled_invoices(self, circle: [Int]) -> [Int; 6] {
     before = filled
     received = @received(before)
     for at in circle {
-      filled[at] = min(filled[at], Int(@internal_part(at, max(@passed[at] + received[at], 0))))
+      filled[at] =
+        min(filled[at], Int(@internal_part(at, max(@passed_through[at] + received[at], 0))))
     }
 
     if filled == before { break }
@@ -271,8 +273,8 @@ fn nearest_allowed(range: Range, profit: Int, base: Int, whole: (Int, Int)) -> i
   i128(profit).clamp(least, max(least, most))
 }
 
-fn shortfall(range: Range, sales: Int, costs: Int, passed: Int) -> i128 {
-  base = (if range.on == :costs { costs } else { sales }) - passed
+fn shortfall(range: Range, sales: Int, costs: Int, passed_through: Int) -> i128 {
+  base = (if range.on == :costs { costs } else { sales }) - passed_through
   nearest_allowed(range, sales - costs, base, (1_000_000, 1_000_000)) - (sales - costs)
 }
 
@@ -391,7 +393,7 @@ fn Model.waive(edit self, seller: Int, buyer: Int, amount: Int, passed_on: Int) 
 
   beyond_invoices = passed_on - passed_on.clamp(0, @owed[seller][buyer])
   if beyond_invoices.sign() == amount.sign() {
-    @passed[buyer] -= amount.sign() * min(amount.abs(), beyond_invoices.abs())
+    @passed_through[buyer] -= amount.sign() * min(amount.abs(), beyond_invoices.abs())
   }
 }
 

@@ -210,7 +210,7 @@ fn expect_no_base_to_grow(take year: Year, bearer: Int, cost: Int) {
   for at, standing in outcome.companies[..parent] {
     growth = max(base_of(standing), 0) - max(base_of(without.companies[at]), 0)
     if is_alike { expect growth <= allowance }
-    expect standing.after.passed_through.units == model.passed[at]
+    expect standing.after.passed_through.units == model.passed_through[at]
   }
 }
 
