@@ -110,29 +110,29 @@ pub fn true_up(year: Year) -> Outcome fails Problem | money.TooLarge {
 
   group = Group.of(year)
   plan = prices.plan(group)
-  var changes = recharge_entries(group)
-  spec first = changes
-  changes.extend(plan.changes)
-  proof totals_of_changes(group, first, plan.changes)
-  closed = ledger.close(opening(group, plan), group.parent, changes)
+  var planned = recharge_entries(group)
+  spec recharges = planned
+  planned.extend(plan.issued)
+  proof totals_of_planned(group, recharges, plan.issued)
+  closed = ledger.close(opening(group, plan), group.parent, planned)
   customers = customers_by_pair(group)
   outcome = Outcome {
     currency: year.currency,
     companies: standings(group, closed.accounts, year.currency),
     corrections: corrections(year, group, closed.entries, customers),
     circles: copy plan.circles,
-    recharges: recharges(group, year.currency),
+    recharges: shown_recharges(group, year.currency),
     waived: corrections(year, group, plan.waived, customers),
   }
 
   proof companies_are_the_years(year, group, closed, outcome)
   proof corrections_explain_figures(year, group, closed, outcome)
-  proof corrections_are_needed(year, group, changes, closed, outcome)
-  proof costs_are_passed_through(year, group, plan, first, closed, outcome)
-  proof corrections_fit_invoices(year, group, first, plan.changes, closed, outcome)
-  proof corrections_go_by_minimum(year, group, plan, first, closed, outcome)
+  proof corrections_are_needed(year, group, planned, closed, outcome)
+  proof costs_are_passed_through(year, group, plan, recharges, closed, outcome)
+  proof corrections_fit_invoices(year, group, recharges, plan.issued, closed, outcome)
+  proof corrections_go_by_minimum(year, group, plan, recharges, closed, outcome)
   proof waived_fit_invoices(year, group, plan.waived, outcome.waived)
-  proof recharges_settle_costs(year, group, first, closed, outcome)
+  proof recharges_settle_costs(year, group, recharges, closed, outcome)
   outcome
 }
 
@@ -176,7 +176,7 @@ fn recharge_entries(group: Group) -> List<Entry> {
   entries
 }
 
-fn recharges(group: Group, currency: Currency) -> List<Recharge> {
+fn shown_recharges(group: Group, currency: Currency) -> List<Recharge> {
   claim if succeeds {
     result.size == group.recharges.size
       and every at, shown in result { is_pair_of(shown, group, group.recharges[at], currency) }

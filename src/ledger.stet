@@ -89,13 +89,13 @@ pub spec fn amount_between(entries: [Entry], seller: Int, buyer: Int) -> Int {
   })
 }
 
-// Books the recharges and price changes, and then a balancing entry for each company that's still
-// out of range.
-pub fn close(opening: [(Range?, Books)], parent: Size, changes: [Entry]) -> Ledger {
+// Books the planned entries, which are the recharges and the price corrections, and then a
+// balancing entry for each company that's still out of range.
+pub fn close(opening: [(Range?, Books)], parent: Size, planned: [Entry]) -> Ledger {
   require parent < opening.size, opening[parent].0 is none
-  proved require every entry in changes {
+  proved require every entry in planned {
     entry.is_recharge(opening.size)
-      or (entry.is_price_change(opening.size) and needs_own_change(opening, changes, entry.seller))
+      or (entry.is_price_change(opening.size) and needs_own_change(opening, planned, entry.seller))
   }
 
   claim if succeeds { result.opens_with(opening) }
@@ -110,10 +110,10 @@ pub fn close(opening: [(Range?, Books)], parent: Size, changes: [Entry]) -> Ledg
     every entry in result.entries { result.is_needed(entry) }
   }
 
-  // The changes are booked as they are, and any other entry is with the parent.
-  claim if succeeds { result.adds_balances(changes, parent) }
+  // The planned entries are booked as they are, and any other is with the parent.
+  claim if succeeds { result.adds_balances(planned, parent) }
 
-  claim if succeeds { result.is_charged(changes, parent) }
+  claim if succeeds { result.is_charged(planned, parent) }
 
   accounts = opening.map(((range, books)) => Account {
     range,
@@ -123,11 +123,11 @@ pub fn close(opening: [(Range?, Books)], parent: Size, changes: [Entry]) -> Ledg
   })
 
   var ledger = Ledger { accounts, entries: [] }
-  for at, entry in changes {
+  for at, entry in planned {
     invariant every company, account in ledger.accounts {
-      account.before_own.sales == account.opening.sales + recharge_income(changes[..at], company)
-        and account.before_own.costs == account.opening.costs + expense(changes[..at], company)
-        and (account.closing == account.before_own or needs_own_change(opening, changes, company))
+      account.before_own.sales == account.opening.sales + recharge_income(planned[..at], company)
+        and account.before_own.costs == account.opening.costs + expense(planned[..at], company)
+        and (account.closing == account.before_own or needs_own_change(opening, planned, company))
     }
 
     ledger.post(entry)
@@ -152,25 +152,25 @@ spec fn Ledger.opens_with(self, opening: [(Range?, Books)]) -> Bool {
   }
 }
 
-pub spec fn Ledger.adds_balances(self, changes: [Entry], parent: Size) -> Bool {
-  changes.size <= @entries.size and every at, entry in @entries {
-    if at < changes.size { entry == changes[at] } else { entry.is_balance(parent) }
+pub spec fn Ledger.adds_balances(self, planned: [Entry], parent: Size) -> Bool {
+  planned.size <= @entries.size and every at, entry in @entries {
+    if at < planned.size { entry == planned[at] } else { entry.is_balance(parent) }
   }
 }
 
 // Before its own entries, only recharges and its suppliers' price changes have added to a company's
 // costs.
-pub spec fn Ledger.is_charged(self, changes: [Entry], parent: Size) -> Bool {
+pub spec fn Ledger.is_charged(self, planned: [Entry], parent: Size) -> Bool {
   every company, account in @accounts {
     company == parent
-      or account.before_own.costs == account.opening.costs + expense(changes, company)
+      or account.before_own.costs == account.opening.costs + expense(planned, company)
   }
 }
 
-spec fn needs_own_change(opening: [(Range?, Books)], changes: [Entry], company: Int) -> Bool {
+spec fn needs_own_change(opening: [(Range?, Books)], planned: [Entry], company: Int) -> Bool {
   (agreed, books) = opening.get(company) else return false
-  sales = books.sales + recharge_income(changes, company)
-  costs = books.costs + expense(changes, company)
+  sales = books.sales + recharge_income(planned, company)
+  costs = books.costs + expense(planned, company)
   agreed is some(range) and not margins.is_within(range, sales, costs, books.passed_through)
 }
 

@@ -1,12 +1,8 @@
 import ./samples { on_costs, on_sales }
 
 // The parent is company 0, a provider is company 1 and a reseller is company 2.
-fn close_with(provider: Books, reseller: Books, price_changes: [Entry]) -> Ledger {
-  close(
-    [(none, Books {}), (on_costs(5, 8), provider), (on_sales(2, 4), reseller)],
-    0,
-    price_changes,
-  )
+fn close_with(provider: Books, reseller: Books, planned: [Entry]) -> Ledger {
+  close([(none, Books {}), (on_costs(5, 8), provider), (on_sales(2, 4), reseller)], 0, planned)
 }
 
 fn price_change(amount: Units) -> Entry {

@@ -17,7 +17,7 @@ pub data Plan {
   books: List<Books>,    // With the passed-through costs that reach each member marked as well.
   carried: List<Units>,  // How much of each member's internal sales is passed-through cost.
   reached: List<i128>,   // How much of those amounts is followed to each.
-  changes: List<Entry>,
+  issued: List<Entry>,   // The price corrections, apart from those that are waived.
   waived: List<Entry>,
   circles: List<Circle>,
 }
@@ -36,20 +36,20 @@ pub fn plan(group: Group) -> Plan {
 
   // Only a member that's out of its range, with all its suppliers' changes, has changes of its own.
   claim if succeeds {
-    every entry in result.changes {
+    every entry in result.issued {
       entry.is_price_change(group.members.size)
         and ledger.is_out_after(
           group.members[entry.seller].range,
           result.books[entry.seller],
-          ledger.expense(result.changes, entry.seller),
+          ledger.expense(result.issued, entry.seller),
         )
     }
   }
 
   // A customer gets one correction from a seller at most, and no credit beyond what it was billed.
   claim if succeeds {
-    result.changes.all_distinct(entry => (entry.seller, entry.buyer))
-      and every entry in result.changes { is_for_a_customer(group, entry) }
+    result.issued.all_distinct(entry => (entry.seller, entry.buyer))
+      and every entry in result.issued { is_for_a_customer(group, entry) }
   }
 
   claim if succeeds {
@@ -112,20 +112,20 @@ pub fn plan(group: Group) -> Plan {
     is_solved.push(settlement.is_solved)
   }
 
-  (changes, waived) = issue_or_waive(group, order, flow.changes)
+  (issued, waived) = issue_or_waive(group, order, flow.changes)
   proof followed_by_entries(group, order, flow.carried, flow.changes, waived)
   Plan {
     books: pass_through.marked_books(group, flow.reached),
     carried: flow.carried,
     reached: flow.reached,
-    changes,
+    issued,
     waived,
     circles: named_circles(group, order, is_solved),
   }
 }
 
 pub spec fn Plan.goes_by_minimum(self, group: Group) -> Bool {
-  (every entry in @changes { not is_to_be_waived(group, @circles, entry) })
+  (every entry in @issued { not is_to_be_waived(group, @circles, entry) })
     and every entry in @waived { is_to_be_waived(group, @circles, entry) }
 }
 
@@ -140,7 +140,7 @@ pub spec fn Plan.passing(self) -> Passing { Passing { carried: @carried, reached
 
 // A member's price change, as if none of it were waived.
 spec fn Plan.change_of(self, seller: Int) -> Int {
-  ledger.income(@changes, seller) + ledger.income(@waived, seller)
+  ledger.income(@issued, seller) + ledger.income(@waived, seller)
 }
 
 // Passed-through costs and refunds are followed, and a price change moves no margin by them.
@@ -148,7 +148,7 @@ pub spec fn Plan.marks_nothing_up(self, group: Group) -> Bool {
   group.opens_with(@books)
     and @carried.size == group.members.size
     and @reached.size == group.members.size
-    and (every entry in @changes {
+    and (every entry in @issued {
       entry.amount == group.share(entry.seller, @change_of(entry.seller), entry.buyer)
     })
     and (every entry in @waived {
@@ -158,7 +158,7 @@ pub spec fn Plan.marks_nothing_up(self, group: Group) -> Bool {
       change = @change_of(at)
       carried = @carried[at]
       passed_through = @books[at].passed_through
-      costs = @books[at].costs + ledger.expense(@changes, at)
+      costs = @books[at].costs + ledger.expense(@issued, at)
       @reached[at] == followed_to(group, @waived, @carried, at)
         and passed_through == pass_through.exact_marked(group, at, @reached[at])
         and guarantees.passes_on_its_part(@circles, member, passed_through, carried, change)
@@ -284,16 +284,16 @@ fn names_of(group: Group, circle: [Size]) -> List<Text> {
 }
 
 // Returns the corrections that are issued for these price changes, and those that are waived.
-fn issue_or_waive(group: Group, order: Order, amounts: [Units]) -> (List<Entry>, List<Entry>) {
-  proved require amounts.size == group.members.size
-  proved require every at, member in group.members { amounts[at] >= -member.billed }
+fn issue_or_waive(group: Group, order: Order, changes: [Units]) -> (List<Entry>, List<Entry>) {
+  proved require changes.size == group.members.size
+  proved require every at, member in group.members { changes[at] >= -member.billed }
 
-  claim are_issued_and_waived(group, order, amounts, result.0, result.1)
+  claim are_issued_and_waived(group, order, changes, result.0, result.1)
 
-  all = entries(group, order, amounts)
+  all = entries(group, order, changes)
   issued = all.filter(entry => not is_waived(group, order, entry))
   waived = all.filter(entry => is_waived(group, order, entry))
-  proof entries_are_parted(group, order, amounts, all)
+  proof entries_are_parted(group, order, changes, all)
   (issued, waived)
 }
 
@@ -305,53 +305,53 @@ fn is_waived(group: Group, order: Order, entry: Entry) -> Bool {
 
 // Shares each member's price change among its customers. Suppliers come first, and the members of a
 // circle are in order of their names.
-fn entries(group: Group, order: Order, amounts: [Units]) -> List<Entry> {
-  require amounts.size == group.members.size
-  proved require every at, member in group.members { amounts[at] >= -member.billed }
+fn entries(group: Group, order: Order, changes: [Units]) -> List<Entry> {
+  require changes.size == group.members.size
+  proved require every at, member in group.members { changes[at] >= -member.billed }
 
   claim result.all_distinct(entry => (entry.seller, entry.buyer))
-  claim every entry in result { is_share(group, amounts, entry) }
-  claim every seller, amount in amounts {
-    every buyer in 0..amounts.size {
+  claim every entry in result { is_share(group, changes, entry) }
+  claim every seller, amount in changes {
+    every buyer in 0..changes.size {
       amount_between(result, seller, buyer) == group.share(seller, amount, buyer)
     }
   }
 
-  claim every seller, amount in amounts { ledger.income(result, seller) == amount }
+  claim every seller, amount in changes { ledger.income(result, seller) == amount }
 
-  sellers = List.filled_by(amounts.size, at => Size(at)).sorted_by(at => order.turns[at])
+  sellers = List.filled_by(changes.size, at => Size(at)).sorted_by(at => order.turns[at])
   var entries = List<Entry>()
   for done, seller in sellers {
     invariant every entry in entries { sellers[..done].has(entry.seller) }
-    invariant every at, amount in amounts {
-      every buyer in 0..amounts.size {
+    invariant every at, amount in changes {
+      every buyer in 0..changes.size {
         amount_between(entries, at, buyer)
           == if sellers[..done].has(at) { group.share(at, amount, buyer) } else { 0 }
       }
     }
 
-    invariant every at, amount in amounts {
+    invariant every at, amount in changes {
       ledger.income(entries, at) == if sellers[..done].has(at) { amount } else { 0 }
     }
 
-    entries.append(entries_of(group, seller, amounts))
+    entries.append(entries_of(group, seller, changes))
   }
 
   entries
 }
 
-fn entries_of(group: Group, seller: Size, amounts: [Units]) -> List<Entry> {
-  proved require amounts.size == group.members.size, seller < amounts.size
-  proved require amounts[seller] >= -group.members[seller].billed
+fn entries_of(group: Group, seller: Size, changes: [Units]) -> List<Entry> {
+  proved require changes.size == group.members.size, seller < changes.size
+  proved require changes[seller] >= -group.members[seller].billed
 
   claim result.all_distinct(entry => entry.buyer)
-  claim every at, amount in amounts {
+  claim every at, amount in changes {
     ledger.income(result, at) == if at == seller { amount } else { 0 }
   }
 
-  claim every entry in result { is_share(group, amounts, entry) and entry.seller == seller }
-  claim every at, amount in amounts {
-    every buyer in 0..amounts.size {
+  claim every entry in result { is_share(group, changes, entry) and entry.seller == seller }
+  claim every at, amount in changes {
+    every buyer in 0..changes.size {
       amount_between(result, at, buyer)
         == if at == seller { group.share(at, amount, buyer) } else { 0 }
     }
@@ -359,16 +359,16 @@ fn entries_of(group: Group, seller: Size, amounts: [Units]) -> List<Entry> {
 
   member = group.members[seller]
   var entries = List<Entry>()
-  shares = member.share_out(amounts[seller])
+  shares = member.share_out(changes[seller])
   for index, share in shares {
     invariant entries.sum(entry => entry.amount) == shares[..index].sum()
     invariant every entry in entries {
       entry.seller == seller and member.index_of(entry.buyer) < index
     }
 
-    invariant every buyer in 0..amounts.size {
+    invariant every buyer in 0..changes.size {
       amount_between(entries, seller, buyer)
-        == if member.index_of(buyer) < index { member.share_for(amounts[seller], buyer) } else { 0 }
+        == if member.index_of(buyer) < index { member.share_for(changes[seller], buyer) } else { 0 }
     }
 
     if share == 0 { continue }
@@ -383,11 +383,11 @@ pub spec fn is_for_a_customer(group: Group, entry: Entry) -> Bool {
   group.customer(entry.seller, entry.buyer) is some(customer) and entry.amount >= -customer.billed
 }
 
-spec fn is_share(group: Group, amounts: [Units], entry: Entry) -> Bool {
+spec fn is_share(group: Group, changes: [Units], entry: Entry) -> Bool {
   entry.is_price_change(group.members.size)
     and is_for_a_customer(group, entry)
     and entry.amount != 0
-    and entry.amount == group.share(entry.seller, amounts.get(entry.seller) else 0, entry.buyer)
+    and entry.amount == group.share(entry.seller, changes.get(entry.seller) else 0, entry.buyer)
 }
 
 // A circle's prices depend on its passed-through costs, and how much of those its invoices can

@@ -164,13 +164,13 @@ proof fn totals_are_alike(
 proof fn corrections_are_needed(
   year: Year,
   group: Group,
-  changes: [Entry],
+  planned: [Entry],
   closed: Ledger,
   outcome: Outcome,
 ) {
   require group.is_of(year), is_outcome_of(outcome, year, group, closed)
-  require closed.adds_balances(changes, group.parent)
-  require every entry in changes {
+  require closed.adds_balances(planned, group.parent)
+  require every entry in planned {
     entry.is_recharge(group.members.size) or entry.is_price_change(group.members.size)
   }
 
@@ -185,16 +185,16 @@ proof fn costs_are_passed_through(
   year: Year,
   group: Group,
   plan: Plan,
-  first: [Entry],
+  recharges: [Entry],
   closed: Ledger,
   outcome: Outcome,
 ) {
   require is_outcome_of(outcome, year, group, closed), plan.marks_nothing_up(group)
-  require closed.adds_balances(first + plan.changes, group.parent),
-    closed.is_charged(first + plan.changes, group.parent)
-  require are_recharges_of(first, group, group.recharges), group.is_settled_by_recharges()
+  require closed.adds_balances(recharges + plan.issued, group.parent),
+    closed.is_charged(recharges + plan.issued, group.parent)
+  require are_recharges_of(recharges, group, group.recharges), group.is_settled_by_recharges()
   require outcome.circles == plan.circles
-  require every entry in plan.changes { entry.reason == :price }
+  require every entry in plan.issued { entry.reason == :price }
   require every entry in plan.waived { entry.reason == :price }
   require are_corrections_of(outcome.waived, year, group, plan.waived)
   require every at, account in closed.accounts {
@@ -203,16 +203,16 @@ proof fn costs_are_passed_through(
 
   claim guarantees.passes_costs_through(group, outcome, plan.passing())
 
-  totals_of_changes(group, first, plan.changes)
+  totals_of_planned(group, recharges, plan.issued)
   prove every at, member in group.members {
-    guarantees.price_change(outcome.corrections, member.name) == ledger.income(plan.changes, at)
+    guarantees.price_change(outcome.corrections, member.name) == ledger.income(plan.issued, at)
   } by {
     price_changes_are_alike(
       year,
       group,
       closed.entries,
       outcome.corrections,
-      first + plan.changes,
+      recharges + plan.issued,
       at,
     )
   }
@@ -271,15 +271,15 @@ proof fn corrections_go_by_minimum(
   year: Year,
   group: Group,
   plan: Plan,
-  first: [Entry],
+  recharges: [Entry],
   closed: Ledger,
   outcome: Outcome,
 ) {
   require is_outcome_of(outcome, year, group, closed), outcome.circles == plan.circles
   require are_corrections_of(outcome.waived, year, group, plan.waived)
   require group.minimum == (year.minimum?.units else 0), plan.goes_by_minimum(group)
-  require closed.adds_balances(first + plan.changes, group.parent)
-  require every entry in first { entry.reason == :recharge }
+  require closed.adds_balances(recharges + plan.issued, group.parent)
+  require every entry in recharges { entry.reason == :recharge }
   require every entry in plan.waived { entry.reason == :price }
 
   claim every correction in outcome.corrections {
@@ -314,21 +314,21 @@ proof fn price_changes_are_alike(
   group: Group,
   entries: [Entry],
   corrections: [Correction],
-  changes: [Entry],
+  planned: [Entry],
   company: Size,
 ) {
   require company < group.members.size, are_corrections_of(corrections, year, group, entries)
-  require changes.size <= entries.size
+  require planned.size <= entries.size
   require every at, entry in entries {
-    if at < changes.size {
-      entry == changes[at] and entry.reason != :balance
+    if at < planned.size {
+      entry == planned[at] and entry.reason != :balance
     } else {
       entry.reason == :balance
     }
   }
 
   claim guarantees.price_change(corrections, group.members[company].name)
-    == ledger.income(changes, company) - ledger.recharge_income(changes, company)
+    == ledger.income(planned, company) - ledger.recharge_income(planned, company)
 
   if entries.size > 0 {
     last = entries.size - 1
@@ -337,7 +337,7 @@ proof fn price_changes_are_alike(
       group,
       entries[..last],
       corrections[..last],
-      changes[..min(last, changes.size)],
+      planned[..min(last, planned.size)],
       company,
     )
   }
@@ -346,8 +346,8 @@ proof fn price_changes_are_alike(
 proof fn corrections_fit_invoices(
   year: Year,
   group: Group,
-  first: [Entry],
-  changes: [Entry],
+  recharges: [Entry],
+  issued: [Entry],
   closed: Ledger,
   outcome: Outcome,
 ) {
@@ -355,10 +355,10 @@ proof fn corrections_fit_invoices(
     group.has_customers_of(year),
     is_outcome_of(outcome, year, group, closed)
   require group.has_recharges_of(year),
-    every entry in first { entry.is_recharge(group.members.size) }
-  require closed.adds_balances(first + changes, group.parent)
-  require changes.all_distinct(entry => (entry.seller, entry.buyer))
-  require every entry in changes {
+    every entry in recharges { entry.is_recharge(group.members.size) }
+  require closed.adds_balances(recharges + issued, group.parent)
+  require issued.all_distinct(entry => (entry.seller, entry.buyer))
+  require every entry in issued {
     entry.is_price_change(group.members.size) and prices.is_for_a_customer(group, entry)
   }
 
@@ -441,17 +441,17 @@ spec fn are_recharges_of(entries: [Entry], group: Group, pairs: [Pair]) -> Bool 
     }
 }
 
-// Here and elsewhere, `first` is the recharges, which are booked before the price changes.
-proof fn totals_of_changes(group: Group, first: [Entry], changes: [Entry]) {
-  require every entry in first { entry.reason == :recharge }
-  require every entry in changes { entry.reason == :price }
+// The recharges are booked first, and then the price corrections that are issued.
+proof fn totals_of_planned(group: Group, recharges: [Entry], issued: [Entry]) {
+  require every entry in recharges { entry.reason == :recharge }
+  require every entry in issued { entry.reason == :price }
 
   claim every at in 0..group.members.size {
-    ledger.recharge_income(first + changes, at) == ledger.income(first, at)
-      and ledger.income(first + changes, at)
-        == ledger.income(first, at) + ledger.income(changes, at)
-      and ledger.expense(first + changes, at)
-        == ledger.expense(first, at) + ledger.expense(changes, at)
+    ledger.recharge_income(recharges + issued, at) == ledger.income(recharges, at)
+      and ledger.income(recharges + issued, at)
+        == ledger.income(recharges, at) + ledger.income(issued, at)
+      and ledger.expense(recharges + issued, at)
+        == ledger.expense(recharges, at) + ledger.expense(issued, at)
   }
 }
 
@@ -460,27 +460,27 @@ proof fn recharges_are_alike(
   group: Group,
   entries: [Entry],
   corrections: [Correction],
-  first: [Entry],
+  recharges: [Entry],
   seller: Size,
   buyer: Size,
 ) {
   require seller < group.members.size, buyer < group.members.size
-  require are_corrections_of(corrections, year, group, entries), first.size <= entries.size
+  require are_corrections_of(corrections, year, group, entries), recharges.size <= entries.size
   require every at, entry in entries {
-    if at < first.size {
-      entry == first[at] and entry.reason == :recharge
+    if at < recharges.size {
+      entry == recharges[at] and entry.reason == :recharge
     } else {
       entry.reason != :recharge
     }
   }
 
   spec name = group.members[seller].name
-  spec recharges = corrections.filter(each => each.reason == :recharge)
+  spec shown = corrections.filter(each => each.reason == :recharge)
 
-  claim guarantees.income(recharges, name) == ledger.income(first, seller)
-  claim guarantees.expense(recharges, name) == ledger.expense(first, seller)
+  claim guarantees.income(shown, name) == ledger.income(recharges, seller)
+  claim guarantees.expense(shown, name) == ledger.expense(recharges, seller)
   claim guarantees.recharged(corrections, name, group.members[buyer].name)
-    == amount_between(first, seller, buyer)
+    == amount_between(recharges, seller, buyer)
 
   if entries.size > 0 {
     last = entries.size - 1
@@ -489,7 +489,7 @@ proof fn recharges_are_alike(
       group,
       entries[..last],
       corrections[..last],
-      first[..min(last, first.size)],
+      recharges[..min(last, recharges.size)],
       seller,
       buyer,
     )
@@ -514,16 +514,16 @@ proof fn pair_is_alone(pairs: [Pair], seller: Int, buyer: Int) {
 proof fn recharges_settle_costs(
   year: Year,
   group: Group,
-  first: [Entry],
+  recharges: [Entry],
   closed: Ledger,
   outcome: Outcome,
 ) {
   require group.is_of(year), group.has_recharges_of(year), group.is_settled_by_recharges()
   require is_outcome_of(outcome, year, group, closed),
-    are_recharges_of(first, group, group.recharges)
-  require first.size <= closed.entries.size,
+    are_recharges_of(recharges, group, group.recharges)
+  require recharges.size <= closed.entries.size,
     every at, entry in closed.entries {
-      if at < first.size { entry == first[at] } else { entry.reason != :recharge }
+      if at < recharges.size { entry == recharges[at] } else { entry.reason != :recharge }
     }
 
   spec corrections = outcome.corrections
@@ -541,11 +541,11 @@ proof fn recharges_settle_costs(
   claim every correction in corrections { guarantees.is_whole_recharge(corrections, correction) }
 
   prove every at, member in group.members {
-    recharges = corrections.filter(each => each.reason == :recharge)
-    guarantees.income(recharges, member.name) == to_bill(group.recharges, at)
-      and guarantees.expense(recharges, member.name) == to_pay(group.recharges, at)
+    shown = corrections.filter(each => each.reason == :recharge)
+    guarantees.income(shown, member.name) == to_bill(group.recharges, at)
+      and guarantees.expense(shown, member.name) == to_pay(group.recharges, at)
   } by {
-    recharges_are_alike(year, group, closed.entries, corrections, first, at, at)
+    recharges_are_alike(year, group, closed.entries, corrections, recharges, at, at)
   }
 
   prove every from, seller in group.members {
@@ -555,7 +555,7 @@ proof fn recharges_settle_costs(
         and guarantees.settles_what_is_due(year, corrections, seller.name, buyer.name)
     }
   } by {
-    recharges_are_alike(year, group, closed.entries, corrections, first, from, to)
+    recharges_are_alike(year, group, closed.entries, corrections, recharges, from, to)
     pair_is_alone(group.recharges, from, to)
   }
 

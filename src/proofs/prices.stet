@@ -9,32 +9,32 @@ spec fn is_too_small(group: Group, order: Order, entry: Entry) -> Bool {
 spec fn are_issued_and_waived(
   group: Group,
   order: Order,
-  amounts: [Units],
+  changes: [Units],
   issued: [Entry],
   waived: [Entry],
 ) -> Bool {
   issued.all_distinct(entry => (entry.seller, entry.buyer))
     and waived.all_distinct(entry => (entry.seller, entry.buyer))
     and (every entry in issued {
-      is_share(group, amounts, entry) and not is_too_small(group, order, entry)
+      is_share(group, changes, entry) and not is_too_small(group, order, entry)
     })
     and (every entry in waived {
-      is_share(group, amounts, entry) and is_too_small(group, order, entry)
+      is_share(group, changes, entry) and is_too_small(group, order, entry)
     })
-    and every at, amount in amounts {
+    and every at, amount in changes {
       ledger.income(issued, at) + ledger.income(waived, at) == amount
-        and ledger.expense(issued, at) == waivers.all_issued(group, order, amounts, at)
-        and every buyer in 0..amounts.size {
+        and ledger.expense(issued, at) == waivers.all_issued(group, order, changes, at)
+        and every buyer in 0..changes.size {
           amount_between(waived, at, buyer) == waivers.waived(group, order, at, amount, buyer)
         }
     }
 }
 
-proof fn entries_are_parted(group: Group, order: Order, amounts: [Units], all: [Entry]) {
-  require amounts.size == group.members.size, all.all_distinct(entry => (entry.seller, entry.buyer))
-  require every entry in all { is_share(group, amounts, entry) }
-  require every seller, amount in amounts {
-    ledger.income(all, seller) == amount and every buyer in 0..amounts.size {
+proof fn entries_are_parted(group: Group, order: Order, changes: [Units], all: [Entry]) {
+  require changes.size == group.members.size, all.all_distinct(entry => (entry.seller, entry.buyer))
+  require every entry in all { is_share(group, changes, entry) }
+  require every seller, amount in changes {
+    ledger.income(all, seller) == amount and every buyer in 0..changes.size {
       amount_between(all, seller, buyer) == group.share(seller, amount, buyer)
     }
   }
@@ -42,10 +42,10 @@ proof fn entries_are_parted(group: Group, order: Order, amounts: [Units], all: [
   spec issued = all.filter(entry => not is_too_small(group, order, entry))
   spec waived = all.filter(entry => is_too_small(group, order, entry))
 
-  claim are_issued_and_waived(group, order, amounts, issued, waived)
+  claim are_issued_and_waived(group, order, changes, issued, waived)
 
-  prove every seller, amount in amounts {
-    every buyer in 0..amounts.size {
+  prove every seller, amount in changes {
+    every buyer in 0..changes.size {
       ledger.income(issued, seller) + ledger.income(waived, seller) == amount
         and amount_between(issued, seller, buyer)
           == waivers.issued(group, order, seller, amount, buyer)
@@ -53,29 +53,29 @@ proof fn entries_are_parted(group: Group, order: Order, amounts: [Units], all: [
           == waivers.waived(group, order, seller, amount, buyer)
     }
   } by {
-    pair_is_parted(group, order, amounts, all, seller, buyer)
+    pair_is_parted(group, order, changes, all, seller, buyer)
   }
 
-  prove every buyer in 0..amounts.size {
-    ledger.expense(issued, buyer) == waivers.all_issued(group, order, amounts, buyer)
+  prove every buyer in 0..changes.size {
+    ledger.expense(issued, buyer) == waivers.all_issued(group, order, changes, buyer)
   } by {
-    expense_by_sellers(issued, amounts.size, buyer)
+    expense_by_sellers(issued, changes.size, buyer)
   }
 }
 
 proof fn pair_is_parted(
   group: Group,
   order: Order,
-  amounts: [Units],
+  changes: [Units],
   all: [Entry],
   seller: Int,
   buyer: Int,
 ) {
-  require every entry in all { is_share(group, amounts, entry) }
+  require every entry in all { is_share(group, changes, entry) }
 
   spec issued = all.filter(entry => not is_too_small(group, order, entry))
   spec waived = all.filter(entry => is_too_small(group, order, entry))
-  spec share = group.share(seller, amounts.get(seller) else 0, buyer)
+  spec share = group.share(seller, changes.get(seller) else 0, buyer)
   spec is_small = waivers.is_too_small(group, order, seller, buyer, share)
   spec total = amount_between(all, seller, buyer)
 
@@ -84,7 +84,7 @@ proof fn pair_is_parted(
   claim amount_between(waived, seller, buyer) == if is_small { total } else { 0 }
 
   if all.size > 0 {
-    pair_is_parted(group, order, amounts, all[..all.size - 1], seller, buyer)
+    pair_is_parted(group, order, changes, all[..all.size - 1], seller, buyer)
   }
 }
 
@@ -123,18 +123,18 @@ proof fn followed_by_entries(
   group: Group,
   order: Order,
   carried: [Units],
-  amounts: [Units],
+  changes: [Units],
   waived: [Entry],
 ) {
-  require amounts.size == group.members.size
-  require every seller, amount in amounts {
-    every buyer in 0..amounts.size {
+  require changes.size == group.members.size
+  require every seller, amount in changes {
+    every buyer in 0..changes.size {
       amount_between(waived, seller, buyer) == waivers.waived(group, order, seller, amount, buyer)
     }
   }
 
-  claim every buyer in 0..amounts.size {
+  claim every buyer in 0..changes.size {
     followed_to(group, waived, carried, buyer)
-      == waivers.all_followed(group, order, carried, amounts, buyer)
+      == waivers.all_followed(group, order, carried, changes, buyer)
   }
 }
