@@ -121,6 +121,8 @@ pub fn Flow.share_out_circle(
   }
 }
 
+// Adds a seller's shares to its customers' totals. A waived share is left out now, before its
+// customer's turn. `issue_or_waive` lists the corrections themselves once every turn is over.
 fn Flow.share_out(
   edit self,
   group: Group,

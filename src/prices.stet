@@ -125,15 +125,15 @@ pub fn plan(group: Group) -> Plan {
 }
 
 pub spec fn Plan.goes_by_minimum(self, group: Group) -> Bool {
-  (every entry in @issued { not is_to_be_waived(group, @circles, entry) })
-    and every entry in @waived { is_to_be_waived(group, @circles, entry) }
+  (every entry in @issued { not @has_to_waive(group, entry) })
+    and every entry in @waived { @has_to_waive(group, entry) }
 }
 
-pub spec fn is_to_be_waived(group: Group, named: [Circle], entry: Entry) -> Bool {
+spec fn Plan.has_to_waive(self, group: Group, entry: Entry) -> Bool {
   -group.minimum < entry.amount < group.minimum
     and group.members.get(entry.seller) is some(seller)
     and group.members.get(entry.buyer) is some(buyer)
-    and not guarantees.share_a_circle(named, seller.name, buyer.name)
+    and not guarantees.share_a_circle(@circles, seller.name, buyer.name)
 }
 
 pub spec fn Plan.passing(self) -> Passing { Passing { carried: @carried, reached: @reached } }
@@ -284,6 +284,11 @@ fn names_of(group: Group, circle: [Size]) -> List<Text> {
 }
 
 // Returns the corrections that are issued for these price changes, and those that are waived.
+//
+// `Flow.share_out` has already put the same shares to `waivers.is_waived`, since a customer's turn
+// needs the totals that are issued to it. The flow keeps just those totals, and takes a circle's
+// members in the order that they're solved in. So the corrections are only listed here, in the
+// order that the outcome shows, and `entries_are_parted` proves that the two agree.
 fn issue_or_waive(group: Group, order: Order, changes: [Units]) -> (List<Entry>, List<Entry>) {
   proved require changes.size == group.members.size
   proved require every at, member in group.members { changes[at] >= -member.billed }
@@ -291,16 +296,11 @@ fn issue_or_waive(group: Group, order: Order, changes: [Units]) -> (List<Entry>,
   claim are_issued_and_waived(group, order, changes, result.0, result.1)
 
   all = entries(group, order, changes)
-  issued = all.filter(entry => not is_waived(group, order, entry))
-  waived = all.filter(entry => is_waived(group, order, entry))
+  issued =
+    all.filter(each => not waivers.is_waived(group, order, each.seller, each.buyer, each.amount))
+  waived = all.filter(each => waivers.is_waived(group, order, each.seller, each.buyer, each.amount))
   proof entries_are_parted(group, order, changes, all)
   (issued, waived)
-}
-
-fn is_waived(group: Group, order: Order, entry: Entry) -> Bool {
-  claim result == is_too_small(group, order, entry)
-
-  waivers.is_waived(group, order, entry.seller, entry.buyer, entry.amount)
 }
 
 // Shares each member's price change among its customers. Suppliers come first, and the members of a
@@ -565,7 +565,7 @@ fn keep_prices(
 
   // If the invoices can't carry the costs in full, there's no telling how much of a price change
   // would be for them, and its customers would mark all of it up.
-  carried = if costs is some(in_full) and is_billed_for(group, circle, in_full) {
+  carried = if costs is some(in_full) and invoices_can_carry(group, circle, in_full) {
     in_full
   } else {
     pass_through.at_kept_prices(group, circle, reached)
@@ -587,7 +587,7 @@ fn needs_no_change(
   })
 }
 
-fn is_billed_for(group: Group, circle: [Size], amounts: [Units]) -> Bool {
+fn invoices_can_carry(group: Group, circle: [Size], amounts: [Units]) -> Bool {
   for at, member in circle {
     if amounts[at] > group.members[member].billed { return false }
   }

@@ -29,6 +29,8 @@ pub fn still_followed(costs: Units, billed: Weight, waived: Units) -> Int {
   costs
 }
 
+// The rule that claims go by. `guarantees.is_to_be_waived` says the same of an outcome, which knows
+// companies by name.
 pub spec fn is_too_small(group: Group, order: Order, seller: Int, buyer: Int, amount: Int) -> Bool {
   -group.minimum < amount < group.minimum and order.turns.get(seller) != order.turns.get(buyer)
 }

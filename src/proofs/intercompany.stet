@@ -39,10 +39,10 @@ spec fn is_correction_of(correction: Correction, year: Year, group: Group, entry
     and correction.reason == entry.reason
     and correction.group_amount.units == entry.amount
     and correction.group_amount.currency == year.currency
-    and is_billed_for(correction, year, group, entry)
+    and has_billing_of(correction, year, group, entry)
 }
 
-spec fn is_billed_for(correction: Correction, year: Year, group: Group, entry: Entry) -> Bool {
+spec fn has_billing_of(correction: Correction, year: Year, group: Group, entry: Entry) -> Bool {
   opaque
   match entry.reason {
     :recharge => any pair in group.recharges {

@@ -2,8 +2,12 @@
 // These carry what's proved of one over to the other.
 part of prices
 
-spec fn is_too_small(group: Group, order: Order, entry: Entry) -> Bool {
-  waivers.is_too_small(group, order, entry.seller, entry.buyer, entry.amount)
+spec fn issued_among(group: Group, order: Order, all: [Entry]) -> [Entry] {
+  all.filter(each => not waivers.is_too_small(group, order, each.seller, each.buyer, each.amount))
+}
+
+spec fn waived_among(group: Group, order: Order, all: [Entry]) -> [Entry] {
+  all.filter(each => waivers.is_too_small(group, order, each.seller, each.buyer, each.amount))
 }
 
 spec fn are_issued_and_waived(
@@ -16,10 +20,12 @@ spec fn are_issued_and_waived(
   issued.all_distinct(entry => (entry.seller, entry.buyer))
     and waived.all_distinct(entry => (entry.seller, entry.buyer))
     and (every entry in issued {
-      is_share(group, changes, entry) and not is_too_small(group, order, entry)
+      is_share(group, changes, entry)
+        and not waivers.is_too_small(group, order, entry.seller, entry.buyer, entry.amount)
     })
     and (every entry in waived {
-      is_share(group, changes, entry) and is_too_small(group, order, entry)
+      is_share(group, changes, entry)
+        and waivers.is_too_small(group, order, entry.seller, entry.buyer, entry.amount)
     })
     and every at, amount in changes {
       ledger.income(issued, at) + ledger.income(waived, at) == amount
@@ -39,8 +45,8 @@ proof fn entries_are_parted(group: Group, order: Order, changes: [Units], all: [
     }
   }
 
-  spec issued = all.filter(entry => not is_too_small(group, order, entry))
-  spec waived = all.filter(entry => is_too_small(group, order, entry))
+  spec issued = issued_among(group, order, all)
+  spec waived = waived_among(group, order, all)
 
   claim are_issued_and_waived(group, order, changes, issued, waived)
 
@@ -73,8 +79,8 @@ proof fn pair_is_parted(
 ) {
   require every entry in all { is_share(group, changes, entry) }
 
-  spec issued = all.filter(entry => not is_too_small(group, order, entry))
-  spec waived = all.filter(entry => is_too_small(group, order, entry))
+  spec issued = issued_among(group, order, all)
+  spec waived = waived_among(group, order, all)
   spec share = group.share(seller, changes.get(seller) else 0, buyer)
   spec is_small = waivers.is_too_small(group, order, seller, buyer, share)
   spec total = amount_between(all, seller, buyer)
