@@ -9,7 +9,7 @@ import ./ledger { Account, Entry, Ledger, amount_between }
 import ./margins { Books, Range }
 import ./money { Currency, Money, Units, fit }
 import ./outcome { Correction, Figures, Outcome, Recharge, Standing }
-import ./prices { Plan }
+import ./plan { Plan, is_for_a_customer }
 import ./year { Problem, Year }
 
 pub fn true_up(year: Year) -> Outcome fails Problem | money.TooLarge {
@@ -109,7 +109,7 @@ pub fn true_up(year: Year) -> Outcome fails Problem | money.TooLarge {
   }
 
   group = Group.of(year)
-  plan = prices.plan(group)
+  plan = Plan.of(group)
   var planned = recharge_entries(group)
   spec recharges = planned
   planned.extend(plan.issued)

@@ -1,29 +1,16 @@
-// Works out each company's price changes, and follows them to its customers.
+// Works out the price changes of a circle's members.
 part proofs/prices
 
-import ./circles { Order, Direction }
-import ./flow { Flow }
+import ./circles { Direction }
 import ./group { Group, Member }
-import ./guarantees { Passing, Start }
-import ./ledger { Entry, amount_between }
+import ./guarantees
 import ./margins { Books }
 import ./money { TooLarge, Units, fit }
-import ./outcome { Circle }
 import ./pass_through
 import ./shares
-import ./waivers
-
-pub data Plan {
-  books: List<Books>,    // With the passed-through costs that reach each member marked as well.
-  carried: List<Units>,  // How much of each member's internal sales is passed-through cost.
-  reached: List<i128>,   // How much of those amounts is followed to each.
-  issued: List<Entry>,   // The price corrections, apart from those that are waived.
-  waived: List<Entry>,
-  circles: List<Circle>,
-}
 
 // What each member of a circle carries and adds to its invoices.
-data Settlement { carried: List<Units>, changes: List<Units>, is_solved: Bool }
+pub data Settlement { carried: List<Units>, changes: List<Units>, is_solved: Bool }
 
 // What each member of a circle adds to its invoices once they've come to rest.
 data Prices { changes: List<Units>, is_workable: Bool }
@@ -31,148 +18,7 @@ data Prices { changes: List<Units>, is_workable: Bool }
 // What comes of trying to pass on a circle's refunds.
 type Refunds = followed(Settlement) | cut_short(members: List<Size>) | unsolved
 
-pub fn plan(group: Group) -> Plan {
-  claim if succeeds { group.opens_with(result.books) }
-
-  // Only a member that's out of its range, with all its suppliers' changes, has changes of its own.
-  claim if succeeds {
-    every entry in result.issued {
-      entry.is_price_change(group.members.size)
-        and ledger.is_out_after(
-          group.members[entry.seller].range,
-          result.books[entry.seller],
-          ledger.expense(result.issued, entry.seller),
-        )
-    }
-  }
-
-  // A customer gets one correction from a seller at most, and no credit beyond what it was billed.
-  claim if succeeds {
-    result.issued.all_distinct(entry => (entry.seller, entry.buyer))
-      and every entry in result.issued { is_for_a_customer(group, entry) }
-  }
-
-  claim if succeeds {
-    result.waived.all_distinct(entry => (entry.seller, entry.buyer))
-      and every entry in result.waived {
-        entry.is_price_change(group.members.size) and is_for_a_customer(group, entry)
-      }
-  }
-
-  claim if succeeds { result.goes_by_minimum(group) }
-  claim if succeeds { result.marks_nothing_up(group) }
-
-  order = circles.suppliers_first(group)
-  var flow = Flow.new(group, order), is_solved = List<Bool>()
-  spec var starts = List<Start>()
-  for turn, circle in order.circles {
-    invariant flow.is_at_turn(group, order, turn)
-    invariant every at, its_turn in order.turns {
-      its_turn >= turn
-        or is_settled(
-          group.members[at],
-          pass_through.exact_marked(group, at, flow.reached[at]),
-          flow.carried[at],
-          flow.changes[at],
-          order.circles[its_turn].size,
-          is_solved[its_turn],
-        )
-    }
-
-    invariant starts.size == turn
-      and every done, start in starts { start.circle == order.circles[done] }
-    invariant every at, its_turn in order.turns {
-      costs = pass_through.exact_marked(group, at, flow.reached[at])
-      its_turn >= turn
-        or flow.carried[at] <= pass_through.exact_part(group.members[at], costs)
-        or guarantees.ran_out_of_rounds(
-          group,
-          Passing { carried: flow.carried, reached: flow.reached },
-          starts[its_turn],
-        )
-    }
-
-    invariant every at, amount in flow.changes {
-      costs = pass_through.exact_marked(group, at, flow.reached[at])
-      is_in_circle = order.circles[order.turns[at]].size > 1
-      amount == 0
-        or is_justified(
-          group.members[at],
-          costs,
-          flow.charged[at],
-          flow.carried[at],
-          amount,
-          is_in_circle,
-        )
-    }
-
-    settlement = settle(group, circle, flow.reached, flow.charged)
-    spec starts.push(Start { circle, from_outside: flow.reached })
-    flow.share_out_circle(group, order, turn, settlement.carried, settlement.changes)
-    is_solved.push(settlement.is_solved)
-  }
-
-  (issued, waived) = issue_or_waive(group, order, flow.changes)
-  proof followed_by_entries(group, order, flow.carried, flow.changes, waived)
-  Plan {
-    books: pass_through.marked_books(group, flow.reached),
-    carried: flow.carried,
-    reached: flow.reached,
-    issued,
-    waived,
-    circles: named_circles(group, order, is_solved),
-  }
-}
-
-pub spec fn Plan.goes_by_minimum(self, group: Group) -> Bool {
-  (every entry in @issued { not @has_to_waive(group, entry) })
-    and every entry in @waived { @has_to_waive(group, entry) }
-}
-
-spec fn Plan.has_to_waive(self, group: Group, entry: Entry) -> Bool {
-  -group.minimum < entry.amount < group.minimum
-    and group.members.get(entry.seller) is some(seller)
-    and group.members.get(entry.buyer) is some(buyer)
-    and not guarantees.share_a_circle(@circles, seller.name, buyer.name)
-}
-
-pub spec fn Plan.passing(self) -> Passing { Passing { carried: @carried, reached: @reached } }
-
-// A member's price change, as if none of it were waived.
-spec fn Plan.change_of(self, seller: Int) -> Int {
-  ledger.income(@issued, seller) + ledger.income(@waived, seller)
-}
-
-// Passed-through costs and refunds are followed, and a price change moves no margin by them.
-pub spec fn Plan.marks_nothing_up(self, group: Group) -> Bool {
-  group.opens_with(@books)
-    and @carried.size == group.members.size
-    and @reached.size == group.members.size
-    and (every entry in @issued {
-      entry.amount == group.share(entry.seller, @change_of(entry.seller), entry.buyer)
-    })
-    and (every entry in @waived {
-      entry.amount == group.share(entry.seller, @change_of(entry.seller), entry.buyer)
-    })
-    and every at, member in group.members {
-      change = @change_of(at)
-      carried = @carried[at]
-      passed_through = @books[at].passed_through
-      costs = @books[at].costs + ledger.expense(@issued, at)
-      @reached[at] == followed_to(group, @waived, @carried, at)
-        and passed_through == pass_through.exact_marked(group, at, @reached[at])
-        and guarantees.passes_on_its_part(@circles, member, passed_through, carried, change)
-        and guarantees.passes_on_no_more_than_it_has(group, @passing(), at, passed_through)
-        and guarantees.passes_on_its_refund(@circles, member, passed_through, carried, change)
-        and (change == 0
-          or guarantees.leaves_nothing_to_mark_up(member, costs, passed_through, carried, change))
-        and (change == 0
-          or guarantees.holds_back_refund(@circles, member, passed_through, carried)
-          or guarantees.takes_no_margin_away(member, costs, passed_through, carried, change))
-    }
-}
-
-spec fn is_settled(
+pub spec fn is_settled(
   member: Member,
   passed_through: Int,
   carried: Int,
@@ -207,7 +53,7 @@ spec fn is_carried(
 }
 
 // A member may change its prices by `amount`, once its suppliers have added `charged` to its costs.
-spec fn is_justified(
+pub spec fn is_justified(
   member: Member,
   passed_through: Int,
   charged: Int,
@@ -228,172 +74,10 @@ spec fn is_justified(
       or guarantees.takes_no_margin_away(member, costs, passed_through, carried, amount))
 }
 
-// Returns the circles of two or more members.
-fn named_circles(group: Group, order: Order, is_solved: [Bool]) -> List<Circle> {
-  proved require order.suits(group), is_solved.size == order.circles.size
-
-  claim every at, turn in order.turns {
-    name = group.members[at].name
-    (order.circles[turn].size > 1) == (any circle in result { circle.companies.has(name) })
-      and every circle in result {
-        if circle.companies.has(name) { circle.is_solved == is_solved[turn] }
-      }
-  }
-
-  claim every seller, from in group.members {
-    every buyer, to in group.members {
-      seller == buyer
-        or guarantees.share_a_circle(result, from.name, to.name)
-          == (order.turns[seller] == order.turns[buyer])
-    }
-  }
-
-  var named = List<Circle>()
-  for turn, circle in order.circles {
-    invariant every each in named {
-      any done in 0..turn {
-        each.is_solved == is_solved[done]
-          and order.circles[done].size > 1
-          and every at, member in group.members {
-            each.companies.has(member.name) == (order.turns[at] == done)
-          }
-      }
-    }
-
-    invariant every done in 0..turn {
-      order.circles[done].size <= 1 or any each in named {
-        every at, member in group.members {
-          each.companies.has(member.name) == (order.turns[at] == done)
-        }
-      }
-    }
-
-    if circle.size <= 1 { continue }
-    named.push(Circle { companies: names_of(group, circle), is_solved: is_solved[turn] })
-  }
-
-  named
-}
-
-fn names_of(group: Group, circle: [Size]) -> List<Text> {
-  proved require circles.is_circle_of(group, circle)
-
-  claim every at, member in group.members { result.has(member.name) == circle.has(at) }
-
-  circle.sorted().map(member => group.members[member].name)
-}
-
-// Returns the corrections that are issued for these price changes, and those that are waived.
-//
-// `Flow.share_out` has already put the same shares to `waivers.is_waived`, since a customer's turn
-// needs the totals that are issued to it. The flow keeps just those totals, and takes a circle's
-// members in the order that they're solved in. So the corrections are only listed here, in the
-// order that the outcome shows, and `entries_are_parted` proves that the two agree.
-fn issue_or_waive(group: Group, order: Order, changes: [Units]) -> (List<Entry>, List<Entry>) {
-  proved require changes.size == group.members.size
-  proved require every at, member in group.members { changes[at] >= -member.billed }
-
-  claim are_issued_and_waived(group, order, changes, result.0, result.1)
-
-  all = entries(group, order, changes)
-  issued =
-    all.filter(each => not waivers.is_waived(group, order, each.seller, each.buyer, each.amount))
-  waived = all.filter(each => waivers.is_waived(group, order, each.seller, each.buyer, each.amount))
-  proof entries_are_parted(group, order, changes, all)
-  (issued, waived)
-}
-
-// Shares each member's price change among its customers. Suppliers come first, and the members of a
-// circle are in order of their names.
-fn entries(group: Group, order: Order, changes: [Units]) -> List<Entry> {
-  require changes.size == group.members.size
-  proved require every at, member in group.members { changes[at] >= -member.billed }
-
-  claim result.all_distinct(entry => (entry.seller, entry.buyer))
-  claim every entry in result { is_share(group, changes, entry) }
-  claim every seller, amount in changes {
-    every buyer in 0..changes.size {
-      amount_between(result, seller, buyer) == group.share(seller, amount, buyer)
-    }
-  }
-
-  claim every seller, amount in changes { ledger.income(result, seller) == amount }
-
-  sellers = List.filled_by(changes.size, at => Size(at)).sorted_by(at => order.turns[at])
-  var entries = List<Entry>()
-  for done, seller in sellers {
-    invariant every entry in entries { sellers[..done].has(entry.seller) }
-    invariant every at, amount in changes {
-      every buyer in 0..changes.size {
-        amount_between(entries, at, buyer)
-          == if sellers[..done].has(at) { group.share(at, amount, buyer) } else { 0 }
-      }
-    }
-
-    invariant every at, amount in changes {
-      ledger.income(entries, at) == if sellers[..done].has(at) { amount } else { 0 }
-    }
-
-    entries.append(entries_of(group, seller, changes))
-  }
-
-  entries
-}
-
-fn entries_of(group: Group, seller: Size, changes: [Units]) -> List<Entry> {
-  proved require changes.size == group.members.size, seller < changes.size
-  proved require changes[seller] >= -group.members[seller].billed
-
-  claim result.all_distinct(entry => entry.buyer)
-  claim every at, amount in changes {
-    ledger.income(result, at) == if at == seller { amount } else { 0 }
-  }
-
-  claim every entry in result { is_share(group, changes, entry) and entry.seller == seller }
-  claim every at, amount in changes {
-    every buyer in 0..changes.size {
-      amount_between(result, at, buyer)
-        == if at == seller { group.share(at, amount, buyer) } else { 0 }
-    }
-  }
-
-  member = group.members[seller]
-  var entries = List<Entry>()
-  shares = member.share_out(changes[seller])
-  for index, share in shares {
-    invariant entries.sum(entry => entry.amount) == shares[..index].sum()
-    invariant every entry in entries {
-      entry.seller == seller and member.index_of(entry.buyer) < index
-    }
-
-    invariant every buyer in 0..changes.size {
-      amount_between(entries, seller, buyer)
-        == if member.index_of(buyer) < index { member.share_for(changes[seller], buyer) } else { 0 }
-    }
-
-    if share == 0 { continue }
-    buyer = member.customers[index].buyer
-    entries.push(Entry { seller, buyer, amount: share, reason: :price, adjusted: seller })
-  }
-
-  entries
-}
-
-pub spec fn is_for_a_customer(group: Group, entry: Entry) -> Bool {
-  group.customer(entry.seller, entry.buyer) is some(customer) and entry.amount >= -customer.billed
-}
-
-spec fn is_share(group: Group, changes: [Units], entry: Entry) -> Bool {
-  entry.is_price_change(group.members.size)
-    and is_for_a_customer(group, entry)
-    and entry.amount != 0
-    and entry.amount == group.share(entry.seller, changes.get(entry.seller) else 0, entry.buyer)
-}
-
 // A circle's prices depend on its passed-through costs, and how much of those its invoices can
 // carry depends on whether its prices change. `reached` and `charged` are what the suppliers
 // outside it have added to each member's passed-through costs, and to its costs.
-fn settle(group: Group, circle: [Size], reached: [i128], charged: [i128]) -> Settlement {
+pub fn settle(group: Group, circle: [Size], reached: [i128], charged: [i128]) -> Settlement {
   proved require circles.is_circle_of(group, circle)
   proved require reached.size == group.members.size, charged.size == group.members.size
 
@@ -819,82 +503,4 @@ fn price_change(member: Member, books: Books) -> Units {
 // A credit stops short of the passed-through costs in the invoices, which the customers still owe.
 fn largest_credit(member: Member, passed_through: Units) -> Int {
   max(member.billed - pass_through.internal_part(member, passed_through), 0)
-}
-
-// If a passed-through cost leaves a member out of its range, its customers are billed no more for
-// that cost than is marked as passed through for them, so they get nothing to mark up. The odd cent
-// is from rounding the two amounts separately.
-pub proof fn customers_get_nothing_to_mark_up(member: Member, without: Books, with_cost: Books) {
-  spec cost = with_cost.passed_through - without.passed_through
-
-  require cost >= 0, without.passed_through >= 0
-  require with_cost.costs == without.costs + cost, with_cost.sales == without.sales
-  require member.billed > 0, member.range is some(range) and not range.holds(with_cost)
-
-  claim if customers_base(member, with_cost) succeeds and customers_base(member, without) succeeds {
-    customers_base(member, with_cost) <= customers_base(member, without) + 1
-  }
-
-  range = member.range else return
-  margins.unbilled_costs_earn_nothing(range, without, with_cost)
-  shares.parts_keep_pace(
-    (range.price_gap(without), range.price_gap(with_cost)),
-    (without.passed_through, with_cost.passed_through),
-    member.billed,
-    member.all_sales(),
-  )
-}
-
-// What a member's customers end up paying it, less what's marked as passed through for them.
-spec fn customers_base(member: Member, books: Books) -> Int fails money.TooLarge {
-  carried = pass_through.internal_part(member, books.passed_through)
-  member.billed + price_change(member, books) - carried
-}
-
-// If a gap leaves a member no more than its highest markup, so does its customers' part of it.
-proof fn part_is_for_own_costs(member: Member, books: Books, gap: Int) {
-  require member.billed > 0
-
-  spec whole = member.all_sales()
-  spec change = shares.nearest(gap, member.billed, whole)
-  spec marked = max(books.passed_through, 0)
-  spec carried = shares.nearest(marked, member.billed, whole)
-
-  claim if books.sales == member.books.sales
-      and member.range is some(range)
-      and books.profit() + gap <= range.highest_markup(books.base(:costs)) {
-    guarantees.leaves_nothing_to_mark_up(member, books.costs, books.passed_through, carried, change)
-  }
-}
-
-// If a gap leaves a member between its lowest and highest markups, so does its customers' part of
-// it, whether or not their credit is cut short.
-proof fn refund_moves_no_margin(member: Member, books: Books, gap: Int) {
-  require member.billed > 0
-
-  spec whole = member.all_sales()
-  spec wanted = shares.nearest(gap, member.billed, whole)
-  spec part = shares.nearest(books.passed_through, member.billed, whole)
-  spec change = max(wanted, -max(member.billed - max(part, 0), 0))
-  spec carried = if part < 0 { min(part + change - wanted, 0) } else { part }
-  spec profit = books.profit() + gap
-
-  claim if books.sales == member.books.sales
-      and member.range is some(range)
-      and range.lowest_markup(books.base(:costs))
-        <= profit
-        <= range.highest_markup(books.base(:costs)) {
-    guarantees.takes_no_margin_away(member, books.costs, books.passed_through, carried, change)
-      and (carried >= 0
-        or guarantees.leaves_nothing_to_mark_up(
-          member, books.costs, books.passed_through, carried, change,
-        ))
-  }
-
-  spec beyond = member.billed + wanted - part
-  spec rest = whole + gap - books.passed_through
-  prove (beyond - 1) * whole <= rest * member.billed <= (beyond + 1) * whole
-  prove member.billed + change - carried >= beyond
-  prove carried >= 0 or member.billed + change - carried == beyond
-  prove (member.billed + change - carried + 1) * whole >= rest * member.billed
 }

@@ -224,8 +224,7 @@ proof fn costs_are_passed_through(
   }
 
   prove every at in 0..group.members.size {
-    guarantees.followed_to(group, outcome.waived, plan.carried, at)
-      == prices.followed_to(group, plan.waived, plan.carried, at)
+    guarantees.followed_to(group, outcome.waived, plan.carried, at) == plan.followed_to(group, at)
   } by {
     followed_is_alike(year, group, plan, outcome.waived, at)
   }
@@ -258,8 +257,7 @@ proof fn followed_is_alike(year: Year, group: Group, plan: Plan, waived: [Correc
   require 0 <= buyer < group.members.size, are_corrections_of(waived, year, group, plan.waived)
   require every entry in plan.waived { entry.reason == :price }
 
-  claim guarantees.followed_to(group, waived, plan.carried, buyer)
-    == prices.followed_to(group, plan.waived, plan.carried, buyer)
+  claim guarantees.followed_to(group, waived, plan.carried, buyer) == plan.followed_to(group, buyer)
 
   prove every seller in 0..group.members.size {
     guarantees.waived_between(group, waived, seller, buyer)
@@ -296,7 +294,7 @@ proof fn waived_fit_invoices(year: Year, group: Group, entries: [Entry], waived:
   require are_corrections_of(waived, year, group, entries)
   require entries.all_distinct(entry => (entry.seller, entry.buyer))
   require every entry in entries {
-    entry.is_price_change(group.members.size) and prices.is_for_a_customer(group, entry)
+    entry.is_price_change(group.members.size) and is_for_a_customer(group, entry)
   }
 
   claim guarantees.corrects_prices_once(waived)
@@ -359,7 +357,7 @@ proof fn corrections_fit_invoices(
   require closed.adds_balances(recharges + issued, group.parent)
   require issued.all_distinct(entry => (entry.seller, entry.buyer))
   require every entry in issued {
-    entry.is_price_change(group.members.size) and prices.is_for_a_customer(group, entry)
+    entry.is_price_change(group.members.size) and is_for_a_customer(group, entry)
   }
 
   claim guarantees.corrects_prices_once(outcome.corrections)
@@ -385,7 +383,7 @@ proof fn correction_fits_invoices(year: Year, group: Group, entry: Entry, correc
     or entry.is_recharge(group.members.size)
     or (entry.reason == :price
       and entry.adjusted == entry.seller
-      and prices.is_for_a_customer(group, entry))
+      and is_for_a_customer(group, entry))
 
   claim guarantees.is_within_what_was_billed(year, correction)
   claim guarantees.is_billed_as_booked(year, correction)

@@ -1,146 +1,81 @@
-// The flow knows what's waived by each member's whole price change, and the plan by its entries.
-// These carry what's proved of one over to the other.
+// Why one member's price change gives its customers no passed-through cost to mark up, and takes no
+// margin from them.
 part of prices
 
-spec fn issued_among(group: Group, order: Order, all: [Entry]) -> [Entry] {
-  all.filter(each => not waivers.is_too_small(group, order, each.seller, each.buyer, each.amount))
-}
+// If a passed-through cost leaves a member out of its range, its customers are billed no more for
+// that cost than is marked as passed through for them, so they get nothing to mark up. The odd cent
+// is from rounding the two amounts separately.
+pub proof fn customers_get_nothing_to_mark_up(member: Member, without: Books, with_cost: Books) {
+  spec cost = with_cost.passed_through - without.passed_through
 
-spec fn waived_among(group: Group, order: Order, all: [Entry]) -> [Entry] {
-  all.filter(each => waivers.is_too_small(group, order, each.seller, each.buyer, each.amount))
-}
+  require cost >= 0, without.passed_through >= 0
+  require with_cost.costs == without.costs + cost, with_cost.sales == without.sales
+  require member.billed > 0, member.range is some(range) and not range.holds(with_cost)
 
-spec fn are_issued_and_waived(
-  group: Group,
-  order: Order,
-  changes: [Units],
-  issued: [Entry],
-  waived: [Entry],
-) -> Bool {
-  issued.all_distinct(entry => (entry.seller, entry.buyer))
-    and waived.all_distinct(entry => (entry.seller, entry.buyer))
-    and (every entry in issued {
-      is_share(group, changes, entry)
-        and not waivers.is_too_small(group, order, entry.seller, entry.buyer, entry.amount)
-    })
-    and (every entry in waived {
-      is_share(group, changes, entry)
-        and waivers.is_too_small(group, order, entry.seller, entry.buyer, entry.amount)
-    })
-    and every at, amount in changes {
-      ledger.income(issued, at) + ledger.income(waived, at) == amount
-        and ledger.expense(issued, at) == waivers.all_issued(group, order, changes, at)
-        and every buyer in 0..changes.size {
-          amount_between(waived, at, buyer) == waivers.waived(group, order, at, amount, buyer)
-        }
-    }
-}
-
-proof fn entries_are_parted(group: Group, order: Order, changes: [Units], all: [Entry]) {
-  require changes.size == group.members.size, all.all_distinct(entry => (entry.seller, entry.buyer))
-  require every entry in all { is_share(group, changes, entry) }
-  require every seller, amount in changes {
-    ledger.income(all, seller) == amount and every buyer in 0..changes.size {
-      amount_between(all, seller, buyer) == group.share(seller, amount, buyer)
-    }
+  claim if customers_base(member, with_cost) succeeds and customers_base(member, without) succeeds {
+    customers_base(member, with_cost) <= customers_base(member, without) + 1
   }
 
-  spec issued = issued_among(group, order, all)
-  spec waived = waived_among(group, order, all)
-
-  claim are_issued_and_waived(group, order, changes, issued, waived)
-
-  prove every seller, amount in changes {
-    every buyer in 0..changes.size {
-      ledger.income(issued, seller) + ledger.income(waived, seller) == amount
-        and amount_between(issued, seller, buyer)
-          == waivers.issued(group, order, seller, amount, buyer)
-        and amount_between(waived, seller, buyer)
-          == waivers.waived(group, order, seller, amount, buyer)
-    }
-  } by {
-    pair_is_parted(group, order, changes, all, seller, buyer)
-  }
-
-  prove every buyer in 0..changes.size {
-    ledger.expense(issued, buyer) == waivers.all_issued(group, order, changes, buyer)
-  } by {
-    expense_by_sellers(issued, changes.size, buyer)
-  }
-}
-
-proof fn pair_is_parted(
-  group: Group,
-  order: Order,
-  changes: [Units],
-  all: [Entry],
-  seller: Int,
-  buyer: Int,
-) {
-  require every entry in all { is_share(group, changes, entry) }
-
-  spec issued = issued_among(group, order, all)
-  spec waived = waived_among(group, order, all)
-  spec share = group.share(seller, changes.get(seller) else 0, buyer)
-  spec is_small = waivers.is_too_small(group, order, seller, buyer, share)
-  spec total = amount_between(all, seller, buyer)
-
-  claim ledger.income(issued, seller) + ledger.income(waived, seller) == ledger.income(all, seller)
-  claim amount_between(issued, seller, buyer) == if is_small { 0 } else { total }
-  claim amount_between(waived, seller, buyer) == if is_small { total } else { 0 }
-
-  if all.size > 0 {
-    pair_is_parted(group, order, changes, all[..all.size - 1], seller, buyer)
-  }
-}
-
-proof fn expense_by_sellers(entries: [Entry], sellers: Int, buyer: Int) {
-  require every entry in entries { entry.seller < sellers }
-
-  claim ledger.expense(entries, buyer)
-    == range_list(0, sellers).sum(seller => amount_between(entries, seller, buyer))
-
-  last = entries.last() else return
-  earlier = entries[..entries.size - 1]
-  expense_by_sellers(earlier, sellers, buyer)
-  sum_differs_at(
-    range_list(0, sellers),
-    last.seller,
-    seller => amount_between(entries, seller, buyer),
-    seller => amount_between(earlier, seller, buyer),
+  range = member.range else return
+  margins.unbilled_costs_earn_nothing(range, without, with_cost)
+  shares.parts_keep_pace(
+    (range.price_gap(without), range.price_gap(with_cost)),
+    (without.passed_through, with_cost.passed_through),
+    member.billed,
+    member.all_sales(),
   )
 }
 
-// The passed-through costs that reach a buyer, if these corrections are waived.
-pub spec fn followed_to(group: Group, waived: [Entry], carried: [Units], buyer: Int) -> Int {
-  opaque
-  range_list(0, group.members.size).sum(seller => {
-    guarantees.followed(
-      group,
-      seller,
-      carried.get(seller) else 0,
-      buyer,
-      amount_between(waived, seller, buyer),
-    )
-  })
+// What a member's customers end up paying it, less what's marked as passed through for them.
+spec fn customers_base(member: Member, books: Books) -> Int fails money.TooLarge {
+  carried = pass_through.internal_part(member, books.passed_through)
+  member.billed + price_change(member, books) - carried
 }
 
-proof fn followed_by_entries(
-  group: Group,
-  order: Order,
-  carried: [Units],
-  changes: [Units],
-  waived: [Entry],
-) {
-  require changes.size == group.members.size
-  require every seller, amount in changes {
-    every buyer in 0..changes.size {
-      amount_between(waived, seller, buyer) == waivers.waived(group, order, seller, amount, buyer)
-    }
+// If a gap leaves a member no more than its highest markup, so does its customers' part of it.
+proof fn part_is_for_own_costs(member: Member, books: Books, gap: Int) {
+  require member.billed > 0
+
+  spec whole = member.all_sales()
+  spec change = shares.nearest(gap, member.billed, whole)
+  spec marked = max(books.passed_through, 0)
+  spec carried = shares.nearest(marked, member.billed, whole)
+
+  claim if books.sales == member.books.sales
+      and member.range is some(range)
+      and books.profit() + gap <= range.highest_markup(books.base(:costs)) {
+    guarantees.leaves_nothing_to_mark_up(member, books.costs, books.passed_through, carried, change)
+  }
+}
+
+// If a gap leaves a member between its lowest and highest markups, so does its customers' part of
+// it, whether or not their credit is cut short.
+proof fn refund_moves_no_margin(member: Member, books: Books, gap: Int) {
+  require member.billed > 0
+
+  spec whole = member.all_sales()
+  spec wanted = shares.nearest(gap, member.billed, whole)
+  spec part = shares.nearest(books.passed_through, member.billed, whole)
+  spec change = max(wanted, -max(member.billed - max(part, 0), 0))
+  spec carried = if part < 0 { min(part + change - wanted, 0) } else { part }
+  spec profit = books.profit() + gap
+
+  claim if books.sales == member.books.sales
+      and member.range is some(range)
+      and range.lowest_markup(books.base(:costs))
+        <= profit
+        <= range.highest_markup(books.base(:costs)) {
+    guarantees.takes_no_margin_away(member, books.costs, books.passed_through, carried, change)
+      and (carried >= 0
+        or guarantees.leaves_nothing_to_mark_up(
+          member, books.costs, books.passed_through, carried, change,
+        ))
   }
 
-  claim every buyer in 0..changes.size {
-    followed_to(group, waived, carried, buyer)
-      == waivers.all_followed(group, order, carried, changes, buyer)
-  }
+  spec beyond = member.billed + wanted - part
+  spec rest = whole + gap - books.passed_through
+  prove (beyond - 1) * whole <= rest * member.billed <= (beyond + 1) * whole
+  prove member.billed + change - carried >= beyond
+  prove carried >= 0 or member.billed + change - carried == beyond
+  prove (member.billed + change - carried + 1) * whole >= rest * member.billed
 }
