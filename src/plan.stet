@@ -11,7 +11,8 @@ import ./margins { Books }
 import ./money { Units }
 import ./outcome { Circle }
 import ./pass_through
-import ./prices { is_justified, is_settled, settle }
+import ./prices { is_justified }
+import ./settlement { is_settled, settle }
 import ./waivers
 
 pub data Plan {
