@@ -95,46 +95,46 @@ fn turns_in(circles: [List<Size>], members: Size) -> List<Size>? {
 
 pub type Direction = down | up
 
-// Finds an amount for each member of the circle to share out among its customers, so that each is
-// exactly what `wanted` asks for, given the member and its shares of the others' amounts. Returns
-// none if the amounts never come to rest.
+// Finds an amount for each of the members to share out among its customers, so that each is exactly
+// what `wanted` asks for, given the member and its shares of the others' amounts. Returns none if
+// the amounts never come to rest. The members are a circle, or a part of one.
 //
 // `wanted` must not fall as those shares rise. Amounts are first only moved one way, after which
 // they can only need moving the other, so rounding can't make them go back and forth. There may be
 // several answers, and then `start` and `first` decide which is found.
 pub fn solve(
   group: Group,
-  circle: [Size],
+  members: [Size],
   start: [Units],
   wanted: fn(Size, i128) -> Units fails TooLarge,
   first: Direction = :down,
 ) -> List<Units>? {
-  proved require is_circle_of(group, circle), start.size == circle.size
+  proved require are_distinct_members(group, members), start.size == members.size
 
-  claim if succeeds and circle.size == 1 { result is not none }
+  claim if succeeds and members.size == 1 { result is not none }
   claim if succeeds and result is some(amounts) {
-    amounts.size == circle.size and every at, member in circle {
+    amounts.size == members.size and every at, member in members {
       any total: i128 {
-        total == total_share(group, circle, amounts, member)
+        total == total_share(group, members, amounts, member)
           and ask(member, total, wanted) == amounts[at]
       }
     }
   }
 
-  if circle is [only] { return [ask(only, 0, wanted) else fail TooLarge {}] }
+  if members is [only] { return [ask(only, 0, wanted) else fail TooLarge {}] }
 
   var amounts = copy start
-  var totals = shares_within(group, circle, start)
+  var totals = shares_within(group, members, start)
   var is_one_way = true
   for _ in 0..max_rounds {
-    invariant amounts.size == circle.size and adds_up(totals, group, circle, amounts)
+    invariant amounts.size == members.size and adds_up(totals, group, members, amounts)
 
     var is_at_rest = true
-    for at, member in circle {
-      invariant amounts.size == circle.size and adds_up(totals, group, circle, amounts)
+    for at, member in members {
+      invariant amounts.size == members.size and adds_up(totals, group, members, amounts)
       invariant if is_at_rest and not is_one_way {
         every done in 0..at {
-          ask(circle[done], totals[circle[done]], wanted) == amounts[done]
+          ask(members[done], totals[members[done]], wanted) == amounts[done]
         }
       }
 
@@ -144,7 +144,7 @@ pub fn solve(
       }
 
       reshare(edit totals, group.members[member], amounts[at], amount)
-      proof one_amount_changes(group, circle, amounts, at, amount)
+      proof one_amount_changes(group, members, amounts, at, amount)
       amounts[at] = amount
       is_at_rest = false
     }
@@ -156,24 +156,37 @@ pub fn solve(
   none
 }
 
-pub fn zeros(circle: [Size]) -> List<Units> { List.filled(circle.size, Units(0)) }
+pub fn zeros(members: [Size]) -> List<Units> { List.filled(members.size, Units(0)) }
+
+// Returns the members whose amounts aren't the same in the two lists.
+pub fn members_that_differ(members: [Size], amounts: [Units], others: [Units]) -> List<Size> {
+  claim every member in result { members.has(member) }
+  claim if members.all_distinct(member => member) { result.all_distinct(member => member) }
+
+  var differing = List<Size>()
+  for at, member in members {
+    if amounts[at] != others[at] { differing.push(member) }
+  }
+
+  differing
+}
 
 // Returns none if the amount that the member wants is too large.
 pub fn ask(member: Size, total: i128, wanted: fn(Size, i128) -> Units fails TooLarge) -> Units? {
   wanted(member, total) catch TooLarge {} { none }
 }
 
-// Returns each member's shares of the amounts that the circle's members share out.
-pub fn shares_within(group: Group, circle: [Size], amounts: [Units]) -> Map<Size, i128> {
-  proved require is_circle_of(group, circle), amounts.size == circle.size
+// Returns each member's shares of the amounts that these members share out.
+pub fn shares_within(group: Group, members: [Size], amounts: [Units]) -> Map<Size, i128> {
+  proved require are_distinct_members(group, members), amounts.size == members.size
 
-  claim adds_up(result, group, circle, amounts)
+  claim adds_up(result, group, members, amounts)
 
-  var totals = Map.of(circle, member => (member, i128(0)))
-  for at, seller in circle {
-    invariant every member in circle {
+  var totals = Map.of(members, member => (member, i128(0)))
+  for at, seller in members {
+    invariant every member in members {
       totals.get(member) is some(total)
-        and total == total_share(group, circle[..at], amounts, member)
+        and total == total_share(group, members[..at], amounts, member)
     }
 
     reshare(edit totals, group.members[seller], 0, amounts[at])
@@ -203,59 +216,59 @@ fn reshare(edit totals: Map<Size, i128>, seller: Member, from: Units, to: Units)
   }
 }
 
-pub spec fn is_circle_of(group: Group, circle: [Size]) -> Bool {
-  circle.all_distinct(member => member) and every member in circle { member < group.members.size }
+pub spec fn are_distinct_members(group: Group, members: [Size]) -> Bool {
+  members.all_distinct(member => member) and every member in members { member < group.members.size }
 }
 
-// A buyer's shares of the amounts that a circle's members share out.
-pub spec fn total_share(group: Group, circle: [Size], amounts: [Units], buyer: Int) -> Int {
+// A buyer's shares of the amounts that these members share out.
+pub spec fn total_share(group: Group, members: [Size], amounts: [Units], buyer: Int) -> Int {
   opaque
-  range_list(0, circle.size).sum(at => group.share(circle[at], amounts.get(at) else 0, buyer))
+  range_list(0, members.size).sum(at => group.share(members[at], amounts.get(at) else 0, buyer))
 }
 
-spec fn adds_up(totals: Map<Size, i128>, group: Group, circle: [Size], amounts: [Units]) -> Bool {
-  every member in circle {
-    totals.get(member) is some(total) and total == total_share(group, circle, amounts, member)
+spec fn adds_up(totals: Map<Size, i128>, group: Group, members: [Size], amounts: [Units]) -> Bool {
+  every member in members {
+    totals.get(member) is some(total) and total == total_share(group, members, amounts, member)
   }
 }
 
-pub proof fn none_from_itself(group: Group, circle: [Size], amounts: [Units]) {
-  claim if circle is [only] { total_share(group, circle, amounts, only) == 0 }
+pub proof fn none_from_itself(group: Group, members: [Size], amounts: [Units]) {
+  claim if members is [only] { total_share(group, members, amounts, only) == 0 }
 }
 
 pub proof fn total_share_rises(
   group: Group,
-  circle: [Size],
+  members: [Size],
   less: [Units],
   more: [Units],
   buyer: Size,
 ) {
-  require is_circle_of(group, circle), less.size == circle.size, more.size == circle.size
+  require are_distinct_members(group, members), less.size == members.size, more.size == members.size
   require every at, amount in less { 0 <= amount <= more[at] }
 
-  claim total_share(group, circle, less, buyer) <= total_share(group, circle, more, buyer)
+  claim total_share(group, members, less, buyer) <= total_share(group, members, more, buyer)
 
-  prove every at, seller in circle {
+  prove every at, seller in members {
     group.share(seller, less[at], buyer) <= group.share(seller, more[at], buyer)
   } by {
     group.members[seller].share_rises(less[at], more[at], buyer)
   }
 }
 
-proof fn one_amount_changes(group: Group, circle: [Size], amounts: [Units], at: Size, to: Units) {
-  require amounts.size == circle.size, at < circle.size
+proof fn one_amount_changes(group: Group, members: [Size], amounts: [Units], at: Size, to: Units) {
+  require amounts.size == members.size, at < members.size
 
-  claim every buyer in circle {
-    total_share(group, circle, amounts.with_item_at(at, to), buyer)
-      == total_share(group, circle, amounts, buyer)
-        + group.share(circle[at], to, buyer)
-        - group.share(circle[at], amounts[at], buyer)
+  claim every buyer in members {
+    total_share(group, members, amounts.with_item_at(at, to), buyer)
+      == total_share(group, members, amounts, buyer)
+        + group.share(members[at], to, buyer)
+        - group.share(members[at], amounts[at], buyer)
   } by {
     sum_differs_at(
-      range_list(0, circle.size),
+      range_list(0, members.size),
       at,
-      each => group.share(circle[each], amounts.with_item_at(at, to).get(each) else 0, buyer),
-      each => group.share(circle[each], amounts.get(each) else 0, buyer),
+      each => group.share(members[each], amounts.with_item_at(at, to).get(each) else 0, buyer),
+      each => group.share(members[each], amounts.get(each) else 0, buyer),
     )
   }
 }

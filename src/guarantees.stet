@@ -236,7 +236,7 @@ pub spec fn ran_out_of_rounds(group: Group, passing: Passing, start: Start) -> B
   opaque
   Start { circle, from_outside } = start
   amounts = pass_through.after_all_rounds(group, circle, from_outside)
-  circle_order.is_circle_of(group, circle) and every at, member in circle {
+  circle_order.are_distinct_members(group, circle) and every at, member in circle {
     passing.carried.get(member) == amounts.get(at)
       and pass_through.exact_marked(group, member, passing.reached.get(member) else 0)
         == pass_through.marked_with(group, circle, from_outside, amounts, member)

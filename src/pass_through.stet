@@ -27,7 +27,7 @@ pub fn marked_in(
   reached: [i128],
   amounts: [Units],
 ) -> Map<Size, Units> {
-  proved require circles.is_circle_of(group, circle), reached.size == group.members.size
+  proved require circles.are_distinct_members(group, circle), reached.size == group.members.size
   proved require amounts.size == circle.size
 
   claim if succeeds {
@@ -56,7 +56,7 @@ pub fn in_full(
   reached: [i128],
   refunders: Set<Size>,
 ) -> List<Units>? {
-  proved require circles.is_circle_of(group, circle), reached.size == group.members.size
+  proved require circles.are_distinct_members(group, circle), reached.size == group.members.size
 
   claim if succeeds and circle.size == 1 { result is not none }
   claim if succeeds and result is some(amounts) {
@@ -91,7 +91,7 @@ pub spec fn are_in_full(
 // customers' part of what it has. If the rounds run out first, too much is carried and never too
 // little, so that none of it is marked up.
 pub fn at_kept_prices(group: Group, circle: [Size], reached: [i128]) -> List<Units> {
-  proved require circles.is_circle_of(group, circle), reached.size == group.members.size
+  proved require circles.are_distinct_members(group, circle), reached.size == group.members.size
 
   claim if succeeds { are_within_invoices(group, circle, reached, result) }
   claim if succeeds { have_fallen(group, circle, reached, result) }
@@ -112,7 +112,7 @@ pub fn at_kept_prices(group: Group, circle: [Size], reached: [i128]) -> List<Uni
 
 // Lowers all the amounts at once, each to its customers' part of what the member has with them.
 fn lowered(group: Group, circle: [Size], reached: [i128], amounts: [Units]) -> List<Units> {
-  proved require circles.is_circle_of(group, circle), reached.size == group.members.size
+  proved require circles.are_distinct_members(group, circle), reached.size == group.members.size
   proved require are_within_invoices(group, circle, reached, amounts)
 
   claim if succeeds { are_within_invoices(group, circle, reached, result) }

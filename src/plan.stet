@@ -213,7 +213,7 @@ fn named_circles(group: Group, order: Order, is_solved: [Bool]) -> List<Circle> 
 }
 
 fn names_of(group: Group, circle: [Size]) -> List<Text> {
-  proved require circles.is_circle_of(group, circle)
+  proved require circles.are_distinct_members(group, circle)
 
   claim every at, member in group.members { result.has(member.name) == circle.has(at) }
 

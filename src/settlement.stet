@@ -1,5 +1,5 @@
 // Settles one circle: what each of its members carries, and what it adds to its prices.
-import ./circle_prices { members_where, needs_no_change, solve_prices }
+import ./circle_prices { Pricing }
 import ./circles
 import ./group { Group, Member }
 import ./money { Units }
@@ -16,7 +16,7 @@ type Refunds = followed(Settlement) | cut_short(members: List<Size>) | unsolved
 // carry depends on whether its prices change. `reached` and `charged` are what the suppliers
 // outside it have added to each member's passed-through costs, and to its costs.
 pub fn settle(group: Group, circle: [Size], reached: [i128], charged: [i128]) -> Settlement {
-  proved require circles.is_circle_of(group, circle)
+  proved require circles.are_distinct_members(group, circle)
   proved require reached.size == group.members.size, charged.size == group.members.size
 
   claim if succeeds { result.suits(group, circle, reached, charged) }
@@ -42,9 +42,8 @@ pub fn settle(group: Group, circle: [Size], reached: [i128], charged: [i128]) ->
     }
   }
 
-  if solve_prices(group, circle, marked, charged, circles.zeros(circle)) is some(prices)
-      and prices.is_workable {
-    return Settlement { carried, changes: prices.changes, is_solved: true }
+  if Pricing { group, circle, marked, charged }.solve(circles.zeros(circle)) is :workable(changes) {
+    return Settlement { carried, changes, is_solved: true }
   }
 
   keep_prices(group, circle, reached, charged, carried)
@@ -62,7 +61,7 @@ fn follow_refunds(
   charged: [i128],
   marked: Map<Size, Units>,
 ) -> Refunds {
-  proved require circles.is_circle_of(group, circle)
+  proved require circles.are_distinct_members(group, circle)
   proved require reached.size == group.members.size, charged.size == group.members.size
 
   claim if succeeds { result.suits(group, circle, reached, charged) }
@@ -86,31 +85,33 @@ fn try_refunds(
   charged: [i128],
   refunders: Set<Size>,
 ) -> Refunds {
-  proved require circles.is_circle_of(group, circle), circle.size != 1 or refunders.has(circle[0])
+  proved require circles.are_distinct_members(group, circle),
+    circle.size != 1 or refunders.has(circle[0])
   proved require reached.size == group.members.size, charged.size == group.members.size
 
   claim if succeeds { result.suits(group, circle, reached, charged) }
 
   in_full = pass_through.in_full(group, circle, reached, refunders) else return :unsolved
   marked = pass_through.marked_in(group, circle, reached, in_full)
+  pricing = Pricing { group, circle, marked, charged }
 
   // Prices that fell from where they are would stop a few cents short, as profits are rounded up.
   // So they start with the refunds credited, unless they needn't change at all.
-  start = if needs_no_change(group, circle, marked, charged) {
+  start = if pricing.needs_no_change() {
     circles.zeros(circle)
   } else {
     in_full.map(amount => Units(min(amount, 0)))
   }
 
-  prices = solve_prices(group, circle, marked, charged, start) else return :unsolved
-  changes = prices.changes
+  prices = pricing.solve(start)
+  :workable(changes) | :feeding(changes) = prices else return :unsolved
   from_circle = circles.shares_within(group, circle, changes)
   carried = circle.map(at => {
     amount_carried(group.members[at], marked[at], charged[at] + from_circle[at], refunders.has(at))
   })
 
   if circle.size > 1 and carried != in_full {
-    return :cut_short(members_where(circle, at => carried[at] != in_full[at]))
+    return :cut_short(circles.members_that_differ(circle, carried, in_full))
   }
 
   proof circles.none_from_itself(group, circle, in_full)
@@ -128,7 +129,7 @@ fn try_refunds(
         or is_justified(member, marked[position], total, carried[at], changes[at], circle.size > 1))
   }
 
-  if not prices.is_workable { return :unsolved }
+  if prices is :feeding(_) { return :unsolved }
   :followed(Settlement { carried, changes, is_solved: true })
 }
 
@@ -141,7 +142,7 @@ fn keep_prices(
   charged: [i128],
   costs: List<Units>?,
 ) -> Settlement {
-  proved require circles.is_circle_of(group, circle), circle.size != 1
+  proved require circles.are_distinct_members(group, circle), circle.size != 1
   proved require reached.size == group.members.size, charged.size == group.members.size
   proved require if costs is some(amounts) {
     pass_through.are_in_full(group, circle, reached, amounts, Set<Size>())
@@ -158,7 +159,7 @@ fn keep_prices(
   }
 
   marked = pass_through.marked_in(group, circle, reached, carried)
-  is_solved = needs_no_change(group, circle, marked, charged)
+  is_solved = Pricing { group, circle, marked, charged }.needs_no_change()
   Settlement { carried, changes: circles.zeros(circle), is_solved }
 }
 
