@@ -1,4 +1,5 @@
-// Settles one circle: what each of its members carries, and what it adds to its prices.
+// Settles one circle, which may be a member by itself. That decides how much of each member's
+// internal sales is passed-through cost, which it's said to carry, and what it adds to its prices.
 import ./circle_prices { Pricing }
 import ./circles
 import ./group { Group, Member }
@@ -6,91 +7,72 @@ import ./money { Units }
 import ./pass_through
 import ./prices { amount_carried, is_carried, is_justified }
 
-// What each member of a circle carries and adds to its invoices.
 pub data Settlement { carried: List<Units>, changes: List<Units>, is_solved: Bool }
 
-// What comes of trying to pass on a circle's refunds.
-type Refunds = followed(Settlement) | cut_short(members: List<Size>) | unsolved
+// What comes of one try at passing on a circle's refunds.
+type Attempt =
+  | solved(Settlement)
+  | cut_short(members: List<Size>)  // Their credits are too small to carry their refunds.
+  | unsolved
 
 // A circle's prices depend on its passed-through costs, and how much of those its invoices can
-// carry depends on whether its prices change. `reached` and `charged` are what the suppliers
-// outside it have added to each member's passed-through costs, and to its costs.
+// carry depends on whether its prices change. So it's settled in the first of these ways that
+// works:
+// 1. With new prices, and every refund passed on, apart from those that have to be held back.
+// 2. With new prices, if there's no refund left to pass on.
+// 3. With its prices as they were billed.
+//
+// `reached` and `charged` are what the suppliers outside it have added to each member's
+// passed-through costs, and to its costs.
 pub fn settle(group: Group, circle: [Size], reached: [i128], charged: [i128]) -> Settlement {
   proved require circles.are_distinct_members(group, circle)
   proved require reached.size == group.members.size, charged.size == group.members.size
 
   claim if succeeds { result.suits(group, circle, reached, charged) }
 
-  carried = pass_through.in_full(group, circle, reached, refunders: Set()) else {
-    // The costs never come to rest, unless a refund cancels them.
-    kept = keep_prices(group, circle, reached, charged, none)
-    marked = pass_through.marked_in(group, circle, reached, kept.carried)
-    if has_refund(marked)
-        and follow_refunds(group, circle, reached, charged, marked) is :followed(settlement) {
-      return settlement
-    }
-
-    return kept
-  }
-
+  // These are the amounts with no refund passed on. If they never come to rest, prices can only
+  // change if a refund cancels them.
+  in_full = pass_through.in_full(group, circle, reached, refunders: Set())
+  has_come_to_rest = in_full is not none
+  carried = in_full else pass_through.at_kept_prices(group, circle, reached)
   marked = pass_through.marked_in(group, circle, reached, carried)
-  if has_refund(marked) {
-    match follow_refunds(group, circle, reached, charged, marked) {
-      :followed(settlement) => return settlement
+
+  var held_back = Set<Size>()
+  while marked.any((member, costs) => costs < 0 and not held_back.has(member)) {
+    invariant circle.size != 1 or held_back.is_empty()
+
+    match try_refunds(group, circle, reached, charged, held_back) {
+      :solved(settlement) => return settlement
+      :cut_short(members) => held_back.extend(members)
       :unsolved => return keep_prices(group, circle, reached, charged, carried)
-      :cut_short(_) => {}  // Every refund is held back.
     }
   }
 
-  if Pricing { group, circle, marked, charged }.solve(circles.zeros(circle)) is :workable(changes) {
+  pricing = Pricing { group, circle, marked, charged }
+  if has_come_to_rest and pricing.solve(circles.zeros(circle)) is :workable(changes) {
     return Settlement { carried, changes, is_solved: true }
   }
 
   keep_prices(group, circle, reached, charged, carried)
 }
 
-fn has_refund(marked: Map<Size, Units>) -> Bool { marked.any((_, costs) => costs < 0) }
-
-// Settles a circle in which some member's passed-through costs add up to a refund, by passing that
-// on. A member whose credit is cut short holds its refund back, and the others' are tried again
-// while there are any. `marked` has each one's passed-through costs if no refund is passed on.
-fn follow_refunds(
-  group: Group,
-  circle: [Size],
-  reached: [i128],
-  charged: [i128],
-  marked: Map<Size, Units>,
-) -> Refunds {
-  proved require circles.are_distinct_members(group, circle)
-  proved require reached.size == group.members.size, charged.size == group.members.size
-
-  claim if succeeds { result.suits(group, circle, reached, charged) }
-
-  var refunders = Set.of(circle)
-  loop {
-    refunds = try_refunds(group, circle, reached, charged, refunders)
-    :cut_short(members) = refunds else return refunds
-    for member in members { _ = refunders.swap_remove(member) }
-    if not marked.any((member, costs) => costs < 0 and refunders.has(member)) { return refunds }
-  }
-}
-
-// Settles a circle in which just these members pass a refund on. A credit that's cut short passes
-// on less, which only a member by itself can do, since in a circle that would change the prices
-// that decided the cut.
+// Tries to settle a circle in which every member passes its refund on, unless it's `held_back`. A
+// credit that's cut short passes on less, which only a member by itself can do, since in a circle
+// that would change the prices that decided the cut.
 fn try_refunds(
   group: Group,
   circle: [Size],
   reached: [i128],
   charged: [i128],
-  refunders: Set<Size>,
-) -> Refunds {
+  held_back: Set<Size>,
+) -> Attempt {
   proved require circles.are_distinct_members(group, circle),
-    circle.size != 1 or refunders.has(circle[0])
+    circle.size != 1 or held_back.is_empty()
   proved require reached.size == group.members.size, charged.size == group.members.size
 
   claim if succeeds { result.suits(group, circle, reached, charged) }
 
+  refunders = Set.of(circle).difference(held_back)
   in_full = pass_through.in_full(group, circle, reached, refunders) else return :unsolved
   marked = pass_through.marked_in(group, circle, reached, in_full)
   pricing = Pricing { group, circle, marked, charged }
@@ -103,6 +85,8 @@ fn try_refunds(
     in_full.map(amount => Units(min(amount, 0)))
   }
 
+  // Credits that feed on each other still show whose is cut short, and they may stop once that
+  // member's refund is held back.
   prices = pricing.solve(start)
   :workable(changes) | :feeding(changes) = prices else return :unsolved
   from_circle = circles.shares_within(group, circle, changes)
@@ -130,30 +114,30 @@ fn try_refunds(
   }
 
   if prices is :feeding(_) { return :unsolved }
-  :followed(Settlement { carried, changes, is_solved: true })
+  :solved(Settlement { carried, changes, is_solved: true })
 }
 
-// Settles a circle without changing its prices, or passing on any refund. `costs` is what it would
-// carry in full, if that comes to rest.
+// Settles a circle without changing its prices, or passing on any refund. `proposed` is what it
+// would carry in full or, if that never comes to rest, at these prices.
 fn keep_prices(
   group: Group,
   circle: [Size],
   reached: [i128],
   charged: [i128],
-  costs: List<Units>?,
+  proposed: [Units],
 ) -> Settlement {
   proved require circles.are_distinct_members(group, circle), circle.size != 1
   proved require reached.size == group.members.size, charged.size == group.members.size
-  proved require if costs is some(amounts) {
-    pass_through.are_in_full(group, circle, reached, amounts, Set<Size>())
-  }
+  proved require pass_through.are_in_full(group, circle, reached, proposed, Set<Size>())
+    or (pass_through.are_within_invoices(group, circle, reached, proposed)
+      and pass_through.have_fallen(group, circle, reached, proposed))
 
   claim if succeeds { result.suits(group, circle, reached, charged) }
 
   // If the invoices can't carry the costs in full, there's no telling how much of a price change
   // would be for them, and its customers would mark all of it up.
-  carried = if costs is some(in_full) and invoices_can_carry(group, circle, in_full) {
-    in_full
+  carried = if invoices_can_carry(group, circle, proposed) {
+    copy proposed
   } else {
     pass_through.at_kept_prices(group, circle, reached)
   }
@@ -193,14 +177,14 @@ spec fn Settlement.suits(
     }
 }
 
-spec fn Refunds.suits(
+spec fn Attempt.suits(
   self,
   group: Group,
   circle: [Size],
   reached: [i128],
   charged: [i128],
 ) -> Bool {
-  if self is :followed(settlement) {
+  if self is :solved(settlement) {
     settlement.suits(group, circle, reached, charged)
   } else {
     circle.size != 1
