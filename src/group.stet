@@ -15,8 +15,8 @@ import ./year {
 pub type Group {
   pub readonly members: List<Member>,
   pub readonly parent: Size,
-  pub readonly recharges: List<Pair>,  // By seller and then buyer.
-  pub readonly minimum: Units,         // This is 0 if the year has none.
+  pub readonly debts: List<Debt>,  // By seller and then buyer.
+  pub readonly minimum: Units,     // This is 0 if the year has none.
 }
   claim @parent < @members.size
   claim every at, member in @members { (member.range is none) == (at == @parent) }
@@ -67,7 +67,7 @@ pub fn Group.of(year: Year) -> Group {
   claim if succeeds { result.is_of(year) and result.has_customers_of(year) }
   claim if succeeds { result.profit() == year.outside_profit(year.companies) }
   claim if succeeds {
-    result.has_recharges_of(year) and result.is_settled_by_recharges()
+    result.has_debts_of(year) and result.is_settled_by_recharges()
   }
 
   claim if succeeds { result.minimum == (year.minimum?.units else 0) }
@@ -81,25 +81,25 @@ pub fn Group.of(year: Year) -> Group {
   positions = positions_of(companies)
   parent = position_of(positions, year.parent)
   dealings = add_up_invoices(year, companies, positions)
-  recharges = add_up_recharges(year, companies, positions)
+  tally = add_up_recharges(year, companies, positions)
 
   var members = List<Member>()
   for position, company in companies {
     invariant members.size == position
     invariant every at, member in members { member.is_of(year, companies[at]) }
     invariant every at, member in members { dealings[at].give(member.customers, member.currency) }
-    invariant every at, member in members { member.takes_on(recharges.members[at]) }
+    invariant every at, member in members { member.takes_on(tally.members[at]) }
     invariant members.sum(member => member.as_billed.profit())
       == year.outside_profit(companies[..position])
         + net_sales(dealings[..position])
-        + net_recharged(recharges.members[..position])
+        + net_recharged(tally.members[..position])
 
-    members.push(Member.of(year, company, dealings[position], recharges.members[position]))
+    members.push(Member.of(year, company, dealings[position], tally.members[position]))
   }
 
-  group = Group { members, parent, recharges: recharges.in_order(), minimum }
+  group = Group { members, parent, debts: tally.in_order(), minimum }
   proof customers_are_the_years(year, companies, dealings, group)
-  proof recharges_are_the_years(year, companies, recharges, group)
+  proof debts_are_the_years(year, companies, tally, group)
   group
 }
 
@@ -253,16 +253,16 @@ fn Dealings.add_sale(edit self, buyer: Size, invoice: Invoice, worth: Units) {
   if trade.currency != invoice.amount.currency { trade.currency = none }
 }
 
-fn Member.of(year: Year, company: Company, dealings: Dealings, recharged: Recharged) -> Member {
+fn Member.of(year: Year, company: Company, dealings: Dealings, totals: MemberTotals) -> Member {
   proved require dealings.add_up(year, price_invoices(year.invoices), company.name)
-  proved require recharged.has_invoices(year, recharge_invoices(year.invoices), company.name)
-  proved require recharged.has_payments(year.payments(year.companies), company.name)
+  proved require totals.has_invoices(year, recharge_invoices(year.invoices), company.name)
+  proved require totals.has_payments(year.payments(year.companies), company.name)
 
   claim if succeeds {
     result.is_of(year, company) and dealings.give(result.customers, result.currency)
   }
 
-  claim if succeeds { result.takes_on(recharged) }
+  claim if succeeds { result.takes_on(totals) }
 
   is_parent = company.name == year.parent
   if is_parent and company.range is not none { fail Problem.parent_has_range(company.name) }
@@ -278,7 +278,7 @@ fn Member.of(year: Year, company: Company, dealings: Dealings, recharged: Rechar
 
   // A cost that was paid for the parent ends there.
   var marked = marked_costs(company)
-  if not is_parent { marked.extend(recharged.marked) }
+  if not is_parent { marked.extend(totals.marked) }
   customers = dealings.customers(currency)
   proof invoices_are_of_two_kinds(year, year.invoices, company.name)
   Member {
@@ -287,14 +287,11 @@ fn Member.of(year: Year, company: Company, dealings: Dealings, recharged: Rechar
     range: company.range,
     books: Books {
       sales: fit(sales),
-      costs: fit(costs - recharged.paid + recharged.borne),
+      costs: fit(costs - totals.paid + totals.borne),
       passed_through: fit(uncancelled_total(year, marked)),
     },
-    as_billed: Books {
-      sales: fit(sales + recharged.sales),
-      costs: fit(costs + recharged.purchases),
-    },
-    relayed: fit(recharged.relayed),
+    as_billed: Books { sales: fit(sales + totals.sales), costs: fit(costs + totals.purchases) },
+    relayed: fit(totals.relayed),
     outside_sales: fit(outside_sales),
     customers,
     billed: fit(customers.sum(customer => i128(customer.billed))),

@@ -3,7 +3,7 @@ pub module
 
 part proofs/intercompany
 
-import ./group { Customer, Group, Member, Pair, to_bill, to_pay }
+import ./group { Customer, Group, Member, Debt, to_bill, to_pay }
 import ./guarantees
 import ./ledger { Account, Entry, Ledger, amount_between }
 import ./margins { Books, Range }
@@ -154,19 +154,19 @@ fn opening(group: Group, plan: Plan) -> List<(Range?, Books)> {
 }
 
 fn recharge_entries(group: Group) -> List<Entry> {
-  proved require has_distinct_pairs(group)
+  proved require has_distinct_debts(group)
 
-  claim if succeeds { are_recharges_of(result, group, group.recharges) }
+  claim if succeeds { are_recharges_of(result, group, group.debts) }
 
   var entries = List<Entry>()
-  for done, pair in group.recharges {
-    invariant are_recharges_of(entries, group, group.recharges[..done])
+  for done, debt in group.debts {
+    invariant are_recharges_of(entries, group, group.debts[..done])
 
-    if pair.due == pair.billed { continue }
-    amount = fit(pair.due - pair.billed)
+    if debt.due == debt.billed { continue }
+    amount = fit(debt.due - debt.billed)
     entries.push(Entry {
-      seller: pair.seller,
-      buyer: pair.buyer,
+      seller: debt.seller,
+      buyer: debt.buyer,
       amount,
       reason: :recharge,
       adjusted: none,
@@ -178,15 +178,15 @@ fn recharge_entries(group: Group) -> List<Entry> {
 
 fn shown_recharges(group: Group, currency: Currency) -> List<Recharge> {
   claim if succeeds {
-    result.size == group.recharges.size
-      and every at, shown in result { is_pair_of(shown, group, group.recharges[at], currency) }
+    result.size == group.debts.size
+      and every at, shown in result { is_debt_of(shown, group, group.debts[at], currency) }
   }
 
-  group.recharges.map(pair => Recharge {
-    seller: group.members[pair.seller].name,
-    buyer: group.members[pair.buyer].name,
-    due: Money { units: fit(pair.due), currency },
-    billed: Money { units: fit(pair.billed), currency },
+  group.debts.map(debt => Recharge {
+    seller: group.members[debt.seller].name,
+    buyer: group.members[debt.buyer].name,
+    due: Money { units: fit(debt.due), currency },
+    billed: Money { units: fit(debt.billed), currency },
   })
 }
 
@@ -260,9 +260,9 @@ fn correction(
 
   (amount, corrects) = match entry.reason {
     :recharge => {
-      pair = group.recharge(entry.seller, entry.buyer) else panic("recharges are for pairs")
-      currency = pair.currency else group.members[entry.seller].currency
-      (year.from_group_currency(entry.amount, currency), pair.invoices)
+      debt = group.debt(entry.seller, entry.buyer) else panic("recharges are for debts")
+      currency = debt.currency else group.members[entry.seller].currency
+      (year.from_group_currency(entry.amount, currency), debt.invoices)
     }
     :balance => {
       currency = group.members[entry.adjusted else panic("a balance is for a company")].currency

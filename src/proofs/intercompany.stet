@@ -45,12 +45,12 @@ spec fn is_correction_of(correction: Correction, year: Year, group: Group, entry
 spec fn has_billing_of(correction: Correction, year: Year, group: Group, entry: Entry) -> Bool {
   opaque
   match entry.reason {
-    :recharge => any pair in group.recharges {
-      pair.seller == entry.seller
-        and pair.buyer == entry.buyer
-        and correction.corrects == pair.invoices
+    :recharge => any debt in group.debts {
+      debt.seller == entry.seller
+        and debt.buyer == entry.buyer
+        and correction.corrects == debt.invoices
         and group.members.get(entry.seller) is some(seller)
-        and correction.amount.currency == (pair.currency else seller.currency)
+        and correction.amount.currency == (debt.currency else seller.currency)
         and correction.amount.units == year.worth_in(correction.amount.currency, entry.amount)
     }
     :balance => correction.corrects.size == 0
@@ -192,7 +192,7 @@ proof fn costs_are_passed_through(
   require is_outcome_of(outcome, year, group, closed), plan.marks_nothing_up(group)
   require closed.adds_balances(recharges + plan.issued, group.parent),
     closed.is_charged(recharges + plan.issued, group.parent)
-  require are_recharges_of(recharges, group, group.recharges), group.is_settled_by_recharges()
+  require are_recharges_of(recharges, group, group.debts), group.is_settled_by_recharges()
   require outcome.circles == plan.circles
   require every entry in plan.issued { entry.reason == :price }
   require every entry in plan.waived { entry.reason == :price }
@@ -290,7 +290,7 @@ proof fn corrections_go_by_minimum(
 }
 
 proof fn waived_fit_invoices(year: Year, group: Group, entries: [Entry], waived: [Correction]) {
-  require group.is_of(year), group.has_customers_of(year), group.has_recharges_of(year)
+  require group.is_of(year), group.has_customers_of(year), group.has_debts_of(year)
   require are_corrections_of(waived, year, group, entries)
   require entries.all_distinct(entry => (entry.seller, entry.buyer))
   require every entry in entries {
@@ -352,7 +352,7 @@ proof fn corrections_fit_invoices(
   require group.is_of(year),
     group.has_customers_of(year),
     is_outcome_of(outcome, year, group, closed)
-  require group.has_recharges_of(year),
+  require group.has_debts_of(year),
     every entry in recharges { entry.is_recharge(group.members.size) }
   require closed.adds_balances(recharges + issued, group.parent)
   require issued.all_distinct(entry => (entry.seller, entry.buyer))
@@ -378,7 +378,7 @@ proof fn correction_fits_invoices(year: Year, group: Group, entry: Entry, correc
   require group.is_of(year),
     group.has_customers_of(year),
     is_correction_of(correction, year, group, entry)
-  require group.has_recharges_of(year)
+  require group.has_debts_of(year)
   require entry.reason == :balance
     or entry.is_recharge(group.members.size)
     or (entry.reason == :price
@@ -395,46 +395,45 @@ spec fn is_opening_of(books: Books, member: Member, planned: Books) -> Bool {
     and books.passed_through == planned.passed_through + member.relayed
 }
 
-spec fn is_pair_of(shown: Recharge, group: Group, pair: Pair, currency: Currency) -> Bool {
-  is_named(group, pair.seller, shown.seller)
-    and is_named(group, pair.buyer, shown.buyer)
-    and shown.due.units == pair.due
-    and shown.billed.units == pair.billed
+spec fn is_debt_of(shown: Recharge, group: Group, debt: Debt, currency: Currency) -> Bool {
+  is_named(group, debt.seller, shown.seller)
+    and is_named(group, debt.buyer, shown.buyer)
+    and shown.due.units == debt.due
+    and shown.billed.units == debt.billed
     and shown.due.currency == currency
     and shown.billed.currency == currency
 }
 
-spec fn has_distinct_pairs(group: Group) -> Bool {
-  group.recharges.all_distinct(pair => (pair.seller, pair.buyer))
-    and every pair in group.recharges {
-      pair.seller < group.members.size
-        and pair.buyer < group.members.size
-        and pair.seller != pair.buyer
-    }
+spec fn has_distinct_debts(group: Group) -> Bool {
+  group.debts.all_distinct(debt => (debt.seller, debt.buyer)) and every debt in group.debts {
+    debt.seller < group.members.size
+      and debt.buyer < group.members.size
+      and debt.seller != debt.buyer
+  }
 }
 
-spec fn left_between(pairs: [Pair], seller: Int, buyer: Int) -> Int {
-  pairs.sum(pair => if pair.seller == seller and pair.buyer == buyer {
-    pair.due - pair.billed
+spec fn left_between(debts: [Debt], seller: Int, buyer: Int) -> Int {
+  debts.sum(debt => if debt.seller == seller and debt.buyer == buyer {
+    debt.due - debt.billed
   } else {
     0
   })
 }
 
-// There's an entry for what each pair has left to bill.
-spec fn are_recharges_of(entries: [Entry], group: Group, pairs: [Pair]) -> Bool {
+// There's an entry for what's left to bill of each debt.
+spec fn are_recharges_of(entries: [Entry], group: Group, debts: [Debt]) -> Bool {
   (every entry in entries {
-    entry.is_recharge(group.members.size) and entry.amount != 0 and any pair in pairs {
-      pair.seller == entry.seller
-        and pair.buyer == entry.buyer
-        and entry.amount == pair.due - pair.billed
+    entry.is_recharge(group.members.size) and entry.amount != 0 and any debt in debts {
+      debt.seller == entry.seller
+        and debt.buyer == entry.buyer
+        and entry.amount == debt.due - debt.billed
     }
   })
     and every at in 0..group.members.size {
-      ledger.income(entries, at) == to_bill(pairs, at)
-        and ledger.expense(entries, at) == to_pay(pairs, at)
+      ledger.income(entries, at) == to_bill(debts, at)
+        and ledger.expense(entries, at) == to_pay(debts, at)
         and every buyer in 0..group.members.size {
-          amount_between(entries, at, buyer) == left_between(pairs, at, buyer)
+          amount_between(entries, at, buyer) == left_between(debts, at, buyer)
         }
     }
 }
@@ -494,19 +493,19 @@ proof fn recharges_are_alike(
   }
 }
 
-proof fn pair_is_alone(pairs: [Pair], seller: Int, buyer: Int) {
-  require pairs.all_distinct(pair => (pair.seller, pair.buyer))
+proof fn debt_is_alone(debts: [Debt], seller: Int, buyer: Int) {
+  require debts.all_distinct(debt => (debt.seller, debt.buyer))
 
-  claim every pair in pairs {
-    if pair.seller == seller and pair.buyer == buyer {
-      left_between(pairs, seller, buyer) == pair.due - pair.billed
+  claim every debt in debts {
+    if debt.seller == seller and debt.buyer == buyer {
+      left_between(debts, seller, buyer) == debt.due - debt.billed
     }
   }
 
-  claim left_between(pairs, seller, buyer) == 0
-    or any pair in pairs { pair.seller == seller and pair.buyer == buyer }
+  claim left_between(debts, seller, buyer) == 0
+    or any debt in debts { debt.seller == seller and debt.buyer == buyer }
 
-  if pairs.size > 0 { pair_is_alone(pairs[..pairs.size - 1], seller, buyer) }
+  if debts.size > 0 { debt_is_alone(debts[..debts.size - 1], seller, buyer) }
 }
 
 proof fn recharges_settle_costs(
@@ -516,9 +515,9 @@ proof fn recharges_settle_costs(
   closed: Ledger,
   outcome: Outcome,
 ) {
-  require group.is_of(year), group.has_recharges_of(year), group.is_settled_by_recharges()
+  require group.is_of(year), group.has_debts_of(year), group.is_settled_by_recharges()
   require is_outcome_of(outcome, year, group, closed),
-    are_recharges_of(recharges, group, group.recharges)
+    are_recharges_of(recharges, group, group.debts)
   require recharges.size <= closed.entries.size,
     every at, entry in closed.entries {
       if at < recharges.size { entry == recharges[at] } else { entry.reason != :recharge }
@@ -540,8 +539,8 @@ proof fn recharges_settle_costs(
 
   prove every at, member in group.members {
     shown = corrections.filter(each => each.reason == :recharge)
-    guarantees.income(shown, member.name) == to_bill(group.recharges, at)
-      and guarantees.expense(shown, member.name) == to_pay(group.recharges, at)
+    guarantees.income(shown, member.name) == to_bill(group.debts, at)
+      and guarantees.expense(shown, member.name) == to_pay(group.debts, at)
   } by {
     recharges_are_alike(year, group, closed.entries, corrections, recharges, at, at)
   }
@@ -549,17 +548,17 @@ proof fn recharges_settle_costs(
   prove every from, seller in group.members {
     every to, buyer in group.members {
       guarantees.recharged(corrections, seller.name, buyer.name)
-          == left_between(group.recharges, from, to)
+          == left_between(group.debts, from, to)
         and guarantees.settles_what_is_due(year, corrections, seller.name, buyer.name)
     }
   } by {
     recharges_are_alike(year, group, closed.entries, corrections, recharges, from, to)
-    pair_is_alone(group.recharges, from, to)
+    debt_is_alone(group.debts, from, to)
   }
 
   prove every at, correction in corrections {
     guarantees.is_whole_recharge(corrections, correction)
   } by {
-    pair_is_alone(group.recharges, closed.entries[at].seller, closed.entries[at].buyer)
+    debt_is_alone(group.debts, closed.entries[at].seller, closed.entries[at].buyer)
   }
 }

@@ -2,47 +2,47 @@
 part of group
 
 // A pair that isn't listed has nothing due and nothing billed.
-spec fn Recharges.pair(self, seller: Size, buyer: Size) -> Pair {
-  @pairs.get((seller, buyer)) else Pair { seller, buyer }
+spec fn RechargeTally.debt(self, seller: Size, buyer: Size) -> Debt {
+  @debts.get((seller, buyer)) else Debt { seller, buyer }
 }
 
-spec fn Recharges.has_pairs_among(self, members: Int) -> Bool {
-  every key, pair in @pairs {
-    key == (pair.seller, pair.buyer)
-      and pair.seller < members
-      and pair.buyer < members
-      and pair.seller != pair.buyer
+spec fn RechargeTally.has_debts_among(self, members: Int) -> Bool {
+  every key, debt in @debts {
+    key == (debt.seller, debt.buyer)
+      and debt.seller < members
+      and debt.buyer < members
+      and debt.seller != debt.buyer
   }
 }
 
-spec fn net_recharged(members: [Recharged]) -> Int {
+spec fn net_recharged(members: [MemberTotals]) -> Int {
   members.sum(each => each.sales - each.purchases)
 }
 
-// Each member's totals agree with the pairs that it's in.
-spec fn Recharges.is_consistent(self, members: Int) -> Bool {
+// Each member's totals agree with the debts that it's a party to.
+spec fn RechargeTally.is_consistent(self, members: Int) -> Bool {
   @members.size == members
-    and @has_pairs_among(members)
+    and @has_debts_among(members)
     and net_recharged(@members) == 0
     and every at, member in @members {
-      to_bill(@pairs.values(), at) == member.relayed - member.sales
-        and to_pay(@pairs.values(), at)
+      to_bill(@debts.values(), at) == member.relayed - member.sales
+        and to_pay(@debts.values(), at)
           == member.relayed - member.paid + member.borne - member.purchases
     }
 }
 
-spec fn Recharged.has_invoices(self, year: Year, invoices: [Invoice], name: Str) -> Bool {
+spec fn MemberTotals.has_invoices(self, year: Year, invoices: [Invoice], name: Str) -> Bool {
   @sales == year.sold(invoices, name) and @purchases == year.bought(invoices, name)
 }
 
-spec fn Recharged.has_payments(self, payments: [Payment], name: Text) -> Bool {
+spec fn MemberTotals.has_payments(self, payments: [Payment], name: Text) -> Bool {
   @relayed == relayed_by(payments, name)
     and @paid == paid_by(payments, name)
     and @borne == paid_for(payments, name)
     and @marked == marked_amounts_for(payments, name)
 }
 
-spec fn Recharges.has_invoices(
+spec fn RechargeTally.has_invoices(
   self,
   year: Year,
   invoices: [Invoice],
@@ -51,42 +51,42 @@ spec fn Recharges.has_invoices(
   opaque
   @members.size == companies.size and every from, seller in companies {
     @members[from].has_invoices(year, invoices, seller.name) and every to, buyer in companies {
-      @pair(from, to).sums_up(year, between(invoices, seller.name, buyer.name))
+      @debt(from, to).sums_up(year, between(invoices, seller.name, buyer.name))
     }
   }
 }
 
-spec fn Recharges.has_payments(self, payments: [Payment], companies: [Company]) -> Bool {
+spec fn RechargeTally.has_payments(self, payments: [Payment], companies: [Company]) -> Bool {
   opaque
   @members.size == companies.size and every from, seller in companies {
     @members[from].has_payments(payments, seller.name) and every to, buyer in companies {
-      @pair(from, to).due == due(payments, seller.name, buyer.name)
+      @debt(from, to).due == due(payments, seller.name, buyer.name)
     }
   }
 }
 
-spec fn Recharges.adds_invoice(
+spec fn RechargeTally.adds_invoice(
   self,
-  before: Recharges,
+  before: RechargeTally,
   seller: Size,
   buyer: Size,
   invoice: Invoice,
   worth: Int,
 ) -> Bool {
-  @pair(seller, buyer).adds(before.pair(seller, buyer), invoice, worth)
+  @debt(seller, buyer).adds(before.debt(seller, buyer), invoice, worth)
     and (every from: Size, to: Size {
-      (from == seller and to == buyer) or @pair(from, to) == before.pair(from, to)
+      (from == seller and to == buyer) or @debt(from, to) == before.debt(from, to)
     })
     and @members.size == before.members.size
     and every at, member in @members {
       was = before.members[at]
       member.sales == was.sales + (if at == seller { worth } else { 0 })
         and member.purchases == was.purchases + (if at == buyer { worth } else { 0 })
-        and member == Recharged { ..was, sales: member.sales, purchases: member.purchases }
+        and member == MemberTotals { ..was, sales: member.sales, purchases: member.purchases }
     }
 }
 
-spec fn Pair.adds(self, was: Pair, invoice: Invoice, worth: Int) -> Bool {
+spec fn Debt.adds(self, was: Debt, invoice: Invoice, worth: Int) -> Bool {
   is_alike = was.invoices.size == 0 or was.currency == invoice.amount.currency
   @due == was.due
     and @billed == was.billed + worth
@@ -94,9 +94,9 @@ spec fn Pair.adds(self, was: Pair, invoice: Invoice, worth: Int) -> Bool {
     and @invoices == was.invoices + [invoice.id]
 }
 
-proof fn pair_takes_invoice(
-  before: Pair,
-  after: Pair,
+proof fn debt_takes_invoice(
+  before: Debt,
+  after: Debt,
   year: Year,
   invoices: [Invoice],
   invoice: Invoice,
@@ -107,8 +107,8 @@ proof fn pair_takes_invoice(
 }
 
 proof fn invoice_is_added(
-  before: Recharges,
-  after: Recharges,
+  before: RechargeTally,
+  after: RechargeTally,
   year: Year,
   invoices: [Invoice],
   invoice: Invoice,
@@ -127,7 +127,7 @@ proof fn invoice_is_added(
   claim after.has_payments([], companies)
 
   sent = between(invoices, invoice.seller, invoice.buyer)
-  pair_takes_invoice(before.pair(seller, buyer), after.pair(seller, buyer), year, sent, invoice)
+  debt_takes_invoice(before.debt(seller, buyer), after.debt(seller, buyer), year, sent, invoice)
 }
 
 spec fn is_way_of(way: [Size], positions: Map<Text, Size>, payer: Text, cost: Cost) -> Bool {
@@ -138,21 +138,21 @@ spec fn is_way_of(way: [Size], positions: Map<Text, Size>, payer: Text, cost: Co
     and every at, member in way { positions.get(names[at]) == member }
 }
 
-spec fn Recharges.keeps_invoices(self, before: Recharges) -> Bool {
+spec fn RechargeTally.keeps_invoices(self, before: RechargeTally) -> Bool {
   @members.size == before.members.size
     and (every at, member in @members {
       member.sales == before.members[at].sales and member.purchases == before.members[at].purchases
     })
     and every seller: Size, buyer: Size {
-      now = @pair(seller, buyer)
-      was = before.pair(seller, buyer)
+      now = @debt(seller, buyer)
+      was = before.debt(seller, buyer)
       now.billed == was.billed and now.currency == was.currency and now.invoices == was.invoices
     }
 }
 
 proof fn invoices_stay(
-  before: Recharges,
-  after: Recharges,
+  before: RechargeTally,
+  after: RechargeTally,
   year: Year,
   invoices: [Invoice],
   companies: [Company],
@@ -162,7 +162,13 @@ proof fn invoices_stay(
   claim after.has_invoices(year, invoices, companies)
 }
 
-spec fn Recharges.adds_cost(self, before: Recharges, way: [Size], cost: Cost, worth: Int) -> Bool {
+spec fn RechargeTally.adds_cost(
+  self,
+  before: RechargeTally,
+  way: [Size],
+  cost: Cost,
+  worth: Int,
+) -> Bool {
   way.size >= 2 and @members.size == before.members.size and every at, member in @members {
     was = before.members[at]
     is_bearer = way[way.size - 1] == at
@@ -172,15 +178,15 @@ spec fn Recharges.adds_cost(self, before: Recharges, way: [Size], cost: Cost, wo
       and member.marked
         == was.marked + (if is_bearer and cost.passed_through { [cost.amount] } else { [] })
       and every buyer in 0..@members.size {
-        @pair(at, buyer).due
-          == before.pair(at, buyer).due + if is_step(way, at, buyer) { worth } else { 0 }
+        @debt(at, buyer).due
+          == before.debt(at, buyer).due + if is_step(way, at, buyer) { worth } else { 0 }
       }
   }
 }
 
 proof fn payment_is_added(
-  before: Recharges,
-  after: Recharges,
+  before: RechargeTally,
+  after: RechargeTally,
   year: Year,
   payments: [Payment],
   payer: Text,
@@ -201,10 +207,10 @@ proof fn payment_is_added(
     and after.has_payments(payments + [payment], companies)
 }
 
-spec fn Member.takes_on(self, recharged: Recharged) -> Bool {
-  @relayed == recharged.relayed
-    and @as_billed.sales == @books.sales + recharged.sales
-    and @as_billed.costs == @books.costs + recharged.paid - recharged.borne + recharged.purchases
+spec fn Member.takes_on(self, totals: MemberTotals) -> Bool {
+  @relayed == totals.relayed
+    and @as_billed.sales == @books.sales + totals.sales
+    and @as_billed.costs == @books.costs + totals.paid - totals.borne + totals.purchases
 }
 
 proof fn invoices_are_of_two_kinds(year: Year, invoices: [Invoice], name: Str) {
@@ -218,20 +224,20 @@ proof fn invoices_are_of_two_kinds(year: Year, invoices: [Invoice], name: Str) {
   }
 }
 
-proof fn recharges_are_the_years(year: Year, companies: [Company], all: Recharges, group: Group) {
-  require all.is_consistent(companies.size), group.members.size == companies.size
-  require all.has_invoices(year, recharge_invoices(year.invoices), companies)
-  require all.has_payments(year.payments(year.companies), companies)
-  require is_permutation(group.recharges, all.pairs.values())
+proof fn debts_are_the_years(year: Year, companies: [Company], tally: RechargeTally, group: Group) {
+  require tally.is_consistent(companies.size), group.members.size == companies.size
+  require tally.has_invoices(year, recharge_invoices(year.invoices), companies)
+  require tally.has_payments(year.payments(year.companies), companies)
+  require is_permutation(group.debts, tally.debts.values())
   require every at, member in group.members {
-    member.name == companies[at].name and member.takes_on(all.members[at])
+    member.name == companies[at].name and member.takes_on(tally.members[at])
   }
 
-  claim group.has_recharges_of(year)
+  claim group.has_debts_of(year)
   claim group.is_settled_by_recharges()
 
-  prove every _, pair in all.pairs { group.recharges.has(pair) }
+  prove every _, debt in tally.debts { group.debts.has(debt) }
   prove every from: Size, to: Size {
-    if all.pairs.has((from, to)) { group.recharges.has(all.pair(from, to)) }
+    if tally.debts.has((from, to)) { group.debts.has(tally.debt(from, to)) }
   }
 }
