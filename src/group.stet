@@ -1,6 +1,7 @@
 // A year that has been checked, converted to the group's currency and added up by company.
 part recharges, proofs/group, proofs/recharges
 
+import ./billing { Billing, takes_invoice }
 import ./margins { Books, Range }
 import ./money { Currency, Money, Units, fit }
 import ./shares { Weight }
@@ -51,17 +52,9 @@ pub data Customer {
   invoices: List<Text>,
 }
 
-// All that one member has billed another. The currency is none if the invoices differ in it.
-data Trade {
-  total: i128 = 0,
-  amounts: List<Money> = [],
-  currency: Currency?,
-  invoices: List<Text> = [],
-}
-
 // One member's price invoices: those that it sent, by buyer, and the total of those that it
 // received.
-data Dealings { trades: Map<Size, Trade> = Map(), purchases: i128 = 0 }
+data Dealings { billings: Map<Size, Billing> = Map(), purchases: i128 = 0 }
 
 pub fn Group.of(year: Year) -> Group {
   claim if succeeds { result.is_of(year) and result.has_customers_of(year) }
@@ -201,13 +194,13 @@ fn add_up_invoices(year: Year, companies: [Company], positions: Map<Text, Size>)
 
   claim if succeeds { net_sales(result) == 0 and are_among_others(result) }
   claim if succeeds {
-    hold_trades(result, year, price_invoices(year.invoices), companies)
+    hold_billings(result, year, price_invoices(year.invoices), companies)
   }
 
   var all = List.filled(companies.size, Dealings {}), seen = Set<(Size, Text)>()
   for done, invoice in year.invoices {
     invariant all.size == companies.size and net_sales(all) == 0 and are_among_others(all)
-    invariant hold_trades(all, year, price_invoices(year.invoices[..done]), companies)
+    invariant hold_billings(all, year, price_invoices(year.invoices[..done]), companies)
     invariant every at, dealings in all {
       dealings.add_up(year, price_invoices(year.invoices[..done]), companies[at].name)
     }
@@ -224,7 +217,7 @@ fn add_up_invoices(year: Year, companies: [Company], positions: Map<Text, Size>)
     spec before = all
     all[seller].add_sale(buyer, invoice, worth)
     all[buyer].purchases += worth
-    proof trades_take_invoice(
+    proof dealings_take_invoice(
       before,
       all,
       year,
@@ -241,16 +234,12 @@ fn add_up_invoices(year: Year, companies: [Company], positions: Map<Text, Size>)
 
 fn Dealings.add_sale(edit self, buyer: Size, invoice: Invoice, worth: Units) {
   claim @sales() == (old self).sales() + worth and @purchases == old @purchases
-  claim @trades.get(buyer) is some(trade) and trade.adds((old @trades).get(buyer), invoice, worth)
+  claim @billings.has(buyer) and @billing(buyer).adds((old self).billing(buyer), invoice, worth)
   claim every other: Size {
-    other == buyer or @trades.get(other) == (old @trades).get(other)
+    other == buyer or @billings.get(other) == (old @billings).get(other)
   }
 
-  edit trade = @trades.get_or_insert(buyer, Trade { currency: invoice.amount.currency })
-  trade.total += worth
-  trade.amounts.push(invoice.amount)
-  trade.invoices.push(invoice.id)
-  if trade.currency != invoice.amount.currency { trade.currency = none }
+  @billings.get_or_insert(buyer, Billing {}).add(invoice, worth)
 }
 
 fn Member.of(year: Year, company: Company, dealings: Dealings, totals: MemberTotals) -> Member {
@@ -337,7 +326,7 @@ fn Dealings.total_sales(self) -> i128 {
   claim result == @sales()
 
   var sales: i128 = 0
-  for _, trade in @trades { sales += trade.total }
+  for _, billing in @billings { sales += billing.total }
 
   sales
 }
@@ -348,24 +337,24 @@ fn Dealings.customers(self, own_currency: Currency) -> List<Customer> {
   }
 
   var customers = List<Customer>()
-  for buyer, trade in @trades {
-    invariant every each in customers { each.is_from(@trades.get(each.buyer), own_currency) }
-    invariant every done, its_trade in @trades {
-      _rest.has(done) or its_trade.is_undone() or any each in customers { each.buyer == done }
+  for buyer, billing in @billings {
+    invariant every each in customers { each.is_from(@billings.get(each.buyer), own_currency) }
+    invariant every done, its_billing in @billings {
+      _rest.has(done) or is_undone(its_billing) or any each in customers { each.buyer == done }
     }
 
     invariant customers.all_distinct(customer => customer.buyer)
     invariant every customer in customers { not _rest.has(customer.buyer) }
 
     // Each invoice is converted by itself, so those that cancel out can leave a cent in the total.
-    as_written = money.totals(trade.amounts)
-    if trade.total <= 0 or as_written.all((_, total) => total <= 0) { continue }
+    as_written = money.totals(billing.amounts)
+    if billing.total <= 0 or as_written.all((_, total) => total <= 0) { continue }
     customers.push(Customer {
       buyer,
-      billed: fit(trade.total),
-      currency: trade.currency else own_currency,
-      as_written: if trade.currency is some(shared) { as_written[shared] } else { none },
-      invoices: trade.invoices,
+      billed: fit(billing.total),
+      currency: billing.currency else own_currency,
+      as_written: if billing.currency is some(shared) { as_written[shared] } else { none },
+      invoices: billing.numbers,
     })
   }
 

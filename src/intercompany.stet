@@ -162,8 +162,8 @@ fn recharge_entries(group: Group) -> List<Entry> {
   for done, debt in group.debts {
     invariant are_recharges_of(entries, group, group.debts[..done])
 
-    if debt.due == debt.billed { continue }
-    amount = fit(debt.due - debt.billed)
+    if debt.due == debt.billing.total { continue }
+    amount = fit(debt.due - debt.billing.total)
     entries.push(Entry {
       seller: debt.seller,
       buyer: debt.buyer,
@@ -186,7 +186,7 @@ fn shown_recharges(group: Group, currency: Currency) -> List<Recharge> {
     seller: group.members[debt.seller].name,
     buyer: group.members[debt.buyer].name,
     due: Money { units: fit(debt.due), currency },
-    billed: Money { units: fit(debt.billed), currency },
+    billed: Money { units: fit(debt.billing.total), currency },
   })
 }
 
@@ -261,8 +261,8 @@ fn correction(
   (amount, corrects) = match entry.reason {
     :recharge => {
       debt = group.debt(entry.seller, entry.buyer) else panic("recharges are for debts")
-      currency = debt.currency else group.members[entry.seller].currency
-      (year.from_group_currency(entry.amount, currency), debt.invoices)
+      currency = debt.billing.currency else group.members[entry.seller].currency
+      (year.from_group_currency(entry.amount, currency), debt.billing.numbers)
     }
     :balance => {
       currency = group.members[entry.adjusted else panic("a balance is for a company")].currency

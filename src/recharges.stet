@@ -3,14 +3,9 @@ part of group
 
 // What's due to one member from another for such costs, and what it has billed by recharge
 // invoices. The outcome shows each debt as a `Recharge`.
-pub data Debt {
-  seller: Size,
-  buyer: Size,
-  due: i128 = 0,
-  billed: i128 = 0,
-  currency: Currency? = none,  // The one that all the invoices are in, if there is one.
-  invoices: List<Text> = [],
-}
+pub data Debt { seller: Size, buyer: Size, due: i128 = 0, billing: Billing = Billing {} }
+
+pub spec fn Debt.unbilled(self) -> Int { @due - @billing.total }
 
 // One member's totals, over all the debts that it's a party to.
 data MemberTotals {
@@ -144,11 +139,7 @@ fn RechargeTally.add_invoice(edit self, seller: Size, buyer: Size, invoice: Invo
   claim @is_consistent((old @members).size)
     and @adds_invoice(old self, seller, buyer, invoice, worth)
 
-  edit debt = @debts.get_or_insert((seller, buyer), Debt { seller, buyer })
-  is_alike = debt.invoices.is_empty() or debt.currency == invoice.amount.currency
-  debt.currency = if is_alike { invoice.amount.currency } else { none }
-  debt.billed += worth
-  debt.invoices.push(invoice.id)
+  @debts.get_or_insert((seller, buyer), Debt { seller, buyer }).billing.add(invoice, worth)
   @members[seller].sales += worth
   @members[buyer].purchases += worth
 }
@@ -182,7 +173,7 @@ pub spec fn Group.has_debts_of(self, year: Year) -> Bool {
         and @members.get(debt.seller) is some(seller)
         and @members.get(debt.buyer) is some(buyer)
         and debt.due == due(payments, seller.name, buyer.name)
-        and debt.sums_up(year, between(invoices, seller.name, buyer.name))
+        and debt.billing.sums_up(year, between(invoices, seller.name, buyer.name))
     })
     and every from, seller in @members {
       every to, buyer in @members {
@@ -191,12 +182,6 @@ pub spec fn Group.has_debts_of(self, year: Year) -> Bool {
             and year.total(between(invoices, seller.name, buyer.name)) == 0)
       }
     }
-}
-
-pub spec fn Debt.sums_up(self, year: Year, invoices: [Invoice]) -> Bool {
-  @billed == year.total(invoices)
-    and @currency == shared_currency(invoices)
-    and @invoices == invoices.map(invoice => invoice.id)
 }
 
 // With its recharges, what a member was billed comes to its `books` and what it relays.
@@ -208,9 +193,9 @@ pub spec fn Group.is_settled_by_recharges(self) -> Bool {
 }
 
 pub spec fn to_bill(debts: [Debt], seller: Int) -> Int {
-  debts.sum(debt => if debt.seller == seller { debt.due - debt.billed } else { 0 })
+  debts.sum(debt => if debt.seller == seller { debt.unbilled() } else { 0 })
 }
 
 pub spec fn to_pay(debts: [Debt], buyer: Int) -> Int {
-  debts.sum(debt => if debt.buyer == buyer { debt.due - debt.billed } else { 0 })
+  debts.sum(debt => if debt.buyer == buyer { debt.unbilled() } else { 0 })
 }

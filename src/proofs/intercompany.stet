@@ -48,9 +48,9 @@ spec fn has_billing_of(correction: Correction, year: Year, group: Group, entry: 
     :recharge => any debt in group.debts {
       debt.seller == entry.seller
         and debt.buyer == entry.buyer
-        and correction.corrects == debt.invoices
+        and correction.corrects == debt.billing.numbers
         and group.members.get(entry.seller) is some(seller)
-        and correction.amount.currency == (debt.currency else seller.currency)
+        and correction.amount.currency == (debt.billing.currency else seller.currency)
         and correction.amount.units == year.worth_in(correction.amount.currency, entry.amount)
     }
     :balance => correction.corrects.size == 0
@@ -399,7 +399,7 @@ spec fn is_debt_of(shown: Recharge, group: Group, debt: Debt, currency: Currency
   is_named(group, debt.seller, shown.seller)
     and is_named(group, debt.buyer, shown.buyer)
     and shown.due.units == debt.due
-    and shown.billed.units == debt.billed
+    and shown.billed.units == debt.billing.total
     and shown.due.currency == currency
     and shown.billed.currency == currency
 }
@@ -413,20 +413,14 @@ spec fn has_distinct_debts(group: Group) -> Bool {
 }
 
 spec fn left_between(debts: [Debt], seller: Int, buyer: Int) -> Int {
-  debts.sum(debt => if debt.seller == seller and debt.buyer == buyer {
-    debt.due - debt.billed
-  } else {
-    0
-  })
+  debts.sum(debt => if debt.seller == seller and debt.buyer == buyer { debt.unbilled() } else { 0 })
 }
 
 // There's an entry for what's left to bill of each debt.
 spec fn are_recharges_of(entries: [Entry], group: Group, debts: [Debt]) -> Bool {
   (every entry in entries {
     entry.is_recharge(group.members.size) and entry.amount != 0 and any debt in debts {
-      debt.seller == entry.seller
-        and debt.buyer == entry.buyer
-        and entry.amount == debt.due - debt.billed
+      debt.seller == entry.seller and debt.buyer == entry.buyer and entry.amount == debt.unbilled()
     }
   })
     and every at in 0..group.members.size {
@@ -498,7 +492,7 @@ proof fn debt_is_alone(debts: [Debt], seller: Int, buyer: Int) {
 
   claim every debt in debts {
     if debt.seller == seller and debt.buyer == buyer {
-      left_between(debts, seller, buyer) == debt.due - debt.billed
+      left_between(debts, seller, buyer) == debt.unbilled()
     }
   }
 

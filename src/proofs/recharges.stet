@@ -51,7 +51,7 @@ spec fn RechargeTally.has_invoices(
   opaque
   @members.size == companies.size and every from, seller in companies {
     @members[from].has_invoices(year, invoices, seller.name) and every to, buyer in companies {
-      @debt(from, to).sums_up(year, between(invoices, seller.name, buyer.name))
+      @debt(from, to).billing.sums_up(year, between(invoices, seller.name, buyer.name))
     }
   }
 }
@@ -73,7 +73,8 @@ spec fn RechargeTally.adds_invoice(
   invoice: Invoice,
   worth: Int,
 ) -> Bool {
-  @debt(seller, buyer).adds(before.debt(seller, buyer), invoice, worth)
+  @debt(seller, buyer).billing.adds(before.debt(seller, buyer).billing, invoice, worth)
+    and @debt(seller, buyer).due == before.debt(seller, buyer).due
     and (every from: Size, to: Size {
       (from == seller and to == buyer) or @debt(from, to) == before.debt(from, to)
     })
@@ -84,26 +85,6 @@ spec fn RechargeTally.adds_invoice(
         and member.purchases == was.purchases + (if at == buyer { worth } else { 0 })
         and member == MemberTotals { ..was, sales: member.sales, purchases: member.purchases }
     }
-}
-
-spec fn Debt.adds(self, was: Debt, invoice: Invoice, worth: Int) -> Bool {
-  is_alike = was.invoices.size == 0 or was.currency == invoice.amount.currency
-  @due == was.due
-    and @billed == was.billed + worth
-    and @currency == (if is_alike { invoice.amount.currency } else { none })
-    and @invoices == was.invoices + [invoice.id]
-}
-
-proof fn debt_takes_invoice(
-  before: Debt,
-  after: Debt,
-  year: Year,
-  invoices: [Invoice],
-  invoice: Invoice,
-) {
-  require before.sums_up(year, invoices), after.adds(before, invoice, year.worth(invoice.amount))
-
-  claim after.sums_up(year, invoices + [invoice])
 }
 
 proof fn invoice_is_added(
@@ -127,7 +108,13 @@ proof fn invoice_is_added(
   claim after.has_payments([], companies)
 
   sent = between(invoices, invoice.seller, invoice.buyer)
-  debt_takes_invoice(before.debt(seller, buyer), after.debt(seller, buyer), year, sent, invoice)
+  takes_invoice(
+    before.debt(seller, buyer).billing,
+    after.debt(seller, buyer).billing,
+    year,
+    sent,
+    invoice,
+  )
 }
 
 spec fn is_way_of(way: [Size], positions: Map<Text, Size>, payer: Text, cost: Cost) -> Bool {
@@ -144,9 +131,7 @@ spec fn RechargeTally.keeps_invoices(self, before: RechargeTally) -> Bool {
       member.sales == before.members[at].sales and member.purchases == before.members[at].purchases
     })
     and every seller: Size, buyer: Size {
-      now = @debt(seller, buyer)
-      was = before.debt(seller, buyer)
-      now.billed == was.billed and now.currency == was.currency and now.invoices == was.invoices
+      @debt(seller, buyer).billing == before.debt(seller, buyer).billing
     }
 }
 
