@@ -1,6 +1,6 @@
 // Adds up the invoices that one member has sent another.
 import ./money { Currency, Money, Units }
-import ./year { Invoice, Year, shared_currency }
+import ./year { Invoice, Year, are_cancelled, leave_nothing, shared_currency, total_as_written }
 
 // A seller's invoices of one kind to a buyer: either its prices, or its recharge invoices.
 pub data Billing {
@@ -25,7 +25,23 @@ pub fn Billing.add(edit self, invoice: Invoice, worth: Units) {
   @numbers.push(invoice.id)
 }
 
+// Limits a price correction in the invoices' own currency, if they share one. They were rounded one
+// way and the correction is rounded back, so a credit of them all could otherwise come to more than
+// they do.
+pub fn Billing.limit_credit(self, correction: Money) -> Money {
+  claim result.currency == correction.currency and result.units == @limited(correction.units)
+
+  if @currency is none { return correction }
+  total = @amounts.sum(amount => i128(amount.units))
+  Money { ..correction, units: Units(max(i128(correction.units), -total)) }
+}
+
+pub spec fn Billing.limited(self, units: Int) -> Int {
+  if @currency is none { units } else { max(units, -@amounts.sum(amount => amount.units)) }
+}
+
 pub spec fn Billing.sums_up(self, year: Year, invoices: [Invoice]) -> Bool {
+  opaque
   @total == year.total(invoices)
     and @amounts == invoices.map(invoice => invoice.amount)
     and @numbers == invoices.map(invoice => invoice.id)
@@ -50,4 +66,12 @@ pub proof fn takes_invoice(
   require before.sums_up(year, invoices), after.adds(before, invoice, year.worth(invoice.amount))
 
   claim after.sums_up(year, invoices + [invoice])
+}
+
+// A billing's amounts say what its invoices do in their own currencies.
+pub proof fn is_as_written(billing: Billing, year: Year, invoices: [Invoice]) {
+  require billing.sums_up(year, invoices)
+
+  claim leave_nothing(billing.amounts) == are_cancelled(invoices)
+  claim billing.amounts.sum(amount => amount.units) == total_as_written(invoices)
 }

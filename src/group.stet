@@ -1,14 +1,14 @@
 // A year that has been checked, converted to the group's currency and added up by company.
 part recharges, proofs/group, proofs/recharges
 
-import ./billing { Billing, takes_invoice }
+import ./billing { Billing, is_as_written, takes_invoice }
 import ./margins { Books, Range }
 import ./money { Currency, Money, Units, fit }
 import ./shares { Weight }
 import ./year {
   Company, Cost, Invoice, Payment, Problem, Year, are_cancelled, between, due, is_step,
   leave_nothing, marked_amounts, marked_amounts_for, paid_by, paid_for, price_invoices,
-  recharge_invoices, relayed_by, shared_currency, total_as_written,
+  recharge_invoices, relayed_by,
 }
 
 // Members are known by their positions. They're sorted by name, so that no result can depend on the
@@ -18,7 +18,10 @@ pub type Group {
   pub readonly parent: Size,
   pub readonly debts: List<Debt>,  // By seller and then buyer.
   pub readonly minimum: Units,     // This is 0 if the year has none.
+  dealings: List<Dealings>,
+  debt_positions: Map<(Size, Size), Size>,  // Where each seller and buyer are in `debts`.
 }
+  claim finds_debts(@debt_positions, @debts)
   claim @parent < @members.size
   claim every at, member in @members { (member.range is none) == (at == @parent) }
   claim @members.all_distinct(member => member.name)
@@ -43,14 +46,9 @@ pub type Member {
   claim @billed == @customers.sum(customer => customer.billed)
   claim @customers.all_distinct(customer => customer.buyer)
 
-// A member that another has billed, by more than it has credited, apart from recharge invoices.
-pub data Customer {
-  buyer: Size,
-  billed: Weight,
-  currency: Currency,  // The one that corrections are billed in.
-  as_written: i128?,   // The total before conversion, if every invoice is in that currency.
-  invoices: List<Text>,
-}
+// A buyer that shares in a member's price change and its passed-through costs. Its price invoices
+// add up to more than nothing, both once they're converted and in some currency that they're in.
+pub data Customer { buyer: Size, billed: Weight }
 
 // One member's price invoices: those that it sent, by buyer, and the total of those that it
 // received.
@@ -80,7 +78,7 @@ pub fn Group.of(year: Year) -> Group {
   for position, company in companies {
     invariant members.size == position
     invariant every at, member in members { member.is_of(year, companies[at]) }
-    invariant every at, member in members { dealings[at].give(member.customers, member.currency) }
+    invariant every at, member in members { dealings[at].give(member.customers) }
     invariant every at, member in members { member.takes_on(tally.members[at]) }
     invariant members.sum(member => member.as_billed.profit())
       == year.outside_profit(companies[..position])
@@ -90,8 +88,10 @@ pub fn Group.of(year: Year) -> Group {
     members.push(Member.of(year, company, dealings[position], tally.members[position]))
   }
 
-  group = Group { members, parent, debts: tally.in_order(), minimum }
-  proof customers_are_the_years(year, companies, dealings, group)
+  debts = tally.in_order()
+  debt_positions = positions_in(debts)
+  group = Group { members, parent, debts, minimum, dealings, debt_positions }
+  proof customers_are_the_years(year, companies, group)
   proof debts_are_the_years(year, companies, tally, group)
   group
 }
@@ -128,20 +128,15 @@ pub spec fn Group.has_customers_of(self, year: Year) -> Bool {
     every at, buyer in @members {
       invoices = between(price_invoices(year.invoices), seller.name, buyer.name)
       if @customer(from, at) is some(customer) {
-        customer.is_of(year, invoices, seller.currency) and not are_cancelled(invoices)
+        customer.billed == year.total(invoices)
+          and not are_cancelled(invoices)
+          and @price_billing(from, at) is some(billing)
+          and billing.sums_up(year, invoices)
       } else {
         year.total(invoices) <= 0 or are_cancelled(invoices)
       }
     }
   }
-}
-
-pub spec fn Customer.is_of(self, year: Year, invoices: [Invoice], own_currency: Currency) -> Bool {
-  @billed == year.total(invoices)
-    and @invoices == invoices.map(invoice => invoice.id)
-    and @currency == (shared_currency(invoices) else own_currency)
-    and (@as_written is none) == (shared_currency(invoices) is none)
-    and if @as_written is some(total) { total == total_as_written(invoices) }
 }
 
 pub spec fn Group.profit(self) -> Int { @members.sum(member => member.as_billed.profit()) }
@@ -248,7 +243,7 @@ fn Member.of(year: Year, company: Company, dealings: Dealings, totals: MemberTot
   proved require totals.has_payments(year.payments(year.companies), company.name)
 
   claim if succeeds {
-    result.is_of(year, company) and dealings.give(result.customers, result.currency)
+    result.is_of(year, company) and dealings.give(result.customers)
   }
 
   claim if succeeds { result.takes_on(totals) }
@@ -268,7 +263,7 @@ fn Member.of(year: Year, company: Company, dealings: Dealings, totals: MemberTot
   // A cost that was paid for the parent ends there.
   var marked = marked_costs(company)
   if not is_parent { marked.extend(totals.marked) }
-  customers = dealings.customers(currency)
+  customers = dealings.customers()
   proof invoices_are_of_two_kinds(year, year.invoices, company.name)
   Member {
     name: company.name,
@@ -331,14 +326,14 @@ fn Dealings.total_sales(self) -> i128 {
   sales
 }
 
-fn Dealings.customers(self, own_currency: Currency) -> List<Customer> {
+fn Dealings.customers(self) -> List<Customer> {
   claim if succeeds {
-    @give(result, own_currency) and result.all_distinct(customer => customer.buyer)
+    @give(result) and result.all_distinct(customer => customer.buyer)
   }
 
   var customers = List<Customer>()
   for buyer, billing in @billings {
-    invariant every each in customers { each.is_from(@billings.get(each.buyer), own_currency) }
+    invariant every each in customers { each.is_from(@billings.get(each.buyer)) }
     invariant every done, its_billing in @billings {
       _rest.has(done) or is_undone(its_billing) or any each in customers { each.buyer == done }
     }
@@ -349,33 +344,15 @@ fn Dealings.customers(self, own_currency: Currency) -> List<Customer> {
     // Each invoice is converted by itself, so those that cancel out can leave a cent in the total.
     as_written = money.totals(billing.amounts)
     if billing.total <= 0 or as_written.all((_, total) => total <= 0) { continue }
-    customers.push(Customer {
-      buyer,
-      billed: fit(billing.total),
-      currency: billing.currency else own_currency,
-      as_written: if billing.currency is some(shared) { as_written[shared] } else { none },
-      invoices: billing.numbers,
-    })
+    customers.push(Customer { buyer, billed: fit(billing.total) })
   }
 
   customers.sort_by(customer => (-customer.billed, customer.buyer))
   customers
 }
 
-// Converts a price correction for the customer. Its invoices were rounded one way and this is
-// rounded back, so a credit of them all could otherwise come to more than they do.
-pub fn Customer.amount_to_bill(self, year: Year, amount: Units) -> Money {
-  claim if succeeds { @is_billed(year, amount, result) }
-
-  converted = year.from_group_currency(amount, @currency)
-  total = @as_written else return converted
-  Money { ..converted, units: Units(max(i128(converted.units), -total)) }
-}
-
-pub spec fn Customer.is_billed(self, year: Year, booked: Units, amount: Money) -> Bool {
-  converted = year.worth_in(@currency, booked)
-  amount.currency == @currency
-    and amount.units == if @as_written is some(total) { max(converted, -total) } else { converted }
+pub fn Group.price_billing(self, seller: Size, buyer: Size) -> read Billing? {
+  (try @dealings.get(seller)).billings.get(buyer)
 }
 
 // Returns the part of `amount` that falls on the member's internal customers, if it's spread evenly

@@ -22,10 +22,16 @@ test "invoices and credit notes are netted for each customer, and the largest co
   group =
     Group.of(two_sisters([("A", "B", "50 USD"), ("A", "Parent", "100 USD"), ("A", "B", "-10")]))
   expect group.members[0].billed == 11_000
-  expect group.members[0].customers == [
-    Customer { buyer: 2, billed: 8000, currency: "USD", as_written: 10_000, invoices: ["2"] },
-    Customer { buyer: 1, billed: 3000, currency: "EUR", as_written: none, invoices: ["1", "3"] },
-  ]
+  expect group.members[0].customers
+    == [Customer { buyer: 2, billed: 8000 }, Customer { buyer: 1, billed: 3000 }]
+  expect group.price_billing(0, 2)
+    == Billing { total: 8000, amounts: [amount("100 USD")], numbers: ["2"], currency: "USD" }
+  expect group.price_billing(0, 1) == Billing {
+    total: 3000,
+    amounts: [amount("50 USD"), amount("-10")],
+    numbers: ["1", "3"],
+    currency: none,
+  }
 }
 
 test "a buyer that was credited all that it was billed isn't a customer" {

@@ -3,14 +3,15 @@ pub module
 
 part proofs/intercompany
 
-import ./group { Customer, Group, Member, Debt, to_bill, to_pay }
+import ./billing { Billing, is_as_written }
+import ./group { Group, Member, Debt, to_bill, to_pay }
 import ./guarantees
 import ./ledger { Account, Entry, Ledger, amount_between }
 import ./margins { Books, Range }
 import ./money { Currency, Money, Units, fit }
 import ./outcome { Correction, Figures, Outcome, Recharge, Standing }
 import ./plan { Plan, is_for_a_customer }
-import ./year { Problem, Year }
+import ./year { Problem, Year, between, price_invoices }
 
 pub fn true_up(year: Year) -> Outcome fails Problem | money.TooLarge {
   claim if succeeds { guarantees.shows_the_year(year, result) }
@@ -115,14 +116,13 @@ pub fn true_up(year: Year) -> Outcome fails Problem | money.TooLarge {
   planned.extend(plan.issued)
   proof totals_of_planned(group, recharges, plan.issued)
   closed = ledger.close(opening(group, plan), group.parent, planned)
-  customers = customers_by_pair(group)
   outcome = Outcome {
     currency: year.currency,
     companies: standings(group, closed.accounts, year.currency),
-    corrections: corrections(year, group, closed.entries, customers),
+    corrections: corrections(year, group, closed.entries),
     circles: copy plan.circles,
     recharges: shown_recharges(group, year.currency),
-    waived: corrections(year, group, plan.waived, customers),
+    waived: corrections(year, group, plan.waived),
   }
 
   proof companies_are_the_years(year, group, closed, outcome)
@@ -220,68 +220,37 @@ fn standing(name: Str, account: Account, currency: Currency) -> Standing {
   }
 }
 
-fn corrections(
-  year: Year,
-  group: Group,
-  entries: [Entry],
-  customers: Map<(Size, Size), Customer>,
-) -> List<Correction> {
-  proved require has_customers(customers, group)
-
+fn corrections(year: Year, group: Group, entries: [Entry]) -> List<Correction> {
   claim if succeeds { are_corrections_of(result, year, group, entries) }
 
   var corrections = List<Correction>()
-  for entry in entries { corrections.push(correction(year, group, entry, customers)) }
+  for entry in entries { corrections.push(correction(year, group, entry)) }
 
   corrections
 }
 
-// The keys are a seller and a buyer.
-fn customers_by_pair(group: Group) -> Map<(Size, Size), Customer> {
-  claim has_customers(result, group)
+const no_invoices = Billing {}
 
-  var customers = Map<(Size, Size), Customer>()
-  for seller, member in group.members {
-    for customer in member.customers { customers[(seller, customer.buyer)] = customer }
-  }
-
-  customers
-}
-
-fn correction(
-  year: Year,
-  group: Group,
-  entry: Entry,
-  customers: Map<(Size, Size), Customer>,
-) -> Correction {
-  proved require has_customers(customers, group)
-
+fn correction(year: Year, group: Group, entry: Entry) -> Correction {
   claim if succeeds { is_correction_of(result, year, group, entry) }
 
-  (amount, corrects) = match entry.reason {
-    :recharge => {
-      debt = group.debt(entry.seller, entry.buyer) else panic("recharges are for debts")
-      currency = debt.billing.currency else group.members[entry.seller].currency
-      (year.from_group_currency(entry.amount, currency), debt.billing.numbers)
-    }
-    :balance => {
-      currency = group.members[entry.adjusted else panic("a balance is for a company")].currency
-      (year.from_group_currency(entry.amount, currency), List<Text>())
-    }
-    :price => {
-      customer =
-        customers.get((entry.seller, entry.buyer)) else panic("prices change for customers")
-      (customer.amount_to_bill(year, entry.amount), customer.invoices)
-    }
+  billing = match entry.reason {
+    :recharge =>
+      group.recharge_billing(entry.seller, entry.buyer) else panic("recharges are for debts")
+    :price =>
+      group.price_billing(entry.seller, entry.buyer) else panic("prices change for customers")
+    :balance => no_invoices
   }
 
+  currency = billing.currency else group.members[entry.adjusted else entry.seller].currency
+  converted = year.from_group_currency(entry.amount, currency)
   Correction {
     seller: group.members[entry.seller].name,
     buyer: group.members[entry.buyer].name,
     reason: entry.reason,
     adjusted: entry.adjusted.map(at => group.members[at].name),
-    amount,
+    amount: if entry.reason == :price { billing.limit_credit(converted) } else { converted },
     group_amount: Money { units: entry.amount, currency: year.currency },
-    corrects,
+    corrects: billing.numbers,
   }
 }

@@ -150,15 +150,23 @@ fn RechargeTally.in_order(self) -> List<Debt> {
   @debts.values().sorted_by(debt => (debt.seller, debt.buyer))
 }
 
-// This is a binary search, so it needs the order that `in_order` gives.
-pub fn Group.debt(self, seller: Size, buyer: Size) -> read Debt? {
-  claim if result is some(debt) {
-    @debts.has(debt) and debt.seller == seller and debt.buyer == buyer
+fn positions_in(debts: [Debt]) -> Map<(Size, Size), Size> {
+  claim finds_debts(result, debts)
+
+  var positions = Map<(Size, Size), Size>()
+  for at, debt in debts { positions[(debt.seller, debt.buyer)] = at }
+
+  positions
+}
+
+pub fn Group.recharge_billing(self, seller: Size, buyer: Size) -> read Billing? {
+  claim if result is some(billing) {
+    any debt in @debts {
+      debt.seller == seller and debt.buyer == buyer and debt.billing == billing
+    }
   }
 
-  at = @debts.partition_point(debt => (debt.seller, debt.buyer) < (seller, buyer))
-  debt = try @debts.get(at)
-  if debt.seller == seller and debt.buyer == buyer { debt } else { none }
+  @debts[try @debt_positions.get((seller, buyer))].billing
 }
 
 // Each pair's debt is listed once at most, with the year's own figures. One that isn't listed has

@@ -41,60 +41,48 @@ spec fn hold_billings(
 spec fn is_undone(billing: Billing) -> Bool { billing.total <= 0 or leave_nothing(billing.amounts) }
 
 // There's a customer for each billing that credit notes haven't undone.
-spec fn Dealings.give(self, customers: [Customer], own_currency: Currency) -> Bool {
+spec fn Dealings.give(self, customers: [Customer]) -> Bool {
   opaque
-  (every customer in customers {
-    customer.is_from(@billings.get(customer.buyer), own_currency)
-  })
+  (every customer in customers { customer.is_from(@billings.get(customer.buyer)) })
     and every buyer, billing in @billings {
       is_undone(billing) or any customer in customers { customer.buyer == buyer }
     }
 }
 
-spec fn Customer.is_from(self, found: Billing?, own_currency: Currency) -> Bool {
+spec fn Customer.is_from(self, found: Billing?) -> Bool {
   billing = found else return false
-  not is_undone(billing)
-    and @billed == billing.total
-    and @currency == (billing.currency else own_currency)
-    and (@as_written is none) == (billing.currency is none)
-    and (if @as_written is some(total) { total == money.total_in(billing.amounts, @currency) })
-    and @invoices == billing.numbers
+  not is_undone(billing) and @billed == billing.total
 }
 
-proof fn customers_are_the_years(year: Year, companies: [Company], all: [Dealings], group: Group) {
-  require hold_billings(all, year, price_invoices(year.invoices), companies),
+proof fn customers_are_the_years(year: Year, companies: [Company], group: Group) {
+  require hold_billings(group.dealings, year, price_invoices(year.invoices), companies),
     group.members.size == companies.size
   require every at, member in group.members {
-    member.name == companies[at].name and all[at].give(member.customers, member.currency)
+    member.name == companies[at].name and group.dealings[at].give(member.customers)
   }
 
   claim group.has_customers_of(year)
 
+  prove every from, dealings in group.dealings {
+    every at in 0..companies.size {
+      (group.customer(from, at) is none) == is_undone(dealings.billing(at))
+    }
+  }
+
   prove every from, seller in group.members {
     every at, buyer in group.members {
       invoices = between(price_invoices(year.invoices), seller.name, buyer.name)
-      is_as_written(all[from].billing(at), invoices)
+      billing = group.dealings[from].billing(at)
+      billing.total == year.total(invoices)
+        and leave_nothing(billing.amounts) == are_cancelled(invoices)
     }
   } by {
-    amounts_are_as_written(
-      all[from].billing(at),
+    is_as_written(
+      group.dealings[from].billing(at),
       year,
       between(price_invoices(year.invoices), seller.name, buyer.name),
     )
   }
-}
-
-spec fn is_as_written(billing: Billing, invoices: [Invoice]) -> Bool {
-  leave_nothing(billing.amounts) == are_cancelled(invoices)
-    and if billing.currency is some(shared) {
-      money.total_in(billing.amounts, shared) == total_as_written(invoices)
-    }
-}
-
-proof fn amounts_are_as_written(billing: Billing, year: Year, invoices: [Invoice]) {
-  require billing.sums_up(year, invoices)
-
-  claim is_as_written(billing, invoices)
 }
 
 proof fn dealings_take_invoice(

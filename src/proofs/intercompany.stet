@@ -42,29 +42,34 @@ spec fn is_correction_of(correction: Correction, year: Year, group: Group, entry
     and has_billing_of(correction, year, group, entry)
 }
 
+// The correction names the invoices that the entry corrects, and is converted to their currency.
 spec fn has_billing_of(correction: Correction, year: Year, group: Group, entry: Entry) -> Bool {
   opaque
   match entry.reason {
     :recharge => any debt in group.debts {
       debt.seller == entry.seller
         and debt.buyer == entry.buyer
-        and correction.corrects == debt.billing.numbers
-        and group.members.get(entry.seller) is some(seller)
-        and correction.amount.currency == (debt.billing.currency else seller.currency)
-        and correction.amount.units == year.worth_in(correction.amount.currency, entry.amount)
+        and is_billed_like(debt.billing, correction, year, group, entry)
     }
-    :balance => correction.corrects.size == 0
-      and entry.adjusted is some(at)
-      and group.members.get(at)?.currency == correction.amount.currency
-      and correction.amount.units == year.worth_in(correction.amount.currency, entry.amount)
-    :price => group.customer(entry.seller, entry.buyer) is some(customer)
-      and correction.corrects == customer.invoices
-      and customer.is_billed(year, entry.amount, correction.amount)
+    :price => group.price_billing(entry.seller, entry.buyer) is some(billing)
+      and is_billed_like(billing, correction, year, group, entry)
+    :balance => is_billed_like(Billing {}, correction, year, group, entry)
   }
 }
 
-spec fn has_customers(customers: Map<(Size, Size), Customer>, group: Group) -> Bool {
-  every pair, customer in customers { group.customer(pair.0, pair.1) == customer }
+spec fn is_billed_like(
+  billing: Billing,
+  correction: Correction,
+  year: Year,
+  group: Group,
+  entry: Entry,
+) -> Bool {
+  amount = correction.amount
+  converted = year.worth_in(amount.currency, entry.amount)
+  correction.corrects == billing.numbers
+    and group.members.get(entry.adjusted else entry.seller) is some(member)
+    and amount.currency == (billing.currency else member.currency)
+    and amount.units == if entry.reason == :price { billing.limited(converted) } else { converted }
 }
 
 spec fn adjusted_name(group: Group, entry: Entry) -> Text? {
@@ -387,6 +392,11 @@ proof fn correction_fits_invoices(year: Year, group: Group, entry: Entry, correc
 
   claim guarantees.is_within_what_was_billed(year, correction)
   claim guarantees.is_billed_as_booked(year, correction)
+
+  if entry.reason == :price and group.price_billing(entry.seller, entry.buyer) is some(billing) {
+    invoices = between(price_invoices(year.invoices), correction.seller, correction.buyer)
+    is_as_written(billing, year, invoices)
+  }
 }
 
 spec fn is_opening_of(books: Books, member: Member, planned: Books) -> Bool {

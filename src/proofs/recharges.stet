@@ -190,6 +190,13 @@ proof fn payment_is_added(
 
   claim year.payment(payer, cost) is some(payment)
     and after.has_payments(payments + [payment], companies)
+
+  payment = year.payment(payer, cost) else return
+  prove every from, seller in companies {
+    every to, buyer in companies {
+      is_step(way, from, to) == is_step(payment.way(), seller.name, buyer.name)
+    }
+  }
 }
 
 spec fn Member.takes_on(self, totals: MemberTotals) -> Bool {
@@ -206,6 +213,12 @@ proof fn invoices_are_of_two_kinds(year: Year, invoices: [Invoice], name: Str) {
 
   if invoices.size > 0 {
     invoices_are_of_two_kinds(year, invoices[..invoices.size - 1], name)
+  }
+}
+
+spec fn finds_debts(positions: Map<(Size, Size), Size>, debts: [Debt]) -> Bool {
+  every pair, at in positions {
+    at < debts.size and pair == (debts[at].seller, debts[at].buyer)
   }
 }
 
