@@ -121,7 +121,7 @@ fn RechargeTally.add_cost(edit self, way: [Size], cost: Cost, worth: Units) {
 
     seller = way[step]
     buyer = way[step + 1]
-    @debts.get_or_insert((seller, buyer), Debt { seller, buyer }).due += worth
+    @debts.get_or_insert_by((seller, buyer), () => Debt { seller, buyer }).due += worth
     @members[seller].relayed += worth
   }
 
@@ -139,7 +139,7 @@ fn RechargeTally.add_invoice(edit self, seller: Size, buyer: Size, invoice: Invo
   claim @is_consistent((old @members).size)
     and @adds_invoice(old self, seller, buyer, invoice, worth)
 
-  @debts.get_or_insert((seller, buyer), Debt { seller, buyer }).billing.add(invoice, worth)
+  @debts.get_or_insert_by((seller, buyer), () => Debt { seller, buyer }).billing.add(invoice, worth)
   @members[seller].sales += worth
   @members[buyer].purchases += worth
 }
@@ -154,6 +154,7 @@ fn positions_in(debts: [Debt]) -> Map<(Size, Size), Size> {
   claim finds_debts(result, debts)
 
   var positions = Map<(Size, Size), Size>()
+  positions.reserve(debts.size)
   for at, debt in debts { positions[(debt.seller, debt.buyer)] = at }
 
   positions
