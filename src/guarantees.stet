@@ -109,13 +109,24 @@ pub spec fn share_a_circle(circles: [Circle], seller: Text, buyer: Text) -> Bool
   any circle in circles { circle.companies.has(seller) and circle.companies.has(buyer) }
 }
 
+// Rule 4 takes all the functions from here to rule 5, and `passes_costs_through` joins them up. The
+// outcome doesn't show how much of each seller's invoices is passed-through cost, so `true_up`
+// claims that there are such amounts, a `Passing`, with which three things hold of every company:
+// - It has its own passed-through costs, and its share of what each supplier carries. That's
+//   `followed_to` and the functions after it, which allow for waived corrections.
+// - It carries its customers' part of what it has. That's the three `passes_on_` functions, whose
+//   exceptions are for circles, and for a refund that a credit is too small for.
+// - If it changes its prices, its customers pay what it carries, plus its other costs at a markup
+//   within its range. `leaves_nothing_to_mark_up` is the upper bound, and `takes_no_margin_away`
+//   the lower. `is_shared_alike` takes that from the customers together to each of them.
+
 // `carried` is how much of what each company bills its sisters is passed-through cost, which is
 // negative for a refund. `reached` is how much of those amounts is followed to each.
 pub spec data Passing { carried: [Units], reached: [i128] }
 
-// Rule 4. `Group.of` claims that the group holds the year's own figures. The costs that a company
-// relays are passed through as well, and play no part in any of this. A company's price change is
-// what it would be if none of its own corrections were waived.
+// `Group.of` claims that the group holds the year's own figures. The costs that a company relays
+// are passed through as well, and play no part in any of this. A company's price change is what it
+// would be if none of its own corrections were waived.
 pub spec fn passes_costs_through(group: Group, outcome: Outcome, passing: Passing) -> Bool {
   Passing { carried, reached } = passing
   carried.size == group.members.size
@@ -167,7 +178,7 @@ pub spec fn waived_between(group: Group, waived: [Correction], seller: Int, buye
   })
 }
 
-// Rule 4. A buyer gets its share of what a seller carries, unless its correction is waived.
+// A buyer gets its share of what a seller carries, unless its correction is waived.
 pub spec fn followed(group: Group, seller: Int, carried: Int, buyer: Int, waived: Int) -> Int {
   opaque
 
@@ -177,8 +188,8 @@ pub spec fn followed(group: Group, seller: Int, carried: Int, buyer: Int, waived
   left_to_follow(group.share(seller, carried, buyer), billed, waived)
 }
 
-// Rule 4. Then a refund is smaller by a waived credit, down to nothing, and a cost is smaller by a
-// waived charge, down to what was billed.
+// If its correction is waived, a refund is smaller by a waived credit, down to nothing, and a cost
+// is smaller by a waived charge, down to what was billed.
 pub spec fn left_to_follow(share: Int, billed: Int, waived: Int) -> Int {
   if share < 0 and waived < 0 {
     share - max(share, waived)
@@ -189,7 +200,7 @@ pub spec fn left_to_follow(share: Int, billed: Int, waived: Int) -> Int {
   }
 }
 
-// Rule 4. A company passes on its customers' part of its passed-through costs. The exception is a
+// A company passes on its customers' part of its passed-through costs. The exception is a
 // circle that keeps its prices, where nobody passes on more than it billed. More would take away a
 // customer's margin on its own costs.
 pub spec fn passes_on_its_part(
@@ -214,7 +225,8 @@ spec fn is_unsolved(circles: [Circle], member: Member) -> Bool {
   any circle in circles { not circle.is_solved and circle.companies.has(member.name) }
 }
 
-// Rule 4. Even there, nobody passes on more than its customers' part, unless the rounds ran out.
+// Even in a circle that keeps its prices, nobody passes on more than its customers' part, unless
+// the rounds ran out.
 pub spec fn passes_on_no_more_than_it_has(
   group: Group,
   passing: Passing,
@@ -243,9 +255,8 @@ pub spec fn ran_out_of_rounds(group: Group, passing: Passing, start: Start) -> B
   }
 }
 
-// Rule 4. If its passed-through costs add up to a refund, a company passes on its customers' part
-// of that, or less if it has credited all that it billed. In a circle, it passes on that part or
-// none.
+// If its passed-through costs add up to a refund, a company passes on its customers' part of that,
+// or less if it has credited all that it billed. In a circle, it passes on that part or none.
 pub spec fn passes_on_its_refund(
   circles: [Circle],
   member: Member,
@@ -273,7 +284,7 @@ pub spec fn holds_back_refund(
   is_in_circle(circles, member) and passed_through < 0 and carried == 0
 }
 
-// Rule 4. What customers pay beyond the passed-through costs is what they can mark up. After a
+// What customers pay beyond the passed-through costs is what they can mark up. After a
 // price change it's at most a cent over their part of the seller's other costs, its highest markup
 // on those, and its refunds to buyers that it credited more than it billed. So nobody marks up a
 // cost, or a refund that a credit was too small to bring them.
@@ -295,8 +306,8 @@ pub spec fn leaves_nothing_to_mark_up(
   beyond <= 0 or (beyond - 1) * all_sales <= own * member.billed
 }
 
-// Rule 4. Nor is it more than a cent under their part of the same with the seller's lowest markup,
-// so a refund takes no margin from them.
+// What customers can mark up is at most a cent under their part of the seller's other costs, its
+// lowest markup on those, and the same refunds. So a refund takes no margin from them.
 pub spec fn takes_no_margin_away(
   member: Member,
   costs: Int,
@@ -314,7 +325,7 @@ pub spec fn takes_no_margin_away(
   (beyond + 1) * all_sales >= own * member.billed
 }
 
-// Rule 4. A price change is shared among the customers just as passed-through costs are.
+// A price change is shared among the customers just as passed-through costs are.
 pub spec fn is_shared_alike(
   group: Group,
   corrections: [Correction],
@@ -355,7 +366,8 @@ pub spec fn is_within_what_was_billed(year: Year, correction: Correction) -> Boo
     }
 }
 
-// Rule 5. Nor can several corrections add up to more, since a seller only sends a buyer one.
+// Rule 5. A seller only sends a buyer one price correction, so several can't add up to a larger
+// credit.
 pub spec fn corrects_prices_once(corrections: [Correction]) -> Bool {
   every at, later in corrections {
     every earlier in corrections[..at] {

@@ -70,7 +70,8 @@ awk 'BEGIN { for (seller = 1; seller <= 100000; seller++) print seller, (seller 
 expect_lines 100000 ' on costs .* 0\.0000%$'
 expect_lines 1 '^C100000  *C0  *999,999\.00 EUR'
 
-# The slowest kind of year: 100 companies that bill only each other, so that no prices will do.
+# A circle that can't be solved is the slowest kind of year for its size. Here 100 companies bill only
+# each other, so that their prices rise for all the rounds.
 awk 'BEGIN {
   for (seller = 1; seller <= 100; seller++) {
     for (step = 0; step < 20; step++) print seller, (seller + step) % 100 + 1, 100
@@ -79,8 +80,8 @@ awk 'BEGIN {
 expect_lines 1 '^Prices kept'
 expect_lines 100 ' 1,000\.00  balancing'
 
-# 500 such companies with 50,000 invoices, which each earn a little too much. Their credits would feed
-# on each other, whether credits or charges are worked out first.
+# A larger circle that can't be solved: 500 companies with 50,000 invoices, which each earn a little
+# too much. Their credits would feed on each other, whether credits or charges are worked out first.
 awk 'BEGIN {
   for (seller = 1; seller <= 500; seller++) {
     for (step = 0; step < 100; step++) print seller, (seller + step) % 500 + 1, 105
