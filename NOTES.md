@@ -58,7 +58,6 @@ Settled by the owner
   What's beyond its invoices is smaller by the waived charge, down to nothing.
 - A refund that only lowers a supplier's passed-through costs is netted with them. If the credit for it
   is waived, the customer marks up what it overpaid.
-- The limits in REVIEWS.md stand, apart from 9 and 12, which no longer apply.
 
 Ranges
 - The ends of a range are within it. If it's too narrow to hold a whole cent, the first cent above

@@ -2,6 +2,9 @@
 import server/scenarios { CommandResult, run_command, start_command }
 import ./outcome { Outcome }
 
+const readme: Str = embed "../README.md"
+const chain: Str = embed "../example/chain.json"
+const chain_report: Str = embed "../example/chain.txt"
 const example: Str = embed "../example/year.json"
 const example_report: Str = embed "../example/report.txt"
 const recharge: Str = embed "../example/recharge.json"
@@ -11,6 +14,13 @@ const minimum_report: Str = embed "../example/minimum.txt"
 
 fn with_tool(scene: fn()) {
   scenarios.run(main, autostart: false, files: [("year.json", example)], scene)
+}
+
+test "the example in README.md runs as it's shown" with scenarios {
+  expect readme.contains(chain) and readme.contains(chain_report)
+  with_tool(() => {
+    expect run_command("", input: chain) == CommandResult { stdout: chain_report }
+  })
 }
 
 test "the report of a year with a circle and several currencies" with scenarios {
