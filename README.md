@@ -381,10 +381,10 @@ if it happens in turn to each of 2,000 companies in a ring.
 ## What's proved, and what's only tested
 
 In short, it's proved that every outcome adds up, that the group's total profit doesn't change, and
-that every company but the parent ends within its range. It's proved that a company within its range
-gets no adjustment, that no customer is credited more than it was billed, and that recharges settle
-exactly what's due. It's also proved that passed-through costs are followed and kept out of each
-base, apart from the limits above.
+that every company but the parent ends within its range. It's proved that a company is only adjusted
+if it would otherwise be out of its range, that no price correction credits more than was billed,
+and that recharges settle exactly what's due. It's also proved that passed-through costs are
+followed and kept out of each base, apart from the limits above.
 
 It's only tested that prices change where they should, that a company stops at the nearest edge of
 its range, and that the right circles are solved. Reading a year, refusing a faulty one and printing
