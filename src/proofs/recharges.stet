@@ -238,4 +238,19 @@ proof fn debts_are_the_years(year: Year, companies: [Company], tally: RechargeTa
   prove every from: Size, to: Size {
     if tally.debts.has((from, to)) { group.debts.has(tally.debt(from, to)) }
   }
+
+  prove every from, seller in group.members {
+    every to, buyer in group.members {
+      debt = tally.debt(from, to)
+      invoices = between(recharge_invoices(year.invoices), seller.name, buyer.name)
+      debt.due == due(year.payments(year.companies), seller.name, buyer.name)
+        and debt.billing.sums_up(year, invoices)
+        and debt.billing.total == year.total(invoices)
+    }
+  }
+
+  prove every from: Size, to: Size {
+    tally.debts.has((from, to))
+      == any debt in group.debts { debt.seller == from and debt.buyer == to }
+  }
 }
